@@ -1,0 +1,216 @@
+// Reads instructions such as "[skip 2, 5 dc in next, skip 2, sc] x4".
+import scan { Scanner }
+import ./stitches { Count, Kind, Symbol }
+
+// What lies ahead of the hook, and is used up by working into it or skipping it.
+pub table Supply | noun: Str     | plural: Str {
+  stitch         | "stitch"      | "stitches"
+  chain          | "chain"       | "chains"
+  space          | "chain space" | "chain spaces"
+}
+
+pub type Target = next(Supply) | same | gap | ring
+
+// `count` symbols of one kind. A symbol with several legs is that many stitches worked together.
+pub data Piece { symbol: Symbol, count: Count = 1, legs: Count = 1 }
+
+pub type Times = exactly(Count) | until_left(Size)
+
+pub type Action =
+  | chain(Count)
+  | skip(Count, Supply)
+  | along(Piece)               // each leg goes into a stitch of its own
+  | into(Target, List<Piece>)  // everything goes into one place
+  | repeat(List<Instruction>, Times)
+
+// `start` and `end` are the byte offsets of the instruction in its line.
+pub data Instruction { action: Action, start: Size, end: Size }
+
+pub const letters = ascii_set("abcdefghijklmnopqrstuvwxyz")
+const digits = ascii_set("0123456789")
+
+// Reads instructions with commas between them, from text in lower case.
+pub fn read_list(edit input: Scanner) -> List<Instruction> {
+  var list: List<Instruction> = [read_instruction(edit input)]
+  while input.eat_token(",") { list.push(read_instruction(edit input)) }
+  list
+}
+
+// Returns the first thing that the instructions use up, or none if they never move the hook on.
+pub fn first_supply(instructions: [Instruction]) -> Supply? {
+  for instruction in instructions {
+    match instruction.action {
+      :skip(_, supply) | :into(:next(supply), _) => return supply
+      :along(_) => return :stitch
+      :repeat(body, _) => if first_supply(body) is some(supply) { return supply }
+      :chain(_) | :into(_, _) => {}
+    }
+  }
+
+  none
+}
+
+// Consumes the first of `words` that comes next, and returns whether there was one.
+pub fn eat_any(edit input: Scanner, words: [Str]) -> Bool {
+  for word in words {
+    if input.eat_keyword(word, letters) { return true }
+  }
+
+  false
+}
+
+// Returns none if no number comes next.
+pub fn read_count(edit input: Scanner) -> Count? {
+  start = next_offset(edit input)
+  written = input.eat_word(digits)
+  if written.is_empty() { return none }
+  if written.to_int() is some(number) and Count.of(number) is some(count) { return count }
+  fail input.error_at(start, "a number has to be from 1 to 1,000,000,000")
+}
+
+pub fn expect_count(edit input: Scanner) -> Count {
+  read_count(edit input) else fail input.error("expected a number")
+}
+
+pub fn next_offset(edit input: Scanner) -> Size {
+  _ = input.skip_to_token()
+  input.offset()
+}
+
+fn read_instruction(edit input: Scanner) -> Instruction {
+  start = next_offset(edit input)
+  action = if input.eat_token("[") {
+    read_group(edit input, "]")
+  } else if input.eat_token("(") {
+    read_group(edit input, ")")
+  } else {
+    read_simple(edit input)
+  }
+
+  once = Instruction { action, start, end: end_offset(input) }
+  times = read_times(edit input) else return once
+  body: List<Instruction> = if once.action is :repeat(inner, :exactly(1)) { inner } else { [once] }
+  if times is :until_left(_) and first_supply(body) is none {
+    fail input.error_at(start, "this repeat never moves along, so it would never reach the end")
+  }
+
+  Instruction { action: :repeat(body, times), start, end: end_offset(input) }
+}
+
+// Looking for an optional word consumes the spaces before it, which aren't part of the instruction.
+fn end_offset(input: Scanner) -> Size { input.text_since(0).trim_end().size }
+
+fn read_times(edit input: Scanner) -> Times? {
+  if eat_any(edit input, ["x"]) or input.eat_token("×") {
+    return :exactly(expect_count(edit input))
+  }
+
+  if eat_any(edit input, ["around", "across"]) { return :until_left(0) }
+  if not eat_any(edit input, ["to"]) { return none }
+  if eat_any(edit input, ["end"]) { return :until_left(0) }
+  if not eat_any(edit input, ["last"]) { fail input.error("expected \"end\" or \"last\"") }
+  left = read_count(edit input) else 1
+  _ = eat_any(edit input, ["st", "sts"])
+  :until_left(left)
+}
+
+// Reads what follows an opening bracket: a repeat's body, or stitches that share one place.
+fn read_group(edit input: Scanner, closer: Str) -> Action {
+  body = read_list(edit input)
+  if not input.eat_token(closer) { fail input.error("expected a comma or \"{closer}\"") }
+  target = read_target(edit input) else return :repeat(body, :exactly(1))
+  var pieces = List<Piece>()
+  for instruction in body {
+    match instruction.action {
+      :chain(count) => pieces.push(Piece { symbol: :chain, count })
+      :along(piece) => pieces.push(piece)
+      else => fail input.error_at(instruction.start, "only stitches and chains can share a place")
+    }
+  }
+
+  if pieces.all(piece => piece.symbol is :chain) {
+    fail input.error_at(body[0].start, "a chain isn't worked into anything")
+  }
+
+  :into(target, pieces)
+}
+
+fn read_simple(edit input: Scanner) -> Action {
+  if eat_any(edit input, ["skip", "sk"]) {
+    count = read_count(edit input) else 1
+    return :skip(count, read_supply(edit input) else :stitch)
+  }
+
+  start = input.offset()
+  leading = read_count(edit input)
+  if eat_any(edit input, ["ch", "chain"]) {
+    return read_chain(edit input, leading else read_count(edit input) else 1)
+  }
+
+  named = read_kind(edit input)
+  symbol = Symbol.post(named else :single)
+  count = leading else 1
+  if eat_any(edit input, ["inc"]) {
+    increase = Action.into(:next(:stitch), [Piece { symbol, count: 2 }])
+    if count == 1 { return increase }
+    return :repeat([Instruction { action: increase, start, end: input.offset() }], :exactly(count))
+  }
+
+  if eat_any(edit input, ["dec"]) { return :along(Piece { symbol, count, legs: 2 }) }
+  if named is none {
+    fail input.error("expected a stitch, such as ch, sc, hdc, dc or tr")
+  }
+
+  number = read_count(edit input) else return placed(edit input, Piece { symbol, count })
+  if eat_any(edit input, ["tog"]) {
+    return placed(edit input, Piece { symbol, count, legs: number })
+  }
+
+  if leading is not none { fail input.error_at(start, "this stitch has two counts") }
+  placed(edit input, Piece { symbol, count: number })
+}
+
+fn read_chain(edit input: Scanner, count: Count) -> Action {
+  if not eat_any(edit input, ["as"]) { return :chain(count) }
+  start = next_offset(edit input)
+  if read_kind(edit input) is some(kind) and kind is not :slip {
+    return placed(edit input, Piece { symbol: :chain_post(count, kind) })
+  }
+
+  fail input.error_at(start, "expected the stitch that this chain counts as, such as dc")
+}
+
+fn placed(edit input: Scanner, piece: Piece) -> Action {
+  if read_target(edit input) is some(target) { :into(target, [piece]) } else { :along(piece) }
+}
+
+fn read_kind(edit input: Scanner) -> Kind? {
+  if eat_any(edit input, ["slst", "ss"]) { return :slip }
+  for kind in Kind.all {
+    if input.eat_keyword(kind.abbreviation, letters) { return kind }
+  }
+
+  none
+}
+
+fn read_supply(edit input: Scanner) -> Supply? {
+  if eat_any(edit input, ["st", "sts", "stitch", "stitches"]) { return :stitch }
+  if eat_any(edit input, ["ch-sp", "sp", "sps", "space", "spaces"]) { return :space }
+  if eat_any(edit input, ["ch", "chs", "chain", "chains"]) { return :chain }
+  none
+}
+
+fn read_target(edit input: Scanner) -> Target? {
+  if not eat_any(edit input, ["in"]) { return none }
+  if eat_any(edit input, ["ring"]) { return :ring }
+  if eat_any(edit input, ["gap"]) { return :gap }
+  if eat_any(edit input, ["same"]) {
+    _ = read_supply(edit input)
+    return :same
+  }
+
+  said_next = eat_any(edit input, ["next"])
+  if read_supply(edit input) is some(supply) { return :next(supply) }
+  if said_next { return :next(:stitch) }
+  fail input.error("expected next, same, sp, ch, gap or ring")
+}
