@@ -29,8 +29,8 @@ pub data Instruction { action: Action, start: Size, end: Size }
 pub const letters = ascii_set("abcdefghijklmnopqrstuvwxyz")
 const digits = ascii_set("0123456789")
 
-// Reads instructions with commas between them, from text in lower case.
-pub fn read_list(edit input: Scanner) -> List<Instruction> {
+// Reads instructions with commas between them.
+fn read_list(edit input: Scanner) -> List<Instruction> {
   var list: List<Instruction> = [read_instruction(edit input)]
   while input.eat_token(",") { list.push(read_instruction(edit input)) }
   list
@@ -77,7 +77,8 @@ pub fn next_offset(edit input: Scanner) -> Size {
   input.offset()
 }
 
-fn read_instruction(edit input: Scanner) -> Instruction {
+// The text has to be in lower case.
+pub fn read_instruction(edit input: Scanner) -> Instruction {
   start = next_offset(edit input)
   action = if input.eat_token("[") {
     read_group(edit input, "]")

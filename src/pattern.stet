@@ -1,0 +1,207 @@
+// Reads a whole pattern: its title, how it starts, and a line for each row or round.
+import scan { Scanner }
+import ./notation { Action, Instruction, Target, eat_any, expect_count, next_offset }
+import ./stitches { Count }
+
+pub table Form | noun: Str | heading: Str {
+  rows         | "row"     | "Row"
+  rounds       | "round"   | "Round"
+}
+
+pub type Start = chain(Count) | chain_ring(Count) | magic_ring
+
+pub fn Start.form(self) -> Form {
+  if self is :chain(_) { :rows } else { :rounds }
+}
+
+// One line of the pattern, which is worked once for each number from `first` to `last`.
+pub data Section {
+  line: Int,
+  text: Text,
+  first: Count,
+  last: Count,
+  travel: List<Instruction>,  // slip stitches that only carry the hook to the first stitch
+  chains_before: Size,        // a turning chain, which isn't counted or worked into
+  body: List<Instruction>,
+  chains_after: Size,  // the same, when it's written before "turn"
+  is_joined: Bool,
+  stated: StatedCount?,
+}
+
+// The "(24)" at the end of a line, and its byte offsets.
+pub data StatedCount { count: Count, start: Size, end: Size }
+
+pub data Pattern { title: Text?, start: Start, sections: List<Section> }
+
+pub data Mistake { line: Int, column: Int, message: Text }
+
+pub fn parse(text: Str) -> Pattern {
+  var title: Text? = none, start: Start? = none, sections = List<Section>()
+  for index, line in text.trim_prefix("\u{feff}").lines() {
+    (label, rest) = line.cut(':')
+    if label.trim().equals_no_case_ascii("title") and rest is some(words) {
+      title = words.trim()
+      continue
+    }
+
+    lower = line.cut('#').0.lower_ascii()
+    if lower.is_blank() { continue }
+    var input = scan.new(lower)
+    {
+      if start is some(known) {
+        done = sections.last()?.last else 0
+        sections.push(read_section(edit input, known, done + 1, index + 1, line))
+      } else {
+        start = read_start(edit input)
+      }
+
+      _ = input.eat_token(".")
+      if input.skip_to_token() is not none {
+        fail input.error("expected a comma or the end of the line")
+      }
+    } catch e {
+      fail Mistake { line: index + 1, column: e.column, message: e.message }
+    }
+  }
+
+  known = start else fail Mistake { line: 1, column: 1, message: how_to_start }
+  Pattern { title, start: known, sections }
+}
+
+const how_to_start =
+  `expected "Start: ch 20" for rows, or "Start: magic ring" or "Start: ch 4, join" for rounds`
+
+fn read_start(edit input: Scanner) -> Start {
+  if not eat_any(edit input, ["start", "foundation"]) { fail input.error(how_to_start) }
+  input.expect_token(":")
+  if eat_any(edit input, ["magic ring", "ring"]) { return :magic_ring }
+  if not eat_any(edit input, ["ch", "chain"]) { fail input.error(how_to_start) }
+  count = expect_count(edit input)
+  if not input.eat_token(",") { return :chain(count) }
+  if not eat_any(edit input, ["join"]) { fail input.error("expected \"join\"") }
+  if count < 3 { fail input.error_at(0, "a ring needs at least 3 chains") }
+  :chain_ring(count)
+}
+
+// Reads "Row 3:" or "Rounds 4-9:", and returns the first and last numbers.
+fn read_heading(edit input: Scanner, form: Form, expected: Int) -> (Count, Count) {
+  at = next_offset(edit input)
+  is_form = match form {
+    :rows => eat_any(edit input, ["row", "rows"])
+    :rounds => eat_any(edit input, ["round", "rounds", "rnd", "rnds"])
+  }
+
+  wanted = "expected \"{form.heading} {expected}:\""
+  if not is_form {
+    fail input.error_at(at, "{wanted}, since this pattern starts in {form.name}")
+  }
+
+  first = expect_count(edit input)
+  if first != expected { fail input.error_at(at, wanted) }
+  last = if input.eat_token("-") or input.eat_token("–") { expect_count(edit input) } else { first }
+  if last < first { fail input.error_at(at, "these numbers run backward") }
+  input.expect_token(":")
+  (first, last)
+}
+
+fn read_section(edit input: Scanner, start: Start, expected: Int, line: Int, text: Str) -> Section {
+  form = start.form()
+  (first, last) = read_heading(edit input, form, expected)
+  var body: List<Instruction> = [notation.read_instruction(edit input)], is_joined = false
+  while input.eat_token(",") {
+    at = next_offset(edit input)
+    if eat_any(edit input, ["join"]) {
+      if form is :rows { fail input.error_at(at, "a row can't be joined") }
+      is_joined = true
+      break
+    }
+
+    if eat_any(edit input, ["turn"]) {
+      if form is :rounds { fail input.error_at(at, "a round can't be turned") }
+      break
+    }
+
+    body.push(notation.read_instruction(edit input))
+  }
+
+  if not does_any(body, action => action is :along(_) | :into(_, _)) {
+    fail input.error_at(body[0].start, "this {form.noun} has no stitches")
+  }
+
+  travel = take_travel(edit body)
+  chains_before = take_chains(edit body, 0)
+  chains_after = if form is :rows { take_chains(edit body, body.size - 1) } else { 0 }
+  if not travel.is_empty() { stand_first_chain(edit body, :same) }
+  if does_any(body, action => action is :into(:ring, _)) {
+    stand_first_chain(edit body, :ring)
+    if form is :rows or last > 1 {
+      fail input.error_at(body[0].start, "only round 1 can be worked in the ring")
+    }
+
+    if not travel.is_empty() or does_any(body, leaves_ring) {
+      fail input.error_at(body[0].start, "a round in the ring needs \"in ring\" on every stitch")
+    }
+  }
+
+  stated = read_stated_count(edit input)
+  Section { line, text, first, last, travel, chains_before, body, chains_after, is_joined, stated }
+}
+
+fn read_stated_count(edit input: Scanner) -> StatedCount? {
+  _ = input.eat_token(".")
+  start = next_offset(edit input)
+  if not input.eat_token("(") { return none }
+  count = expect_count(edit input)
+  _ = eat_any(edit input, ["st", "sts", "stitches"])
+  input.expect_token(")")
+  StatedCount { count, start, end: input.offset() }
+}
+
+fn does_any(instructions: [Instruction], is_wanted: fn(Action) -> Bool) -> Bool {
+  for instruction in instructions {
+    if is_wanted(instruction.action) { return true }
+    if instruction.action is :repeat(body, _) and does_any(body, is_wanted) { return true }
+  }
+
+  false
+}
+
+fn leaves_ring(action: Action) -> Bool {
+  action is :along(_) | :skip(_, _) | :into(:next(_) | :gap, _)
+}
+
+fn is_slip(action: Action) -> Bool {
+  match action {
+    :along(piece) | :into(_, [piece]) => piece.symbol is :post(:slip) and piece.legs == 1
+    else => false
+  }
+}
+
+// Removes the slip stitches that open a line, if they lead to a stitch. Before a loop of chains or
+// a skip they're part of the work, as in an edging, and they stay.
+fn take_travel(edit body: List<Instruction>) -> List<Instruction> {
+  slips = body.find_where(instruction => not is_slip(instruction.action)) else return []
+  leads_to_stitch = match body[slips].action {
+    :chain(_) => body.get(slips + 1)?.action is some(:into(:same, _))
+    :skip(_, _) => false
+    :along(_) | :into(_, _) | :repeat(_, _) => true
+  }
+
+  if not leads_to_stitch { return [] }
+  rest = body.split_off(slips)
+  replace(edit body, rest)
+}
+
+// Removes the instruction at `index` if it's a plain chain, and returns its length.
+fn take_chains(edit body: List<Instruction>, index: Int) -> Size {
+  :chain(count) = body[index].action else return 0
+  _ = body.remove(index)
+  count
+}
+
+// An opening "ch 3 as dc" stands wherever the hook already is, so it needs no "in".
+fn stand_first_chain(edit body: List<Instruction>, target: Target) {
+  if body[0].action is :along(piece) and piece.symbol is :chain_post(_, _) {
+    body[0].action = :into(target, [piece])
+  }
+}
