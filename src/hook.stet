@@ -1,0 +1,168 @@
+// Works one row or round, and decides what each of its stitches is made into.
+import ./notation { Instruction, Piece, Supply, Target }
+import ./stitches { Count, Role, Symbol }
+
+pub type PlaceKind = stitch | chain | space | gap | ring
+
+// Somewhere to put a stitch. `first` and `last` are positions in the row below, counted from 0 in
+// the order that the hook meets them. They're the ends of a space, or the two sides of a gap. In a
+// round, positions wrap around.
+pub data Place { kind: PlaceKind, first: Int, last: Int }
+
+// A chain has no feet, and stitches that are worked together have one for each.
+pub data Stitch { symbol: Symbol, feet: List<Place> }
+
+pub type Obstacle =
+  | too_few(supply: Supply, needed: Int, left: Int)
+  | nothing_worked_yet
+  | no_gap
+  | overshoots(wanted: Int, left: Int)  // a repeat "to last 3" left fewer than 3
+
+// Which time through a repeat it is. `of` is none if the repeat runs to the end.
+pub data Pass { number: Int, of: Count? }
+
+// An instruction that can't be worked, by its offsets. The outermost repeat's pass comes first.
+pub data Snag { obstacle: Obstacle, start: Size, end: Size, passes: List<Pass> = [] }
+
+pub type Hook {
+  below: List<Role>,
+  is_round: Bool,
+  at: Size = 0,  // the first position that hasn't been used or passed
+  pub readonly last_place: Place? = none,
+  pub readonly made: List<Stitch> = [],
+}
+
+pub fn Hook.new(take below: List<Role>, is_round: Bool) -> Hook { Hook { below, is_round } }
+
+pub fn Hook.stitches_left(self) -> Int { @below[@at..].count(role => role is :stitch) }
+
+// Works the instructions in order. If one can't be worked, all that came before it is kept.
+pub fn Hook.work_all(edit self, instructions: [Instruction]) fails Snag {
+  for instruction in instructions { @work(instruction) }
+}
+
+// Slip stitches have carried the hook to where the work really starts. This takes them out of the
+// work and returns their places. A round will come back to what they passed, so that's offered
+// again at its end, apart from the last place if the first stitch `stays` there.
+pub fn Hook.finish_travel(edit self, stays: Bool) -> List<Place> {
+  places = @made.flat_map(slip => slip.feet)
+  @made.clear()
+  if @is_round and places.last() is some(place) {
+    passed = if stays and place.kind is not :gap { place.first } else { @at }
+    @below.append(copy @below[..passed])
+  }
+
+  places
+}
+
+fn Hook.work(edit self, instruction: Instruction) fails Snag {
+  match instruction.action {
+    :chain(count) => @add(Stitch { symbol: :chain, feet: [] }, count)
+    :skip(count, supply) => _ = @use_up(supply, count, instruction)
+    :along(piece) => @work_along(piece, instruction)
+    :into(target, pieces) => @work_into(@aim(target, instruction), pieces)
+    :repeat(body, :exactly(times)) => for done in 0..times {
+      @work_pass(body, Pass { number: done + 1, of: times })
+    }
+    :repeat(body, :until_left(wanted)) => @work_until(body, wanted, instruction)
+  }
+}
+
+fn Hook.work_pass(edit self, body: [Instruction], pass: Pass) fails Snag {
+  @work_all(body) catch snag { fail Snag { ..snag, passes: [pass] + snag.passes } }
+}
+
+// Repeats at least once, and then for as long as there's something for the repeat to start in.
+fn Hook.work_until(edit self, body: [Instruction], wanted: Size, whole: Instruction) fails Snag {
+  supply = notation.first_supply(body) else panic("the parser refuses a repeat that doesn't move")
+  var number = 1
+  loop {
+    @work_pass(body, Pass { number, of: none })
+    left = @find(:stitch, wanted + 1).size
+    if left < wanted { fail snag_at(whole, :overshoots(wanted, left)) }
+    if (wanted > 0 and left == wanted) or @find(supply, 1).is_empty() { return }
+    number += 1
+  }
+}
+
+fn Hook.work_along(edit self, piece: Piece, instruction: Instruction) {
+  places = @use_up(:stitch, piece.count * piece.legs, instruction)
+  for index in 0..piece.count {
+    feet = copy places[index * piece.legs..(index + 1) * piece.legs]
+    @made.push(Stitch { symbol: piece.symbol, feet })
+  }
+
+  @last_place = places.last()
+}
+
+fn Hook.work_into(edit self, place: Place, pieces: [Piece]) {
+  for piece in pieces {
+    legs = if piece.symbol is :chain { 0 } else { piece.legs }
+    @add(Stitch { symbol: piece.symbol, feet: List.filled(legs, place) }, piece.count)
+  }
+
+  @last_place = place
+}
+
+fn Hook.add(edit self, stitch: Stitch, count: Count) { @made.grow_by(count, stitch) }
+
+fn Hook.aim(edit self, target: Target, instruction: Instruction) -> Place {
+  match target {
+    :next(supply) => @use_up(supply, 1, instruction)[0]
+    :same => @last_place else fail snag_at(instruction, :nothing_worked_yet)
+    :ring => Place { kind: :ring, first: 0, last: 0 }
+    :gap => {
+      has_two_sides = if @is_round { @below.size > 1 } else { 0 < @at < @below.size }
+      if not has_two_sides { fail snag_at(instruction, :no_gap) }
+      Place { kind: :gap, first: @at - 1, last: @at }
+    }
+  }
+}
+
+// Moves the hook past the next `needed` places of a kind, and returns them.
+fn Hook.use_up(edit self, supply: Supply, needed: Int, instruction: Instruction) -> List<Place> {
+  require needed > 0
+
+  places = @find(supply, needed)
+  if places.size < needed {
+    fail snag_at(instruction, :too_few(supply, needed, places.size))
+  }
+
+  @at = places[needed - 1].last + 1
+  places
+}
+
+// Returns the next `wanted` places of a kind, or as many as there are.
+fn Hook.find(self, supply: Supply, wanted: Int) -> List<Place> {
+  var places = List<Place>()
+  for position in @at..@below.size {
+    if places.size >= wanted { break }
+    if @offers(supply, position) { places.push(@place_at(supply, position)) }
+  }
+
+  places
+}
+
+fn Hook.offers(self, supply: Supply, position: Size) -> Bool {
+  match supply {
+    :stitch => @below[position] is :stitch
+    :chain => @below[position] is :chain
+    :space => @below[position] is :chain and (position == @at or @below[position - 1] is not :chain)
+  }
+}
+
+fn Hook.place_at(self, supply: Supply, position: Size) -> Place {
+  match supply {
+    :stitch => Place { kind: :stitch, first: position, last: position }
+    :chain => Place { kind: :chain, first: position, last: position }
+    :space => {
+      var last = position
+      while last + 1 < @below.size and @below[last + 1] is :chain { last += 1 }
+      Place { kind: :space, first: position, last }
+    }
+  }
+}
+
+fn snag_at(instruction: Instruction, obstacle: Obstacle) -> Snag {
+  Snag { obstacle, start: instruction.start, end: instruction.end }
+}
