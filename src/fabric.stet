@@ -1,0 +1,159 @@
+// Works a whole pattern, a row or round at a time, until it ends or can't go on.
+import ./hook { Hook, Obstacle, Pass, Place, Snag, Stitch }
+import ./pattern { Form, Pattern, Section, Start }
+import ./stitches { Role }
+
+// A row or a round. Number 0 is the starting chain or ring.
+pub data Course {
+  number: Int,
+  stitches: List<Stitch>,
+  travel: List<Place> = [],
+  chains_before: Size = 0,
+  chains_after: Size = 0,
+  is_joined: Bool = false,
+  is_finished: Bool = true,
+  unworked: Int = 0,  // stitches of the course below that it never reached
+}
+
+// Where in the pattern the chart stops, and why.
+pub data Stop { line: Int, column: Int, instruction: Text, reason: Text }
+
+pub data Fabric { title: Text?, start: Start, courses: List<Course>, stop: Stop? }
+
+pub fn Course.count(self) -> Int { @stitches.count(stitch => stitch.symbol.role() is :stitch) }
+
+pub fn Course.starts_space(self, index: Size) -> Bool {
+  @stitches[index].symbol is :chain and (index == 0 or @stitches[index - 1].symbol is not :chain)
+}
+
+// Returns the count as a pattern would give it, as in "12 sts, 4 sps".
+pub fn Course.tally(self) -> Text {
+  if @number == 0 {
+    return if @stitches.is_empty() { "magic ring" } else { "{@count()} ch" }
+  }
+
+  var spaces = 0
+  for index in 0..@stitches.size {
+    if @starts_space(index) { spaces += 1 }
+  }
+
+  var text = @count().with_noun("st", "sts")
+  if spaces > 0 { text.add(", {spaces.with_noun("sp", "sps")}") }
+  if not @is_finished { text.add(" so far") }
+  text
+}
+
+// Returns the index of the stitch that the next course meets at `position`. A row is turned, so
+// it's met backward.
+pub fn Course.index_at(self, position: Int, form: Form) -> Int {
+  match form {
+    :rows => @stitches.size - 1 - position
+    :rounds => position.floor_mod(@stitches.size)
+  }
+}
+
+pub fn work(written: Pattern) -> Fabric {
+  form = written.start.form()
+  var courses: List<Course> = [starting_course(written.start)]
+  for section in written.sections {
+    for number in section.first..=section.last {
+      (course, stop) = work_course(section, number, courses[courses.size - 1], form)
+      courses.push(course)
+      if stop is not none {
+        return Fabric { title: written.title, start: written.start, courses, stop }
+      }
+    }
+  }
+
+  Fabric { title: written.title, start: written.start, courses, stop: none }
+}
+
+fn starting_course(start: Start) -> Course {
+  length = match start {
+    :chain(count) | :chain_ring(count) => count
+    :magic_ring => 0
+  }
+
+  stitches = List.filled(length, Stitch { symbol: :foundation, feet: [] })
+  Course { number: 0, stitches, is_joined: start is :chain_ring(_) }
+}
+
+fn roles_ahead(below: Course, form: Form) -> List<Role> {
+  roles = below.stitches.map(stitch => stitch.symbol.role())
+  if form is :rows { roles.reversed() } else { roles }
+}
+
+fn work_course(section: Section, number: Int, below: Course, form: Form) -> (Course, Stop?) {
+  var yarn = Hook(roles_ahead(below, form), form is :rounds), travel = List<Place>()
+  {
+    yarn.work_all(section.travel)
+    travel = yarn.finish_travel(stays: section.body[0].action is :into(:same, _))
+    yarn.work_all(section.body)
+  } catch snag {
+    chains_before = if yarn.made.is_empty() { 0 } else { section.chains_before }
+    partial = Course { number, stitches: yarn.made, travel, chains_before, is_finished: false }
+    return (partial, stop_at(section, snag.start, snag.end, explain(snag, number, below, form)))
+  }
+
+  // It's usual to pass over stitches after the last space, and over the chains of a ring.
+  has_passed_rest = yarn.last_place?.kind is some(:space | :ring)
+  course = Course {
+    number,
+    stitches: yarn.made,
+    travel,
+    chains_before: section.chains_before,
+    chains_after: section.chains_after,
+    is_joined: section.is_joined,
+    unworked: if has_passed_rest { 0 } else { yarn.stitches_left() },
+  }
+
+  if section.stated is some(stated) and stated.count != course.count() {
+    made = course.count().with_noun("stitch", "stitches")
+    reason = "{form.noun} {number} makes {made}, but the pattern says {stated.count}"
+    return (course, stop_at(section, stated.start, stated.end, reason))
+  }
+
+  (course, none)
+}
+
+fn stop_at(section: Section, start: Size, end: Size, reason: Str) -> Stop {
+  column = section.text[..start].char_count() + 1
+  Stop { line: section.line, column, instruction: section.text[start..end], reason }
+}
+
+fn explain(snag: Snag, number: Int, below: Course, form: Form) -> Text {
+  passes = snag.passes.filter(pass => pass.of != 1).map(pass_text).join(", ")
+  during = if passes.is_empty() { "" } else { " ({passes})" }
+  "{form.noun} {number}{during} {obstacle_text(snag.obstacle, below, form)}"
+}
+
+fn pass_text(pass: Pass) -> Text {
+  if pass.of is some(times) { "repeat {pass.number} of {times}" } else { "repeat {pass.number}" }
+}
+
+fn obstacle_text(obstacle: Obstacle, below: Course, form: Form) -> Text {
+  match obstacle {
+    :too_few(supply, needed, left) => {
+      needs = "needs {needed.with_noun(supply.noun, supply.plural)} here"
+      if below.stitches.is_empty() {
+        return "{needs}, but a magic ring has none: write \"in ring\""
+      }
+
+      name = if below.number == 0 { "the start" } else { "{form.noun} {below.number}" }
+      "{needs}, but {name} ({below.tally()}) has {left} left"
+    }
+    :nothing_worked_yet => "hasn't been worked into anything yet, so there's no same place"
+    :no_gap => "isn't between two stitches here, so there's no gap"
+    :overshoots(wanted, left) => "should leave {wanted} here, but the repeat leaves {left}"
+  }
+}
+
+// Returns a remark on each course that stops short of the end, which is often a slip in the
+// pattern.
+pub fn Fabric.remarks(self) -> List<Text> {
+  noun = @start.form().noun
+  @courses.filter_map(course => {
+    if course.unworked == 0 { return none }
+    "{noun} {course.number} leaves {course.unworked.with_noun("stitch", "stitches")} unworked"
+  })
+}
