@@ -1,6 +1,8 @@
 // The sizes and slants that stitches would have if nothing pulled on them, in stitch widths.
+import math { tau }
 import ./fabric { Course }
 import ./hook { Place, Stitch }
+import ./pattern { Start }
 
 // Where a leg stands along the course below, as a position that may fall between two stitches,
 // and how far it leans forward, in radians.
@@ -28,13 +30,17 @@ pub fn width(stitch: Stitch) -> F64 {
 
 // Returns the distance between the tops of two neighbors that stand `pitch` times their widths
 // apart.
-pub fn link_length(a: Stitch, b: Stitch, pitch: F64) -> F64 {
+fn link_length(a: Stitch, b: Stitch, pitch: F64) -> F64 {
   across = pitch * (width(a) + width(b)) / 2.0
   rise = if a.feet.is_empty() or b.feet.is_empty() { 0.0 } else { height(a) - height(b) }
   (across * across + rise * rise).sqrt()
 }
 
 pub fn middle(place: Place) -> F64 { F64(place.first + place.last) / 2.0 }
+
+pub fn mean_position(legs: [Leg]) -> F64 { legs.sum(leg => leg.position) / F64(legs.size) }
+
+pub fn mean_lean(legs: [Leg]) -> F64 { legs.sum(leg => leg.lean) / F64(legs.size) }
 
 // Returns the legs of each stitch.
 pub fn legs_of(stitches: [Stitch]) -> List<List<Leg>> {
@@ -119,9 +125,85 @@ fn fit(row: Course, below: Course) -> F64 {
   max(1.0, squeezed_width(covered) / reach)
 }
 
-pub fn stretched_width(stitches: [Stitch]) -> F64 { stitches.sum(width) }
+fn stretched_width(stitches: [Stitch]) -> F64 { stitches.sum(width) }
 
 // Chains take little room, since they can arch out of the way.
-pub fn squeezed_width(stitches: [Stitch]) -> F64 {
+fn squeezed_width(stitches: [Stitch]) -> F64 {
   stitches.sum(stitch => if stitch.symbol is :chain { 0.3 } else { width(stitch) })
+}
+
+pub fn ring_radius(start: Start) -> F64 {
+  if start is :chain_ring(chains) { max(F64(chains) / tau, 0.62) } else { 0.5 }
+}
+
+// How a course is fitted to its place: the distance from each top to the next, and a length that's
+// added to every post.
+pub data Fitting { links: List<F64>, lift: F64 = 0.0 }
+
+pub fn fit_row(stitches: [Stitch], pitch: F64) -> Fitting {
+  links = List.filled_by(max(stitches.size - 1, 0), index => {
+    link_length(stitches[index], stitches[index + 1], pitch)
+  })
+
+  Fitting { links }
+}
+
+// A fan can only open so far, however much its round is stretched.
+const widest_fan_pitch = 1.4
+
+// Fits a round to an arc. A hat doesn't lie flat, so a round that's too short for its circle is
+// spread evenly around it, and one that's too long gets longer posts.
+pub fn fit_round(round: Course, is_closed: Bool, radius: F64, angle: F64) -> Fitting {
+  stitches = round.stitches
+  count = if is_closed { stitches.size } else { max(stitches.size - 1, 0) }
+  if count == 0 { return Fitting { links: [] } }
+  arc = radius * angle
+  in_fans = links_in_fans(stitches)
+  natural = resting_width(stitches) * F64(count) / F64(stitches.size)
+  fan_pitch = (arc / natural).clamp(1.0, widest_fan_pitch)
+  fan_width = natural * F64(in_fans.count(is_in => is_in)) / F64(count)
+  pitch = if fan_width < natural {
+    max((arc - fan_width * fan_pitch) / (natural - fan_width), 1.0)
+  } else {
+    1.0
+  }
+
+  var links = List.filled_by(count, index => {
+    next = stitches[(index + 1) % stitches.size]
+    link_length(stitches[index], next, if in_fans[index] { fan_pitch } else { pitch })
+  })
+
+  if is_closed { links[count - 1] = max(links[count - 1], seam_width(round)) }
+  overhang = if is_closed { 0.0 } else { 4.0 }
+  Fitting { links, lift: max(squeezed_width(stitches) - overhang - arc, 0.0) / max(angle, 1.0) }
+}
+
+// The seam has to hold the round's number, and any turning chain.
+fn seam_width(round: Course) -> F64 {
+  if round.chains_before > 0 { 2.0 } else { 1.5 }
+}
+
+// Returns whether each stitch and the next are in the same fan. A ring isn't a fan.
+fn links_in_fans(stitches: [Stitch]) -> List<Bool> {
+  var in_fans = List<Bool>()
+  while in_fans.size < stitches.size {
+    rest = stitches[in_fans.size..]
+    if has_one_place(rest[0]) and rest[0].feet[0].kind is not :ring {
+      in_fans.grow_by(fan_size(rest) - 1, true)
+    }
+
+    in_fans.push(false)
+  }
+
+  in_fans
+}
+
+// A run of three chains or more keeps enough slack to arch.
+fn resting_width(stitches: [Stitch]) -> F64 {
+  var total = 0.0
+  for run in stitches.chunks_by(stitch => stitch.symbol is :chain) {
+    total += stretched_width(run) * if run.size > 2 and run[0].symbol is :chain { 0.8 } else { 1.0 }
+  }
+
+  total
 }

@@ -1,14 +1,14 @@
 // Finds a place for every stitch. Each has a point at its top, which is tied to its neighbors and
 // to what it's worked into. Courses are added one at a time, and the network is relaxed as it
 // grows.
-import math { pi }
+import math { pi, tau }
 import vectors { vec2 }
 import ./fabric { Course, Fabric }
-import ./gauge { Leg }
-import ./hook { Stitch }
+import ./gauge { Fitting, Leg, mean_lean, mean_position }
+import ./guess { Run }
 import ./network { Hinge, Network, Span, Spring, Stage, Vector, at_point, heading }
 import ./pattern { Form }
-import ./track { Track, side_of, whole }
+import ./track { Track, whole }
 
 // Lengths are in stitch widths, and y points up. Each foot is the very point that it's worked into.
 pub data Placed { top: Vector, feet: List<Vector> }
@@ -46,15 +46,17 @@ pub fn lay_out(work: Fabric) -> List<Tier> {
     network: Network { points: track.pinned_points },
   }
 
-  pitches = gauge.row_pitches(work.courses)
-  builder.add_start(pitches[0])
+  is_rows = builder.form is :rows
+  pitches = if is_rows { gauge.row_pitches(work.courses) } else { [] }
+  if is_rows { builder.add_starting_chain(pitches[0]) } else { builder.add_ring() }
+  lowest_loose = if is_rows { 0 } else { 1 }  // A ring keeps its shape.
   for number in 1..work.courses.size {
-    builder.add_course(number, pitches[number])
+    builder.add_course(number, pitches.get(number))
     builder.relax_from(number, steps_per_course / 4)
-    builder.relax_from(max(number + 1 - loose_courses, 0), steps_per_course)
+    builder.relax_from(max(number + 1 - loose_courses, lowest_loose), steps_per_course)
   }
 
-  builder.relax_from(0, final_steps)
+  if work.courses.size > 1 { builder.relax_from(lowest_loose, final_steps) }
   List.filled_by(work.courses.size, number => builder.tier(number))
 }
 
@@ -73,7 +75,7 @@ fn track_of(work: Fabric, joined: [Joined], number: Int) -> Track {
   }
 }
 
-fn Builder.add_start(edit self, pitch: F64) {
+fn Builder.add_starting_chain(edit self, pitch: F64) {
   stage = @network.stage()
   size = @work.courses[0].stitches.size
   for index in 0..size {
@@ -89,112 +91,120 @@ fn Builder.add_start(edit self, pitch: F64) {
     })
   }
 
-  @joined.push(Joined {
-    stage,
-    legs: List.filled(size, []),
-    posts: List.filled(size, none),
-    is_closed: false,
-  })
+  @joined.push(footless(stage, size, is_closed: false))
 }
 
-fn Builder.add_course(edit self, number: Int, pitch: F64) {
-  course = @work.courses[number]
-  below = track_of(@work, @joined, number - 1)
+fn Builder.add_ring(edit self) {
   stage = @network.stage()
-  legs = gauge.legs_of(course.stitches)
-  positions = positions_of(legs)
-  @network.points.append(first_guess(@network, below, course.stitches, positions))
-  var posts = List<Span?>()
-  for index, stitch in course.stitches {
-    top = stage.points + index
-    posts.push(tie_down(edit @network, below, stitch, legs[index], top))
-    keep_clear(edit @network, below, positions[index], top)
+  size = @work.courses[0].stitches.size
+  for index in 0..size {
+    angle = pi / 2.0 + tau * F64(index) / F64(size)
+    @network.points.push(heading(angle).scale(gauge.ring_radius(@work.start)))
   }
 
-  links = link_lengths(course.stitches, pitch)
-  tie_along(edit @network, stage.points, posts, links, below.side())
-  arch_chains(edit @network, below, course.stitches, legs, stage.points, links)
-  @joined.push(Joined { stage, legs, posts, is_closed: false })
+  @joined.push(footless(stage, size, is_closed: true))
+}
+
+fn footless(stage: Stage, size: Size, is_closed: Bool) -> Joined {
+  Joined { stage, legs: List.filled(size, []), posts: List.filled(size, none), is_closed }
+}
+
+// `row_pitch` is none for a round, which is fitted to the circle that it lands on.
+fn Builder.add_course(edit self, number: Int, row_pitch: F64?) {
+  course = @work.courses[number]
+  stitches = course.stitches
+  below = track_of(@work, @joined, number - 1)
+  stage = @network.stage()
+  is_closed = below.is_closed and closes(course)
+  in_ring = is_in_ring(course, below)
+  radius = gauge.ring_radius(@work.start)
+  legs = gauge.legs_of(stitches)
+  runs = guess.runs_of_chains(stitches, is_closed)
+  perches = guess.perches(stitches, legs, runs, below.size())
+  tops = if in_ring {
+    guess.around_ring(stitches, radius, is_closed)
+  } else {
+    perches.map(perch => guess.above(@network, below, perch))
+  }
+
+  fitting = if row_pitch is some(pitch) {
+    gauge.fit_row(stitches, pitch)
+  } else {
+    fit_round(course, tops, is_closed)
+  }
+
+  @network.points.extend(tops.map(top => top + top.normalize_or_zero().scale(fitting.lift)))
+  var posts = List<Span?>(), resting = copy @network.points[stage.points..]
+  for index, stitch in stitches {
+    top = stage.points + index
+    height = gauge.height(stitch) + fitting.lift
+    if not in_ring {
+      keep_clear(edit @network, below, perches[index].position, top)
+    }
+
+    if stitch.feet.is_empty() {
+      posts.push(none)
+    } else if in_ring {
+      posts.push(tie_to_center(edit @network, radius + height, top))
+    } else {
+      posts.push(tie_down(edit @network, below, legs[index], height, top))
+      resting[index] = resting_top(@network, below, legs[index], height)
+    }
+  }
+
+  tie_along(edit @network, stage.points, posts, fitting.links, below.side())
+  for run in runs {
+    arch(edit @network, stage.points, run, resting, fitting.links, below.side())
+  }
+
+  @joined.push(Joined { stage, legs, posts, is_closed })
+}
+
+// A round that stops well short of its start, as an earflap does, is left open.
+fn closes(round: Course) -> Bool {
+  round.is_finished
+    and round.stitches.size > 2
+    and round.unworked <= if round.is_joined { 3 } else { 1 }
+}
+
+fn is_in_ring(course: Course, below: Track) -> Bool {
+  below.size() == 0 or course.stitches.any(stitch => stitch.feet.first()?.kind is some(:ring))
+}
+
+fn fit_round(round: Course, tops: [Vector], is_closed: Bool) -> Fitting {
+  var radii = List<F64>(), swept = 0.0
+  for index, top in tops {
+    if not round.stitches[index].feet.is_empty() { radii.push(top.length()) }
+    if index > 0 {
+      swept += tops[index - 1].cross(top).atan2(tops[index - 1].dot(top))
+    }
+  }
+
+  if radii.is_empty() { return gauge.fit_row(round.stitches, 1.0) }
+  gauge.fit_round(
+    round,
+    is_closed,
+    radii.sum() / F64(radii.size),
+    if is_closed { tau } else { swept },
+  )
 }
 
 fn span(from: Int, to: Int) -> Span { Span { from: at_point(from), to: at_point(to) } }
 
-fn mean_position(legs: [Leg]) -> F64 { legs.sum(leg => leg.position) / F64(legs.size) }
-
-fn mean_lean(legs: [Leg]) -> F64 { legs.sum(leg => leg.lean) / F64(legs.size) }
-
-// Returns roughly which position of the course below each top is over. These never run backward,
-// so the network starts out with no twist in it.
-fn positions_of(legs: [List<Leg>]) -> List<F64> {
-  var positions = List<F64>()
-  for index, own in legs {
-    if own.is_empty() { continue }
-    position = mean_position(own) + 0.3 * mean_lean(own)
-    chains = index - positions.size
-    from = positions.last() else position - F64(chains + 1)
-    for step in 1..=chains {
-      positions.push(from + (position - from) * F64(step) / F64(chains + 1))
-    }
-
-    positions.push(position)
-  }
-
-  while positions.size < legs.size { positions.push((positions.last() else -1.0) + 1.0) }
-  positions
-}
-
-// Stands each stitch straight up, and lifts each run of chains into an arch.
-fn first_guess(
-  network: Network,
-  below: Track,
-  stitches: [Stitch],
-  positions: [F64],
-) -> List<Vector> {
-  heights = guess_heights(stitches, positions)
-  List.filled_by(stitches.size, index => {
-    position = positions[index]
-    up = below.up(network, position)
-    past_end = if below.form is :rows {
-      position - position.clamp(0.0, F64(below.size() - 1))
-    } else {
-      0.0
-    }
-
-    forward = up.rotate(heading(-below.side() * pi / 2.0))
-    network.locate(below.anchor(position)) + up.scale(heights[index]) + forward.scale(past_end)
-  })
-}
-
-fn guess_heights(stitches: [Stitch], positions: [F64]) -> List<F64> {
-  var heights = List<F64>()
-  for index, stitch in stitches {
-    if stitch.feet.is_empty() { continue }
-    to = gauge.height(stitch)
-    from = heights.last() else to
-    links = index - heights.size + 1
-    chord = positions[index] - positions[max(index - links, 0)]
-    bulge = max(F64(links * links) - chord * chord, 0.0).sqrt() * 0.4
-    for step in 1..links {
-      share = F64(step) / F64(links)
-      heights.push(max(from + (to - from) * share + bulge * (pi * share).sin(), clearance))
-    }
-
-    heights.push(to)
-  }
-
-  heights.grow_to(stitches.size, heights.last() else 1.0)
-  heights
+fn tie_to_center(edit network: Network, length: F64, top: Int) -> Span {
+  post = Span { from: track.origin, to: at_point(top) }
+  network.springs.push(Spring { span: post, length, stiffness: post_stiffness })
+  post
 }
 
 // Ties a stitch's top to each place that it's worked into, and returns its post.
-fn tie_down(edit network: Network, below: Track, stitch: Stitch, legs: [Leg], top: Int) -> Span? {
-  if legs.is_empty() { return none }
+fn tie_down(edit network: Network, below: Track, legs: [Leg], height: F64, top: Int) -> Span {
   post = Span { from: below.anchor(mean_position(legs)), to: at_point(top) }
   weight = 1.0 / F64(legs.size)
   for leg in legs {
     arm = Span { from: below.anchor(leg.position), to: at_point(top) }
     reach = (network.locate(arm.from) - network.locate(post.from)).length()
-    length = vec2(gauge.height(stitch), reach).length()
+    length = vec2(height, reach).length()
     network.springs.push(Spring { span: arm, length, stiffness: post_stiffness * weight })
     (from, to) = if leg.place.kind is :space {
       (F64(leg.place.first), F64(leg.place.last))
@@ -221,12 +231,6 @@ fn keep_clear(edit network: Network, below: Track, position: F64, top: Int) {
   }
 }
 
-fn link_lengths(stitches: [Stitch], pitch: F64) -> List<F64> {
-  List.filled_by(max(stitches.size - 1, 0), index => {
-    gauge.link_length(stitches[index], stitches[index + 1], pitch)
-  })
-}
-
 // Ties each top to the next. If there are as many links as tops, the last one closes a round.
 fn tie_along(edit network: Network, first: Int, posts: [Span?], links: [F64], side: F64) {
   for index, length in links {
@@ -251,43 +255,33 @@ fn tie_along(edit network: Network, first: Int, posts: [Span?], links: [F64], si
   }
 }
 
-// Bends each run of chains into the arc that takes up its slack between the stitches at its ends.
-fn arch_chains(
-  edit network: Network,
-  below: Track,
-  stitches: [Stitch],
-  legs: [List<Leg>],
-  first: Int,
-  links: [F64],
-) {
-  var run_start = 0
-  for run in stitches.chunks_by(stitch => stitch.feet.is_empty()) {
-    (from, to) = (run_start - 1, run_start + run.size)
-    run_start = to
-    if not run[0].feet.is_empty() { continue }
-    var bend = least_bend
-    if from >= 0 and to < stitches.size {
-      chord = resting_top(network, below, stitches[to], legs[to])
-        - resting_top(network, below, stitches[from], legs[from])
-      slack = max(1.0 - chord.length() / links[from..to].sum(), 0.0)
-      bend = max((28.0 * slack).sqrt() / F64(to - from), least_bend)
-    }
+// Bends a run of chains into the arc that takes up its slack between the stitches at its ends.
+fn arch(edit network: Network, first: Int, run: Run, resting: [Vector], links: [F64], side: F64) {
+  size = resting.size
+  var bend = least_bend
+  if run.before is some(from) and run.after is some(to) {
+    chord = (resting[to % size] - resting[from.floor_mod(size)]).length()
+    var length = 0.0
+    for index in from..to { length += links[index.floor_mod(size)] }
+    bend = max((28.0 * max(1.0 - chord / length, 0.0)).sqrt() / F64(to - from), least_bend)
+  }
 
-    for index in max(from + 1, 1)..min(to, links.size) {
-      network.hinges.push(Hinge {
-        base: span(first + index - 1, first + index),
-        arm: span(first + index, first + (index + 1) % stitches.size),
-        turn: heading(-below.side() * bend),
-        stiffness: arch_stiffness,
-      })
-    }
+  for index in run.start..run.end {
+    if links.size < size and (index == 0 or index == size - 1) { continue }
+    network.hinges.push(Hinge {
+      base: span(first + (index - 1).floor_mod(size), first + index),
+      arm: span(first + index, first + (index + 1) % size),
+      turn: heading(-side * bend),
+      stiffness: arch_stiffness,
+    })
   }
 }
 
-fn resting_top(network: Network, below: Track, stitch: Stitch, legs: [Leg]) -> Vector {
+// Returns where a top would be if its neighbors didn't pull on it.
+fn resting_top(network: Network, below: Track, legs: [Leg], height: F64) -> Vector {
   position = mean_position(legs)
   post = below.up(network, position).rotate(heading(-below.side() * mean_lean(legs)))
-  network.locate(below.anchor(position)) + post.scale(gauge.height(stitch))
+  network.locate(below.anchor(position)) + post.scale(height)
 }
 
 fn Builder.tier(self, number: Int) -> Tier {
@@ -299,8 +293,16 @@ fn Builder.tier(self, number: Int) -> Tier {
 
   below = track_of(@work, @joined, number - 1)
   stitches = List.filled_by(joined.legs.size, index => {
-    feet = joined.legs[index].map(leg => @network.locate(below.anchor(leg.position)))
-    Placed { top: @network.points[joined.stage.points + index], feet }
+    top = @network.points[joined.stage.points + index]
+    feet = joined.legs[index].map(leg => {
+      if leg.place.kind is :ring {
+        return top.normalize_or_zero().scale(gauge.ring_radius(@work.start))
+      }
+
+      @network.locate(below.anchor(leg.position))
+    })
+
+    Placed { top, feet }
   })
 
   course = @work.courses[number]

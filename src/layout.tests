@@ -34,3 +34,30 @@ test "increases and decreases make a ripple" {
   tops = tiers[4].stitches.map(placed => placed.top.y)
   expect tops[14] - tops[10] > 1.0 and tops[25] - tops[29] > 1.0
 }
+
+const crown = "Start: ring\nRound 1: 12 dc in ring\nRound 2: dc inc around\n"
+
+fn gaps_around(tier: Tier) -> List<F64> {
+  tops = tier.stitches.map(placed => placed.top)
+  List.filled_by(tops.size, index => distance(tops[index], tops[(index + 1) % tops.size]))
+}
+
+test "a hat's rounds are even circles that run counterclockwise, even where it stops growing" {
+  tiers = tiers_of("{crown}Round 3: [dc, dc inc] around\nRounds 4-8: dc around")
+  for number in 1..=8 {
+    tops = tiers[number].stitches.map(placed => placed.top)
+    expect tops.all(top => (top.length() - 0.5 - 2.2 * F64(number)).abs() < 0.4)
+    for index in 1..tops.size { expect tops[index - 1].cross(tops[index]) > 0.0 }
+    gaps = gaps_around(tiers[number])
+    expect gaps.all(gap => 0.7 * gaps[0] < gap < 1.4 * gaps[0])
+  }
+}
+
+test "a ruffled round gets longer posts, so that its tops don't pile up" {
+  expect gaps_around(tiers_of("{crown}Round 3: 4 dc in next around")[3]).all(gap => gap > 0.8)
+}
+
+test "a round that stops halfway isn't pulled shut" {
+  half = tiers_of("{crown}Round 3: [dc, dc inc] x6, 99 dc")[3].stitches
+  expect distance(half[0].top, half[half.size - 1].top) > 12.0
+}

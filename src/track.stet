@@ -31,9 +31,13 @@ pub fn Track.size(self) -> Int { @course.stitches.size }
 
 pub fn Track.point(self, position: Int) -> Int { @first_point + @course.index_at(position, @form) }
 
-// A position past the end of a row gives its end.
+// A position past the end of a row gives that end. A round has no ends.
+pub fn Track.nearest_inside(self, position: F64) -> F64 {
+  if @form is :rows { position.clamp(0.0, F64(@size() - 1)) } else { position }
+}
+
 pub fn Track.anchor(self, position: F64) -> Anchor {
-  inside = if @form is :rows { position.clamp(0.0, F64(@size() - 1)) } else { position }
+  inside = @nearest_inside(position)
   before = whole(inside.floor())
   Anchor { a: @point(before), b: @point(whole(inside.ceil())), share: inside - F64(before) }
 }
