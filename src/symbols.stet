@@ -1,0 +1,116 @@
+// The standard symbols, as pen strokes. Lengths are in stitch widths, and y points up.
+import vectors { vec2 }
+import ./gauge
+import ./hook { Place, Stitch }
+import ./layout { Placed }
+import ./network { Vector }
+import ./stitches { Kind }
+
+// A line has two points, and a curve has its control point between them. An oval or a circle has
+// the two ends of its longest diameter, and a dot has its center.
+pub type Figure = line | curve | oval | circle | dot
+
+pub data Stroke { figure: Figure, points: List<Vector> }
+
+const bar_width = 0.66
+const cross_width = 0.56
+const slash_spacing = 0.3
+const longest_oval = 1.1
+
+// `along` is the way that the yarn runs past the stitch, and is as long as the room it has there.
+// A stitch's legs come first in its strokes, and each is drawn from its foot.
+pub fn draw(stitch: Stitch, placed: Placed, along: Vector) -> List<Stroke> {
+  feet = List.filled_by(stitch.feet.size, index => {
+    lifted(placed.feet[index], placed.top, stitch.feet[index])
+  })
+
+  match stitch.symbol {
+    :foundation | :chain => [oval(placed.top, along)]
+    :chain_post(chains, _) => ovals_along(feet[0], feet[0].mix(placed.top, 0.5), placed.top, chains)
+    :post(:slip) => [dot(placed.top)]
+    :post(kind) => post(kind, feet, placed.top, is_cluster: gauge.has_one_place(stitch))
+  }
+}
+
+pub fn dot(center: Vector) -> Stroke { Stroke { figure: :dot, points: [center] } }
+
+pub fn circle(radius: F64) -> Stroke {
+  Stroke { figure: :circle, points: [vec2(-radius, 0.0), vec2(radius, 0.0)] }
+}
+
+// Strings `count` chains along a curve.
+pub fn ovals_along(from: Vector, control: Vector, to: Vector, count: Size) -> List<Stroke> {
+  List.filled_by(count, index => {
+    start = on_curve(from, control, to, F64(index) / F64(count))
+    end = on_curve(from, control, to, F64(index + 1) / F64(count))
+    oval(start.mix(end, 0.5), (end - start).scale(1.08))
+  })
+}
+
+// Turns a vector a quarter turn counterclockwise.
+pub fn leftward(vector: Vector) -> Vector { vec2(-vector.y, vector.x) }
+
+fn on_curve(from: Vector, control: Vector, to: Vector, share: F64) -> Vector {
+  from.mix(control, share).mix(control.mix(to, share), share)
+}
+
+fn line(from: Vector, to: Vector) -> Stroke { Stroke { figure: :line, points: [from, to] } }
+
+fn line_through(center: Vector, whole: Vector) -> Stroke {
+  line(center - whole.scale(0.5), center + whole.scale(0.5))
+}
+
+fn oval(center: Vector, room: Vector) -> Stroke {
+  half = room.normalize_or_zero().scale(min(0.86 * room.length(), longest_oval) / 2.0)
+  Stroke { figure: :oval, points: [center - half, center + half] }
+}
+
+// A foot stops just short of what it points to, so that the two symbols don't touch.
+fn lifted(foot: Vector, top: Vector, place: Place) -> Vector {
+  margin = match place.kind {
+    :stitch | :ring => 0.3
+    :chain | :space => 0.36
+    :gap => 0.0
+  }
+
+  foot + (top - foot).normalize_or_zero().scale(min(margin, (top - foot).length() / 2.0))
+}
+
+fn post(kind: Kind, feet: [Vector], top: Vector, is_cluster: Bool) -> List<Stroke> {
+  up = (top - feet[0].mix(feet[feet.size - 1], 0.5)).normalize_or_zero()
+  var legs = List<Stroke>(), crossings = List<Stroke>()
+  for index, foot in feet {
+    bow = if is_cluster { F64(2 * index + 1 - feet.size) * gauge.cluster_leg_gap } else { 0.0 }
+    control = foot.mix(top, 0.5) + leftward(up).scale(bow)
+    legs.push(
+      if bow == 0.0 {
+        line(foot, top)
+      } else {
+        Stroke { figure: :curve, points: [foot, control, top] }
+      }
+    )
+    share = if feet.size > 1 and not is_cluster { 0.4 } else { 0.52 }
+    center = on_curve(foot, control, top, share)
+    size = if feet.size > 1 { 0.7 } else { 1.0 }
+    crossings.append(cross_marks(kind, center, (top - foot).normalize_or_zero(), size))
+  }
+
+  if kind is not :single {
+    crossings.push(line_through(top, leftward(up).scale(bar_width)))
+  }
+
+  legs + crossings
+}
+
+// A single crochet's leg has a level cross, and a taller one has a slash for each yarn over.
+fn cross_marks(kind: Kind, center: Vector, up: Vector, size: F64) -> List<Stroke> {
+  if kind is :single {
+    return [line_through(center, leftward(up).scale(cross_width * size))]
+  }
+
+  slash = (leftward(up).scale(0.42) + up.scale(0.24)).scale(size)
+  List.filled_by(kind.slashes, index => {
+    offset = (F64(index) - F64(kind.slashes - 1) / 2.0) * slash_spacing
+    line_through(center + up.scale(offset), slash)
+  })
+}
