@@ -14,7 +14,7 @@ import ./track { Track, whole }
 pub data Placed { top: Vector, feet: List<Vector> }
 
 // The places of one course's stitches, and of the slip stitches that travel to its start.
-pub data Tier { stitches: List<Placed>, travel: List<Vector> }
+pub data Tier { stitches: List<Placed>, travel: List<Vector>, is_closed: Bool }
 
 // How hard each kind of tie holds. Only their ratios matter.
 const post_stiffness = 4.0
@@ -288,7 +288,11 @@ fn Builder.tier(self, number: Int) -> Tier {
   joined = @joined[number]
   if number == 0 {
     tops = @network.points[joined.stage.points..][..joined.legs.size]
-    return Tier { stitches: tops.map(top => Placed { top, feet: [] }), travel: [] }
+    return Tier {
+      stitches: tops.map(top => Placed { top, feet: [] }),
+      travel: [],
+      is_closed: joined.is_closed,
+    }
   }
 
   below = track_of(@work, @joined, number - 1)
@@ -313,5 +317,5 @@ fn Builder.tier(self, number: Int) -> Tier {
     @network.locate(below.anchor(position)) + below.up(@network, position).scale(0.4)
   })
 
-  Tier { stitches, travel }
+  Tier { stitches, travel, is_closed: joined.is_closed }
 }

@@ -1,0 +1,38 @@
+fn drawing_of(text: Str) -> Drawing {
+  work = fabric.work(pattern.parse(text))
+  draw(work, layout.lay_out(work))
+}
+
+fn figures(glyphs: [Glyph]) -> List<Text> {
+  glyphs.map(symbol => symbol.marks.map(mark => "{mark.figure}").join(" "))
+}
+
+test "a row's label is beside its start, clear of its symbols" {
+  layers = drawing_of("Start: ch 4\nRows 1-2: ch 2, dc to end").layers
+  [some(start), some(first), some(second)] = layers.map(layer => layer.label) else panic("no label")
+  expect (start.text, first.text, second.text) == ("4 ch", "Row 1: 4 sts", "Row 2: 4 sts")
+  xs = layers[1].glyphs.flat_map(
+    symbol => symbol.marks.flat_map(mark => mark.points.map(point => point.x))
+  )
+  expect first.reach is :rightward and xs.all(x => x < first.at.x)
+  expect second.reach is :leftward and xs.all(x => x > second.at.x)
+}
+
+test "a ring, turning chains, traveling slip stitches and joins are drawn but not counted" {
+  layers = drawing_of("""
+    Start: ring
+    Round 1: ch 2, 8 hdc in ring, join
+    Round 2: sl st, ch 1, inc around
+    """).layers
+  expect figures(layers[0].glyphs) == ["circle"]
+  expect figures(layers[1].glyphs.filter(symbol => symbol.role is none)) == ["oval oval", "dot"]
+  expect layers[1].glyphs.count(symbol => symbol.role is some(:stitch)) == 8
+  expect layers[1].label?.text == "1"
+}
+
+test "a chart that stops is flagged at the last stitch that was made" {
+  stopped = drawing_of("Start: ch 4\nRow 1: 2 dc, 3 dc")
+  expect stopped.flag == stopped.layers[1].glyphs[1].marks[0].points[1]
+  expect drawing_of("Start: ring\nRound 1: sc").flag == Point { x: 0, y: 0 }
+  expect drawing_of("Start: ch 4\nRow 1: 4 dc").flag is none
+}
