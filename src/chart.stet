@@ -16,7 +16,7 @@ const turning_chain_length = 0.75
 pub fn draw(work: Fabric, tiers: [Tier]) -> Drawing {
   form = work.start.form()
   var layers = List<Layer>()
-  for number, course in work.courses {
+  for number in 0..work.courses.size {
     layers.push(Layer { number, glyphs: glyphs_of(work, tiers, number), label: none })
   }
 

@@ -1,13 +1,17 @@
 import cli
 import io
+import ./chart
 import ./fabric { Fabric }
+import ./layout
 import ./listing
 import ./pattern
+import ./svg
 
 // Turns a written crochet pattern into a symbol chart.
 data Options {
   file: cli.File?,  // the pattern, or else standard input
   out: cli.File?,   // save to this file instead of printing
+  list: Bool,       // say what each stitch is made into, instead of drawing it
 }
 
 Options is cli.Cli { file as "PATTERN", out as "-o --out" }
@@ -33,13 +37,15 @@ fn main() -> u8 {
   }
 
   work = fabric.work(written)
-  output = listing.list_stitches(work)
+  output = if options.list { listing.list_stitches(work) } else { picture_of(work) }
   io.save_or_print(options.out?.path(), add => add(output)) catch e {
     return complain(output_lost, e.unquoted())
   }
 
   report(work)
 }
+
+fn picture_of(work: Fabric) -> Text { svg.page(work, chart.draw(work, layout.lay_out(work))) }
 
 fn would_overwrite_pattern(options: Options) -> Bool {
   options.file is some(file)

@@ -21,16 +21,16 @@ fn refusal(exit_code: Int, message: Str) -> CommandResult {
 
 test "the pattern comes from a file or standard input, and is printed or saved" with scenarios {
   with_tool(() => {
-    expect run_command("swatch.txt") == CommandResult { stdout: swatch_listing }
-    expect run_command("", input: swatch) == CommandResult { stdout: swatch_listing }
-    expect run_command("swatch.txt -o out") == CommandResult {}
+    expect run_command("swatch.txt --list") == CommandResult { stdout: swatch_listing }
+    expect run_command("--list", input: swatch) == CommandResult { stdout: swatch_listing }
+    expect run_command("swatch.txt --list -o out") == CommandResult {}
     expect read_file("out") == swatch_listing
   })
 }
 
 test "a pattern that stops gives what came before, says where, and exits with 1" with scenarios {
   with_tool(() => {
-    expect run_command("", input: "{swatch}Row 2: dc, 3 dc\nRow 3: sc") == CommandResult {
+    expect run_command("--list", input: "{swatch}Row 2: dc, 3 dc\nRow 3: sc") == CommandResult {
       exit_code: 1,
       stdout: "{swatch_listing}Row 2: 1 st so far\n  st 1: dc in st 3\n",
       stderr: "crochet-chart: line 3, column 12: stopped at \"3 dc\": "
@@ -63,5 +63,13 @@ test "bad input is refused, and nothing is written" with scenarios {
 test "output that can't be saved exits with 3" with scenarios {
   with_tool(() => {
     expect run_command("swatch.txt -o nowhere/out").exit_code == 3
+  })
+}
+
+test "the chart is an SVG, and one that stops is still saved" with scenarios {
+  with_tool(() => {
+    expect run_command("swatch.txt").stdout.starts_with("<svg ")
+    expect run_command("-o out", input: "{swatch}Row 2: 4 dc").exit_code == 1
+    expect (read_file("out") else "").contains("row 2 needs 4 stitches here")
   })
 }
