@@ -138,10 +138,11 @@ fn turning_chain(count: Size, first: Placed, turned_at: Vector?, side: F64) -> L
   symbols.ovals_along(start, start.mix(end, 0.5) + outward.scale(bow), end, count)
 }
 
-// Returns the points of a layer's strokes and of the layers on each side of it, with their middles.
+// Returns points along the strokes and labels of a layer, and of the layer on each side of it.
 fn ink_near(layers: [Layer], number: Int) -> List<Point> {
   var ink = List<Point>()
   for layer in layers[max(number - 1, 0)..min(number + 2, layers.size)] {
+    if layer.label is some(label) and label.reach is :centered { ink.push(label.at) }
     for mark in layer.glyphs.flat_map(symbol => symbol.marks) {
       (first, last) = (mark.points[0], mark.points[mark.points.size - 1])
       for step in 0..=4 {

@@ -119,10 +119,9 @@ fn fit(row: Course, below: Course) -> F64 {
   from = below.index_at(feet[feet.size - 1].last, :rows)
   covered = below.stitches[from..below.index_at(feet[0].first, :rows) + 1]
   overhang = 2.0 * (row.stitches.map(height).max() else panic("a row with feet has a stitch"))
-  room = give * (stretched_width(covered) + overhang)
-  reach = give * (stretched_width(row.stitches) + overhang)
-  if squeezed_width(row.stitches) > room { return room / squeezed_width(row.stitches) }
-  max(1.0, squeezed_width(covered) / reach)
+  crowding = squeezed_width(row.stitches) / (stretched_width(covered) + overhang)
+  gathering = squeezed_width(covered) / (stretched_width(row.stitches) + overhang)
+  if crowding > give { 1.0 / crowding } else if gathering > give { gathering } else { 1.0 }
 }
 
 fn stretched_width(stitches: [Stitch]) -> F64 { stitches.sum(width) }
@@ -141,15 +140,27 @@ pub fn ring_radius(start: Start) -> F64 {
 pub data Fitting { links: List<F64>, lift: F64 = 0.0 }
 
 pub fn fit_row(stitches: [Stitch], pitch: F64) -> Fitting {
-  links = List.filled_by(max(stitches.size - 1, 0), index => {
-    link_length(stitches[index], stitches[index + 1], pitch)
-  })
-
-  Fitting { links }
+  Fitting { links: spread(stitches, max(stitches.size - 1, 0), pitch) }
 }
 
-// A fan can only open so far, however much its round is stretched.
 const widest_fan_pitch = 1.4
+
+// Returns the first `count` links, stretched by `pitch` on average. A fan can only open so far, so
+// the links between fans make up the rest.
+fn spread(stitches: [Stitch], count: Size, pitch: F64) -> List<F64> {
+  in_fans = links_in_fans(stitches)[..count]
+  inside = F64(in_fans.count(is_in => is_in))
+  fan_pitch = min(pitch, widest_fan_pitch)
+  List.filled_by(count, index => {
+    own = if in_fans[index] {
+      fan_pitch
+    } else {
+      (pitch * F64(count) - fan_pitch * inside) / (F64(count) - inside)
+    }
+
+    link_length(stitches[index], stitches[(index + 1) % stitches.size], own)
+  })
+}
 
 // Fits a round to an arc. A hat doesn't lie flat, so a round that's too short for its circle is
 // spread evenly around it, and one that's too long gets longer posts.
@@ -158,21 +169,8 @@ pub fn fit_round(round: Course, is_closed: Bool, radius: F64, angle: F64) -> Fit
   count = if is_closed { stitches.size } else { max(stitches.size - 1, 0) }
   if count == 0 { return Fitting { links: [] } }
   arc = radius * angle
-  in_fans = links_in_fans(stitches)
   natural = resting_width(stitches) * F64(count) / F64(stitches.size)
-  fan_pitch = (arc / natural).clamp(1.0, widest_fan_pitch)
-  fan_width = natural * F64(in_fans.count(is_in => is_in)) / F64(count)
-  pitch = if fan_width < natural {
-    max((arc - fan_width * fan_pitch) / (natural - fan_width), 1.0)
-  } else {
-    1.0
-  }
-
-  var links = List.filled_by(count, index => {
-    next = stitches[(index + 1) % stitches.size]
-    link_length(stitches[index], next, if in_fans[index] { fan_pitch } else { pitch })
-  })
-
+  var links = spread(stitches, count, max(arc / natural, 1.0))
   if is_closed { links[count - 1] = max(links[count - 1], seam_width(round)) }
   overhang = if is_closed { 0.0 } else { 4.0 }
   Fitting { links, lift: max(squeezed_width(stitches) - overhang - arc, 0.0) / max(angle, 1.0) }

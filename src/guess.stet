@@ -10,6 +10,14 @@ import ./track { Track }
 // round those may be past the seam, and so below 0 or beyond the last index.
 pub data Run { start: Int, end: Int, before: Int?, after: Int? }
 
+// Chains between two stitches in the same place make a corner, as in a granny square.
+pub fn Run.is_corner(self, stitches: [Stitch]) -> Bool {
+  @before is some(from)
+    and @after is some(to)
+    and stitches[from.floor_mod(stitches.size)].feet.last()
+      == stitches[to % stitches.size].feet.first()
+}
+
 pub fn runs_of_chains(stitches: [Stitch], is_closed: Bool) -> List<Run> {
   size = stitches.size
   var before: Int? = none, past_seam: Int? = none
@@ -33,52 +41,87 @@ pub fn runs_of_chains(stitches: [Stitch], is_closed: Bool) -> List<Run> {
   runs
 }
 
-// A top is `height` above `position` of the course below.
-pub data Perch { position: F64, height: F64 }
-
-// Stands each stitch nearly straight up, and lifts each run of chains into an arch.
-pub fn perches(stitches: [Stitch], legs: [List<Leg>], runs: [Run], lap: Int) -> List<Perch> {
-  var all = List.filled_by(stitches.size, index => {
-    if legs[index].is_empty() { return Perch { position: F64(index), height: 1.0 } }
-    position = mean_position(legs[index]) + 0.3 * mean_lean(legs[index])
-    Perch { position, height: gauge.height(stitches[index]) }
+// Returns roughly which position of the course below each top is over. These never run backward.
+// `lap` is the size of the course below.
+pub fn positions_of(legs: [List<Leg>], runs: [Run], lap: Int) -> List<F64> {
+  var positions = List.filled_by(legs.size, index => {
+    own = legs[index]
+    if own.is_empty() { F64(index) } else { mean_position(own) + 0.3 * mean_lean(own) }
   })
 
   for run in runs {
     for index in run.start..run.end {
-      all[index] = match (run.before, run.after) {
-        (some(from), some(to)) =>
-          on_arch(perch_at(all, from, lap), perch_at(all, to, lap), index - from, to - from)
-        (some(end), none) | (none, some(end)) => Perch {
-          position: all[end].position + F64(index - end),
-          height: max(all[end].height, 1.0),
+      positions[index] = match (run.before, run.after) {
+        (some(from), some(to)) => {
+          start = position_at(positions, from, lap)
+          start + (position_at(positions, to, lap) - start) * F64(index - from) / F64(to - from)
         }
-        (none, none) => all[index]
+        (some(end), none) | (none, some(end)) => positions[end] + F64(index - end)
+        (none, none) => positions[index]
       }
     }
   }
 
-  all
+  positions
 }
 
-fn perch_at(all: [Perch], index: Int, lap: Int) -> Perch {
-  perch = all[index.floor_mod(all.size)]
-  Perch { ..perch, position: perch.position + F64(lap * index.floor_div(all.size)) }
+fn position_at(positions: [F64], index: Int, lap: Int) -> F64 {
+  positions[index.floor_mod(positions.size)] + F64(lap * index.floor_div(positions.size))
 }
 
-fn on_arch(from: Perch, to: Perch, step: Int, links: Int) -> Perch {
-  share = F64(step) / F64(links)
-  chord = to.position - from.position
-  bulge = 0.4 * max(F64(links).powi(2) - chord * chord, 0.0).sqrt()
-  height = from.height + (to.height - from.height) * share + bulge * (pi * share).sin()
-  Perch { position: from.position + chord * share, height: max(height, 1.0) }
+// Stands each stitch nearly straight up, and throws each run of chains from one top to the next.
+pub fn tops_of(
+  network: Network,
+  below: Track,
+  stitches: [Stitch],
+  runs: [Run],
+  positions: [F64],
+) -> List<Vector> {
+  var tops = List.filled_by(stitches.size, index => {
+    height = if stitches[index].feet.is_empty() { 1.2 } else { gauge.height(stitches[index]) }
+    above(network, below, positions[index], height)
+  })
+
+  for run in runs {
+    (some(from), some(to)) = (run.before, run.after) else continue
+    (start, end) = (tops[from.floor_mod(tops.size)], tops[to % tops.size])
+    passed = position_at(positions, to, below.size()) - position_at(positions, from, below.size())
+    for index in run.start..run.end {
+      share = F64(index - from) / F64(to - from)
+      tops[index] = match below.form {
+        :rows => on_arch(start, end, F64(to - from), share, below.side())
+        :rounds =>
+          on_curved_arch(start, end, F64(to - from), share, tau * passed / F64(below.size()))
+      }
+    }
+  }
+
+  tops
 }
 
-pub fn above(network: Network, below: Track, perch: Perch) -> Vector {
-  up = below.up(network, perch.position)
+fn above(network: Network, below: Track, position: F64, height: F64) -> Vector {
+  up = below.up(network, position)
   forward = up.rotate(heading(-below.side() * pi / 2.0))
-  past_end = perch.position - below.nearest_inside(perch.position)
-  network.locate(below.anchor(perch.position)) + up.scale(perch.height) + forward.scale(past_end)
+  past_end = position - below.nearest_inside(position)
+  network.locate(below.anchor(position)) + up.scale(height) + forward.scale(past_end)
+}
+
+fn bulge(length: F64, chord: F64, share: F64) -> F64 {
+  0.42 * max(length * length - chord * chord, 0.0).sqrt() * (pi * share).sin()
+}
+
+fn on_arch(start: Vector, end: Vector, length: F64, share: F64, side: F64) -> Vector {
+  outward = (end - start).normalize_or_zero().rotate(heading(side * pi / 2.0))
+  start.mix(end, share) + outward.scale(bulge(length, (end - start).length(), share))
+}
+
+// In a round an arch goes around the center. `rough_angle` says which way, and how many times.
+fn on_curved_arch(start: Vector, end: Vector, length: F64, share: F64, rough_angle: F64) -> Vector {
+  shortest = start.cross(end).atan2(start.dot(end))
+  angle = shortest + tau * ((rough_angle - shortest) / tau).round()
+  radius = start.length() + (end.length() - start.length()) * share
+  direction = start.normalize_or_zero().rotate(heading(angle * share))
+  direction.scale(radius + bulge(length, radius * angle, share))
 }
 
 // Spaces tops around a ring, counterclockwise from 12 o'clock.

@@ -4,6 +4,7 @@
 import math { pi, tau }
 import vectors { vec2 }
 import ./fabric { Course, Fabric }
+import ./hook { Stitch }
 import ./gauge { Fitting, Leg, mean_lean, mean_position }
 import ./guess { Run }
 import ./network { Hinge, Network, Span, Spring, Stage, Vector, at_point, heading }
@@ -19,14 +20,16 @@ pub data Tier { stitches: List<Placed>, travel: List<Vector>, is_closed: Bool }
 // How hard each kind of tie holds. Only their ratios matter.
 const post_stiffness = 4.0
 const yarn_stiffness = 1.5
-const chain_stiffness = 4.0
+const chain_stiffness = 1.5
 const clearance_stiffness = 3.0
 const lean_stiffness = 1.0
 const order_stiffness = 0.15
-const arch_stiffness = 0.5
-const level_stiffness = 0.15
+const arch_stiffness = 1.5
+const blocking_stiffness = 12.0
+const level_stiffness = 0.5
 
 const clearance = 0.85
+const corner_sharpness = 1.2
 const least_bend = 0.15  // radians at each chain
 
 // As a course is added, it and the few below it are relaxed. At the end, they all are.
@@ -57,7 +60,23 @@ pub fn lay_out(work: Fabric) -> List<Tier> {
   }
 
   if work.courses.size > 1 { builder.relax_from(lowest_loose, final_steps) }
+  if not is_rows { stand_upright(edit builder.network.points) }
   List.filled_by(work.courses.size, number => builder.tier(number))
+}
+
+// Turns a square so that it sits on a side. A shape that's nearly round is left as it is.
+fn stand_upright(edit points: [Vector]) {
+  turns = List.filled_by(90, degrees => heading(F64(degrees - 45).to_radians()))
+  areas = turns.map(turn => box_area(points.map(point => point.rotate(turn))))
+  best = areas.find_min_by(area => area) else panic("there are 90 turns")
+  if areas.all(area => area < 1.12 * areas[best]) { return }
+  for edit point in points { point = point.rotate(turns[best]) }
+}
+
+fn box_area(points: [Vector]) -> F64 {
+  var low = Vector.zero(), high = Vector.zero()
+  for point in points { (low, high) = (low.min(point), high.max(point)) }
+  (high.x - low.x) * (high.y - low.y)
 }
 
 fn Builder.relax_from(edit self, number: Int, steps: Int) {
@@ -120,17 +139,18 @@ fn Builder.add_course(edit self, number: Int, row_pitch: F64?) {
   radius = gauge.ring_radius(@work.start)
   legs = gauge.legs_of(stitches)
   runs = guess.runs_of_chains(stitches, is_closed)
-  perches = guess.perches(stitches, legs, runs, below.size())
+  positions = guess.positions_of(legs, runs, below.size())
   tops = if in_ring {
     guess.around_ring(stitches, radius, is_closed)
   } else {
-    perches.map(perch => guess.above(@network, below, perch))
+    guess.tops_of(@network, below, stitches, runs, positions)
   }
 
+  corners = if is_closed { runs.count(run => run.is_corner(stitches)) } else { 0 }
   fitting = if row_pitch is some(pitch) {
     gauge.fit_row(stitches, pitch)
   } else {
-    fit_round(course, tops, is_closed)
+    fit_round(course, tops, is_closed, corners)
   }
 
   @network.points.extend(tops.map(top => top + top.normalize_or_zero().scale(fitting.lift)))
@@ -138,9 +158,7 @@ fn Builder.add_course(edit self, number: Int, row_pitch: F64?) {
   for index, stitch in stitches {
     top = stage.points + index
     height = gauge.height(stitch) + fitting.lift
-    if not in_ring {
-      keep_clear(edit @network, below, perches[index].position, top)
-    }
+    if not in_ring { keep_clear(edit @network, below, positions[index], top) }
 
     if stitch.feet.is_empty() {
       posts.push(none)
@@ -152,12 +170,58 @@ fn Builder.add_course(edit self, number: Int, row_pitch: F64?) {
     }
   }
 
-  tie_along(edit @network, stage.points, posts, fitting.links, below.side())
+  var links = copy fitting.links
   for run in runs {
-    arch(edit @network, stage.points, run, resting, fitting.links, below.side())
+    is_corner = corners > 2 and run.is_corner(stitches)
+    turn = if is_corner {
+      corner_sharpness * tau / F64(corners * (run.end - run.start))
+    } else {
+      0.0
+    }
+
+    bend = max(take_up_slack(edit links, run, resting), max(turn, least_bend))
+    arch(edit @network, stage.points, stitches.size, is_closed, run, -below.side() * bend)
   }
 
+  if @form is :rows and keeps_width(@work.courses, number) {
+    straighten_edges(edit @network, stitches, posts, below.size())
+    for run in runs { level_arch(edit @network, stage.points, stitches, run) }
+  }
+
+  tie_along(edit @network, stage.points, posts, links, below.side())
   @joined.push(Joined { stage, legs, posts, is_closed })
+}
+
+// A blanket's rows come back to the same length within a few rows, and a shawl's don't.
+fn keeps_width(rows: [Course], number: Int) -> Bool {
+  nearby = rows[max(number - 4, 1)..min(number + 5, rows.size)]
+  nearby.count(row => row.stitches.size == rows[number].stitches.size) > 1
+}
+
+// Holds the stitches at a row's very ends upright, as blocking would. Lace would flare otherwise.
+fn straighten_edges(edit network: Network, stitches: [Stitch], posts: [Span?], below_size: Int) {
+  if stitches.is_empty() { return }
+  for (index, end) in [(0, 0), (stitches.size - 1, below_size - 1)] {
+    if posts[index] is some(post)
+        and gauge.has_one_place(stitches[index])
+        and stitches[index].feet[0].first == end {
+      network.hinges.push(Hinge {
+        base: track.level,
+        arm: post,
+        turn: heading(pi / 2.0),
+        stiffness: blocking_stiffness,
+      })
+    }
+  }
+}
+
+// Holds the two ends of an arch level, if they're the same kind of stitch, or mesh would dome.
+fn level_arch(edit network: Network, first: Int, stitches: [Stitch], run: Run) {
+  (some(from), some(to)) = (run.before, run.after) else return
+  if to - from < 4 or stitches[from].symbol != stitches[to].symbol { return }
+  chord = span(first + from, first + to)
+  turn = heading(if network.measure(chord).x < 0.0 { pi } else { 0.0 })
+  network.hinges.push(Hinge { base: track.level, arm: chord, turn, stiffness: blocking_stiffness })
 }
 
 // A round that stops well short of its start, as an earflap does, is left open.
@@ -171,7 +235,7 @@ fn is_in_ring(course: Course, below: Track) -> Bool {
   below.size() == 0 or course.stitches.any(stitch => stitch.feet.first()?.kind is some(:ring))
 }
 
-fn fit_round(round: Course, tops: [Vector], is_closed: Bool) -> Fitting {
+fn fit_round(round: Course, tops: [Vector], is_closed: Bool, corners: Int) -> Fitting {
   var radii = List<F64>(), swept = 0.0
   for index, top in tops {
     if not round.stitches[index].feet.is_empty() { radii.push(top.length()) }
@@ -181,10 +245,13 @@ fn fit_round(round: Course, tops: [Vector], is_closed: Bool) -> Fitting {
   }
 
   if radii.is_empty() { return gauge.fit_row(round.stitches, 1.0) }
+
+  // A polygon's outline is longer than a circle of the same mean radius: by 11% for a square.
+  outline = if corners > 2 { 1.0 + 1.8 / F64(corners).powi(2) } else { 1.0 }
   gauge.fit_round(
     round,
     is_closed,
-    radii.sum() / F64(radii.size),
+    outline * radii.sum() / F64(radii.size),
     if is_closed { tau } else { swept },
   )
 }
@@ -255,23 +322,30 @@ fn tie_along(edit network: Network, first: Int, posts: [Span?], links: [F64], si
   }
 }
 
-// Bends a run of chains into the arc that takes up its slack between the stitches at its ends.
-fn arch(edit network: Network, first: Int, run: Run, resting: [Vector], links: [F64], side: F64) {
+// Takes up a run's slack between its two stitches, partly by shortening its links, and returns the
+// bend at each chain of the arc that takes up the rest. Real mesh is stretched to lie flat, so at
+// full length its arches would be too tall for the stitches beside them.
+fn take_up_slack(edit links: [F64], run: Run, resting: [Vector]) -> F64 {
+  (some(from), some(to)) = (run.before, run.after) else return 0.0
   size = resting.size
-  var bend = least_bend
-  if run.before is some(from) and run.after is some(to) {
-    chord = (resting[to % size] - resting[from.floor_mod(size)]).length()
-    var length = 0.0
-    for index in from..to { length += links[index.floor_mod(size)] }
-    bend = max((28.0 * max(1.0 - chord / length, 0.0)).sqrt() / F64(to - from), least_bend)
+  chord = (resting[to % size] - resting[from.floor_mod(size)]).length()
+  var length = 0.0
+  for index in from..to { length += links[index.floor_mod(size)] }
+  shrink = if to - from > 2 { (1.15 * chord / length).clamp(0.75, 1.0) } else { 1.0 }
+  for index in max(from, run.start - 1)..min(to, run.end) {
+    if index >= 0 and index < size - 1 { links[index] *= shrink }  // The seam keeps its width.
   }
 
+  (28.0 * max(1.0 - chord / (length * shrink), 0.0)).sqrt() / F64(to - from)
+}
+
+fn arch(edit network: Network, first: Int, size: Int, is_closed: Bool, run: Run, bend: F64) {
   for index in run.start..run.end {
-    if links.size < size and (index == 0 or index == size - 1) { continue }
+    if not is_closed and (index == 0 or index == size - 1) { continue }
     network.hinges.push(Hinge {
       base: span(first + (index - 1).floor_mod(size), first + index),
       arm: span(first + index, first + (index + 1) % size),
-      turn: heading(-side * bend),
+      turn: heading(bend),
       stiffness: arch_stiffness,
     })
   }

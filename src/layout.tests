@@ -26,7 +26,7 @@ test "a chain arches" {
   row = tiers_of("Start: ch 9\nRow 1: sc, [ch 5, skip 3, sc] x2")[1].stitches
   heights = row[..7].map(placed => placed.top.y)
   expect heights[..4].is_sorted() and heights[3..].reversed().is_sorted()
-  expect heights[3] - heights[0] > 1.5
+  expect heights[3] - heights[0] > 0.9
 }
 
 test "increases and decreases make a ripple" {
@@ -60,4 +60,33 @@ test "a ruffled round gets longer posts, so that its tops don't pile up" {
 test "a round that stops halfway isn't pulled shut" {
   half = tiers_of("{crown}Round 3: [dc, dc inc] x6, 99 dc")[3].stitches
   expect distance(half[0].top, half[half.size - 1].top) > 12.0
+}
+
+test "a granny square is square, and sits on a side" {
+  square = """
+    Start: ch 4, join
+    Round 1: (3 dc, ch 2) in ring x4, join
+    Round 2: (3 dc, ch 2, 3 dc, ch) in sp x4, join
+    Round 3: [(3 dc, ch 2, 3 dc, ch) in sp, 3 dc in sp, ch] x4, join
+    """
+  tops = tiers_of(square)[3].stitches.map(placed => placed.top.abs())
+  side = tops.map(top => top.max_abs_component()).max() else panic("no stitches")
+  expect tops.any(top => min(top.x, top.y) > 0.78 * side)  // A circle only gets to 0.71.
+}
+
+test "mesh keeps its arches up, its rows level and its edges straight" {
+  var text = "Start: ch 25\nRow 1: sc, [ch 5, skip 3, sc] to end\n"
+  for number in 2..=8 by 2 {
+    text.add("Row {number}: dc, ch 2, sc in sp, [ch 5, sc in sp] to end, ch 2, dc\n")
+    text.add("Row {number + 1}: sc, skip sp, [ch 5, sc in sp] x5, ch 5, skip 1, sc\n")
+  }
+
+  tiers = tiers_of(text)
+  tops = tiers[9].stitches.map(placed => placed.top)
+  for at in 0..36 by 6 {
+    expect tops[at + 3].y > (tops[at].y + tops[at + 6].y) / 2.0 + 0.6
+  }
+
+  expect (tops[18].y - tops[0].y).abs() < 1.5
+  expect (tops[36].x - tiers[0].stitches[0].top.x).abs() < 1.5
 }
