@@ -1,12 +1,14 @@
 // Finds a place for every stitch. Each has a point at its top, which is tied to its neighbors and
 // to what it's worked into. Courses are added one at a time, and the network is relaxed as it
 // grows.
+part ties
+
 import math { pi, tau }
 import vectors { vec2 }
 import ./fabric { Course, Fabric }
-import ./hook { Stitch }
 import ./gauge { Fitting, Leg, mean_lean, mean_position }
 import ./guess { Run }
+import ./hook { Stitch }
 import ./network { Hinge, Network, Span, Spring, Stage, Vector, at_point, heading }
 import ./pattern { Form }
 import ./track { Track, whole }
@@ -16,21 +18,6 @@ pub data Placed { top: Vector, feet: List<Vector> }
 
 // The places of one course's stitches, and of the slip stitches that travel to its start.
 pub data Tier { stitches: List<Placed>, travel: List<Vector>, is_closed: Bool }
-
-// How hard each kind of tie holds. Only their ratios matter.
-const post_stiffness = 4.0
-const yarn_stiffness = 1.5
-const chain_stiffness = 1.5
-const clearance_stiffness = 3.0
-const lean_stiffness = 1.0
-const order_stiffness = 0.15
-const arch_stiffness = 1.5
-const blocking_stiffness = 12.0
-const level_stiffness = 0.5
-
-const clearance = 0.85
-const corner_sharpness = 1.2
-const least_bend = 0.15  // radians at each chain
 
 // As a course is added, it and the few below it are relaxed. At the end, they all are.
 const loose_courses = 3
@@ -172,14 +159,8 @@ fn Builder.add_course(edit self, number: Int, row_pitch: F64?) {
 
   var links = copy fitting.links
   for run in runs {
-    is_corner = corners > 2 and run.is_corner(stitches)
-    turn = if is_corner {
-      corner_sharpness * tau / F64(corners * (run.end - run.start))
-    } else {
-      0.0
-    }
-
-    bend = max(take_up_slack(edit links, run, resting), max(turn, least_bend))
+    least = if run.is_corner(stitches) { corner_bend(run, corners) } else { least_bend }
+    bend = max(take_up_slack(edit links, run, resting), least)
     arch(edit @network, stage.points, stitches.size, is_closed, run, -below.side() * bend)
   }
 
@@ -196,32 +177,6 @@ fn Builder.add_course(edit self, number: Int, row_pitch: F64?) {
 fn keeps_width(rows: [Course], number: Int) -> Bool {
   nearby = rows[max(number - 4, 1)..min(number + 5, rows.size)]
   nearby.count(row => row.stitches.size == rows[number].stitches.size) > 1
-}
-
-// Holds the stitches at a row's very ends upright, as blocking would. Lace would flare otherwise.
-fn straighten_edges(edit network: Network, stitches: [Stitch], posts: [Span?], below_size: Int) {
-  if stitches.is_empty() { return }
-  for (index, end) in [(0, 0), (stitches.size - 1, below_size - 1)] {
-    if posts[index] is some(post)
-        and gauge.has_one_place(stitches[index])
-        and stitches[index].feet[0].first == end {
-      network.hinges.push(Hinge {
-        base: track.level,
-        arm: post,
-        turn: heading(pi / 2.0),
-        stiffness: blocking_stiffness,
-      })
-    }
-  }
-}
-
-// Holds the two ends of an arch level, if they're the same kind of stitch, or mesh would dome.
-fn level_arch(edit network: Network, first: Int, stitches: [Stitch], run: Run) {
-  (some(from), some(to)) = (run.before, run.after) else return
-  if to - from < 4 or stitches[from].symbol != stitches[to].symbol { return }
-  chord = span(first + from, first + to)
-  turn = heading(if network.measure(chord).x < 0.0 { pi } else { 0.0 })
-  network.hinges.push(Hinge { base: track.level, arm: chord, turn, stiffness: blocking_stiffness })
 }
 
 // A round that stops well short of its start, as an earflap does, is left open.
@@ -254,108 +209,6 @@ fn fit_round(round: Course, tops: [Vector], is_closed: Bool, corners: Int) -> Fi
     outline * radii.sum() / F64(radii.size),
     if is_closed { tau } else { swept },
   )
-}
-
-fn span(from: Int, to: Int) -> Span { Span { from: at_point(from), to: at_point(to) } }
-
-fn tie_to_center(edit network: Network, length: F64, top: Int) -> Span {
-  post = Span { from: track.origin, to: at_point(top) }
-  network.springs.push(Spring { span: post, length, stiffness: post_stiffness })
-  post
-}
-
-// Ties a stitch's top to each place that it's worked into, and returns its post.
-fn tie_down(edit network: Network, below: Track, legs: [Leg], height: F64, top: Int) -> Span {
-  post = Span { from: below.anchor(mean_position(legs)), to: at_point(top) }
-  weight = 1.0 / F64(legs.size)
-  for leg in legs {
-    arm = Span { from: below.anchor(leg.position), to: at_point(top) }
-    reach = (network.locate(arm.from) - network.locate(post.from)).length()
-    length = vec2(height, reach).length()
-    network.springs.push(Spring { span: arm, length, stiffness: post_stiffness * weight })
-    (from, to) = if leg.place.kind is :space {
-      (F64(leg.place.first), F64(leg.place.last))
-    } else {
-      (leg.position, leg.position)
-    }
-
-    network.hinges.push(below.stand(arm, from, to, leg.lean, lean_stiffness * weight))
-  }
-
-  post
-}
-
-// Keeps a top from sinking onto the tops that are under it.
-fn keep_clear(edit network: Network, below: Track, position: F64, top: Int) {
-  nearest = whole(position.round())
-  for under in max(nearest - 2, 0)..min(nearest + 3, below.size()) {
-    network.springs.push(Spring {
-      span: span(below.point(under), top),
-      length: clearance,
-      stiffness: clearance_stiffness,
-      only_pushes: true,
-    })
-  }
-}
-
-// Ties each top to the next. If there are as many links as tops, the last one closes a round.
-fn tie_along(edit network: Network, first: Int, posts: [Span?], links: [F64], side: F64) {
-  for index, length in links {
-    next = (index + 1) % posts.size
-    link = span(first + index, first + next)
-    has_chain = posts[index] is none or posts[next] is none
-    stiffness = if has_chain { chain_stiffness } else { yarn_stiffness }
-    network.springs.push(Spring { span: link, length, stiffness })
-    if has_chain { continue }
-
-    // The yarn runs across the posts, and always the same way, so neighbors can't swap places.
-    for end in [index, next] {
-      if posts[end] is some(post) {
-        network.hinges.push(Hinge {
-          base: link,
-          arm: post,
-          turn: heading(side * pi / 2.0),
-          stiffness: order_stiffness,
-        })
-      }
-    }
-  }
-}
-
-// Takes up a run's slack between its two stitches, partly by shortening its links, and returns the
-// bend at each chain of the arc that takes up the rest. Real mesh is stretched to lie flat, so at
-// full length its arches would be too tall for the stitches beside them.
-fn take_up_slack(edit links: [F64], run: Run, resting: [Vector]) -> F64 {
-  (some(from), some(to)) = (run.before, run.after) else return 0.0
-  size = resting.size
-  chord = (resting[to % size] - resting[from.floor_mod(size)]).length()
-  var length = 0.0
-  for index in from..to { length += links[index.floor_mod(size)] }
-  shrink = if to - from > 2 { (1.15 * chord / length).clamp(0.75, 1.0) } else { 1.0 }
-  for index in max(from, run.start - 1)..min(to, run.end) {
-    if index >= 0 and index < size - 1 { links[index] *= shrink }  // The seam keeps its width.
-  }
-
-  (28.0 * max(1.0 - chord / (length * shrink), 0.0)).sqrt() / F64(to - from)
-}
-
-fn arch(edit network: Network, first: Int, size: Int, is_closed: Bool, run: Run, bend: F64) {
-  for index in run.start..run.end {
-    if not is_closed and (index == 0 or index == size - 1) { continue }
-    network.hinges.push(Hinge {
-      base: span(first + (index - 1).floor_mod(size), first + index),
-      arm: span(first + index, first + (index + 1) % size),
-      turn: heading(bend),
-      stiffness: arch_stiffness,
-    })
-  }
-}
-
-// Returns where a top would be if its neighbors didn't pull on it.
-fn resting_top(network: Network, below: Track, legs: [Leg], height: F64) -> Vector {
-  position = mean_position(legs)
-  post = below.up(network, position).rotate(heading(-below.side() * mean_lean(legs)))
-  network.locate(below.anchor(position)) + post.scale(height)
 }
 
 fn Builder.tier(self, number: Int) -> Tier {
