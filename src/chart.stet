@@ -1,4 +1,6 @@
 // Puts a symbol on every stitch of a layout, and a label on every row or round.
+part labels
+
 import vectors { vec2 }
 import ./drawing { Drawing, Glyph, Label, Layer, Mark, Point }
 import ./fabric { Course, Fabric }
@@ -14,19 +16,12 @@ const turning_chain_offset = 0.72
 const turning_chain_length = 0.75
 
 pub fn draw(work: Fabric, tiers: [Tier]) -> Drawing {
-  form = work.start.form()
   var layers = List<Layer>()
   for number in 0..work.courses.size {
     layers.push(Layer { number, glyphs: glyphs_of(work, tiers, number), label: none })
   }
 
-  for number, course in work.courses {
-    layers[number].label = match form {
-      :rows => row_label(course, tiers[number], layers)
-      :rounds => round_label(course, tiers[number], layers)
-    }
-  }
-
+  add_labels(edit layers, work, tiers)
   Drawing { layers, flag: if work.stop is none { none } else { on_page(hook_position(tiers)) } }
 }
 
@@ -137,60 +132,3 @@ fn turning_chain(count: Size, first: Placed, turned_at: Vector?, side: F64) -> L
   outward = leftward((end - start).normalize_or_zero()).scale(side)
   symbols.ovals_along(start, start.mix(end, 0.5) + outward.scale(bow), end, count)
 }
-
-// Returns points along the strokes and labels of a layer, and of the layer on each side of it.
-fn ink_near(layers: [Layer], number: Int) -> List<Point> {
-  var ink = List<Point>()
-  for layer in layers[max(number - 1, 0)..min(number + 2, layers.size)] {
-    if layer.label is some(label) and label.reach is :centered { ink.push(label.at) }
-    for mark in layer.glyphs.flat_map(symbol => symbol.marks) {
-      (first, last) = (mark.points[0], mark.points[mark.points.size - 1])
-      for step in 0..=4 {
-        x = first.x + (last.x - first.x) * step / 4
-        ink.push(Point { x, y: first.y + (last.y - first.y) * step / 4 })
-      }
-    }
-  }
-
-  ink
-}
-
-// A row's number and count go beside the end where it starts.
-fn row_label(course: Course, tier: Tier, layers: [Layer]) -> Label? {
-  first = tier.stitches.first() else return none
-  start =
-    on_page(if first.feet.is_empty() { first.top } else { foot_of(first).mix(first.top, 0.6) })
-  var left = start.x, right = start.x
-  for point in ink_near(layers, course.number) {
-    if (point.y - start.y).abs() < 70 { (left, right) = (min(left, point.x), max(right, point.x)) }
-  }
-
-  text = if course.number == 0 { course.tally() } else { "Row {course.number}: {course.tally()}" }
-  if course.number % 2 == 1 {
-    return Label { text, at: Point { ..start, x: right + 70 }, reach: :rightward }
-  }
-
-  Label { text, at: Point { ..start, x: left - 70 }, reach: :leftward }
-}
-
-// A round's number goes in the clearest spot that's just behind its first stitch.
-fn round_label(course: Course, tier: Tier, layers: [Layer]) -> Label? {
-  first = tier.stitches.first_where(stitch => not stitch.feet.is_empty()) else return none
-  post = first.top - foot_of(first)
-  back = leftward(post.normalize_or_zero()).scale(-1.0)
-  middle = on_page(first.top)
-  ink = ink_near(layers, course.number).filter(point => distance(point, middle) < 800.0)
-  var best = middle, best_score = -F64.infinity()
-  for across in 0..=20 {
-    for rise in 3..=8 {
-      spot = on_page(foot_of(first) + post.scale(F64(rise) / 10.0) + back.scale(F64(across) / 10.0))
-      room = ink.map(point => distance(point, spot)).min() else 0.0
-      score = min(room, 55.0) - 0.3 * F64(across) - 0.5 * F64((rise - 6).abs())
-      if score > best_score { (best, best_score) = (spot, score) }
-    }
-  }
-
-  Label { text: "{course.number}", at: best, reach: :centered }
-}
-
-fn distance(a: Point, b: Point) -> F64 { vec2(F64(a.x - b.x), F64(a.y - b.y)).length() }

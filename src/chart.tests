@@ -36,3 +36,9 @@ test "a chart that stops is flagged at the last stitch that was made" {
   expect drawing_of("Start: ring\nRound 1: sc").flag == Point { x: 0, y: 0 }
   expect drawing_of("Start: ch 4\nRow 1: 4 dc").flag is none
 }
+
+test "rows that fan out are only numbered, since their counts would overlap" {
+  layers =
+    drawing_of("Start: ch 1\nRow 1: 7 dc in next\nRow 2: dc inc x7\nRow 3: [dc, dc inc] x7").layers
+  expect layers.map(layer => layer.label?.text else "") == ["", "1", "2", "3"]
+}

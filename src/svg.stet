@@ -29,7 +29,7 @@ pub fn page(work: Fabric, chart: Drawing) -> Text {
   shift = Point { x: margin - bounds.left, y: header.bottom - bounds.top }
   corner = Point { x: bounds.right + shift.x + margin, y: header.bottom }
   key = key_of(work, corner, em)
-  counts = counts_of(work, Point { ..corner, y: key.bottom + em }, em)
+  counts = counts_of(work, chart, Point { ..corner, y: key.bottom + em }, em)
   width = max(header.right, max(key.right, counts.right)) + margin
   height = max(bounds.bottom + shift.y, counts.bottom) + margin
   title = work.title else "Crochet chart"
@@ -127,12 +127,17 @@ fn key_of(work: Fabric, corner: Point, em: Int) -> Block {
   Block { markup: "<g id='key'>\n{parts}</g>\n", right, bottom: y }
 }
 
-// There's no room for counts between rounds, so they're listed at the side. Rows have their own.
-fn counts_of(work: Fabric, corner: Point, em: Int) -> Block {
+// If the chart's labels are only numbers, the counts are listed at the side.
+fn counts_of(work: Fabric, chart: Drawing, corner: Point, em: Int) -> Block {
   var parts = List<Html>(), right = corner.x, y = corner.y
-  if work.start.form() is :rounds {
+  if chart.layers[0].label is none {
     for course in work.courses {
-      name = if course.number == 0 { "Start" } else { "Round {course.number}" }
+      name = if course.number == 0 {
+        "Start"
+      } else {
+        "{work.start.form().heading} {course.number}"
+      }
+
       text = "{name}: {course.tally()}"
       parts.push(text_markup(text, Point { ..corner, y: y + em / 2 }, em, color_of(course.number)))
       right = max(right, corner.x + text_width(text, em))
