@@ -9,9 +9,10 @@ import ./svg
 
 // Turns a written crochet pattern into a symbol chart.
 data Options {
-  file: cli.File?,  // the pattern, or else standard input
-  out: cli.File?,   // save to this file instead of printing
-  list: Bool,       // say what each stitch is made into, instead of drawing it
+  file: cli.File?,    // the pattern, or else standard input
+  out: cli.File?,     // save to this file instead of printing
+  left_handed: Bool,  // mirror the chart
+  list: Bool,         // say what each stitch is made into, instead of drawing it
 }
 
 Options is cli.Cli { file as "PATTERN", out as "-o --out" }
@@ -37,7 +38,12 @@ fn main() -> u8 {
   }
 
   work = fabric.work(written)
-  output = if options.list { listing.list_stitches(work) } else { picture_of(work) }
+  output = if options.list {
+    listing.list_stitches(work)
+  } else {
+    picture_of(work, options.left_handed)
+  }
+
   io.save_or_print(options.out?.path(), add => add(output)) catch e {
     return complain(output_lost, e.unquoted())
   }
@@ -45,7 +51,10 @@ fn main() -> u8 {
   report(work)
 }
 
-fn picture_of(work: Fabric) -> Text { svg.page(work, chart.draw(work, layout.lay_out(work))) }
+fn picture_of(work: Fabric, is_left_handed: Bool) -> Text {
+  right_handed = chart.draw(work, layout.lay_out(work))
+  svg.page(work, if is_left_handed { right_handed.mirrored() } else { right_handed })
+}
 
 fn would_overwrite_pattern(options: Options) -> Bool {
   options.file is some(file)

@@ -73,3 +73,36 @@ test "the chart is an SVG, and one that stops is still saved" with scenarios {
     expect (read_file("out") else "").contains("row 2 needs 4 stitches here")
   })
 }
+
+// Returns the x of the start of each stitch's path, and each label's x, anchor and words.
+fn parts_of(page: Str) -> (List<Int>, List<(Int, Text, Text)>) {
+  inside = between(page, "<g id=\"chart\"", "<g id='key'")
+  xs = inside.lines()
+    .filter(line => line.starts_with("<path"))
+    .map(line => number_in(line, "d='M", " "))
+  labels = inside.lines().filter(line => line.starts_with("<text")).map(line => {
+    (number_in(line, " x='", "'"), between(line, "anchor='", "'"), between(line, ">", "<"))
+  })
+
+  (xs, labels)
+}
+
+fn between(text: Str, before: Str, after: Str) -> Text {
+  (text.cut_text(before).1 else panic("no {before}")).cut_text(after).0
+}
+
+fn number_in(text: Str, before: Str, after: Str) -> Int {
+  between(text, before, after).to_int() else panic("no number after {before}")
+}
+
+test "the left-handed chart has mirrored positions and the same words" with scenarios {
+  with_tool(() => {
+    left_page = run_command("swatch.txt --left-handed").stdout
+    (left, left_labels) = parts_of(left_page)
+    (right, right_labels) = parts_of(run_command("swatch.txt").stdout)
+    expect right.size == 5 and left == right.map(x => -x)
+    expect right_labels[1].1 == "start"
+    expect left_labels[1] == (-right_labels[1].0, "end", "Row 1: 3 sts")
+    expect left_page.contains(">Left-handed chart<") and not left_page.contains("scale(-")
+  })
+}

@@ -25,7 +25,7 @@ pub fn page(work: Fabric, chart: Drawing) -> Text {
   bounds = bounds_of(chart)
   em = max((bounds.right - bounds.left) / 70, 72)  // The text around a large chart grows with it.
   margin = 2 * em
-  header = header_of(work, Point { x: margin, y: margin }, em)
+  header = header_of(work, chart, Point { x: margin, y: margin }, em)
   shift = Point { x: margin - bounds.left, y: header.bottom - bounds.top }
   corner = Point { x: bounds.right + shift.x + margin, y: header.bottom }
   key = key_of(work, corner, em)
@@ -90,9 +90,10 @@ fn text_markup(text: Str, at: Point, size: Int, color: Str, anchor: Str = "start
   "<text x='{at.x}' y='{at.y + size * 35 / 100}' font-size='{size}' fill='{color}' text-anchor='{anchor}'>{text}</text>\n"
 }
 
-fn header_of(work: Fabric, corner: Point, em: Int) -> Block {
+fn header_of(work: Fabric, chart: Drawing, corner: Point, em: Int) -> Block {
   var lines = List<(Text, Int, Str)>()
   if work.title is some(title) { lines.push((title, 2 * em, text_color)) }
+  if chart.is_left_handed { lines.push(("Left-handed chart", em, text_color)) }
   if work.stop is some(stop) {
     lines.push(("Stopped at line {stop.line}, \"{stop.instruction}\":", em, alarm_color))
     lines.push(("{stop.reason}.", em, alarm_color))
