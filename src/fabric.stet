@@ -84,6 +84,9 @@ fn roles_ahead(below: Course, form: Form) -> List<Role> {
 }
 
 fn work_course(section: Section, number: Int, below: Course, form: Form) -> (Course, Stop?) {
+  // A count that the pattern states is never contradicted without the chart stopping.
+  claim if result.1 is none and section.stated is some(stated) { result.0.count() == stated.count }
+
   var yarn = Hook(roles_ahead(below, form), form is :rounds), travel = List<Place>()
   {
     yarn.work_all(section.travel)

@@ -1,4 +1,6 @@
 // Works one row or round, and decides what each of its stitches is made into.
+part hook_rules
+
 import ./notation { Instruction, Piece, Supply, Target }
 import ./stitches { Count, Role, Symbol }
 
@@ -31,6 +33,9 @@ pub type Hook {
   pub readonly last_place: Place? = none,
   pub readonly made: List<Stitch> = [],
 }
+  claim @at <= @below.size
+  claim if @last_place is some(place) { is_really_there(place, @below) }
+  claim every stitch in @made { stands_on(stitch, @below) }
 
 pub fn Hook.new(take below: List<Role>, is_round: Bool) -> Hook { Hook { below, is_round } }
 
@@ -38,7 +43,17 @@ pub fn Hook.stitches_left(self) -> Int { @below[@at..].count(role => role is :st
 
 // Works the instructions in order. If one can't be worked, all that came before it is kept.
 pub fn Hook.work_all(edit self, instructions: [Instruction]) fails Snag {
-  for instruction in instructions { @work(instruction) }
+  claim if succeeds and all_are_fixed(instructions) {
+    counted(@made) == counted(old @made) + all_written(instructions)
+  }
+
+  for done, instruction in instructions {
+    invariant if all_are_fixed(instructions[..done]) {
+      counted(@made) == counted(old @made) + all_written(instructions[..done])
+    }
+
+    @work(instruction)
+  }
 }
 
 // Slip stitches have carried the hook to where the work really starts. This takes them out of the
@@ -56,12 +71,23 @@ pub fn Hook.finish_travel(edit self, stays: Bool) -> List<Place> {
 }
 
 fn Hook.work(edit self, instruction: Instruction) fails Snag {
+  claim if succeeds and is_fixed(instruction) {
+    counted(@made) == counted(old @made) + written(instruction)
+  }
+
+  // An instruction that stops the chart makes nothing. Only a repeat can be partly worked.
+  claim if fails and instruction.action is not :repeat(_, _) { @made == old @made }
+
   match instruction.action {
     :chain(count) => @add(Stitch { symbol: :chain, feet: [] }, count)
     :skip(count, supply) => _ = @use_up(supply, count, instruction)
     :along(piece) => @work_along(piece, instruction)
     :into(target, pieces) => @work_into(@aim(target, instruction), pieces)
     :repeat(body, :exactly(times)) => for done in 0..times {
+      invariant if all_are_fixed(body) {
+        counted(@made) == counted(old @made) + done * all_written(body)
+      }
+
       @work_pass(body, Pass { number: done + 1, of: times })
     }
     :repeat(body, :until_left(wanted)) => @work_until(body, wanted, instruction)
@@ -69,6 +95,10 @@ fn Hook.work(edit self, instruction: Instruction) fails Snag {
 }
 
 fn Hook.work_pass(edit self, body: [Instruction], pass: Pass) fails Snag {
+  claim if succeeds and all_are_fixed(body) {
+    counted(@made) == counted(old @made) + all_written(body)
+  }
+
   @work_all(body) catch snag { fail Snag { ..snag, passes: [pass] + snag.passes } }
 }
 
@@ -86,6 +116,20 @@ fn Hook.work_until(edit self, body: [Instruction], wanted: Size, whole: Instruct
 }
 
 fn Hook.work_along(edit self, piece: Piece, instruction: Instruction) {
+  spec ahead = offered(old @below, old @at, :stitch)
+  claim fails == (ahead.size < piece.count * piece.legs)
+
+  // The legs go into the next stitches below, one each and in order.
+  claim if succeeds {
+    every index in 0..piece.count {
+      @made[(old @made).size + index].feet.map(foot => foot.first)
+        == ahead[index * piece.legs..(index + 1) * piece.legs]
+    }
+  }
+
+  claim if fails { @made == old @made }
+  claim if succeeds { counted(@made) == counted(old @made) + written_in(piece) }
+
   places = @use_up(:stitch, piece.count * piece.legs, instruction)
   for index in 0..piece.count {
     feet = copy places[index * piece.legs..(index + 1) * piece.legs]
@@ -96,7 +140,13 @@ fn Hook.work_along(edit self, piece: Piece, instruction: Instruction) {
 }
 
 fn Hook.work_into(edit self, place: Place, pieces: [Piece]) {
-  for piece in pieces {
+  proved require is_really_there(place, @below)
+  claim counted(@made) == counted(old @made) + pieces.sum(written_in)
+  claim every index in (old @made).size..@made.size { @made[index].feet.all(foot => foot == place) }
+
+  for done, piece in pieces {
+    invariant counted(@made) == counted(old @made) + pieces[..done].sum(written_in)
+
     legs = if piece.symbol is :chain { 0 } else { piece.legs }
     @add(Stitch { symbol: piece.symbol, feet: List.filled(legs, place) }, piece.count)
   }
@@ -104,7 +154,11 @@ fn Hook.work_into(edit self, place: Place, pieces: [Piece]) {
   @last_place = place
 }
 
-fn Hook.add(edit self, stitch: Stitch, count: Count) { @made.grow_by(count, stitch) }
+fn Hook.add(edit self, stitch: Stitch, count: Count) {
+  proved require stands_on(stitch, @below)
+
+  @made.grow_by(count, stitch)
+}
 
 fn Hook.aim(edit self, target: Target, instruction: Instruction) -> Place {
   match target {
@@ -122,6 +176,25 @@ fn Hook.aim(edit self, target: Target, instruction: Instruction) -> Place {
 // Moves the hook past the next `needed` places of a kind, and returns them.
 fn Hook.use_up(edit self, supply: Supply, needed: Int, instruction: Instruction) -> List<Place> {
   require needed > 0
+  spec ahead = offered(old @below, old @at, supply)
+
+  // The chart stops just when the row below has too few, and the hook hasn't moved then.
+  claim fails == (ahead.size < needed)
+  claim if fails { identical(self, old self) }
+
+  // These are the very next places, in order, and the hook is past them, so none is used twice.
+  claim if succeeds {
+    are_in_order(result) and every place in result { is_of(place, supply) }
+  }
+
+  claim if succeeds { result.map(place => place.first) == ahead[..needed] }
+  claim if succeeds {
+    every place in result { old @at <= place.first and place.last < @at }
+  }
+
+  claim if succeeds {
+    every place in result { is_really_there(place, @below) }
+  }
 
   places = @find(supply, needed)
   if places.size < needed {
@@ -134,9 +207,37 @@ fn Hook.use_up(edit self, supply: Supply, needed: Int, instruction: Instruction)
 
 // Returns the next `wanted` places of a kind, or as many as there are.
 fn Hook.find(self, supply: Supply, wanted: Int) -> List<Place> {
+  require wanted > 0
+  spec ahead = offered(@below, @at, supply)
+  claim every place in result { is_of(place, supply) }
+  claim result.size == min(wanted, ahead.size) and are_in_order(result)
+  claim result.map(place => place.first) == ahead[..result.size]
+  claim every place in result {
+    is_really_there(place, @below) and place.first <= place.last < @below.size
+  }
+
   var places = List<Place>()
   for position in @at..@below.size {
-    if places.size >= wanted { break }
+    invariant places.size <= wanted
+    invariant places.map(place => place.first)
+      == range_list(@at, position).filter(start => begins_at(@below, @at, supply, start))
+    invariant every place in places {
+      is_really_there(place, @below) and @at <= place.first < position
+    }
+
+    invariant every place in places { is_of(place, supply) and place.last < @below.size }
+    invariant are_in_order(places)
+
+    if places.size >= wanted {
+      spec passed = range_list(@at, position)
+      spec rest = range_list(position, @below.size)
+      prove range_list(@at, @below.size) == passed + rest
+      prove ahead
+        == passed.filter(start => begins_at(@below, @at, supply, start))
+          + rest.filter(start => begins_at(@below, @at, supply, start))
+      break
+    }
+
     if @offers(supply, position) { places.push(@place_at(supply, position)) }
   }
 

@@ -1,0 +1,74 @@
+// The terms that the hook's claims use. They restate the rules, and share no code with the hook.
+part of hook
+
+// The positions where each stitch, chain or chain space begins, from `from` on.
+spec fn offered(below: [Role], from: Int, supply: Supply) -> [Int] {
+  range_list(from, below.size).filter(position => begins_at(below, from, supply, position))
+}
+
+spec fn begins_at(below: [Role], from: Int, supply: Supply, position: Int) -> Bool {
+  role = below.get(position)
+  match supply {
+    :stitch => role is some(:stitch)
+    :chain => role is some(:chain)
+    :space =>
+      role is some(:chain) and (position == from or below.get(position - 1) is not some(:chain))
+  }
+}
+
+// Whether the row below has a stitch or chains just where a foot says that it has.
+spec fn is_really_there(place: Place, below: [Role]) -> Bool {
+  match place.kind {
+    :stitch => place.first == place.last and below.get(place.first) is some(:stitch)
+    :chain => place.first == place.last and below.get(place.first) is some(:chain)
+    :space => 0 <= place.first <= place.last < below.size
+      and every position in place.first..place.last + 1 { below[position] is :chain }
+    :gap | :ring => true
+  }
+}
+
+spec fn is_of(place: Place, supply: Supply) -> Bool {
+  (place.kind, supply) is (:stitch, :stitch) | (:chain, :chain) | (:space, :space)
+}
+
+spec fn are_in_order(places: [Place]) -> Bool {
+  every later in 0..places.size {
+    every earlier in 0..later { places[earlier].last < places[later].first }
+  }
+}
+
+spec fn stands_on(stitch: Stitch, below: [Role]) -> Bool {
+  every foot in stitch.feet { is_really_there(foot, below) }
+}
+
+spec fn counts(symbol: Symbol) -> Bool { symbol is not (:chain | :post(:slip)) }
+
+spec fn counted(made: [Stitch]) -> Int { made.count(stitch => counts(stitch.symbol)) }
+
+// Whether an instruction's count can be read off the page, with no repeat that runs "to end".
+spec fn is_fixed(instruction: Instruction) -> Bool {
+  match instruction.action {
+    :repeat(body, times) => times is :exactly(_) and all_are_fixed(body)
+    else => true
+  }
+}
+
+spec fn all_are_fixed(instructions: [Instruction]) -> Bool {
+  every instruction in instructions { is_fixed(instruction) }
+}
+
+// How many stitches a fixed instruction says to make. Those worked together count as one.
+spec fn written(instruction: Instruction) -> Int {
+  match instruction.action {
+    :chain(_) | :skip(_, _) | :repeat(_, :until_left(_)) => 0
+    :along(piece) => written_in(piece)
+    :into(_, pieces) => pieces.sum(written_in)
+    :repeat(body, :exactly(times)) => times * all_written(body)
+  }
+}
+
+spec fn all_written(instructions: [Instruction]) -> Int { instructions.sum(written) }
+
+spec fn written_in(piece: Piece) -> Int {
+  if counts(piece.symbol) { piece.count } else { 0 }
+}
