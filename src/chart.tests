@@ -1,3 +1,6 @@
+import ./hook { Place }
+import ./samples { Sample }
+
 fn drawing_of(text: Str) -> Drawing {
   work = fabric.work(pattern.parse(text))
   draw(work, layout.lay_out(work))
@@ -41,4 +44,52 @@ test "rows that fan out are only numbered, since their counts would overlap" {
   layers =
     drawing_of("Start: ch 1\nRow 1: 7 dc in next\nRow 2: dc inc x7\nRow 3: [dc, dc inc] x7").layers
   expect layers.map(layer => layer.label?.text else "") == ["", "1", "2", "3"]
+}
+
+fn vector_of(point: Point) -> Vector { vec2(F64(point.x), F64(point.y)) }
+
+// Where a drawn symbol is worked into: the middle of a chain, or the top of a post.
+fn head_of(symbol: Glyph) -> Vector {
+  points = symbol.marks[0].points.map(vector_of)
+  points[0].mix(points[points.size - 1], if symbol.marks[0].figure is :oval { 0.5 } else { 1.0 })
+}
+
+// Returns how far a target is from the short ray that leaves a leg's foot.
+fn miss(leg: Mark, target: Vector) -> F64 {
+  foot = vector_of(leg.points[0])
+  down = (foot - vector_of(leg.points[1])).normalize_or_zero()
+  (foot + down.scale((target - foot).dot(down).clamp(0.0, 40.0)) - target).length()
+}
+
+// A foot in a space may point anywhere along it, but has to be nearer a chain than a stitch.
+fn targets_in(place: Place, heads: [Vector]) -> List<Vector> {
+  if place.kind is not :space { return [heads[place.first]] }
+  var targets = List<Vector>()
+  for at in place.first..=place.last {
+    for neighbor in [heads[(at - 1).floor_mod(heads.size)], heads[(at + 1) % heads.size]] {
+      for percent in 0..=50 { targets.push(heads[at].mix(neighbor, F64(percent) / 100.0)) }
+    }
+  }
+
+  targets
+}
+
+test "each stitch has one symbol, whose feet point to what it's worked into" (sample: Sample) {
+  work = fabric.work(pattern.parse(sample.text()))
+  right_handed = draw(work, layout.lay_out(work))
+  layers = each(right_handed, right_handed.mirrored()).layers
+  for number in 1..layers.size {
+    course = work.courses[number]
+    expect layers[number].glyphs.count(symbol => symbol.role is some(:stitch)) == course.count()
+    heads = layers[number - 1].glyphs.map(head_of)
+    for index, stitch in course.stitches {
+      if stitch.symbol is :post(:slip) { continue }
+      for leg, place in stitch.feet {
+        mark = layers[number].glyphs[index].marks[leg]
+        below = work.courses[number - 1]
+        ordered = List.filled_by(heads.size, at => heads[below.index_at(at, work.start.form())])
+        expect targets_in(place, ordered).any(target => miss(mark, target) < 4.0)
+      }
+    }
+  }
 }

@@ -1,3 +1,5 @@
+import ./samples { Sample, Step }
+
 fn fabric_of(text: Str) -> Fabric { work(pattern.parse(text)) }
 
 fn tallies(text: Str) -> Text {
@@ -57,4 +59,78 @@ test "a magic ring has no stitches to work into" {
 
 test "stitches that are left over get a remark" {
   expect fabric_of("{crown}Round 3: 10 sc").remarks() == ["round 3 leaves 2 stitches unworked"]
+}
+
+// A slow model of the notation. `feet` are indexes into the course below, as it was made.
+type Made = stitch(feet: List<Int>) | chain | slip(foot: Int)
+
+// Takes stitches off the front of `ahead`, with any chains and slip stitches in their way.
+fn take_stitches(edit ahead: List<Int>, below: [Made], count: Int) -> List<Int>? {
+  var taken = List<Int>()
+  while taken.size < count {
+    index = try ahead.first()
+    _ = ahead.remove(0)
+    if below[index] is :stitch(_) { taken.push(index) }
+  }
+
+  taken
+}
+
+// Returns what a step makes, or none if there's too little left for it.
+fn model_step(edit ahead: List<Int>, below: [Made], step: Step) -> List<Made>? {
+  match step {
+    :plain(count) => (try take_stitches(edit ahead, below, count)).map(foot => Made.stitch([foot]))
+    :fan(count) => List.filled(count + 1, Made.stitch(try take_stitches(edit ahead, below, 1)))
+    :together(count) => [Made.stitch(try take_stitches(edit ahead, below, count + 1))]
+    :skip(count) => take_stitches(edit ahead, below, count).map(_ => List<Made>())
+    :chains(count) => List.filled(count, Made.chain)
+    :slip => [Made.slip((try take_stitches(edit ahead, below, 1))[0])]
+    :in_space(count) => {
+      while below[try ahead.first()] is not :chain { _ = ahead.remove(0) }
+      space = ahead[0]
+      while ahead.first() is some(index) and below[index] is :chain { _ = ahead.remove(0) }
+      List.filled(count, Made.stitch([space]))
+    }
+  }
+}
+
+// Returns the courses, and the instruction that stops them.
+fn model(sample: Sample) -> (List<List<Made>>, Text?) {
+  var courses: List<List<Made>> = [List.filled(samples.starting_chains, Made.stitch([]))]
+  for line in sample.lines {
+    below = copy courses[courses.size - 1]
+    var ahead = List.filled_by(below.size, index => index)
+    if not sample.is_round { ahead.reverse() }
+    first = take_stitches(edit ahead, below, 1) else panic("every course opens with a stitch")
+    courses.push([Made.stitch(first)])
+    for _ in 0..line.times {
+      for step in line.steps {
+        made = model_step(edit ahead, below, step) else return (courses, samples.words(step))
+        courses[courses.size - 1].append(made)
+      }
+    }
+  }
+
+  (courses, none)
+}
+
+test "every stitch, count and stop agrees with a slow model" (sample: Sample) {
+  (expected, stopped_at) = model(sample)
+  actual = fabric_of(sample.text())
+  expect actual.stop?.instruction == stopped_at
+  expect actual.courses.size == expected.size
+  for number in 1..expected.size {
+    made = actual.courses[number].stitches.map(stitch => {
+      below = actual.courses[number - 1]
+      feet = stitch.feet.map(foot => below.index_at(foot.first, actual.start.form()))
+      match stitch.symbol {
+        :chain => Made.chain
+        :post(:slip) => Made.slip(feet[0])
+        else => Made.stitch(feet)
+      }
+    })
+
+    expect made == expected[number]
+    expect actual.courses[number].count() == expected[number].count(one => one is :stitch(_))
+  }
 }
