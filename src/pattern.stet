@@ -173,7 +173,16 @@ fn leaves_ring(action: Action) -> Bool {
 fn is_slip(action: Action) -> Bool {
   match action {
     :along(piece) | :into(_, [piece]) => piece.symbol is :post(:slip) and piece.legs == 1
+    :repeat(body, :exactly(_)) => body.all(instruction => is_slip(instruction.action))
     else => false
+  }
+}
+
+fn opens_with_stitch(action: Action) -> Bool {
+  match action {
+    :chain(_) | :skip(_, _) => false
+    :along(_) | :into(_, _) => not is_slip(action)
+    :repeat(body, _) => opens_with_stitch(body[0].action)
   }
 }
 
@@ -183,8 +192,7 @@ fn take_travel(edit body: List<Instruction>) -> List<Instruction> {
   slips = body.find_where(instruction => not is_slip(instruction.action)) else return []
   leads_to_stitch = match body[slips].action {
     :chain(_) => body.get(slips + 1)?.action is some(:into(:same, _))
-    :skip(_, _) => false
-    :along(_) | :into(_, _) | :repeat(_, _) => true
+    else => opens_with_stitch(body[slips].action)
   }
 
   if not leads_to_stitch { return [] }

@@ -28,6 +28,9 @@ test "opening slip stitches travel only if they lead to a stitch" {
   expect first_round("2 sl st, sl st, ch 1, sc in same").travel.size == 2
   expect first_round("sl st, ch 1, sc in same").chains_before == 1
   expect first_round("sl st, ch 5, sc").body.size == 3
+  expect first_round("sl st x2, [sc, inc] x2").travel.size == 1
+  expect first_round("sl st, [ch 3, sl st] around").travel.is_empty()
+  expect first_round("sl st, [skip 1, 5 dc in next, sl st] around").travel.is_empty()
   expect first_round("6 sl st").travel.is_empty()
 }
 
