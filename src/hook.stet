@@ -75,6 +75,16 @@ fn Hook.work(edit self, instruction: Instruction) fails Snag {
     counted(@made) == counted(old @made) + written(instruction)
   }
 
+  // An instruction is refused just when it needs more than the row below has left.
+  claim match instruction.action {
+    :chain(_) => succeeds
+    :skip(count, supply) => fails == (offered(old @below, old @at, supply).size < count)
+    :along(piece) =>
+      fails == (offered(old @below, old @at, :stitch).size < piece.count * piece.legs)
+    :into(:next(supply), _) => fails == (offered(old @below, old @at, supply).size == 0)
+    else => true
+  }
+
   // An instruction that stops the chart makes nothing. Only a repeat can be partly worked.
   claim if fails and instruction.action is not :repeat(_, _) { @made == old @made }
 
@@ -187,6 +197,7 @@ fn Hook.use_up(edit self, supply: Supply, needed: Int, instruction: Instruction)
     are_in_order(result) and every place in result { is_of(place, supply) }
   }
 
+  claim if succeeds { @at == result[needed - 1].last + 1 }
   claim if succeeds { result.map(place => place.first) == ahead[..needed] }
   claim if succeeds {
     every place in result { old @at <= place.first and place.last < @at }
