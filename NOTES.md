@@ -13,3 +13,17 @@
 4. If a round needs more stitches than the one below provides, the chart stops at that instruction. Nothing is made up, and a pattern that fits is never stopped.
 5. The left-handed chart is the mirror image of the right-handed one, and its text still reads forward.
 6. I can read the chart: fans spread, chains arch, and neighboring rounds differ in color.
+
+## Other rules
+- A right-handed chart has row 1 running from right to left, and rounds running counterclockwise. `--list` is the same for both hands.
+- Stitches that a row or round never reaches get a note on standard error, and aren't an error. There's no note if its last stitch went into a chain space or the ring.
+- A round that stops well short of its start is drawn open, and so are the rounds above it.
+- A repeat `to end` or `to last` is worked at least once, and goes on while there's a stitch, chain or space for it to start in. If it runs out partway, or passes the last stitches that it should leave, the chart stops.
+- Slip stitches that open a line and lead to a stitch only move the hook. A round comes back at its end to the stitches that they passed.
+- After those slip stitches, `ch 3 as dc` stands in the same place as the last one, and a plain chain is a turning chain if `in same` follows it.
+- In a round that's worked `in ring`, an opening `ch 3 as dc` is in the ring too, and no stitch can go anywhere else. Only round 1 can be.
+- A hat is drawn flat: a round with too few stitches for its circle is spread out, and one with too many gets longer posts. Rows under a ruffle are spread out in the same way.
+- A row's count is beside its start. Rounds, and rows that fan out like a shawl's, are numbered on the chart and have their counts listed at the side.
+- Lines are numbered from 1 with none left out. Case doesn't matter, and `#` starts a comment, except in the title.
+- A number in a pattern is from 1 to 1,000,000,000. Otherwise only memory limits a chart, at about 1 KB a stitch.
+- `-o` refuses to overwrite the pattern.
