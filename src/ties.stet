@@ -87,11 +87,12 @@ fn tie_along(edit network: Network, first: Int, posts: [Span?], links: [F64], si
 // full length its arches would be too tall for the stitches beside them.
 fn take_up_slack(edit links: [F64], run: Run, resting: [Vector]) -> F64 {
   (some(from), some(to)) = (run.before, run.after) else return 0.0
+  if to - from == 2 { return 0.0 }  // One chain can't arch, and would only stick out.
   size = resting.size
   chord = (resting[to % size] - resting[from.floor_mod(size)]).length()
   var length = 0.0
   for index in from..to { length += links[index.floor_mod(size)] }
-  shrink = if to - from > 2 { (1.15 * chord / length).clamp(0.75, 1.0) } else { 1.0 }
+  shrink = (1.15 * chord / length).clamp(0.75, 1.0)
   for index in max(from, run.start - 1)..min(to, run.end) {
     if index >= 0 and index < size - 1 { links[index] *= shrink }  // The seam keeps its width.
   }
