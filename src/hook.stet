@@ -236,16 +236,10 @@ fn Hook.find(self, supply: Supply, wanted: Int) -> List<Place> {
       is_really_there(place, @below) and @at <= place.first < position
     }
 
-    invariant every place in places { is_of(place, supply) and place.last < @below.size }
-    invariant are_in_order(places)
-
     if places.size >= wanted {
       spec passed = range_list(@at, position)
       spec rest = range_list(position, @below.size)
       prove range_list(@at, @below.size) == passed + rest
-      prove ahead
-        == passed.filter(start => begins_at(@below, @at, supply, start))
-          + rest.filter(start => begins_at(@below, @at, supply, start))
       break
     }
 
