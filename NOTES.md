@@ -1,11 +1,5 @@
 # Notes
 
-## Open questions about the spec
-- The spec gives no notation. This one uses US stitch names, and README.md describes it.
-- Is a chain a stitch? Printed patterns usually leave chains and slip stitches out of their counts, so they are left out here, and a plain stitch passes over them. The starting chain, and a chain written as `ch 3 as dc`, do count.
-- "Stops the chart" is read as: draw all that comes before the instruction, mark the place, say why, and exit with 1.
-- "In rows or rounds" is read as one or the other, so a border worked around a blanket's rows can't be charted.
-
 ## Rules that must always hold
 1. Each stitch goes into the stitch or gap that my pattern says, in the round just below it.
 2. Every symbol's foot points to the stitch or gap that it's worked into.
@@ -15,6 +9,8 @@
 6. I can read the chart: fans spread, chains arch, and neighboring rounds differ in color.
 
 ## Other rules
+- A chart is in rows or in rounds, so a border worked around a blanket's rows can't be charted.
+- The starting chain is counted, though other chains aren't.
 - A right-handed chart has row 1 running from right to left, and rounds running counterclockwise. `--list` is the same for both hands.
 - Stitches that a row or round never reaches get a note on standard error, and aren't an error. There's no note if its last stitch went into a chain space or the ring.
 - A round that stops well short of its start is drawn open, and so are the rounds above it.
