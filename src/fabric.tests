@@ -57,6 +57,16 @@ test "a magic ring has no stitches to work into" {
     == "2:10 6 sc: round 1 needs 6 stitches here, but a magic ring has none: write \"in ring\""
 }
 
+test "a magic ring has no chains to work into" {
+  expect stop_of("Start: ring\nRound 1: sc in ch")
+    == "2:10 sc in ch: round 1 needs 1 chain here, but a magic ring has none: write \"in ring\""
+}
+
+test "a line for several rows finds the starting chains only in row 1" {
+  expect stop_of("Start: ch 2\nRows 1-2: sc in ch to end")
+    == "2:11 sc in ch: row 2 (repeat 1) needs 1 chain here, but row 1 (2 sts) has 0 left"
+}
+
 test "stitches that are left over get a remark" {
   expect fabric_of("{crown}Round 3: 10 sc").remarks() == ["round 3 leaves 2 stitches unworked"]
 }
