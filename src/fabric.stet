@@ -1,7 +1,7 @@
 // Works a whole pattern, a row or round at a time, until it ends or can't go on.
 import ./hook { Hook, Obstacle, Pass, Place, Snag, Stitch }
 import ./pattern { Form, Pattern, Section, Start }
-import ./stitches { Role }
+import ./stitches { Symbol }
 
 // A row or a round. Number 0 is the starting chain or ring.
 pub data Course {
@@ -78,16 +78,16 @@ fn starting_course(start: Start) -> Course {
   Course { number: 0, stitches, is_joined: start is :chain_ring(_) }
 }
 
-fn roles_ahead(below: Course, form: Form) -> List<Role> {
-  roles = below.stitches.map(stitch => stitch.symbol.role())
-  if form is :rows { roles.reversed() } else { roles }
+fn symbols_ahead(below: Course, form: Form) -> List<Symbol> {
+  symbols = below.stitches.map(stitch => stitch.symbol)
+  if form is :rows { symbols.reversed() } else { symbols }
 }
 
 fn work_course(section: Section, number: Int, below: Course, form: Form) -> (Course, Stop?) {
   // A count that the pattern states is never contradicted without the chart stopping.
   claim if result.1 is none and section.stated is some(stated) { result.0.count() == stated.count }
 
-  var yarn = Hook(roles_ahead(below, form), form is :rounds), travel = List<Place>()
+  var yarn = Hook(symbols_ahead(below, form), form is :rounds), travel = List<Place>()
   {
     yarn.work_all(section.travel)
     travel = yarn.finish_travel(stays: section.body[0].action is :into(:same, _))

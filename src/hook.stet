@@ -2,7 +2,7 @@
 part hook_rules
 
 import ./notation { Instruction, Piece, Supply, Target }
-import ./stitches { Count, Role, Symbol }
+import ./stitches { Count, Symbol }
 
 pub type PlaceKind = stitch | chain | space | gap | ring
 
@@ -27,7 +27,7 @@ pub data Pass { number: Int, of: Count? }
 pub data Snag { obstacle: Obstacle, start: Size, end: Size, passes: List<Pass> = [] }
 
 pub type Hook {
-  below: List<Role>,
+  below: List<Symbol>,
   is_round: Bool,
   at: Size = 0,  // the first position that hasn't been used or passed
   pub readonly last_place: Place? = none,
@@ -37,9 +37,9 @@ pub type Hook {
   claim if @last_place is some(place) { is_really_there(place, @below) }
   claim every stitch in @made { stands_on(stitch, @below) }
 
-pub fn Hook.new(take below: List<Role>, is_round: Bool) -> Hook { Hook { below, is_round } }
+pub fn Hook.new(take below: List<Symbol>, is_round: Bool) -> Hook { Hook { below, is_round } }
 
-pub fn Hook.stitches_left(self) -> Int { @below[@at..].count(role => role is :stitch) }
+pub fn Hook.stitches_left(self) -> Int { @below[@at..].count(symbol => symbol.role() is :stitch) }
 
 // Works the instructions in order. If one can't be worked, all that came before it is kept.
 pub fn Hook.work_all(edit self, instructions: [Instruction]) fails Snag {
@@ -251,7 +251,7 @@ fn Hook.find(self, supply: Supply, wanted: Int) -> List<Place> {
 
 fn Hook.offers(self, supply: Supply, position: Size) -> Bool {
   match supply {
-    :stitch => @below[position] is :stitch
+    :stitch => @below[position].role() is :stitch
     :chain => @below[position] is :chain
     :space => @below[position] is :chain and (position == @at or @below[position - 1] is not :chain)
   }

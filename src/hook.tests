@@ -3,9 +3,9 @@ import scan
 // "T" is a stitch, "o" is a chain and "." is a slip stitch.
 fn hook_over(picture: Str, is_round: Bool = false) -> Hook {
   below = picture.bytes.map(letter => match letter {
-    'T' => Role.stitch
-    'o' => Role.chain
-    else => Role.slip
+    'T' => Symbol.post(:double)
+    'o' => Symbol.chain
+    else => Symbol.post(:slip)
   })
 
   Hook(below, is_round)

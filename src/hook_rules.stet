@@ -2,24 +2,24 @@
 part of hook
 
 // The positions where each stitch, chain or chain space begins, from `from` on.
-spec fn offered(below: [Role], from: Int, supply: Supply) -> [Int] {
+spec fn offered(below: [Symbol], from: Int, supply: Supply) -> [Int] {
   range_list(from, below.size).filter(position => begins_at(below, from, supply, position))
 }
 
-spec fn begins_at(below: [Role], from: Int, supply: Supply, position: Int) -> Bool {
-  role = below.get(position)
+spec fn begins_at(below: [Symbol], from: Int, supply: Supply, position: Int) -> Bool {
+  symbol = below.get(position) else return false
   match supply {
-    :stitch => role is some(:stitch)
-    :chain => role is some(:chain)
-    :space =>
-      role is some(:chain) and (position == from or below.get(position - 1) is not some(:chain))
+    :stitch => counts(symbol)
+    :chain => symbol is :chain
+    :space => symbol is :chain and (position == from or below.get(position - 1) is not some(:chain))
   }
 }
 
 // Whether the row below has a stitch or chains just where a foot says that it has.
-spec fn is_really_there(place: Place, below: [Role]) -> Bool {
+spec fn is_really_there(place: Place, below: [Symbol]) -> Bool {
   match place.kind {
-    :stitch => place.first == place.last and below.get(place.first) is some(:stitch)
+    :stitch =>
+      place.first == place.last and below.get(place.first) is some(symbol) and counts(symbol)
     :chain => place.first == place.last and below.get(place.first) is some(:chain)
     :space => 0 <= place.first <= place.last < below.size
       and every position in place.first..place.last + 1 { below[position] is :chain }
@@ -37,7 +37,7 @@ spec fn are_in_order(places: [Place]) -> Bool {
   }
 }
 
-spec fn stands_on(stitch: Stitch, below: [Role]) -> Bool {
+spec fn stands_on(stitch: Stitch, below: [Symbol]) -> Bool {
   every foot in stitch.feet { is_really_there(foot, below) }
 }
 
