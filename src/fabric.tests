@@ -72,18 +72,31 @@ test "stitches that are left over get a remark" {
 }
 
 // A slow model of the notation. `feet` are indexes into the course below, as it was made.
-type Made = stitch(feet: List<Int>) | chain | slip(foot: Int)
+type Made = starting_chain | stitch(feet: List<Int>) | chain | slip(foot: Int)
 
-// Takes stitches off the front of `ahead`, with any chains and slip stitches in their way.
-fn take_stitches(edit ahead: List<Int>, below: [Made], count: Int) -> List<Int>? {
+// A starting chain goes by either name.
+fn is_stitch(made: Made) -> Bool { made is :stitch(_) | :starting_chain }
+fn is_chain(made: Made) -> Bool { made is :chain | :starting_chain }
+
+// Takes what's wanted off the front of `ahead`, with anything else that's in the way.
+fn take_next(
+  edit ahead: List<Int>,
+  below: [Made],
+  count: Int,
+  is_wanted: fn(Made) -> Bool,
+) -> List<Int>? {
   var taken = List<Int>()
   while taken.size < count {
     index = try ahead.first()
     _ = ahead.remove(0)
-    if below[index] is :stitch(_) { taken.push(index) }
+    if is_wanted(below[index]) { taken.push(index) }
   }
 
   taken
+}
+
+fn take_stitches(edit ahead: List<Int>, below: [Made], count: Int) -> List<Int>? {
+  take_next(edit ahead, below, count, is_stitch)
 }
 
 // Returns what a step makes, or none if there's too little left for it.
@@ -95,6 +108,9 @@ fn model_step(edit ahead: List<Int>, below: [Made], step: Step) -> List<Made>? {
     :skip(count) => take_stitches(edit ahead, below, count).map(_ => List<Made>())
     :chains(count) => List.filled(count, Made.chain)
     :slip => [Made.slip((try take_stitches(edit ahead, below, 1))[0])]
+    :in_chain(count) =>
+      List.filled(count, Made.stitch(try take_next(edit ahead, below, 1, is_chain)))
+    :skip_chains(count) => take_next(edit ahead, below, count, is_chain).map(_ => List<Made>())
     :in_space(count) => {
       while below[try ahead.first()] is not :chain { _ = ahead.remove(0) }
       space = ahead[0]
@@ -104,9 +120,20 @@ fn model_step(edit ahead: List<Int>, below: [Made], step: Step) -> List<Made>? {
   }
 }
 
-// Returns the courses, and the instruction that stops them.
-fn model(sample: Sample) -> (List<List<Made>>, Text?) {
-  var courses: List<List<Made>> = [List.filled(samples.starting_chains, Made.stitch([]))]
+// How many are left of what a step needs, once it has been refused.
+fn model_left(ahead: [Int], below: [Made], step: Step) -> Int {
+  match step {
+    :in_space(_) => 0
+    :in_chain(_) | :skip_chains(_) => ahead.count(index => is_chain(below[index]))
+    else => ahead.count(index => is_stitch(below[index]))
+  }
+}
+
+data Shortage { instruction: Text, left: Int }
+
+// Returns the courses, and what stops them.
+fn model(sample: Sample) -> (List<List<Made>>, Shortage?) {
+  var courses: List<List<Made>> = [List.filled(samples.starting_chains, Made.starting_chain)]
   for line in sample.lines {
     below = copy courses[courses.size - 1]
     var ahead = List.filled_by(below.size, index => index)
@@ -115,7 +142,12 @@ fn model(sample: Sample) -> (List<List<Made>>, Text?) {
     courses.push([Made.stitch(first)])
     for _ in 0..line.times {
       for step in line.steps {
-        made = model_step(edit ahead, below, step) else return (courses, samples.words(step))
+        shortage = Shortage {
+          instruction: samples.words(step),
+          left: model_left(ahead, below, step),
+        }
+
+        made = model_step(edit ahead, below, step) else return (courses, shortage)
         courses[courses.size - 1].append(made)
       }
     }
@@ -125,9 +157,13 @@ fn model(sample: Sample) -> (List<List<Made>>, Text?) {
 }
 
 test "every stitch, count and stop agrees with a slow model" (sample: Sample) {
-  (expected, stopped_at) = model(sample)
+  (expected, shortage) = model(sample)
   actual = fabric_of(sample.text())
-  expect actual.stop?.instruction == stopped_at
+  expect actual.stop?.instruction == shortage?.instruction
+  if actual.stop is some(stop) and shortage is some(short) {
+    expect stop.reason.ends_with(" has {short.left} left")
+  }
+
   expect actual.courses.size == expected.size
   for number in 1..expected.size {
     made = actual.courses[number].stitches.map(stitch => {

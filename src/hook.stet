@@ -85,6 +85,23 @@ fn Hook.work(edit self, instruction: Instruction) fails Snag {
     else => true
   }
 
+  // A refusal says truly what was needed, and how many are left.
+  claim if fails Snag(snag) {
+    match instruction.action {
+      :skip(count, supply) =>
+        tells_shortage(snag, supply, count, offered(old @below, old @at, supply))
+      :along(piece) => tells_shortage(
+        snag,
+        :stitch,
+        piece.count * piece.legs,
+        offered(old @below, old @at, :stitch),
+      )
+      :into(:next(supply), _) =>
+        tells_shortage(snag, supply, 1, offered(old @below, old @at, supply))
+      else => true
+    }
+  }
+
   // An instruction that stops the chart makes nothing. Only a repeat can be partly worked.
   claim if fails and instruction.action is not :repeat(_, _) { @made == old @made }
 
@@ -191,10 +208,11 @@ fn Hook.use_up(edit self, supply: Supply, needed: Int, instruction: Instruction)
   // The chart stops just when the row below has too few, and the hook hasn't moved then.
   claim fails == (ahead.size < needed)
   claim if fails { identical(self, old self) }
+  claim if fails Snag(snag) { tells_shortage(snag, supply, needed, ahead) }
 
   // These are the very next places, in order, and the hook is past them, so none is used twice.
   claim if succeeds {
-    are_in_order(result) and every place in result { is_of(place, supply) }
+    are_in_order(result) and every place in result { is_of(place, supply, @below) }
   }
 
   claim if succeeds { @at == result[needed - 1].last + 1 }
@@ -220,7 +238,7 @@ fn Hook.use_up(edit self, supply: Supply, needed: Int, instruction: Instruction)
 fn Hook.find(self, supply: Supply, wanted: Int) -> List<Place> {
   require wanted > 0
   spec ahead = offered(@below, @at, supply)
-  claim every place in result { is_of(place, supply) }
+  claim every place in result { is_of(place, supply, @below) }
   claim result.size == min(wanted, ahead.size) and are_in_order(result)
   claim result.map(place => place.first) == ahead[..result.size]
   claim every place in result {
@@ -247,6 +265,12 @@ fn Hook.find(self, supply: Supply, wanted: Int) -> List<Place> {
   }
 
   places
+}
+
+// On a starting chain, asking for chains finds the very same places as asking for stitches.
+pub proof fn either_wording_finds_the_same(yarn: Hook, wanted: Int) {
+  require wanted > 0, every symbol in yarn.below { symbol is :foundation }
+  claim yarn.find(:chain, wanted) == yarn.find(:stitch, wanted)
 }
 
 fn Hook.offers(self, supply: Supply, position: Size) -> Bool {

@@ -10,7 +10,7 @@ spec fn begins_at(below: [Symbol], from: Int, supply: Supply, position: Int) -> 
   symbol = below.get(position) else return false
   match supply {
     :stitch => counts(symbol)
-    :chain => symbol is :chain
+    :chain => symbol is :chain | :foundation
     :space => symbol is :chain and (position == from or below.get(position - 1) is not some(:chain))
   }
 }
@@ -27,8 +27,21 @@ spec fn is_really_there(place: Place, below: [Symbol]) -> Bool {
   }
 }
 
-spec fn is_of(place: Place, supply: Supply) -> Bool {
+// A starting chain is a stitch's place, even when it's asked for as a chain.
+spec fn is_of(place: Place, supply: Supply, below: [Symbol]) -> Bool {
+  if supply is :chain and below.get(place.first) is some(:foundation) {
+    return place.kind is :stitch
+  }
+
   (place.kind, supply) is (:stitch, :stitch) | (:chain, :chain) | (:space, :space)
+}
+
+// Whether a snag gives the true numbers for an instruction that needs more than is `ahead`.
+spec fn tells_shortage(snag: Snag, supply: Supply, needed: Int, ahead: [Int]) -> Bool {
+  snag.obstacle is :too_few(said_supply, said_needed, said_left)
+    and said_supply == supply
+    and said_needed == needed
+    and said_left == ahead.size
 }
 
 spec fn are_in_order(places: [Place]) -> Bool {

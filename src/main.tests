@@ -257,3 +257,74 @@ test "the left-handed chart has mirrored positions and the same words" with scen
     expect left_page.contains(">Left-handed chart<") and not left_page.contains("scale(-")
   })
 }
+
+// A first row or round in which each instruction may call the starting chains by either name.
+type Move = slip | fan | cluster | vee | standing_chain | skip | plain | chains | same | gap | space
+type Wording = stitches | chains | next_chain
+type Ending = once | twice | to_end | to_last
+type Moves = List<(Move, Wording)> where 1 <= it.size <= 3
+type Parts = List<(Moves, Ending)> where 1 <= it.size <= 3
+type Length = Int where 3 <= it <= 20
+data Opening { is_round: Bool, length: Length, parts: Parts }
+
+fn words_for(move: Move, wording: Wording) -> Text {
+  (place, unit) = match wording {
+    :stitches => ("in next", "")
+    :chains => ("in ch", " ch")
+    :next_chain => ("in next chain", " chains")
+  }
+
+  match move {
+    :slip => "sl st {place}"
+    :fan => "3 dc {place}"
+    :cluster => "dc2tog {place}"
+    :vee => "(dc, ch 1, dc) {place}"
+    :standing_chain => "ch 3 as dc {place}"
+    :skip => "skip 2{unit}"
+    :plain => "sc"
+    :chains => "ch 2"
+    :same => "hdc in same"
+    :gap => "hdc in gap"
+    :space => "hdc in sp"
+  }
+}
+
+// If `only` is given, it replaces each instruction's own wording.
+fn Opening.text(self, only: Wording? = none) -> Text {
+  parts = @parts.map(((moves, ending)) => {
+    body = moves.map(((move, wording)) => words_for(move, only else wording)).join(", ")
+    match ending {
+      :once => body
+      :twice => "[{body}] x2"
+      :to_end => "[{body}] to end"
+      :to_last => "[{body}] to last 2"
+    }
+  })
+
+  heading = if @is_round { ", join\nRound" } else { "\nRow" }
+  "Start: ch {@length}{heading} 1: {parts.join(", ")}"
+}
+
+// Returns none if the pattern can't be read. A stop quotes the pattern, so that's left out of it,
+// along with the name of what ran out.
+fn worked_without_quote(text: Str) -> Fabric? {
+  var work = fabric.work(pattern.parse(text) catch _ { return none })
+  if edit work.stop is some(stop) {
+    stop.column = 1
+    stop.instruction = ""
+    stop.reason = stop.reason.replace("stitches", "chains").replace("stitch", "chain")
+  }
+
+  work
+}
+
+test "the starting chains give the same list and chart by either name" (opening: Opening) {
+  mixed = worked_without_quote(opening.text())
+  plain = worked_without_quote(opening.text(only: :stitches))
+  expect mixed == plain
+  (some(one), some(other)) = (mixed, plain) else return
+  expect listing.list_stitches(one) == listing.list_stitches(other)
+  for is_left_handed in [false, true] {
+    expect picture_of(one, is_left_handed) == picture_of(other, is_left_handed)
+  }
+}

@@ -9,6 +9,8 @@ pub type Step =
   | skip(Few)
   | chains(Few)
   | in_space(Few)
+  | in_chain(Few)
+  | skip_chains(Few)
   | slip
 
 pub type Steps = List<Step> where 1 <= it.size <= 4
@@ -42,6 +44,8 @@ pub fn words(step: Step) -> Text {
     :skip(count) => "skip {count}"
     :chains(count) => "ch {count}"
     :in_space(count) => "{count} tr in sp"
+    :in_chain(count) => "{count} dc in ch"
+    :skip_chains(count) => "skip {count} ch"
     :slip => "sl st"
   }
 }
