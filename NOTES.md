@@ -4,14 +4,16 @@
 1. Each stitch goes into the stitch or gap that my pattern says, in the round just below it.
 2. Every symbol's foot points to the stitch or gap that it's worked into.
 3. The count shown for a round is exactly what my pattern makes, and I see one symbol for each stitch.
-4. If a round needs more stitches than the one below provides, the chart stops at that instruction. Nothing is made up, and a pattern that fits is never stopped.
+4. If a round needs more stitches than the one below provides, the chart stops at that instruction. Nothing is made up, a pattern that fits is never stopped, and a stop never misstates what's left.
 5. The left-handed chart is the mirror image of the right-handed one, and its text still reads forward.
 6. I can read the chart: fans spread, chains arch, and neighboring rounds differ in color.
+7. Whether I call the starting chains "chains" or "stitches", I get the same chart and the same list, for either hand.
 
 ## Other rules
 - A chart is in rows or in rounds, so a border worked around a blanket's rows can't be charted.
 - The starting chain is counted, though other chains aren't.
 - A right-handed chart has row 1 running from right to left, and rounds running counterclockwise. `--list` is the same for both hands.
+- A stop quotes its instruction and uses its wording, so on a starting chain `skip 3 ch` "needs 3 chains" where `skip 3` "needs 3 stitches". The number left is the same.
 - Stitches that a row or round never reaches get a note on standard error, and aren't an error. There's no note if its last stitch went into a chain space or the ring.
 - A round that stops well short of its start is drawn open, and so are the rounds above it.
 - A repeat `to end` or `to last` is worked at least once, and goes on while there's a stitch, chain or space for it to start in. If it runs out partway, or passes the last stitches that it should leave, the chart stops.

@@ -44,17 +44,20 @@ Start with `ch 20` for rows, which are always turned, or with `magic ring` or `c
 | `to end`, `around`, `to last 2` | repeating until nothing is left, or two stitches are |
 | `join`, `turn` | ending a round with a slip stitch, or ending a row |
 
+On a starting chain, straight or joined, `in ch` and `in next ch` mean `in next`, and `skip 2 ch` means `skip 2`. You can mix the two wordings. Above row or round 1, they mean only the chains of a chain space, and never a stitch or a `ch 3 as dc`. A starting chain has no chain space, and a magic ring has no chains.
+
 Chain spaces, turning chains and slip stitches aren't counted as stitches, and a plain stitch passes over them. examples/ has whole patterns.
 
 ## What's proved, and what's tested
 
 Proved, for every input on which the code returns:
 - The legs of a run of stitches or a decrease go into the very next stitches of the round below, one each and in order.
-- A stitch, a decrease or a skip is refused exactly when the round below has too few stitches, chains or chain spaces left for it.
+- A stitch, a decrease or a skip is refused exactly when the round below has too few stitches, chains or chain spaces left for it. The refusal has the true numbers needed and left.
+- On a starting chain, looking for the next chains finds the same places as looking for the next stitches.
 - When a foot is attached to a stitch, a chain or a chain space, the round below really has one there.
 - An instruction that's refused makes nothing, though a repeat keeps what it had already made.
 - Instructions with numbered repeats make exactly as many stitches as they say.
 - Working a round whose stated count is wrong always gives a stop.
 - Mirroring a drawing reflects every point of every symbol and label, and changes no label's text.
 
-Only tested: reading the notation; repeats that run `to end` or `to last`; `in gap`, `in same` and `in ring`; turning a row, and opening slip stitches; ending the chart at a stop, and the messages; the layout; that each drawn foot points to its place; and the SVG itself. Generated patterns are compared with a slow model of the notation, and their drawn feet are measured. Nothing guarantees that symbols never overlap, and they can in a pattern that wouldn't lie flat.
+Only tested: reading the notation; repeats that run `to end` or `to last`; `in gap`, `in same` and `in ring`; turning a row, and opening slip stitches; ending the chart at a stop, and the messages; that both wordings of a first row give the same list and chart; the layout; that each drawn foot points to its place; and the SVG itself. Generated patterns are compared with a slow model of the notation, and their drawn feet are measured. Nothing guarantees that symbols never overlap, and they can in a pattern that wouldn't lie flat.

@@ -276,15 +276,18 @@ pub proof fn either_wording_finds_the_same(yarn: Hook, wanted: Int) {
 fn Hook.offers(self, supply: Supply, position: Size) -> Bool {
   match supply {
     :stitch => @below[position].role() is :stitch
-    :chain => @below[position] is :chain
+    :chain => @below[position] is :chain | :foundation
     :space => @below[position] is :chain and (position == @at or @below[position - 1] is not :chain)
   }
 }
 
 fn Hook.place_at(self, supply: Supply, position: Size) -> Place {
   match supply {
-    :stitch => Place { kind: :stitch, first: position, last: position }
-    :chain => Place { kind: :chain, first: position, last: position }
+    :stitch | :chain => {
+      // A starting chain is worked into like a stitch, whichever the pattern calls it.
+      kind: PlaceKind = if @below[position] is :chain { :chain } else { :stitch }
+      Place { kind, first: position, last: position }
+    }
     :space => {
       var last = position
       while last + 1 < @below.size and @below[last + 1] is :chain { last += 1 }
