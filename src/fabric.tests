@@ -67,6 +67,12 @@ test "a line for several rows finds the starting chains only in row 1" {
     == "2:11 sc in ch: row 2 (repeat 1) needs 1 chain here, but row 1 (2 sts) has 0 left"
 }
 
+test "a repeat can run to the last starting chains" {
+  start = each("Start: ch 5\nRow", "Start: ch 5, join\nRound")
+  expect tallies("{start} 1: sc in ch to last 2 ch, dec") == "5 ch; 4 sts"
+  expect tallies("{start} 1: [sc to last chain, inc] x1") == "5 ch; 6 sts"
+}
+
 test "stitches that are left over get a remark" {
   expect fabric_of("{crown}Round 3: 10 sc").remarks() == ["round 3 leaves 2 stitches unworked"]
 }

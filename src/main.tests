@@ -260,27 +260,26 @@ test "the left-handed chart has mirrored positions and the same words" with scen
 
 // A first row or round in which each instruction may call the starting chains by either name.
 type Move = slip | fan | cluster | vee | standing_chain | skip | plain | chains | same | gap | space
-type Wording = stitches | chains | next_chain
-type Ending = once | twice | to_end | to_last
+type Ending = once | twice | to_end | to_last(Wording)
 type Moves = List<(Move, Wording)> where 1 <= it.size <= 3
 type Parts = List<(Moves, Ending)> where 1 <= it.size <= 3
 type Length = Int where 3 <= it <= 20
 data Opening { is_round: Bool, length: Length, parts: Parts }
 
-fn words_for(move: Move, wording: Wording) -> Text {
-  (place, unit) = match wording {
-    :stitches => ("in next", "")
-    :chains => ("in ch", " ch")
-    :next_chain => ("in next chain", " chains")
-  }
+table Wording | place: Str      | unit: Str {
+  stitches    | "in next"       | "sts"
+  chains      | "in ch"         | "ch"
+  next_chain  | "in next chain" | "chains"
+}
 
+fn words_for(move: Move, wording: Wording) -> Text {
   match move {
-    :slip => "sl st {place}"
-    :fan => "3 dc {place}"
-    :cluster => "dc2tog {place}"
-    :vee => "(dc, ch 1, dc) {place}"
-    :standing_chain => "ch 3 as dc {place}"
-    :skip => "skip 2{unit}"
+    :slip => "sl st {wording.place}"
+    :fan => "3 dc {wording.place}"
+    :cluster => "dc2tog {wording.place}"
+    :vee => "(dc, ch 1, dc) {wording.place}"
+    :standing_chain => "ch 3 as dc {wording.place}"
+    :skip => "skip 2 {wording.unit}"
     :plain => "sc"
     :chains => "ch 2"
     :same => "hdc in same"
@@ -297,7 +296,7 @@ fn Opening.text(self, only: Wording? = none) -> Text {
       :once => body
       :twice => "[{body}] x2"
       :to_end => "[{body}] to end"
-      :to_last => "[{body}] to last 2"
+      :to_last(wording) => "[{body}] to last 2 {(only else wording).unit}"
     }
   })
 

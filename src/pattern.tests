@@ -49,6 +49,11 @@ test "a pattern has to begin with its start" {
   expect mistake_in(each("", "Row 1: sc")) == "1:1: {how_to_start}"
 }
 
+test "only the starting chains can be the last chains of a repeat" {
+  lines = each("Start: ch 5\nRow 1: 5 sc\nRow 2", "Start: ch 5\nRows 1-2", "Start: ring\nRound 1")
+  expect mistake_in("{lines}: sc to last 2 ch").ends_with("expected a comma or the end of the line")
+}
+
 test mistake_in {
   "Start: ch 2, join"                      => "1:1: a ring needs at least 3 chains"
   "Start: ch 5\nRow 2: sc"                 => "2:1: expected \"Row 1:\""
