@@ -17,6 +17,7 @@
 - Stitches that a row or round never reaches get a note on standard error, and aren't an error. There's no note if its last stitch went into a chain space or the ring.
 - A round that stops well short of its start is drawn open, and so are the rounds above it.
 - A repeat `to end` or `to last` is worked at least once, and goes on while there's a stitch, chain or space for it to start in. If it runs out partway, or passes the last stitches that it should leave, the chart stops.
+- `to last 2 ch` is only read in a line for row or round 1 alone, on a starting chain. Anywhere else, even in `Rows 1-3`, the pattern can't be read.
 - Slip stitches that open a line and lead to a stitch only move the hook. A round comes back at its end to the stitches that they passed.
 - After those slip stitches, `ch 3 as dc` stands in the same place as the last one, and a plain chain is a turning chain if `in same` follows it.
 - In a round that's worked `in ring`, an opening `ch 3 as dc` is in the ring too, and no stitch can go anywhere else. Only round 1 can be.

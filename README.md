@@ -44,7 +44,7 @@ Start with `ch 20` for rows, which are always turned, or with `magic ring` or `c
 | `to end`, `around`, `to last 2` | repeating until nothing is left, or two stitches are |
 | `join`, `turn` | ending a round with a slip stitch, or ending a row |
 
-On a starting chain, straight or joined, `in ch` and `in next ch` mean `in next`, and `skip 2 ch` means `skip 2`. You can mix the two wordings. Above row or round 1, they mean only the chains of a chain space, and never a stitch or a `ch 3 as dc`. A starting chain has no chain space, and a magic ring has no chains.
+On a starting chain, straight or joined, `in ch` and `in next ch` mean `in next`, `skip 2 ch` means `skip 2`, and `to last 2 ch` means `to last 2`. You can mix the two wordings. Above row or round 1, `in ch` and `skip 2 ch` mean only the chains of a chain space, and never a stitch or a `ch 3 as dc`. A starting chain has no chain space, and a magic ring has no chains.
 
 Chain spaces, turning chains and slip stitches aren't counted as stitches, and a plain stitch passes over them. examples/ has whole patterns.
 

@@ -71,6 +71,7 @@ test "a repeat can run to the last starting chains" {
   start = each("Start: ch 5\nRow", "Start: ch 5, join\nRound")
   expect tallies("{start} 1: sc in ch to last 2 ch, dec") == "5 ch; 4 sts"
   expect tallies("{start} 1: [sc to last chain, inc] x1") == "5 ch; 6 sts"
+  expect tallies("{start} 1: [ch 3 as dc in ch] to last 2 chains") == "5 ch; 3 sts"
 }
 
 test "stitches that are left over get a remark" {

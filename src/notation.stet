@@ -30,9 +30,12 @@ pub const letters = ascii_set("abcdefghijklmnopqrstuvwxyz")
 const digits = ascii_set("0123456789")
 
 // Reads instructions with commas between them.
-fn read_list(edit input: Scanner) -> List<Instruction> {
-  var list: List<Instruction> = [read_instruction(edit input)]
-  while input.eat_token(",") { list.push(read_instruction(edit input)) }
+fn read_list(edit input: Scanner, is_on_starting_chain: Bool = false) -> List<Instruction> {
+  var list: List<Instruction> = [read_instruction(edit input, is_on_starting_chain)]
+  while input.eat_token(",") {
+    list.push(read_instruction(edit input, is_on_starting_chain))
+  }
+
   list
 }
 
@@ -78,18 +81,18 @@ pub fn next_offset(edit input: Scanner) -> Size {
 }
 
 // The text has to be in lower case.
-pub fn read_instruction(edit input: Scanner) -> Instruction {
+pub fn read_instruction(edit input: Scanner, is_on_starting_chain: Bool = false) -> Instruction {
   start = next_offset(edit input)
   action = if input.eat_token("[") {
-    read_group(edit input, "]")
+    read_group(edit input, "]", is_on_starting_chain)
   } else if input.eat_token("(") {
-    read_group(edit input, ")")
+    read_group(edit input, ")", is_on_starting_chain)
   } else {
     read_simple(edit input)
   }
 
   once = Instruction { action, start, end: end_offset(input) }
-  times = read_times(edit input) else return once
+  times = read_times(edit input, is_on_starting_chain) else return once
   body: List<Instruction> = if once.action is :repeat(inner, :exactly(1)) { inner } else { [once] }
   if times is :until_left(_) and first_supply(body) is none {
     fail input.error_at(start, "this repeat never moves along, so it would never reach the end")
@@ -101,7 +104,7 @@ pub fn read_instruction(edit input: Scanner) -> Instruction {
 // Looking for an optional word consumes the spaces before it, which aren't part of the instruction.
 fn end_offset(input: Scanner) -> Size { input.text_since(0).trim_end().size }
 
-fn read_times(edit input: Scanner) -> Times? {
+fn read_times(edit input: Scanner, is_on_starting_chain: Bool) -> Times? {
   if eat_any(edit input, ["x"]) or input.eat_token("×") {
     return :exactly(expect_count(edit input))
   }
@@ -111,13 +114,15 @@ fn read_times(edit input: Scanner) -> Times? {
   if eat_any(edit input, ["end"]) { return :until_left(0) }
   if not eat_any(edit input, ["last"]) { fail input.error("expected \"end\" or \"last\"") }
   left = read_count(edit input) else 1
-  _ = eat_any(edit input, ["st", "sts"])
+
+  // What's left is counted in stitches, and only starting chains are both.
+  if not eat_any(edit input, ["st", "sts"]) and is_on_starting_chain { _ = eat_chains(edit input) }
   :until_left(left)
 }
 
 // Reads what follows an opening bracket: a repeat's body, or stitches that share one place.
-fn read_group(edit input: Scanner, closer: Str) -> Action {
-  body = read_list(edit input)
+fn read_group(edit input: Scanner, closer: Str, is_on_starting_chain: Bool) -> Action {
+  body = read_list(edit input, is_on_starting_chain)
   if not input.eat_token(closer) { fail input.error("expected a comma or \"{closer}\"") }
   target = read_target(edit input) else return :repeat(body, :exactly(1))
   var pieces = List<Piece>()
@@ -197,9 +202,11 @@ fn read_kind(edit input: Scanner) -> Kind? {
 fn read_supply(edit input: Scanner) -> Supply? {
   if eat_any(edit input, ["st", "sts", "stitch", "stitches"]) { return :stitch }
   if eat_any(edit input, ["ch-sp", "sp", "sps", "space", "spaces"]) { return :space }
-  if eat_any(edit input, ["ch", "chs", "chain", "chains"]) { return :chain }
+  if eat_chains(edit input) { return :chain }
   none
 }
+
+fn eat_chains(edit input: Scanner) -> Bool { eat_any(edit input, ["ch", "chs", "chain", "chains"]) }
 
 fn read_target(edit input: Scanner) -> Target? {
   if not eat_any(edit input, ["in"]) { return none }

@@ -107,7 +107,9 @@ fn read_heading(edit input: Scanner, form: Form, expected: Int) -> (Count, Count
 fn read_section(edit input: Scanner, start: Start, expected: Int, line: Int, text: Str) -> Section {
   form = start.form()
   (first, last) = read_heading(edit input, form, expected)
-  var body: List<Instruction> = [notation.read_instruction(edit input)], is_joined = false
+  is_on_starting_chain = last == 1 and start is not :magic_ring
+  var body: List<Instruction> = [notation.read_instruction(edit input, is_on_starting_chain)]
+  var is_joined = false
   while input.eat_token(",") {
     at = next_offset(edit input)
     if eat_any(edit input, ["join"]) {
@@ -121,7 +123,7 @@ fn read_section(edit input: Scanner, start: Start, expected: Int, line: Int, tex
       break
     }
 
-    body.push(notation.read_instruction(edit input))
+    body.push(notation.read_instruction(edit input, is_on_starting_chain))
   }
 
   if not does_any(body, action => action is :along(_) | :into(_, _)) {
