@@ -41,7 +41,7 @@ Start with `ch 20` for rows, which are always turned, or with `magic ring` or `c
 | `in same`, `in ring` | the place that was last worked into, or the starting ring |
 | `(2 dc, ch 1, 2 dc) in sp` | several things in one place |
 | `[sc, inc] x6` | a repeat. Repeats can nest, and one instruction needs no brackets |
-| `to end`, `around`, `to last 2` | repeating until nothing is left, or two stitches are |
+| `to end`, `around`, `to last 2` | repeating until nothing is left, or two stitches are. You can add `sts` or `stitches` |
 | `join`, `turn` | ending a round with a slip stitch, or ending a row |
 
 On a starting chain, straight or joined, `in ch` and `in next ch` mean `in next`, `skip 2 ch` means `skip 2`, and `to last 2 ch` means `to last 2`. You can mix the two wordings. Above row or round 1, `in ch` and `skip 2 ch` mean only the chains of a chain space, and never a stitch or a `ch 3 as dc`. A starting chain has no chain space, and a magic ring has no chains.

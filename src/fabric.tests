@@ -74,6 +74,13 @@ test "a repeat can run to the last starting chains" {
   expect tallies("{start} 1: [ch 3 as dc in ch] to last 2 chains") == "5 ch; 3 sts"
 }
 
+test "a repeat can run to the last stitches, spelled out, in any row or round" {
+  unit = each("st", "sts", "stitch", "stitches")
+  expect tallies("Start: ch 5\nRow 1: sc to last 2 {unit}, dec") == "5 ch; 4 sts"
+  expect tallies("Start: ch 5\nRows 1-2: sc to last {unit}, inc") == "5 ch; 6 sts; 7 sts"
+  expect tallies("{crown}Round 3: sc to last 2 {unit}, dec") == "magic ring; 6 sts; 12 sts; 11 sts"
+}
+
 test "stitches that are left over get a remark" {
   expect fabric_of("{crown}Round 3: 10 sc").remarks() == ["round 3 leaves 2 stitches unworked"]
 }

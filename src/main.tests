@@ -260,16 +260,22 @@ test "the left-handed chart has mirrored positions and the same words" with scen
 
 // A first row or round in which each instruction may call the starting chains by either name.
 type Move = slip | fan | cluster | vee | standing_chain | skip | plain | chains | same | gap | space
-type Ending = once | twice | to_end | to_last(Wording)
+type Ending = once | twice | to_end | to_last(Wording) | to_last_two(Wording)
 type Moves = List<(Move, Wording)> where 1 <= it.size <= 3
 type Parts = List<(Moves, Ending)> where 1 <= it.size <= 3
 type Length = Int where 3 <= it <= 20
 data Opening { is_round: Bool, length: Length, parts: Parts }
 
-table Wording | place: Str      | unit: Str {
-  stitches    | "in next"       | "sts"
-  chains      | "in ch"         | "ch"
-  next_chain  | "in next chain" | "chains"
+// Every spelling of "stitch" and "chain" that the notation has.
+table Wording | place: Str       | unit: Str {
+  stitches    | "in next"        | "stitches"
+  stitch      | "in next stitch" | "stitch"
+  sts         | "in next st"     | "sts"
+  st          | "in st"          | "st"
+  chains      | "in next chain"  | "chains"
+  chain       | "in chain"       | "chain"
+  chs         | "in next ch"     | "chs"
+  ch          | "in ch"          | "ch"
 }
 
 fn words_for(move: Move, wording: Wording) -> Text {
@@ -282,7 +288,7 @@ fn words_for(move: Move, wording: Wording) -> Text {
     :skip => "skip 2 {wording.unit}"
     :plain => "sc"
     :chains => "ch 2"
-    :same => "hdc in same"
+    :same => "hdc in same {wording.unit}"
     :gap => "hdc in gap"
     :space => "hdc in sp"
   }
@@ -296,7 +302,8 @@ fn Opening.text(self, only: Wording? = none) -> Text {
       :once => body
       :twice => "[{body}] x2"
       :to_end => "[{body}] to end"
-      :to_last(wording) => "[{body}] to last 2 {(only else wording).unit}"
+      :to_last(wording) => "[{body}] to last {(only else wording).unit}"
+      :to_last_two(wording) => "[{body}] to last 2 {(only else wording).unit}"
     }
   })
 
@@ -319,7 +326,7 @@ fn worked_without_quote(text: Str) -> Fabric? {
 
 test "the starting chains give the same list and chart by either name" (opening: Opening) {
   mixed = worked_without_quote(opening.text())
-  plain = worked_without_quote(opening.text(only: :stitches))
+  plain = worked_without_quote(opening.text(only: :sts))
   expect mixed == plain
   (some(one), some(other)) = (mixed, plain) else return
   expect listing.list_stitches(one) == listing.list_stitches(other)

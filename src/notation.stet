@@ -116,7 +116,7 @@ fn read_times(edit input: Scanner, is_on_starting_chain: Bool) -> Times? {
   left = read_count(edit input) else 1
 
   // What's left is counted in stitches, and only starting chains are both.
-  if not eat_any(edit input, ["st", "sts"]) and is_on_starting_chain { _ = eat_chains(edit input) }
+  if not eat_stitches(edit input) and is_on_starting_chain { _ = eat_chains(edit input) }
   :until_left(left)
 }
 
@@ -200,10 +200,14 @@ fn read_kind(edit input: Scanner) -> Kind? {
 }
 
 fn read_supply(edit input: Scanner) -> Supply? {
-  if eat_any(edit input, ["st", "sts", "stitch", "stitches"]) { return :stitch }
+  if eat_stitches(edit input) { return :stitch }
   if eat_any(edit input, ["ch-sp", "sp", "sps", "space", "spaces"]) { return :space }
   if eat_chains(edit input) { return :chain }
   none
+}
+
+fn eat_stitches(edit input: Scanner) -> Bool {
+  eat_any(edit input, ["st", "sts", "stitch", "stitches"])
 }
 
 fn eat_chains(edit input: Scanner) -> Bool { eat_any(edit input, ["ch", "chs", "chain", "chains"]) }
