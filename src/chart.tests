@@ -33,6 +33,16 @@ test "a ring, turning chains, traveling slip stitches and joins are drawn but no
   expect layers[1].label?.text == "1"
 }
 
+test "a round can open with a slip stitch in the ring" {
+  start = each("ring", "ch 4, join")
+  place = each("same", "ring")
+  round =
+    drawing_of("Start: {start}\nRound 1: sl st in ring, ch 3 as dc, 7 dc in {place}").layers[1]
+  expect round.glyphs.count(symbol => symbol.role is some(:stitch)) == 8
+  expect figures(round.glyphs[8..]) == ["dot"]
+  expect 50.0 < vector_of(round.glyphs[8].marks[0].points[0]).length() < 90.0
+}
+
 test "a chart that stops is flagged at the last stitch that was made" {
   stopped = drawing_of("Start: ch 4\nRow 1: 2 dc, 3 dc")
   expect stopped.flag == stopped.layers[1].glyphs[1].marks[0].points[1]

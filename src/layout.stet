@@ -240,6 +240,11 @@ fn Builder.tier(self, number: Int) -> Tier {
   first_place = course.stitches.first()?.feet.first()
   travel = course.travel.map(place => {
     // The slip stitch makes way for a stitch that shares its place.
+    if place.kind is :ring {
+      behind_first = stitches[0].top.normalize_or_zero().rotate(heading(-0.3))
+      return behind_first.scale(gauge.ring_radius(@work.start) + 0.2)
+    }
+
     position = gauge.middle(place) - if first_place == place { 0.55 } else { 0.0 }
     @network.locate(below.anchor(position)) + below.up(@network, position).scale(0.4)
   })

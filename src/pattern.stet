@@ -130,18 +130,20 @@ fn read_section(edit input: Scanner, start: Start, expected: Int, line: Int, tex
     fail input.error_at(body[0].start, "this {form.noun} has no stitches")
   }
 
+  is_in_ring = does_any(body, action => action is :into(:ring, _))
   travel = take_travel(edit body)
   chains_before = take_chains(edit body, 0)
   chains_after = if form is :rows { take_chains(edit body, body.size - 1) } else { 0 }
   if not travel.is_empty() { stand_first_chain(edit body, :same) }
-  if does_any(body, action => action is :into(:ring, _)) {
+  if is_in_ring {
     stand_first_chain(edit body, :ring)
+    at = travel.first()?.start else body[0].start
     if form is :rows or last > 1 {
-      fail input.error_at(body[0].start, "only round 1 can be worked in the ring")
+      fail input.error_at(at, "only round 1 can be worked in the ring")
     }
 
-    if not travel.is_empty() or does_any(body, leaves_ring) {
-      fail input.error_at(body[0].start, "a round in the ring needs \"in ring\" on every stitch")
+    if does_any(travel, leaves_ring) or does_any(body, leaves_ring) {
+      fail input.error_at(at, "a round in the ring needs \"in ring\" on every stitch")
     }
   }
 

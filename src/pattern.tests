@@ -54,6 +54,14 @@ test "only the starting chains can be the last chains of a repeat" {
   expect mistake_in("{lines}: sc to last 2 ch").ends_with("expected a comma or the end of the line")
 }
 
+test "opening slip stitches keep the ring's rules too" {
+  lines = each("Start: ch 5\nRow 1", "Start: ring\nRound 1: 6 sc in ring\nRound 2")
+  expect mistake_in("{lines}: sl st in ring, dc in same")
+    .ends_with("only round 1 can be worked in the ring")
+  expect mistake_in("Start: ch 4, join\nRound 1: {each("sl st in ring, dc", "sl st, dc in ring")}")
+    == "2:10: a round in the ring needs \"in ring\" on every stitch"
+}
+
 test mistake_in {
   "Start: ch 2, join"                      => "1:1: a ring needs at least 3 chains"
   "Start: ch 5\nRow 2: sc"                 => "2:1: expected \"Row 1:\""
