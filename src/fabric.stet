@@ -90,7 +90,7 @@ fn work_course(section: Section, number: Int, below: Course, form: Form) -> (Cou
   var yarn = Hook(symbols_ahead(below, form), form is :rounds), travel = List<Place>()
   {
     yarn.work_all(section.travel)
-    travel = yarn.finish_travel(stays: section.body[0].action is :into(:same, _))
+    travel = yarn.finish_travel(stays: section.body[0].opens_in_same())
     yarn.work_all(section.body)
   } catch snag {
     chains_before = if yarn.made.is_empty() { 0 } else { section.chains_before }

@@ -81,6 +81,15 @@ test "a repeat can run to the last stitches, spelled out, in any row or round" {
   expect tallies("{crown}Round 3: sc to last 2 {unit}, dec") == "magic ring; 6 sts; 12 sts; 11 sts"
 }
 
+test "a round doesn't come back to the stitch that it starts in, even if it starts with a repeat" {
+  opening = each("sl st", "sl st, ch 1")
+  twice = each("2 dc in same", "dc in same x2", "[[dc in same] x2] x1")
+  start = "Start: ch 3, join\nRound 1: {opening}, {twice}"
+  expect tallies("{start}, dc around") == "3 ch; 4 sts"
+  expect stop_of("{start}, 3 dc")
+    .ends_with("needs 3 stitches here, but the start (3 ch) has 2 left")
+}
+
 test "stitches that are left over get a remark" {
   expect fabric_of("{crown}Round 3: 10 sc").remarks() == ["round 3 leaves 2 stitches unworked"]
 }

@@ -53,6 +53,11 @@ pub fn first_supply(instructions: [Instruction]) -> Supply? {
   none
 }
 
+// Whether the first thing that an instruction does is to work into the same place as before.
+pub fn Instruction.opens_in_same(self) -> Bool {
+  if @action is :repeat(body, _) { body[0].opens_in_same() } else { @action is :into(:same, _) }
+}
+
 // Consumes the first of `words` that comes next, and returns whether there was one.
 pub fn eat_any(edit input: Scanner, words: [Str]) -> Bool {
   for word in words {

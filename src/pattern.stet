@@ -195,7 +195,7 @@ fn opens_with_stitch(action: Action) -> Bool {
 fn take_travel(edit body: List<Instruction>) -> List<Instruction> {
   slips = body.find_where(instruction => not is_slip(instruction.action)) else return []
   leads_to_stitch = match body[slips].action {
-    :chain(_) => body.get(slips + 1)?.action is some(:into(:same, _))
+    :chain(_) => body.get(slips + 1) is some(next) and next.opens_in_same()
     else => opens_with_stitch(body[slips].action)
   }
 
