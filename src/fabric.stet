@@ -93,7 +93,9 @@ fn work_course(section: Section, number: Int, below: Course, form: Form) -> (Cou
     travel = yarn.finish_travel(stays: section.body[0].opens_in_same())
     yarn.work_all(section.body)
   } catch snag {
-    chains_before = if yarn.made.is_empty() { 0 } else { section.chains_before }
+    // A turning chain comes after the opening slip stitches, and is drawn beside the first stitch.
+    is_begun = not yarn.made.is_empty() and travel.is_empty() == section.travel.is_empty()
+    chains_before = if is_begun { section.chains_before } else { 0 }
     partial = Course { number, stitches: yarn.made, travel, chains_before, is_finished: false }
     return (partial, stop_at(section, snag.start, snag.end, explain(snag, number, below, form)))
   }

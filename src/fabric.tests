@@ -41,6 +41,13 @@ test "a round that needs too many stitches stops at that instruction" {
   expect tallies(text) == "magic ring; 6 sts; 12 sts; 16 sts so far"
 }
 
+test "a stop among the opening slip stitches leaves out the turning chain after them" {
+  row = fabric_of("Start: ch 3\nRow 1: sl st x4, ch 1, sc in same").courses[1]
+  expect (row.stitches.size, row.chains_before) == (3, 0)
+  expect fabric_of("Start: ch 3\nRow 1: sl st, ch 1, sc in same, 3 sc").courses[1].chains_before
+    == 1
+}
+
 test "a line for several rows stops in the first that doesn't fit" {
   expect stop_of("Start: ch 5\nRows 1-9: dec, 3 sc")
     == "2:16 3 sc: row 2 needs 3 stitches here, but row 1 (4 sts) has 2 left"
