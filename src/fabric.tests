@@ -97,6 +97,13 @@ test "a round doesn't come back to the stitch that it starts in, even if it star
     .ends_with("needs 3 stitches here, but the start (3 ch) has 2 left")
 }
 
+test "opening slip stitches don't change what the round below provides" {
+  loops = "Start: ch 4, join\nRound 1: [ch 2, sc] x4, ch 2\nRound 2: {each("", "sl st, ")}"
+  expect tallies("{loops}dc in sp x5") == "4 ch; 4 sts, 5 sps; 5 sts"
+  expect stop_of("Start: ring\nRound 1: sc in ring\nRound 2: {each("sc", "sl st")}, dc in gap")
+    .ends_with("there's no gap")
+}
+
 test "stitches that are left over get a remark" {
   expect fabric_of("{crown}Round 3: 10 sc").remarks() == ["round 3 leaves 2 stitches unworked"]
 }

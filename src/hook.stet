@@ -29,6 +29,7 @@ pub data Snag { obstacle: Obstacle, start: Size, end: Size, passes: List<Pass> =
 pub type Hook {
   below: List<Symbol>,
   is_round: Bool,
+  seam: Size,    // where the row below ends. Positions from here on are a round's second lap
   at: Size = 0,  // the first position that hasn't been used or passed
   pub readonly last_place: Place? = none,
   pub readonly made: List<Stitch> = [],
@@ -37,7 +38,9 @@ pub type Hook {
   claim if @last_place is some(place) { is_really_there(place, @below) }
   claim every stitch in @made { stands_on(stitch, @below) }
 
-pub fn Hook.new(take below: List<Symbol>, is_round: Bool) -> Hook { Hook { below, is_round } }
+pub fn Hook.new(take below: List<Symbol>, is_round: Bool) -> Hook {
+  Hook { is_round, seam: below.size, below }
+}
 
 pub fn Hook.stitches_left(self) -> Int { @below[@at..].count(symbol => symbol.role() is :stitch) }
 
@@ -78,26 +81,19 @@ fn Hook.work(edit self, instruction: Instruction) fails Snag {
   // An instruction is refused just when it needs more than the row below has left.
   claim match instruction.action {
     :chain(_) => succeeds
-    :skip(count, supply) => fails == (offered(old @below, old @at, supply).size < count)
-    :along(piece) =>
-      fails == (offered(old @below, old @at, :stitch).size < piece.count * piece.legs)
-    :into(:next(supply), _) => fails == (offered(old @below, old @at, supply).size == 0)
+    :skip(count, supply) => fails == (offered(old self, supply).size < count)
+    :along(piece) => fails == (offered(old self, :stitch).size < piece.count * piece.legs)
+    :into(:next(supply), _) => fails == (offered(old self, supply).size == 0)
     else => true
   }
 
   // A refusal says truly what was needed, and how many are left.
   claim if fails Snag(snag) {
     match instruction.action {
-      :skip(count, supply) =>
-        tells_shortage(snag, supply, count, offered(old @below, old @at, supply))
-      :along(piece) => tells_shortage(
-        snag,
-        :stitch,
-        piece.count * piece.legs,
-        offered(old @below, old @at, :stitch),
-      )
-      :into(:next(supply), _) =>
-        tells_shortage(snag, supply, 1, offered(old @below, old @at, supply))
+      :skip(count, supply) => tells_shortage(snag, supply, count, offered(old self, supply))
+      :along(piece) =>
+        tells_shortage(snag, :stitch, piece.count * piece.legs, offered(old self, :stitch))
+      :into(:next(supply), _) => tells_shortage(snag, supply, 1, offered(old self, supply))
       else => true
     }
   }
@@ -143,7 +139,7 @@ fn Hook.work_until(edit self, body: [Instruction], wanted: Size, whole: Instruct
 }
 
 fn Hook.work_along(edit self, piece: Piece, instruction: Instruction) {
-  spec ahead = offered(old @below, old @at, :stitch)
+  spec ahead = offered(old self, :stitch)
   claim fails == (ahead.size < piece.count * piece.legs)
 
   // The legs go into the next stitches below, one each and in order.
@@ -193,7 +189,7 @@ fn Hook.aim(edit self, target: Target, instruction: Instruction) -> Place {
     :same => @last_place else fail snag_at(instruction, :nothing_worked_yet)
     :ring => Place { kind: :ring, first: 0, last: 0 }
     :gap => {
-      has_two_sides = if @is_round { @below.size > 1 } else { 0 < @at < @below.size }
+      has_two_sides = if @is_round { @seam > 1 } else { 0 < @at < @below.size }
       if not has_two_sides { fail snag_at(instruction, :no_gap) }
       Place { kind: :gap, first: @at - 1, last: @at }
     }
@@ -203,7 +199,7 @@ fn Hook.aim(edit self, target: Target, instruction: Instruction) -> Place {
 // Moves the hook past the next `needed` places of a kind, and returns them.
 fn Hook.use_up(edit self, supply: Supply, needed: Int, instruction: Instruction) -> List<Place> {
   require needed > 0
-  spec ahead = offered(old @below, old @at, supply)
+  spec ahead = offered(old self, supply)
 
   // The chart stops just when the row below has too few, and the hook hasn't moved then.
   claim fails == (ahead.size < needed)
@@ -237,7 +233,7 @@ fn Hook.use_up(edit self, supply: Supply, needed: Int, instruction: Instruction)
 // Returns the next `wanted` places of a kind, or as many as there are.
 fn Hook.find(self, supply: Supply, wanted: Int) -> List<Place> {
   require wanted > 0
-  spec ahead = offered(@below, @at, supply)
+  spec ahead = offered(self, supply)
   claim every place in result { is_of(place, supply, @below) }
   claim result.size == min(wanted, ahead.size) and are_in_order(result)
   claim result.map(place => place.first) == ahead[..result.size]
@@ -247,11 +243,13 @@ fn Hook.find(self, supply: Supply, wanted: Int) -> List<Place> {
 
   var places = List<Place>()
   for position in @at..@below.size {
-    invariant places.size <= wanted
+    invariant places.size <= wanted and are_in_order(places)
     invariant places.map(place => place.first)
-      == range_list(@at, position).filter(start => begins_at(@below, @at, supply, start))
+      == range_list(@at, position).filter(start => begins_at(self, supply, start))
     invariant every place in places {
-      is_really_there(place, @below) and @at <= place.first < position
+      is_really_there(place, @below)
+        and @at <= place.first < position
+        and not (place.first < @seam <= place.last)
     }
 
     if places.size >= wanted {
@@ -261,7 +259,10 @@ fn Hook.find(self, supply: Supply, wanted: Int) -> List<Place> {
       break
     }
 
-    if @offers(supply, position) { places.push(@place_at(supply, position)) }
+    if @offers(supply, position) {
+      prove every place in places { place.last < position }
+      places.push(@place_at(supply, position))
+    }
   }
 
   places
@@ -277,11 +278,20 @@ fn Hook.offers(self, supply: Supply, position: Size) -> Bool {
   match supply {
     :stitch => @below[position].role() is :stitch
     :chain => @below[position] is :chain | :foundation
-    :space => @below[position] is :chain and (position == @at or @below[position - 1] is not :chain)
+    :space => @below[position] is :chain and (position == @at or not @continues_space(position))
   }
 }
 
+// The chains that end a round and those that begin it are two spaces, as its count says.
+fn Hook.continues_space(self, position: Size) -> Bool {
+  position != @seam and @below[position] is :chain and @below[position - 1] is :chain
+}
+
 fn Hook.place_at(self, supply: Supply, position: Size) -> Place {
+  proved require begins_at(self, supply, position)
+  claim result.first == position and is_of(result, supply, @below)
+  claim is_really_there(result, @below) and not (result.first < @seam <= result.last)
+
   match supply {
     :stitch | :chain => {
       // A starting chain is worked into like a stitch, whichever the pattern calls it.
@@ -290,7 +300,7 @@ fn Hook.place_at(self, supply: Supply, position: Size) -> Place {
     }
     :space => {
       var last = position
-      while last + 1 < @below.size and @below[last + 1] is :chain { last += 1 }
+      while last + 1 < @below.size and @continues_space(last + 1) { last += 1 }
       Place { kind: :space, first: position, last }
     }
   }

@@ -1,17 +1,20 @@
 // The terms that the hook's claims use. They restate the rules, and share no code with the hook.
 part of hook
 
-// The positions where each stitch, chain or chain space begins, from `from` on.
-spec fn offered(below: [Symbol], from: Int, supply: Supply) -> [Int] {
-  range_list(from, below.size).filter(position => begins_at(below, from, supply, position))
+// The positions where each stitch, chain or chain space begins, from the hook on.
+spec fn offered(hook: Hook, supply: Supply) -> [Int] {
+  range_list(hook.at, hook.below.size).filter(position => begins_at(hook, supply, position))
 }
 
-spec fn begins_at(below: [Symbol], from: Int, supply: Supply, position: Int) -> Bool {
-  symbol = below.get(position) else return false
+spec fn begins_at(hook: Hook, supply: Supply, position: Int) -> Bool {
+  symbol = hook.below.get(position) else return false
   match supply {
     :stitch => counts(symbol)
     :chain => symbol is :chain | :foundation
-    :space => symbol is :chain and (position == from or below.get(position - 1) is not some(:chain))
+    :space => symbol is :chain
+      and (position == hook.at
+        or position == hook.seam
+        or hook.below.get(position - 1) is not some(:chain))
   }
 }
 
