@@ -1,4 +1,5 @@
-import ./samples { Sample, Step }
+import ./model { Foot, Made, Row }
+import ./samples { Sample }
 
 fn fabric_of(text: Str) -> Fabric { work(pattern.parse(text)) }
 
@@ -108,112 +109,48 @@ test "stitches that are left over get a remark" {
   expect fabric_of("{crown}Round 3: 10 sc").remarks() == ["round 3 leaves 2 stitches unworked"]
 }
 
-// A slow model of the notation. `feet` are indexes into the course below, as it was made.
-type Made = starting_chain | stitch(feet: List<Int>) | chain | slip(foot: Int)
-
-// A starting chain goes by either name.
-fn is_stitch(made: Made) -> Bool { made is :stitch(_) | :starting_chain }
-fn is_chain(made: Made) -> Bool { made is :chain | :starting_chain }
-
-// Takes what's wanted off the front of `ahead`, with anything else that's in the way.
-fn take_next(
-  edit ahead: List<Int>,
-  below: [Made],
-  count: Int,
-  is_wanted: fn(Made) -> Bool,
-) -> List<Int>? {
-  var taken = List<Int>()
-  while taken.size < count {
-    index = try ahead.first()
-    _ = ahead.remove(0)
-    if is_wanted(below[index]) { taken.push(index) }
-  }
-
-  taken
-}
-
-fn take_stitches(edit ahead: List<Int>, below: [Made], count: Int) -> List<Int>? {
-  take_next(edit ahead, below, count, is_stitch)
-}
-
-// Returns what a step makes, or none if there's too little left for it.
-fn model_step(edit ahead: List<Int>, below: [Made], step: Step) -> List<Made>? {
-  match step {
-    :plain(count) => (try take_stitches(edit ahead, below, count)).map(foot => Made.stitch([foot]))
-    :fan(count) => List.filled(count + 1, Made.stitch(try take_stitches(edit ahead, below, 1)))
-    :together(count) => [Made.stitch(try take_stitches(edit ahead, below, count + 1))]
-    :skip(count) => take_stitches(edit ahead, below, count).map(_ => List<Made>())
-    :chains(count) => List.filled(count, Made.chain)
-    :slip => [Made.slip((try take_stitches(edit ahead, below, 1))[0])]
-    :in_chain(count) =>
-      List.filled(count, Made.stitch(try take_next(edit ahead, below, 1, is_chain)))
-    :skip_chains(count) => take_next(edit ahead, below, count, is_chain).map(_ => List<Made>())
-    :in_space(count) => {
-      while below[try ahead.first()] is not :chain { _ = ahead.remove(0) }
-      space = ahead[0]
-      while ahead.first() is some(index) and below[index] is :chain { _ = ahead.remove(0) }
-      List.filled(count, Made.stitch([space]))
-    }
+// Puts a place in the model's terms.
+fn foot_of(place: Place, below: Course, form: Form) -> Foot {
+  if place.kind is :ring { return :ring }
+  at = List.filled_by(
+    place.last + 1 - place.first,
+    step => below.index_at(place.first + step, form),
+  )
+  match (place.kind, at) {
+    (:stitch, [index]) => :stitch(index)
+    (:chain, [index]) => :chain(index)
+    (:space, _) => :space(at)
+    (:gap, [behind, next]) => :gap(behind, next)
+    else => panic("{place} is the wrong size")
   }
 }
 
-// How many are left of what a step needs, once it has been refused.
-fn model_left(ahead: [Int], below: [Made], step: Step) -> Int {
-  match step {
-    :in_space(_) => 0
-    :in_chain(_) | :skip_chains(_) => ahead.count(index => is_chain(below[index]))
-    else => ahead.count(index => is_stitch(below[index]))
-  }
-}
+fn row_of(course: Course, below: Course, form: Form) -> Row {
+  made = course.stitches.map(stitch => Made {
+    symbol: stitch.symbol,
+    feet: stitch.feet.map(place => foot_of(place, below, form)),
+  })
 
-data Shortage { instruction: Text, left: Int }
-
-// Returns the courses, and what stops them.
-fn model(sample: Sample) -> (List<List<Made>>, Shortage?) {
-  var courses: List<List<Made>> = [List.filled(samples.starting_chains, Made.starting_chain)]
-  for line in sample.lines {
-    below = copy courses[courses.size - 1]
-    var ahead = List.filled_by(below.size, index => index)
-    if not sample.is_round { ahead.reverse() }
-    first = take_stitches(edit ahead, below, 1) else panic("every course opens with a stitch")
-    courses.push([Made.stitch(first)])
-    for _ in 0..line.times {
-      for step in line.steps {
-        shortage = Shortage {
-          instruction: samples.words(step),
-          left: model_left(ahead, below, step),
-        }
-
-        made = model_step(edit ahead, below, step) else return (courses, shortage)
-        courses[courses.size - 1].append(made)
-      }
-    }
-  }
-
-  (courses, none)
+  Row { made, chains_after: course.chains_after }
 }
 
 test "every stitch, count and stop agrees with a slow model" (sample: Sample) {
-  (expected, shortage) = model(sample)
-  actual = fabric_of(sample.text())
-  expect actual.stop?.instruction == shortage?.instruction
-  if actual.stop is some(stop) and shortage is some(short) {
-    expect stop.reason.ends_with(" has {short.left} left")
+  draft = model.fitted(sample.draft(), each(0..=4))
+  expected = model.outcome_of(draft) else {
+    expect pattern.parse(draft.text()) fails pattern.Mistake { .. }
+    return
   }
 
-  expect actual.courses.size == expected.size
-  for number in 1..expected.size {
-    made = actual.courses[number].stitches.map(stitch => {
-      below = actual.courses[number - 1]
-      feet = stitch.feet.map(foot => below.index_at(foot.first, actual.start.form()))
-      match stitch.symbol {
-        :chain => Made.chain
-        :post(:slip) => Made.slip(feet[0])
-        else => Made.stitch(feet)
-      }
-    })
-
-    expect made == expected[number]
-    expect actual.courses[number].count() == expected[number].count(one => one is :stitch(_))
+  actual = fabric_of(draft.text())
+  expect actual.courses.size == expected.rows.size
+  for number in 1..expected.rows.size {
+    course = actual.courses[number]
+    expect row_of(course, actual.courses[number - 1], actual.start.form()) == expected.rows[number]
+    expect course.count() == expected.rows[number].made.count(model.is_stitch)
   }
+
+  expect actual.stop?.instruction == expected.halt?.instruction
+  (some(stop), some(halt)) = (actual.stop, expected.halt) else return
+  expect (stop.line, stop.column) == (expected.rows.size, halt.column)
+  for phrase in halt.says { expect stop.reason.contains(phrase) }
 }

@@ -1,0 +1,234 @@
+// A slow model of the notation, written from README.md and NOTES.md. It works a draft's steps and
+// never reads their text, and it shares no logic with the program.
+import ./samples { Draft, Ending, Line, Spot, Step }
+import ./stitches { Symbol }
+
+// The numbers are indexes into the row below, as it was made.
+pub type Foot = stitch(Int) | chain(Int) | space(List<Int>) | gap(Int, Int) | ring
+
+pub data Made { symbol: Symbol, feet: List<Foot> = [] }
+
+// A row or a round.
+pub data Row { made: List<Made>, chains_after: Int = 0 }
+
+// Where a line stops, and phrases that the reason has to have. `step` counts the line's own steps.
+pub data Halt { step: Int = 0, column: Int = 0, instruction: Text = "", says: List<Text> }
+
+pub data Outcome { rows: List<Row>, halt: Halt? }
+
+// A starting chain goes by either name.
+pub fn is_stitch(made: Made) -> Bool { made.symbol is not (:chain | :post(:slip)) }
+fn is_chain(made: Made) -> Bool { made.symbol is :chain | :foundation }
+
+// Returns none if the draft can't be read.
+pub fn outcome_of(draft: Draft) -> Outcome? {
+  if draft.lines.any(line => unreadable_step(line) is not none) { return none }
+  var rows: List<Row> = [starting_row()]
+  for number in 1..=draft.lines.size {
+    (row, halt) = work_line(draft, number, rows[number - 1])
+    rows.push(row)
+    if halt is not none { return Outcome { rows, halt } }
+  }
+
+  Outcome { rows, halt: none }
+}
+
+// Most generated lines don't fit, so a test would seldom get far. This takes the steps that are at
+// fault out of the first `count` lines, and the lines that have none left.
+pub fn fitted(take draft: Draft, count: Int) -> Draft {
+  var result = draft, below = starting_row(), number = 1
+  while number <= min(count, result.lines.size) {
+    var fault = unreadable_step(result.lines[number - 1])
+    if fault is none {
+      (row, halt) = work_line(result, number, below)
+      fault = halt?.step
+      if halt is none { (below, number) = (row, number + 1) }
+    }
+
+    if fault is some(step) {
+      _ = result.lines[number - 1].steps.remove(step)
+      if result.lines[number - 1].steps.is_empty() { _ = result.lines.remove(number - 1) }
+    }
+  }
+
+  result
+}
+
+fn starting_row() -> Row {
+  Row { made: List.filled(samples.starting_chains, Made { symbol: :foundation }) }
+}
+
+// Returns a step and all those that are inside it, in the order that they're written.
+fn flattened(step: Step) -> List<Step> {
+  if step is :repeat(body, _) { [step] + body.flat_map(flattened) } else { [step] }
+}
+
+// Where a step puts its feet, or what it skips.
+fn spot_of(step: Step) -> Spot? {
+  match step {
+    :fan(_, _, spot) | :cluster(_, spot) | :corner(_, spot) => spot
+    :plain(_, _) | :increase | :together(_) | :standing_chain(_) | :skip(_) => :next
+    :skip_chains(_) => :chain
+    :skip_spaces(_) => :space
+    :chains(_) | :repeat(_, _) => none
+  }
+}
+
+// What a repeat starts in, or none if it never moves along.
+fn starts_in(step: Step) -> Spot? {
+  flattened(step).filter_map(spot_of).first_where(spot => spot is :next | :chain | :space)
+}
+
+fn is_endless(step: Step) -> Bool {
+  step is :repeat(_, :to_end | :to_last(_)) and starts_in(step) is none
+}
+
+fn makes_stitch(step: Step) -> Bool {
+  step is not (:chains(_) | :skip(_) | :skip_chains(_) | :skip_spaces(_) | :repeat(_, _))
+}
+
+fn unreadable_step(line: Line) -> Int? {
+  if not line.steps.flat_map(flattened).any(makes_stitch) { return 0 }
+  line.steps.find_where(step => flattened(step).any(is_endless))
+}
+
+fn work_line(draft: Draft, number: Int, below: Row) -> (Row, Halt?) {
+  var ahead = List.filled_by(below.made.size, index => index)
+  if not draft.is_round { ahead.reverse() }
+  var hands = Hands { below: below.made, is_round: draft.is_round, ahead }
+  column = draft.heading(number).size + 3
+  var steps = draft.lines[number - 1].steps, chains_after = 0
+  if not draft.is_round and steps.last() is some(:chains(count)) {
+    chains_after = count
+    steps.truncate(steps.size - 1)
+  }
+
+  hands.work_all(steps, column) catch halt { return (Row { made: hands.made }, halt) }
+  (Row { made: hands.made, chains_after }, none)
+}
+
+type Hands {
+  below: List<Made>,
+  is_round: Bool,
+  ahead: List<Int>,        // what's left of the row below, in the order that it will be met
+  passed: List<Int> = [],  // what's been taken off the front of that
+  made: List<Made> = [],
+  last_foot: Foot? = none,
+}
+
+fn Hands.work_all(edit self, steps: [Step], first_column: Int) fails Halt {
+  var column = first_column
+  for index, step in steps {
+    @work(step, column) catch halt {
+      if halt.column > 0 { fail Halt { ..halt, step: index } }
+      fail Halt { ..halt, step: index, column, instruction: samples.words(step) }
+    }
+
+    column += samples.words(step).size + 2
+  }
+}
+
+fn Hands.work(edit self, step: Step, column: Int) fails Halt {
+  match step {
+    :plain(count, kind) => for foot in @use_up(count, :next) { @make(1, :post(kind), [foot]) }
+    :fan(count, kind, spot) => @make(count, :post(kind), [@aim(spot)])
+    :increase => @make(2, :post(:half_double), [@aim(:next)])
+    :together(count) => @make(1, :post(:double), @use_up(count + 1, :next))
+    :cluster(count, spot) => @make(1, :post(:treble), List.filled(count + 1, @aim(spot)))
+    :corner(count, spot) => {
+      foot = @aim(spot)
+      @make(2, :post(:double), [foot])
+      @make(count, :chain, [])
+      @make(1, :post(:half_double), [foot, foot])
+    }
+    :standing_chain(count) => @make(1, :chain_post(count + 1, :double), [@aim(:next)])
+    :skip(count) => _ = @use_up(count, :next)
+    :skip_chains(count) => _ = @use_up(count, :chain)
+    :skip_spaces(count) => _ = @use_up(count, :space)
+    :chains(count) => @make(count, :chain, [])
+    :repeat(body, ending) => {
+      var passes = 0
+      while passes == 0 or not @is_done(step, ending, passes) {
+        @work_all(body, column + if samples.needs_brackets(body) { 1 } else { 0 })
+        passes += 1
+      }
+    }
+  }
+}
+
+fn Hands.is_done(self, repeat: Step, ending: Ending, passes: Int) -> Bool {
+  if ending is :times(count) { return passes == count }
+  if ending is :to_last(count) {
+    left = @offers(:next).size
+    if left < count {
+      fail Halt { says: ["should leave {count} here", "leaves {left}"] }
+    }
+
+    if left == count { return true }
+  }
+
+  @offers(starts_in(repeat) else panic("it was readable")).is_empty()
+}
+
+fn Hands.make(edit self, count: Int, symbol: Symbol, feet: [Foot]) {
+  @made.grow_by(count, Made { symbol, feet })
+  if not feet.is_empty() { @last_foot = feet.last() }
+}
+
+fn Hands.aim(edit self, spot: Spot) -> Foot {
+  match spot {
+    :next | :chain | :space => @use_up(1, spot)[0]
+    :same => @last_foot else fail Halt { says: ["no same place"] }
+    :gap => {
+      size = @below.size
+      if @is_round and size > 1 {
+        behind = @passed.last() else size - 1
+        return :gap(behind, (behind + 1) % size)
+      }
+
+      if not @is_round and @passed.last() is some(behind) and @ahead.first() is some(next) {
+        return :gap(behind, next)
+      }
+
+      fail Halt { says: ["no gap"] }
+    }
+  }
+}
+
+// Lists every stitch, chain or chain space that's still ahead, and how much of `ahead` it uses up.
+fn Hands.offers(self, spot: Spot) -> List<(Foot, Int)> {
+  var found = List<(Foot, Int)>()
+  for at, index in @ahead {
+    made = @below[index]
+    if spot is :space {
+      if made.symbol is not :chain { continue }
+      if found.last() is some((:space(chains), end))
+          and end == at
+          and (index - @ahead[at - 1]).abs() == 1 {
+        found[found.size - 1] = (:space(chains + [index]), at + 1)
+      } else {
+        found.push((:space([index]), at + 1))
+      }
+    } else if (spot is :next and is_stitch(made)) or (spot is :chain and is_chain(made)) {
+      found.push((if is_stitch(made) { :stitch(index) } else { :chain(index) }, at + 1))
+    }
+  }
+
+  found
+}
+
+fn Hands.use_up(edit self, count: Int, spot: Spot) -> List<Foot> {
+  found = @offers(spot)
+  if found.size < count {
+    needed = match spot {
+      :chain => count.with_noun("chain", "chains")
+      :space => count.with_noun("chain space", "chain spaces")
+      else => count.with_noun("stitch", "stitches")
+    }
+
+    fail Halt { says: ["needs {needed} here", " has {found.size} left"] }
+  }
+
+  for _ in 0..found[count - 1].1 { @passed.push(@ahead.remove(0)) }
+  found[..count].map(((foot, _)) => foot)
+}
