@@ -90,11 +90,20 @@ fn targets_in(place: Place, heads: [Vector]) -> List<Vector> {
   var targets = List<Vector>()
   for at in place.first..=place.last {
     for neighbor in [heads[(at - 1).floor_mod(heads.size)], heads[(at + 1) % heads.size]] {
-      for percent in 0..=50 { targets.push(heads[at].mix(neighbor, F64(percent) / 100.0)) }
+      for percent in 0..=50 {
+        targets.push(heads[at % heads.size].mix(neighbor, F64(percent) / 100.0))
+      }
     }
   }
 
   targets
+}
+
+// Returns points all around a magic ring, or around the circle that a ring's chains lie on.
+fn ring_of(start: Layer) -> List<Vector> {
+  mark = start.glyphs[0].marks[0]
+  point = if mark.figure is :circle { vector_of(mark.points[0]) } else { middle_of(mark) }
+  List.filled_by(720, step => point.rotate(network.heading((F64(step) / 2.0).to_radians())))
 }
 
 test "each stitch has one symbol, whose feet point to what it's worked into" (sample: Sample) {
@@ -108,6 +117,12 @@ test "each stitch has one symbol, whose feet point to what it's worked into" (sa
     for index, stitch in course.stitches {
       if stitch.symbol is :post(:slip) { continue }
       for leg, place in stitch.feet {
+        if place.kind is :ring {
+          expect ring_of(layers[0])
+            .any(target => miss(leg_of(layers[1].glyphs[index], leg), target) < 4.0)
+          continue
+        }
+
         drawn = leg_of(layers[number].glyphs[index], leg)
         below = work.courses[number - 1]
         ordered = List.filled_by(heads.size, at => heads[below.index_at(at, work.start.form())])

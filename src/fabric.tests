@@ -131,11 +131,17 @@ fn row_of(course: Course, below: Course, form: Form) -> Row {
     feet: stitch.feet.map(place => foot_of(place, below, form)),
   })
 
-  Row { made, chains_after: course.chains_after }
+  Row {
+    made,
+    travel: course.travel.map(place => foot_of(place, below, form)),
+    chains_before: course.chains_before,
+    chains_after: course.chains_after,
+    is_joined: course.is_joined,
+  }
 }
 
 test "every stitch, count and stop agrees with a slow model" (sample: Sample) {
-  draft = model.fitted(sample.draft(), each(0..=4))
+  draft = each(sample.draft(), model.fitted(sample.draft(), each(0..=4)))
   expected = model.outcome_of(draft) else {
     expect pattern.parse(draft.text()) fails pattern.Mistake { .. }
     return

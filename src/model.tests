@@ -1,6 +1,6 @@
 // A slow model of the notation, written from README.md and NOTES.md. It works a draft's steps and
 // never reads their text, and it shares no logic with the program.
-import ./samples { Draft, Ending, Line, Spot, Step }
+import ./samples { Draft, Ending, Spot, Step }
 import ./stitches { Symbol }
 
 // The numbers are indexes into the row below, as it was made.
@@ -9,7 +9,13 @@ pub type Foot = stitch(Int) | chain(Int) | space(List<Int>) | gap(Int, Int) | ri
 pub data Made { symbol: Symbol, feet: List<Foot> = [] }
 
 // A row or a round.
-pub data Row { made: List<Made>, chains_after: Int = 0 }
+pub data Row {
+  made: List<Made>,
+  travel: List<Foot> = [],
+  chains_before: Int = 0,
+  chains_after: Int = 0,
+  is_joined: Bool = false,
+}
 
 // Where a line stops, and phrases that the reason has to have. `step` counts the line's own steps.
 pub data Halt { step: Int = 0, column: Int = 0, instruction: Text = "", says: List<Text> }
@@ -22,8 +28,11 @@ fn is_chain(made: Made) -> Bool { made.symbol is :chain | :foundation }
 
 // Returns none if the draft can't be read.
 pub fn outcome_of(draft: Draft) -> Outcome? {
-  if draft.lines.any(line => unreadable_step(line) is not none) { return none }
-  var rows: List<Row> = [starting_row()]
+  for number in 1..=draft.lines.size {
+    if unreadable_step(draft, number) is not none { return none }
+  }
+
+  var rows: List<Row> = [starting_row(draft)]
   for number in 1..=draft.lines.size {
     (row, halt) = work_line(draft, number, rows[number - 1])
     rows.push(row)
@@ -33,29 +42,32 @@ pub fn outcome_of(draft: Draft) -> Outcome? {
   Outcome { rows, halt: none }
 }
 
-// Most generated lines don't fit, so a test would seldom get far. This takes the steps that are at
-// fault out of the first `count` lines, and the lines that have none left.
-pub fn fitted(take draft: Draft, count: Int) -> Draft {
-  var result = draft, below = starting_row(), number = 1
-  while number <= min(count, result.lines.size) {
-    var fault = unreadable_step(result.lines[number - 1])
-    if fault is none {
-      (row, halt) = work_line(result, number, below)
+// Most generated lines don't fit, so a test would seldom get far. This takes out every step that
+// can't be read, those that would stop the first `count` lines, and the lines that have none left.
+pub fn fitted(take original: Draft, count: Int) -> Draft {
+  var draft = original, below = starting_row(draft), number = 1
+  while number <= draft.lines.size {
+    var fault = unreadable_step(draft, number)
+    if fault is none and number <= count {
+      (row, halt) = work_line(draft, number, below)
       fault = halt?.step
-      if halt is none { (below, number) = (row, number + 1) }
+      if halt is none { below = row }
     }
 
     if fault is some(step) {
-      _ = result.lines[number - 1].steps.remove(step)
-      if result.lines[number - 1].steps.is_empty() { _ = result.lines.remove(number - 1) }
+      _ = draft.lines[number - 1].steps.remove(step)
+      if draft.lines[number - 1].steps.is_empty() { _ = draft.lines.remove(number - 1) }
+    } else {
+      number += 1
     }
   }
 
-  result
+  draft
 }
 
-fn starting_row() -> Row {
-  Row { made: List.filled(samples.starting_chains, Made { symbol: :foundation }) }
+fn starting_row(draft: Draft) -> Row {
+  (:chain(length) | :joined_chain(length)) = draft.start else return Row { made: [] }
+  Row { made: List.filled(length, Made { symbol: :foundation }) }
 }
 
 // Returns a step and all those that are inside it, in the order that they're written.
@@ -87,24 +99,96 @@ fn makes_stitch(step: Step) -> Bool {
   step is not (:chains(_) | :skip(_) | :skip_chains(_) | :skip_spaces(_) | :repeat(_, _))
 }
 
-fn unreadable_step(line: Line) -> Int? {
-  if not line.steps.flat_map(flattened).any(makes_stitch) { return 0 }
-  line.steps.find_where(step => flattened(step).any(is_endless))
+fn is_in_ring(step: Step) -> Bool { flattened(step).any(inner => spot_of(inner) is some(:ring)) }
+
+fn leaves_ring(step: Step) -> Bool {
+  flattened(step).filter_map(spot_of).any(spot => spot is not (:ring | :same))
+}
+
+fn is_slips(step: Step) -> Bool {
+  flattened(step)
+    .all(inner => inner is :plain(_, :slip) | :fan(_, :slip, _) | :repeat(_, :times(_)))
+}
+
+fn first_of(step: Step) -> Step {
+  if step is :repeat(body, _) { first_of(body[0]) } else { step }
+}
+
+fn opens_in_same(steps: [Step]) -> Bool {
+  steps.first() is some(step) and spot_of(first_of(step)) is some(:same)
+}
+
+// A line's steps before `travel` only move the hook, and those from `from` up to `to` are its work.
+// Any others are turning chains. `stands_in` is the place of an opening "ch 3 as dc", if it's
+// given.
+data Parts { travel: Int, from: Int, to: Int, stands_in: Spot? }
+
+fn parts_of(steps: [Step], is_round: Bool) -> Parts {
+  var travel = 0
+  if steps.find_where(step => not is_slips(step)) is some(slips) {
+    next = first_of(steps[slips])
+    if makes_stitch(next) and not is_slips(next) { travel = slips }
+    if steps[slips] is :chains(_) and opens_in_same(steps[slips + 1..]) { travel = slips }
+  }
+
+  from = if steps[travel] is :chains(_) { travel + 1 } else { travel }
+  to = if not is_round and steps.last() is some(:chains(_)) { steps.size - 1 } else { steps.size }
+  var stands_in: Spot? = none
+  if steps[from] is :standing_chain(_) {
+    if travel > 0 { stands_in = :same } else if steps.any(is_in_ring) { stands_in = :ring }
+  }
+
+  Parts { travel, from, to, stands_in }
+}
+
+fn unreadable_step(draft: Draft, number: Int) -> Int? {
+  steps = draft.lines[number - 1].steps
+  if not steps.flat_map(flattened).any(makes_stitch) { return 0 }
+  if steps.find_where(step => flattened(step).any(is_endless)) is some(endless) { return endless }
+  in_ring = try steps.find_where(is_in_ring)
+  if number > 1 or not draft.is_round() { return in_ring }
+  parts = parts_of(steps, is_round: true)
+  for index, step in steps {
+    if leaves_ring(step) and not (index == parts.from and parts.stands_in is not none) {
+      return index
+    }
+  }
+
+  none
 }
 
 fn work_line(draft: Draft, number: Int, below: Row) -> (Row, Halt?) {
+  line = draft.lines[number - 1]
+  parts = parts_of(line.steps, draft.is_round())
   var ahead = List.filled_by(below.made.size, index => index)
-  if not draft.is_round { ahead.reverse() }
-  var hands = Hands { below: below.made, is_round: draft.is_round, ahead }
-  column = draft.heading(number).size + 3
-  var steps = draft.lines[number - 1].steps, chains_after = 0
-  if not draft.is_round and steps.last() is some(:chains(count)) {
-    chains_after = count
-    steps.truncate(steps.size - 1)
+  if not draft.is_round() { ahead.reverse() }
+  var hands = Hands { below: below.made, is_round: draft.is_round(), ahead }
+  var row = Row { made: [] }, column = draft.heading(number).size + 3
+  for index, step in line.steps {
+    if index == parts.travel and index > 0 {
+      row.travel = hands.made.flat_map(slip => slip.feet)
+      hands.come_back(
+        stays: parts.stands_in is some(:same) or opens_in_same(line.steps[parts.from..])
+      )
+    }
+
+    {
+      match (step, parts.stands_in) {
+        (:chains(count), _) if index < parts.from => row.chains_before = count
+        (:chains(count), _) if index >= parts.to => row.chains_after = count
+        (:standing_chain(count), some(spot)) if index == parts.from =>
+          hands.make(1, :chain_post(count + 1, :double), [hands.aim(spot)])
+        else => hands.work_all([step], column)
+      }
+    } catch halt {
+      if hands.made.is_empty() { row.chains_before = 0 }
+      return (Row { ..row, made: hands.made }, Halt { ..halt, step: index })
+    }
+
+    column += samples.words(step).size + 2
   }
 
-  hands.work_all(steps, column) catch halt { return (Row { made: hands.made }, halt) }
-  (Row { made: hands.made, chains_after }, none)
+  (Row { ..row, made: hands.made, is_joined: line.is_closed and draft.is_round() }, none)
 }
 
 type Hands {
@@ -116,12 +200,26 @@ type Hands {
   last_foot: Foot? = none,
 }
 
+// The slip stitches so far aren't part of the work, and a round comes back to what they passed. It
+// doesn't come back to the last one's place if the first stitch `stays` there.
+fn Hands.come_back(edit self, stays: Bool) {
+  @made.clear()
+  if not @is_round { return }
+  used = match @last_foot {
+    some(:stitch(_) | :chain(_)) if stays => 1
+    some(:space(chains)) if stays => chains.size
+    else => 0
+  }
+
+  @ahead.extend(@passed[..@passed.size - used])
+}
+
 fn Hands.work_all(edit self, steps: [Step], first_column: Int) fails Halt {
   var column = first_column
-  for index, step in steps {
+  for step in steps {
     @work(step, column) catch halt {
-      if halt.column > 0 { fail Halt { ..halt, step: index } }
-      fail Halt { ..halt, step: index, column, instruction: samples.words(step) }
+      if halt.column > 0 { fail halt }
+      fail Halt { ..halt, column, instruction: samples.words(step) }
     }
 
     column += samples.words(step).size + 2
@@ -179,6 +277,7 @@ fn Hands.aim(edit self, spot: Spot) -> Foot {
   match spot {
     :next | :chain | :space => @use_up(1, spot)[0]
     :same => @last_foot else fail Halt { says: ["no same place"] }
+    :ring => :ring
     :gap => {
       size = @below.size
       if @is_round and size > 1 {
@@ -226,7 +325,8 @@ fn Hands.use_up(edit self, count: Int, spot: Spot) -> List<Foot> {
       else => count.with_noun("stitch", "stitches")
     }
 
-    fail Halt { says: ["needs {needed} here", " has {found.size} left"] }
+    left = if @below.is_empty() { "a magic ring has none" } else { " has {found.size} left" }
+    fail Halt { says: ["needs {needed} here", left] }
   }
 
   for _ in 0..found[count - 1].1 { @passed.push(@ahead.remove(0)) }

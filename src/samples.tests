@@ -9,6 +9,7 @@ pub table Spot | words: Str {
   chain        | "in ch"
   gap          | "in gap"
   same         | "in same"
+  ring         | "in ring"
 }
 
 pub type Ending = times(Few) | to_end | to_last(Few)
@@ -28,29 +29,90 @@ pub type Step =
   | repeat(Steps, Ending)
 
 pub type Steps = List<Step> where 1 <= it.size <= 4
-pub data Line { steps: List<Step> }
-pub type Lines = List<Steps> where 1 <= it.size <= 4
-pub data Sample { is_round: Bool, lines: Lines }
+
+pub type Length = Int where 3 <= it <= 24
+pub type Start = chain(Length) | joined_chain(Length) | magic_ring
+
+// `is_closed` is whether it ends with "join" or "turn".
+pub data Line { steps: List<Step>, is_closed: Bool }
 
 // A pattern as it's written down.
-pub data Draft { is_round: Bool, lines: List<Line> }
+pub data Draft { start: Start, lines: List<Line> }
 
-pub const starting_chains = 24
+// Steps that are drawn one by one would seldom open or finish a line as real patterns do.
+pub type Opening = bare | turning_chain(Few) | standing_chain | slips(Few, Spot, Landing)
+pub type Landing = anywhere | standing_chain | turning_chain | same | same_twice
+pub data Plan { opening: Opening, steps: Steps, goes_to_end: Bool, is_closed: Bool }
+pub type Plans = List<Plan> where 1 <= it.size <= 4
+pub type Shape = blanket(Length) | tube(Length) | square(Length) | hat
+pub data Sample { shape: Shape, plans: Plans }
 
-// Each line opens with one sc, so no turning chain or traveling slip stitch comes first.
 pub fn Sample.draft(self) -> Draft {
-  sc = Step.plain(1, :single)
-  Draft { is_round: @is_round, lines: @lines.map(steps => Line { steps: [sc] + steps }) }
+  start: Start = match @shape {
+    :blanket(length) => :chain(length)
+    :tube(length) | :square(length) => :joined_chain(length)
+    :hat => :magic_ring
+  }
+
+  var lines = @plans.map(plan => plan.line())
+  if @shape is :square(_) | :hat { lines[0].steps = lines[0].steps.map(put_in_ring) }
+  Draft { start, lines }
 }
 
+fn Plan.line(self) -> Line {
+  in_same = Step.fan(1, :single, :same)
+  var steps: List<Step> = match @opening {
+    :bare => []
+    :turning_chain(count) => [:chains(count)]
+    :standing_chain => [:standing_chain(2)]
+    :slips(count, spot, landing) => {
+      slips = Step.repeat([:fan(1, :slip, spot)], :times(count))
+      match landing {
+        :anywhere => [slips]
+        :standing_chain => [slips, :standing_chain(2)]
+        :turning_chain => [slips, :chains(1), in_same]
+        :same => [slips, in_same]
+        :same_twice => [slips, :chains(1), :repeat([in_same], :times(2))]
+      }
+    }
+  }
+
+  steps.extend(@steps)
+  if @goes_to_end { steps.push(:repeat([:plain(1, :double)], :to_end)) }
+  Line { steps, is_closed: @is_closed }
+}
+
+fn put_in_ring(step: Step) -> Step {
+  match step {
+    :fan(_, _, :same) | :standing_chain(_) | :chains(_) => step
+    :plain(count, kind) | :fan(count, kind, _) => :fan(count, kind, :ring)
+    :together(count) | :cluster(count, _) => :cluster(count, :ring)
+    :corner(count, _) | :skip_spaces(count) => :corner(count, :ring)
+    :increase | :skip(_) | :skip_chains(_) => :fan(3, :double, :ring)
+    :repeat(body, ending) =>
+      :repeat(body.map(put_in_ring), if ending is :times(_) { ending } else { :times(3) })
+  }
+}
+
+pub fn Draft.is_round(self) -> Bool { @start is not :chain(_) }
+
 pub fn Draft.text(self) -> Text {
-  var text = "Start: ch {starting_chains}{if @is_round { ", join" } else { "" }}\n"
-  for index, line in @lines { text.add("{@heading(index + 1)}: {list_of(line.steps)}\n") }
+  var text = match @start {
+    :chain(length) => "Start: ch {length}\n"
+    :joined_chain(length) => "Start: ch {length}, join\n"
+    :magic_ring => "Start: magic ring\n"
+  }
+
+  for index, line in @lines {
+    closing = if not line.is_closed { "" } else if @is_round() { ", join" } else { ", turn" }
+    text.add("{@heading(index + 1)}: {list_of(line.steps)}{closing}\n")
+  }
+
   text
 }
 
 pub fn Draft.heading(self, number: Int) -> Text {
-  if @is_round { "Round {number}" } else { "Row {number}" }
+  if @is_round() { "Round {number}" } else { "Row {number}" }
 }
 
 fn list_of(steps: [Step]) -> Text { steps.map(words).join(", ") }
