@@ -26,6 +26,23 @@ pub data Outcome { rows: List<Row>, halt: Halt? }
 pub fn is_stitch(made: Made) -> Bool { made.symbol is not (:chain | :post(:slip)) }
 fn is_chain(made: Made) -> Bool { made.symbol is :chain | :foundation }
 
+pub fn spaces_in(made: [Made]) -> Int {
+  made.chunks_by(one => one.symbol is :chain).count(run => run[0].symbol is :chain)
+}
+
+// The count that a row should be shown with.
+pub fn Outcome.tally(self, number: Int) -> Text {
+  made = @rows[number].made
+  if number == 0 {
+    return if made.is_empty() { "magic ring" } else { "{made.size} ch" }
+  }
+
+  var text = made.count(is_stitch).with_noun("st", "sts")
+  if spaces_in(made) > 0 { text.add(", {spaces_in(made).with_noun("sp", "sps")}") }
+  if @halt is not none and number == @rows.size - 1 { text.add(" so far") }
+  text
+}
+
 // Returns none if the draft can't be read.
 pub fn outcome_of(draft: Draft) -> Outcome? {
   for number in 1..=draft.lines.size {
