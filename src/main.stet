@@ -1,8 +1,6 @@
 import cli
 import io
-import ./chart
 import ./fabric { Fabric }
-import ./layout
 import ./listing
 import ./pattern
 import ./svg
@@ -41,7 +39,7 @@ fn main() -> u8 {
   output = if options.list {
     listing.list_stitches(work)
   } else {
-    picture_of(work, options.left_handed)
+    svg.picture_of(work, options.left_handed)
   }
 
   io.save_or_print(options.out?.path(), add => add(output)) catch e {
@@ -49,11 +47,6 @@ fn main() -> u8 {
   }
 
   report(work)
-}
-
-fn picture_of(work: Fabric, is_left_handed: Bool) -> Text {
-  right_handed = chart.draw(work, layout.lay_out(work))
-  svg.page(work, if is_left_handed { right_handed.mirrored() } else { right_handed })
 }
 
 fn would_overwrite_pattern(options: Options) -> Bool {

@@ -258,6 +258,14 @@ test "the left-handed chart has mirrored positions and the same words" with scen
   })
 }
 
+test "the command prints the very chart that the tests of svg measure" with scenarios {
+  work = fabric.work(pattern.parse(swatch))
+  with_tool(() => {
+    expect run_command("swatch.txt").stdout == svg.picture_of(work, false)
+    expect run_command("swatch.txt --left-handed").stdout == svg.picture_of(work, true)
+  })
+}
+
 // A first row or round in which each instruction may call the starting chains by either name.
 type Move = slip | fan | cluster | vee | standing_chain | skip | plain | chains | same | gap | space
 type Ending = once | twice | to_end | to_last(Wording) | to_last_two(Wording)
@@ -331,6 +339,6 @@ test "the starting chains give the same list and chart by either name" (opening:
   (some(one), some(other)) = (mixed, plain) else return
   expect listing.list_stitches(one) == listing.list_stitches(other)
   for is_left_handed in [false, true] {
-    expect picture_of(one, is_left_handed) == picture_of(other, is_left_handed)
+    expect svg.picture_of(one, is_left_handed) == svg.picture_of(other, is_left_handed)
   }
 }

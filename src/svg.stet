@@ -1,7 +1,9 @@
 // Writes a drawing as an SVG page, with its title, its counts and its key.
 import markup
+import ./chart
 import ./drawing { Drawing, Glyph, Label, Layer, Mark, Point }
 import ./fabric { Fabric }
+import ./layout
 import ./legend
 import ./track
 
@@ -21,7 +23,12 @@ data Bounds { left: Int, top: Int, right: Int, bottom: Int }
 // A part of the page, and the corner opposite the one where it starts.
 data Block { markup: Html, right: Int, bottom: Int }
 
-pub fn page(work: Fabric, chart: Drawing) -> Text {
+pub fn picture_of(work: Fabric, is_left_handed: Bool) -> Text {
+  right_handed = chart.draw(work, layout.lay_out(work))
+  page(work, if is_left_handed { right_handed.mirrored() } else { right_handed })
+}
+
+fn page(work: Fabric, chart: Drawing) -> Text {
   bounds = bounds_of(chart)
   em = max((bounds.right - bounds.left) / 70, 72)  // The text around a large chart grows with it.
   margin = 2 * em

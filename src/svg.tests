@@ -1,10 +1,12 @@
-import ./chart
-import ./layout
+import vectors { vec2 }
+import ./model
+import ./network { Vector }
 import ./pattern
+import ./printout { Group, Printout, Shape, Words }
+import ./samples { Sample }
 
-fn page_of(text: Str) -> Text {
-  work = fabric.work(pattern.parse(text))
-  page(work, chart.draw(work, layout.lay_out(work)))
+fn page_of(text: Str, is_left_handed: Bool = false) -> Text {
+  picture_of(fabric.work(pattern.parse(text)), is_left_handed)
 }
 
 const crown = "Start: ring\nRound 1: 6 sc in ring\nRound 2: inc x6\nRound 3: [sc, ch, inc] x6\n"
@@ -34,4 +36,52 @@ test "a chart that stops says why, and marks the place" {
   text = page_of("{crown}Round 4: sc, 18 sc")
   expect text.contains("round 4 needs 18 stitches here, but round 3 (18 sts, 6 sps) has 17 left.")
   expect text.contains("id='stop'") and text.contains(">Round 4: 1 st so far<")
+}
+
+const examples = embed "../examples/"
+
+fn example_texts() -> List<Text> { examples.map(((_, bytes)) => bytes.utf8_lossy()) }
+
+fn flipped(point: Vector) -> Vector { vec2(-point.x, point.y) }
+
+fn flipped_shape(shape: Shape) -> Shape {
+  match shape {
+    :line(from, to) => :line(flipped(from), flipped(to))
+    :curve(from, control, to) => :curve(flipped(from), flipped(control), flipped(to))
+    :oval(from, to, half_width) => :oval(flipped(from), flipped(to), half_width)
+    :circle(center, radius) => :circle(flipped(center), radius)
+  }
+}
+
+fn flipped_label(label: Words) -> Words {
+  anchor = match label.anchor[..] {
+    "start" => "end"
+    "end" => "start"
+    else => "middle"
+  }
+
+  Words { ..label, at: flipped(label.at), anchor }
+}
+
+fn expect_mirror_images(text: Str) {
+  right = printout.read_page(page_of(text))
+  left = printout.read_page(page_of(text, is_left_handed: true))
+  expect left.groups.size == right.groups.size and left.flag == right.flag.map(flipped)
+  for number, group in right.groups {
+    signs =
+      group.signs.map(sign => printout.Sign { ..sign, shapes: sign.shapes.map(flipped_shape) })
+    expect left.groups[number] == Group { ..group, signs, label: group.label.map(flipped_label) }
+  }
+
+  var captions = left.captions.map(words => words.text)
+  _ = captions.remove(captions.find("Left-handed chart") else panic("it doesn't say which hand"))
+  expect captions == right.captions.map(words => words.text)
+}
+
+test "the left-handed SVG is the mirror image, with the same words" (sample: Sample) {
+  expect_mirror_images(model.fitted(sample.draft(), 3).text())
+}
+
+test "each example's left-handed SVG is its mirror image" {
+  expect_mirror_images(each(example_texts()))
 }
