@@ -22,6 +22,7 @@
 - After those slip stitches, `ch 3 as dc` stands in the same place as the last one, and a plain chain is a turning chain if `in same` follows it.
 - In a round that's worked `in ring`, an opening `ch 3 as dc` is in the ring too, and no stitch can go anywhere else. Only round 1 can be.
 - A hat is drawn flat: a round with too few stitches for its circle is spread out, and one with too many gets longer posts. Rows under a ruffle are spread out in the same way.
+- A slip stitch's dot has no leg to point with, so it lies less than a stitch's width from its place, even in a ruffle.
 - A row's count is beside its start. Rounds, and rows that fan out like a shawl's, are numbered on the chart and have their counts listed at the side.
 - Lines are numbered from 1 with none left out. Case doesn't matter, and `#` starts a comment, except in the title.
 - A number in a pattern is from 1 to 1,000,000,000. Otherwise only memory limits a chart, at about 1 KB a stitch.

@@ -80,8 +80,6 @@ fn yarn_at(tier: Tier, index: Int) -> Vector {
   direction.normalize_or_zero().scale(shortest)
 }
 
-fn foot_of(placed: Placed) -> Vector { placed.feet[0].mix(placed.feet[placed.feet.size - 1], 0.5) }
-
 // Returns a course's turning chains and its join. They bear no load, so they aren't in the layout.
 fn trimmings(course: Course, placed: [Placed], below: Tier, form: Form) -> List<List<Stroke>> {
   first = placed.first_where(stitch => not stitch.feet.is_empty()) else return []

@@ -21,7 +21,7 @@ fn add_labels(edit layers: [Layer], work: Fabric, tiers: [Tier]) {
 
 fn start_of(tier: Tier) -> Point? {
   first = try tier.stitches.first()
-  on_page(if first.feet.is_empty() { first.top } else { foot_of(first).mix(first.top, 0.6) })
+  on_page(if first.feet.is_empty() { first.top } else { first.foot().mix(first.top, 0.6) })
 }
 
 // Every second row starts on the same side.
@@ -86,14 +86,14 @@ fn side_label(course: Course, tier: Tier, extents: Map<Int, Extent>) -> Label? {
 // A number goes in the clearest spot that's just behind the first stitch.
 fn number_label(number: Int, form: Form, tier: Tier, layers: [Layer]) -> Label? {
   first = try tier.stitches.first_where(stitch => not stitch.feet.is_empty())
-  post = first.top - foot_of(first)
+  post = first.top - first.foot()
   back = leftward(post.normalize_or_zero()).scale(track.side_of(number, form))
   nearby = layers[number - 1..min(number + 2, layers.size)]
   ink = nearby.flat_map(ink_of).filter(point => distance(point, on_page(first.top)) < 800.0)
   var best = on_page(first.top), best_score = -F64.infinity()
   for across in 0..=20 {
     for rise in 3..=8 {
-      spot = on_page(foot_of(first) + post.scale(F64(rise) / 10.0) + back.scale(F64(across) / 10.0))
+      spot = on_page(first.foot() + post.scale(F64(rise) / 10.0) + back.scale(F64(across) / 10.0))
       var room = 55.0
       for point in ink { room = min(room, distance(point, spot)) }
       if nearby[0].label is some(earlier) { room = min(room, distance(earlier.at, spot) - 35.0) }

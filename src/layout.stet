@@ -16,6 +16,9 @@ import ./track { Track, whole }
 // Lengths are in stitch widths, and y points up. Each foot is the very point that it's worked into.
 pub data Placed { top: Vector, feet: List<Vector> }
 
+// The middle of a stitch's feet. A chain has none.
+pub fn Placed.foot(self) -> Vector { @feet[0].mix(@feet[@feet.size - 1], 0.5) }
+
 // The places of one course's stitches, and of the slip stitches that travel to its start.
 pub data Tier { stitches: List<Placed>, travel: List<Vector>, is_closed: Bool }
 
@@ -48,6 +51,7 @@ pub fn lay_out(work: Fabric) -> List<Tier> {
 
   if work.courses.size > 1 { builder.relax_from(lowest_loose, final_steps) }
   if not is_rows { stand_upright(edit builder.network.points) }
+  for number in 1..work.courses.size { builder.seat_slips(number) }
   List.filled_by(work.courses.size, number => builder.tier(number))
 }
 
@@ -124,7 +128,8 @@ fn Builder.add_course(edit self, number: Int, row_pitch: F64?) {
   is_closed = below.is_closed and closes(course)
   in_ring = is_in_ring(course, below)
   radius = gauge.ring_radius(@work.start)
-  legs = gauge.legs_of(stitches)
+  var legs = gauge.legs_of(stitches)
+  if @form is :rounds and not below.is_closed { keep_off_opening(edit legs, below.size()) }
   runs = guess.runs_of_chains(stitches, is_closed)
   positions = guess.positions_of(legs, runs, below.size())
   tops = if in_ring {
@@ -173,6 +178,17 @@ fn Builder.add_course(edit self, number: Int, row_pitch: F64?) {
   @joined.push(Joined { stage, legs, posts, is_closed })
 }
 
+// Feet spread a little past the ends of a space, but an open round has nothing beyond its ends.
+fn keep_off_opening(edit legs: [List<Leg>], lap: Int) {
+  for edit own in legs {
+    for edit leg in own {
+      if leg.place.kind is not :space { continue }
+      start = lap * leg.place.first.floor_div(lap)
+      leg.position = leg.position.clamp(F64(start), F64(start + lap - 1))
+    }
+  }
+}
+
 // A blanket's rows come back to the same length within a few rows, and a shawl's don't.
 fn keeps_width(rows: [Course], number: Int) -> Bool {
   nearby = rows[max(number - 4, 1)..min(number + 5, rows.size)]
@@ -211,6 +227,56 @@ fn fit_round(round: Course, tops: [Vector], is_closed: Bool, corners: Int) -> Fi
   )
 }
 
+// A slip stitch is a dot, with no leg to point with, so it has to stay this near to its place.
+const slip_reach = 0.9
+
+fn seated(dot: Vector, place: Vector) -> Vector {
+  if (dot - place).length() <= slip_reach { return dot }
+  place + (dot - place).normalize_or_zero().scale(slip_reach)
+}
+
+// Brings back the slip stitches that a ruffle or a tall neighbor has carried off.
+fn Builder.seat_slips(edit self, number: Int) {
+  for index, stitch in @work.courses[number].stitches {
+    if stitch.symbol is not :post(:slip) { continue }
+    placed = @placed(number, index)
+    pull = seated(placed.top, placed.foot()) - placed.top
+    @network.points[@joined[number].stage.points + index] += pull
+    for step in [-1, 1] { @drag_chains(number, index, step, pull) }
+  }
+}
+
+// The nearer half of a loop of chains follows the stitch at `from` that holds it.
+fn Builder.drag_chains(edit self, number: Int, from: Int, step: Int, pull: Vector) {
+  stitches = @work.courses[number].stitches
+  var run = List<Int>()
+  loop {
+    next = from + step * (run.size + 1)
+    index = if @joined[number].is_closed { next.floor_mod(stitches.size) } else { next }
+    if stitches.get(index)?.symbol is not some(:chain) { break }
+    run.push(index)
+  }
+
+  for along, index in run[..run.size / 2] {
+    share = 1.0 - F64(2 * (along + 1)) / F64(run.size + 1)
+    @network.points[@joined[number].stage.points + index] += pull.scale(share)
+  }
+}
+
+fn Builder.placed(self, number: Int, index: Int) -> Placed {
+  below = track_of(@work, @joined, number - 1)
+  top = @network.points[@joined[number].stage.points + index]
+  feet = @joined[number].legs[index].map(leg => {
+    if leg.place.kind is :ring {
+      return top.normalize_or_zero().scale(gauge.ring_radius(@work.start))
+    }
+
+    @network.locate(below.anchor(leg.position))
+  })
+
+  Placed { top, feet }
+}
+
 fn Builder.tier(self, number: Int) -> Tier {
   joined = @joined[number]
   if number == 0 {
@@ -223,19 +289,7 @@ fn Builder.tier(self, number: Int) -> Tier {
   }
 
   below = track_of(@work, @joined, number - 1)
-  stitches = List.filled_by(joined.legs.size, index => {
-    top = @network.points[joined.stage.points + index]
-    feet = joined.legs[index].map(leg => {
-      if leg.place.kind is :ring {
-        return top.normalize_or_zero().scale(gauge.ring_radius(@work.start))
-      }
-
-      @network.locate(below.anchor(leg.position))
-    })
-
-    Placed { top, feet }
-  })
-
+  stitches = List.filled_by(joined.legs.size, index => @placed(number, index))
   course = @work.courses[number]
   first_place = course.stitches.first()?.feet.first()
   travel = course.travel.map(place => {
@@ -246,7 +300,8 @@ fn Builder.tier(self, number: Int) -> Tier {
     }
 
     position = gauge.middle(place) - if first_place == place { 0.55 } else { 0.0 }
-    @network.locate(below.anchor(position)) + below.up(@network, position).scale(0.4)
+    dot = @network.locate(below.anchor(position)) + below.up(@network, position).scale(0.4)
+    seated(dot, @network.locate(below.anchor(gauge.middle(place))))
   })
 
   Tier { stitches, travel, is_closed: joined.is_closed }

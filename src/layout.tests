@@ -57,6 +57,29 @@ test "a ruffled round gets longer posts, so that its tops don't pile up" {
   expect gaps_around(tiers_of("{crown}Round 3: 4 dc in next around")[3]).all(gap => gap > 0.8)
 }
 
+test "slip stitches stay by their places, in a ruffle and at the start of an open round" {
+  ruffle = tiers_of("Start: ring\nRound 1: 12 dc in ring\nRound 2: [sl st, 7 dc in next] around")
+  for petal in 0..6 {
+    expect distance(ruffle[2].stitches[8 * petal].top, ruffle[1].stitches[2 * petal].top) < 1.0
+  }
+
+  flap = tiers_of("{crown}Round 3: 12 dc\nRound 4: sl st, ch 3 as dc, 11 dc")
+  expect distance(flap[4].travel[0], flap[3].stitches[0].top) < 1.0
+}
+
+test "a ruffle's loops reach down to the slip stitches that hold them" {
+  loops = tiers_of("Start: ring\nRound 1: 12 dc in ring\nRound 2: [ch 7, sl st] around")[2]
+  gaps = gaps_around(loops)
+  expect gaps[..95].all(gap => gap < 1.5)
+  expect gaps[95] < 2.5  // The seam is wider, to hold the round's number.
+}
+
+test "feet stay on the chain spaces at the ends of an open round" {
+  tiers = tiers_of("Start: ch 40, join\nRound 1: [ch 2, dc] x10, ch 2\nRound 2: 4 dc in sp around")
+  expect tiers[2].stitches[0].feet == [tiers[1].stitches[0].top]
+  expect tiers[2].stitches[43].feet == [tiers[1].stitches[31].top]
+}
+
 test "a round that stops halfway isn't pulled shut" {
   half = tiers_of("{crown}Round 3: [dc, dc inc] x6, 99 dc")[3].stitches
   expect distance(half[0].top, half[half.size - 1].top) > 12.0
