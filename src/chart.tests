@@ -1,7 +1,3 @@
-import ./hook { Place }
-import ./model
-import ./samples { Sample }
-
 fn drawing_of(text: Str) -> Drawing {
   work = fabric.work(pattern.parse(text))
   draw(work, layout.lay_out(work))
@@ -58,76 +54,3 @@ test "rows that fan out are only numbered, since their counts would overlap" {
 }
 
 fn vector_of(point: Point) -> Vector { vec2(F64(point.x), F64(point.y)) }
-
-fn middle_of(oval: Mark) -> Vector {
-  vector_of(oval.points[0]).mix(vector_of(oval.points[1]), 0.5)
-}
-
-// Returns the foot and the top of one leg. Chains that stand in for a stitch are its leg.
-fn leg_of(symbol: Glyph, leg: Int) -> (Vector, Vector) {
-  points = symbol.marks[leg].points.map(vector_of)
-  if symbol.marks[0].figure is not :oval { return (points[0], points[points.size - 1]) }
-  (first, last) = (middle_of(symbol.marks[0]), middle_of(symbol.marks[symbol.marks.size - 1]))
-  half_link = (last - first).scale(0.5 / F64(max(symbol.marks.size - 1, 1)))
-  (first - half_link, last + half_link)
-}
-
-// Where a drawn symbol is worked into: the middle of a chain, or the top of a post.
-fn head_of(symbol: Glyph) -> Vector { leg_of(symbol, 0).1 }
-
-// Returns how far a target is from the short ray that leaves a leg's foot.
-fn miss(leg: (Vector, Vector), target: Vector) -> F64 {
-  (foot, top) = leg
-  down = (foot - top).normalize_or_zero()
-  (foot + down.scale((target - foot).dot(down).clamp(0.0, 40.0)) - target).length()
-}
-
-// A foot in a space may point anywhere along it, but has to be nearer a chain than a stitch.
-fn targets_in(place: Place, heads: [Vector]) -> List<Vector> {
-  first = heads[place.first.floor_mod(heads.size)]
-  if place.kind is :gap { return [first.mix(heads[place.last % heads.size], 0.5)] }
-  if place.kind is not :space { return [first] }
-  var targets = List<Vector>()
-  for at in place.first..=place.last {
-    for neighbor in [heads[(at - 1).floor_mod(heads.size)], heads[(at + 1) % heads.size]] {
-      for percent in 0..=50 {
-        targets.push(heads[at % heads.size].mix(neighbor, F64(percent) / 100.0))
-      }
-    }
-  }
-
-  targets
-}
-
-// Returns points all around a magic ring, or around the circle that a ring's chains lie on.
-fn ring_of(start: Layer) -> List<Vector> {
-  mark = start.glyphs[0].marks[0]
-  point = if mark.figure is :circle { vector_of(mark.points[0]) } else { middle_of(mark) }
-  List.filled_by(720, step => point.rotate(network.heading((F64(step) / 2.0).to_radians())))
-}
-
-test "each stitch has one symbol, whose feet point to what it's worked into" (sample: Sample) {
-  work = fabric.work(pattern.parse(model.fitted(sample.draft(), 4).text()))
-  right_handed = draw(work, layout.lay_out(work))
-  layers = each(right_handed, right_handed.mirrored()).layers
-  for number in 1..layers.size {
-    course = work.courses[number]
-    expect layers[number].glyphs.count(symbol => symbol.role is some(:stitch)) == course.count()
-    heads = layers[number - 1].glyphs.filter(symbol => symbol.role is not none).map(head_of)
-    for index, stitch in course.stitches {
-      if stitch.symbol is :post(:slip) { continue }
-      for leg, place in stitch.feet {
-        if place.kind is :ring {
-          expect ring_of(layers[0])
-            .any(target => miss(leg_of(layers[1].glyphs[index], leg), target) < 4.0)
-          continue
-        }
-
-        drawn = leg_of(layers[number].glyphs[index], leg)
-        below = work.courses[number - 1]
-        ordered = List.filled_by(heads.size, at => heads[below.index_at(at, work.start.form())])
-        expect targets_in(place, ordered).any(target => miss(drawn, target) < 4.0)
-      }
-    }
-  }
-}

@@ -1,5 +1,6 @@
-import ./model { Foot, Made, Row }
+import ./model
 import ./samples { Sample }
+import ./translation
 
 fn fabric_of(text: Str) -> Fabric { work(pattern.parse(text)) }
 
@@ -109,37 +110,6 @@ test "stitches that are left over get a remark" {
   expect fabric_of("{crown}Round 3: 10 sc").remarks() == ["round 3 leaves 2 stitches unworked"]
 }
 
-// Puts a place in the model's terms.
-fn foot_of(place: Place, below: Course, form: Form) -> Foot {
-  if place.kind is :ring { return :ring }
-  at = List.filled_by(
-    place.last + 1 - place.first,
-    step => below.index_at(place.first + step, form),
-  )
-  match (place.kind, at) {
-    (:stitch, [index]) => :stitch(index)
-    (:chain, [index]) => :chain(index)
-    (:space, _) => :space(at)
-    (:gap, [behind, next]) => :gap(behind, next)
-    else => panic("{place} is the wrong size")
-  }
-}
-
-fn row_of(course: Course, below: Course, form: Form) -> Row {
-  made = course.stitches.map(stitch => Made {
-    symbol: stitch.symbol,
-    feet: stitch.feet.map(place => foot_of(place, below, form)),
-  })
-
-  Row {
-    made,
-    travel: course.travel.map(place => foot_of(place, below, form)),
-    chains_before: course.chains_before,
-    chains_after: course.chains_after,
-    is_joined: course.is_joined,
-  }
-}
-
 test "every stitch, count and stop agrees with a slow model" (sample: Sample) {
   draft = each(sample.draft(), model.fitted(sample.draft(), each(0..=4)))
   expected = model.outcome_of(draft) else {
@@ -148,13 +118,9 @@ test "every stitch, count and stop agrees with a slow model" (sample: Sample) {
   }
 
   actual = fabric_of(draft.text())
-  expect actual.courses.size == expected.rows.size
-  for number in 1..expected.rows.size {
-    course = actual.courses[number]
-    expect row_of(course, actual.courses[number - 1], actual.start.form()) == expected.rows[number]
-    expect course.count() == expected.rows[number].made.count(model.is_stitch)
-  }
-
+  expect translation.rows_of(actual) == expected.rows
+  expect actual.courses.map(course => course.count())
+    == expected.rows.map(row => row.made.count(model.is_stitch))
   expect actual.stop?.instruction == expected.halt?.instruction
   (some(stop), some(halt)) = (actual.stop, expected.halt) else return
   expect (stop.line, stop.column) == (expected.rows.size, halt.column)

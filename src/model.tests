@@ -84,7 +84,7 @@ pub fn fitted(take original: Draft, count: Int) -> Draft {
 
 fn starting_row(draft: Draft) -> Row {
   (:chain(length) | :joined_chain(length)) = draft.start else return Row { made: [] }
-  Row { made: List.filled(length, Made { symbol: :foundation }) }
+  Row { made: List.filled(length, Made { symbol: :foundation }), is_joined: draft.is_round() }
 }
 
 // Returns a step and all those that are inside it, in the order that they're written.

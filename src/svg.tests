@@ -1,9 +1,11 @@
 import vectors { vec2 }
+import ./feet
 import ./model
 import ./network { Vector }
 import ./pattern
 import ./printout { Group, Printout, Shape, Words }
 import ./samples { Sample }
+import ./translation
 
 fn page_of(text: Str, is_left_handed: Bool = false) -> Text {
   picture_of(fabric.work(pattern.parse(text)), is_left_handed)
@@ -84,4 +86,19 @@ test "the left-handed SVG is the mirror image, with the same words" (sample: Sam
 
 test "each example's left-handed SVG is its mirror image" {
   expect_mirror_images(each(example_texts()))
+}
+
+test "in the SVG, every foot points to the place that the slow model finds" (sample: Sample) {
+  draft = model.fitted(sample.draft(), 3)
+  expected = model.outcome_of(draft) else panic("a fitted draft can be read")
+  page = printout.read_page(page_of(draft.text(), each(false, true)))
+  expect page.groups.map(group => group.signs.count(sign => sign.class == "stitch"))
+    == expected.rows.map(row => row.made.count(model.is_stitch))
+  feet.expect_feet(page, expected.rows, draft.is_round())
+}
+
+test "in each example's SVG, every foot points to its place" {
+  work = fabric.work(pattern.parse(each(example_texts())))
+  page = printout.read_page(picture_of(work, each(false, true)))
+  feet.expect_feet(page, translation.rows_of(work), work.start.form() is :rounds)
 }

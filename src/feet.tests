@@ -1,0 +1,100 @@
+// Measures where the feet of an SVG point. Lengths are in its units, of which a stitch is 100 wide.
+import ./model { Foot, Row }
+import ./network { Vector, heading }
+import ./printout { Group, Printout, Shape, Sign }
+import ./track
+
+const reach = 40.0     // A foot stops this far short of its place at most,
+const tolerance = 4.0  // and points this far to one side of it.
+
+data Leg { foot: Vector, top: Vector }
+
+fn middle_of(shape: Shape) -> Vector {
+  points = shape.points()
+  points[0].mix(points[points.size - 1], 0.5)
+}
+
+// Chains that stand in for a stitch are its leg. A chain's or a dot's leg has no length.
+fn leg_of(sign: Sign, leg: Int) -> Leg {
+  if sign.shapes[leg] is :line(foot, top) | :curve(foot, _, top) { return Leg { foot, top } }
+  (first, last) = (middle_of(sign.shapes[0]), middle_of(sign.shapes[sign.shapes.size - 1]))
+  half_link = (last - first).scale(0.5 / F64(max(sign.shapes.size - 1, 1)))
+  Leg { foot: first - half_link, top: last + half_link }
+}
+
+// Where each symbol of a row is worked into: the middle of a chain, or the top of a post.
+pub fn heads_of(group: Group) -> List<Vector> {
+  group.signs.filter(sign => sign.class != "extra").map(sign => leg_of(sign, 0).top)
+}
+
+fn points_to(leg: Leg, target: Vector) -> Bool {
+  down = (leg.foot - leg.top).normalize_or_zero()
+  nearest = leg.foot + down.scale((target - leg.foot).dot(down).clamp(0.0, reach))
+  (nearest - target).length() < tolerance
+}
+
+// Returns points that are at most 2 apart.
+fn between(from: Vector, to: Vector) -> List<Vector> {
+  steps = track.whole(((to - from).length() / 2.0).ceil()) + 1
+  List.filled_by(steps + 1, step => from.mix(to, F64(step) / F64(steps)))
+}
+
+// Returns the points that count as a place. In a chain space that's anywhere along it, as long as
+// it's nearer a chain than a stitch, and isn't beyond either end of a row.
+fn targets_of(place: Foot, below: Group, is_round: Bool) -> List<Vector> {
+  heads = heads_of(below)
+  match place {
+    :stitch(index) | :chain(index) => [heads[index]]
+    :gap(behind, next) => [heads[behind].mix(heads[next], 0.5)]
+    :space(chains) => {
+      var targets: List<Vector> = [heads[chains[0]]]
+      for chain in chains {
+        for beside in [chain - 1, chain + 1] {
+          neighbor =
+            heads.get(if is_round { beside.floor_mod(heads.size) } else { beside }) else continue
+          targets.append(between(heads[chain], heads[chain].mix(neighbor, 0.5)))
+        }
+      }
+
+      targets
+    }
+    :ring => {
+      var center = Vector.zero()
+      for head in heads { center += head.scale(1.0 / F64(heads.size)) }
+      spoke = match below.signs[0].shapes[0] {
+        :circle(middle, radius) => {
+          center = middle
+          heading(0.0).scale(radius)
+        }
+        else => heads[0] - center
+      }
+
+      List.filled_by(720, step => center + spoke.rotate(heading((F64(step) / 2.0).to_radians())))
+    }
+  }
+}
+
+// A dot has no leg, so it has to lie nearer than a dot over the next stitch could.
+fn lies_by(dot: Sign, targets: [Vector]) -> Bool {
+  dot.shapes is [:circle(center, _)] and targets.any(target => (center - target).length() < 95.0)
+}
+
+pub fn expect_feet(page: Printout, rows: [Row], is_round: Bool) {
+  for number in 1..rows.size {
+    (row, signs, below) = (rows[number], page.groups[number].signs, page.groups[number - 1])
+    for index, made in row.made {
+      for leg, place in made.feet {
+        targets = targets_of(place, below, is_round)
+        if made.symbol is :post(:slip) {
+          expect lies_by(signs[index], targets)
+        } else {
+          expect targets.any(target => points_to(leg_of(signs[index], leg), target))
+        }
+      }
+    }
+
+    for index, place in row.travel {
+      expect lies_by(signs[row.made.size + index], targets_of(place, below, is_round))
+    }
+  }
+}
