@@ -124,7 +124,8 @@ fn turning_chain(count: Size, first: Placed, turned_at: Vector?, side: F64) -> L
   }
 
   start = from + up.scale(0.25)
-  end = first.top + back.scale(turning_chain_offset)
+  is_low = (first.top - foot).length() < 1.0  // Beside a slip stitch, it would shrink to a speck.
+  end = (if is_low { foot + up } else { first.top }) + back.scale(turning_chain_offset)
   length = turning_chain_length * F64(count)
   bow = 0.7 * max(length * length - (end - start).length_squared(), 0.0).sqrt()
   outward = leftward((end - start).normalize_or_zero()).scale(side)

@@ -40,6 +40,17 @@ test "a round can open with a slip stitch in the ring" {
   expect 50.0 < vector_of(round.glyphs[8].marks[0].points[0]).length() < 90.0
 }
 
+test "a turning chain can be seen even beside a slip stitch" {
+  round = drawing_of("""
+    Start: ring
+    Round 1: 2 dtr in ring, tr2tog in ring, dc in ring x3
+    Round 2: 2 dtr, dc to end
+    Round 3: ch 1, sl st in gap x3, dc to end
+    """).layers[3]
+  [from, to] = round.glyphs[round.glyphs.size - 1].marks[0].points else panic("it's one oval")
+  expect distance(from, to) > 60.0
+}
+
 test "a chart that stops is flagged at the last stitch that was made" {
   stopped = drawing_of("Start: ch 4\nRow 1: 2 dc, 3 dc")
   expect stopped.flag == stopped.layers[1].glyphs[1].marks[0].points[1]

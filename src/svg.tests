@@ -102,3 +102,115 @@ test "in each example's SVG, every foot points to its place" {
   page = printout.read_page(picture_of(work, each(false, true)))
   feet.expect_feet(page, translation.rows_of(work), work.start.form() is :rounds)
 }
+
+// The class of a stitch's path, and the shapes in it. Each leg of a post has a slash for each yarn
+// over, and they share one bar, but a single crochet only has a cross on each leg.
+fn standard_symbol(made: model.Made) -> Text {
+  legs = made.feet.size
+  match made.symbol {
+    :foundation => "stitch oval"
+    :chain => "chain oval"
+    :chain_post(chains, _) => "stitch{" oval".repeat(chains)}"
+    :post(:slip) => "slip dot"
+    :post(:single) => "stitch{" stroke".repeat(2 * legs)}"
+    :post(:half_double) => "stitch{" stroke".repeat(legs + 1)}"
+    :post(:double) => "stitch{" stroke".repeat(2 * legs + 1)}"
+    :post(:treble) => "stitch{" stroke".repeat(3 * legs + 1)}"
+    :post(:double_treble) => "stitch{" stroke".repeat(4 * legs + 1)}"
+  }
+}
+
+fn standard_symbols(row: model.Row) -> List<Text> {
+  var all = row.made.map(standard_symbol) + row.travel.map(_ => "extra dot")
+  if row.made.all(made => made.feet.is_empty()) { return all }
+  for chains in [row.chains_before, row.chains_after] {
+    if chains > 0 { all.push("extra{" oval".repeat(chains)}") }
+  }
+
+  if row.is_joined { all.push("extra dot") }
+  all
+}
+
+fn described(sign: printout.Sign) -> Text {
+  shapes = sign.shapes.map(shape => match shape {
+    :line(_, _) | :curve(_, _, _) => " stroke"
+    :oval(_, _, _) => " oval"
+    :circle(_, _) => " dot"
+  })
+
+  "{sign.class}{shapes.join("")}"
+}
+
+test "the SVG has each symbol and count that the slow model finds, and no other" (sample: Sample) {
+  draft = model.fitted(sample.draft(), 3)
+  expected = model.outcome_of(draft) else panic("a fitted draft can be read")
+  page = printout.read_page(page_of(draft.text()))
+  expect page.groups.size == expected.rows.size
+  expect (page.flag is none) == (expected.halt is none)
+  for number in 1..expected.rows.size {
+    (group, row) = (page.groups[number], expected.rows[number])
+    expect group.signs.map(described) == standard_symbols(row)
+    expect group.color != page.groups[number - 1].color
+    if row.made.all(made => made.feet.is_empty()) { continue }  // It stopped before any stitch.
+    label = group.label else panic("{draft.heading(number)} has no label")
+    count = "{draft.heading(number)}: {expected.tally(number)}"
+    shown = if label.text == "{number}" { page.captions } else { [label] }
+    expect shown.count(words => words.text == count and words.color == group.color) == 1
+  }
+}
+
+test "nothing in the chart is cut off by the edge of the page" (sample: Sample) {
+  page = printout.read_page(page_of(model.fitted(sample.draft(), 3).text(), each(false, true)))
+  for group in page.groups {
+    var points = group.signs.flat_map(sign => sign.shapes.flat_map(shape => shape.points()))
+    if group.label is some(label) {
+      // Helvetica's letters are about half as wide as they're tall.
+      length = vec2(0.5 * label.size * F64(label.text.size), 0.0)
+      points.push(if label.anchor == "end" { label.at - length } else { label.at + length })
+    }
+
+    for point in points.map(inside => inside + page.shift) {
+      expect 0.0 < point.x < page.size.x and 0.0 < point.y < page.size.y
+    }
+  }
+}
+
+// Returns the tops of a motif that's worked 8 times over plain stitches, and the tops of those.
+fn motif_tops(motif: Str, width: Int) -> (List<Vector>, List<Vector>) {
+  text = each(
+    "Start: ch {8 * width + 1}\nRow 1: dc to end\nRow 2: sc, [{motif}, sc] x8",
+    "Start: ch {8 * width}, join\nRound 1: dc around\nRound 2: [sc, {motif}] x8, join",
+  )
+  groups = printout.read_page(page_of(text, each(false, true))).groups
+  (feet.heads_of(groups[2]), feet.heads_of(groups[1]))
+}
+
+test "fans of every size and height spread, in rows and in rounds" {
+  size = each(2..=9)
+  kind = each("hdc", "dc", "tr", "dtr")
+  skipped = size.ceil_div(3)
+  motif = "skip {skipped}, {size} {kind} in next, skip {skipped}"
+  (tops, _) = motif_tops(motif, 2 * skipped + 2)
+
+  // A bar is 66 wide. Nine hdc are too short for that: at their widest lean, they're 54 apart.
+  least = if size == 9 and kind == "hdc" { 54.0 } else { 66.0 }
+  for fan in tops.chunks(size + 1).list()[..8] {
+    for later in 2..=size {
+      expect (fan[later] - fan[later - 1]).length() > least
+      expect (fan[later] - fan[1]).length() > (fan[later - 1] - fan[1]).length()
+    }
+  }
+}
+
+test "loops of chains arch away from the work, in rows and in rounds" {
+  chains = each(3..=9)
+  skipped = each(1..chains - 1)
+  (tops, below) = motif_tops("ch {chains}, skip {skipped}", skipped + 1)
+  for start in 0..7 * (chains + 1) by chains + 1 {
+    (from, crest, to) = (tops[start], tops[start + chains.ceil_div(2)], tops[start + chains + 1])
+    under = below.min_by(top => (top - from).length()) else panic("there's a row below")
+    across = (to - from).normalize_or_zero().perpendicular()
+    outward = if across.dot(from - under) > 0.0 { across } else { across.scale(-1.0) }
+    expect outward.dot(crest - from) > 50.0
+  }
+}
