@@ -27,9 +27,18 @@ pub data Drawing { layers: List<Layer>, flag: Point?, is_left_handed: Bool = fal
 
 spec fn are_mirrored(a: Point, b: Point) -> Bool { a.x == -b.x and a.y == b.y }
 
+// Which way a label's text runs along x.
+spec fn direction(reach: Reach) -> Int {
+  match reach {
+    :leftward => -1
+    :centered => 0
+    :rightward => 1
+  }
+}
+
 // Returns the chart for the other hand. Only positions move, so text still reads forward.
 pub fn Drawing.mirrored(self) -> Drawing {
-  claim result.layers.size == @layers.size
+  claim result.layers.size == @layers.size and result.is_left_handed != @is_left_handed
   claim every at in 0..@layers.size { result.layers[at] == @layers[at].mirrored() }
   claim (result.flag is none) == (@flag is none)
   claim if @flag is some(before) and result.flag is some(after) { are_mirrored(after, before) }
@@ -47,6 +56,11 @@ fn Layer.mirrored(self) -> Layer {
   claim (result.label is none) == (@label is none)
   claim if @label is some(before) and result.label is some(after) {
     after.text == before.text and are_mirrored(after.at, before.at)
+  }
+
+  // A label that reached away from the work still does, and isn't written across it.
+  claim if @label is some(before) and result.label is some(after) {
+    direction(after.reach) == -direction(before.reach)
   }
 
   Layer {

@@ -56,6 +56,10 @@ fn color_of(number: Int) -> Str {
   if number == 0 { start_color } else { colors[number % 2] }
 }
 
+pub proof fn neighbors_differ_in_color(number: Size) {
+  claim color_of(number) != color_of(number + 1)
+}
+
 // Fonts differ, so this is a generous guess.
 fn text_width(text: Str, size: Int) -> Int {
   text.char_list().sum(char => if Int(char) < 0x1100 { 60 } else { 110 }) * size / 100
