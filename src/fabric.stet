@@ -149,6 +149,7 @@ fn obstacle_text(obstacle: Obstacle, below: Course, form: Form) -> Text {
     }
     :nothing_worked_yet => "hasn't been worked into anything yet, so there's no same place"
     :no_gap => "isn't between two stitches here, so there's no gap"
+    :no_ring => "isn't next to the starting ring"
     :overshoots(wanted, left) => "should leave {wanted} here, but the repeat leaves {left}"
   }
 }

@@ -18,6 +18,7 @@ pub type Obstacle =
   | too_few(supply: Supply, needed: Int, left: Int)
   | nothing_worked_yet
   | no_gap
+  | no_ring
   | overshoots(wanted: Int, left: Int)  // a repeat "to last 3" left fewer than 3
 
 // Which time through a repeat it is. `of` is none if the repeat runs to the end.
@@ -29,17 +30,20 @@ pub data Snag { obstacle: Obstacle, start: Size, end: Size, passes: List<Pass> =
 pub type Hook {
   below: List<Symbol>,
   is_round: Bool,
+  has_ring: Bool,
   seam: Size,    // where the row below ends. Positions from here on are a round's second lap
   at: Size = 0,  // the first position that hasn't been used or passed
   pub readonly last_place: Place? = none,
   pub readonly made: List<Stitch> = [],
 }
-  claim @at <= @below.size
-  claim if @last_place is some(place) { is_really_there(place, @below) }
-  claim every stitch in @made { stands_on(stitch, @below) }
+  claim @at <= @below.size and @seam <= @below.size
+  claim @has_ring == is_on_ring(self)
+  claim if @last_place is some(place) { is_really_there(place, self) }
+  claim every stitch in @made { stands_on(stitch, self) }
 
 pub fn Hook.new(take below: List<Symbol>, is_round: Bool) -> Hook {
-  Hook { is_round, seam: below.size, below }
+  has_ring = is_round and below.all(symbol => symbol is :foundation)
+  Hook { is_round, has_ring, seam: below.size, below }
 }
 
 pub fn Hook.stitches_left(self) -> Int { @below[@at..].count(symbol => symbol.role() is :stitch) }
@@ -84,7 +88,10 @@ fn Hook.work(edit self, instruction: Instruction) fails Snag {
     :skip(count, supply) => fails == (offered(old self, supply).size < count)
     :along(piece) => fails == (offered(old self, :stitch).size < piece.count * piece.legs)
     :into(:next(supply), _) => fails == (offered(old self, supply).size == 0)
-    else => true
+    :into(:same, _) => fails == (old @last_place is none)
+    :into(:gap, _) => fails == not has_gap_before(old self, old @at)
+    :into(:ring, _) => fails == not is_on_ring(old self)
+    :repeat(_, _) => true
   }
 
   // A refusal says truly what was needed, and how many are left.
@@ -163,7 +170,7 @@ fn Hook.work_along(edit self, piece: Piece, instruction: Instruction) {
 }
 
 fn Hook.work_into(edit self, place: Place, pieces: [Piece]) {
-  proved require is_really_there(place, @below)
+  proved require is_really_there(place, self)
   claim counted(@made) == counted(old @made) + pieces.sum(written_in)
   claim every index in (old @made).size..@made.size { @made[index].feet.all(foot => foot == place) }
 
@@ -178,7 +185,7 @@ fn Hook.work_into(edit self, place: Place, pieces: [Piece]) {
 }
 
 fn Hook.add(edit self, stitch: Stitch, count: Count) {
-  proved require stands_on(stitch, @below)
+  proved require stands_on(stitch, self)
 
   @made.grow_by(count, stitch)
 }
@@ -187,7 +194,10 @@ fn Hook.aim(edit self, target: Target, instruction: Instruction) -> Place {
   match target {
     :next(supply) => @use_up(supply, 1, instruction)[0]
     :same => @last_place else fail snag_at(instruction, :nothing_worked_yet)
-    :ring => Place { kind: :ring, first: 0, last: 0 }
+    :ring => {
+      if not @has_ring { fail snag_at(instruction, :no_ring) }
+      Place { kind: :ring, first: 0, last: 0 }
+    }
     :gap => {
       has_two_sides = if @is_round { @seam > 1 } else { 0 < @at < @below.size }
       if not has_two_sides { fail snag_at(instruction, :no_gap) }
@@ -218,7 +228,7 @@ fn Hook.use_up(edit self, supply: Supply, needed: Int, instruction: Instruction)
   }
 
   claim if succeeds {
-    every place in result { is_really_there(place, @below) }
+    every place in result { is_really_there(place, self) }
   }
 
   places = @find(supply, needed)
@@ -238,7 +248,7 @@ fn Hook.find(self, supply: Supply, wanted: Int) -> List<Place> {
   claim result.size == min(wanted, ahead.size) and are_in_order(result)
   claim result.map(place => place.first) == ahead[..result.size]
   claim every place in result {
-    is_really_there(place, @below) and place.first <= place.last < @below.size
+    is_really_there(place, self) and place.first <= place.last < @below.size
   }
 
   var places = List<Place>()
@@ -247,7 +257,7 @@ fn Hook.find(self, supply: Supply, wanted: Int) -> List<Place> {
     invariant places.map(place => place.first)
       == range_list(@at, position).filter(start => begins_at(self, supply, start))
     invariant every place in places {
-      is_really_there(place, @below)
+      is_really_there(place, self)
         and @at <= place.first < position
         and not (place.first < @seam <= place.last)
     }
@@ -290,7 +300,7 @@ fn Hook.continues_space(self, position: Size) -> Bool {
 fn Hook.place_at(self, supply: Supply, position: Size) -> Place {
   proved require begins_at(self, supply, position)
   claim result.first == position and is_of(result, supply, @below)
-  claim is_really_there(result, @below) and not (result.first < @seam <= result.last)
+  claim is_really_there(result, self) and not (result.first < @seam <= result.last)
 
   match supply {
     :stitch | :chain => {

@@ -60,6 +60,7 @@ test "an instruction that doesn't fit makes nothing, and what came before it is 
   expect worked("TTTT", "[3 sc] to last 2") == "0 1 2 ! overshoots(2, 1)"
   expect worked("TT", "dc in same") == " ! nothing_worked_yet"
   expect worked("TT", "2 sc, dc in gap") == "0 1 ! no_gap"
+  expect worked("TT", "sc, dc in ring") == "0 ! no_ring"
 }
 
 test "a snag says which time through each repeat it was" {

@@ -18,16 +18,32 @@ spec fn begins_at(hook: Hook, supply: Supply, position: Int) -> Bool {
   }
 }
 
-// Whether the row below has a stitch or chains just where a foot says that it has.
-spec fn is_really_there(place: Place, below: [Symbol]) -> Bool {
+// Whether the row below has a stitch, chains, a gap or the ring just where a foot says that it has.
+spec fn is_really_there(place: Place, hook: Hook) -> Bool {
+  below = hook.below
   match place.kind {
     :stitch =>
       place.first == place.last and below.get(place.first) is some(symbol) and counts(symbol)
     :chain => place.first == place.last and below.get(place.first) is some(:chain)
     :space => 0 <= place.first <= place.last < below.size
       and every position in place.first..place.last + 1 { below[position] is :chain }
-    :gap | :ring => true
+    :gap => place.first + 1 == place.last and has_gap_before(hook, place.last)
+    :ring => is_on_ring(hook)
   }
+}
+
+// A gap has something on each side. A round's ends meet, unless they're the same stitch.
+spec fn has_gap_before(hook: Hook, position: Int) -> Bool {
+  if hook.is_round {
+    hook.seam > 1 and 0 <= position <= hook.below.size
+  } else {
+    0 < position < hook.below.size
+  }
+}
+
+// Only a magic ring or a joined starting chain is a ring, and no round that's been worked on it.
+spec fn is_on_ring(hook: Hook) -> Bool {
+  hook.is_round and every symbol in hook.below { symbol is :foundation }
 }
 
 // A starting chain is a stitch's place, even when it's asked for as a chain.
@@ -53,8 +69,8 @@ spec fn are_in_order(places: [Place]) -> Bool {
   }
 }
 
-spec fn stands_on(stitch: Stitch, below: [Symbol]) -> Bool {
-  every foot in stitch.feet { is_really_there(foot, below) }
+spec fn stands_on(stitch: Stitch, hook: Hook) -> Bool {
+  every foot in stitch.feet { is_really_there(foot, hook) }
 }
 
 spec fn counts(symbol: Symbol) -> Bool { symbol is not (:chain | :post(:slip)) }
