@@ -105,6 +105,19 @@ fn Hook.work(edit self, instruction: Instruction) fails Snag {
     }
   }
 
+  // Feet go just where the instruction says, and the hook moves just past what it used or skipped.
+  claim if succeeds {
+    match instruction.action {
+      :chain(count) => has_chained(old self, self, count)
+      :skip(count, supply) => has_skipped(old self, self, count, supply)
+      :along(piece) => has_worked_along(old self, self, piece)
+      :into(target, pieces) => @last_place is some(place)
+        and has_aimed(old self, self, target, place)
+        and has_filled(old @made, @made, pieces, place)
+      :repeat(_, _) => true
+    }
+  }
+
   // An instruction that stops the chart makes nothing. Only a repeat can be partly worked.
   claim if fails and instruction.action is not :repeat(_, _) { @made == old @made }
 
@@ -146,17 +159,8 @@ fn Hook.work_until(edit self, body: [Instruction], wanted: Size, whole: Instruct
 }
 
 fn Hook.work_along(edit self, piece: Piece, instruction: Instruction) {
-  spec ahead = offered(old self, :stitch)
-  claim fails == (ahead.size < piece.count * piece.legs)
-
-  // The legs go into the next stitches below, one each and in order.
-  claim if succeeds {
-    every index in 0..piece.count {
-      @made[(old @made).size + index].feet.map(foot => foot.first)
-        == ahead[index * piece.legs..(index + 1) * piece.legs]
-    }
-  }
-
+  claim fails == (offered(old self, :stitch).size < piece.count * piece.legs)
+  claim if succeeds { has_worked_along(old self, self, piece) }
   claim if fails { @made == old @made }
   claim if succeeds { counted(@made) == counted(old @made) + written_in(piece) }
 
@@ -172,10 +176,11 @@ fn Hook.work_along(edit self, piece: Piece, instruction: Instruction) {
 fn Hook.work_into(edit self, place: Place, pieces: [Piece]) {
   proved require is_really_there(place, self)
   claim counted(@made) == counted(old @made) + pieces.sum(written_in)
-  claim every index in (old @made).size..@made.size { @made[index].feet.all(foot => foot == place) }
+  claim has_filled(old @made, @made, pieces, place)
 
   for done, piece in pieces {
     invariant counted(@made) == counted(old @made) + pieces[..done].sum(written_in)
+    invariant has_filled(old @made, @made, pieces[..done], place)
 
     legs = if piece.symbol is :chain { 0 } else { piece.legs }
     @add(Stitch { symbol: piece.symbol, feet: List.filled(legs, place) }, piece.count)
@@ -191,6 +196,8 @@ fn Hook.add(edit self, stitch: Stitch, count: Count) {
 }
 
 fn Hook.aim(edit self, target: Target, instruction: Instruction) -> Place {
+  claim if succeeds { has_aimed(old self, self, target, result) }
+
   match target {
     :next(supply) => @use_up(supply, 1, instruction)[0]
     :same => @last_place else fail snag_at(instruction, :nothing_worked_yet)
@@ -218,7 +225,9 @@ fn Hook.use_up(edit self, supply: Supply, needed: Int, instruction: Instruction)
 
   // These are the very next places, in order, and the hook is past them, so none is used twice.
   claim if succeeds {
-    are_in_order(result) and every place in result { is_of(place, supply, @below) }
+    are_in_order(result) and every place in result {
+      is_of(place, supply, @below) and is_whole(self, supply, place.first, place.last)
+    }
   }
 
   claim if succeeds { @at == result[needed - 1].last + 1 }
@@ -244,7 +253,10 @@ fn Hook.use_up(edit self, supply: Supply, needed: Int, instruction: Instruction)
 fn Hook.find(self, supply: Supply, wanted: Int) -> List<Place> {
   require wanted > 0
   spec ahead = offered(self, supply)
-  claim every place in result { is_of(place, supply, @below) }
+  claim every place in result {
+    is_of(place, supply, @below) and is_whole(self, supply, place.first, place.last)
+  }
+
   claim result.size == min(wanted, ahead.size) and are_in_order(result)
   claim result.map(place => place.first) == ahead[..result.size]
   claim every place in result {
@@ -259,7 +271,7 @@ fn Hook.find(self, supply: Supply, wanted: Int) -> List<Place> {
     invariant every place in places {
       is_really_there(place, self)
         and @at <= place.first < position
-        and not (place.first < @seam <= place.last)
+        and is_whole(self, supply, place.first, place.last)
     }
 
     if places.size >= wanted {
@@ -300,7 +312,7 @@ fn Hook.continues_space(self, position: Size) -> Bool {
 fn Hook.place_at(self, supply: Supply, position: Size) -> Place {
   proved require begins_at(self, supply, position)
   claim result.first == position and is_of(result, supply, @below)
-  claim is_really_there(result, self) and not (result.first < @seam <= result.last)
+  claim is_really_there(result, self) and is_whole(self, supply, position, result.last)
 
   match supply {
     :stitch | :chain => {

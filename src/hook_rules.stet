@@ -55,6 +55,83 @@ spec fn is_of(place: Place, supply: Supply, below: [Symbol]) -> Bool {
   (place.kind, supply) is (:stitch, :stitch) | (:chain, :chain) | (:space, :space)
 }
 
+// Whether `first` to `last` is all of one stitch, chain or chain space, and no more.
+spec fn is_whole(hook: Hook, supply: Supply, first: Int, last: Int) -> Bool {
+  if supply is not :space { return last == first }
+  first <= last
+    and not (first < hook.seam <= last)
+    and (last + 1 == hook.seam or hook.below.get(last + 1) is not some(:chain))
+    and every position in first..last + 1 { hook.below.get(position) is some(:chain) }
+}
+
+// The functions from here to `has_filled` compare the hook before and after one instruction.
+spec fn has_chained(before: Hook, after: Hook, count: Int) -> Bool {
+  after.at == before.at
+    and after.last_place == before.last_place
+    and after.made.size == before.made.size + count
+    and every stitch in after.made[before.made.size..] {
+      stitch.symbol is :chain and stitch.feet.size == 0
+    }
+}
+
+// The hook is just past the last of the next `count` stitches, chains or chain spaces.
+spec fn has_passed(before: Hook, after: Hook, count: Int, supply: Supply) -> Bool {
+  offered(before, supply).get(count - 1) is some(first)
+    and is_whole(before, supply, first, after.at - 1)
+}
+
+spec fn has_skipped(before: Hook, after: Hook, count: Int, supply: Supply) -> Bool {
+  has_passed(before, after, count, supply)
+    and after.made == before.made
+    and after.last_place == before.last_place
+}
+
+// The legs go into the next stitches below, one each and in order.
+spec fn has_worked_along(before: Hook, after: Hook, piece: Piece) -> Bool {
+  ahead = offered(before, :stitch)
+  ahead.size >= piece.count * piece.legs
+    and has_passed(before, after, piece.count * piece.legs, :stitch)
+    and after.last_place is some(place)
+    and place.kind is :stitch
+    and place.first == after.at - 1
+    and after.made.size == before.made.size + piece.count
+    and every index in 0..piece.count {
+      stitch = after.made[before.made.size + index]
+      stitch.symbol == piece.symbol
+        and stitch.feet.all(foot => foot.kind is :stitch)
+        and stitch.feet.map(foot => foot.first)
+          == ahead[index * piece.legs..(index + 1) * piece.legs]
+    }
+}
+
+// `place` is the very one that the target names. Only "in next", "in sp" and "in ch" move the hook.
+spec fn has_aimed(before: Hook, after: Hook, target: Target, place: Place) -> Bool {
+  match target {
+    :next(supply) => offered(before, supply).first() == place.first
+      and is_of(place, supply, before.below)
+      and has_passed(before, after, 1, supply)
+      and after.at == place.last + 1
+    :same => before.last_place == place and after.at == before.at
+    :gap => place.kind is :gap and place.last == before.at and after.at == before.at
+    :ring => place.kind is :ring and after.at == before.at
+  }
+}
+
+// The new stitches are those of the pieces, and all their feet are in one place.
+spec fn has_filled(before: [Stitch], after: [Stitch], pieces: [Piece], place: Place) -> Bool {
+  after.size == before.size + pieces.sum(piece => piece.count)
+    and before.size <= after.size
+    and every index in before.size..after.size {
+      after[index].feet.all(foot => foot == place)
+        and any piece in pieces { is_made_from(after[index], piece) }
+    }
+}
+
+spec fn is_made_from(stitch: Stitch, piece: Piece) -> Bool {
+  stitch.symbol == piece.symbol
+    and stitch.feet.size == if piece.symbol is :chain { 0 } else { piece.legs }
+}
+
 // Whether a snag gives the true numbers for an instruction that needs more than is `ahead`.
 spec fn tells_shortage(snag: Snag, supply: Supply, needed: Int, ahead: [Int]) -> Bool {
   snag.obstacle is :too_few(said_supply, said_needed, said_left)
