@@ -50,6 +50,7 @@ pub fn Hook.stitches_left(self) -> Int { @below[@at..].count(symbol => symbol.ro
 
 // Works the instructions in order. If one can't be worked, all that came before it is kept.
 pub fn Hook.work_all(edit self, instructions: [Instruction]) fails Snag {
+  claim carries_on(old self, self)
   claim if succeeds and all_are_fixed(instructions) {
     counted(@made) == counted(old @made) + all_written(instructions)
   }
@@ -78,6 +79,7 @@ pub fn Hook.finish_travel(edit self, stays: Bool) -> List<Place> {
 }
 
 fn Hook.work(edit self, instruction: Instruction) fails Snag {
+  claim carries_on(old self, self)
   claim if succeeds and is_fixed(instruction) {
     counted(@made) == counted(old @made) + written(instruction)
   }
@@ -114,7 +116,8 @@ fn Hook.work(edit self, instruction: Instruction) fails Snag {
       :into(target, pieces) => @last_place is some(place)
         and has_aimed(old self, self, target, place)
         and has_filled(old @made, @made, pieces, place)
-      :repeat(_, _) => true
+      :repeat(body, :until_left(wanted)) => has_reached_end(self, body, wanted)
+      :repeat(_, :exactly(_)) => true
     }
   }
 
@@ -138,6 +141,7 @@ fn Hook.work(edit self, instruction: Instruction) fails Snag {
 }
 
 fn Hook.work_pass(edit self, body: [Instruction], pass: Pass) fails Snag {
+  claim carries_on(old self, self)
   claim if succeeds and all_are_fixed(body) {
     counted(@made) == counted(old @made) + all_written(body)
   }
@@ -147,6 +151,9 @@ fn Hook.work_pass(edit self, body: [Instruction], pass: Pass) fails Snag {
 
 // Repeats at least once, and then for as long as there's something for the repeat to start in.
 fn Hook.work_until(edit self, body: [Instruction], wanted: Size, whole: Instruction) fails Snag {
+  claim carries_on(old self, self)
+  claim if succeeds { has_reached_end(self, body, wanted) }
+
   supply = notation.first_supply(body) else panic("the parser refuses a repeat that doesn't move")
   var number = 1
   loop {

@@ -64,6 +64,23 @@ spec fn is_whole(hook: Hook, supply: Supply, first: Int, last: Int) -> Bool {
     and every position in first..last + 1 { hook.below.get(position) is some(:chain) }
 }
 
+// Nothing that was made is changed, nor is the row below, and the hook never goes back.
+spec fn carries_on(before: Hook, after: Hook) -> Bool {
+  before.made.is_prefix_of(after.made)
+    and after.at >= before.at
+    and after.below == before.below
+    and after.seam == before.seam
+    and after.is_round == before.is_round
+}
+
+// A repeat leaves the stitches that it should, and only more if it has nothing left to start in.
+spec fn has_reached_end(hook: Hook, body: [Instruction], wanted: Int) -> Bool {
+  left = offered(hook, :stitch).size
+  left >= wanted
+    and ((wanted > 0 and left == wanted)
+      or (notation.first_supply(body) is some(supply) and offered(hook, supply).size == 0))
+}
+
 // The functions from here to `has_filled` compare the hook before and after one instruction.
 spec fn has_chained(before: Hook, after: Hook, count: Int) -> Bool {
   after.at == before.at
