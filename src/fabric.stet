@@ -1,4 +1,6 @@
 // Works a whole pattern, a row or round at a time, until it ends or can't go on.
+part fabric_rules
+
 import ./hook { Hook, Obstacle, Pass, Place, Snag, Stitch }
 import ./pattern { Form, Pattern, Section, Start }
 import ./stitches { Symbol }
@@ -46,6 +48,10 @@ pub fn Course.tally(self) -> Text {
 // Returns the index of the stitch that the next course meets at `position`. A row is turned, so
 // it's met backward.
 pub fn Course.index_at(self, position: Int, form: Form) -> Int {
+  claim if 0 <= position < 2 * @stitches.size {
+    result == index_met(position, @stitches.size, form)
+  }
+
   match form {
     :rows => @stitches.size - 1 - position
     :rounds => position.floor_mod(@stitches.size)
@@ -53,6 +59,22 @@ pub fn Course.index_at(self, position: Int, form: Form) -> Int {
 }
 
 pub fn work(written: Pattern) -> Fabric {
+  // Every foot is in the course just below its own.
+  claim every number in 1..result.courses.size {
+    is_worked_into(result.courses[number], result.courses[number - 1], written.start.form())
+  }
+
+  // Nothing is worked above a course that was cut short, and none is cut short without a stop.
+  claim every at, course in result.courses {
+    course.is_finished or (at == result.courses.size - 1 and result.stop is not none)
+  }
+
+  // Without a stop, no row or round is left out.
+  claim if result.stop is none {
+    result.courses.size
+      == 1 + written.sections.sum(section => max(section.last + 1 - section.first, 0))
+  }
+
   form = written.start.form()
   var courses: List<Course> = [starting_course(written.start)]
   for section in written.sections {
@@ -86,6 +108,13 @@ fn symbols_ahead(below: Course, form: Form) -> List<Symbol> {
 fn work_course(section: Section, number: Int, below: Course, form: Form) -> (Course, Stop?) {
   // A count that the pattern states is never contradicted without the chart stopping.
   claim if result.1 is none and section.stated is some(stated) { result.0.count() == stated.count }
+  claim result.0.is_finished or result.1 is not none
+  claim is_worked_into(result.0, below, form)
+
+  // Numbered repeats make just what they say, and the opening slip stitches add nothing to that.
+  claim if result.0.is_finished and hook.all_are_fixed(section.body) {
+    result.0.count() == hook.all_written(section.body)
+  }
 
   var yarn = Hook(symbols_ahead(below, form), form is :rounds), travel = List<Place>()
   {

@@ -179,7 +179,7 @@ spec fn is_fixed(instruction: Instruction) -> Bool {
   }
 }
 
-spec fn all_are_fixed(instructions: [Instruction]) -> Bool {
+pub spec fn all_are_fixed(instructions: [Instruction]) -> Bool {
   every instruction in instructions { is_fixed(instruction) }
 }
 
@@ -193,7 +193,7 @@ spec fn written(instruction: Instruction) -> Int {
   }
 }
 
-spec fn all_written(instructions: [Instruction]) -> Int { instructions.sum(written) }
+pub spec fn all_written(instructions: [Instruction]) -> Int { instructions.sum(written) }
 
 spec fn written_in(piece: Piece) -> Int {
   if counts(piece.symbol) { piece.count } else { 0 }
