@@ -15,7 +15,17 @@ import ./track
 const turning_chain_offset = 0.72
 const turning_chain_length = 0.75
 
+spec fn stitches_in(glyphs: [Glyph]) -> Int { glyphs.count(symbol => symbol.role is some(:stitch)) }
+
 pub fn draw(work: Fabric, tiers: [Tier]) -> Drawing {
+  // Each course has a layer, with one symbol for each stitch that it counts.
+  claim result.layers.size == work.courses.size
+  claim every number, layer in result.layers {
+    layer.number == number and stitches_in(layer.glyphs) == work.courses[number].count()
+  }
+
+  claim (result.flag is none) == (work.stop is none)
+
   var layers = List<Layer>()
   for number in 0..work.courses.size {
     layers.push(Layer { number, glyphs: glyphs_of(work, tiers, number), label: none })
@@ -41,9 +51,11 @@ fn hook_position(tiers: [Tier]) -> Vector {
 }
 
 fn glyphs_of(work: Fabric, tiers: [Tier], number: Int) -> List<Glyph> {
+  claim stitches_in(result) == work.courses[number].count()
+
   course = work.courses[number]
   placed = tiers[number].stitches
-  var glyphs = List.filled_by(placed.size, index => {
+  var glyphs = List.filled_by(course.stitches.size, index => {
     stitch = course.stitches[index]
     glyph(stitch.symbol.role(), symbols.draw(stitch, placed[index], yarn_at(tiers[number], index)))
   })
