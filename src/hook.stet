@@ -288,10 +288,7 @@ fn Hook.find(self, supply: Supply, wanted: Int) -> List<Place> {
       break
     }
 
-    if @offers(supply, position) {
-      prove every place in places { place.last < position }
-      places.push(@place_at(supply, position))
-    }
+    if @offers(supply, position) { places.push(@place_at(supply, position)) }
   }
 
   places
