@@ -1,5 +1,5 @@
 import ./model
-import ./samples { Sample }
+import ./samples { Draft, Line, Sample, Spot, Step }
 import ./translation
 
 fn fabric_of(text: Str) -> Fabric { work(pattern.parse(text)) }
@@ -110,8 +110,7 @@ test "stitches that are left over get a remark" {
   expect fabric_of("{crown}Round 3: 10 sc").remarks() == ["round 3 leaves 2 stitches unworked"]
 }
 
-test "every stitch, count and stop agrees with a slow model" (sample: Sample) {
-  draft = each(sample.draft(), model.fitted(sample.draft(), each(0..=4)))
+fn expect_model_agrees(draft: Draft) {
   expected = model.outcome_of(draft) else {
     expect pattern.parse(draft.text()) fails pattern.Mistake { .. }
     return
@@ -125,4 +124,39 @@ test "every stitch, count and stop agrees with a slow model" (sample: Sample) {
   (some(stop), some(halt)) = (actual.stop, expected.halt) else return
   expect (stop.line, stop.column) == (expected.rows.size, halt.column)
   for phrase in halt.says { expect stop.reason.contains(phrase) }
+}
+
+test "every stitch, count and stop agrees with a slow model" (sample: Sample) {
+  expect_model_agrees(each(sample.draft(), model.fitted(sample.draft(), each(0..=4))))
+}
+
+// Row 1 has stitches, spaces of three lengths and a slip stitch. A round has chains at both ends.
+fn above_lace(steps: List<Step>) -> Draft {
+  motif: samples.Steps = [:chains(2), :plain(2, :double), :chains(1), :plain(1, :slip)]
+  lace: List<Step> = [:repeat(motif, :times(2)), :chains(3), :plain(2, :single), :chains(1)]
+  Draft {
+    start: each(samples.Start.chain(8), :joined_chain(8)),
+    lines: [Line { steps: lace, is_closed: true }, Line { steps, is_closed: true }],
+  }
+}
+
+fn every_place() -> Step { :fan(1, :double, each(Spot.all)) }
+
+fn every_ending() -> samples.Ending {
+  each(samples.Ending.times(2), :to_end, :to_last(1), :to_last(3))
+}
+
+// Generated patterns only come upon these combinations now and then.
+test "every nested repeat of two places agrees with the model" {
+  inner = Step.repeat([every_place()], every_ending())
+  expect_model_agrees(above_lace([
+    :plain(1, :single),
+    :repeat([inner, every_place()], every_ending()),
+  ]))
+}
+
+test "every way to come back from opening slip stitches agrees with the model" {
+  slips = Step.repeat([:fan(1, :slip, each(Spot.all))], :times(each(1..=3)))
+  first = each(Step.standing_chain(2), :repeat([:fan(1, :single, :same)], :times(2)), every_place())
+  expect_model_agrees(above_lace([slips, first, :repeat([every_place()], :to_end)]))
 }

@@ -67,6 +67,14 @@ test "slip stitches stay by their places, in a ruffle and at the start of an ope
   expect distance(flap[4].travel[0], flap[3].stitches[0].top) < 1.0
 }
 
+test "an opening slip stitch is over its stitch, or just behind a stitch that shares the place" {
+  tiers = tiers_of("Start: ch 6\nRow 1: dc to end\nRow 2: sl st x3, ch 3 as dc, 3 dc")
+  for index, dot in tiers[2].travel {
+    behind = if index == 2 { 0.55 } else { 0.0 }
+    expect distance(dot - tiers[1].stitches[5 - index].top, vec2(-behind, 0.4)) < 0.05
+  }
+}
+
 test "a ruffle's loops reach down to the slip stitches that hold them" {
   loops = tiers_of("Start: ring\nRound 1: 12 dc in ring\nRound 2: [ch 7, sl st] around")[2]
   gaps = gaps_around(loops)
