@@ -1,5 +1,8 @@
 # Notes
 
+## Open question
+- After working or slip stitching into one chain of a space, should `in sp` mean the space after it? Today the chains that are left count as a space, and so do those that a round comes back to. So `sl st in ch x3, ch 1, sc in same, [ch 5, sc in sp] around` works into its first space three times.
+
 ## Rules that must always hold
 1. Each stitch goes into the stitch or gap that my pattern says, in the round just below it.
 2. Every symbol's foot points to the stitch or gap that it's worked into.
@@ -19,8 +22,11 @@
 - A repeat `to end` or `to last` is worked at least once, and goes on while there's a stitch, chain or space for it to start in. If it runs out partway, or passes the last stitches that it should leave, the chart stops.
 - `to last 2 ch` is only read in a line for row or round 1 alone, on a starting chain. Anywhere else, even in `Rows 1-3`, the pattern can't be read.
 - Slip stitches that open a line and lead to a stitch only move the hook. A round comes back at its end to the stitches that they passed.
-- After those slip stitches, `ch 3 as dc` stands in the same place as the last one, and a plain chain is a turning chain if `in same` follows it.
-- In a round that's worked `in ring`, an opening `ch 3 as dc` is in the ring too, and no stitch can go anywhere else. Only round 1 can be.
+- After those slip stitches, `ch 3 as dc` stands in the same place as the last one, and a plain chain is a turning chain if `in same` follows it, even as the start of a repeat. If the first stitch stands in that place, the round doesn't come back to it.
+- The chains that end a round and those that begin it are two chain spaces, and not one.
+- A gap can have a chain or a slip stitch on either side. A round has one between its last stitch and its first, but a row has none at its ends.
+- A chart that stops shows that row's or round's opening turning chain only if something after it was made.
+- In a round that's worked `in ring`, an opening `ch 3 as dc` is in the ring too, and no stitch can go anywhere else, not even an opening slip stitch. Only round 1 can be.
 - A hat is drawn flat: a round with too few stitches for its circle is spread out, and one with too many gets longer posts. Rows under a ruffle are spread out in the same way.
 - A slip stitch's dot has no leg to point with, so it lies less than a stitch's width from its place, even in a ruffle.
 - A row's count is beside its start. Rounds, and rows that fan out like a shawl's, are numbered on the chart and have their counts listed at the side.

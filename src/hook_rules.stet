@@ -1,4 +1,5 @@
-// The terms that the hook's claims use. They restate the rules, and share no code with the hook.
+// The terms that the hook's claims use. They restate the rules, and the only code that they share
+// with the hook is `first_supply`.
 part of hook
 
 // The positions where each stitch, chain or chain space begins, from the hook on.
