@@ -160,3 +160,18 @@ test "every way to come back from opening slip stitches agrees with the model" {
   first = each(Step.standing_chain(2), :repeat([:fan(1, :single, :same)], :times(2)), every_place())
   expect_model_agrees(above_lace([slips, first, :repeat([every_place()], :to_end)]))
 }
+
+test "every way to start in a loop and go on from it agrees with the model" {
+  draft = samples.above_loops(
+    samples.every_start_in_loop() + [
+      samples.every_move_in_loop(),
+      samples.every_move_in_loop(),
+      each(
+        Step.repeat([:fan(1, :single, each(Spot.space, :chain))], :to_end),
+        :repeat([:skip_spaces(3)], :to_end),
+      ),
+    ]
+  )
+
+  expect_model_agrees(draft)
+}

@@ -189,6 +189,7 @@ fn work_line(draft: Draft, number: Int, below: Row) -> (Row, Halt?) {
       )
     }
 
+    hands.is_traveling = index < parts.travel
     {
       match (step, parts.stands_in) {
         (:chains(count), _) if index < parts.from => row.chains_before = count
@@ -215,6 +216,8 @@ type Hands {
   passed: List<Int> = [],  // what's been taken off the front of that
   made: List<Made> = [],
   last_foot: Foot? = none,
+  is_traveling: Bool = false,
+  used: List<Int> = [],  // the numbers of the chain spaces below that are used
 }
 
 // The slip stitches so far aren't part of the work, and a round comes back to what they passed. It
@@ -259,7 +262,7 @@ fn Hands.work(edit self, step: Step, column: Int) fails Halt {
     :standing_chain(count) => @make(1, :chain_post(count + 1, :double), [@aim(:next)])
     :skip(count) => _ = @use_up(count, :next)
     :skip_chains(count) => _ = @use_up(count, :chain)
-    :skip_spaces(count) => _ = @use_up(count, :space)
+    :skip_spaces(count) => @used.extend(@use_up(count, :space).filter_map(foot => @space_of(foot)))
     :chains(count) => @make(count, :chain, [])
     :repeat(body, ending) => {
       var passes = 0
@@ -288,6 +291,16 @@ fn Hands.is_done(self, repeat: Step, ending: Ending, passes: Int) -> Bool {
 fn Hands.make(edit self, count: Int, symbol: Symbol, feet: [Foot]) {
   @made.grow_by(count, Made { symbol, feet })
   if not feet.is_empty() { @last_foot = feet.last() }
+  if not @is_traveling { @used.extend(feet.filter_map(foot => @space_of(foot))) }
+}
+
+// The number of the chain space that a foot is in, or whose chain it's in, as `--list` gives it.
+fn Hands.space_of(self, foot: Foot) -> Int? {
+  match foot {
+    :chain(index) => spaces_in(@below[..index + 1])
+    :space(chains) => spaces_in(@below[..chains[0] + 1])
+    :stitch(_) | :gap(_, _) | :ring => none
+  }
 }
 
 fn Hands.aim(edit self, spot: Spot) -> Foot {
@@ -311,7 +324,7 @@ fn Hands.aim(edit self, spot: Spot) -> Foot {
   }
 }
 
-// Lists every stitch, chain or chain space that's still ahead, and how much of `ahead` it uses up.
+// Lists every stitch, chain or unused space that's still ahead, and how much of `ahead` it uses up.
 fn Hands.offers(self, spot: Spot) -> List<(Foot, Int)> {
   var found = List<(Foot, Int)>()
   for at, index in @ahead {
@@ -330,7 +343,17 @@ fn Hands.offers(self, spot: Spot) -> List<(Foot, Int)> {
     }
   }
 
-  found
+  if spot is not :space { return found }
+
+  // A round can have both ends of one space ahead of it, and that's still one space.
+  var seen = copy @used, unused = List<(Foot, Int)>()
+  for (foot, end) in found {
+    number = @space_of(foot) else panic("these are spaces")
+    if not seen.has(number) { unused.push((foot, end)) }
+    seen.push(number)
+  }
+
+  unused
 }
 
 fn Hands.use_up(edit self, count: Int, spot: Spot) -> List<Foot> {

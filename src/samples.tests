@@ -142,3 +142,34 @@ pub fn words(step: Step) -> Text {
 }
 
 pub fn needs_brackets(body: [Step]) -> Bool { body.size > 1 or body[0] is :repeat(_, _) }
+
+// Row or round 1 has three loops of four chains, each after a stitch.
+pub fn above_loops(steps: List<Step>) -> Draft {
+  loops: List<Step> = [:repeat([:plain(1, :single), :chains(3), :chains(1), :skip(2)], :times(3))]
+  Draft {
+    start: each(Start.chain(9), :joined_chain(9)),
+    lines: [Line { steps: loops, is_closed: true }, Line { steps, is_closed: true }],
+  }
+}
+
+// The opening slip stitches end at a loop's first chain, inside it, at its last chain or past it.
+pub fn every_start_in_loop() -> List<Step> {
+  slip = Step.fan(1, :slip, :chain)
+  each(
+    List<Step>(),
+    [slip],
+    [slip, slip],
+    [slip, slip, slip, slip],
+    [slip, :fan(1, :slip, :space)],
+    [slip, :plain(1, :slip)],
+  )
+}
+
+pub fn every_move_in_loop() -> Step {
+  each(
+    Step.fan(1, :single, each(Spot.next, :space, :chain, :gap, :same)),
+    :fan(1, :slip, :chain),
+    :skip_chains(2),
+    :skip_spaces(1),
+  )
+}

@@ -4,7 +4,7 @@ import ./model
 import ./network { Vector }
 import ./pattern
 import ./printout { Group, Printout, Shape, Words }
-import ./samples { Sample }
+import ./samples { Draft, Sample, Step }
 import ./translation
 
 fn page_of(text: Str, is_left_handed: Bool = false) -> Text {
@@ -88,13 +88,22 @@ test "each example's left-handed SVG is its mirror image" {
   expect_mirror_images(each(example_texts()))
 }
 
-test "in the SVG, every foot points to the place that the slow model finds" (sample: Sample) {
-  draft = model.fitted(sample.draft(), 3)
+fn expect_feet_of_model(draft: Draft) {
   expected = model.outcome_of(draft) else panic("a fitted draft can be read")
   page = printout.read_page(page_of(draft.text(), each(false, true)))
   expect page.groups.map(group => group.signs.count(sign => sign.class == "stitch"))
     == expected.rows.map(row => row.made.count(model.is_stitch))
   feet.expect_feet(page, expected.rows, draft.is_round())
+}
+
+test "in the SVG, every foot points to the place that the slow model finds" (sample: Sample) {
+  expect_feet_of_model(model.fitted(sample.draft(), 3))
+}
+
+test "in the SVG, mesh that starts in a loop has its feet where the slow model finds them" {
+  mesh = Step.repeat([:chains(3), :fan(1, :single, :space)], :to_end)
+  steps = samples.every_start_in_loop() + [samples.every_move_in_loop(), mesh]
+  expect_feet_of_model(samples.above_loops(steps))
 }
 
 test "in each example's SVG, every foot points to its place" {
