@@ -111,6 +111,11 @@ fn work_course(section: Section, number: Int, below: Course, form: Form) -> (Cou
   claim result.0.is_finished or result.1 is not none
   claim is_worked_into(result.0, below, form)
 
+  // No foot goes into a chain space that has been worked in before, except to share a place there.
+  claim if result.0.is_finished {
+    hook.enters_spaces_once(result.0.stitches, symbols_ahead(below, form))
+  }
+
   // Numbered repeats make just what they say, and the opening slip stitches add nothing to that.
   claim if result.0.is_finished and hook.all_are_fixed(section.body) {
     result.0.count() == hook.all_written(section.body)

@@ -168,6 +168,30 @@ spec fn stands_on(stitch: Stitch, hook: Hook) -> Bool {
   every foot in stitch.feet { is_really_there(foot, hook) }
 }
 
+spec fn is_in_space(place: Place) -> Bool { place.kind is :chain | :space }
+
+// Whether two positions are in one run of chains, on whichever lap of a round they're met.
+spec fn share_space(one: Int, other: Int, lap: [Symbol]) -> Bool {
+  a = if one < lap.size { one } else { one - lap.size }
+  b = if other < lap.size { other } else { other - lap.size }
+  every position in min(a, b)..max(a, b) + 1 { lap.get(position) is some(:chain) }
+}
+
+// Whether `place` is a chain space that already has a foot somewhere else in it.
+spec fn enters_again(place: Place, earlier: [Stitch], lap: [Symbol]) -> Bool {
+  place.kind is :space and any stitch in earlier {
+    any foot in stitch.feet {
+      is_in_space(foot) and foot != place and share_space(foot.first, place.first, lap)
+    }
+  }
+}
+
+pub spec fn enters_spaces_once(made: [Stitch], lap: [Symbol]) -> Bool {
+  every index in 0..made.size {
+    every foot in made[index].feet { not enters_again(foot, made[..index], lap) }
+  }
+}
+
 spec fn counts(symbol: Symbol) -> Bool { symbol is not (:chain | :post(:slip)) }
 
 spec fn counted(made: [Stitch]) -> Int { made.count(stitch => counts(stitch.symbol)) }
