@@ -1,8 +1,5 @@
 # Notes
 
-## Open question
-- After working or slip stitching into one chain of a space, should `in sp` mean the space after it? Today the chains that are left count as a space, and so do those that a round comes back to. So `sl st in ch x3, ch 1, sc in same, [ch 5, sc in sp] around` works into its first space three times.
-
 ## Rules that must always hold
 1. Each stitch goes into the stitch or gap that my pattern says, in the round just below it.
 2. Every symbol's foot points to the stitch or gap that it's worked into.
@@ -11,6 +8,7 @@
 5. The left-handed chart is the mirror image of the right-handed one, and its text still reads forward.
 6. I can read the chart: fans spread, chains arch, and neighboring rounds differ in color.
 7. Whether I call the starting chains "chains" or "stitches", I get the same chart and the same list, for either hand.
+8. `in sp` never goes into a chain space that this row or round has already used, and a stop says truly how many unused spaces are left.
 
 ## Other rules
 - A chart is in rows or in rounds, so a border worked around a blanket's rows can't be charted.
@@ -19,12 +17,13 @@
 - A stop quotes its instruction and uses its wording, so on a starting chain `skip 3 ch` "needs 3 chains" where `skip 3` "needs 3 stitches". The number left is the same.
 - Stitches that a row or round never reaches get a note on standard error, and aren't an error. There's no note if its last stitch went into a chain space or the ring.
 - A round that stops well short of its start is drawn open, and so are the rounds above it.
-- A repeat `to end` or `to last` is worked at least once, and goes on while there's a stitch, chain or space for it to start in. If it runs out partway, or passes the last stitches that it should leave, the chart stops.
+- A repeat `to end` or `to last` is worked at least once, and goes on while there's a stitch, chain or unused space for it to start in. If it runs out partway, or passes the last stitches that it should leave, the chart stops.
 - `to last 2 ch` is only read in a line for row or round 1 alone, on a starting chain. Anywhere else, even in `Rows 1-3`, the pattern can't be read.
-- Slip stitches that open a line and lead to a stitch only move the hook. A round comes back at its end to the stitches that they passed.
+- Slip stitches that open a line and lead to a stitch only move the hook. A round comes back at its end to the stitches that they passed. Before a loop of chains or a skip they're part of the work, so one in a chain uses that chain's space.
 - After those slip stitches, `ch 3 as dc` stands in the same place as the last one, and a plain chain is a turning chain if `in same` follows it, even as the start of a repeat. If the first stitch stands in that place, the round doesn't come back to it.
+- A space that the opening slip stitches end inside is one space, though a round meets it twice. `in sp` goes into the part of it that the hook comes to next.
 - The chains that end a round and those that begin it are two chain spaces, and not one.
-- A gap can have a chain or a slip stitch on either side. A round has one between its last stitch and its first, but a row has none at its ends.
+- A gap can have a chain or a slip stitch on either side. A round has one between its last stitch and its first, but a row has none at its ends. Working into a gap uses no chain space, even between two of its chains.
 - A chart that stops shows that row's or round's opening turning chain only if something after it was made.
 - In a round that's worked `in ring`, an opening `ch 3 as dc` is in the ring too, and no stitch can go anywhere else, not even an opening slip stitch. Only round 1 can be.
 - A hat is drawn flat: a round with too few stitches for its circle is spread out, and one with too many gets longer posts. Rows under a ruffle are spread out in the same way.

@@ -33,10 +33,10 @@ Start with `ch 20` for rows, which are always turned, or with `magic ring` or `c
 | `inc`, `dc inc` | two in the next stitch. Without a name, they're sc |
 | `dec`, `dc3tog` | the next two or three stitches worked together |
 | `dc3tog in next` | a cluster, with all its legs in one place |
-| `skip 2`, `skip sp` | passing over stitches, or a chain space |
+| `skip 2`, `skip sp` | passing over stitches, or an unused chain space |
 | `ch 3` | a chain space. At the start of a line or the end of a row, it's a turning chain |
 | `ch 3 as dc` | a chain that counts as a stitch, and takes that stitch's place |
-| `in sp`, `in ch` | the next chain space or single chain, passing any stitches before it |
+| `in sp`, `in ch` | the next unused chain space or the next single chain, passing any stitches before it |
 | `in gap` | between the stitch just passed and the next one |
 | `in same`, `in ring` | the place that was last worked into, or the starting ring |
 | `(2 dc, ch 1, 2 dc) in sp` | several things in one place |
@@ -45,6 +45,12 @@ Start with `ch 20` for rows, which are always turned, or with `magic ring` or `c
 | `join`, `turn` | ending a round with a slip stitch, or ending a row |
 
 On a starting chain, straight or joined, `in ch` and `in next ch` mean `in next`, `skip 2 ch` means `skip 2`, and `to last 2 ch` means `to last 2`. You can mix the two wordings. Above row or round 1, `in ch` and `skip 2 ch` mean only the chains of a chain space, and never a stitch or a `ch 3 as dc`. A starting chain has no chain space, and a magic ring has no chains.
+
+A chain space is used once the row or round works into it or into one of its chains, or passes it with `skip sp`. `in sp` and `skip sp` never take a used space, even when a round comes back to its start. It isn't among the spaces that a stop says are left, and doesn't keep a repeat `to end` or `around` going, but its other chains are still there for `in ch` and `skip 2 ch`. So this mesh round has one stitch in each loop:
+
+    Round 3: sl st in ch x3, ch 1, sc in same, ch 5, [sc in sp, ch 5] around, join
+
+Slip stitches that open a line and lead to a stitch only move the hook, and use no space. Nor does skipping single chains. After `sl st in ch x2` in a five-chain loop, `sc in sp` goes into that loop, and a round comes back to an unused space that its opening slip stitches crossed.
 
 Chain spaces, turning chains and slip stitches aren't counted as stitches, and a plain stitch passes over them. examples/ has whole patterns.
 

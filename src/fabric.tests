@@ -106,6 +106,20 @@ test "opening slip stitches don't change what the round below provides" {
     .ends_with("there's no gap")
 }
 
+const two_loops = "Start: ch 4, join\nRound 1: [sc, ch 5] x2\nRound 2:"
+
+test "a loop that the opening slip stitches end inside is one space, though it's met twice" {
+  expect stop_of("{two_loops} sl st in ch x2, dc in gap, skip 3 sp").ends_with("has 2 left")
+  expect stop_of("{two_loops} sl st in ch x2, dc in gap, skip sp, skip 2 sp")
+    .ends_with("has 1 left")
+  expect tallies("{two_loops} sl st in ch x2, sc, dc in sp around").ends_with("; 3 sts")
+}
+
+test "slip stitches use a loop only if they're part of the work" {
+  expect tallies("{two_loops} sl st in ch, sl st in sp, dc in sp around").ends_with("; 2 sts")
+  expect tallies("{two_loops} sl st in ch, ch 2, dc in sp around").ends_with("; 1 st, 1 sp")
+}
+
 test "stitches that are left over get a remark" {
   expect fabric_of("{crown}Round 3: 10 sc").remarks() == ["round 3 leaves 2 stitches unworked"]
 }

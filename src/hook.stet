@@ -31,8 +31,11 @@ pub type Hook {
   below: List<Symbol>,
   is_round: Bool,
   has_ring: Bool,
-  seam: Size,    // where the row below ends. Positions from here on are a round's second lap
+  seam: Size,  // where the row below ends. Positions from here on are a round's second lap
   at: Size = 0,  // the first position that hasn't been used or passed
+  space_starts: List<Int>,  // where the chain space at each position begins, on the first lap
+  used_spaces: Set<Int> = Set(),  // by where they begin
+  is_traveling: Bool = true,  // The opening slip stitches come first, and use no space.
   pub readonly last_place: Place? = none,
   pub readonly made: List<Stitch> = [],
 }
@@ -43,7 +46,18 @@ pub type Hook {
 
 pub fn Hook.new(take below: List<Symbol>, is_round: Bool) -> Hook {
   has_ring = is_round and below.all(symbol => symbol is :foundation)
-  Hook { is_round, has_ring, seam: below.size, below }
+  Hook { is_round, has_ring, seam: below.size, space_starts: space_starts_in(below), below }
+}
+
+// Anything that isn't a chain gets its own position, which no chain space has.
+fn space_starts_in(below: [Symbol]) -> List<Int> {
+  var starts = List<Int>()
+  for position, symbol in below {
+    is_inside = position > 0 and symbol is :chain and below[position - 1] is :chain
+    starts.push(if is_inside { starts[position - 1] } else { position })
+  }
+
+  starts
 }
 
 pub fn Hook.stitches_left(self) -> Int { @below[@at..].count(symbol => symbol.role() is :stitch) }
@@ -64,15 +78,18 @@ pub fn Hook.work_all(edit self, instructions: [Instruction]) fails Snag {
   }
 }
 
-// Slip stitches have carried the hook to where the work really starts. This takes them out of the
-// work and returns their places. A round will come back to what they passed, so that's offered
-// again at its end, apart from the last place if the first stitch `stays` there.
+// Any opening slip stitches have carried the hook to where the work really starts, and spaces get
+// used from here on. This takes them out of the work and returns their places. A round will come
+// back to what they passed, so that's offered again at its end, apart from the last place if the
+// first stitch `stays` there.
 pub fn Hook.finish_travel(edit self, stays: Bool) -> List<Place> {
   places = @made.flat_map(slip => slip.feet)
   @made.clear()
-  if @is_round and places.last() is some(place) {
+  @is_traveling = false
+  if @is_round and @last_place is some(place) {
     passed = if stays and place.kind is not :gap { place.first } else { @at }
     @below.append(copy @below[..passed])
+    @space_starts.append(copy @space_starts[..passed])
   }
 
   places
@@ -126,7 +143,7 @@ fn Hook.work(edit self, instruction: Instruction) fails Snag {
 
   match instruction.action {
     :chain(count) => @add(Stitch { symbol: :chain, feet: [] }, count)
-    :skip(count, supply) => _ = @use_up(supply, count, instruction)
+    :skip(count, supply) => @skip(count, supply, instruction)
     :along(piece) => @work_along(piece, instruction)
     :into(target, pieces) => @work_into(@aim(target, instruction), pieces)
     :repeat(body, :exactly(times)) => for done in 0..times {
@@ -165,6 +182,12 @@ fn Hook.work_until(edit self, body: [Instruction], wanted: Size, whole: Instruct
   }
 }
 
+fn Hook.skip(edit self, count: Count, supply: Supply, instruction: Instruction) {
+  for place in @use_up(supply, count, instruction) {
+    if supply is :space { @use_space_of(place) }
+  }
+}
+
 fn Hook.work_along(edit self, piece: Piece, instruction: Instruction) {
   claim fails == (offered(old self, :stitch).size < piece.count * piece.legs)
   claim if succeeds { has_worked_along(old self, self, piece) }
@@ -185,6 +208,7 @@ fn Hook.work_into(edit self, place: Place, pieces: [Piece]) {
   claim counted(@made) == counted(old @made) + pieces.sum(written_in)
   claim has_filled(old @made, @made, pieces, place)
 
+  if place.kind is :chain | :space { @use_space_of(place) }
   for done, piece in pieces {
     invariant counted(@made) == counted(old @made) + pieces[..done].sum(written_in)
     invariant has_filled(old @made, @made, pieces[..done], place)
@@ -194,6 +218,10 @@ fn Hook.work_into(edit self, place: Place, pieces: [Piece]) {
   }
 
   @last_place = place
+}
+
+fn Hook.use_space_of(edit self, place: Place) {
+  if not @is_traveling { @used_spaces.add(@space_starts[place.first]) }
 }
 
 fn Hook.add(edit self, stitch: Stitch, count: Count) {
@@ -304,8 +332,17 @@ fn Hook.offers(self, supply: Supply, position: Size) -> Bool {
   match supply {
     :stitch => @below[position].role() is :stitch
     :chain => @below[position] is :chain | :foundation
-    :space => @below[position] is :chain and (position == @at or not @continues_space(position))
+    :space => @below[position] is :chain
+      and not @used_spaces.has(@space_starts[position])
+      and @first_meets_space(position)
   }
+}
+
+// If the hook is inside a space, a round may come back to that space's first chains. It's still
+// only one space.
+fn Hook.first_meets_space(self, position: Size) -> Bool {
+  position == @at
+    or (not @continues_space(position) and @space_starts[position] != @space_starts[@at])
 }
 
 // The chains that end a round and those that begin it are two spaces, as its count says.

@@ -33,6 +33,7 @@ fn Hook.picture(self) -> Text {
 
 fn worked(below: Str, text: Str) -> Text {
   var hook = hook_over(below)
+  _ = hook.finish_travel(stays: false)
   hook.follow(text) catch snag { return "{hook.picture()} ! {snag.obstacle}" }
   hook.picture()
 }
@@ -50,6 +51,10 @@ test worked {
   "TTTTTT", "[[sc] x2, inc] x2"                   => "0 1 2 2 3 4 5 5"
   "TTTTT", "sc to last 2, dec"                    => "0 1 2 3+4"
   "ToToT", "[ch, sc in sp] to end, dc"            => "o 1 o 3 4"
+  "oooToo", "sc in ch, sc in sp to end"           => "0 4:5"
+  "oooToo", "skip 1 ch, sc in sp to end"          => "1:2 4:5"
+  "oooToo", "skip 1 ch, sc in gap, sc in sp"      => "0:1 1:2"
+  "oooToo", "sc in ch, skip 1 ch, sc in ch"       => "0 2"
 }
 
 test "an instruction that doesn't fit makes nothing, and what came before it is kept" {
