@@ -61,14 +61,17 @@ The proofs cover every input on which the code returns. They begin with a patter
 Proved of each instruction, wherever the hook is:
 - The legs of a run of stitches or a decrease go into the very next stitches of the round below, one each and in order.
 - `in next`, `in sp` and `in ch` put all their feet in the very next such place, and the hook moves just past it. A skip moves the hook past just as many as it says, and makes nothing.
+- A chain space is used by a foot in it or in one of its chains, or by `skip sp`, and by nothing else. It then stays used. No space is used until the opening slip stitches are over.
 - `in same` goes into the place that was last worked into, `in gap` goes where the hook is, and `in ring` goes into the ring. Those and plain chains don't move the hook.
 - A stitch, a decrease or a skip is refused exactly when the round below has too few stitches, chains or chain spaces left for it. The refusal has the true numbers needed and left. `in same`, `in gap` and `in ring` are refused exactly when there's no such place.
 - An instruction that's refused makes nothing, though a repeat keeps what it had already made. No instruction changes an earlier stitch or moves the hook back.
 - A repeat `to end` or `to last` that isn't stopped leaves at least the stitches that it should, and only leaves more if there's nothing left for it to start in. Finding what it starts in is only tested, and so is that it doesn't try one time too many.
+- Wherever these speak of the next chain spaces, or of those that are left, they mean the unused ones. A space that a round would meet twice counts once.
 - On a starting chain, looking for the next chains finds the same places as looking for the next stitches.
 
 Proved of a whole pattern:
 - Each stitch, chain, chain space, gap or ring that a foot is attached to is really in the row or round just below, with rows turned. Opening slip stitches are left out of this.
+- A finished row or round never goes into a chain space after working into one of its chains, or into another part of it.
 - A finished round whose repeats are all numbered has exactly as many stitches as its instructions say. Working a round whose stated count is wrong always gives a stop.
 - A round that's cut short is the last one, and gives a stop. With no stop, there are as many rounds as the pattern has.
 
@@ -79,4 +82,4 @@ Proved of the drawing:
 
 Only tested: reading the notation; that a line's instructions are worked in order; which slip stitches and chains open a line, and what a round comes back to after them; the words and the column of a stop; `--list`; that both wordings of a first row give the same list and chart; the layout; and writing the SVG.
 
-Generated hats, squares, tubes and blankets of up to four rows or rounds are compared with a slow model of the notation, stitch by stitch. Their SVGs are read back, to check each symbol, count and color, where each foot points, where each slip stitch lies, that nothing is cut off, and that the two hands are mirror images. The examples' feet and mirror images are checked in the same way. Fans of 2 to 9 stitches are tested to spread, and loops of 3 to 9 chains to arch, over plain stitches. Nothing guarantees that symbols never overlap, and they can in a pattern that wouldn't lie flat.
+Generated hats, squares, tubes and blankets of up to four rows or rounds are compared with a slow model of the notation, stitch by stitch. Their SVGs are read back, to check each symbol, count and color, where each foot points, where each slip stitch lies, that nothing is cut off, and that the two hands are mirror images. The examples' feet and mirror images are checked in the same way, and so are the feet of mesh that starts partway along a loop. Fans of 2 to 9 stitches are tested to spread, and loops of 3 to 9 chains to arch, over plain stitches. Nothing guarantees that symbols never overlap, and they can in a pattern that wouldn't lie flat.

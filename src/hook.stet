@@ -43,6 +43,17 @@ pub type Hook {
   claim @has_ring == is_on_ring(self)
   claim if @last_place is some(place) { is_really_there(place, self) }
   claim every stitch in @made { stands_on(stitch, self) }
+  claim knows_spaces(@space_starts, @below, @seam)
+
+  // A second lap has only what the hook has already passed.
+  claim @below.size <= @seam + if @is_traveling { 0 } else { min(@at, @seam) }
+  claim if @last_place is some(place) { place.first <= @at }
+
+  // Opening slip stitches use no space, and after them no space is entered twice.
+  claim if @is_traveling { @used_spaces.is_empty() }
+  claim @is_traveling or every stitch in @made { has_used_spaces_of(stitch, self) }
+  claim @is_traveling or enters_spaces_once(@made, @below[..@seam])
+  claim if @last_place is some(place) { may_enter(place, self) }
 
 pub fn Hook.new(take below: List<Symbol>, is_round: Bool) -> Hook {
   has_ring = is_round and below.all(symbol => symbol is :foundation)
@@ -51,8 +62,13 @@ pub fn Hook.new(take below: List<Symbol>, is_round: Bool) -> Hook {
 
 // Anything that isn't a chain gets its own position, which no chain space has.
 fn space_starts_in(below: [Symbol]) -> List<Int> {
+  claim knows_spaces(result, below, below.size)
+
   var starts = List<Int>()
   for position, symbol in below {
+    invariant starts.size == position
+      and every done in 0..position { is_space_start(starts[done], done, below) }
+
     is_inside = position > 0 and symbol is :chain and below[position - 1] is :chain
     starts.push(if is_inside { starts[position - 1] } else { position })
   }
@@ -83,6 +99,9 @@ pub fn Hook.work_all(edit self, instructions: [Instruction]) fails Snag {
 // back to what they passed, so that's offered again at its end, apart from the last place if the
 // first stitch `stays` there.
 pub fn Hook.finish_travel(edit self, stays: Bool) -> List<Place> {
+  proved require @is_traveling
+  claim not @is_traveling and @used_spaces.is_empty()
+
   places = @made.flat_map(slip => slip.feet)
   @made.clear()
   @is_traveling = false
@@ -138,6 +157,15 @@ fn Hook.work(edit self, instruction: Instruction) fails Snag {
     }
   }
 
+  // A space is used by a foot in it or in one of its chains, or by "skip sp", and by nothing else.
+  claim match instruction.action {
+    :skip(count, :space) if succeeds => has_used(old self, self, offered(old self, :space)[..count])
+    :into(_, _) if succeeds and @last_place is some(place) and is_in_space(place) =>
+      has_used(old self, self, [place.first])
+    :repeat(_, _) => true
+    else => identical(@used_spaces, old @used_spaces)
+  }
+
   // An instruction that stops the chart makes nothing. Only a repeat can be partly worked.
   claim if fails and instruction.action is not :repeat(_, _) { @made == old @made }
 
@@ -183,6 +211,14 @@ fn Hook.work_until(edit self, body: [Instruction], wanted: Size, whole: Instruct
 }
 
 fn Hook.skip(edit self, count: Count, supply: Supply, instruction: Instruction) {
+  claim carries_on(old self, self)
+  claim if succeeds { has_skipped(old self, self, count, supply) }
+  claim if succeeds and supply is :space {
+    has_used(old self, self, offered(old self, :space)[..count])
+  } else {
+    identical(@used_spaces, old @used_spaces)
+  }
+
   for place in @use_up(supply, count, instruction) {
     if supply is :space { @use_space_of(place) }
   }
@@ -191,7 +227,12 @@ fn Hook.skip(edit self, count: Count, supply: Supply, instruction: Instruction) 
 fn Hook.work_along(edit self, piece: Piece, instruction: Instruction) {
   claim fails == (offered(old self, :stitch).size < piece.count * piece.legs)
   claim if succeeds { has_worked_along(old self, self, piece) }
-  claim if fails { @made == old @made }
+  claim if fails { identical(self, old self) }
+  claim if fails Snag(snag) {
+    tells_shortage(snag, :stitch, piece.count * piece.legs, offered(old self, :stitch))
+  }
+
+  claim carries_on(old self, self)
   claim if succeeds { counted(@made) == counted(old @made) + written_in(piece) }
 
   places = @use_up(:stitch, piece.count * piece.legs, instruction)
@@ -204,10 +245,17 @@ fn Hook.work_along(edit self, piece: Piece, instruction: Instruction) {
 }
 
 fn Hook.work_into(edit self, place: Place, pieces: [Piece]) {
-  proved require is_really_there(place, self)
+  proved require is_really_there(place, self) and place.first <= @at and may_enter(place, self)
   claim counted(@made) == counted(old @made) + pieces.sum(written_in)
-  claim has_filled(old @made, @made, pieces, place)
+  claim has_filled(old @made, @made, pieces, place) and carries_on(old self, self)
+  claim @last_place == place and @at == old @at
+  claim if is_in_space(place) {
+    has_used(old self, self, [place.first])
+  } else {
+    identical(@used_spaces, old @used_spaces)
+  }
 
+  @last_place = place
   if place.kind is :chain | :space { @use_space_of(place) }
   for done, piece in pieces {
     invariant counted(@made) == counted(old @made) + pieces[..done].sum(written_in)
@@ -216,8 +264,6 @@ fn Hook.work_into(edit self, place: Place, pieces: [Piece]) {
     legs = if piece.symbol is :chain { 0 } else { piece.legs }
     @add(Stitch { symbol: piece.symbol, feet: List.filled(legs, place) }, piece.count)
   }
-
-  @last_place = place
 }
 
 fn Hook.use_space_of(edit self, place: Place) {
@@ -225,13 +271,16 @@ fn Hook.use_space_of(edit self, place: Place) {
 }
 
 fn Hook.add(edit self, stitch: Stitch, count: Count) {
-  proved require stands_on(stitch, self)
+  proved require every foot in stitch.feet { foot == @last_place }
+  proved require stands_on(stitch, self) and (@is_traveling or has_used_spaces_of(stitch, self))
 
   @made.grow_by(count, stitch)
 }
 
 fn Hook.aim(edit self, target: Target, instruction: Instruction) -> Place {
-  claim if succeeds { has_aimed(old self, self, target, result) }
+  claim if succeeds {
+    has_aimed(old self, self, target, result) and may_enter(result, self)
+  }
 
   match target {
     :next(supply) => @use_up(supply, 1, instruction)[0]

@@ -2,7 +2,7 @@
 // with the hook is `first_supply`.
 part of hook
 
-// The positions where each stitch, chain or chain space begins, from the hook on.
+// The positions where each stitch, chain or unused chain space begins, from the hook on.
 spec fn offered(hook: Hook, supply: Supply) -> [Int] {
   range_list(hook.at, hook.below.size).filter(position => begins_at(hook, supply, position))
 }
@@ -13,10 +13,32 @@ spec fn begins_at(hook: Hook, supply: Supply, position: Int) -> Bool {
     :stitch => counts(symbol)
     :chain => symbol is :chain | :foundation
     :space => symbol is :chain
-      and (position == hook.at
-        or position == hook.seam
-        or hook.below.get(position - 1) is not some(:chain))
+      and not is_used(hook, position)
+      and every earlier in hook.at..position { space_at(hook, earlier) != space_at(hook, position) }
   }
+}
+
+spec fn space_at(hook: Hook, position: Int) -> Int { hook.space_starts.get(position) else -1 }
+
+spec fn is_used(hook: Hook, position: Int) -> Bool {
+  hook.used_spaces.has(space_at(hook, position))
+}
+
+// Each space goes by its first chain, and a round's second lap has the same spaces as its first.
+spec fn knows_spaces(starts: [Int], below: [Symbol], seam: Int) -> Bool {
+  starts.size == below.size
+    and 0 <= seam <= below.size
+    and (every position in 0..seam { is_space_start(starts[position], position, below) })
+    and every position in seam..below.size {
+      starts[position] == starts[position - seam] and below[position] == below[position - seam]
+    }
+}
+
+spec fn is_space_start(start: Int, position: Int, below: [Symbol]) -> Bool {
+  if below.get(position) is not some(:chain) { return start == position }
+  0 <= start <= position
+    and below.get(start - 1) is not some(:chain)
+    and every between in start..position { below[between] is :chain }
 }
 
 // Whether the row below has a stitch, chains, a gap or the ring just where a foot says that it has.
@@ -65,13 +87,17 @@ spec fn is_whole(hook: Hook, supply: Supply, first: Int, last: Int) -> Bool {
     and every position in first..last + 1 { hook.below.get(position) is some(:chain) }
 }
 
-// Nothing that was made is changed, nor is the row below, and the hook never goes back.
+// Nothing that was made is changed, nor is the row below. The hook never goes back, and a used
+// space stays used.
 spec fn carries_on(before: Hook, after: Hook) -> Bool {
   before.made.is_prefix_of(after.made)
     and after.at >= before.at
     and after.below == before.below
     and after.seam == before.seam
     and after.is_round == before.is_round
+    and after.is_traveling == before.is_traveling
+    and after.space_starts == before.space_starts
+    and after.used_spaces.has_all(before.used_spaces)
 }
 
 // A repeat leaves the stitches that it should, and only more if it has nothing left to start in.
@@ -90,6 +116,16 @@ spec fn has_chained(before: Hook, after: Hook, count: Int) -> Bool {
     and every stitch in after.made[before.made.size..] {
       stitch.symbol is :chain and stitch.feet.size == 0
     }
+}
+
+// The spaces at `positions` are used now, unless the hook is traveling, and no other has changed.
+spec fn has_used(before: Hook, after: Hook, positions: [Int]) -> Bool {
+  every start: Int {
+    after.used_spaces.has(start)
+      == (before.used_spaces.has(start)
+        or (not before.is_traveling
+          and any position in positions { space_at(before, position) == start }))
+  }
 }
 
 // The hook is just past the last of the next `count` stitches, chains or chain spaces.
@@ -170,6 +206,12 @@ spec fn stands_on(stitch: Stitch, hook: Hook) -> Bool {
 
 spec fn is_in_space(place: Place) -> Bool { place.kind is :chain | :space }
 
+spec fn has_used_spaces_of(stitch: Stitch, hook: Hook) -> Bool {
+  every foot in stitch.feet {
+    if is_in_space(foot) { is_used(hook, foot.first) }
+  }
+}
+
 // Whether two positions are in one run of chains, on whichever lap of a round they're met.
 spec fn share_space(one: Int, other: Int, lap: [Symbol]) -> Bool {
   a = if one < lap.size { one } else { one - lap.size }
@@ -184,6 +226,10 @@ spec fn enters_again(place: Place, earlier: [Stitch], lap: [Symbol]) -> Bool {
       is_in_space(foot) and foot != place and share_space(foot.first, place.first, lap)
     }
   }
+}
+
+spec fn may_enter(place: Place, hook: Hook) -> Bool {
+  hook.is_traveling or not enters_again(place, hook.made, hook.below[..hook.seam])
 }
 
 pub spec fn enters_spaces_once(made: [Stitch], lap: [Symbol]) -> Bool {
