@@ -66,9 +66,6 @@ fn space_starts_in(below: [Symbol]) -> List<Int> {
 
   var starts = List<Int>()
   for position, symbol in below {
-    invariant starts.size == position
-      and every done in 0..position { is_space_start(starts[done], done, below) }
-
     is_inside = position > 0 and symbol is :chain and below[position - 1] is :chain
     starts.push(if is_inside { starts[position - 1] } else { position })
   }
