@@ -60,6 +60,14 @@ test "bad input is refused, and nothing is written" with scenarios {
   })
 }
 
+test "a pattern that comes from standard input isn't overwritten" with scenarios {
+  with_tool(() => {
+    expect run_command("-o swatch.txt", input: swatch)
+      == refusal(2, "--out would overwrite the pattern (see --help)")
+    expect read_file("swatch.txt") == swatch
+  })
+}
+
 test "output that can't be saved exits with 3" with scenarios {
   with_tool(() => {
     expect run_command("swatch.txt -o nowhere/out").exit_code == 3
