@@ -1,0 +1,38 @@
+#!/bin/sh
+# However the pattern gets to $PROGRAM, and whatever name -o gives its file, it isn't overwritten.
+# Any other file is. This needs real redirections, pipes and links.
+set -eu
+
+printf 'Start: ch 3\nRow 1: 3 sc\n' > original
+
+run() {
+  case $1 in
+    named) "$PROGRAM" pattern -o "$2" ;;
+    linked) "$PROGRAM" soft -o "$2" ;;
+    redirected) "$PROGRAM" -o "$2" < pattern ;;
+    read_write) "$PROGRAM" -o "$2" <> pattern ;;
+    piped) cat pattern | "$PROGRAM" -o "$2" ;;
+  esac
+}
+
+failures=0
+for way in named linked redirected read_write piped; do
+  for out in pattern ./pattern "$PWD/pattern" soft hard other new; do
+    rm -f pattern soft hard new
+    cp original pattern
+    ln -s pattern soft
+    ln pattern hard
+    tr 3 4 < original > other  # It's just as long as the pattern.
+    code=0
+    run "$way" "$out" 2> err || code=$?
+    case $out in
+      other | new) test "$code" = 0 && grep -q '^<svg ' "$out" ;;
+      *) test "$code" = 2 && grep -q 'would overwrite the pattern' err && cmp -s original "$out" ;;
+    esac && cmp -s original pattern || {
+      echo "$way, with -o $out: exit code $code"
+      failures=$((failures + 1))
+    }
+  done
+done
+
+test "$failures" = 0
