@@ -21,11 +21,9 @@ const bad_input: u8 = 2
 const output_lost: u8 = 3
 
 fn main() -> u8 {
-  options = cli.read<Options>(program) catch e { return cli.report(e) }
-  if would_overwrite_pattern(options) catch e { return complain(bad_input, e.unquoted()) } {
-    return cli.report(cli.invalid(program, "--out would overwrite the pattern"))
-  }
+  claim before io.save_or_print(_, _) { would_overwrite returned false }
 
+  options = cli.read<Options>(program) catch e { return cli.report(e) }
   bytes = io.reader_or_stdin(options.file?.path()).read_all() catch e {
     return complain(bad_input, e.unquoted())
   }
@@ -33,6 +31,10 @@ fn main() -> u8 {
   text = bytes.utf8() else return complain(bad_input, "the pattern isn't UTF-8 text")
   written = pattern.parse(text) catch e {
     return complain(bad_input, "line {e.line}, column {e.column}: {e.message}")
+  }
+
+  if would_overwrite(options, bytes) catch e { return complain(output_lost, e.unquoted()) } {
+    return cli.report(cli.invalid(program, "--out would overwrite the pattern"))
   }
 
   work = fabric.work(written)
@@ -49,10 +51,15 @@ fn main() -> u8 {
   report(work)
 }
 
-fn would_overwrite_pattern(options: Options) -> Bool {
-  options.file is some(file)
-    and options.out is some(out)
-    and io.is_same_file(file.path(), out.path())
+fn would_overwrite(options: Options, written: [u8]) -> Bool {
+  out = options.out else return false
+  if options.file is some(file) { return io.is_same_file(file.path(), out.path()) }
+
+  // Standard input has no name, and may be a pipe, so its file is known by what it holds.
+  io.stat(out.path()) is some(found)
+    and found.kind is :file
+    and found.size == written.size
+    and io.read(out.path()) == written
 }
 
 fn report(work: Fabric) -> u8 {
