@@ -93,6 +93,20 @@ test "a round that stops halfway isn't pulled shut" {
   expect distance(half[0].top, half[half.size - 1].top) > 12.0
 }
 
+test "an earflap isn't pulled shut if it skips the rest of the round" {
+  flap = tiers_of("{crown}Round 3: {each("skip 16, 8 dc", "8 dc, skip 16")}")[3].stitches
+  expect distance(flap[0].top, flap[7].top) > 7.0
+}
+
+test "half a round isn't pulled shut if it ends in a chain space" {
+  half = tiers_of("{crown}Round 3: [3 dc, ch 2] x8\nRound 4: 5 dc in sp x4")[4].stitches
+  expect distance(half[0].top, half[19].top) > 12.0
+}
+
+test "a round is closed if its last loop reaches its start" {
+  expect tiers_of("{crown}Round 3: sc, [ch 7, skip 5, sc] x3, ch 7, join")[3].is_closed
+}
+
 test "a granny square is square, and sits on a side" {
   square = """
     Start: ch 4, join
