@@ -107,6 +107,54 @@ test "a round is closed if its last loop reaches its start" {
   expect tiers_of("{crown}Round 3: sc, [ch 7, skip 5, sc] x3, ch 7, join")[3].is_closed
 }
 
+// Round 3 has eight blocks, each of three stitches and a chain space.
+const blocks = "{crown}Round 3: [3 dc, ch 2] x8, join\nRound 4:"
+const travel = "sl st in sp x2, dc in gap, "
+
+// Each of these takes up one block. The hook may end before the block does, or past the last foot.
+fn every_motif() -> Text {
+  each(
+    "3 dc, ch 2",
+    "6 dc in sp",
+    "3 dc in sp, ch 3",
+    "3 dc in ch, 3 dc in ch",
+    "skip 1, 5 dc in next, skip 1",
+    "skip 2, 5 dc in gap, skip 1",
+    "dc, ch 7, skip sp",
+    "dc3tog, ch 6",
+  )
+}
+
+test "part of a round is open, and stands outside the round below, however it's written" {
+  count = each(2..=5)  // With more, the loops of some motifs all but reach the start.
+  rest = "skip {8 - count} sp"
+  part = "[{every_motif()}] x{count}"
+  line = each(part, "{rest}, {part}", "{part}, skip {3 * (8 - count)}", "{travel}{part}")
+  tiers = tiers_of("{blocks} {line}{each("", ", join")}")
+  expect not tiers[4].is_closed
+  for tier in tiers[2..] {
+    for placed in tier.stitches.filter(stitch => not stitch.feet.is_empty()) {
+      expect placed.top.length() > placed.foot().length() + 0.5
+    }
+  }
+}
+
+test "a round that goes all the way is closed, however it's written" {
+  opening = each("", "ch 1, ", travel)
+  expect tiers_of("{blocks} {opening}[{every_motif()}] x8{each("", ", join")}")[4].is_closed
+}
+
+test "a round is closed if it passes as much at its seam as elsewhere, with or without a skip" {
+  passed = each(1, 2, 3, 5, 7)
+  (motif, last) = each(("5 dc in next", ""), ("sc", ", ch {passed + 2}"))
+  line = "{motif}, [skip {passed}{last}, {motif}] x{24 / (passed + 1) - 1}{last}"
+  expect tiers_of("{crown}Round 3: {line}{each("", ", skip {passed}")}, join")[3].is_closed
+}
+
+test "one long skip in a round is no reason to pull it shut across another" {
+  expect not tiers_of("{crown}Round 3: 2 dc, skip 10, 2 dc{each("", ", skip 10")}")[3].is_closed
+}
+
 test "a granny square is square, and sits on a side" {
   square = """
     Start: ch 4, join
