@@ -16,7 +16,7 @@
 - A right-handed chart has row 1 running from right to left, and rounds running counterclockwise. `--list` is the same for both hands.
 - A stop quotes its instruction and uses its wording, so on a starting chain `skip 3 ch` "needs 3 chains" where `skip 3` "needs 3 stitches". The number left is the same.
 - Stitches that a row or round never reaches get a note on standard error, and aren't an error. There's no note if its last stitch went into a chain space or the ring.
-- A round that stops well short of its start is drawn open, and so are the rounds above it.
+- A round that stops well short of its start is drawn open, and so are the rounds above it. What counts is how far its last foot is from its first, less any chains between them, and not how it's written. It's closed if that's at most a stitch more than it passes over elsewhere, or three with `join`. A skip elsewhere counts as eight stitches at most.
 - A repeat `to end` or `to last` is worked at least once, and goes on while there's a stitch, chain or unused space for it to start in. If it runs out partway, or passes the last stitches that it should leave, the chart stops.
 - `to last 2 ch` is only read in a line for row or round 1 alone, on a starting chain. Anywhere else, even in `Rows 1-3`, the pattern can't be read.
 - Slip stitches that open a line and lead to a stitch only move the hook. A round comes back at its end to the stitches that they passed. Before a loop of chains or a skip they're part of the work, so one in a chain uses that chain's space.

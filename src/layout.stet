@@ -125,7 +125,7 @@ fn Builder.add_course(edit self, number: Int, row_pitch: F64?) {
   stitches = course.stitches
   below = track_of(@work, @joined, number - 1)
   stage = @network.stage()
-  is_closed = below.is_closed and closes(course)
+  is_closed = below.is_closed and gauge.closes(course, below.course)
   in_ring = is_in_ring(course, below)
   radius = gauge.ring_radius(@work.start)
   var legs = gauge.legs_of(stitches)
@@ -193,13 +193,6 @@ fn keep_off_opening(edit legs: [List<Leg>], lap: Int) {
 fn keeps_width(rows: [Course], number: Int) -> Bool {
   nearby = rows[max(number - 4, 1)..min(number + 5, rows.size)]
   nearby.count(row => row.stitches.size == rows[number].stitches.size) > 1
-}
-
-// A round that stops well short of its start, as an earflap does, is left open.
-fn closes(round: Course) -> Bool {
-  round.is_finished
-    and round.stitches.size > 2
-    and round.unworked <= if round.is_joined { 3 } else { 1 }
 }
 
 fn is_in_ring(course: Course, below: Track) -> Bool {
