@@ -58,6 +58,11 @@ test "a chart that stops is flagged at the last stitch that was made" {
   expect drawing_of("Start: ch 4\nRow 1: 4 dc").flag is none
 }
 
+test "a chart that stops after its opening slip stitches is flagged at the last of them" {
+  stopped = drawing_of("Start: ch 9\nRow 1: dc to end\nRow 2: sl st x6, 4 dc")
+  expect stopped.flag == stopped.layers[2].glyphs[5].marks[0].points[0]
+}
+
 test "rows that fan out are only numbered, since their counts would overlap" {
   layers =
     drawing_of("Start: ch 1\nRow 1: 7 dc in next\nRow 2: dc inc x7\nRow 3: [dc, dc inc] x7").layers
