@@ -22,9 +22,11 @@ fn leg_of(sign: Sign, leg: Int) -> Leg {
   Leg { foot: first - half_link, top: last + half_link }
 }
 
-// Where each symbol of a row is worked into: the middle of a chain, or the top of a post.
+// Where a symbol is worked into: the middle of a chain, or the top of a post.
+pub fn head_of(sign: Sign) -> Vector { leg_of(sign, 0).top }
+
 pub fn heads_of(group: Group) -> List<Vector> {
-  group.signs.filter(sign => sign.class != "extra").map(sign => leg_of(sign, 0).top)
+  group.signs.filter(sign => sign.class != "extra").map(head_of)
 }
 
 fn points_to(leg: Leg, target: Vector) -> Bool {

@@ -168,6 +168,33 @@ test "the SVG has each symbol and count that the slow model finds, and no other"
   }
 }
 
+// Cuts the last line short after each of its steps, with an instruction that can't fit.
+fn expect_stop_marked_at_hook(take draft: Draft) {
+  edit line = draft.lines[draft.lines.size - 1]
+  line.steps.truncate(each(1..=line.steps.size))
+  line.is_closed = false
+  page = printout.read_page(page_of("{draft.text().trim_end()}, 1000000 dc", each(false, true)))
+
+  // Opening slip stitches are extras, and come before anything else that their line makes.
+  group = page.groups.last_where(drawn => not drawn.signs.is_empty()) else panic("it's blank")
+  last = group.signs.last_where(sign => sign.class != "extra") else group.signs.last()
+  expect page.flag is some(flag)
+    and last is some(sign)
+    and (feet.head_of(sign) - flag).length() < 4.0
+}
+
+test "a stop is marked on the last thing that was made" (sample: Sample) {
+  draft = model.fitted(sample.draft(), 4)
+
+  // A first line may be in the ring, which never runs out.
+  if draft.lines.size > 1 { expect_stop_marked_at_hook(draft) }
+}
+
+test "a stop is marked on the last thing that was made, after every way to start in a loop" {
+  steps = samples.every_start_in_loop() + [samples.every_move_in_loop()]
+  expect_stop_marked_at_hook(samples.above_loops(steps))
+}
+
 test "nothing in the chart is cut off by the edge of the page" (sample: Sample) {
   page = printout.read_page(page_of(model.fitted(sample.draft(), 3).text(), each(false, true)))
   for group in page.groups {
