@@ -45,9 +45,15 @@ pub fn glyph(role: Role?, strokes: [Stroke]) -> Glyph {
   Glyph { role, marks }
 }
 
-// The top of the last stitch that was made, or the middle of a ring that has none.
+// The top of the last stitch that was made, even if that's an opening slip stitch, or the middle of
+// a ring that has none.
 fn hook_position(tiers: [Tier]) -> Vector {
-  tiers.last_where(tier => not tier.stitches.is_empty())?.stitches.last()?.top else Vector.zero()
+  for tier in reverse tiers {
+    if tier.stitches.last() is some(stitch) { return stitch.top }
+    if tier.travel.last() is some(dot) { return dot }
+  }
+
+  Vector.zero()
 }
 
 fn glyphs_of(work: Fabric, tiers: [Tier], number: Int) -> List<Glyph> {
