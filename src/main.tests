@@ -68,6 +68,24 @@ test "a pattern that comes from standard input isn't overwritten" with scenarios
   })
 }
 
+fn nested(depth: Int) -> Text {
+  (open, close) = each(("[", "]"), ("(", ")"), ("[", "] x1"), ("[", "] to end"))
+  "Start: ch 2\nRow 1: {open.repeat(depth)}sc, inc{close.repeat(depth)}"
+}
+
+test "brackets that nest too deep are refused, and don't crash the command" with scenarios {
+  with_tool(() => {
+    expect run_command("--list", input: nested(each(200_000, 101)))
+      == refusal(2, "line 2, column 109: brackets can't nest more than 100 deep")
+  })
+}
+
+test "brackets can nest 100 deep" with scenarios {
+  with_tool(() => {
+    expect run_command("--list", input: nested(100)) == CommandResult { stdout: swatch_listing }
+  })
+}
+
 test "output that can't be saved exits with 3" with scenarios {
   with_tool(() => {
     expect run_command("swatch.txt -o nowhere/out").exit_code == 3
