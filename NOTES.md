@@ -30,5 +30,5 @@
 - A slip stitch's dot has no leg to point with, so it lies less than a stitch's width from its place, even in a ruffle.
 - A row's count is beside its start. Rounds, and rows that fan out like a shawl's, are numbered on the chart and have their counts listed at the side.
 - Lines are numbered from 1 with none left out. Case doesn't matter, and `#` starts a comment, except in the title.
-- A number in a pattern is from 1 to 1,000,000,000. Otherwise only memory limits a chart, at about 1 KB a stitch.
+- A number in a pattern is from 1 to 1,000,000,000, and brackets nest at most 100 deep. Otherwise only memory limits a chart, at about 1 KB a stitch.
 - `-o` refuses to overwrite the pattern. If that comes from standard input, it refuses any file that holds exactly the same text.

@@ -88,10 +88,10 @@ pub fn next_offset(edit input: Scanner) -> Size {
 // The text has to be in lower case.
 pub fn read_instruction(edit input: Scanner, is_on_starting_chain: Bool = false) -> Instruction {
   start = next_offset(edit input)
-  action = if input.eat_token("[") {
-    read_group(edit input, "]", is_on_starting_chain)
-  } else if input.eat_token("(") {
-    read_group(edit input, ")", is_on_starting_chain)
+  action = if eat_opener(edit input) is some(closer) {
+    read_group(edit input, closer, is_on_starting_chain) catch TooDeep(_) {
+      fail input.error("brackets can't nest more than {deepest_brackets} deep")
+    }
   } else {
     read_simple(edit input)
   }
@@ -104,6 +104,11 @@ pub fn read_instruction(edit input: Scanner, is_on_starting_chain: Bool = false)
   }
 
   Instruction { action: :repeat(body, times), start, end: end_offset(input) }
+}
+
+// Consumes an opening bracket, and returns the one that closes it.
+fn eat_opener(edit input: Scanner) -> Text? {
+  if input.eat_token("[") { "]" } else if input.eat_token("(") { ")" } else { none }
 }
 
 // Looking for an optional word consumes the spaces before it, which aren't part of the instruction.
@@ -125,8 +130,13 @@ fn read_times(edit input: Scanner, is_on_starting_chain: Bool) -> Times? {
   :until_left(left)
 }
 
+// No real pattern comes near this. It keeps everything that walks a repeat within the stack.
+const deepest_brackets = 100
+
 // Reads what follows an opening bracket: a repeat's body, or stitches that share one place.
 fn read_group(edit input: Scanner, closer: Str, is_on_starting_chain: Bool) -> Action {
+  max_depth deepest_brackets
+
   body = read_list(edit input, is_on_starting_chain)
   if not input.eat_token(closer) { fail input.error("expected a comma or \"{closer}\"") }
   target = read_target(edit input) else return :repeat(body, :exactly(1))
