@@ -56,7 +56,7 @@ Chain spaces, turning chains and slip stitches aren't counted as stitches, and a
 
 ## What's proved, and what's tested
 
-The proofs cover every input on which the code returns. They begin with a pattern that has been read, and end before the SVG is written.
+The proofs cover every input on which the code returns. They begin with a pattern that has been read, and say nothing of the SVG's text.
 
 Proved of each instruction, wherever the hook is:
 - The legs of a run of stitches or a decrease go into the very next stitches of the round below, one each and in order.
@@ -72,7 +72,8 @@ Proved of each instruction, wherever the hook is:
 Proved of a whole pattern:
 - Each stitch, chain, chain space, gap or ring that a foot is attached to is really in the row or round just below, with rows turned. Opening slip stitches are left out of this.
 - A finished row or round never goes into a chain space after working into one of its chains, or into another part of it.
-- A finished round whose repeats are all numbered has exactly as many stitches as its instructions say. Working a round whose stated count is wrong always gives a stop.
+- A finished round whose repeats are all numbered has exactly as many stitches as the line with its number says. A round whose stated count is wrong is the last one, and gives a stop. These assume that lines are numbered in order, which is up to the reading.
+- A round that's worked to its end only gives a stop if its stated count is wrong.
 - A round that's cut short is the last one, and gives a stop. With no stop, there are as many rounds as the pattern has.
 
 Proved of the drawing:
@@ -80,6 +81,8 @@ Proved of the drawing:
 - Mirroring it reflects every point of every symbol and label, makes each label reach the other way, and changes no label's text.
 - The colors that are chosen for neighboring rounds differ.
 
-Only tested: reading the notation; that a line's instructions are worked in order; which slip stitches and chains open a line, and what a round comes back to after them; the words and the column of a stop; `--list`; that both wordings of a first row give the same list and chart; the layout; and writing the SVG.
+Proved of the command: it saves nothing until it has checked that the output isn't the pattern. The check itself is only tested.
+
+Only tested: reading the notation; that a line's instructions are worked in order, and that a round is only cut short when one of them is refused; the order and kinds of the stitches in a group; which slip stitches and chains open a line, and what a round comes back to after them; the words and the column of a stop, and where it's marked; `--list`; that both wordings of a first row give the same list and chart; the layout, including which rounds are drawn open; and writing the SVG.
 
 Generated hats, squares, tubes and blankets of up to four rows or rounds are compared with a slow model of the notation, stitch by stitch. Their SVGs are read back, to check each symbol, count and color, where each foot points, where each slip stitch lies, that nothing is cut off, and that the two hands are mirror images. The examples' feet and mirror images are checked in the same way, and so are the feet of mesh that starts partway along a loop. Fans of 2 to 9 stitches are tested to spread, and loops of 3 to 9 chains to arch, over plain stitches. Nothing guarantees that symbols never overlap, and they can in a pattern that wouldn't lie flat.

@@ -75,10 +75,43 @@ pub fn work(written: Pattern) -> Fabric {
       == 1 + written.sections.sum(section => max(section.last + 1 - section.first, 0))
   }
 
+  // Each course has its own number, and the count of the line that's written for that number.
+  claim if are_numbered(written.sections) {
+    every number in 1..result.courses.size {
+      is_stopped = number == result.courses.size - 1 and result.stop is not none
+      follows_its_line(result.courses[number], number, written.sections, is_stopped)
+    }
+  }
+
+  // A course that was worked to its end only stops the chart if its count isn't the stated one.
+  claim if result.stop is not none and result.courses.last() is some(last) and last.is_finished {
+    any section in written.sections {
+      section.first <= last.number <= section.last and not has_stated_count(last, section)
+    }
+  }
+
+  // No foot goes into a chain space that has been worked in before, except to share a place there.
+  claim every number in 1..result.courses.size {
+    enters_spaces_once(result.courses[number], result.courses[number - 1], written.start.form())
+  }
+
   form = written.start.form()
   var courses: List<Course> = [starting_course(written.start)]
-  for section in written.sections {
+  for done, section in written.sections {
+    invariant if are_numbered(written.sections) {
+      courses.size == (if done == 0 { 1 } else { written.sections[done - 1].last + 1 })
+        and every at in 1..courses.size {
+          follows_its_line(courses[at], at, written.sections, false)
+        }
+    }
+
     for number in section.first..=section.last {
+      invariant if are_numbered(written.sections) {
+        courses.size == number and every at in 1..courses.size {
+          follows_its_line(courses[at], at, written.sections, false)
+        }
+      }
+
       (course, stop) = work_course(section, number, courses[courses.size - 1], form)
       courses.push(course)
       if stop is not none {
@@ -106,20 +139,9 @@ fn symbols_ahead(below: Course, form: Form) -> List<Symbol> {
 }
 
 fn work_course(section: Section, number: Int, below: Course, form: Form) -> (Course, Stop?) {
-  // A count that the pattern states is never contradicted without the chart stopping.
-  claim if result.1 is none and section.stated is some(stated) { result.0.count() == stated.count }
-  claim result.0.is_finished or result.1 is not none
-  claim is_worked_into(result.0, below, form)
-
-  // No foot goes into a chain space that has been worked in before, except to share a place there.
-  claim if result.0.is_finished {
-    hook.enters_spaces_once(result.0.stitches, symbols_ahead(below, form))
-  }
-
-  // Numbered repeats make just what they say, and the opening slip stitches add nothing to that.
-  claim if result.0.is_finished and hook.all_are_fixed(section.body) {
-    result.0.count() == hook.all_written(section.body)
-  }
+  claim (result.1 is none) == (result.0.is_finished and has_stated_count(result.0, section))
+  claim result.0.number == number and has_written_count(result.0, section)
+  claim is_worked_into(result.0, below, form) and enters_spaces_once(result.0, below, form)
 
   var yarn = Hook(symbols_ahead(below, form), form is :rounds), travel = List<Place>()
   {

@@ -33,3 +33,39 @@ spec fn is_worked_into(course: Course, below: Course, form: Form) -> Bool {
     every foot in stitch.feet { is_in(foot, below, form) }
   }
 }
+
+spec fn enters_spaces_once(course: Course, below: Course, form: Form) -> Bool {
+  not course.is_finished or hook.enters_spaces_once(course.stitches, symbols_ahead(below, form))
+}
+
+// Lines are numbered from 1 with none left out, as they are in any pattern that has been read.
+spec fn are_numbered(sections: [Section]) -> Bool {
+  every at, section in sections {
+    section.first <= section.last
+      and section.first == if at == 0 { 1 } else { sections[at - 1].last + 1 }
+  }
+}
+
+// Numbered repeats make just what they say, and the opening slip stitches add nothing to that.
+spec fn has_written_count(course: Course, section: Section) -> Bool {
+  not (course.is_finished and hook.all_are_fixed(section.body))
+    or course.count() == hook.all_written(section.body)
+}
+
+spec fn has_stated_count(course: Course, section: Section) -> Bool {
+  if section.stated is some(stated) { course.count() == stated.count } else { true }
+}
+
+// Only the course where the chart stops can differ from the count that its line states.
+spec fn follows_its_line(
+  course: Course,
+  number: Int,
+  sections: [Section],
+  is_stopped: Bool,
+) -> Bool {
+  course.number == number and any section in sections {
+    section.first <= number <= section.last
+      and has_written_count(course, section)
+      and (is_stopped or has_stated_count(course, section))
+  }
+}
