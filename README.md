@@ -70,7 +70,7 @@ Proved of each instruction, wherever the hook is:
 - On a starting chain, looking for the next chains finds the same places as looking for the next stitches.
 
 Proved of a whole pattern:
-- Each stitch, chain, chain space, gap or ring that a foot is attached to is really in the row or round just below, with rows turned. Opening slip stitches are left out of this.
+- Each stitch, chain, chain space, gap or ring that a foot is attached to is really in the row or round just below, with rows turned. That includes the opening slip stitches.
 - A finished row or round never goes into a chain space after working into one of its chains, or into another part of it.
 - A finished round whose repeats are all numbered has exactly as many stitches as the line with its number says. A round whose stated count is wrong is the last one, and gives a stop. These assume that lines are numbered in order, which is up to the reading.
 - A round that's worked to its end only gives a stop if its stated count is wrong.

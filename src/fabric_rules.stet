@@ -29,7 +29,7 @@ spec fn is_in(foot: Place, below: Course, form: Form) -> Bool {
 }
 
 spec fn is_worked_into(course: Course, below: Course, form: Form) -> Bool {
-  every stitch in course.stitches {
+  (every place in course.travel { is_in(place, below, form) }) and every stitch in course.stitches {
     every foot in stitch.feet { is_in(foot, below, form) }
   }
 }

@@ -98,6 +98,7 @@ pub fn Hook.work_all(edit self, instructions: [Instruction]) fails Snag {
 pub fn Hook.finish_travel(edit self, stays: Bool) -> List<Place> {
   proved require @is_traveling
   claim not @is_traveling and @used_spaces.is_empty()
+  claim every place in result { is_really_there(place, old self) }
 
   places = @made.flat_map(slip => slip.feet)
   @made.clear()
