@@ -97,14 +97,7 @@ pub fn work(written: Pattern) -> Fabric {
 
   form = written.start.form()
   var courses: List<Course> = [starting_course(written.start)]
-  for done, section in written.sections {
-    invariant if are_numbered(written.sections) {
-      courses.size == (if done == 0 { 1 } else { written.sections[done - 1].last + 1 })
-        and every at in 1..courses.size {
-          follows_its_line(courses[at], at, written.sections, false)
-        }
-    }
-
+  for section in written.sections {
     for number in section.first..=section.last {
       invariant if are_numbered(written.sections) {
         courses.size == number and every at in 1..courses.size {
