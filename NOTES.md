@@ -1,5 +1,12 @@
 # Notes
 
+## Open questions about the spec
+- Should a repeat `to last` be left out if only the last stitches are left? On 4 stitches, `dec, sc to last 2, dec` stops, since a repeat is worked at least once. Working it no times would let a line for several rows taper to its point, but could hide a miscount.
+- Should brackets change how a line opens? `ch 3, 11 dc in ring` has a turning chain, but `(ch 3, 11 dc) in ring` has a chain space. After `sl st in ch x3`, `[ch 5, sc in sp] around` begins in the next loop, but `(ch 5, sc) in sp around` begins in the same one, and so has one more stitch. They could be read alike.
+- Should a row or round that ends in a chain space get a note if it leaves whole spaces unworked? Half a granny round gets none, though it's drawn open.
+- Is a long skip with no chains a pinch, or a break in the yarn? `6 dc, skip 12, 6 dc` is pulled together as real fabric would be, and its symbols pile up. Leaving it apart would suit two earflaps.
+- Should there be a limit on a chart's size? There's none, so a typo such as `66666666 sc in ring` can use all the memory.
+
 ## Rules that must always hold
 1. Each stitch goes into the stitch or gap that my pattern says, in the round just below it.
 2. Every symbol's foot points to the stitch or gap that it's worked into.
@@ -21,6 +28,7 @@
 - `to last 2 ch` is only read in a line for row or round 1 alone, on a starting chain. Anywhere else, even in `Rows 1-3`, the pattern can't be read.
 - Slip stitches that open a line and lead to a stitch only move the hook. A round comes back at its end to the stitches that they passed. Before a loop of chains or a skip they're part of the work, so one in a chain uses that chain's space.
 - After those slip stitches, `ch 3 as dc` stands in the same place as the last one, and a plain chain is a turning chain if `in same` follows it, even as the start of a repeat. If the first stitch stands in that place, the round doesn't come back to it.
+- A chain inside brackets is never a turning chain, and a `ch 3 as dc` inside them takes the next stitch unless it's told where to go. A group in one place counts as a stitch for opening slip stitches to lead to, even if it begins with chains.
 - A space that the opening slip stitches end inside is one space, though a round meets it twice. `in sp` goes into the part of it that the hook comes to next.
 - The chains that end a round and those that begin it are two chain spaces, and not one.
 - A gap can have a chain or a slip stitch on either side. A round has one between its last stitch and its first, but a row has none at its ends. Working into a gap uses no chain space, even between two of its chains.
