@@ -189,3 +189,32 @@ test "every way to start in a loop and go on from it agrees with the model" {
 
   expect_model_agrees(draft)
 }
+
+test "a taper of any width loses two stitches a row, down to its point" {
+  rows = each(2..=6)
+  middle = each("sc", "[ch 1, sc]", "[[dc] x1]")
+  work = fabric_of("Start: ch {2 * rows + 2}\nRows 1-{rows}: dec, {middle} to last 2, dec")
+  expect work.stop is none
+  expect work.courses.map(course => course.count())
+    == List.filled_by(rows + 1, number => 2 * (rows + 1 - number))
+}
+
+// Some of these fit among the last stitches. Others stop at once, or after making or using things.
+fn every_repeat_to_last(count: samples.Few) -> Step {
+  first = each(every_place(), :chains(2), :skip_spaces(1), :repeat([every_place()], :times(2)))
+  :repeat([first, each(Step.together(1), :fan(1, :double, :space))], :to_last(count))
+}
+
+test "a repeat with too few, just enough or too many stitches left agrees with the model" {
+  lead = each(Step.skip(3), :plain(3, :single), :plain(3, :slip))
+  repeat = every_repeat_to_last(each(2..=3))
+  steps: List<Step> = each([lead, repeat], [lead, :skip(1), repeat, :fan(1, :double, :space)])
+  expect_model_agrees(above_lace(steps))
+}
+
+test "only a line's own repeat is left out, and what follows it finds the hook as it was" {
+  repeat = Step.repeat([:fan(1, :double, each(Spot.space, :chain)), :increase], :to_last(3))
+  written = each(repeat, :repeat([repeat], each(samples.Ending.times(1), :to_end, :to_last(3))))
+  next = each(every_place(), :plain(3, :slip), :skip_spaces(3), repeat)
+  expect_model_agrees(above_lace([each(Step.skip(3), :plain(3, :single)), written, next]))
+}

@@ -174,7 +174,14 @@ fn unreadable_step(draft: Draft, number: Int) -> Int? {
   none
 }
 
+// A repeat is only left out if the finished row still has a stitch.
 fn work_line(draft: Draft, number: Int, below: Row) -> (Row, Halt?) {
+  (row, halt) = attempt_line(draft, number, below, may_leave_out: true)
+  if halt is not none or row.made.any(is_stitch) { return (row, halt) }
+  attempt_line(draft, number, below, may_leave_out: false)
+}
+
+fn attempt_line(draft: Draft, number: Int, below: Row, may_leave_out: Bool) -> (Row, Halt?) {
   line = draft.lines[number - 1]
   parts = parts_of(line.steps, draft.is_round())
   var ahead = List.filled_by(below.made.size, index => index)
@@ -196,6 +203,8 @@ fn work_line(draft: Draft, number: Int, below: Row) -> (Row, Halt?) {
         (:chains(count), _) if index >= parts.to => row.chains_after = count
         (:standing_chain(count), some(spot)) if index == parts.from =>
           hands.make(1, :chain_post(count + 1, :double), [hands.aim(spot)])
+        (:repeat(_, :to_last(count)), _)
+          if may_leave_out and hands.offers(:next).size == count and hands.would_halt(step) => {}
         else => hands.work_all([step], column)
       }
     } catch halt {
@@ -232,6 +241,12 @@ fn Hands.come_back(edit self, stays: Bool) {
   }
 
   @ahead.extend(@passed[..@passed.size - used])
+}
+
+fn Hands.would_halt(self, step: Step) -> Bool {
+  var other = copy self
+  other.work_all([step], 1) catch _ { return true }
+  false
 }
 
 fn Hands.work_all(edit self, steps: [Step], first_column: Int) fails Halt {
