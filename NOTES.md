@@ -1,7 +1,6 @@
 # Notes
 
 ## Open questions about the spec
-- Should a repeat `to last` be left out if only the last stitches are left? On 4 stitches, `dec, sc to last 2, dec` stops, since a repeat is worked at least once. Working it no times would let a line for several rows taper to its point, but could hide a miscount.
 - Should brackets change how a line opens? `ch 3, 11 dc in ring` has a turning chain, but `(ch 3, 11 dc) in ring` has a chain space. After `sl st in ch x3`, `[ch 5, sc in sp] around` begins in the next loop, but `(ch 5, sc) in sp around` begins in the same one, and so has one more stitch. They could be read alike.
 - Should a row or round that ends in a chain space get a note if it leaves whole spaces unworked? Half a granny round gets none, though it's drawn open.
 - Is a long skip with no chains a pinch, or a break in the yarn? `6 dc, skip 12, 6 dc` is pulled together as real fabric would be, and its symbols pile up. Leaving it apart would suit two earflaps.
@@ -24,7 +23,9 @@
 - A stop quotes its instruction and uses its wording, so on a starting chain `skip 3 ch` "needs 3 chains" where `skip 3` "needs 3 stitches". The number left is the same.
 - Stitches that a row or round never reaches get a note on standard error, and aren't an error. There's no note if its last stitch went into a chain space or the ring.
 - A round that stops well short of its start is drawn open, and so are the rounds above it. What counts is how far its last foot is from its first, less any chains between them, and not how it's written. It's closed if that's at most a stitch more than it passes over elsewhere, or three with `join`. A skip elsewhere counts as eight stitches at most.
-- A repeat `to end` or `to last` is worked at least once, and goes on while there's a stitch, chain or unused space for it to start in. If it runs out partway, or passes the last stitches that it should leave, the chart stops.
+- A repeat `to end` or `to last` that's worked goes on while there's a stitch, chain or unused space for it to start in. If it runs out partway, or passes the last stitches that it should leave, the chart stops.
+- Whether a repeat `to last` fits depends on that repeat alone, and not on what follows it. Brackets with no number are a repeat too, so one inside them is never left out.
+- How a line opens and ends goes by how it's written, even if a repeat is left out. So a chain beside that repeat doesn't become a turning chain, and what a round comes back to doesn't change.
 - `to last 2 ch` is only read in a line for row or round 1 alone, on a starting chain. Anywhere else, even in `Rows 1-3`, the pattern can't be read.
 - Slip stitches that open a line and lead to a stitch only move the hook. A round comes back at its end to the stitches that they passed. Before a loop of chains or a skip they're part of the work, so one in a chain uses that chain's space.
 - After those slip stitches, `ch 3 as dc` stands in the same place as the last one, and a plain chain is a turning chain if `in same` follows it, even as the start of a repeat. If the first stitch stands in that place, the round doesn't come back to it.

@@ -44,6 +44,12 @@ Start with `ch 20` for rows, which are always turned, or with `magic ring` or `c
 | `to end`, `around`, `to last 2` | repeating until nothing is left, or two stitches are. You can add `sts` or `stitches` |
 | `join`, `turn` | ending a round with a slip stitch, or ending a row |
 
+A repeat is worked at least once, unless it's `to last`, exactly its last stitches are left, and working it would stop the chart. Then it's left out, so on `ch 8` this taper counts 6, 4 and 2:
+
+    Rows 1-3: ch 1, dec, sc to last 2, dec
+
+A repeat inside another is never left out, and nothing is if the finished row or round would then have no stitches.
+
 On a starting chain, straight or joined, `in ch` and `in next ch` mean `in next`, `skip 2 ch` means `skip 2`, and `to last 2 ch` means `to last 2`. You can mix the two wordings. Above row or round 1, `in ch` and `skip 2 ch` mean only the chains of a chain space, and never a stitch or a `ch 3 as dc`. A starting chain has no chain space, and a magic ring has no chains.
 
 A chain space is used once the row or round works into it or into one of its chains, or passes it with `skip sp`. `in sp` and `skip sp` never take a used space, even when a round comes back to its start. It isn't among the spaces that a stop says are left, and doesn't keep a repeat `to end` or `around` going, but its other chains are still there for `in ch` and `skip 2 ch`. So this mesh round has one stitch in each loop:
@@ -65,7 +71,7 @@ Proved of each instruction, wherever the hook is:
 - `in same` goes into the place that was last worked into, `in gap` goes where the hook is, and `in ring` goes into the ring. Those and plain chains don't move the hook.
 - A stitch, a decrease or a skip is refused exactly when the round below has too few stitches, chains or chain spaces left for it. The refusal has the true numbers needed and left. `in same`, `in gap` and `in ring` are refused exactly when there's no such place.
 - An instruction that's refused makes nothing, though a repeat keeps what it had already made. No instruction changes an earlier stitch or moves the hook back.
-- A repeat `to end` or `to last` that isn't stopped leaves at least the stitches that it should, and only leaves more if there's nothing left for it to start in. Finding what it starts in is only tested, and so is that it doesn't try one time too many.
+- A repeat `to end` or `to last` that's worked and isn't stopped leaves at least the stitches that it should, and only leaves more if there's nothing left for it to start in. Finding what it starts in is only tested, and so is that it doesn't try one time too many.
 - Wherever these speak of the next chain spaces, or of those that are left, they mean the unused ones. A space that a round would meet twice counts once.
 - On a starting chain, looking for the next chains finds the same places as looking for the next stitches.
 
@@ -73,6 +79,7 @@ Proved of a whole pattern:
 - Each stitch, chain, chain space, gap or ring that a foot is attached to is really in the row or round just below, with rows turned. That includes the opening slip stitches.
 - A finished row or round never goes into a chain space after working into one of its chains, or into another part of it.
 - A finished round whose repeats are all numbered has exactly as many stitches as the line with its number says. A round whose stated count is wrong is the last one, and gives a stop. These assume that lines are numbered in order, which is up to the reading.
+- Nothing but a line's own repeats `to last` is left out of what the hook is given to work. Which of those are left out is only tested.
 - A round that's worked to its end only gives a stop if its stated count is wrong.
 - A round that's cut short is the last one, and gives a stop. With no stop, there are as many rounds as the pattern has.
 

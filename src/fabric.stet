@@ -4,6 +4,7 @@ part fabric_rules
 import ./hook { Hook, Obstacle, Pass, Place, Snag, Stitch }
 import ./pattern { Form, Pattern, Section, Start }
 import ./stitches { Symbol }
+import ./taper
 
 // A row or a round. Number 0 is the starting chain or ring.
 pub data Course {
@@ -140,7 +141,7 @@ fn work_course(section: Section, number: Int, below: Course, form: Form) -> (Cou
   {
     yarn.work_all(section.travel)
     travel = yarn.finish_travel(stays: section.body[0].opens_in_same())
-    yarn.work_all(section.body)
+    yarn.work_all(taper.instructions_to_work(yarn, section.body))
   } catch snag {
     // A turning chain comes after the opening slip stitches, and is drawn beside the first stitch.
     is_begun = not yarn.made.is_empty() and travel.is_empty() == section.travel.is_empty()

@@ -53,6 +53,15 @@ pub fn first_supply(instructions: [Instruction]) -> Supply? {
   none
 }
 
+pub fn does_any(instructions: [Instruction], is_wanted: fn(Action) -> Bool) -> Bool {
+  for instruction in instructions {
+    if is_wanted(instruction.action) { return true }
+    if instruction.action is :repeat(body, _) and does_any(body, is_wanted) { return true }
+  }
+
+  false
+}
+
 // Whether the first thing that an instruction does is to work into the same place as before.
 pub fn Instruction.opens_in_same(self) -> Bool {
   if @action is :repeat(body, _) { body[0].opens_in_same() } else { @action is :into(:same, _) }

@@ -1,6 +1,6 @@
 // Reads a whole pattern: its title, how it starts, and a line for each row or round.
 import scan { Scanner }
-import ./notation { Action, Instruction, Target, eat_any, expect_count, next_offset }
+import ./notation { Action, Instruction, Target, does_any, eat_any, expect_count, next_offset }
 import ./stitches { Count }
 
 pub table Form | noun: Str | heading: Str {
@@ -159,15 +159,6 @@ fn read_stated_count(edit input: Scanner) -> StatedCount? {
   _ = eat_any(edit input, ["st", "sts", "stitches"])
   input.expect_token(")")
   StatedCount { count, start, end: input.offset() }
-}
-
-fn does_any(instructions: [Instruction], is_wanted: fn(Action) -> Bool) -> Bool {
-  for instruction in instructions {
-    if is_wanted(instruction.action) { return true }
-    if instruction.action is :repeat(body, _) and does_any(body, is_wanted) { return true }
-  }
-
-  false
 }
 
 fn leaves_ring(action: Action) -> Bool {
