@@ -641,6 +641,45 @@ test "a repeat isn't left out of a row that would then have no stitches" with sc
   })
 }
 
+fn too_large(line: Int) -> CommandResult {
+  refusal(2, "line {line}: the chart would be too large: the limit is 250,000 stitches and chains")
+}
+
+test "a runaway count is refused, and nothing is printed or saved" with scenarios {
+  input = "Start: magic ring\nRound 1: 66666666 sc in ring\n"
+  with_tool(() => {
+    write_file("kept", "an earlier chart")
+    expect run_command(each("--list", "", "-o new", "-o kept", "--list -o kept"), input: input)
+      == too_large(2)
+    expect read_file("new") is none
+    expect read_file("kept") == "an earlier chart"
+  })
+}
+
+test "a chart can be just as large as the limit" with scenarios {
+  input = """
+    Start: ch 249993
+    Row 1: ch 3 as dc, dc3tog, sl st
+    """
+  stdout = """
+    Start: 249993 ch
+    Row 1: 2 sts
+      st 1: ch 3 as dc in ch 249993
+      st 2: dc3tog in ch 249992 + ch 249991 + ch 249990
+      sl st in ch 249989
+
+    """
+  stderr = "crochet-chart: note: row 1 leaves 249,988 stitches unworked\n"
+  with_tool(() => {
+    expect run_command("--list", input: input) == CommandResult { stdout, stderr }
+  })
+}
+
+test "a chart that's one chain over the limit is refused" with scenarios {
+  input = "Start: ch 249993\nRow 1: ch 3 as dc, dc3tog, sl st, ch 1\n"
+  with_tool(() => { expect run_command("--list", input: input) == too_large(2) })
+}
+
 // Returns the x of the start of each stitch's path, and each label's x, anchor and words.
 fn parts_of(page: Str) -> (List<Int>, List<(Int, Text, Text)>) {
   inside = between(page, "<g id=\"chart\"", "<g id='key'")
