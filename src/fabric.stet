@@ -60,6 +60,9 @@ pub fn Course.index_at(self, position: Int, form: Form) -> Int {
 }
 
 pub fn work(written: Pattern) -> Fabric {
+  // No chart is over the limit.
+  claim result.courses.sum(size_of) <= 250_000
+
   // Every foot is in the course just below its own.
   claim every number in 1..result.courses.size {
     is_worked_into(result.courses[number], result.courses[number - 1], written.start.form())

@@ -69,3 +69,8 @@ spec fn follows_its_line(
       and (is_stopped or has_stated_count(course, section))
   }
 }
+
+// What a course adds to the size of its chart. A join and a magic ring add nothing.
+spec fn size_of(course: Course) -> Int {
+  course.travel.size + course.chains_before + hook.total_size(course.stitches) + course.chains_after
+}

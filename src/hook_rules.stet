@@ -269,3 +269,10 @@ pub spec fn all_written(instructions: [Instruction]) -> Int { instructions.sum(w
 spec fn written_in(piece: Piece) -> Int {
   if counts(piece.symbol) { piece.count } else { 0 }
 }
+
+// Each stitch, slip stitch and chain counts one toward a chart's size, and so does each leg.
+spec fn size_of(stitch: Stitch) -> Int {
+  if stitch.symbol is :chain_post(chains, _) { chains } else { max(stitch.feet.size, 1) }
+}
+
+pub spec fn total_size(made: [Stitch]) -> Int { made.sum(size_of) }
