@@ -4,7 +4,6 @@
 - Should brackets change how a line opens? `ch 3, 11 dc in ring` has a turning chain, but `(ch 3, 11 dc) in ring` has a chain space. After `sl st in ch x3`, `[ch 5, sc in sp] around` begins in the next loop, but `(ch 5, sc) in sp around` begins in the same one, and so has one more stitch. They could be read alike.
 - Should a row or round that ends in a chain space get a note if it leaves whole spaces unworked? Half a granny round gets none, though it's drawn open.
 - Is a long skip with no chains a pinch, or a break in the yarn? `6 dc, skip 12, 6 dc` is pulled together as real fabric would be, and its symbols pile up. Leaving it apart would suit two earflaps.
-- Should there be a limit on a chart's size? There's none, so a typo such as `66666666 sc in ring` can use all the memory.
 
 ## Rules that must always hold
 1. Each stitch goes into the stitch or gap that my pattern says, in the round just below it.
@@ -15,6 +14,7 @@
 6. I can read the chart: fans spread, chains arch, and neighboring rounds differ in color.
 7. Whether I call the starting chains "chains" or "stitches", I get the same chart and the same list, for either hand.
 8. `in sp` never goes into a chain space that this row or round has already used, and a stop says truly how many unused spaces are left.
+9. No chart is over the size limit, no pattern within it is refused for its size, and no number that I mistype crashes the program.
 
 ## Other rules
 - A chart is in rows or in rounds, so a border worked around a blanket's rows can't be charted.
@@ -39,5 +39,6 @@
 - A slip stitch's dot has no leg to point with, so it lies less than a stitch's width from its place, even in a ruffle.
 - A row's count is beside its start. Rounds, and rows that fan out like a shawl's, are numbered on the chart and have their counts listed at the side.
 - Lines are numbered from 1 with none left out. Case doesn't matter, and `#` starts a comment, except in the title.
-- A number in a pattern is from 1 to 1,000,000,000, and brackets nest at most 100 deep. Otherwise only memory limits a chart, at about 1 KB a stitch.
+- A number in a pattern is from 1 to 1,000,000,000, and brackets nest at most 100 deep.
+- The size of a chart that stops is that of what it shows. So a turning chain that it leaves out counts nothing, and a chart that passes the limit before its stop is refused.
 - `-o` refuses to overwrite the pattern. If that comes from standard input, it refuses any file that holds exactly the same text.

@@ -14,7 +14,9 @@ If a round needs more stitches than the one below provides, the chart is drawn u
     $ printf 'Start: magic ring\nRound 1: 6 sc in ring\nRound 2: [sc, inc] x6' | tmp/crochet-chart -o tmp/short.svg
     crochet-chart: line 3, column 11: stopped at "sc": round 2 (repeat 4 of 6) needs 1 stitch here, but round 1 (6 sts) has 0 left
 
-The exit code is 1 if the chart stopped, 2 if the pattern or the options can't be read, and 3 if the result can't be saved.
+A chart's size may be 250,000 at most. Each stitch, slip stitch and chain counts one, including starting chains, turning chains and opening slip stitches. `ch 3 as dc` counts three, a decrease or cluster counts one for each leg, and `join` and a magic ring count nothing. A pattern that would make more is refused at the line where it passes the limit, and nothing is printed or saved. Only what would be made counts, so `66666666 sc` over six stitches just stops the chart.
+
+The exit code is 1 if the chart stopped, 2 if it's too large or the pattern or the options can't be read, and 3 if the result can't be saved.
 
 ## The notation
 
@@ -64,18 +66,20 @@ Chain spaces, turning chains and slip stitches aren't counted as stitches, and a
 
 The proofs cover every input on which the code returns. They begin with a pattern that has been read, and say nothing of the SVG's text.
 
-Proved of each instruction, wherever the hook is:
+Proved of each instruction, wherever the hook is, if the chart has room for it:
 - The legs of a run of stitches or a decrease go into the very next stitches of the round below, one each and in order.
 - `in next`, `in sp` and `in ch` put all their feet in the very next such place, and the hook moves just past it. A skip moves the hook past just as many as it says, and makes nothing.
 - A chain space is used by a foot in it or in one of its chains, or by `skip sp`, and by nothing else. It then stays used. No space is used until the opening slip stitches are over.
 - `in same` goes into the place that was last worked into, `in gap` goes where the hook is, and `in ring` goes into the ring. Those and plain chains don't move the hook.
 - A stitch, a decrease or a skip is refused exactly when the round below has too few stitches, chains or chain spaces left for it. The refusal has the true numbers needed and left. `in same`, `in gap` and `in ring` are refused exactly when there's no such place.
 - An instruction that's refused makes nothing, though a repeat keeps what it had already made. No instruction changes an earlier stitch or moves the hook back.
+- An instruction that isn't a repeat takes up just as much room as it counts for, and only finds the chart full if there's less than that.
 - A repeat `to end` or `to last` that's worked and isn't stopped leaves at least the stitches that it should, and only leaves more if there's nothing left for it to start in. Finding what it starts in is only tested, and so is that it doesn't try one time too many.
 - Wherever these speak of the next chain spaces, or of those that are left, they mean the unused ones. A space that a round would meet twice counts once.
 - On a starting chain, looking for the next chains finds the same places as looking for the next stitches.
 
-Proved of a whole pattern:
+Proved of a whole pattern that isn't refused for its size:
+- Its chart isn't over the limit. That's checked after each row or round. That the limit is 250,000, that a pattern within it is never refused, and the line that a refusal names are only tested.
 - Each stitch, chain, chain space, gap or ring that a foot is attached to is really in the row or round just below, with rows turned. That includes the opening slip stitches.
 - A finished row or round never goes into a chain space after working into one of its chains, or into another part of it.
 - A finished round whose repeats are all numbered has exactly as many stitches as the line with its number says. A round whose stated count is wrong is the last one, and gives a stop. These assume that lines are numbered in order, which is up to the reading.
@@ -92,4 +96,4 @@ Proved of the command: it saves nothing until it has checked that the output isn
 
 Only tested: reading the notation; that a line's instructions are worked in order, and that a round is only cut short when one of them is refused; the order and kinds of the stitches in a group; which slip stitches and chains open a line, and what a round comes back to after them; the words and the column of a stop, and where it's marked; `--list`; that both wordings of a first row give the same list and chart; the layout, including which rounds are drawn open; and writing the SVG.
 
-Generated hats, squares, tubes and blankets of up to four rows or rounds are compared with a slow model of the notation, stitch by stitch. Their SVGs are read back, to check each symbol, count and color, where each foot points, where each slip stitch lies, that nothing is cut off, and that the two hands are mirror images. The examples' feet and mirror images are checked in the same way, and so are the feet of mesh that starts partway along a loop. Fans of 2 to 9 stitches are tested to spread, and loops of 3 to 9 chains to arch, over plain stitches. Nothing guarantees that symbols never overlap, and they can in a pattern that wouldn't lie flat.
+Generated hats, squares, tubes and blankets of up to four rows or rounds are compared with a slow model of the notation, stitch by stitch, and are tried with every size limit up to their own size. Their SVGs are read back, to check each symbol, count and color, where each foot points, where each slip stitch lies, that nothing is cut off, and that the two hands are mirror images. The examples' feet and mirror images are checked in the same way, and so are the feet of mesh that starts partway along a loop. Fans of 2 to 9 stitches are tested to spread, and loops of 3 to 9 chains to arch, over plain stitches. Nothing guarantees that symbols never overlap, and they can in a pattern that wouldn't lie flat.

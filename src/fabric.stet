@@ -1,10 +1,13 @@
 // Works a whole pattern, a row or round at a time, until it ends or can't go on.
 part fabric_rules
 
-import ./hook { Hook, Obstacle, Pass, Place, Snag, Stitch }
+import ./hook { Full, Hook, Obstacle, Pass, Place, Snag, Stitch }
 import ./pattern { Form, Pattern, Section, Start }
 import ./stitches { Symbol }
 import ./taper
+
+// The most that a chart's stitches, slip stitches and chains may come to.
+pub const max_size = 250_000
 
 // A row or a round. Number 0 is the starting chain or ring.
 pub data Course {
@@ -23,7 +26,20 @@ pub data Stop { line: Int, column: Int, instruction: Text, reason: Text }
 
 pub data Fabric { title: Text?, start: Start, courses: List<Course>, stop: Stop? }
 
+// The line of the pattern where its chart passes the limit.
+pub data TooLarge { line: Int }
+
 pub fn Course.count(self) -> Int { @stitches.count(stitch => stitch.symbol.role() is :stitch) }
+
+fn Course.size(self) -> Int {
+  claim result == size_of(self)
+
+  made = @stitches.sum(stitch => {
+    if stitch.symbol is :chain_post(chains, _) { chains } else { max(stitch.feet.size, 1) }
+  })
+
+  @travel.size + @chains_before + made + @chains_after
+}
 
 pub fn Course.starts_space(self, index: Size) -> Bool {
   @stitches[index].symbol is :chain and (index == 0 or @stitches[index - 1].symbol is not :chain)
@@ -59,28 +75,32 @@ pub fn Course.index_at(self, position: Int, form: Form) -> Int {
   }
 }
 
-pub fn work(written: Pattern) -> Fabric {
+pub fn work(written: Pattern, limit: Size = max_size) -> Fabric {
   // No chart is over the limit.
-  claim result.courses.sum(size_of) <= 250_000
+  claim if succeeds { result.courses.sum(size_of) <= limit }
 
   // Every foot is in the course just below its own.
-  claim every number in 1..result.courses.size {
-    is_worked_into(result.courses[number], result.courses[number - 1], written.start.form())
+  claim if succeeds {
+    every number in 1..result.courses.size {
+      is_worked_into(result.courses[number], result.courses[number - 1], written.start.form())
+    }
   }
 
   // Nothing is worked above a course that was cut short, and none is cut short without a stop.
-  claim every at, course in result.courses {
-    course.is_finished or (at == result.courses.size - 1 and result.stop is not none)
+  claim if succeeds {
+    every at, course in result.courses {
+      course.is_finished or (at == result.courses.size - 1 and result.stop is not none)
+    }
   }
 
   // Without a stop, no row or round is left out.
-  claim if result.stop is none {
+  claim if succeeds and result.stop is none {
     result.courses.size
       == 1 + written.sections.sum(section => max(section.last + 1 - section.first, 0))
   }
 
   // Each course has its own number, and the count of the line that's written for that number.
-  claim if are_numbered(written.sections) {
+  claim if succeeds and are_numbered(written.sections) {
     every number in 1..result.courses.size {
       is_stopped = number == result.courses.size - 1 and result.stop is not none
       follows_its_line(result.courses[number], number, written.sections, is_stopped)
@@ -88,28 +108,44 @@ pub fn work(written: Pattern) -> Fabric {
   }
 
   // A course that was worked to its end only stops the chart if its count isn't the stated one.
-  claim if result.stop is not none and result.courses.last() is some(last) and last.is_finished {
+  claim if succeeds
+      and result.stop is not none
+      and result.courses.last() is some(last)
+      and last.is_finished {
     any section in written.sections {
       section.first <= last.number <= section.last and not has_stated_count(last, section)
     }
   }
 
   // No foot goes into a chain space that has been worked in before, except to share a place there.
-  claim every number in 1..result.courses.size {
-    enters_spaces_once(result.courses[number], result.courses[number - 1], written.start.form())
+  claim if succeeds {
+    every number in 1..result.courses.size {
+      enters_spaces_once(result.courses[number], result.courses[number - 1], written.start.form())
+    }
   }
 
   form = written.start.form()
+  var room = Size.of(limit - written.start.length()) else fail TooLarge { line: written.start_line }
   var courses: List<Course> = [starting_course(written.start)]
   for section in written.sections {
+    invariant courses.sum(size_of) + room == limit
+
     for number in section.first..=section.last {
+      invariant courses.sum(size_of) + room == limit
       invariant if are_numbered(written.sections) {
         courses.size == number and every at in 1..courses.size {
           follows_its_line(courses[at], at, written.sections, false)
         }
       }
 
-      (course, stop) = work_course(section, number, courses[courses.size - 1], form)
+      too_large = TooLarge { line: section.line }
+      below = courses[courses.size - 1]
+      (course, stop) = work_course(section, number, below, form, room) catch Full(_) {
+        fail too_large
+      }
+
+      // The hook kept within the room, but it doesn't make the turning chains.
+      room = Size.of(room - course.size()) else fail too_large
       courses.push(course)
       if stop is not none {
         return Fabric { title: written.title, start: written.start, courses, stop }
@@ -121,12 +157,9 @@ pub fn work(written: Pattern) -> Fabric {
 }
 
 fn starting_course(start: Start) -> Course {
-  length = match start {
-    :chain(count) | :chain_ring(count) => count
-    :magic_ring => 0
-  }
+  claim size_of(result) == start.length()
 
-  stitches = List.filled(length, Stitch { symbol: :foundation, feet: [] })
+  stitches = List.filled(start.length(), Stitch { symbol: :foundation, feet: [] })
   Course { number: 0, stitches, is_joined: start is :chain_ring(_) }
 }
 
@@ -135,17 +168,31 @@ fn symbols_ahead(below: Course, form: Form) -> List<Symbol> {
   if form is :rows { symbols.reversed() } else { symbols }
 }
 
-fn work_course(section: Section, number: Int, below: Course, form: Form) -> (Course, Stop?) {
-  claim (result.1 is none) == (result.0.is_finished and has_stated_count(result.0, section))
-  claim result.0.number == number and has_written_count(result.0, section)
-  claim is_worked_into(result.0, below, form) and enters_spaces_once(result.0, below, form)
+fn work_course(
+  section: Section,
+  number: Int,
+  below: Course,
+  form: Form,
+  room: Size,
+) -> (Course, Stop?) {
+  claim if succeeds {
+    (result.1 is none) == (result.0.is_finished and has_stated_count(result.0, section))
+  }
 
-  var yarn = Hook(symbols_ahead(below, form), form is :rounds), travel = List<Place>()
+  claim if succeeds {
+    result.0.number == number and has_written_count(result.0, section)
+  }
+
+  claim if succeeds {
+    is_worked_into(result.0, below, form) and enters_spaces_once(result.0, below, form)
+  }
+
+  var yarn = Hook(symbols_ahead(below, form), form is :rounds, room), travel = List<Place>()
   {
     yarn.work_all(section.travel)
     travel = yarn.finish_travel(stays: section.body[0].opens_in_same())
     yarn.work_all(taper.instructions_to_work(yarn, section.body))
-  } catch snag {
+  } catch Snag(snag) {
     // A turning chain comes after the opening slip stitches, and is drawn beside the first stitch.
     is_begun = not yarn.made.is_empty() and travel.is_empty() == section.travel.is_empty()
     chains_before = if is_begun { section.chains_before } else { 0 }

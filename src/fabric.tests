@@ -144,6 +144,32 @@ test "every stitch, count and stop agrees with a slow model" (sample: Sample) {
   expect_model_agrees(each(sample.draft(), model.fitted(sample.draft(), each(0..=4))))
 }
 
+// Each limit that's too small is tried, and then the smallest that isn't.
+fn expect_limit_is_exact(draft: Draft) {
+  expected = model.outcome_of(draft) else return
+  written = pattern.parse(draft.text())
+  var size = 0
+  for number, row in expected.rows {
+    for limit in size..size + row.size() {
+      expect work(written, limit) fails TooLarge { line: number + 1 }
+    }
+
+    size += row.size()
+  }
+
+  expect work(written, size) == work(written)
+}
+
+test "a pattern is refused just when it passes the limit, and at that line" (sample: Sample) {
+  expect_limit_is_exact(model.fitted(sample.draft(), each(0, 2, 4)))
+}
+
+test "a repeat that's left out takes no room, nor does a row that it would leave empty" {
+  repeat = Step.repeat([:corner(3, each(Spot.next, :space))], :to_last(3))
+  rest: List<Step> = each([], [:chains(3)], [:plain(3, :slip)], [:plain(1, :double)])
+  expect_limit_is_exact(above_lace([:chains(2), :skip(3), repeat] + rest))
+}
+
 // Row 1 has stitches, spaces of three lengths and a slip stitch. A round has chains at both ends.
 fn above_lace(steps: List<Step>) -> Draft {
   motif: samples.Steps = [:chains(2), :plain(2, :double), :chains(1), :plain(1, :slip)]

@@ -27,6 +27,9 @@ pub data Pass { number: Int, of: Count? }
 // An instruction that can't be worked, by its offsets. The outermost repeat's pass comes first.
 pub data Snag { obstacle: Obstacle, start: Size, end: Size, passes: List<Pass> = [] }
 
+// There's no room in the chart for what an instruction makes.
+pub data Full {}
+
 pub type Hook {
   below: List<Symbol>,
   is_round: Bool,
@@ -35,6 +38,7 @@ pub type Hook {
   at: Size = 0,  // the first position that hasn't been used or passed
   space_starts: List<Int>,  // where the chain space at each position begins, on the first lap
   used_spaces: Set<Int> = Set(),  // by where they begin
+  room: Size,  // how much more may be made
   is_traveling: Bool = true,  // The opening slip stitches come first, and use no space.
   pub readonly last_place: Place? = none,
   pub readonly made: List<Stitch> = [],
@@ -55,9 +59,9 @@ pub type Hook {
   claim @is_traveling or enters_spaces_once(@made, @below[..@seam])
   claim if @last_place is some(place) { may_enter(place, self) }
 
-pub fn Hook.new(take below: List<Symbol>, is_round: Bool) -> Hook {
+pub fn Hook.new(take below: List<Symbol>, is_round: Bool, room: Size) -> Hook {
   has_ring = is_round and below.all(symbol => symbol is :foundation)
-  Hook { is_round, has_ring, seam: below.size, space_starts: space_starts_in(below), below }
+  Hook { is_round, has_ring, seam: below.size, space_starts: space_starts_in(below), below, room }
 }
 
 // Anything that isn't a chain gets its own position, which no chain space has.
@@ -76,7 +80,7 @@ fn space_starts_in(below: [Symbol]) -> List<Int> {
 pub fn Hook.stitches_left(self) -> Int { @below[@at..].count(symbol => symbol.role() is :stitch) }
 
 // Works the instructions in order. If one can't be worked, all that came before it is kept.
-pub fn Hook.work_all(edit self, instructions: [Instruction]) fails Snag {
+pub fn Hook.work_all(edit self, instructions: [Instruction]) fails Snag | Full {
   claim carries_on(old self, self)
   claim if succeeds and all_are_fixed(instructions) {
     counted(@made) == counted(old @made) + all_written(instructions)
@@ -112,7 +116,7 @@ pub fn Hook.finish_travel(edit self, stays: Bool) -> List<Place> {
   places
 }
 
-fn Hook.work(edit self, instruction: Instruction) fails Snag {
+fn Hook.work(edit self, instruction: Instruction) fails Snag | Full {
   claim carries_on(old self, self)
   claim if succeeds and is_fixed(instruction) {
     counted(@made) == counted(old @made) + written(instruction)
@@ -120,15 +124,19 @@ fn Hook.work(edit self, instruction: Instruction) fails Snag {
 
   // An instruction is refused just when it needs more than the row below has left.
   claim match instruction.action {
-    :chain(_) => succeeds
-    :skip(count, supply) => fails == (offered(old self, supply).size < count)
-    :along(piece) => fails == (offered(old self, :stitch).size < piece.count * piece.legs)
-    :into(:next(supply), _) => fails == (offered(old self, supply).size == 0)
-    :into(:same, _) => fails == (old @last_place is none)
-    :into(:gap, _) => fails == not has_gap_before(old self, old @at)
-    :into(:ring, _) => fails == not is_on_ring(old self)
+    :chain(_) => succeeds or fails Full(_)
+    :skip(count, supply) => (fails Snag(_)) == (offered(old self, supply).size < count)
+    :along(piece) => (fails Snag(_)) == (offered(old self, :stitch).size < piece.count * piece.legs)
+    :into(:next(supply), _) => (fails Snag(_)) == (offered(old self, supply).size == 0)
+    :into(:same, _) => (fails Snag(_)) == (old @last_place is none)
+    :into(:gap, _) => (fails Snag(_)) == not has_gap_before(old self, old @at)
+    :into(:ring, _) => (fails Snag(_)) == not is_on_ring(old self)
     :repeat(_, _) => true
   }
+
+  // It takes up just the room that it needs, and the chart is only full if there's less than that.
+  claim if succeeds and room_for(instruction) is some(needed) { @room == old @room - needed }
+  claim if fails Full(_) and room_for(instruction) is some(needed) { needed > old @room }
 
   // A refusal says truly what was needed, and how many are left.
   claim if fails Snag(snag) {
@@ -165,10 +173,13 @@ fn Hook.work(edit self, instruction: Instruction) fails Snag {
   }
 
   // An instruction that stops the chart makes nothing. Only a repeat can be partly worked.
-  claim if fails and instruction.action is not :repeat(_, _) { @made == old @made }
+  claim if fails Snag(_) and instruction.action is not :repeat(_, _) { @made == old @made }
 
   match instruction.action {
-    :chain(count) => @add(Stitch { symbol: :chain, feet: [] }, count)
+    :chain(count) => {
+      @make_room(Piece { symbol: :chain, count })
+      @add(Stitch { symbol: :chain, feet: [] }, count)
+    }
     :skip(count, supply) => @skip(count, supply, instruction)
     :along(piece) => @work_along(piece, instruction)
     :into(target, pieces) => @work_into(@aim(target, instruction), pieces)
@@ -183,17 +194,18 @@ fn Hook.work(edit self, instruction: Instruction) fails Snag {
   }
 }
 
-fn Hook.work_pass(edit self, body: [Instruction], pass: Pass) fails Snag {
+fn Hook.work_pass(edit self, body: [Instruction], pass: Pass) fails Snag | Full {
   claim carries_on(old self, self)
   claim if succeeds and all_are_fixed(body) {
     counted(@made) == counted(old @made) + all_written(body)
   }
 
-  @work_all(body) catch snag { fail Snag { ..snag, passes: [pass] + snag.passes } }
+  @work_all(body) catch Snag(snag) { fail Snag { ..snag, passes: [pass] + snag.passes } }
 }
 
 // Repeats at least once, and then for as long as there's something for the repeat to start in.
-fn Hook.work_until(edit self, body: [Instruction], wanted: Size, whole: Instruction) fails Snag {
+fn Hook.work_until(edit self, body: [Instruction], wanted: Size, whole: Instruction)
+    fails Snag | Full {
   claim carries_on(old self, self)
   claim if succeeds { has_reached_end(self, body, wanted) }
 
@@ -223,9 +235,11 @@ fn Hook.skip(edit self, count: Count, supply: Supply, instruction: Instruction) 
 }
 
 fn Hook.work_along(edit self, piece: Piece, instruction: Instruction) {
-  claim fails == (offered(old self, :stitch).size < piece.count * piece.legs)
+  claim (fails Snag(_)) == (offered(old self, :stitch).size < piece.count * piece.legs)
   claim if succeeds { has_worked_along(old self, self, piece) }
-  claim if fails { identical(self, old self) }
+  claim if succeeds { @room == old @room - size_of_piece(piece) }
+  claim if fails Full(_) { size_of_piece(piece) > old @room }
+  claim if fails Snag(_) { identical(self, old self) }
   claim if fails Snag(snag) {
     tells_shortage(snag, :stitch, piece.count * piece.legs, offered(old self, :stitch))
   }
@@ -234,6 +248,7 @@ fn Hook.work_along(edit self, piece: Piece, instruction: Instruction) {
   claim if succeeds { counted(@made) == counted(old @made) + written_in(piece) }
 
   places = @use_up(:stitch, piece.count * piece.legs, instruction)
+  @make_room(piece)
   for index in 0..piece.count {
     feet = copy places[index * piece.legs..(index + 1) * piece.legs]
     @made.push(Stitch { symbol: piece.symbol, feet })
@@ -244,13 +259,27 @@ fn Hook.work_along(edit self, piece: Piece, instruction: Instruction) {
 
 fn Hook.work_into(edit self, place: Place, pieces: [Piece]) {
   proved require is_really_there(place, self) and place.first <= @at and may_enter(place, self)
-  claim counted(@made) == counted(old @made) + pieces.sum(written_in)
-  claim has_filled(old @made, @made, pieces, place) and carries_on(old self, self)
-  claim @last_place == place and @at == old @at
-  claim if is_in_space(place) {
+  claim carries_on(old self, self) and @at == old @at
+  claim if succeeds {
+    counted(@made) == counted(old @made) + pieces.sum(written_in)
+  }
+
+  claim if succeeds {
+    has_filled(old @made, @made, pieces, place) and @last_place == place
+  }
+
+  claim if succeeds { @room == old @room - pieces.sum(size_of_piece) }
+  claim fails == (pieces.sum(size_of_piece) > old @room)
+  claim if succeeds and is_in_space(place) {
     has_used(old self, self, [place.first])
   } else {
     identical(@used_spaces, old @used_spaces)
+  }
+
+  for done, piece in pieces {
+    invariant @room == old @room - pieces[..done].sum(size_of_piece)
+
+    @make_room(piece)
   }
 
   @last_place = place
@@ -262,6 +291,12 @@ fn Hook.work_into(edit self, place: Place, pieces: [Piece]) {
     legs = if piece.symbol is :chain { 0 } else { piece.legs }
     @add(Stitch { symbol: piece.symbol, feet: List.filled(legs, place) }, piece.count)
   }
+}
+
+// This comes before the stitches are made, since they might not even fit in memory.
+fn Hook.make_room(edit self, piece: Piece) {
+  size = if piece.symbol is :chain_post(chains, _) { chains } else { piece.legs }
+  @room = Size.of(@room - piece.count * size) else fail Full {}
 }
 
 fn Hook.use_space_of(edit self, place: Place) {

@@ -8,7 +8,7 @@ fn hook_over(picture: Str, is_round: Bool = false) -> Hook {
     else => Symbol.post(:slip)
   })
 
-  Hook(below, is_round)
+  Hook(below, is_round, room: 100)
 }
 
 fn Hook.follow(edit self, text: Str) {
@@ -34,7 +34,7 @@ fn Hook.picture(self) -> Text {
 fn worked(below: Str, text: Str) -> Text {
   var hook = hook_over(below)
   _ = hook.finish_travel(stays: false)
-  hook.follow(text) catch snag { return "{hook.picture()} ! {snag.obstacle}" }
+  hook.follow(text) catch Snag(snag) { return "{hook.picture()} ! {snag.obstacle}" }
   hook.picture()
 }
 
@@ -70,7 +70,7 @@ test "an instruction that doesn't fit makes nothing, and what came before it is 
 
 test "a snag says which time through each repeat it was" {
   var hook = hook_over("TTTTT")
-  hook.follow("[sc x3] to end") catch snag {
+  hook.follow("[sc x3] to end") catch Snag(snag) {
     expect snag.passes == [Pass { number: 2, of: none }, Pass { number: 3, of: 3 }]
     return
   }

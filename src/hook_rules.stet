@@ -276,3 +276,18 @@ spec fn size_of(stitch: Stitch) -> Int {
 }
 
 pub spec fn total_size(made: [Stitch]) -> Int { made.sum(size_of) }
+
+spec fn size_of_piece(piece: Piece) -> Int {
+  piece.count * if piece.symbol is :chain_post(chains, _) { chains } else { piece.legs }
+}
+
+// The size of what an instruction makes, unless it's a repeat.
+spec fn room_for(instruction: Instruction) -> Int? {
+  match instruction.action {
+    :chain(count) => count
+    :along(piece) => size_of_piece(piece)
+    :into(_, pieces) => pieces.sum(size_of_piece)
+    :skip(_, _) => 0
+    :repeat(_, _) => none
+  }
+}

@@ -33,11 +33,15 @@ fn main() -> u8 {
     return complain(bad_input, "line {e.line}, column {e.column}: {e.message}")
   }
 
+  work = fabric.work(written) catch e {
+    limit = "the limit is {fabric.max_size.with_commas()} stitches and chains"
+    return complain(bad_input, "line {e.line}: the chart would be too large: {limit}")
+  }
+
   if would_overwrite(options, bytes) catch e { return complain(output_lost, e.unquoted()) } {
     return cli.report(cli.invalid(program, "--out would overwrite the pattern"))
   }
 
-  work = fabric.work(written)
   output = if options.list {
     listing.list_stitches(work)
   } else {

@@ -43,6 +43,20 @@ pub fn Outcome.tally(self, number: Int) -> Text {
   text
 }
 
+// A row's part in the size of its chart.
+pub fn Row.size(self) -> Int {
+  var size = @travel.size + @chains_before + @chains_after
+  for made in @made {
+    size += match made.symbol {
+      :foundation | :chain => 1
+      :chain_post(chains, _) => chains
+      :post(_) => made.feet.size
+    }
+  }
+
+  size
+}
+
 // Returns none if the draft can't be read.
 pub fn outcome_of(draft: Draft) -> Outcome? {
   for number in 1..=draft.lines.size {

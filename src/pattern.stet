@@ -14,6 +14,13 @@ pub fn Start.form(self) -> Form {
   if self is :chain(_) { :rows } else { :rounds }
 }
 
+pub fn Start.length(self) -> Size {
+  match self {
+    :chain(count) | :chain_ring(count) => count
+    :magic_ring => 0
+  }
+}
+
 // One line of the pattern, which is worked once for each number from `first` to `last`.
 pub data Section {
   line: Int,
@@ -31,12 +38,12 @@ pub data Section {
 // The "(24)" at the end of a line, and its byte offsets.
 pub data StatedCount { count: Count, start: Size, end: Size }
 
-pub data Pattern { title: Text?, start: Start, sections: List<Section> }
+pub data Pattern { title: Text?, start: Start, start_line: Int, sections: List<Section> }
 
 pub data Mistake { line: Int, column: Int, message: Text }
 
 pub fn parse(text: Str) -> Pattern {
-  var title: Text? = none, start: Start? = none, sections = List<Section>()
+  var title: Text? = none, start: Start? = none, start_line = 0, sections = List<Section>()
   for index, line in text.trim_prefix("\u{feff}").lines() {
     (label, rest) = line.cut(':')
     if label.trim().equals_no_case_ascii("title") and rest is some(words) {
@@ -53,6 +60,7 @@ pub fn parse(text: Str) -> Pattern {
         sections.push(read_section(edit input, known, done + 1, index + 1, line))
       } else {
         start = read_start(edit input)
+        start_line = index + 1
       }
 
       _ = input.eat_token(".")
@@ -65,7 +73,7 @@ pub fn parse(text: Str) -> Pattern {
   }
 
   known = start else fail Mistake { line: 1, column: 1, message: how_to_start }
-  Pattern { title, start: known, sections }
+  Pattern { title, start: known, start_line, sections }
 }
 
 const how_to_start =

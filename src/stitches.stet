@@ -10,7 +10,7 @@ pub table Kind  | abbreviation: Str | title: Str              | height: F64 | sl
   double_treble | "dtr"             | "double treble crochet" | 3.8         | 3
 }
 
-// A number in a pattern. The upper end is far beyond what memory could hold, and keeps the
+// A number in a pattern. The upper end is far beyond what a chart may hold, and keeps the
 // product of two numbers inside an Int.
 pub type Count = Int where 1 <= it <= 1_000_000_000
 

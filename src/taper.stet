@@ -6,8 +6,8 @@ import ./notation { Action, Instruction }
 // run, since a repeat could make more than memory holds before it turned out not to fit.
 pub fn instructions_to_work(yarn: Hook, line: [Instruction]) -> List<Instruction> {
   // Nothing but a repeat "to last" is ever left out, and the rest keep their order.
-  claim result.filter(must_be_worked) == line.filter(must_be_worked)
-  claim if hook.all_are_fixed(line) { result == line }
+  claim if succeeds { result.filter(must_be_worked) == line.filter(must_be_worked) }
+  claim if succeeds and hook.all_are_fixed(line) { result == line }
 
   if line.all(must_be_worked) { return copy line }
   var trial = copy yarn, kept = List<Instruction>()
