@@ -46,6 +46,9 @@ for row in 'ch N, sc' 'sc, ch N' 'sc, ch N, sc' 'ch N as dc' 'N sl st in next, s
 done
 refused 3 'Start: ch 2' 'Row 1: sc, ch 3, sc' 'Row 2: sc, [N dc in sp] to last 1, sc'
 
+# A repeat can go a long way before it passes the limit.
+refused 2 'Start: ch 200000' 'Row 1: sc to last 100000'
+
 # Only what would be made counts.
 for row in 'N sc' 'N inc' 'dcNtog' 'N dcNtog' 'sc xN' '[[sc] xN] xN' 'skip N, sc' 'sc to last N' \
   'N sc in sp' '6 sc, ch N as dc' '9 sc, ch N' 'ch N, 9 sc' '9 sc, N sc in same' '6 sc (N)' \
