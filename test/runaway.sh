@@ -48,6 +48,13 @@ refused 3 'Start: ch 2' 'Row 1: sc, ch 3, sc' 'Row 2: sc, [N dc in sp] to last 1
 
 # A repeat can go a long way before it passes the limit.
 refused 2 'Start: ch 200000' 'Row 1: sc to last 100000'
+for ending in 'to end' 'to last 1' xN; do
+  refused 3 'Start: ch 1' 'Row 1: (2 sc, ch 200000, sc) in next' "Row 2: sc in ch $ending"
+  refused 3 'Start: ch 1' 'Row 1: inc, [ch 1, sl st in same] x100000, sc in same' \
+    "Row 2: 2 sc in sp $ending"
+done
+refused 3 'Start: ch 1' 'Row 1: (100000 sc, ch 100000, sc) in next' 'Row 2: sc in ch to last 90000'
+refused 3 'Start: ch 1' 'Row 1: (sc, ch 200000, sc) in next' 'Row 2: sc, [sc in ch to last 1] xN'
 
 # Only what would be made counts.
 for row in 'N sc' 'N inc' 'dcNtog' 'N dcNtog' 'sc xN' '[[sc] xN] xN' 'skip N, sc' 'sc to last N' \
