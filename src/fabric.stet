@@ -209,7 +209,7 @@ fn work_course(
     chains_before: section.chains_before,
     chains_after: section.chains_after,
     is_joined: section.is_joined,
-    unworked: if has_passed_rest { 0 } else { yarn.stitches_left() },
+    unworked: if has_passed_rest { 0 } else { yarn.stitches_left },
   }
 
   if section.stated is some(stated) and stated.count != course.count() {

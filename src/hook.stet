@@ -40,10 +40,12 @@ pub type Hook {
   used_spaces: Set<Int> = Set(),  // by where they begin
   room: Size,  // how much more may be made
   is_traveling: Bool = true,  // The opening slip stitches come first, and use no space.
+  pub readonly stitches_left: Size,  // from `at` on. A repeat asks after every pass.
   pub readonly last_place: Place? = none,
   pub readonly made: List<Stitch> = [],
 }
   claim @at <= @below.size and @seam <= @below.size
+  claim @stitches_left == @below[@at..].count(counts)
   claim @has_ring == is_on_ring(self)
   claim if @last_place is some(place) { is_really_there(place, self) }
   claim every stitch in @made { stands_on(stitch, self) }
@@ -61,7 +63,9 @@ pub type Hook {
 
 pub fn Hook.new(take below: List<Symbol>, is_round: Bool, room: Size) -> Hook {
   has_ring = is_round and below.all(symbol => symbol is :foundation)
-  Hook { is_round, has_ring, seam: below.size, space_starts: space_starts_in(below), below, room }
+  space_starts = space_starts_in(below)
+  stitches_left = stitches_in(below)
+  Hook { is_round, has_ring, seam: below.size, space_starts, stitches_left, below, room }
 }
 
 // Anything that isn't a chain gets its own position, which no chain space has.
@@ -77,7 +81,11 @@ fn space_starts_in(below: [Symbol]) -> List<Int> {
   starts
 }
 
-pub fn Hook.stitches_left(self) -> Int { @below[@at..].count(symbol => symbol.role() is :stitch) }
+fn stitches_in(symbols: [Symbol]) -> Size {
+  claim result == symbols.count(counts)
+
+  symbols.count(symbol => symbol.role() is :stitch)
+}
 
 // Works the instructions in order. If one can't be worked, all that came before it is kept.
 pub fn Hook.work_all(edit self, instructions: [Instruction]) fails Snag | Full {
@@ -109,6 +117,7 @@ pub fn Hook.finish_travel(edit self, stays: Bool) -> List<Place> {
   @is_traveling = false
   if @is_round and @last_place is some(place) {
     passed = if stays and place.kind is not :gap { place.first } else { @at }
+    @stitches_left += stitches_in(@below[..passed])
     @below.append(copy @below[..passed])
     @space_starts.append(copy @space_starts[..passed])
   }
@@ -213,7 +222,7 @@ fn Hook.work_until(edit self, body: [Instruction], wanted: Size, whole: Instruct
   var number = 1
   loop {
     @work_pass(body, Pass { number, of: none })
-    left = @find(:stitch, wanted + 1).size
+    left = @stitches_left
     if left < wanted { fail snag_at(whole, :overshoots(wanted, left)) }
     if (wanted > 0 and left == wanted) or @find(supply, 1).is_empty() { return }
     number += 1
@@ -362,7 +371,9 @@ fn Hook.use_up(edit self, supply: Supply, needed: Int, instruction: Instruction)
     fail snag_at(instruction, :too_few(supply, needed, places.size))
   }
 
-  @at = places[needed - 1].last + 1
+  end = places[needed - 1].last + 1
+  @stitches_left -= stitches_in(@below[@at..end])
+  @at = end
   places
 }
 

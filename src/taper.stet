@@ -13,7 +13,7 @@ pub fn instructions_to_work(yarn: Hook, line: [Instruction]) -> List<Instruction
   var trial = copy yarn, kept = List<Instruction>()
   for index, instruction in line {
     moves = moves_of([instruction])
-    if last_stitches(instruction) == trial.stitches_left() and not fits(trial, moves) { continue }
+    if last_stitches(instruction) == trial.stitches_left and not fits(trial, moves) { continue }
     trial.work_all(moves) catch Snag(_) { return kept + line[index..] }
     kept.push(instruction)
   }
