@@ -680,6 +680,67 @@ test "a chart that's one chain over the limit is refused" with scenarios {
   with_tool(() => { expect run_command("--list", input: input) == too_large(2) })
 }
 
+test "a granny round that misses a corner gets a note" with scenarios {
+  input = """
+    Start: magic ring
+    Round 1: ch 3 as dc, 2 dc in ring, ch 2, [3 dc in ring, ch 2] x3, join
+    Round 2: sl st in sp, ch 3 as dc, (2 dc, ch 2, 3 dc) in same, ch 1, [(3 dc, ch 2, 3 dc) in sp, ch 1] x2, join
+    """
+  stdout = """
+    Start: magic ring
+    Round 1: 12 sts, 4 sps
+      st 1: ch 3 as dc in the ring
+      st 2: dc in the ring
+      st 3: dc in the ring
+      sp 1: ch 2
+      st 4: dc in the ring
+      st 5: dc in the ring
+      st 6: dc in the ring
+      sp 2: ch 2
+      st 7: dc in the ring
+      st 8: dc in the ring
+      st 9: dc in the ring
+      sp 3: ch 2
+      st 10: dc in the ring
+      st 11: dc in the ring
+      st 12: dc in the ring
+      sp 4: ch 2
+      join
+    Round 2: 18 sts, 6 sps
+      sl st in sp 1
+      st 1: ch 3 as dc in sp 1
+      st 2: dc in sp 1
+      st 3: dc in sp 1
+      sp 1: ch 2
+      st 4: dc in sp 1
+      st 5: dc in sp 1
+      st 6: dc in sp 1
+      sp 2: ch 1
+      st 7: dc in sp 2
+      st 8: dc in sp 2
+      st 9: dc in sp 2
+      sp 3: ch 2
+      st 10: dc in sp 2
+      st 11: dc in sp 2
+      st 12: dc in sp 2
+      sp 4: ch 1
+      st 13: dc in sp 3
+      st 14: dc in sp 3
+      st 15: dc in sp 3
+      sp 5: ch 2
+      st 16: dc in sp 3
+      st 17: dc in sp 3
+      st 18: dc in sp 3
+      sp 6: ch 1
+      join
+
+    """
+  stderr = "crochet-chart: note: round 2 leaves 1 chain space unworked\n"
+  with_tool(() => {
+    expect run_command("--list", input: input) == CommandResult { stdout, stderr }
+  })
+}
+
 // Returns the x of the start of each stitch's path, and each label's x, anchor and words.
 fn parts_of(page: Str) -> (List<Int>, List<(Int, Text, Text)>) {
   inside = between(page, "<g id=\"chart\"", "<g id='key'")
