@@ -124,6 +124,15 @@ test "stitches that are left over get a remark" {
   expect fabric_of("{crown}Round 3: 10 sc").remarks() == ["round 3 leaves 2 stitches unworked"]
 }
 
+test "spaces that were passed on the way get no remark, nor do the stitches after the last" {
+  mesh = "Start: ch 5\nRow 1: sc, [ch 2, sc] x4\nRow 2:"
+  expect fabric_of("{mesh} 2 sc, dc in sp").remarks() == ["row 2 leaves 2 chain spaces unworked"]
+  expect fabric_of("{mesh} 4 sc, dc in sp").remarks() == []
+  expect fabric_of("{mesh} dc in sp, skip 3 sp").remarks() == []
+  expect fabric_of("{mesh} dc in sp, 9 sc").remarks() == []
+  expect fabric_of("{mesh} dc in ch").remarks() == ["row 2 leaves 4 stitches unworked"]
+}
+
 fn expect_model_agrees(draft: Draft) {
   expected = model.outcome_of(draft) else {
     expect pattern.parse(draft.text()) fails pattern.Mistake { .. }
@@ -134,13 +143,14 @@ fn expect_model_agrees(draft: Draft) {
   expect translation.rows_of(actual) == expected.rows
   expect actual.courses.map(course => course.count())
     == expected.rows.map(row => row.made.count(model.is_stitch))
+  expect actual.remarks() == expected.notes
   expect actual.stop?.instruction == expected.halt?.instruction
   (some(stop), some(halt)) = (actual.stop, expected.halt) else return
   expect (stop.line, stop.column) == (expected.rows.size, halt.column)
   for phrase in halt.says { expect stop.reason.contains(phrase) }
 }
 
-test "every stitch, count and stop agrees with a slow model" (sample: Sample) {
+test "every stitch, count, note and stop agrees with a slow model" (sample: Sample) {
   expect_model_agrees(each(sample.draft(), model.fitted(sample.draft(), each(0..=4))))
 }
 
@@ -243,4 +253,18 @@ test "only a line's own repeat is left out, and what follows it finds the hook a
   written = each(repeat, :repeat([repeat], each(samples.Ending.times(1), :to_end, :to_last(3))))
   next = each(every_place(), :plain(3, :slip), :skip_spaces(3), repeat)
   expect_model_agrees(above_lace([each(Step.skip(3), :plain(3, :single)), written, next]))
+}
+
+test "a note gives as many chain spaces as a stop in that place says are left" {
+  steps = samples.every_start_in_loop() + [samples.every_move_in_loop(), :fan(2, :double, :space)]
+  draft = samples.above_loops(steps)
+  finished = fabric_of(draft.text())
+  if finished.stop is not none { return }
+  var longer = copy draft
+  longer.lines[1].steps.push(:skip_spaces(3))
+  left =
+    stop_of(longer.text()).trim_suffix(" left").cut_last(' ').1?.to_int() else panic("it stops")
+  spaces = left.with_noun("chain space", "chain spaces")
+  note = "{draft.heading(2).lower_ascii()} leaves {spaces} unworked"
+  expect finished.remarks() == if left == 0 { [] } else { [note] }
 }

@@ -20,7 +20,7 @@ pub data Row {
 // Where a line stops, and phrases that the reason has to have. `step` counts the line's own steps.
 pub data Halt { step: Int = 0, column: Int = 0, instruction: Text = "", says: List<Text> }
 
-pub data Outcome { rows: List<Row>, halt: Halt? }
+pub data Outcome { rows: List<Row>, halt: Halt?, notes: List<Text> }
 
 // A starting chain goes by either name.
 pub fn is_stitch(made: Made) -> Bool { made.symbol is not (:chain | :post(:slip)) }
@@ -63,14 +63,15 @@ pub fn outcome_of(draft: Draft) -> Outcome? {
     if unreadable_step(draft, number) is not none { return none }
   }
 
-  var rows: List<Row> = [starting_row(draft)]
+  var rows: List<Row> = [starting_row(draft)], notes = List<Text>()
   for number in 1..=draft.lines.size {
-    (row, halt) = work_line(draft, number, rows[number - 1])
+    (row, halt, unworked) = work_line(draft, number, rows[number - 1])
     rows.push(row)
-    if halt is not none { return Outcome { rows, halt } }
+    if halt is not none { return Outcome { rows, halt, notes } }
+    if unworked is some(what) { notes.push("{draft.heading(number).lower_ascii()} leaves {what} unworked") }
   }
 
-  Outcome { rows, halt: none }
+  Outcome { rows, halt: none, notes }
 }
 
 // Most generated lines don't fit, so a test would seldom get far. This takes out every step that
@@ -80,7 +81,7 @@ pub fn fitted(take original: Draft, count: Int) -> Draft {
   while number <= draft.lines.size {
     var fault = unreadable_step(draft, number)
     if fault is none and number <= count {
-      (row, halt) = work_line(draft, number, below)
+      (row, halt, _) = work_line(draft, number, below)
       fault = halt?.step
       if halt is none { below = row }
     }
@@ -188,14 +189,15 @@ fn unreadable_step(draft: Draft, number: Int) -> Int? {
   none
 }
 
-// A repeat is only left out if the finished row still has a stitch.
-fn work_line(draft: Draft, number: Int, below: Row) -> (Row, Halt?) {
-  (row, halt) = attempt_line(draft, number, below, may_leave_out: true)
-  if halt is not none or row.made.any(is_stitch) { return (row, halt) }
+// Returns the row, its stop and what it leaves unworked. A repeat is only left out if the finished
+// row still has a stitch.
+fn work_line(draft: Draft, number: Int, below: Row) -> (Row, Halt?, Text?) {
+  (row, halt, unworked) = attempt_line(draft, number, below, may_leave_out: true)
+  if halt is not none or row.made.any(is_stitch) { return (row, halt, unworked) }
   attempt_line(draft, number, below, may_leave_out: false)
 }
 
-fn attempt_line(draft: Draft, number: Int, below: Row, may_leave_out: Bool) -> (Row, Halt?) {
+fn attempt_line(draft: Draft, number: Int, below: Row, may_leave_out: Bool) -> (Row, Halt?, Text?) {
   line = draft.lines[number - 1]
   parts = parts_of(line.steps, draft.is_round())
   var ahead = List.filled_by(below.made.size, index => index)
@@ -223,13 +225,13 @@ fn attempt_line(draft: Draft, number: Int, below: Row, may_leave_out: Bool) -> (
       }
     } catch halt {
       if hands.made.is_empty() { row.chains_before = 0 }
-      return (Row { ..row, made: hands.made }, Halt { ..halt, step: index })
+      return (Row { ..row, made: hands.made }, Halt { ..halt, step: index }, none)
     }
 
     column += samples.words(step).size + 2
   }
 
-  (Row { ..row, made: hands.made, is_joined: line.is_closed and draft.is_round() }, none)
+  (Row { ..row, made: hands.made, is_joined: line.is_closed and draft.is_round() }, none, hands.unworked())
 }
 
 type Hands {
@@ -255,6 +257,17 @@ fn Hands.come_back(edit self, stays: Bool) {
   }
 
   @ahead.extend(@passed[..@passed.size - used])
+}
+
+fn Hands.unworked(self) -> Text? {
+  (spot, one, many) = match @last_foot {
+    some(:ring) => return none
+    some(:space(_)) => (Spot.space, "chain space", "chain spaces")
+    else => (Spot.next, "stitch", "stitches")
+  }
+
+  left = @offers(spot).size
+  if left == 0 { none } else { left.with_noun(one, many) }
 }
 
 fn Hands.would_halt(self, step: Step) -> Bool {
