@@ -2,7 +2,6 @@
 
 ## Open questions about the spec
 - Should brackets change how a line opens? `ch 3, 11 dc in ring` has a turning chain, but `(ch 3, 11 dc) in ring` has a chain space. After `sl st in ch x3`, `[ch 5, sc in sp] around` begins in the next loop, but `(ch 5, sc) in sp around` begins in the same one, and so has one more stitch. They could be read alike.
-- Should a row or round that ends in a chain space get a note if it leaves whole spaces unworked? Half a granny round gets none, though it's drawn open.
 - Is a long skip with no chains a pinch, or a break in the yarn? `6 dc, skip 12, 6 dc` is pulled together as real fabric would be, and its symbols pile up. Leaving it apart would suit two earflaps.
 
 ## Rules that must always hold
@@ -21,7 +20,7 @@
 - The starting chain is counted, though other chains aren't.
 - A right-handed chart has row 1 running from right to left, and rounds running counterclockwise. `--list` is the same for both hands.
 - A stop quotes its instruction and uses its wording, so on a starting chain `skip 3 ch` "needs 3 chains" where `skip 3` "needs 3 stitches". The number left is the same.
-- Stitches that a row or round never reaches get a note on standard error, and aren't an error. There's no note if its last stitch went into a chain space or the ring.
+- Stitches that a finished row or round never reaches get a note on standard error, and aren't an error. If its last stitch went into a chain space, the note counts the unused spaces ahead of the hook instead, and if it went into the ring there's none. Here a slip stitch can be the last stitch, and one `in ch` is in a chain and not in its space.
 - A round that stops well short of its start is drawn open, and so are the rounds above it. What counts is how far its last foot is from its first, less any chains between them, and not how it's written. It's closed if that's at most a stitch more than it passes over elsewhere, or three with `join`. A skip elsewhere counts as eight stitches at most.
 - A repeat `to end` or `to last` that's worked goes on while there's a stitch, chain or unused space for it to start in. If it runs out partway, or passes the last stitches that it should leave, the chart stops.
 - Whether a repeat `to last` fits depends on that repeat alone, and not on what follows it. Brackets with no number are a repeat too, so one inside them is never left out.

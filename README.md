@@ -14,6 +14,8 @@ If a round needs more stitches than the one below provides, the chart is drawn u
     $ printf 'Start: magic ring\nRound 1: 6 sc in ring\nRound 2: [sc, inc] x6' | tmp/crochet-chart -o tmp/short.svg
     crochet-chart: line 3, column 11: stopped at "sc": round 2 (repeat 4 of 6) needs 1 stitch here, but round 1 (6 sts) has 0 left
 
+A row or round that falls short gets a note on standard error, such as "round 2 leaves 3 stitches unworked", or "round 2 leaves 1 chain space unworked" if it ends in a chain space. That isn't an error.
+
 A chart's size may be 250,000 at most. Each stitch, slip stitch and chain counts one, including starting chains, turning chains and opening slip stitches. `ch 3 as dc` counts three, a decrease or cluster counts one for each leg, and `join` and a magic ring count nothing. A pattern that would make more is refused at the line where it passes the limit, and nothing is printed or saved. Only what would be made counts, so `66666666 sc` over six stitches just stops the chart.
 
 The exit code is 1 if the chart stopped, 2 if it's too large or the pattern or the options can't be read, and 3 if the result can't be saved.
@@ -94,6 +96,6 @@ Proved of the drawing:
 
 Proved of the command: it saves nothing until it has checked that the output isn't the pattern. The check itself is only tested.
 
-Only tested: reading the notation; that a line's instructions are worked in order, and that a round is only cut short when one of them is refused; the order and kinds of the stitches in a group; which slip stitches and chains open a line, and what a round comes back to after them; the words and the column of a stop, and where it's marked; `--list`; that both wordings of a first row give the same list and chart; the layout, including which rounds are drawn open; and writing the SVG.
+Only tested: reading the notation; that a line's instructions are worked in order, and that a round is only cut short when one of them is refused; the order and kinds of the stitches in a group; which slip stitches and chains open a line, and what a round comes back to after them; the words and the column of a stop, and where it's marked; the notes; `--list`; that both wordings of a first row give the same list and chart; the layout, including which rounds are drawn open; and writing the SVG.
 
 Generated hats, squares, tubes and blankets of up to four rows or rounds are compared with a slow model of the notation, stitch by stitch, and are tried with every size limit up to their own size. Their SVGs are read back, to check each symbol, count and color, where each foot points, where each slip stitch lies, that nothing is cut off, and that the two hands are mirror images. The examples' feet and mirror images are checked in the same way, and so are the feet of mesh that starts partway along a loop. Fans of 2 to 9 stitches are tested to spread, and loops of 3 to 9 chains to arch, over plain stitches. Nothing guarantees that symbols never overlap, and they can in a pattern that wouldn't lie flat.

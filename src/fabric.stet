@@ -2,6 +2,7 @@
 part fabric_rules
 
 import ./hook { Full, Hook, Obstacle, Pass, Place, Snag, Stitch }
+import ./notation { Supply }
 import ./pattern { Form, Pattern, Section, Start }
 import ./stitches { Symbol }
 import ./taper
@@ -18,7 +19,7 @@ pub data Course {
   chains_after: Size = 0,
   is_joined: Bool = false,
   is_finished: Bool = true,
-  unworked: Int = 0,  // stitches of the course below that it never reached
+  unworked: (Int, Supply) = (0, :stitch),  // what it never reached of the course below
 }
 
 // Where in the pattern the chart stops, and why.
@@ -200,8 +201,6 @@ fn work_course(
     return (partial, stop_at(section, snag.start, snag.end, explain(snag, number, below, form)))
   }
 
-  // It's usual to pass over stitches after the last space, and over the chains of a ring.
-  has_passed_rest = yarn.last_place?.kind is some(:space | :ring)
   course = Course {
     number,
     stitches: yarn.made,
@@ -209,7 +208,7 @@ fn work_course(
     chains_before: section.chains_before,
     chains_after: section.chains_after,
     is_joined: section.is_joined,
-    unworked: if has_passed_rest { 0 } else { yarn.stitches_left },
+    unworked: unworked_by(yarn),
   }
 
   if section.stated is some(stated) and stated.count != course.count() {
@@ -219,6 +218,15 @@ fn work_course(
   }
 
   (course, none)
+}
+
+// It's usual to pass over stitches after the last space, and over the chains of a ring.
+fn unworked_by(yarn: Hook) -> (Int, Supply) {
+  match yarn.last_place?.kind {
+    some(:space) => (yarn.spaces_left(), :space)
+    some(:ring) => (0, :stitch)
+    else => (yarn.stitches_left, :stitch)
+  }
 }
 
 fn stop_at(section: Section, start: Size, end: Size, reason: Str) -> Stop {
@@ -259,7 +267,8 @@ fn obstacle_text(obstacle: Obstacle, below: Course, form: Form) -> Text {
 pub fn Fabric.remarks(self) -> List<Text> {
   noun = @start.form().noun
   @courses.filter_map(course => {
-    if course.unworked == 0 { return none }
-    "{noun} {course.number} leaves {course.unworked.with_noun("stitch", "stitches")} unworked"
+    (count, supply) = course.unworked
+    if count == 0 { return none }
+    "{noun} {course.number} leaves {count.with_noun(supply.noun, supply.plural)} unworked"
   })
 }

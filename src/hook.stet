@@ -87,6 +87,13 @@ fn stitches_in(symbols: [Symbol]) -> Size {
   symbols.count(symbol => symbol.role() is :stitch)
 }
 
+pub fn Hook.spaces_left(self) -> Size {
+  // It's the number that a stop here would give.
+  claim result == offered(self, :space).size
+
+  @find(:space, @below.size + 1).size
+}
+
 // Works the instructions in order. If one can't be worked, all that came before it is kept.
 pub fn Hook.work_all(edit self, instructions: [Instruction]) fails Snag | Full {
   claim carries_on(old self, self)

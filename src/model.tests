@@ -68,7 +68,9 @@ pub fn outcome_of(draft: Draft) -> Outcome? {
     (row, halt, unworked) = work_line(draft, number, rows[number - 1])
     rows.push(row)
     if halt is not none { return Outcome { rows, halt, notes } }
-    if unworked is some(what) { notes.push("{draft.heading(number).lower_ascii()} leaves {what} unworked") }
+    if unworked is some(what) {
+      notes.push("{draft.heading(number).lower_ascii()} leaves {what} unworked")
+    }
   }
 
   Outcome { rows, halt: none, notes }
@@ -231,7 +233,11 @@ fn attempt_line(draft: Draft, number: Int, below: Row, may_leave_out: Bool) -> (
     column += samples.words(step).size + 2
   }
 
-  (Row { ..row, made: hands.made, is_joined: line.is_closed and draft.is_round() }, none, hands.unworked())
+  (
+    Row { ..row, made: hands.made, is_joined: line.is_closed and draft.is_round() },
+    none,
+    hands.unworked(),
+  )
 }
 
 type Hands {
