@@ -1,8 +1,7 @@
 # Notes
 
 ## Open questions about the spec
-- Should brackets change how a line opens? `ch 3, 11 dc in ring` has a turning chain, but `(ch 3, 11 dc) in ring` has a chain space. After `sl st in ch x3`, `[ch 5, sc in sp] around` begins in the next loop, but `(ch 5, sc) in sp around` begins in the same one, and so has one more stitch. They could be read alike.
-- Is a long skip with no chains a pinch, or a break in the yarn? `6 dc, skip 12, 6 dc` is pulled together as real fabric would be, and its symbols pile up. Leaving it apart would suit two earflaps.
+None.
 
 ## Rules that must always hold
 1. Each stitch goes into the stitch or gap that my pattern says, in the round just below it.

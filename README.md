@@ -62,6 +62,12 @@ A chain space is used once the row or round works into it or into one of its cha
 
 Slip stitches that open a line and lead to a stitch only move the hook, and use no space. Nor does skipping single chains. After `sl st in ch x2` in a five-chain loop, `sc in sp` goes into that loop, and a round comes back to an unused space that its opening slip stitches crossed.
 
+Brackets change how a line opens: a chain inside them is never a turning chain, and `(…) in` puts all of a group in one place.
+- `(ch 3, 11 dc) in ring` makes a chain space and 11 stitches. For the usual 12, write `ch 3 as dc, 11 dc in ring`, or if the chain isn't to count, `ch 3, 11 dc in ring`.
+- After `sl st in ch x3`, `(ch 5, sc) in sp around` begins in the loop that the slip stitches are in, and so has one more stitch. To begin in the next loop, write `[ch 5, sc in sp] around`.
+
+A long skip with no chains over it, as in `6 dc, skip 12, 6 dc`, is a pinch. It's pulled together as real fabric would be, and its symbols may pile up.
+
 Chain spaces, turning chains and slip stitches aren't counted as stitches, and a plain stitch passes over them. examples/ has whole patterns.
 
 ## What's proved, and what's tested

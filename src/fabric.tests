@@ -120,6 +120,15 @@ test "slip stitches use a loop only if they're part of the work" {
   expect tallies("{two_loops} sl st in ch, ch 2, dc in sp around").ends_with("; 1 st, 1 sp")
 }
 
+test "brackets change how a line opens, as README.md says" {
+  expect tallies("Start: ring\nRound 1: (ch 3, 11 dc) in ring") == "magic ring; 11 sts, 1 sp"
+  expect tallies("Start: ring\nRound 1: ch 3 as dc, 11 dc in ring") == "magic ring; 12 sts"
+  expect tallies("Start: ring\nRound 1: ch 3, 11 dc in ring") == "magic ring; 11 sts"
+  slips = "{two_loops} sl st in ch x3"
+  expect tallies("{slips}, (ch 5, sc) in sp around").ends_with("; 2 sts, 2 sps")
+  expect tallies("{slips}, [ch 5, sc in sp] around").ends_with("; 1 st, 1 sp")
+}
+
 test "stitches that are left over get a remark" {
   expect fabric_of("{crown}Round 3: 10 sc").remarks() == ["round 3 leaves 2 stitches unworked"]
 }
