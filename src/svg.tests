@@ -250,3 +250,13 @@ test "loops of chains arch away from the work, in rows and in rounds" {
     expect outward.dot(crest - from) > 50.0
   }
 }
+
+fn expect_is_drawn(text: Str) {
+  work = fabric.work(pattern.parse(text))
+  expect picture_of(work, false).count("<path class='stitch'")
+    == work.courses.sum(course => course.count())
+}
+
+test "a ruffle with too many rows is still drawn" {
+  expect_is_drawn("Start: ch 9\nRows 1-33: 20 sc in next")
+}
