@@ -260,3 +260,19 @@ fn expect_is_drawn(text: Str) {
 test "a ruffle with too many rows is still drawn" {
   expect_is_drawn("Start: ch 9\nRows 1-33: 20 sc in next")
 }
+
+// Each row spreads those below it six times as wide, so these go past every limit on a number. The
+// text around a chart grows with its width too.
+test "a ruffle is drawn however many rows it has, and however much text is around it" {
+  set_time_limit(120s)
+  rows = each(each(16..=23), 400)
+  ruffle = "Start: ch {each(1, 9)}\nRows 1-{rows}: 20 sc in next\n"
+  expect_is_drawn(
+    each(
+      ruffle,
+      "Title: {"Ruffle ".repeat(1000)}\n{ruffle}",
+      "{ruffle}Row {rows + 1}: 99 sc",
+      "{ruffle}Rows {rows + 1}-{rows + 700}: sc",
+    )
+  )
+}
