@@ -33,7 +33,7 @@ None.
 - A gap can have a chain or a slip stitch on either side. A round has one between its last stitch and its first, but a row has none at its ends. Working into a gap uses no chain space, even between two of its chains.
 - A chart that stops shows that row's or round's opening turning chain only if something after it was made.
 - In a round that's worked `in ring`, an opening `ch 3 as dc` is in the ring too, and no stitch can go anywhere else, not even an opening slip stitch. Only round 1 can be.
-- A hat is drawn flat: a round with too few stitches for its circle is spread out, and one with too many gets longer posts. Rows under a ruffle are spread out in the same way.
+- A hat is drawn flat: a round with too few stitches for its circle is spread out, and one with too many gets longer posts. Rows under a ruffle are spread out in the same way, unless ruffles on ruffles would make the starting chain 10^16 stitches wide. Then no row is.
 - A slip stitch's dot has no leg to point with, so it lies less than a stitch's width from its place, even in a ruffle.
 - A row's count is beside its start. Rounds, and rows that fan out like a shawl's, are numbered on the chart and have their counts listed at the side.
 - Lines are numbered from 1 with none left out. Case doesn't matter, and `#` starts a comment, except in the title.

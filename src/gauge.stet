@@ -101,6 +101,9 @@ fn gathered_legs(stitch: Stitch) -> List<Leg> {
 // How much wider or narrower than the row below a row can be, and still lie flat by arching.
 const give = 1.25
 
+// A point on the page is an Int, at 100 units to a stitch, and this leaves room to work with those.
+const widest_start = 1.0e16
+
 // Returns how far apart to set each row's stitches, so that a ruffle doesn't pile up on itself and
 // a gathered row doesn't crumple the one below. The most crowded row gets 1.
 pub fn row_pitches(courses: [Course]) -> List<F64> {
@@ -110,7 +113,10 @@ pub fn row_pitches(courses: [Course]) -> List<F64> {
   }
 
   tightest = pitches.min() else panic("there's a starting chain")
-  pitches.map(pitch => pitch / tightest)
+
+  // Ruffles on ruffles multiply. If no page could hold the starting chain, no row is spread out.
+  can_spread = F64(courses[0].stitches.size - 1) * (pitches[0] / tightest) < widest_start
+  pitches.map(pitch => if can_spread { pitch / tightest } else { 1.0 })
 }
 
 fn fit(row: Course, below: Course) -> F64 {

@@ -21,7 +21,10 @@ const dot_radius = 8  // Its stroke is thick enough to fill it.
 data Bounds { left: Int, top: Int, right: Int, bottom: Int }
 
 // A part of the page, and the corner opposite the one where it starts.
-data Block { markup: Html, right: Int, bottom: Int }
+data Block { markup: Html, right: i128, bottom: i128 }
+
+// A place on the page. Its text grows with the chart, and so can reach farther than an Int does.
+data Spot { x: i128, y: i128 }
 
 pub fn picture_of(work: Fabric, is_left_handed: Bool) -> Text {
   right_handed = chart.draw(work, layout.lay_out(work))
@@ -30,13 +33,13 @@ pub fn picture_of(work: Fabric, is_left_handed: Bool) -> Text {
 
 fn page(work: Fabric, chart: Drawing) -> Text {
   bounds = bounds_of(chart)
-  em = max((bounds.right - bounds.left) / 70, 72)  // The text around a large chart grows with it.
+  em: i128 = max((bounds.right - bounds.left) / 70, 72)  // The text grows with a large chart.
   margin = 2 * em
-  header = header_of(work, chart, Point { x: margin, y: margin }, em)
-  shift = Point { x: margin - bounds.left, y: header.bottom - bounds.top }
-  corner = Point { x: bounds.right + shift.x + margin, y: header.bottom }
+  header = header_of(work, chart, Spot { x: margin, y: margin }, em)
+  shift = Spot { x: margin - bounds.left, y: header.bottom - bounds.top }
+  corner = Spot { x: bounds.right + shift.x + margin, y: header.bottom }
   key = key_of(work, corner, em)
-  counts = counts_of(work, chart, Point { ..corner, y: key.bottom + em }, em)
+  counts = counts_of(work, chart, Spot { ..corner, y: key.bottom + em }, em)
   width = max(header.right, max(key.right, counts.right)) + margin
   height = max(bounds.bottom + shift.y, counts.bottom) + margin
   title = work.title else "Crochet chart"
@@ -61,7 +64,7 @@ pub proof fn neighbors_differ_in_color(number: Size) {
 }
 
 // Fonts differ, so this is a generous guess.
-fn text_width(text: Str, size: Int) -> Int {
+fn text_width(text: Str, size: i128) -> i128 {
   text.char_list().sum(char => if Int(char) < 0x1100 { 60 } else { 110 }) * size / 100
 }
 
@@ -74,7 +77,7 @@ fn bounds_of(chart: Drawing) -> Bounds {
     }
 
     if layer.label is some(label) {
-      length = text_width(label.text, row_label_size)
+      length = Int(text_width(label.text, row_label_size))
       points.push(match label.reach {
         :leftward => Point { ..label.at, x: label.at.x - length }
         :centered => label.at
@@ -97,12 +100,12 @@ fn bounds_of(chart: Drawing) -> Bounds {
   bounds
 }
 
-fn text_markup(text: Str, at: Point, size: Int, color: Str, anchor: Str = "start") -> Html {
+fn text_markup(text: Str, at: Spot, size: i128, color: Str, anchor: Str = "start") -> Html {
   "<text x='{at.x}' y='{at.y + size * 35 / 100}' font-size='{size}' fill='{color}' text-anchor='{anchor}'>{text}</text>\n"
 }
 
-fn header_of(work: Fabric, chart: Drawing, corner: Point, em: Int) -> Block {
-  var lines = List<(Text, Int, Str)>()
+fn header_of(work: Fabric, chart: Drawing, corner: Spot, em: i128) -> Block {
+  var lines = List<(Text, i128, Str)>()
   if work.title is some(title) { lines.push((title, 2 * em, text_color)) }
   if chart.is_left_handed { lines.push(("Left-handed chart", em, text_color)) }
   if work.stop is some(stop) {
@@ -112,7 +115,7 @@ fn header_of(work: Fabric, chart: Drawing, corner: Point, em: Int) -> Block {
 
   var parts = List<Html>(), right = corner.x, y = corner.y
   for (text, size, color) in lines {
-    parts.push(text_markup(text, Point { ..corner, y: y + size / 2 }, size, color))
+    parts.push(text_markup(text, Spot { ..corner, y: y + size / 2 }, size, color))
     right = max(right, corner.x + text_width(text, size))
     y += size * 3 / 2
   }
@@ -120,7 +123,7 @@ fn header_of(work: Fabric, chart: Drawing, corner: Point, em: Int) -> Block {
   Block { markup: Html.join(parts), right, bottom: y + em }
 }
 
-fn key_of(work: Fabric, corner: Point, em: Int) -> Block {
+fn key_of(work: Fabric, corner: Spot, em: i128) -> Block {
   scale = F64(em) / 80.0
   var parts = List<Html>(), right = corner.x, y = corner.y
   for entry in legend.entries(work) {
@@ -130,7 +133,7 @@ fn key_of(work: Fabric, corner: Point, em: Int) -> Block {
       "<g transform='translate({corner.x + em} {y + height}) scale({scale.to_fixed(2)})' stroke='{text_color}' fill='none'>{glyph_markup(entry.glyph)}</g>\n"
     )
     parts.push(
-      text_markup(entry.meaning, Point { x: corner.x + 3 * em, y: y + height / 2 }, em, text_color)
+      text_markup(entry.meaning, Spot { x: corner.x + 3 * em, y: y + height / 2 }, em, text_color)
     )
     right = max(right, corner.x + 3 * em + text_width(entry.meaning, em))
     y += height + em
@@ -140,7 +143,7 @@ fn key_of(work: Fabric, corner: Point, em: Int) -> Block {
 }
 
 // If the chart's labels are only numbers, the counts are listed at the side.
-fn counts_of(work: Fabric, chart: Drawing, corner: Point, em: Int) -> Block {
+fn counts_of(work: Fabric, chart: Drawing, corner: Spot, em: i128) -> Block {
   var parts = List<Html>(), right = corner.x, y = corner.y
   if chart.layers[0].label is none {
     for course in work.courses {
@@ -151,7 +154,7 @@ fn counts_of(work: Fabric, chart: Drawing, corner: Point, em: Int) -> Block {
       }
 
       text = "{name}: {course.tally()}"
-      parts.push(text_markup(text, Point { ..corner, y: y + em / 2 }, em, color_of(course.number)))
+      parts.push(text_markup(text, Spot { ..corner, y: y + em / 2 }, em, color_of(course.number)))
       right = max(right, corner.x + text_width(text, em))
       y += em * 3 / 2
     }
@@ -168,10 +171,11 @@ fn layer_markup(layer: Layer) -> Html {
 }
 
 fn label_markup(label: Label, color: Str) -> Html {
+  at = Spot { x: label.at.x, y: label.at.y }
   match label.reach {
-    :leftward => text_markup(label.text, label.at, row_label_size, color, "end")
-    :centered => text_markup(label.text, label.at, round_label_size, color, "middle")
-    :rightward => text_markup(label.text, label.at, row_label_size, color)
+    :leftward => text_markup(label.text, at, row_label_size, color, "end")
+    :centered => text_markup(label.text, at, round_label_size, color, "middle")
+    :rightward => text_markup(label.text, at, row_label_size, color)
   }
 }
 

@@ -1,0 +1,25 @@
+#!/bin/sh
+# $PROGRAM draws a ruffle however many rows it has, and however much text is around it. Each row
+# spreads those below it six times as wide, and the text grows with the chart, so these go past
+# every limit on a number.
+set -eu
+
+# Takes an exit code, the number of stitches after the ruffle, and lines to put before and after it.
+check() {
+  printf '%s\nStart: ch %s\nRows 1-%s: 20 sc in next\n%s\n' "$3" "$chains" "$rows" "$4" > pattern
+  code=0
+  "$PROGRAM" pattern > chart 2> err || code=$?
+  test "$code" = "$1" && test "$(grep -c "class='stitch'" chart)" = $((chains + 20 * rows + $2)) || {
+    echo "exit code $code for: $(tail -n 3 pattern)"
+    exit 1
+  }
+}
+
+for rows in 16 17 18 19 20 21 22 23 400; do
+  for chains in 1 9; do
+    check 0 0 '' ''
+    check 0 0 "Title: $(printf 'Ruffle %.0s' $(seq 1000))" ''
+    check 1 0 '' "Row $((rows + 1)): 99 sc"
+    check 0 700 '' "Rows $((rows + 1))-$((rows + 700)): sc"
+  done
+done
