@@ -81,10 +81,11 @@ Proved of each instruction, wherever the hook is, if the chart has room for it:
 - `in same` goes into the place that was last worked into, `in gap` goes where the hook is, and `in ring` goes into the ring. Those and plain chains don't move the hook.
 - A stitch, a decrease or a skip is refused exactly when the round below has too few stitches, chains or chain spaces left for it. The refusal has the true numbers needed and left. `in same`, `in gap` and `in ring` are refused exactly when there's no such place.
 - An instruction that's refused makes nothing, though a repeat keeps what it had already made. No instruction changes an earlier stitch or moves the hook back.
-- An instruction that isn't a repeat takes up just as much room as it counts for, and only finds the chart full if there's less than that.
 - A repeat `to end` or `to last` that's worked and isn't stopped leaves at least the stitches that it should, and only leaves more if there's nothing left for it to start in. Finding what it starts in is only tested, and so is that it doesn't try one time too many.
 - Wherever these speak of the next chain spaces, or of those that are left, they mean the unused ones. A space that a round would meet twice counts once.
 - On a starting chain, looking for the next chains finds the same places as looking for the next stitches.
+
+Proved of the room in a chart: an instruction that isn't a repeat takes up just as much as it counts for, and only finds the chart full if there's less than that.
 
 Proved of a whole pattern that isn't refused for its size:
 - Its chart isn't over the limit. That's checked after each row or round. That the limit is 250,000, that a pattern within it is never refused, and the line that a refusal names are only tested.
@@ -104,4 +105,4 @@ Proved of the command: it saves nothing until it has checked that the output isn
 
 Only tested: reading the notation; that a line's instructions are worked in order, and that a round is only cut short when one of them is refused; the order and kinds of the stitches in a group; which slip stitches and chains open a line, and what a round comes back to after them; the words and the column of a stop, and where it's marked; the notes; `--list`; that both wordings of a first row give the same list and chart; the layout, including which rounds are drawn open; and writing the SVG.
 
-Generated hats, squares, tubes and blankets of up to four rows or rounds are compared with a slow model of the notation, stitch by stitch, and are tried with every size limit up to their own size. Their SVGs are read back, to check each symbol, count and color, where each foot points, where each slip stitch lies, that nothing is cut off, and that the two hands are mirror images. The examples' feet and mirror images are checked in the same way, and so are the feet of mesh that starts partway along a loop. Fans of 2 to 9 stitches are tested to spread, and loops of 3 to 9 chains to arch, over plain stitches. Nothing guarantees that symbols never overlap, and they can in a pattern that wouldn't lie flat.
+Generated hats, squares, tubes and blankets of up to four rows or rounds are compared with a slow model of the notation, stitch by stitch, and are tried with every size limit up to their own size. Their SVGs are read back, to check each symbol, count and color, where each foot points, where each slip stitch lies, that nothing is cut off, and that the two hands are mirror images. The examples' feet and mirror images are checked in the same way, and so are the feet of mesh that starts partway along a loop. Fans of 2 to 9 stitches are tested to spread, and loops of 3 to 9 chains to arch, over plain stitches. Scripts type huge numbers into every part of a pattern, to test that the answer comes within seconds, and draw ruffles of many lengths. That no number crashes the program is only tested. Nothing guarantees that symbols never overlap, and they can in a pattern that wouldn't lie flat.

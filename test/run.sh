@@ -31,3 +31,7 @@ END
 "$PROGRAM" blanket.txt -o blanket.svg
 test "$(count_stitches blanket.svg)" = $((241 * 121))
 grep -q '>Row 120: 241 sts<' blanket.svg
+
+# A chart of the largest size is drawn.
+printf 'Start: ch 1\nRows 1-249999: sc\n' | "$PROGRAM" -o cord.svg
+test "$(count_stitches cord.svg)" = 250000
