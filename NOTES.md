@@ -8,11 +8,14 @@ None.
 2. Every symbol's foot points to the stitch or gap that it's worked into.
 3. The count shown for a round is exactly what my pattern makes, and I see one symbol for each stitch.
 4. If a round needs more stitches than the one below provides, the chart stops at that instruction. Nothing is made up, a pattern that fits is never stopped, and a stop never misstates what's left.
-5. The left-handed chart is the mirror image of the right-handed one, and its text still reads forward.
+5. The left-handed chart is the mirror image of the right-handed one, and its text still reads forward. A post stitch's hook moves to its mirrored place but, like text, isn't reversed.
 6. I can read the chart: fans spread, chains arch, and neighboring rounds differ in color.
 7. Whether I call the starting chains "chains" or "stitches", I get the same chart and the same list, for either hand.
 8. `in sp` never goes into a chain space that this row or round has already used, and a stop says truly how many unused spaces are left.
 9. No chart is over the size limit, no pattern within it is refused for its size, and no number that I mistype crashes the program.
+10. Front never reads as back. With its stitch upright, every hook and arc faces as its own entry in the key does, in every row, all around a round, and for either hand.
+11. Texture never changes what goes where. If I swap textured stitches for plain ones and drop the picots, a pattern that fitted, with no repeat left out, has the same counts and places.
+12. A pattern with no texture gives the very same chart and list as it did before there was any.
 
 ## Other rules
 - A chart is in rows or in rounds, so a border worked around a blanket's rows can't be charted.
@@ -31,6 +34,13 @@ None.
 - A space that the opening slip stitches end inside is one space, though a round meets it twice. `in sp` goes into the part of it that the hook comes to next.
 - The chains that end a round and those that begin it are two chain spaces, and not one.
 - A gap can have a chain or a slip stitch on either side. A round has one between its last stitch and its first, but a row has none at its ends. Working into a gap uses no chain space, even between two of its chains.
+- `fp` and `bp` can go on a cluster too, and can have a space after them. `blo` and `flo` come after any `inc`, `dec`, `tog` or count, and before `in`.
+- `puff inc` and `popcorn inc` make two in the next stitch. `puff dec`, `ch 3 as puff`, `2 picot` and `picot in next` can't be read, nor can a group of only chains and picots.
+- A skip makes nothing, so a picot after one sits on the stitch before it. So does a picot that opens a group or a repeat.
+- An instruction with too few places left stops for that, even if it would find no post or loop either. Otherwise a group stops for the first thing in it that can't be made.
+- A missing post or loop, or a picot with nothing to sit on, leaves out a repeat `to last` as any other stop would.
+- A cluster's legs share one foot, so they have one hook or arc.
+- A picot takes no room in the chart, so a stitch that's worked into the one under it is drawn across it.
 - A chart that stops shows that row's or round's opening turning chain only if something after it was made.
 - In a round that's worked `in ring`, an opening `ch 3 as dc` is in the ring too, and no stitch can go anywhere else, not even an opening slip stitch. Only round 1 can be.
 - A hat is drawn flat: a round with too few stitches for its circle is spread out, and one with too many gets longer posts. Rows under a ruffle are spread out in the same way, unless ruffles on ruffles would make the starting chain 10^16 stitches wide. Then no row is.
