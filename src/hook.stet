@@ -1,5 +1,5 @@
 // Works one row or round, and decides what each of its stitches is made into.
-part hook_rules
+part hook_rules, rehearsal
 
 import ./notation { Instruction, Piece, Supply, Target }
 import ./stitches { Count, Symbol }
@@ -225,15 +225,24 @@ fn Hook.work_until(edit self, body: [Instruction], wanted: Size, whole: Instruct
   claim carries_on(old self, self)
   claim if succeeds { has_reached_end(self, body, wanted) }
 
-  supply = notation.first_supply(body) else panic("the parser refuses a repeat that doesn't move")
+  supply = supply_of(body)
   var number = 1
   loop {
     @work_pass(body, Pass { number, of: none })
-    left = @stitches_left
-    if left < wanted { fail snag_at(whole, :overshoots(wanted, left)) }
-    if (wanted > 0 and left == wanted) or @find(supply, 1).is_empty() { return }
+    if @ends_repeat(supply, wanted, whole) { return }
     number += 1
   }
+}
+
+fn supply_of(body: [Instruction]) -> Supply {
+  notation.first_supply(body) else panic("the parser refuses a repeat that doesn't move")
+}
+
+// Whether a repeat that starts in `supply`, and should leave `wanted` stitches, is over.
+fn Hook.ends_repeat(self, supply: Supply, wanted: Size, whole: Instruction) -> Bool {
+  left = @stitches_left
+  if left < wanted { fail snag_at(whole, :overshoots(wanted, left)) }
+  (wanted > 0 and left == wanted) or @find(supply, 1).is_empty()
 }
 
 fn Hook.skip(edit self, count: Count, supply: Supply, instruction: Instruction) {

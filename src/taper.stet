@@ -12,9 +12,9 @@ pub fn instructions_to_work(yarn: Hook, line: [Instruction]) -> List<Instruction
   if line.all(must_be_worked) { return copy line }
   var trial = copy yarn, kept = List<Instruction>()
   for index, instruction in line {
-    moves = moves_of([instruction])
-    if last_stitches(instruction) == trial.stitches_left and not fits(trial, moves) { continue }
-    trial.work_all(moves) catch Snag(_) { return kept + line[index..] }
+    is_at_last = last_stitches(instruction) == trial.stitches_left
+    if is_at_last and not fits(trial, instruction) { continue }
+    trial.rehearse(instruction) catch Snag(_) { return kept + line[index..] }
     kept.push(instruction)
   }
 
@@ -28,9 +28,9 @@ fn last_stitches(instruction: Instruction) -> Int? {
 
 fn must_be_worked(instruction: Instruction) -> Bool { last_stitches(instruction) is none }
 
-fn fits(yarn: Hook, moves: [Instruction]) -> Bool {
+fn fits(yarn: Hook, instruction: Instruction) -> Bool {
   var trial = copy yarn
-  trial.work_all(moves) catch Snag(_) { return false }
+  trial.rehearse(instruction) catch Snag(_) { return false }
   true
 }
 
@@ -40,29 +40,4 @@ fn makes_stitch(action: Action) -> Bool {
     :into(_, pieces) => pieces.any(piece => piece.symbol.role() is :stitch)
     :chain(_) | :skip(_, _) | :repeat(_, _) => false
   }
-}
-
-// Returns instructions that make nothing, but take the hook to the same places and use the same
-// spaces. They're refused just when the given ones are.
-fn moves_of(instructions: [Instruction]) -> List<Instruction> {
-  instructions.filter_map(instruction => {
-    action: Action = match instruction.action {
-      :chain(_) => return none
-      :skip(_, _) => instruction.action
-      :into(target, _) => :into(target, [])
-      :along(piece) => {
-        leg = Instruction { ..instruction, action: :into(:next(:stitch), []) }
-        stitch = Instruction { ..instruction, action: :repeat([leg], :exactly(piece.legs)) }
-        :repeat([stitch], :exactly(piece.count))
-      }
-
-      // If a repeat never moves along, its later passes leave the hook as its first one did.
-      :repeat(body, times) => :repeat(
-        moves_of(body),
-        if notation.first_supply(body) is none { :exactly(1) } else { times },
-      )
-    }
-
-    Instruction { ..instruction, action }
-  })
 }
