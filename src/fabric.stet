@@ -258,6 +258,8 @@ fn obstacle_text(obstacle: Obstacle, below: Course, form: Form) -> Text {
     :nothing_worked_yet => "hasn't been worked into anything yet, so there's no same place"
     :no_gap => "isn't between two stitches here, so there's no gap"
     :no_ring => "isn't next to the starting ring"
+    :no_post => "has no post to go around here: a chain, space, gap or ring has none"
+    :no_loop => "has no loop to go into here: a space, gap or ring has none"
     :overshoots(wanted, left) => "should leave {wanted} here, but the repeat leaves {left}"
   }
 }

@@ -1,5 +1,6 @@
 import ./model
 import ./samples { Draft, Line, Sample, Spot, Step }
+import ./stitches { Grip }
 import ./translation
 
 fn fabric_of(text: Str) -> Fabric { work(pattern.parse(text)) }
@@ -276,4 +277,27 @@ test "a note gives as many chain spaces as a stop in that place says are left" {
   spaces = left.with_noun("chain space", "chain spaces")
   note = "{draft.heading(2).lower_ascii()} leaves {spaces} unworked"
   expect finished.remarks() == if left == 0 { [] } else { [note] }
+}
+
+test "every grip in every place agrees with the model, on a start and above it" {
+  lead = each(every_place(), :plain(1, :slip))
+  steps: List<Step> = [lead, samples.one_dc(each(Grip.all), each(Spot.all))]
+  start = each(samples.Start.chain(8), :joined_chain(8), :magic_ring)
+  on_start = Draft { start, lines: [Line { steps, is_closed: true }] }
+  expect_model_agrees(each(on_start, above_lace(steps)))
+}
+
+test "a chain that counts as a stitch has a post and loops" {
+  expect stop_of("Start: ch 1\nRow 1: ch 3 as dc\nRow 2: {each("fpdc", "dc blo")}") == "none"
+}
+
+test "a missing post or loop leaves out a repeat, even if only a second pass misses it" {
+  gripped = samples.one_dc(each(Grip.front_post, :back_loop), each(Spot.same, :chain, :space))
+  inner = Step.repeat([gripped, every_place()], each(samples.Ending.times(1), :times(3), :to_end))
+  expect_model_agrees(above_lace([:plain(3, :single), :repeat([inner], :to_last(3)), :increase]))
+}
+
+test "a stop in one of several increases quotes just those" {
+  increases = each("3 inc", "3 dc inc blo")
+  expect fabric_of("Start: ch 2\nRow 1: {increases}  , sc").stop?.instruction == increases
 }

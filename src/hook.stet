@@ -2,7 +2,7 @@
 part hook_rules, rehearsal
 
 import ./notation { Instruction, Piece, Supply, Target }
-import ./stitches { Count, Symbol }
+import ./stitches { Count, Grip, Symbol }
 
 pub type PlaceKind = stitch | chain | space | gap | ring
 
@@ -12,13 +12,15 @@ pub type PlaceKind = stitch | chain | space | gap | ring
 pub data Place { kind: PlaceKind, first: Int, last: Int }
 
 // A chain has no feet, and stitches that are worked together have one for each.
-pub data Stitch { symbol: Symbol, feet: List<Place> }
+pub data Stitch { symbol: Symbol, feet: List<Place>, grip: Grip = :plain }
 
 pub type Obstacle =
   | too_few(supply: Supply, needed: Int, left: Int)
   | nothing_worked_yet
   | no_gap
   | no_ring
+  | no_post
+  | no_loop
   | overshoots(wanted: Int, left: Int)  // a repeat "to last 3" left fewer than 3
 
 // Which time through a repeat it is. `of` is none if the repeat runs to the end.
@@ -198,7 +200,11 @@ fn Hook.work(edit self, instruction: Instruction) fails Snag | Full {
     }
     :skip(count, supply) => @skip(count, supply, instruction)
     :along(piece) => @work_along(piece, instruction)
-    :into(target, pieces) => @work_into(@aim(target, instruction), pieces)
+    :into(target, pieces) => {
+      place = @aim(target, instruction)
+      @check_all(pieces, place, instruction)
+      @work_into(place, pieces)
+    }
     :repeat(body, :exactly(times)) => for done in 0..times {
       invariant if all_are_fixed(body) {
         counted(@made) == counted(old @made) + done * all_written(body)
@@ -273,10 +279,11 @@ fn Hook.work_along(edit self, piece: Piece, instruction: Instruction) {
   claim if succeeds { counted(@made) == counted(old @made) + written_in(piece) }
 
   places = @use_up(:stitch, piece.count * piece.legs, instruction)
+  for place in places { @check_grip(piece.grip, place, instruction) }
   @make_room(piece)
   for index in 0..piece.count {
     feet = copy places[index * piece.legs..(index + 1) * piece.legs]
-    @made.push(Stitch { symbol: piece.symbol, feet })
+    @made.push(Stitch { symbol: piece.symbol, feet, grip: piece.grip })
   }
 
   @last_place = places.last()
@@ -314,7 +321,23 @@ fn Hook.work_into(edit self, place: Place, pieces: [Piece]) {
     invariant has_filled(old @made, @made, pieces[..done], place)
 
     legs = if piece.symbol is :chain { 0 } else { piece.legs }
-    @add(Stitch { symbol: piece.symbol, feet: List.filled(legs, place) }, piece.count)
+    feet = List.filled(legs, place)
+    @add(Stitch { symbol: piece.symbol, feet, grip: piece.grip }, piece.count)
+  }
+}
+
+// A group is checked before any of it is made, so that one which stops makes nothing.
+fn Hook.check_all(self, pieces: [Piece], place: Place, instruction: Instruction) {
+  for piece in pieces { @check_grip(piece.grip, place, instruction) }
+}
+
+fn Hook.check_grip(self, grip: Grip, place: Place, instruction: Instruction) {
+  if grip.is_on_post() and (place.kind is not :stitch or @below[place.first] is :foundation) {
+    fail snag_at(instruction, :no_post)
+  }
+
+  if grip.is_in_loop() and place.kind is not (:stitch | :chain) {
+    fail snag_at(instruction, :no_loop)
   }
 }
 

@@ -32,9 +32,9 @@ fn list_course(course: Course, below: Names) -> Text {
       }
 
       label = if stitch.symbol.role() is :stitch { "{name}: " } else { "" }
-      text.add(
-        "  {label}{abbreviation(stitch)} in {places.map(place => below.of_place(place)).join(" + ")}\n"
-      )
+      made = stitch.grip.name_of(abbreviation(stitch))
+      way = if stitch.grip.is_on_post() { "around" } else { "in" }
+      text.add("  {label}{made} {way} {places.map(place => below.of_place(place)).join(" + ")}\n")
     } else if course.starts_space(index) {
       rest = course.stitches[index..]
       text.add(

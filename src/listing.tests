@@ -33,11 +33,13 @@ fn expected_lines(row: Row, below: Row) -> List<Text> {
     var feet = copy made.feet
     feet.dedup()
     places = feet.map(foot => foot_name(foot, below)).join(" + ")
-    together = if made.feet.size > 1 { "{made.feet.size}tog" } else { "" }
+    way = if made.grip is :front_post | :back_post { "around" } else { "in" }
     name = name_at(row, index)
     match made.symbol {
       :post(:slip) => lines.push("  sl st in {places}")
-      :post(kind) => lines.push("  {name}: {kind.abbreviation}{together} in {places}")
+      :post(kind) => lines.push(
+        "  {name}: {samples.gripped_name(kind, made.feet.size, made.grip)} {way} {places}"
+      )
       :chain_post(count, kind) =>
         lines.push("  {name}: ch {count} as {kind.abbreviation} in {places}")
       :chain | :foundation => if index == 0 or name != name_at(row, index - 1) {

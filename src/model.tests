@@ -1,12 +1,12 @@
 // A slow model of the notation, written from README.md and NOTES.md. It works a draft's steps and
 // never reads their text, and it shares no logic with the program.
-import ./samples { Draft, Ending, Spot, Step }
-import ./stitches { Symbol }
+import ./samples { Draft, Ending, Gripped, Spot, Step }
+import ./stitches { Grip, Symbol }
 
 // The numbers are indexes into the row below, as it was made.
 pub type Foot = stitch(Int) | chain(Int) | space(List<Int>) | gap(Int, Int) | ring
 
-pub data Made { symbol: Symbol, feet: List<Foot> = [] }
+pub data Made { symbol: Symbol, feet: List<Foot> = [], grip: Grip = :plain }
 
 // A row or a round.
 pub data Row {
@@ -114,6 +114,7 @@ fn spot_of(step: Step) -> Spot? {
   match step {
     :fan(_, _, spot) | :cluster(_, spot) | :corner(_, spot) => spot
     :plain(_, _) | :increase | :together(_) | :standing_chain(_) | :skip(_) => :next
+    :gripped(stitches) => stitches.spot else :next
     :skip_chains(_) => :chain
     :skip_spaces(_) => :space
     :chains(_) | :repeat(_, _) => none
@@ -307,6 +308,16 @@ fn Hands.work(edit self, step: Step, column: Int) fails Halt {
       @make(count, :chain, [])
       @make(1, :post(:half_double), [foot, foot])
     }
+    :gripped(Gripped { count, kind, legs, grip, spot }) => {
+      feet = if spot is some(given) {
+        List.filled(count * legs, @aim(given))
+      } else {
+        @use_up(count * legs, :next)
+      }
+
+      for foot in feet { @take_hold(grip, foot) }
+      for own in feet.chunks(legs) { @make(1, :post(kind), own, grip) }
+    }
     :standing_chain(count) => @make(1, :chain_post(count + 1, :double), [@aim(:next)])
     :skip(count) => _ = @use_up(count, :next)
     :skip_chains(count) => _ = @use_up(count, :chain)
@@ -336,8 +347,17 @@ fn Hands.is_done(self, repeat: Step, ending: Ending, passes: Int) -> Bool {
   @offers(starts_in(repeat) else panic("it was readable")).is_empty()
 }
 
-fn Hands.make(edit self, count: Int, symbol: Symbol, feet: [Foot]) {
-  @made.grow_by(count, Made { symbol, feet })
+fn Hands.take_hold(self, grip: Grip, foot: Foot) {
+  match (grip, foot) {
+    (:plain, _) | (:front_loop | :back_loop, :stitch(_) | :chain(_)) => {}
+    (:front_loop | :back_loop, _) => fail Halt { says: ["no loop"] }
+    (_, :stitch(index)) if not is_chain(@below[index]) => {}
+    else => fail Halt { says: ["no post"] }
+  }
+}
+
+fn Hands.make(edit self, count: Int, symbol: Symbol, feet: [Foot], grip: Grip = :plain) {
+  @made.grow_by(count, Made { symbol, feet, grip })
   if not feet.is_empty() { @last_foot = feet.last() }
   if not @is_traveling { @used.extend(feet.filter_map(foot => @space_of(foot))) }
 }

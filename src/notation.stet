@@ -1,6 +1,6 @@
 // Reads instructions such as "[skip 2, 5 dc in next, skip 2, sc] x4".
 import scan { Scanner }
-import ./stitches { Count, Kind, Symbol }
+import ./stitches { Count, Grip, Kind, Symbol }
 
 // What lies ahead of the hook, and is used up by working into it or skipping it.
 pub table Supply | noun: Str     | plural: Str {
@@ -12,7 +12,7 @@ pub table Supply | noun: Str     | plural: Str {
 pub type Target = next(Supply) | same | gap | ring
 
 // `count` symbols of one kind. A symbol with several legs is that many stitches worked together.
-pub data Piece { symbol: Symbol, count: Count = 1, legs: Count = 1 }
+pub data Piece { symbol: Symbol, count: Count = 1, legs: Count = 1, grip: Grip = :plain }
 
 pub type Times = exactly(Count) | until_left(Size)
 
@@ -177,27 +177,58 @@ fn read_simple(edit input: Scanner) -> Action {
     return read_chain(edit input, leading else read_count(edit input) else 1)
   }
 
-  named = read_kind(edit input)
-  symbol = Symbol.post(named else :single)
-  count = leading else 1
+  named = read_stitch(edit input)
+  piece = Piece { ..(named else Piece { symbol: :post(:single) }), count: leading else 1 }
   if eat_any(edit input, ["inc"]) {
-    increase = Action.into(:next(:stitch), [Piece { symbol, count: 2 }])
-    if count == 1 { return increase }
-    return :repeat([Instruction { action: increase, start, end: input.offset() }], :exactly(count))
+    increase = Action.into(:next(:stitch), [with_loop(edit input, Piece { ..piece, count: 2 })])
+    if piece.count == 1 { return increase }
+    once = Instruction { action: increase, start, end: end_offset(input) }
+    return :repeat([once], :exactly(piece.count))
   }
 
-  if eat_any(edit input, ["dec"]) { return :along(Piece { symbol, count, legs: 2 }) }
+  if eat_any(edit input, ["dec"]) {
+    return :along(with_loop(edit input, Piece { ..piece, legs: 2 }))
+  }
+
   if named is none {
     fail input.error("expected a stitch, such as ch, sc, hdc, dc or tr")
   }
 
-  number = read_count(edit input) else return placed(edit input, Piece { symbol, count })
-  if eat_any(edit input, ["tog"]) {
-    return placed(edit input, Piece { symbol, count, legs: number })
+  number = read_count(edit input) else return placed(edit input, piece)
+  if eat_any(edit input, ["tog"]) { return placed(edit input, Piece { ..piece, legs: number }) }
+  if leading is not none { fail input.error_at(start, "this stitch has two counts") }
+  placed(edit input, Piece { ..piece, count: number })
+}
+
+// Reads a stitch's name, with any "fp" or "bp" before it.
+fn read_stitch(edit input: Scanner) -> Piece? {
+  start = next_offset(edit input)
+  grip: Grip = if input.eat("fp") {
+    :front_post
+  } else if input.eat("bp") {
+    :back_post
+  } else {
+    :plain
   }
 
-  if leading is not none { fail input.error_at(start, "this stitch has two counts") }
-  placed(edit input, Piece { symbol, count: number })
+  kind = read_kind(edit input)
+  if grip is not :plain and kind is none | some(:slip) {
+    fail input.error_at(start, "\"{grip.prefix}\" only goes before sc, hdc, dc, tr or dtr")
+  }
+
+  Piece { symbol: :post(try kind), grip }
+}
+
+// Reads any "flo" or "blo" after a piece.
+fn with_loop(edit input: Scanner, piece: Piece) -> Piece {
+  start = next_offset(edit input)
+  is_front = eat_any(edit input, ["flo"])
+  if not is_front and not eat_any(edit input, ["blo"]) { return piece }
+  if piece.symbol is :post(kind) and kind is not :slip and piece.grip is :plain {
+    return Piece { ..piece, grip: if is_front { :front_loop } else { :back_loop } }
+  }
+
+  fail input.error_at(start, "only a plain sc, hdc, dc, tr or dtr can go in a single loop")
 }
 
 fn read_chain(edit input: Scanner, count: Count) -> Action {
@@ -210,7 +241,8 @@ fn read_chain(edit input: Scanner, count: Count) -> Action {
   fail input.error_at(start, "expected the stitch that this chain counts as, such as dc")
 }
 
-fn placed(edit input: Scanner, piece: Piece) -> Action {
+fn placed(edit input: Scanner, named: Piece) -> Action {
+  piece = with_loop(edit input, named)
   if read_target(edit input) is some(target) { :into(target, [piece]) } else { :along(piece) }
 }
 

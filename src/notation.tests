@@ -35,6 +35,40 @@ test "each kind of instruction" {
     == :into(:gap, [Piece { symbol: dc }, Piece { symbol: :chain }])
 }
 
+test "post stitches and single loops" {
+  expect action_of(each("3 fpdc", "fpdc 3", "3 fp dc"))
+    == :along(Piece { symbol: dc, count: 3, grip: :front_post })
+  expect action_of(each("bpsc2tog", "bpsc dec"))
+    == :along(Piece { symbol: sc, legs: 2, grip: :back_post })
+  expect action_of(each("dec blo", "sc dec blo", "sc2tog blo"))
+    == :along(Piece { symbol: sc, legs: 2, grip: :back_loop })
+  expect action_of(each("inc flo", "sc inc flo", "2 sc flo in next", "(sc 2 flo) in next"))
+    == :into(:next(:stitch), [Piece { symbol: sc, count: 2, grip: :front_loop }])
+  expect action_of("dc3tog blo in ch")
+    == :into(:next(:chain), [Piece { symbol: dc, legs: 3, grip: :back_loop }])
+}
+
+test "other mixtures can't be read" {
+  mixture = each(
+    "fpinc",
+    "fp dec",
+    "fpch 2",
+    "fpbpdc",
+    "bpdc inc flo",
+    "fpdc2tog blo",
+    "blo sc",
+    "sc blo flo",
+    "sc blo inc",
+    "sc in next blo",
+    "(sc, dc) blo in next",
+    "sl st inc blo",
+    "ch 2 blo",
+    "ch 3 as dc blo",
+    "ch 3 as fpdc",
+  )
+  expect mistake_in(mixture) != "none"
+}
+
 test "repeats nest, and each instruction knows where it's written" {
   :repeat([first, second], :exactly(6)) =
     action_of("[ sc , [dc] to last 2 ] x6") else panic("shape")
@@ -47,6 +81,9 @@ test "repeats nest, and each instruction knows where it's written" {
 
 test mistake_in {
   "sc, puff"                => "5: expected a stitch, such as ch, sc, hdc, dc or tr"
+  "2 fpsl st"               => "3: \"fp\" only goes before sc, hdc, dc, tr or dtr"
+  "fpdc blo"                => "6: only a plain sc, hdc, dc, tr or dtr can go in a single loop"
+  "sl st blo"               => "7: only a plain sc, hdc, dc, tr or dtr can go in a single loop"
   "0 sc"                    => "1: a number has to be from 1 to 1,000,000,000"
   "ch 99999999999999999999" => "4: a number has to be from 1 to 1,000,000,000"
   "2 sc 3"                  => "1: this stitch has two counts"

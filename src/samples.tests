@@ -1,5 +1,5 @@
 // Small generated patterns, for the tests of other modules.
-import ./stitches { Kind }
+import ./stitches { Grip, Kind }
 
 pub type Few = Int where 1 <= it <= 3
 
@@ -14,6 +14,10 @@ pub table Spot | words: Str {
 
 pub type Ending = times(Few) | to_end | to_last(Few)
 
+// Stitches with any grip. With no spot, each leg has a stitch of its own.
+pub data Gripped { count: Few, kind: Counted, legs: Few, grip: Grip, spot: Spot? }
+pub type Counted = Kind where it is not :slip
+
 pub type Step =
   | plain(Few, Kind)
   | fan(Few, Kind, Spot)
@@ -21,6 +25,7 @@ pub type Step =
   | together(Few)
   | cluster(Few, Spot)
   | corner(Few, Spot)
+  | gripped(Gripped)
   | standing_chain(Few)
   | skip(Few)
   | skip_chains(Few)
@@ -88,6 +93,7 @@ fn put_in_ring(step: Step) -> Step {
     :plain(count, kind) | :fan(count, kind, _) => :fan(count, kind, :ring)
     :together(count) | :cluster(count, _) => :cluster(count, :ring)
     :corner(count, _) | :skip_spaces(count) => :corner(count, :ring)
+    :gripped(stitches) => :gripped(Gripped { ..stitches, spot: :ring })
     :increase | :skip(_) | :skip_chains(_) => :fan(3, :double, :ring)
     :repeat(body, ending) =>
       :repeat(body.map(put_in_ring), if ending is :times(_) { ending } else { :times(3) })
@@ -125,6 +131,8 @@ pub fn words(step: Step) -> Text {
     :together(count) => "dc{count + 1}tog"
     :cluster(count, spot) => "tr{count + 1}tog {spot.words}"
     :corner(count, spot) => "(2 dc, ch {count}, hdc2tog) {spot.words}"
+    :gripped(Gripped { count, kind, legs, grip, spot }) =>
+      at_spot("{count} {gripped_name(kind, legs, grip)}", spot)
     :standing_chain(count) => "ch {count + 1} as dc"
     :skip(count) => "skip {count}"
     :skip_chains(count) => "skip {count} ch"
@@ -139,6 +147,25 @@ pub fn words(step: Step) -> Text {
       }
     }
   }
+}
+
+fn at_spot(stitches: Str, spot: Spot?) -> Text {
+  if spot is some(given) { "{stitches} {given.words}" } else { stitches }
+}
+
+pub fn gripped_name(kind: Kind, legs: Int, grip: Grip) -> Text {
+  name = if legs > 1 { "{kind.abbreviation}{legs}tog" } else { "{kind.abbreviation}" }
+  match grip {
+    :plain => name
+    :front_post => "fp{name}"
+    :back_post => "bp{name}"
+    :front_loop => "{name} flo"
+    :back_loop => "{name} blo"
+  }
+}
+
+pub fn one_dc(grip: Grip, spot: Spot?) -> Step {
+  :gripped(Gripped { count: 1, kind: :double, legs: 1, grip, spot })
 }
 
 pub fn needs_brackets(body: [Step]) -> Bool { body.size > 1 or body[0] is :repeat(_, _) }

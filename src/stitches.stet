@@ -10,6 +10,22 @@ pub table Kind  | abbreviation: Str | title: Str              | height: F64 | sl
   double_treble | "dtr"             | "double treble crochet" | 3.8         | 3
 }
 
+// What a stitch's legs take hold of, in the place that they go into. Its name in a pattern has the
+// prefix and the suffix.
+pub table Grip | prefix: Str | suffix: Str {
+  plain        | ""          | ""
+  front_post   | "fp"        | ""
+  back_post    | "bp"        | ""
+  front_loop   | ""          | " flo"
+  back_loop    | ""          | " blo"
+}
+
+pub fn Grip.is_on_post(self) -> Bool { self is :front_post | :back_post }
+
+pub fn Grip.is_in_loop(self) -> Bool { self is :front_loop | :back_loop }
+
+pub fn Grip.name_of(self, plain: Str) -> Text { "{@prefix}{plain}{@suffix}" }
+
 // A number in a pattern. The upper end is far beyond what a chart may hold, and keeps the
 // product of two numbers inside an Int.
 pub type Count = Int where 1 <= it <= 1_000_000_000

@@ -14,6 +14,7 @@ fn row_of(course: Course, below: Course, form: Form) -> Row {
   made = course.stitches.map(stitch => Made {
     symbol: stitch.symbol,
     feet: stitch.feet.map(place => foot_of(place, below, form)),
+    grip: stitch.grip,
   })
 
   Row {
