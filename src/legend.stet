@@ -6,13 +6,13 @@ import ./fabric { Fabric }
 import ./gauge
 import ./hook { Place, Stitch }
 import ./layout { Placed }
-import ./stitches { Symbol }
+import ./stitches { Grip, Symbol }
 import ./symbols
 
 // The glyph stands on the origin, and is `height` stitch widths tall.
 pub data Entry { glyph: Glyph, height: F64, meaning: Text }
 
-data Sample { symbol: Symbol, legs: Int, is_cluster: Bool }
+data Sample { symbol: Symbol, legs: Int, is_cluster: Bool, grip: Grip = :plain }
 
 pub fn entries(work: Fabric) -> List<Entry> {
   var used = Set<Sample>()
@@ -28,7 +28,8 @@ pub fn entries(work: Fabric) -> List<Entry> {
     for stitch in course.stitches {
       symbol = if stitch.symbol is :foundation { Symbol.chain } else { stitch.symbol }
       legs = stitch.feet.size
-      used.add(Sample { symbol, legs, is_cluster: legs > 1 and gauge.has_one_place(stitch) })
+      is_cluster = legs > 1 and gauge.has_one_place(stitch)
+      used.add(Sample { symbol, legs, is_cluster, grip: stitch.grip })
     }
   }
 
@@ -41,7 +42,7 @@ fn entry(sample: Sample) -> Entry {
     Place { kind: :gap, first: position, last: position }
   })
 
-  stitch = Stitch { symbol: sample.symbol, feet }
+  stitch = Stitch { symbol: sample.symbol, feet, grip: sample.grip }
   height = if sample.symbol.role() is :stitch { gauge.height(stitch) - 0.3 } else { 0.0 }
   spread = 0.7 / F64(max(sample.legs - 1, 1))
   placed = Placed {
@@ -60,8 +61,11 @@ fn meaning(sample: Sample) -> Text {
   match sample.symbol {
     :foundation | :chain => "chain (ch)"
     :chain_post(chains, kind) => "ch {chains}, counted as {kind.abbreviation}"
-    :post(kind) if sample.is_cluster => "cluster of {sample.legs} {kind.abbreviation}"
-    :post(kind) if sample.legs > 1 => "{sample.legs} {kind.abbreviation} worked together"
-    :post(kind) => "{kind.title} ({kind.abbreviation})"
+    :post(kind) => {
+      name = sample.grip.name_of(kind.abbreviation)
+      if sample.is_cluster { return "cluster of {sample.legs} {name}" }
+      if sample.legs > 1 { return "{sample.legs} {name} worked together" }
+      "{sample.grip.title}{kind.title} ({name})"
+    }
   }
 }

@@ -24,6 +24,7 @@ pub data Printout {
   groups: List<Group>,
   flag: Vector?,
   captions: List<Words>,
+  key: List<(Sign, Text)>,
 }
 
 pub fn read_page(page: Str) -> Printout {
@@ -49,7 +50,21 @@ pub fn read_page(page: Str) -> Printout {
   captions = header.lines()[3..].map(read_words)
     + footer.lines().filter(line => line.starts_with("<text ")).map(read_words)
   shift = point(blanks(lines[0], " transform=\"translate(_)\">")[0])
-  Printout { size: point(size), shift, groups, flag, captions }
+  Printout { size: point(size), shift, groups, flag, captions, key: read_key(footer) }
+}
+
+// A sample is only ever moved and enlarged, and its meaning is on the next line.
+fn read_key(footer: Str) -> List<(Sign, Text)> {
+  lines = footer.lines()
+  var key = List<(Sign, Text)>()
+  for index, line in lines {
+    if not line.starts_with("<g ") { continue }
+    found = blanks(line, "<g transform='translate(_) scale(_)' stroke='_' fill='none'>_")
+    if number(found[1]) <= 0.0 { panic("{line} is turned over") }
+    key.push((read_sign(found[3]), read_words(lines[index + 2]).text))
+  }
+
+  key
 }
 
 // Returns what stands in the text wherever the form has a "_".

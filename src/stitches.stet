@@ -11,13 +11,13 @@ pub table Kind  | abbreviation: Str | title: Str              | height: F64 | sl
 }
 
 // What a stitch's legs take hold of, in the place that they go into. Its name in a pattern has the
-// prefix and the suffix.
-pub table Grip | prefix: Str | suffix: Str {
-  plain        | ""          | ""
-  front_post   | "fp"        | ""
-  back_post    | "bp"        | ""
-  front_loop   | ""          | " flo"
-  back_loop    | ""          | " blo"
+// prefix and the suffix, and in a key it begins with the title.
+pub table Grip | prefix: Str | suffix: Str | title: Str {
+  plain        | ""          | ""          | ""
+  front_post   | "fp"        | ""          | "front post "
+  back_post    | "bp"        | ""          | "back post "
+  front_loop   | ""          | " flo"      | "front loop "
+  back_loop    | ""          | " blo"      | "back loop "
 }
 
 pub fn Grip.is_on_post(self) -> Bool { self is :front_post | :back_post }

@@ -3,8 +3,9 @@ import ./feet
 import ./model
 import ./network { Vector }
 import ./pattern
-import ./printout { Group, Printout, Shape, Words }
+import ./printout { Group, Printout, Shape, Sign, Words }
 import ./samples { Draft, Sample, Step }
+import ./stitches { Grip }
 import ./translation
 
 fn page_of(text: Str, is_left_handed: Bool = false) -> Text {
@@ -112,11 +113,14 @@ test "in each example's SVG, every foot points to its place" {
   feet.expect_feet(page, translation.rows_of(work), work.start.form() is :rounds)
 }
 
+fn places_of(made: model.Made) -> Int { made.feet.chunks_by(foot => foot).size }
+
 // The class of a stitch's path, and the shapes in it. Each leg of a post has a slash for each yarn
-// over, and they share one bar, but a single crochet only has a cross on each leg.
+// over, and they share one bar, but a single crochet only has a cross on each leg. A grip has
+// a mark for each place.
 fn standard_symbol(made: model.Made) -> Text {
   legs = made.feet.size
-  match made.symbol {
+  plain = match made.symbol {
     :foundation => "stitch oval"
     :chain => "chain oval"
     :chain_post(chains, _) => "stitch{" oval".repeat(chains)}"
@@ -126,6 +130,11 @@ fn standard_symbol(made: model.Made) -> Text {
     :post(:double) => "stitch{" stroke".repeat(2 * legs + 1)}"
     :post(:treble) => "stitch{" stroke".repeat(3 * legs + 1)}"
     :post(:double_treble) => "stitch{" stroke".repeat(4 * legs + 1)}"
+  }
+
+  match made.grip {
+    :plain | :front_post | :back_post => plain
+    :front_loop | :back_loop => plain + " stroke".repeat(places_of(made))
   }
 }
 
@@ -253,4 +262,83 @@ test "loops of chains arch away from the work, in rows and in rounds" {
 
 test "a ruffle with too many rows is still drawn" {
   expect page_of("Start: ch 9\nRows 1-33: 20 sc in next").count("class='stitch'") == 9 + 33 * 20
+}
+
+// Says what the mark at each of a stitch's feet looks like, with the stitch upright.
+fn facings(sign: Sign, legs: Int, places: Int) -> List<Text> {
+  starts = sign.shapes[..legs].map(leg => leg.points()[0])
+  up = (feet.head_of(sign) - starts[0].mix(starts[legs - 1], 0.5)).normalize_or_zero()
+  List.filled_by(places, index => match sign.shapes[sign.shapes.size - places + index] {
+    :curve(from, control, to) if (from.mix(to, 0.5) - starts[index]).length() < 20.0 => {
+      rise = (from.mix(to, 0.5) - control).dot(up)
+      if rise > 30.0 { "cup" } else if rise < -30.0 { "cap" } else { "flat" }
+    }
+    else => "nothing"
+  })
+}
+
+table standard_facing(grip: Grip) -> Str {
+  :front_loop => "cup"
+  :back_loop  => "cap"
+  else        => "nothing"
+}
+
+// Each gripped stitch faces as it should, and so does its own entry in the key, which has no
+// others.
+fn expect_front_is_not_back(page: Printout, rows: [model.Row]) {
+  var entries = Set<Text>()
+  for number, row in rows {
+    for index, made in row.made {
+      :post(kind) = made.symbol else continue
+      if not made.grip.is_in_loop() { continue }
+      (legs, places) = (made.feet.size, places_of(made))
+      name = samples.gripped_name(kind, 1, made.grip)
+      ending = match (legs, places) {
+        (1, _) => "({name})"
+        (_, 1) => "cluster of {legs} {name}"
+        else => "{legs} {name} worked together"
+      }
+
+      [(sample, meaning)] = page.key.filter(((_, text)) => text.ends_with(ending)) else {
+        panic("the key should have one entry for {ending}")
+      }
+
+      entries.add(meaning)
+      expected = List.filled(places, "{standard_facing(made.grip)}")
+      expect facings(page.groups[number].signs[index], legs, places) == expected
+      expect facings(sample, legs, places) == expected
+    }
+  }
+
+  for (_, meaning) in page.key {
+    expect entries.has(meaning) == ["flo", "blo"].any(word => meaning.contains(word))
+  }
+}
+
+test "front never reads as back, in the chart or its key" (sample: Sample) {
+  draft = model.fitted(sample.draft(), 3)
+  expected = model.outcome_of(draft) else panic("a fitted draft can be read")
+  page = printout.read_page(page_of(draft.text(), each(false, true)))
+  expect_front_is_not_back(page, expected.rows)
+}
+
+test "front never reads as back, in odd and even rows and all around a round" {
+  name = each("sc", "hdc", "dc", "tr", "dtr")
+  (front, back) = ("{name}_ flo", "{name}_ blo")
+  motif =
+    ["", " inc", "2tog", ""].flat_map(form => [front, back].map(one => one.replace("_", form)))
+  line = "[{motif.join(", ")}] x2"
+  work = fabric.work(
+    pattern.parse(
+      each(
+        "Start: ch 20\nRow 1: dc to end\nRows 2-3: {line}",
+        "Start: ring\nRound 1: 20 dc in ring\nRounds 2-3: {line}, join",
+      )
+    )
+  )
+
+  expect work.stop is none
+  page = printout.read_page(picture_of(work, each(false, true)))
+  expect_front_is_not_back(page, translation.rows_of(work))
+  feet.expect_feet(page, translation.rows_of(work), work.start.form() is :rounds)
 }

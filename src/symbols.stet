@@ -4,7 +4,7 @@ import ./gauge
 import ./hook { Place, Stitch }
 import ./layout { Placed }
 import ./network { Vector }
-import ./stitches { Kind }
+import ./stitches { Grip, Kind }
 
 // A line has two points, and a curve has its control point between them. An oval or a circle has
 // the two ends of its longest diameter, and a dot has its center.
@@ -16,19 +16,26 @@ const bar_width = 0.66
 const cross_width = 0.56
 const slash_spacing = 0.3
 const longest_oval = 1.1
+const arc_width = 0.44
+const arc_depth = 0.18
 
 // `along` is the way that the yarn runs past the stitch, and is as long as the room it has there.
 // A stitch's legs come first in its strokes, and each is drawn from its foot.
 pub fn draw(stitch: Stitch, placed: Placed, along: Vector) -> List<Stroke> {
   feet = List.filled_by(stitch.feet.size, index => {
-    lifted(placed.feet[index], placed.top, stitch.feet[index])
+    lifted(placed.feet[index], placed.top, stitch.feet[index], stitch.grip)
   })
 
   match stitch.symbol {
     :foundation | :chain => [oval(placed.top, along)]
     :chain_post(chains, _) => ovals_along(feet[0], feet[0].mix(placed.top, 0.5), placed.top, chains)
     :post(:slip) => [dot(placed.top)]
-    :post(kind) => post(kind, feet, placed.top, is_cluster: gauge.has_one_place(stitch))
+    :post(kind) => {
+      is_cluster = gauge.has_one_place(stitch)
+      grips = if is_cluster { feet[..1] } else { feet[..] }
+      post(kind, feet, placed.top, is_cluster)
+        + grips.flat_map(foot => grip_marks(stitch.grip, foot, upright(feet, placed.top)))
+    }
   }
 }
 
@@ -66,8 +73,9 @@ fn oval(center: Vector, room: Vector) -> Stroke {
 }
 
 // A foot stops just short of what it points to, so that the two symbols don't touch.
-fn lifted(foot: Vector, top: Vector, place: Place) -> Vector {
+fn lifted(foot: Vector, top: Vector, place: Place, grip: Grip) -> Vector {
   margin = match place.kind {
+    _ if grip.is_in_loop() => 0.4  // Its arc needs room too.
     :stitch | :ring => 0.3
     :chain | :space => 0.36
     :gap => 0.0
@@ -76,8 +84,12 @@ fn lifted(foot: Vector, top: Vector, place: Place) -> Vector {
   foot + (top - foot).normalize_or_zero().scale(min(margin, (top - foot).length() / 2.0))
 }
 
+fn upright(feet: [Vector], top: Vector) -> Vector {
+  (top - feet[0].mix(feet[feet.size - 1], 0.5)).normalize_or_zero()
+}
+
 fn post(kind: Kind, feet: [Vector], top: Vector, is_cluster: Bool) -> List<Stroke> {
-  up = (top - feet[0].mix(feet[feet.size - 1], 0.5)).normalize_or_zero()
+  up = upright(feet, top)
   var legs = List<Stroke>(), crossings = List<Stroke>()
   for index, foot in feet {
     bow = if is_cluster { F64(2 * index + 1 - feet.size) * gauge.cluster_leg_gap } else { 0.0 }
@@ -113,4 +125,19 @@ fn cross_marks(kind: Kind, center: Vector, up: Vector, size: F64) -> List<Stroke
     offset = (F64(index) - F64(kind.slashes - 1) / 2.0) * slash_spacing
     line_through(center + up.scale(offset), slash)
   })
+}
+
+fn grip_marks(grip: Grip, foot: Vector, up: Vector) -> List<Stroke> {
+  match grip {
+    :plain | :front_post | :back_post => []
+    :front_loop => [arc(foot - up.scale(0.12), up)]
+    :back_loop => [arc(foot, up.scale(-1.0))]
+  }
+}
+
+// An arc through `apex`, which is open toward `opening`.
+fn arc(apex: Vector, opening: Vector) -> Stroke {
+  half = leftward(opening).scale(arc_width / 2.0)
+  rise = opening.scale(arc_depth)
+  Stroke { figure: :curve, points: [apex + rise + half, apex - rise, apex + rise - half] }
 }
