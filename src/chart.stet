@@ -26,9 +26,10 @@ pub fn draw(work: Fabric, tiers: [Tier]) -> Drawing {
 
   claim (result.flag is none) == (work.stop is none)
 
-  var layers = List<Layer>()
+  var layers = List<Layer>(), drawn = List<Placed>()
   for number in 0..work.courses.size {
-    layers.push(Layer { number, glyphs: glyphs_of(work, tiers, number), label: none })
+    drawn = reaching_posts(work, number, tiers[number].stitches, below: drawn)
+    layers.push(Layer { number, glyphs: glyphs_of(work, tiers, number, drawn), label: none })
   }
 
   add_labels(edit layers, work, tiers)
@@ -56,14 +57,14 @@ fn hook_position(tiers: [Tier]) -> Vector {
   Vector.zero()
 }
 
-fn glyphs_of(work: Fabric, tiers: [Tier], number: Int) -> List<Glyph> {
+fn glyphs_of(work: Fabric, tiers: [Tier], number: Int, drawn: [Placed]) -> List<Glyph> {
   claim stitches_in(result) == work.courses[number].count()
 
   course = work.courses[number]
   placed = tiers[number].stitches
   var glyphs = List.filled_by(course.stitches.size, index => {
     stitch = course.stitches[index]
-    glyph(stitch.symbol.role(), symbols.draw(stitch, placed[index], yarn_at(tiers[number], index)))
+    glyph(stitch.symbol.role(), symbols.draw(stitch, drawn[index], yarn_at(tiers[number], index)))
   })
 
   if number == 0 {
@@ -80,6 +81,22 @@ fn glyphs_of(work: Fabric, tiers: [Tier], number: Int) -> List<Glyph> {
   }
 
   glyphs
+}
+
+// Moves the feet of a course's post stitches down from the heads of the stitches below to their
+// posts, as those are drawn.
+fn reaching_posts(work: Fabric, number: Int, placed: [Placed], below: [Placed]) -> List<Placed> {
+  List.filled_by(placed.size, index => {
+    stitch = work.courses[number].stitches[index]
+    if not stitch.grip.is_on_post() { return placed[index] }
+    course = work.courses[number - 1]
+    feet = stitch.feet.map(place => {
+      under = course.index_at(place.first, work.start.form())
+      symbols.post_of(course.stitches[under], below[under])
+    })
+
+    Placed { ..placed[index], feet }
+  })
 }
 
 // Returns the direction of the yarn at a top, with the length of its shorter link.

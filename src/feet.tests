@@ -76,6 +76,15 @@ fn targets_of(place: Foot, below: Group, is_round: Bool) -> List<Vector> {
   }
 }
 
+// A leg that goes around a post ends on it, below its head, and the hook is all that goes farther.
+fn ends_on_post(leg: Leg, below: Sign, legs: Int) -> Bool {
+  head = head_of(below)
+  down = leg_of(below, 0).foot.mix(leg_of(below, legs - 1).foot, 0.5) - head
+  (leg.foot - head).dot(down) > 0.0
+    and between(head, head + down.normalize_or_zero().scale(reach))
+      .any(target => (leg.foot - target).length() < tolerance)
+}
+
 // A dot has no leg, so it has to lie nearer than a dot over the next stitch could.
 fn lies_by(dot: Sign, targets: [Vector]) -> Bool {
   dot.shapes is [:circle(center, _)] and targets.any(target => (center - target).length() < 95.0)
@@ -89,6 +98,9 @@ pub fn expect_feet(page: Printout, rows: [Row], is_round: Bool) {
         targets = targets_of(place, below, is_round)
         if made.symbol is :post(:slip) {
           expect lies_by(signs[index], targets)
+        } else if made.grip.is_on_post() and place is :stitch(under) {
+          legs = rows[number - 1].made[under].feet.size
+          expect ends_on_post(leg_of(signs[index], leg), below.signs[under], legs)
         } else {
           expect targets.any(target => points_to(leg_of(signs[index], leg), target))
         }

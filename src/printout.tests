@@ -7,6 +7,7 @@ pub type Shape =
   | line(from: Vector, to: Vector)
   | curve(from: Vector, control: Vector, to: Vector)
   | oval(from: Vector, to: Vector, half_width: F64)
+  | hook(from: Vector, dip: Vector, turn: Vector, tip: Vector)
   | circle(center: Vector, radius: F64)
 
 // One symbol. Its class is "stitch", "chain", "slip" or "extra".
@@ -113,6 +114,12 @@ fn read_shape(path: Str) -> Shape {
     return :curve(point(found[0]), point("{found[1]} {found[2]}"), point(found[3]))
   }
 
+  if path.contains("C") {
+    found = blanks(path, "_C_ _ _ _ _ _")
+    [dip, turn, tip] = found[1..].chunks(2).map(pair => point(pair.join(" "))) else panic("no hook")
+    return :hook(point(found[0]), dip, turn, tip)
+  }
+
   // Two like arcs only make one ellipse if its long axis joins their ends.
   [start, long, short, degrees, end, back] = blanks(path, "_A_ _ _ 0 0 _A_Z") else panic("no arcs")
   (from, to) = (point(start), point(end))
@@ -132,6 +139,7 @@ pub fn Shape.points(self) -> List<Vector> {
   match self {
     :line(from, to) | :oval(from, to, _) => [from, to]
     :curve(from, control, to) => [from, control, to]
+    :hook(from, dip, turn, tip) => [from, dip, turn, tip]
     :circle(center, _) => [center]
   }
 }

@@ -200,6 +200,8 @@ fn outline(mark: Mark) -> Text {
   match mark.figure {
     :line => "M{pair(from)}L{pair(to)}"
     :curve => "M{pair(from)}Q{pair(mark.points[1])} {pair(to)}"
+    :front_hook => hook(from, to, 1)
+    :back_hook => hook(from, to, -1)
     :circle => ellipse(from, to, 1.0)
     :oval => ellipse(from, to, 0.48)
     :dot => ellipse(
@@ -208,6 +210,19 @@ fn outline(mark: Mark) -> Text {
       1.0,
     )
   }
+}
+
+// Curls on from the end of a leg, to its left if `side` is 1 and to its right if that's -1.
+fn hook(end: Point, above: Point, side: Int) -> Text {
+  (x, y) = (above.x - end.x, above.y - end.y)
+  at = [(0, -3), (4, -3), (4, 1)].map(((across, up)) => {
+    pair(Point {
+      x: end.x + (up * x + side * across * y) / 4,
+      y: end.y + (up * y - side * across * x) / 4,
+    })
+  })
+
+  "M{pair(end)}C{at.join(" ")}"
 }
 
 fn pair(point: Point) -> Text { "{point.x} {point.y}" }

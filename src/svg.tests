@@ -53,7 +53,17 @@ fn flipped_shape(shape: Shape) -> Shape {
     :curve(from, control, to) => :curve(flipped(from), flipped(control), flipped(to))
     :oval(from, to, half_width) => :oval(flipped(from), flipped(to), half_width)
     :circle(center, radius) => :circle(flipped(center), radius)
+    :hook(from, dip, _, _) => :line(flipped(from), flipped(dip))
   }
+}
+
+// A hook isn't reversed, so only where it starts and the way that it sets off have a mirror image.
+fn without_curl(shape: Shape) -> Shape {
+  if shape is :hook(from, dip, _, _) { :line(from, dip) } else { shape }
+}
+
+fn changed_signs(group: Group, change: fn(Shape) -> Shape) -> List<Sign> {
+  group.signs.map(sign => Sign { ..sign, shapes: sign.shapes.map(change) })
 }
 
 fn flipped_label(label: Words) -> Words {
@@ -71,9 +81,12 @@ fn expect_mirror_images(text: Str) {
   left = printout.read_page(page_of(text, is_left_handed: true))
   expect left.groups.size == right.groups.size and left.flag == right.flag.map(flipped)
   for number, group in right.groups {
-    signs =
-      group.signs.map(sign => printout.Sign { ..sign, shapes: sign.shapes.map(flipped_shape) })
-    expect left.groups[number] == Group { ..group, signs, label: group.label.map(flipped_label) }
+    other = left.groups[number]
+    expect Group { ..other, signs: changed_signs(other, without_curl) } == Group {
+      ..group,
+      signs: changed_signs(group, flipped_shape),
+      label: group.label.map(flipped_label),
+    }
   }
 
   var captions = left.captions.map(words => words.text)
@@ -133,7 +146,8 @@ fn standard_symbol(made: model.Made) -> Text {
   }
 
   match made.grip {
-    :plain | :front_post | :back_post => plain
+    :plain => plain
+    :front_post | :back_post => plain + " hook".repeat(places_of(made))
     :front_loop | :back_loop => plain + " stroke".repeat(places_of(made))
   }
 }
@@ -154,6 +168,7 @@ fn described(sign: printout.Sign) -> Text {
     :line(_, _) | :curve(_, _, _) => " stroke"
     :oval(_, _, _) => " oval"
     :circle(_, _) => " dot"
+    :hook(_, _, _, _) => " hook"
   })
 
   "{sign.class}{shapes.join("")}"
@@ -273,6 +288,14 @@ fn facings(sign: Sign, legs: Int, places: Int) -> List<Text> {
       rise = (from.mix(to, 0.5) - control).dot(up)
       if rise > 30.0 { "cup" } else if rise < -30.0 { "cap" } else { "flat" }
     }
+    :hook(from, dip, _, tip) if from == starts[index] => {
+      leg = (feet.head_of(sign) - from).normalize_or_zero()
+      if (dip - from).dot(leg) > -20.0 { return "no curl" }
+
+      // The page's y points down, so this is positive for a tip to the left of the leg.
+      across = (tip - from).cross(leg)
+      if across > 30.0 { "opens left" } else if across < -30.0 { "opens right" } else { "shut" }
+    }
     else => "nothing"
   })
 }
@@ -280,7 +303,9 @@ fn facings(sign: Sign, legs: Int, places: Int) -> List<Text> {
 table standard_facing(grip: Grip) -> Str {
   :front_loop => "cup"
   :back_loop  => "cap"
-  else        => "nothing"
+  :front_post => "opens left"
+  :back_post  => "opens right"
+  :plain      => "nothing"
 }
 
 // Each gripped stitch faces as it should, and so does its own entry in the key, which has no
@@ -290,7 +315,7 @@ fn expect_front_is_not_back(page: Printout, rows: [model.Row]) {
   for number, row in rows {
     for index, made in row.made {
       :post(kind) = made.symbol else continue
-      if not made.grip.is_in_loop() { continue }
+      if made.grip is :plain { continue }
       (legs, places) = (made.feet.size, places_of(made))
       name = samples.gripped_name(kind, 1, made.grip)
       ending = match (legs, places) {
@@ -311,7 +336,7 @@ fn expect_front_is_not_back(page: Printout, rows: [model.Row]) {
   }
 
   for (_, meaning) in page.key {
-    expect entries.has(meaning) == ["flo", "blo"].any(word => meaning.contains(word))
+    expect entries.has(meaning) == ["flo", "blo", "fp", "bp"].any(word => meaning.contains(word))
   }
 }
 
@@ -324,7 +349,7 @@ test "front never reads as back, in the chart or its key" (sample: Sample) {
 
 test "front never reads as back, in odd and even rows and all around a round" {
   name = each("sc", "hdc", "dc", "tr", "dtr")
-  (front, back) = ("{name}_ flo", "{name}_ blo")
+  (front, back) = each(("{name}_ flo", "{name}_ blo"), ("fp{name}_", "bp{name}_"))
   motif =
     ["", " inc", "2tog", ""].flat_map(form => [front, back].map(one => one.replace("_", form)))
   line = "[{motif.join(", ")}] x2"
@@ -341,4 +366,12 @@ test "front never reads as back, in odd and even rows and all around a round" {
   page = printout.read_page(picture_of(work, each(false, true)))
   expect_front_is_not_back(page, translation.rows_of(work))
   feet.expect_feet(page, translation.rows_of(work), work.start.form() is :rounds)
+}
+
+test "a front hook's tip is on the left of the page in an upright row, for either hand" {
+  text = "Start: ch 1\nRow 1: dc\nRows 2-3: fpdc"
+  page = printout.read_page(page_of(text, each(false, true)))
+  expect page.groups[each(2, 3)].signs[0].shapes.last() is some(:hook(from, dip, _, tip))
+    and tip.x < from.x - 30.0
+    and dip.y > from.y
 }

@@ -7,8 +7,10 @@ import ./network { Vector }
 import ./stitches { Grip, Kind }
 
 // A line has two points, and a curve has its control point between them. An oval or a circle has
-// the two ends of its longest diameter, and a dot has its center.
-pub type Figure = line | curve | oval | circle | dot
+// the two ends of its longest diameter, and a dot has its center. A hook has the end of its leg,
+// and a point that's its own width up that leg. Like a letter, it has no point that says which way
+// it faces, so mirroring its points can't reverse it.
+pub type Figure = line | curve | oval | circle | dot | front_hook | back_hook
 
 pub data Stroke { figure: Figure, points: List<Vector> }
 
@@ -18,6 +20,7 @@ const slash_spacing = 0.3
 const longest_oval = 1.1
 const arc_width = 0.44
 const arc_depth = 0.18
+const hook_width = 0.36
 
 // `along` is the way that the yarn runs past the stitch, and is as long as the room it has there.
 // A stitch's legs come first in its strokes, and each is drawn from its foot.
@@ -33,10 +36,18 @@ pub fn draw(stitch: Stitch, placed: Placed, along: Vector) -> List<Stroke> {
     :post(kind) => {
       is_cluster = gauge.has_one_place(stitch)
       grips = if is_cluster { feet[..1] } else { feet[..] }
-      post(kind, feet, placed.top, is_cluster)
-        + grips.flat_map(foot => grip_marks(stitch.grip, foot, upright(feet, placed.top)))
+      post(kind, stitch.grip, feet, placed.top, is_cluster) + grips.flat_map(
+        foot => grip_marks(stitch.grip, foot, placed.top, upright(feet, placed.top))
+      )
     }
   }
+}
+
+// Where a leg ends that goes around a stitch's post. Its hook is then under the bar and over any
+// slash. A single crochet has no bar, and its cross is higher.
+pub fn post_of(stitch: Stitch, placed: Placed) -> Vector {
+  depth = if stitch.symbol is :post(:single) { 0.03 } else { 0.3 }
+  placed.top - upright(placed.feet, placed.top).scale(depth)
 }
 
 pub fn dot(center: Vector) -> Stroke { Stroke { figure: :dot, points: [center] } }
@@ -75,6 +86,7 @@ fn oval(center: Vector, room: Vector) -> Stroke {
 // A foot stops just short of what it points to, so that the two symbols don't touch.
 fn lifted(foot: Vector, top: Vector, place: Place, grip: Grip) -> Vector {
   margin = match place.kind {
+    _ if grip.is_on_post() => 0.0
     _ if grip.is_in_loop() => 0.4  // Its arc needs room too.
     :stitch | :ring => 0.3
     :chain | :space => 0.36
@@ -88,7 +100,7 @@ fn upright(feet: [Vector], top: Vector) -> Vector {
   (top - feet[0].mix(feet[feet.size - 1], 0.5)).normalize_or_zero()
 }
 
-fn post(kind: Kind, feet: [Vector], top: Vector, is_cluster: Bool) -> List<Stroke> {
+fn post(kind: Kind, grip: Grip, feet: [Vector], top: Vector, is_cluster: Bool) -> List<Stroke> {
   up = upright(feet, top)
   var legs = List<Stroke>(), crossings = List<Stroke>()
   for index, foot in feet {
@@ -102,7 +114,10 @@ fn post(kind: Kind, feet: [Vector], top: Vector, is_cluster: Bool) -> List<Strok
       }
     )
     share = if feet.size > 1 and not is_cluster { 0.4 } else { 0.52 }
-    center = on_curve(foot, control, top, share)
+    var center = on_curve(foot, control, top, share)
+
+    // A leg that reaches down to a post is still crossed about where its neighbors are.
+    if grip.is_on_post() { center += (top - foot).normalize_or_zero().scale(0.24) }
     size = if feet.size > 1 { 0.7 } else { 1.0 }
     crossings.append(cross_marks(kind, center, (top - foot).normalize_or_zero(), size))
   }
@@ -127,9 +142,12 @@ fn cross_marks(kind: Kind, center: Vector, up: Vector, size: F64) -> List<Stroke
   })
 }
 
-fn grip_marks(grip: Grip, foot: Vector, up: Vector) -> List<Stroke> {
+fn grip_marks(grip: Grip, foot: Vector, top: Vector, up: Vector) -> List<Stroke> {
+  shank = [foot, foot + (top - foot).normalize_or_zero().scale(hook_width)]
   match grip {
-    :plain | :front_post | :back_post => []
+    :plain => []
+    :front_post => [Stroke { figure: :front_hook, points: shank }]
+    :back_post => [Stroke { figure: :back_hook, points: shank }]
     :front_loop => [arc(foot - up.scale(0.12), up)]
     :back_loop => [arc(foot, up.scale(-1.0))]
   }
