@@ -35,10 +35,7 @@ pub fn Course.count(self) -> Int { @stitches.count(stitch => stitch.symbol.role(
 fn Course.size(self) -> Int {
   claim result == size_of(self)
 
-  made = @stitches.sum(stitch => {
-    if stitch.symbol is :chain_post(chains, _) { chains } else { max(stitch.feet.size, 1) }
-  })
-
+  made = @stitches.sum(stitch => stitch.symbol.size(stitch.feet.size))
   @travel.size + @chains_before + made + @chains_after
 }
 

@@ -17,6 +17,12 @@ fn middle_of(shape: Shape) -> Vector {
 // Chains that stand in for a stitch are its leg. A chain's or a dot's leg has no length.
 fn leg_of(sign: Sign, leg: Int) -> Leg {
   if sign.shapes[leg] is :line(foot, top) | :curve(foot, _, top) { return Leg { foot, top } }
+  if sign.shapes[leg] is :bow(foot, _, _, top) {
+    // A popcorn's legs end under its cap, and its head is on the far side of that.
+    :oval(from, to, _) = sign.shapes[sign.shapes.size - 1] else return Leg { foot, top }
+    return Leg { foot, top: from + to - top }
+  }
+
   (first, last) = (middle_of(sign.shapes[0]), middle_of(sign.shapes[sign.shapes.size - 1]))
   half_link = (last - first).scale(0.5 / F64(max(sign.shapes.size - 1, 1)))
   Leg { foot: first - half_link, top: last + half_link }

@@ -3,6 +3,7 @@ import math { tau }
 import ./fabric { Course }
 import ./hook { Place, Stitch }
 import ./pattern { Start }
+import ./stitches { Kind }
 
 // Where a leg stands along the course below, as a position that may fall between two stitches,
 // and how far it leans forward, in radians.
@@ -11,11 +12,17 @@ pub data Leg { place: Place, position: F64, lean: F64 }
 const widest_lean = 1.35
 pub const cluster_leg_gap = 0.36
 
+// A puff's or a popcorn's width is less than `give`. Otherwise each row of them would count as a
+// ruffle, and a blanket of such rows would flare and fold.
+const plump_width = 1.2
+const plump_width_in_fan = 1.7
+
 // A chain has no height of its own.
 pub fn height(stitch: Stitch) -> F64 {
   match stitch.symbol {
     :foundation | :chain => 0.0
     :post(kind) | :chain_post(_, kind) => kind.height
+    :puff | :popcorn => Kind.double.height
   }
 }
 
@@ -23,15 +30,22 @@ pub fn has_one_place(stitch: Stitch) -> Bool {
   stitch.feet.size > 0 and stitch.feet[0] == stitch.feet[stitch.feet.size - 1]
 }
 
-// A cluster's legs bow outward, so it's wider than one stitch.
+// A cluster's legs bow outward, so it's wider than one stitch, and so is a puff or a popcorn.
 pub fn width(stitch: Stitch) -> F64 {
+  if stitch.symbol is :puff | :popcorn { return plump_width }
   if has_one_place(stitch) { 1.0 + 0.6 * cluster_leg_gap * F64(stitch.feet.size - 1) } else { 1.0 }
+}
+
+// The stitches of a fan are closer at their middles than at their tops.
+fn width_in_fan(stitch: Stitch) -> F64 {
+  if stitch.symbol is :puff | :popcorn { plump_width_in_fan } else { width(stitch) }
 }
 
 // Returns the distance between the tops of two neighbors that stand `pitch` times their widths
 // apart.
-fn link_length(a: Stitch, b: Stitch, pitch: F64) -> F64 {
-  across = pitch * (width(a) + width(b)) / 2.0
+fn link_length(a: Stitch, b: Stitch, pitch: F64, is_in_fan: Bool) -> F64 {
+  widths = if is_in_fan { width_in_fan(a) + width_in_fan(b) } else { width(a) + width(b) }
+  across = pitch * widths / 2.0
   rise = if a.feet.is_empty() or b.feet.is_empty() { 0.0 } else { height(a) - height(b) }
   (across * across + rise * rise).sqrt()
 }
@@ -74,7 +88,9 @@ fn fan_legs(fan: [Stitch]) -> List<List<Leg>> {
   place = fan[0].feet[0]
   var offsets: List<F64> = [0.0]
   for index in 1..fan.size {
-    offsets.push(offsets[index - 1] + (width(fan[index - 1]) + width(fan[index])) / 2.0)
+    offsets.push(
+      offsets[index - 1] + (width_in_fan(fan[index - 1]) + width_in_fan(fan[index])) / 2.0
+    )
   }
 
   half = offsets[fan.size - 1] / 2.0
@@ -200,7 +216,7 @@ fn spread(stitches: [Stitch], count: Size, pitch: F64) -> List<F64> {
       (pitch * F64(count) - fan_pitch * inside) / (F64(count) - inside)
     }
 
-    link_length(stitches[index], stitches[(index + 1) % stitches.size], own)
+    link_length(stitches[index], stitches[(index + 1) % stitches.size], own, in_fans[index])
   })
 }
 

@@ -343,8 +343,7 @@ fn Hook.check_grip(self, grip: Grip, place: Place, instruction: Instruction) {
 
 // This comes before the stitches are made, since they might not even fit in memory.
 fn Hook.make_room(edit self, piece: Piece) {
-  size = if piece.symbol is :chain_post(chains, _) { chains } else { piece.legs }
-  @room = Size.of(@room - piece.count * size) else fail Full {}
+  @room = Size.of(@room - piece.count * piece.symbol.size(piece.legs)) else fail Full {}
 }
 
 fn Hook.use_space_of(edit self, place: Place) {

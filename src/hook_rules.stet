@@ -270,16 +270,22 @@ spec fn written_in(piece: Piece) -> Int {
   if counts(piece.symbol) { piece.count } else { 0 }
 }
 
-// Each stitch, slip stitch and chain counts one toward a chart's size, and so does each leg.
-spec fn size_of(stitch: Stitch) -> Int {
-  if stitch.symbol is :chain_post(chains, _) { chains } else { max(stitch.feet.size, 1) }
+// Each stitch, slip stitch and chain counts one toward a chart's size, and so does each leg. A
+// puff counts three, and a popcorn five.
+spec fn size_with(symbol: Symbol, legs: Int) -> Int {
+  match symbol {
+    :chain_post(chains, _) => chains
+    :puff => 3
+    :popcorn => 5
+    else => legs
+  }
 }
+
+spec fn size_of(stitch: Stitch) -> Int { size_with(stitch.symbol, max(stitch.feet.size, 1)) }
 
 pub spec fn total_size(made: [Stitch]) -> Int { made.sum(size_of) }
 
-spec fn size_of_piece(piece: Piece) -> Int {
-  piece.count * if piece.symbol is :chain_post(chains, _) { chains } else { piece.legs }
-}
+spec fn size_of_piece(piece: Piece) -> Int { piece.count * size_with(piece.symbol, piece.legs) }
 
 // The size of what an instruction makes, unless it's a repeat.
 spec fn room_for(instruction: Instruction) -> Int? {

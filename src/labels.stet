@@ -38,14 +38,20 @@ fn are_stacked(tiers: [Tier]) -> Bool {
 fn ink_of(layer: Layer) -> List<Point> {
   var ink = List<Point>()
   for mark in layer.glyphs.flat_map(symbol => symbol.marks) {
-    (first, last) = (mark.points[0], mark.points[mark.points.size - 1])
-    for step in 0..=4 {
-      x = first.x + (last.x - first.x) * step / 4
-      ink.push(Point { x, y: first.y + (last.y - first.y) * step / 4 })
-    }
+    add_ink(edit ink, mark.points[0], mark.points[mark.points.size - 1])
+
+    // The leg of a puff or a popcorn bulges nearly as far as its control points.
+    if mark.points is [_, low, high, _] { add_ink(edit ink, low, high) }
   }
 
   ink
+}
+
+fn add_ink(edit ink: List<Point>, first: Point, last: Point) {
+  for step in 0..=4 {
+    x = first.x + (last.x - first.x) * step / 4
+    ink.push(Point { x, y: first.y + (last.y - first.y) * step / 4 })
+  }
 }
 
 data Extent { left: Int, right: Int }

@@ -61,6 +61,8 @@ fn meaning(sample: Sample) -> Text {
   match sample.symbol {
     :foundation | :chain => "chain (ch)"
     :chain_post(chains, kind) => "ch {chains}, counted as {kind.abbreviation}"
+    :puff => "puff stitch (puff)"
+    :popcorn => "popcorn of 5 dc (popcorn)"
     :post(kind) => {
       name = sample.grip.name_of(kind.abbreviation)
       if sample.is_cluster { return "cluster of {sample.legs} {name}" }

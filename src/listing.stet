@@ -52,6 +52,8 @@ fn abbreviation(stitch: Stitch) -> Text {
     :chain_post(chains, kind) => "ch {chains} as {kind.abbreviation}"
     :post(kind) if stitch.feet.size > 1 => "{kind.abbreviation}{stitch.feet.size}tog"
     :post(kind) => kind.abbreviation
+    :puff => "puff"
+    :popcorn => "popcorn"
   }
 }
 

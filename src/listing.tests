@@ -40,6 +40,8 @@ fn expected_lines(row: Row, below: Row) -> List<Text> {
       :post(kind) => lines.push(
         "  {name}: {samples.gripped_name(kind, made.feet.size, made.grip)} {way} {places}"
       )
+      :puff => lines.push("  {name}: puff in {places}")
+      :popcorn => lines.push("  {name}: popcorn in {places}")
       :chain_post(count, kind) =>
         lines.push("  {name}: ch {count} as {kind.abbreviation} in {places}")
       :chain | :foundation => if index == 0 or name != name_at(row, index - 1) {

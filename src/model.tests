@@ -51,6 +51,8 @@ pub fn Row.size(self) -> Int {
       :foundation | :chain => 1
       :chain_post(chains, _) => chains
       :post(_) => made.feet.size
+      :puff => 3
+      :popcorn => 5
     }
   }
 
@@ -115,6 +117,7 @@ fn spot_of(step: Step) -> Spot? {
     :fan(_, _, spot) | :cluster(_, spot) | :corner(_, spot) => spot
     :plain(_, _) | :increase | :together(_) | :standing_chain(_) | :skip(_) => :next
     :gripped(stitches) => stitches.spot else :next
+    :bobbles(_, _, spot) => spot else :next
     :skip_chains(_) => :chain
     :skip_spaces(_) => :space
     :chains(_) | :repeat(_, _) => none
@@ -309,14 +312,12 @@ fn Hands.work(edit self, step: Step, column: Int) fails Halt {
       @make(1, :post(:half_double), [foot, foot])
     }
     :gripped(Gripped { count, kind, legs, grip, spot }) => {
-      feet = if spot is some(given) {
-        List.filled(count * legs, @aim(given))
-      } else {
-        @use_up(count * legs, :next)
-      }
-
+      feet = @feet_for(count * legs, spot)
       for foot in feet { @take_hold(grip, foot) }
       for own in feet.chunks(legs) { @make(1, :post(kind), own, grip) }
+    }
+    :bobbles(count, bobble, spot) => for foot in @feet_for(count, spot) {
+      @make(1, if bobble is :puff { :puff } else { :popcorn }, [foot])
     }
     :standing_chain(count) => @make(1, :chain_post(count + 1, :double), [@aim(:next)])
     :skip(count) => _ = @use_up(count, :next)
@@ -345,6 +346,10 @@ fn Hands.is_done(self, repeat: Step, ending: Ending, passes: Int) -> Bool {
   }
 
   @offers(starts_in(repeat) else panic("it was readable")).is_empty()
+}
+
+fn Hands.feet_for(edit self, count: Int, spot: Spot?) -> List<Foot> {
+  if spot is some(given) { List.filled(count, @aim(given)) } else { @use_up(count, :next) }
 }
 
 fn Hands.take_hold(self, grip: Grip, foot: Foot) {

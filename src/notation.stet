@@ -187,7 +187,8 @@ fn read_simple(edit input: Scanner) -> Action {
   }
 
   if eat_any(edit input, ["dec"]) {
-    return :along(with_loop(edit input, Piece { ..piece, legs: 2 }))
+    decrease = together(input, piece, 2, start)
+    return :along(with_loop(edit input, decrease))
   }
 
   if named is none {
@@ -195,13 +196,27 @@ fn read_simple(edit input: Scanner) -> Action {
   }
 
   number = read_count(edit input) else return placed(edit input, piece)
-  if eat_any(edit input, ["tog"]) { return placed(edit input, Piece { ..piece, legs: number }) }
+  if eat_any(edit input, ["tog"]) {
+    joined = together(input, piece, number, start)
+    return placed(edit input, joined)
+  }
+
   if leading is not none { fail input.error_at(start, "this stitch has two counts") }
   placed(edit input, Piece { ..piece, count: number })
 }
 
+fn together(input: Scanner, piece: Piece, legs: Count, start: Size) -> Piece {
+  if piece.symbol is :puff | :popcorn {
+    fail input.error_at(start, "puffs and popcorns can't be worked together")
+  }
+
+  Piece { ..piece, legs }
+}
+
 // Reads a stitch's name, with any "fp" or "bp" before it.
 fn read_stitch(edit input: Scanner) -> Piece? {
+  if eat_any(edit input, ["puff"]) { return Piece { symbol: :puff } }
+  if eat_any(edit input, ["popcorn"]) { return Piece { symbol: :popcorn } }
   start = next_offset(edit input)
   grip: Grip = if input.eat("fp") {
     :front_post

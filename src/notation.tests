@@ -48,8 +48,21 @@ test "post stitches and single loops" {
     == :into(:next(:chain), [Piece { symbol: dc, legs: 3, grip: :back_loop }])
 }
 
+test "a puff or a popcorn goes wherever a dc could" {
+  (name, symbol) = each(("puff", Symbol.puff), ("popcorn", Symbol.popcorn))
+  expect action_of("2 {name}") == :along(Piece { symbol, count: 2 })
+  expect action_of("{name} in sp") == :into(:next(:space), [Piece { symbol }])
+  expect action_of("{name} inc") == :into(:next(:stitch), [Piece { symbol, count: 2 }])
+}
+
 test "other mixtures can't be read" {
   mixture = each(
+    "puff blo",
+    "popcorn inc flo",
+    "fppuff",
+    "puff1tog",
+    "popcorn dec",
+    "ch 3 as puff",
     "fpinc",
     "fp dec",
     "fpch 2",
@@ -80,10 +93,11 @@ test "repeats nest, and each instruction knows where it's written" {
 }
 
 test mistake_in {
-  "sc, puff"                => "5: expected a stitch, such as ch, sc, hdc, dc or tr"
+  "sc, bobble"              => "5: expected a stitch, such as ch, sc, hdc, dc or tr"
   "2 fpsl st"               => "3: \"fp\" only goes before sc, hdc, dc, tr or dtr"
   "fpdc blo"                => "6: only a plain sc, hdc, dc, tr or dtr can go in a single loop"
   "sl st blo"               => "7: only a plain sc, hdc, dc, tr or dtr can go in a single loop"
+  "puff2tog"                => "1: puffs and popcorns can't be worked together"
   "0 sc"                    => "1: a number has to be from 1 to 1,000,000,000"
   "ch 99999999999999999999" => "4: a number has to be from 1 to 1,000,000,000"
   "2 sc 3"                  => "1: this stitch has two counts"

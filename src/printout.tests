@@ -7,6 +7,7 @@ pub type Shape =
   | line(from: Vector, to: Vector)
   | curve(from: Vector, control: Vector, to: Vector)
   | oval(from: Vector, to: Vector, half_width: F64)
+  | bow(from: Vector, low: Vector, high: Vector, to: Vector)
   | hook(from: Vector, dip: Vector, turn: Vector, tip: Vector)
   | circle(center: Vector, radius: F64)
 
@@ -116,8 +117,15 @@ fn read_shape(path: Str) -> Shape {
 
   if path.contains("C") {
     found = blanks(path, "_C_ _ _ _ _ _")
-    [dip, turn, tip] = found[1..].chunks(2).map(pair => point(pair.join(" "))) else panic("no hook")
-    return :hook(point(found[0]), dip, turn, tip)
+    from = point(found[0])
+    [a, b, to] = found[1..].chunks(2).map(pair => point(pair.join(" "))) else panic("no curve")
+
+    // Only a hook sets off away from where it ends.
+    return if (a - from).dot(to - from) < 0.0 {
+      :hook(from, a, b, to)
+    } else {
+      :bow(from, a, b, to)
+    }
   }
 
   // Two like arcs only make one ellipse if its long axis joins their ends.
@@ -139,7 +147,7 @@ pub fn Shape.points(self) -> List<Vector> {
   match self {
     :line(from, to) | :oval(from, to, _) => [from, to]
     :curve(from, control, to) => [from, control, to]
-    :hook(from, dip, turn, tip) => [from, dip, turn, tip]
+    :bow(from, a, b, to) | :hook(from, a, b, to) => [from, a, b, to]
     :circle(center, _) => [center]
   }
 }

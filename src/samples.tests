@@ -18,6 +18,8 @@ pub type Ending = times(Few) | to_end | to_last(Few)
 pub data Gripped { count: Few, kind: Counted, legs: Few, grip: Grip, spot: Spot? }
 pub type Counted = Kind where it is not :slip
 
+pub type Bobble = puff | popcorn
+
 pub type Step =
   | plain(Few, Kind)
   | fan(Few, Kind, Spot)
@@ -26,6 +28,7 @@ pub type Step =
   | cluster(Few, Spot)
   | corner(Few, Spot)
   | gripped(Gripped)
+  | bobbles(Few, Bobble, Spot?)
   | standing_chain(Few)
   | skip(Few)
   | skip_chains(Few)
@@ -94,6 +97,7 @@ fn put_in_ring(step: Step) -> Step {
     :together(count) | :cluster(count, _) => :cluster(count, :ring)
     :corner(count, _) | :skip_spaces(count) => :corner(count, :ring)
     :gripped(stitches) => :gripped(Gripped { ..stitches, spot: :ring })
+    :bobbles(count, bobble, _) => :bobbles(count, bobble, :ring)
     :increase | :skip(_) | :skip_chains(_) => :fan(3, :double, :ring)
     :repeat(body, ending) =>
       :repeat(body.map(put_in_ring), if ending is :times(_) { ending } else { :times(3) })
@@ -133,6 +137,7 @@ pub fn words(step: Step) -> Text {
     :corner(count, spot) => "(2 dc, ch {count}, hdc2tog) {spot.words}"
     :gripped(Gripped { count, kind, legs, grip, spot }) =>
       at_spot("{count} {gripped_name(kind, legs, grip)}", spot)
+    :bobbles(count, bobble, spot) => at_spot("{count} {bobble.name}", spot)
     :standing_chain(count) => "ch {count + 1} as dc"
     :skip(count) => "skip {count}"
     :skip_chains(count) => "skip {count} ch"

@@ -35,6 +35,8 @@ pub type Symbol =
   | chain
   | post(Kind)
   | chain_post(Count, Kind)  // chains that stand in for a stitch, as in "ch 3 as dc"
+  | puff
+  | popcorn
 
 // What a symbol is to the round above it. Only a `stitch` is part of a round's count.
 pub type Role = stitch | chain | slip
@@ -43,7 +45,17 @@ pub fn Symbol.role(self) -> Role {
   match self {
     :chain => :chain
     :post(:slip) => :slip
-    :foundation | :post(_) | :chain_post(_, _) => :stitch
+    :foundation | :post(_) | :chain_post(_, _) | :puff | :popcorn => :stitch
+  }
+}
+
+// What a symbol with this many legs counts toward a chart's size. A chain has none.
+pub fn Symbol.size(self, legs: Size) -> Size {
+  match self {
+    :foundation | :chain | :post(_) => max(legs, 1)
+    :chain_post(chains, _) => chains
+    :puff => 3
+    :popcorn => 5
   }
 }
 

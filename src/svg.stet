@@ -5,6 +5,7 @@ import ./drawing { Drawing, Glyph, Label, Layer, Mark, Point }
 import ./fabric { Fabric }
 import ./layout
 import ./legend
+import ./symbols
 import ./track
 
 // Navy and orange stay apart for color-blind readers, and on a black and white printer.
@@ -199,11 +200,12 @@ fn outline(mark: Mark) -> Text {
   to = mark.points[mark.points.size - 1]
   match mark.figure {
     :line => "M{pair(from)}L{pair(to)}"
+    :curve if mark.points.size == 4 => "M{pair(from)}C{mark.points[1..].map(pair).join(" ")}"
     :curve => "M{pair(from)}Q{pair(mark.points[1])} {pair(to)}"
     :front_hook => hook(from, to, 1)
     :back_hook => hook(from, to, -1)
     :circle => ellipse(from, to, 1.0)
-    :oval => ellipse(from, to, 0.48)
+    :oval => ellipse(from, to, symbols.oval_roundness)
     :dot => ellipse(
       Point { ..from, x: from.x - dot_radius },
       Point { ..from, x: from.x + dot_radius },

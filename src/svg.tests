@@ -53,6 +53,7 @@ fn flipped_shape(shape: Shape) -> Shape {
     :curve(from, control, to) => :curve(flipped(from), flipped(control), flipped(to))
     :oval(from, to, half_width) => :oval(flipped(from), flipped(to), half_width)
     :circle(center, radius) => :circle(flipped(center), radius)
+    :bow(from, low, high, to) => :bow(flipped(from), flipped(low), flipped(high), flipped(to))
     :hook(from, dip, _, _) => :line(flipped(from), flipped(dip))
   }
 }
@@ -137,6 +138,8 @@ fn standard_symbol(made: model.Made) -> Text {
     :foundation => "stitch oval"
     :chain => "chain oval"
     :chain_post(chains, _) => "stitch{" oval".repeat(chains)}"
+    :puff => "stitch bow bow bow stroke"
+    :popcorn => "stitch{" bow".repeat(5)}{" stroke".repeat(5)} oval"
     :post(:slip) => "slip dot"
     :post(:single) => "stitch{" stroke".repeat(2 * legs)}"
     :post(:half_double) => "stitch{" stroke".repeat(legs + 1)}"
@@ -168,6 +171,7 @@ fn described(sign: printout.Sign) -> Text {
     :line(_, _) | :curve(_, _, _) => " stroke"
     :oval(_, _, _) => " oval"
     :circle(_, _) => " dot"
+    :bow(_, _, _, _) => " bow"
     :hook(_, _, _, _) => " hook"
   })
 
@@ -374,4 +378,30 @@ test "a front hook's tip is on the left of the page in an upright row, for eithe
   expect page.groups[each(2, 3)].signs[0].shapes.last() is some(:hook(from, dip, _, tip))
     and tip.x < from.x - 30.0
     and dip.y > from.y
+}
+
+// How far a symbol reaches to each side, if it's upright. A bow is widest about halfway up.
+fn span_of(sign: Sign) -> (F64, F64) {
+  xs = sign.shapes
+    .flat_map(shape => match shape {
+      :bow(from, low, high, to) => [(from.x + 3.0 * (low.x + high.x) + to.x) / 8.0]
+      else => shape.points().map(point => point.x)
+    })
+    .sorted_by(x => x)
+  (xs[0], xs[xs.size - 1])
+}
+
+test "in rows of puffs or popcorns, each is plump and upright, and none touches the next" {
+  var text = "Start: ch {each(2, 9, 15, 24)}\n"
+  (bobble, pairs) = (each("puff", "popcorn"), each(1, 6))
+  for pair in 0..pairs {
+    text.add("Row {2 * pair + 1}: sc to end\nRow {2 * pair + 2}: {bobble} to end\n")
+  }
+
+  page = printout.read_page(page_of("{text}Rows {2 * pairs + 1}-{2 * pairs + 4}: dc to end"))
+  for pair in 1..=pairs {
+    spans = page.groups[2 * pair].signs.map(span_of)
+    expect spans.all(((left, right)) => 80.0 < right - left < 100.0)
+    for next in 1..spans.size { expect spans[next].0 - spans[next - 1].1 > 7.0 }
+  }
 }

@@ -6,14 +6,15 @@ import ./layout { Placed }
 import ./network { Vector }
 import ./stitches { Grip, Kind }
 
-// A line has two points, and a curve has its control point between them. An oval or a circle has
-// the two ends of its longest diameter, and a dot has its center. A hook has the end of its leg,
-// and a point that's its own width up that leg. Like a letter, it has no point that says which way
-// it faces, so mirroring its points can't reverse it.
+// A line has two points, and a curve has one or two control points between them. An oval or a
+// circle has the two ends of its longest diameter, and a dot has its center. A hook has the end of
+// its leg, and a point that's its own width up that leg. Like a letter, it has no point that says
+// which way it faces, so mirroring its points can't reverse it.
 pub type Figure = line | curve | oval | circle | dot | front_hook | back_hook
 
 pub data Stroke { figure: Figure, points: List<Vector> }
 
+pub const oval_roundness = 0.48
 const bar_width = 0.66
 const cross_width = 0.56
 const slash_spacing = 0.3
@@ -21,6 +22,11 @@ const longest_oval = 1.1
 const arc_width = 0.44
 const arc_depth = 0.18
 const hook_width = 0.36
+
+// These keep a puff or a popcorn under a stitch's width, so a row of them is clear however tight.
+const puff_bulge = 0.57
+const popcorn_bulge = 0.44
+const cap_radius = 0.34
 
 // `along` is the way that the yarn runs past the stitch, and is as long as the room it has there.
 // A stitch's legs come first in its strokes, and each is drawn from its foot.
@@ -33,6 +39,8 @@ pub fn draw(stitch: Stitch, placed: Placed, along: Vector) -> List<Stroke> {
     :foundation | :chain => [oval(placed.top, along)]
     :chain_post(chains, _) => ovals_along(feet[0], feet[0].mix(placed.top, 0.5), placed.top, chains)
     :post(:slip) => [dot(placed.top)]
+    :puff => puff(feet[0], placed.top)
+    :popcorn => popcorn(feet[0], placed.top)
     :post(kind) => {
       is_cluster = gauge.has_one_place(stitch)
       grips = if is_cluster { feet[..1] } else { feet[..] }
@@ -158,4 +166,34 @@ fn arc(apex: Vector, opening: Vector) -> Stroke {
   half = leftward(opening).scale(arc_width / 2.0)
   rise = opening.scale(arc_depth)
   Stroke { figure: :curve, points: [apex + rise + half, apex - rise, apex + rise - half] }
+}
+
+// The outer legs are round at both ends, where a cluster's come to a point.
+fn puff(foot: Vector, top: Vector) -> List<Stroke> {
+  left = leftward(upright([foot], top))
+  legs = [0.0, -1.0, 1.0].map(side => {
+    bulge = left.scale(side * puff_bulge)
+    points = [foot, foot.mix(top, 0.08) + bulge, foot.mix(top, 0.92) + bulge, top]
+    Stroke { figure: :curve, points }
+  })
+
+  legs + [line_through(top, left.scale(bar_width))]
+}
+
+// The legs spread to the underside of an oval cap, whose upper side is the stitch's head.
+fn popcorn(foot: Vector, top: Vector) -> List<Stroke> {
+  up = upright([foot], top)
+  (rim, depth) = (leftward(up).scale(cap_radius), up.scale(oval_roundness * cap_radius))
+  cap = top - depth
+  var legs = List<Stroke>(), slashes = List<Stroke>()
+  for side in [0.0, -0.5, 0.5, -1.0, 1.0] {
+    bulge = leftward(up).scale(side * popcorn_bulge)
+    (low, high) = (foot.mix(cap, 0.3) + bulge, foot.mix(cap, 0.7) + bulge)
+    end = cap + rim.scale(side) - depth.scale((1.0 - side * side).sqrt())
+    legs.push(Stroke { figure: :curve, points: [foot, low, high, end] })
+    center = on_curve(foot, low, high, 0.6).mix(on_curve(low, high, end, 0.6), 0.6)
+    slashes.append(cross_marks(:double, center, up, 0.34))
+  }
+
+  legs + slashes + [Stroke { figure: :oval, points: [cap - rim, cap + rim] }]
 }
