@@ -4,7 +4,7 @@ part fabric_rules
 import ./hook { Full, Hook, Obstacle, Pass, Place, Snag, Stitch }
 import ./notation { Supply }
 import ./pattern { Form, Pattern, Section, Start }
-import ./stitches { Symbol }
+import ./stitches { Symbol, picot_size }
 import ./taper
 
 // The most that a chart's stitches, slip stitches and chains may come to.
@@ -14,6 +14,7 @@ pub const max_size = 250_000
 pub data Course {
   number: Int,
   stitches: List<Stitch>,
+  picots: List<Int> = [],  // the indexes of the stitches that have one
   travel: List<Place> = [],
   chains_before: Size = 0,
   chains_after: Size = 0,
@@ -36,7 +37,7 @@ fn Course.size(self) -> Int {
   claim result == size_of(self)
 
   made = @stitches.sum(stitch => stitch.symbol.size(stitch.feet.size))
-  @travel.size + @chains_before + made + @chains_after
+  @travel.size + @chains_before + made + picot_size * @picots.size + @chains_after
 }
 
 pub fn Course.starts_space(self, index: Size) -> Bool {
@@ -194,13 +195,22 @@ fn work_course(
     // A turning chain comes after the opening slip stitches, and is drawn beside the first stitch.
     is_begun = not yarn.made.is_empty() and travel.is_empty() == section.travel.is_empty()
     chains_before = if is_begun { section.chains_before } else { 0 }
-    partial = Course { number, stitches: yarn.made, travel, chains_before, is_finished: false }
+    partial = Course {
+      number,
+      stitches: yarn.made,
+      picots: yarn.picots,
+      travel,
+      chains_before,
+      is_finished: false,
+    }
+
     return (partial, stop_at(section, snag.start, snag.end, explain(snag, number, below, form)))
   }
 
   course = Course {
     number,
     stitches: yarn.made,
+    picots: yarn.picots,
     travel,
     chains_before: section.chains_before,
     chains_after: section.chains_after,
@@ -257,6 +267,8 @@ fn obstacle_text(obstacle: Obstacle, below: Course, form: Form) -> Text {
     :no_ring => "isn't next to the starting ring"
     :no_post => "has no post to go around here: a chain, space, gap or ring has none"
     :no_loop => "has no loop to go into here: a space, gap or ring has none"
+    :no_stitch_for_picot =>
+      "has nothing for a picot to sit on here: it needs a counted stitch that has none yet"
     :overshoots(wanted, left) => "should leave {wanted} here, but the repeat leaves {left}"
   }
 }

@@ -301,3 +301,28 @@ test "a stop in one of several increases quotes just those" {
   increases = each("3 inc", "3 dc inc blo")
   expect fabric_of("Start: ch 2\nRow 1: {increases}  , sc").stop?.instruction == increases
 }
+
+// These leave a stitch that can take a picot, or don't, or make nothing, and some need one.
+fn every_step_near_picot() -> Step {
+  each(
+    Step.picot,
+    :chains(1),
+    :skip_chains(1),
+    :fan(1, each(stitches.Kind.double, :slip), :same),
+    :group(each([samples.Member.picot, :puff], [:puff, :picot], [:puff, :chain]), :chain),
+  )
+}
+
+test "a picot after anything agrees with the model, and so does the room that it takes" {
+  opening: List<Step> = each([], [:chains(2)], [:plain(1, :slip)], [:standing_chain(2)])
+  steps = opening + [every_step_near_picot(), every_step_near_picot(), :plain(1, :double)]
+  expect_model_agrees(above_lace(steps))
+  if opening == [:standing_chain(2)] { expect_limit_is_exact(above_lace(steps)) }
+}
+
+test "a picot with nothing to sit on leaves out a repeat, even if that's only in a second pass" {
+  ending = each(samples.Ending.times(1), :times(3), :to_end)
+  inner = Step.repeat([every_step_near_picot(), every_step_near_picot()], ending)
+  repeat = Step.repeat([inner, :skip_chains(1)], :to_last(3))
+  expect_model_agrees(above_lace([:plain(3, :single), repeat, :picot]))
+}

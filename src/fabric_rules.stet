@@ -72,5 +72,9 @@ spec fn follows_its_line(
 
 // What a course adds to the size of its chart. A join and a magic ring add nothing.
 spec fn size_of(course: Course) -> Int {
-  course.travel.size + course.chains_before + hook.total_size(course.stitches) + course.chains_after
+  course.travel.size
+    + course.chains_before
+    + hook.total_size(course.stitches)
+    + course.chains_after
+    + 4 * course.picots.size
 }

@@ -1,8 +1,8 @@
 // Works one row or round, and decides what each of its stitches is made into.
 part hook_rules, rehearsal
 
-import ./notation { Instruction, Piece, Supply, Target }
-import ./stitches { Count, Grip, Symbol }
+import ./notation { Instruction, Part, Piece, Supply, Target }
+import ./stitches { Count, Grip, Symbol, picot_size }
 
 pub type PlaceKind = stitch | chain | space | gap | ring
 
@@ -21,6 +21,7 @@ pub type Obstacle =
   | no_ring
   | no_post
   | no_loop
+  | no_stitch_for_picot
   | overshoots(wanted: Int, left: Int)  // a repeat "to last 3" left fewer than 3
 
 // Which time through a repeat it is. `of` is none if the repeat runs to the end.
@@ -45,6 +46,7 @@ pub type Hook {
   pub readonly stitches_left: Size,  // from `at` on. A repeat asks after every pass.
   pub readonly last_place: Place? = none,
   pub readonly made: List<Stitch> = [],
+  pub readonly picots: List<Int> = [],  // the indexes in `made` of the stitches that have one
 }
   claim @at <= @below.size and @seam <= @below.size
   claim @stitches_left == @below[@at..].count(counts)
@@ -123,6 +125,7 @@ pub fn Hook.finish_travel(edit self, stays: Bool) -> List<Place> {
 
   places = @made.flat_map(slip => slip.feet)
   @made.clear()
+  @picots.clear()
   @is_traveling = false
   if @is_round and @last_place is some(place) {
     passed = if stays and place.kind is not :gap { place.first } else { @at }
@@ -143,6 +146,7 @@ fn Hook.work(edit self, instruction: Instruction) fails Snag | Full {
   // An instruction is refused just when it needs more than the row below has left.
   claim match instruction.action {
     :chain(_) => succeeds or fails Full(_)
+    :picot => true
     :skip(count, supply) => (fails Snag(_)) == (offered(old self, supply).size < count)
     :along(piece) => (fails Snag(_)) == (offered(old self, :stitch).size < piece.count * piece.legs)
     :into(:next(supply), _) => (fails Snag(_)) == (offered(old self, supply).size == 0)
@@ -171,11 +175,12 @@ fn Hook.work(edit self, instruction: Instruction) fails Snag | Full {
   claim if succeeds {
     match instruction.action {
       :chain(count) => has_chained(old self, self, count)
+      :picot => true
       :skip(count, supply) => has_skipped(old self, self, count, supply)
       :along(piece) => has_worked_along(old self, self, piece)
-      :into(target, pieces) => @last_place is some(place)
+      :into(target, parts) => @last_place is some(place)
         and has_aimed(old self, self, target, place)
-        and has_filled(old @made, @made, pieces, place)
+        and has_filled(old @made, @made, parts, place)
       :repeat(body, :until_left(wanted)) => has_reached_end(self, body, wanted)
       :repeat(_, :exactly(_)) => true
     }
@@ -195,15 +200,20 @@ fn Hook.work(edit self, instruction: Instruction) fails Snag | Full {
 
   match instruction.action {
     :chain(count) => {
-      @make_room(Piece { symbol: :chain, count })
+      @make_room(:piece(Piece { symbol: :chain, count }))
       @add(Stitch { symbol: :chain, feet: [] }, count)
+    }
+    :picot => {
+      check_picot(@takes_picot(), instruction)
+      @make_room(:picot)
+      @add_picot()
     }
     :skip(count, supply) => @skip(count, supply, instruction)
     :along(piece) => @work_along(piece, instruction)
-    :into(target, pieces) => {
+    :into(target, parts) => {
       place = @aim(target, instruction)
-      @check_all(pieces, place, instruction)
-      @work_into(place, pieces)
+      _ = @check_group(parts, place, @takes_picot(), instruction)
+      @work_into(place, parts)
     }
     :repeat(body, :exactly(times)) => for done in 0..times {
       invariant if all_are_fixed(body) {
@@ -280,7 +290,7 @@ fn Hook.work_along(edit self, piece: Piece, instruction: Instruction) {
 
   places = @use_up(:stitch, piece.count * piece.legs, instruction)
   for place in places { @check_grip(piece.grip, place, instruction) }
-  @make_room(piece)
+  @make_room(:piece(piece))
   for index in 0..piece.count {
     feet = copy places[index * piece.legs..(index + 1) * piece.legs]
     @made.push(Stitch { symbol: piece.symbol, feet, grip: piece.grip })
@@ -289,47 +299,80 @@ fn Hook.work_along(edit self, piece: Piece, instruction: Instruction) {
   @last_place = places.last()
 }
 
-fn Hook.work_into(edit self, place: Place, pieces: [Piece]) {
+fn Hook.work_into(edit self, place: Place, parts: [Part]) {
   proved require is_really_there(place, self) and place.first <= @at and may_enter(place, self)
   claim carries_on(old self, self) and @at == old @at
   claim if succeeds {
-    counted(@made) == counted(old @made) + pieces.sum(written_in)
+    counted(@made) == counted(old @made) + parts.sum(written_in_part)
   }
 
   claim if succeeds {
-    has_filled(old @made, @made, pieces, place) and @last_place == place
+    has_filled(old @made, @made, parts, place) and @last_place == place
   }
 
-  claim if succeeds { @room == old @room - pieces.sum(size_of_piece) }
-  claim fails == (pieces.sum(size_of_piece) > old @room)
+  claim if succeeds { @room == old @room - parts.sum(size_of_part) }
+  claim fails == (parts.sum(size_of_part) > old @room)
   claim if succeeds and is_in_space(place) {
     has_used(old self, self, [place.first])
   } else {
     identical(@used_spaces, old @used_spaces)
   }
 
-  for done, piece in pieces {
-    invariant @room == old @room - pieces[..done].sum(size_of_piece)
+  for done, part in parts {
+    invariant @room == old @room - parts[..done].sum(size_of_part)
 
-    @make_room(piece)
+    @make_room(part)
   }
 
   @last_place = place
   if place.kind is :chain | :space { @use_space_of(place) }
-  for done, piece in pieces {
-    invariant counted(@made) == counted(old @made) + pieces[..done].sum(written_in)
-    invariant has_filled(old @made, @made, pieces[..done], place)
+  for done, part in parts {
+    invariant counted(@made) == counted(old @made) + parts[..done].sum(written_in_part)
+    invariant has_filled(old @made, @made, parts[..done], place)
 
-    legs = if piece.symbol is :chain { 0 } else { piece.legs }
-    feet = List.filled(legs, place)
-    @add(Stitch { symbol: piece.symbol, feet, grip: piece.grip }, piece.count)
+    match part {
+      :piece(piece) => {
+        feet = List.filled(if piece.symbol is :chain { 0 } else { piece.legs }, place)
+        @add(Stitch { symbol: piece.symbol, feet, grip: piece.grip }, piece.count)
+      }
+      :picot => @add_picot()
+    }
   }
 }
 
-// A group is checked before any of it is made, so that one which stops makes nothing.
-fn Hook.check_all(self, pieces: [Piece], place: Place, instruction: Instruction) {
-  for piece in pieces { @check_grip(piece.grip, place, instruction) }
+// A group is checked before any of it is made, so that one which stops makes nothing. Returns
+// whether a picot could follow it.
+fn Hook.check_group(
+  self,
+  parts: [Part],
+  place: Place,
+  took_picot: Bool,
+  instruction: Instruction,
+) -> Bool {
+  var takes_picot = took_picot
+  for part in parts {
+    match part {
+      :piece(piece) => @check_grip(piece.grip, place, instruction)
+      :picot => check_picot(takes_picot, instruction)
+    }
+
+    takes_picot = part is :piece(piece) and piece.symbol.role() is :stitch
+  }
+
+  takes_picot
 }
+
+fn Hook.takes_picot(self) -> Bool {
+  @made.last() is some(stitch)
+    and stitch.symbol.role() is :stitch
+    and @picots.last() != @made.size - 1
+}
+
+fn check_picot(takes_picot: Bool, instruction: Instruction) {
+  if not takes_picot { fail snag_at(instruction, :no_stitch_for_picot) }
+}
+
+fn Hook.add_picot(edit self) { @picots.push(@made.size - 1) }
 
 fn Hook.check_grip(self, grip: Grip, place: Place, instruction: Instruction) {
   if grip.is_on_post() and (place.kind is not :stitch or @below[place.first] is :foundation) {
@@ -342,8 +385,14 @@ fn Hook.check_grip(self, grip: Grip, place: Place, instruction: Instruction) {
 }
 
 // This comes before the stitches are made, since they might not even fit in memory.
-fn Hook.make_room(edit self, piece: Piece) {
-  @room = Size.of(@room - piece.count * piece.symbol.size(piece.legs)) else fail Full {}
+fn Hook.make_room(edit self, part: Part) {
+  size = if part is :piece(piece) {
+    piece.count * piece.symbol.size(piece.legs)
+  } else {
+    picot_size
+  }
+
+  @room = Size.of(@room - size) else fail Full {}
 }
 
 fn Hook.use_space_of(edit self, place: Place) {

@@ -172,12 +172,12 @@ spec fn has_aimed(before: Hook, after: Hook, target: Target, place: Place) -> Bo
 }
 
 // The new stitches are those of the pieces, and all their feet are in one place.
-spec fn has_filled(before: [Stitch], after: [Stitch], pieces: [Piece], place: Place) -> Bool {
-  after.size == before.size + pieces.sum(piece => piece.count)
+spec fn has_filled(before: [Stitch], after: [Stitch], parts: [Part], place: Place) -> Bool {
+  after.size == before.size + parts.sum(part => if part is :piece(piece) { piece.count } else { 0 })
     and before.size <= after.size
     and every index in before.size..after.size {
       after[index].feet.all(foot => foot == place)
-        and any piece in pieces { is_made_from(after[index], piece) }
+        and any part in parts { part is :piece(piece) and is_made_from(after[index], piece) }
     }
 }
 
@@ -257,9 +257,9 @@ pub spec fn all_are_fixed(instructions: [Instruction]) -> Bool {
 // How many stitches a fixed instruction says to make. Those worked together count as one.
 spec fn written(instruction: Instruction) -> Int {
   match instruction.action {
-    :chain(_) | :skip(_, _) | :repeat(_, :until_left(_)) => 0
+    :chain(_) | :picot | :skip(_, _) | :repeat(_, :until_left(_)) => 0
     :along(piece) => written_in(piece)
-    :into(_, pieces) => pieces.sum(written_in)
+    :into(_, parts) => parts.sum(written_in_part)
     :repeat(body, :exactly(times)) => times * all_written(body)
   }
 }
@@ -268,6 +268,10 @@ pub spec fn all_written(instructions: [Instruction]) -> Int { instructions.sum(w
 
 spec fn written_in(piece: Piece) -> Int {
   if counts(piece.symbol) { piece.count } else { 0 }
+}
+
+spec fn written_in_part(part: Part) -> Int {
+  if part is :piece(piece) { written_in(piece) } else { 0 }
 }
 
 // Each stitch, slip stitch and chain counts one toward a chart's size, and so does each leg. A
@@ -287,12 +291,17 @@ pub spec fn total_size(made: [Stitch]) -> Int { made.sum(size_of) }
 
 spec fn size_of_piece(piece: Piece) -> Int { piece.count * size_with(piece.symbol, piece.legs) }
 
+spec fn size_of_part(part: Part) -> Int {
+  if part is :piece(piece) { size_of_piece(piece) } else { 4 }
+}
+
 // The size of what an instruction makes, unless it's a repeat.
 spec fn room_for(instruction: Instruction) -> Int? {
   match instruction.action {
     :chain(count) => count
     :along(piece) => size_of_piece(piece)
-    :into(_, pieces) => pieces.sum(size_of_piece)
+    :picot => 4
+    :into(_, parts) => parts.sum(size_of_part)
     :skip(_, _) => 0
     :repeat(_, _) => none
   }

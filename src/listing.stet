@@ -21,6 +21,7 @@ pub fn list_stitches(work: Fabric) -> Text {
 }
 
 fn list_course(course: Course, below: Names) -> Text {
+  picots = Set.of(course.picots)
   var text = ""
   for index, name in names_in(course) {
     stitch = course.stitches[index]
@@ -35,6 +36,7 @@ fn list_course(course: Course, below: Names) -> Text {
       made = stitch.grip.name_of(abbreviation(stitch))
       way = if stitch.grip.is_on_post() { "around" } else { "in" }
       text.add("  {label}{made} {way} {places.map(place => below.of_place(place)).join(" + ")}\n")
+      if picots.has(index) { text.add("  picot on {name}\n") }
     } else if course.starts_space(index) {
       rest = course.stitches[index..]
       text.add(

@@ -48,6 +48,8 @@ fn expected_lines(row: Row, below: Row) -> List<Text> {
         lines.push("  {name}: ch {chains_from(row.made[index..])}")
       }
     }
+
+    if made.has_picot { lines.push("  picot on {name}") }
   }
 
   if row.chains_after > 0 { lines.push("  turning ch {row.chains_after}") }

@@ -868,6 +868,122 @@ test "a space has no loop, and a group that stops makes nothing" with scenarios 
   })
 }
 
+test "puffs and popcorns are stitches, and a picot can be inside a group" with scenarios {
+  input = """
+    Start: ch 4, join
+    Round 1: ch 3, [popcorn in ring, ch 2] x3, join (3)
+    Round 2: ch 1, [fpsc, (puff, picot, puff) in sp] around, join (9)
+    Round 3: ch 3, 2 popcorn, puff to end, join (9)
+    """
+  stdout = """
+    Start: 4 ch
+    Round 1: 3 sts, 3 sps
+      turning ch 3
+      st 1: popcorn in the ring
+      sp 1: ch 2
+      st 2: popcorn in the ring
+      sp 2: ch 2
+      st 3: popcorn in the ring
+      sp 3: ch 2
+      join
+    Round 2: 9 sts
+      turning ch 1
+      st 1: fpsc around st 1
+      st 2: puff in sp 1
+      picot on st 2
+      st 3: puff in sp 1
+      st 4: fpsc around st 2
+      st 5: puff in sp 2
+      picot on st 5
+      st 6: puff in sp 2
+      st 7: fpsc around st 3
+      st 8: puff in sp 3
+      picot on st 8
+      st 9: puff in sp 3
+      join
+    Round 3: 9 sts
+      turning ch 3
+      st 1: popcorn in st 1
+      st 2: popcorn in st 2
+      st 3: puff in st 3
+      st 4: puff in st 4
+      st 5: puff in st 5
+      st 6: puff in st 6
+      st 7: puff in st 7
+      st 8: puff in st 8
+      st 9: puff in st 9
+      join
+
+    """
+  with_tool(() => {
+    expect run_command("--list", input: input) == CommandResult { stdout }
+  })
+}
+
+test "a picot moves nothing, and the next row is worked as if it weren't there" with scenarios {
+  input = """
+    Start: ch 5
+    Row 1: ch 3 as dc, picot, dc, ch 1, skip 1, dc, picot, dc in same, dc, picot (5)
+    Row 2: ch 1, sc, sc in gap, 3 sc in sp, 2 sc (7)
+    """
+  stdout = """
+    Start: 5 ch
+    Row 1: 5 sts, 1 sp
+      st 1: ch 3 as dc in ch 5
+      picot on st 1
+      st 2: dc in ch 4
+      sp 1: ch 1
+      st 3: dc in ch 2
+      picot on st 3
+      st 4: dc in ch 2
+      st 5: dc in ch 1
+      picot on st 5
+    Row 2: 7 sts
+      turning ch 1
+      st 1: sc in st 5
+      st 2: sc in the gap between st 5 and st 4
+      st 3: sc in sp 1
+      st 4: sc in sp 1
+      st 5: sc in sp 1
+      st 6: sc in st 2
+      st 7: sc in st 1
+
+    """
+  with_tool(() => {
+    expect run_command("--list", input: input) == CommandResult { stdout }
+  })
+}
+
+test "a picot can't sit on a chain" with scenarios {
+  input = """
+    Start: ch 3
+    Row 1: ch 1, sc, picot, sc, ch 2, picot, sc
+    """
+  stdout = """
+    Start: 3 ch
+    Row 1: 2 sts, 1 sp so far
+      turning ch 1
+      st 1: sc in ch 3
+      picot on st 1
+      st 2: sc in ch 2
+      sp 1: ch 2
+
+    """
+  stderr = "crochet-chart: line 2, column 35: stopped at \"picot\": "
+    + "row 1 has nothing for a picot to sit on here: it needs a counted stitch that has none yet\n"
+  with_tool(() => {
+    expect run_command("--list", input: input) == CommandResult { exit_code: 1, stdout, stderr }
+  })
+}
+
+test "toward the limit a puff counts 3, a picot 4 and a popcorn 5" with scenarios {
+  start = "Start: magic ring\nRound 1: (popcorn, picot, puff) in ring x20833"
+  with_tool(() => {
+    expect run_command("--list", input: "{start}, 5 sc in ring\n") == too_large(2)
+    expect run_command("--list", input: "{start}, 4 sc in ring\n").exit_code == 0
+  })
+}
+
 // Returns the x of the start of each stitch's path, and each label's x, anchor and words.
 fn parts_of(page: Str) -> (List<Int>, List<(Int, Text, Text)>) {
   inside = between(page, "<g id=\"chart\"", "<g id='key'")

@@ -6,7 +6,12 @@ import ./stitches { Grip, Symbol }
 // The numbers are indexes into the row below, as it was made.
 pub type Foot = stitch(Int) | chain(Int) | space(List<Int>) | gap(Int, Int) | ring
 
-pub data Made { symbol: Symbol, feet: List<Foot> = [], grip: Grip = :plain }
+pub data Made {
+  symbol: Symbol,
+  feet: List<Foot> = [],
+  grip: Grip = :plain,
+  has_picot: Bool = false,
+}
 
 // A row or a round.
 pub data Row {
@@ -54,6 +59,8 @@ pub fn Row.size(self) -> Int {
       :puff => 3
       :popcorn => 5
     }
+
+    if made.has_picot { size += 4 }
   }
 
   size
@@ -114,13 +121,13 @@ fn flattened(step: Step) -> List<Step> {
 // Where a step puts its feet, or what it skips.
 fn spot_of(step: Step) -> Spot? {
   match step {
-    :fan(_, _, spot) | :cluster(_, spot) | :corner(_, spot) => spot
+    :fan(_, _, spot) | :cluster(_, spot) | :corner(_, spot) | :group(_, spot) => spot
     :plain(_, _) | :increase | :together(_) | :standing_chain(_) | :skip(_) => :next
     :gripped(stitches) => stitches.spot else :next
     :bobbles(_, _, spot) => spot else :next
     :skip_chains(_) => :chain
     :skip_spaces(_) => :space
-    :chains(_) | :repeat(_, _) => none
+    :chains(_) | :picot | :repeat(_, _) => none
   }
 }
 
@@ -134,7 +141,7 @@ fn is_endless(step: Step) -> Bool {
 }
 
 fn makes_stitch(step: Step) -> Bool {
-  step is not (:chains(_) | :skip(_) | :skip_chains(_) | :skip_spaces(_) | :repeat(_, _))
+  step is not (:chains(_) | :picot | :skip(_) | :skip_chains(_) | :skip_spaces(_) | :repeat(_, _))
 }
 
 fn is_in_ring(step: Step) -> Bool { flattened(step).any(inner => spot_of(inner) is some(:ring)) }
@@ -144,8 +151,12 @@ fn leaves_ring(step: Step) -> Bool {
 }
 
 fn is_slips(step: Step) -> Bool {
-  flattened(step)
-    .all(inner => inner is :plain(_, :slip) | :fan(_, :slip, _) | :repeat(_, :times(_)))
+  flattened(step).all(
+    inner => inner is :plain(_, :slip)
+      | :fan(_, :slip, _)
+      | :group([:slip], _)
+      | :repeat(_, :times(_))
+  )
 }
 
 fn first_of(step: Step) -> Step {
@@ -319,6 +330,14 @@ fn Hands.work(edit self, step: Step, column: Int) fails Halt {
     :bobbles(count, bobble, spot) => for foot in @feet_for(count, spot) {
       @make(1, if bobble is :puff { :puff } else { :popcorn }, [foot])
     }
+    :picot => @make_picot()
+    :group(members, spot) => {
+      // It's made by other hands first, since a group that stops makes nothing.
+      var other = copy self
+      foot = other.aim(spot)
+      for member in members { other.make_member(member, foot) }
+      self = other
+    }
     :standing_chain(count) => @make(1, :chain_post(count + 1, :double), [@aim(:next)])
     :skip(count) => _ = @use_up(count, :next)
     :skip_chains(count) => _ = @use_up(count, :chain)
@@ -346,6 +365,27 @@ fn Hands.is_done(self, repeat: Step, ending: Ending, passes: Int) -> Bool {
   }
 
   @offers(starts_in(repeat) else panic("it was readable")).is_empty()
+}
+
+fn Hands.make_member(edit self, member: samples.Member, foot: Foot) {
+  match member {
+    :dc(grip) => {
+      @take_hold(grip, foot)
+      @make(1, :post(:double), [foot], grip)
+    }
+    :slip => @make(1, :post(:slip), [foot])
+    :chain => @make(1, :chain, [])
+    :puff => @make(1, :puff, [foot])
+    :picot => @make_picot()
+  }
+}
+
+fn Hands.make_picot(edit self) {
+  if not (@made.last() is some(last) and is_stitch(last) and not last.has_picot) {
+    fail Halt { says: ["nothing for a picot"] }
+  }
+
+  @made[@made.size - 1].has_picot = true
 }
 
 fn Hands.feet_for(edit self, count: Int, spot: Spot?) -> List<Foot> {

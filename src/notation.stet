@@ -14,13 +14,17 @@ pub type Target = next(Supply) | same | gap | ring
 // `count` symbols of one kind. A symbol with several legs is that many stitches worked together.
 pub data Piece { symbol: Symbol, count: Count = 1, legs: Count = 1, grip: Grip = :plain }
 
+// What a group in one place is made of.
+pub type Part = piece(Piece) | picot
+
 pub type Times = exactly(Count) | until_left(Size)
 
 pub type Action =
   | chain(Count)
+  | picot
   | skip(Count, Supply)
-  | along(Piece)               // each leg goes into a stitch of its own
-  | into(Target, List<Piece>)  // everything goes into one place
+  | along(Piece)              // each leg goes into a stitch of its own
+  | into(Target, List<Part>)  // everything goes into one place
   | repeat(List<Instruction>, Times)
 
 // `start` and `end` are the byte offsets of the instruction in its line.
@@ -46,7 +50,7 @@ pub fn first_supply(instructions: [Instruction]) -> Supply? {
       :skip(_, supply) | :into(:next(supply), _) => return supply
       :along(_) => return :stitch
       :repeat(body, _) => if first_supply(body) is some(supply) { return supply }
-      :chain(_) | :into(_, _) => {}
+      :chain(_) | :picot | :into(_, _) => {}
     }
   }
 
@@ -149,20 +153,22 @@ fn read_group(edit input: Scanner, closer: Str, is_on_starting_chain: Bool) -> A
   body = read_list(edit input, is_on_starting_chain)
   if not input.eat_token(closer) { fail input.error("expected a comma or \"{closer}\"") }
   target = read_target(edit input) else return :repeat(body, :exactly(1))
-  var pieces = List<Piece>()
+  var parts = List<Part>()
   for instruction in body {
     match instruction.action {
-      :chain(count) => pieces.push(Piece { symbol: :chain, count })
-      :along(piece) => pieces.push(piece)
+      :chain(count) => parts.push(:piece(Piece { symbol: :chain, count }))
+      :along(piece) => parts.push(:piece(piece))
+      :picot => parts.push(:picot)
       else => fail input.error_at(instruction.start, "only stitches and chains can share a place")
     }
   }
 
-  if pieces.all(piece => piece.symbol is :chain) {
-    fail input.error_at(body[0].start, "a chain isn't worked into anything")
+  if body.all(instruction => instruction.action is not :along(_)) {
+    name = if parts[0] is :picot { "picot" } else { "chain" }
+    fail input.error_at(body[0].start, "a {name} isn't worked into anything")
   }
 
-  :into(target, pieces)
+  :into(target, parts)
 }
 
 fn read_simple(edit input: Scanner) -> Action {
@@ -171,6 +177,7 @@ fn read_simple(edit input: Scanner) -> Action {
     return :skip(count, read_supply(edit input) else :stitch)
   }
 
+  if eat_any(edit input, ["picot"]) { return :picot }
   start = input.offset()
   leading = read_count(edit input)
   if eat_any(edit input, ["ch", "chain"]) {
@@ -180,7 +187,8 @@ fn read_simple(edit input: Scanner) -> Action {
   named = read_stitch(edit input)
   piece = Piece { ..(named else Piece { symbol: :post(:single) }), count: leading else 1 }
   if eat_any(edit input, ["inc"]) {
-    increase = Action.into(:next(:stitch), [with_loop(edit input, Piece { ..piece, count: 2 })])
+    pair = with_loop(edit input, Piece { ..piece, count: 2 })
+    increase = Action.into(:next(:stitch), [:piece(pair)])
     if piece.count == 1 { return increase }
     once = Instruction { action: increase, start, end: end_offset(input) }
     return :repeat([once], :exactly(piece.count))
@@ -258,7 +266,11 @@ fn read_chain(edit input: Scanner, count: Count) -> Action {
 
 fn placed(edit input: Scanner, named: Piece) -> Action {
   piece = with_loop(edit input, named)
-  if read_target(edit input) is some(target) { :into(target, [piece]) } else { :along(piece) }
+  if read_target(edit input) is some(target) {
+    :into(target, [:piece(piece)])
+  } else {
+    :along(piece)
+  }
 }
 
 fn read_kind(edit input: Scanner) -> Kind? {

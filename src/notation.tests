@@ -22,17 +22,18 @@ test "each kind of instruction" {
   expect action_of("ch 3 as dc") == :along(Piece { symbol: :chain_post(3, :double) })
   expect action_of("skip 2") == :skip(2, :stitch)
   expect action_of("sk sp") == :skip(1, :space)
-  expect action_of("inc") == :into(:next(:stitch), [Piece { symbol: sc, count: 2 }])
-  expect action_of("dc inc") == :into(:next(:stitch), [Piece { symbol: dc, count: 2 }])
+  expect action_of("inc") == :into(:next(:stitch), [:piece(Piece { symbol: sc, count: 2 })])
+  expect action_of("dc inc") == :into(:next(:stitch), [:piece(Piece { symbol: dc, count: 2 })])
   expect action_of("dec") == :along(Piece { symbol: sc, legs: 2 })
   expect action_of("2 dc3tog") == :along(Piece { symbol: dc, count: 2, legs: 3 })
-  expect action_of("dc3tog in sp") == :into(:next(:space), [Piece { symbol: dc, legs: 3 }])
-  expect action_of("5 dc in next") == :into(:next(:stitch), [Piece { symbol: dc, count: 5 }])
-  expect action_of("dc in next ch") == :into(:next(:chain), [Piece { symbol: dc }])
-  expect action_of("dc in same sp") == :into(:same, [Piece { symbol: dc }])
-  expect action_of("6 sc in ring") == :into(:ring, [Piece { symbol: sc, count: 6 }])
+  expect action_of("dc3tog in sp") == :into(:next(:space), [:piece(Piece { symbol: dc, legs: 3 })])
+  expect action_of("5 dc in next")
+    == :into(:next(:stitch), [:piece(Piece { symbol: dc, count: 5 })])
+  expect action_of("dc in next ch") == :into(:next(:chain), [:piece(Piece { symbol: dc })])
+  expect action_of("dc in same sp") == :into(:same, [:piece(Piece { symbol: dc })])
+  expect action_of("6 sc in ring") == :into(:ring, [:piece(Piece { symbol: sc, count: 6 })])
   expect action_of("(dc, ch) in gap")
-    == :into(:gap, [Piece { symbol: dc }, Piece { symbol: :chain }])
+    == :into(:gap, [:piece(Piece { symbol: dc }), :piece(Piece { symbol: :chain })])
 }
 
 test "post stitches and single loops" {
@@ -43,16 +44,16 @@ test "post stitches and single loops" {
   expect action_of(each("dec blo", "sc dec blo", "sc2tog blo"))
     == :along(Piece { symbol: sc, legs: 2, grip: :back_loop })
   expect action_of(each("inc flo", "sc inc flo", "2 sc flo in next", "(sc 2 flo) in next"))
-    == :into(:next(:stitch), [Piece { symbol: sc, count: 2, grip: :front_loop }])
+    == :into(:next(:stitch), [:piece(Piece { symbol: sc, count: 2, grip: :front_loop })])
   expect action_of("dc3tog blo in ch")
-    == :into(:next(:chain), [Piece { symbol: dc, legs: 3, grip: :back_loop }])
+    == :into(:next(:chain), [:piece(Piece { symbol: dc, legs: 3, grip: :back_loop })])
 }
 
 test "a puff or a popcorn goes wherever a dc could" {
   (name, symbol) = each(("puff", Symbol.puff), ("popcorn", Symbol.popcorn))
   expect action_of("2 {name}") == :along(Piece { symbol, count: 2 })
-  expect action_of("{name} in sp") == :into(:next(:space), [Piece { symbol }])
-  expect action_of("{name} inc") == :into(:next(:stitch), [Piece { symbol, count: 2 }])
+  expect action_of("{name} in sp") == :into(:next(:space), [:piece(Piece { symbol })])
+  expect action_of("{name} inc") == :into(:next(:stitch), [:piece(Piece { symbol, count: 2 })])
 }
 
 test "other mixtures can't be read" {
@@ -63,6 +64,9 @@ test "other mixtures can't be read" {
     "puff1tog",
     "popcorn dec",
     "ch 3 as puff",
+    "2 picot",
+    "picot in next",
+    "picot blo",
     "fpinc",
     "fp dec",
     "fpch 2",
@@ -98,6 +102,8 @@ test mistake_in {
   "fpdc blo"                => "6: only a plain sc, hdc, dc, tr or dtr can go in a single loop"
   "sl st blo"               => "7: only a plain sc, hdc, dc, tr or dtr can go in a single loop"
   "puff2tog"                => "1: puffs and popcorns can't be worked together"
+  "(picot, ch) in sp"       => "2: a picot isn't worked into anything"
+  "picot around"            => "1: this repeat never moves along, so it would never reach the end"
   "0 sc"                    => "1: a number has to be from 1 to 1,000,000,000"
   "ch 99999999999999999999" => "4: a number has to be from 1 to 1,000,000,000"
   "2 sc 3"                  => "1: this stitch has two counts"

@@ -175,7 +175,7 @@ fn leaves_ring(action: Action) -> Bool {
 
 fn is_slip(action: Action) -> Bool {
   match action {
-    :along(piece) | :into(_, [piece]) => piece.symbol is :post(:slip) and piece.legs == 1
+    :along(piece) | :into(_, [:piece(piece)]) => piece.symbol is :post(:slip) and piece.legs == 1
     :repeat(body, :exactly(_)) => body.all(instruction => is_slip(instruction.action))
     else => false
   }
@@ -183,7 +183,7 @@ fn is_slip(action: Action) -> Bool {
 
 fn opens_with_stitch(action: Action) -> Bool {
   match action {
-    :chain(_) | :skip(_, _) => false
+    :chain(_) | :picot | :skip(_, _) => false
     :along(_) | :into(_, _) => not is_slip(action)
     :repeat(body, _) => opens_with_stitch(body[0].action)
   }
@@ -213,6 +213,6 @@ fn take_chains(edit body: List<Instruction>, index: Int) -> Size {
 // An opening "ch 3 as dc" stands wherever the hook already is, so it needs no "in".
 fn stand_first_chain(edit body: List<Instruction>, target: Target) {
   if body[0].action is :along(piece) and piece.symbol is :chain_post(_, _) {
-    body[0].action = :into(target, [piece])
+    body[0].action = :into(target, [:piece(piece)])
   }
 }

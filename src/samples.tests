@@ -20,6 +20,12 @@ pub type Counted = Kind where it is not :slip
 
 pub type Bobble = puff | popcorn
 
+// A group in one place has to have something with a foot.
+pub type Member = dc(Grip) | slip | chain | puff | picot
+
+pub type Members = List<Member>
+  where it.size <= 4 and it.any(member => member is not (:chain | :picot))
+
 pub type Step =
   | plain(Few, Kind)
   | fan(Few, Kind, Spot)
@@ -29,6 +35,8 @@ pub type Step =
   | corner(Few, Spot)
   | gripped(Gripped)
   | bobbles(Few, Bobble, Spot?)
+  | picot
+  | group(Members, Spot)
   | standing_chain(Few)
   | skip(Few)
   | skip_chains(Few)
@@ -92,12 +100,13 @@ fn Plan.line(self) -> Line {
 
 fn put_in_ring(step: Step) -> Step {
   match step {
-    :fan(_, _, :same) | :standing_chain(_) | :chains(_) => step
+    :fan(_, _, :same) | :standing_chain(_) | :chains(_) | :picot => step
     :plain(count, kind) | :fan(count, kind, _) => :fan(count, kind, :ring)
     :together(count) | :cluster(count, _) => :cluster(count, :ring)
     :corner(count, _) | :skip_spaces(count) => :corner(count, :ring)
     :gripped(stitches) => :gripped(Gripped { ..stitches, spot: :ring })
     :bobbles(count, bobble, _) => :bobbles(count, bobble, :ring)
+    :group(members, _) => :group(members, :ring)
     :increase | :skip(_) | :skip_chains(_) => :fan(3, :double, :ring)
     :repeat(body, ending) =>
       :repeat(body.map(put_in_ring), if ending is :times(_) { ending } else { :times(3) })
@@ -138,6 +147,8 @@ pub fn words(step: Step) -> Text {
     :gripped(Gripped { count, kind, legs, grip, spot }) =>
       at_spot("{count} {gripped_name(kind, legs, grip)}", spot)
     :bobbles(count, bobble, spot) => at_spot("{count} {bobble.name}", spot)
+    :picot => "picot"
+    :group(members, spot) => "({members.map(member_words).join(", ")}) {spot.words}"
     :standing_chain(count) => "ch {count + 1} as dc"
     :skip(count) => "skip {count}"
     :skip_chains(count) => "skip {count} ch"
@@ -151,6 +162,16 @@ pub fn words(step: Step) -> Text {
         :to_last(count) => "{once} to last {count}"
       }
     }
+  }
+}
+
+fn member_words(member: Member) -> Text {
+  match member {
+    :dc(grip) => gripped_name(:double, 1, grip)
+    :slip => "sl st"
+    :chain => "ch 1"
+    :puff => "puff"
+    :picot => "picot"
   }
 }
 

@@ -49,6 +49,8 @@ pub fn Symbol.role(self) -> Role {
   }
 }
 
+pub const picot_size = 4
+
 // What a symbol with this many legs counts toward a chart's size. A chain has none.
 pub fn Symbol.size(self, legs: Size) -> Size {
   match self {

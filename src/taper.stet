@@ -1,5 +1,5 @@
 // Decides which of a line's repeats "to last" are worked no times, as at the point of a taper.
-import ./hook { Hook, Snag }
+import ./hook { Hook, Rehearsal, Snag }
 import ./notation { Action, Instruction }
 
 // Returns the instructions that are to be worked, from where the hook is. They're found by a dry
@@ -10,11 +10,11 @@ pub fn instructions_to_work(yarn: Hook, line: [Instruction]) -> List<Instruction
   claim if succeeds and hook.all_are_fixed(line) { result == line }
 
   if line.all(must_be_worked) { return copy line }
-  var trial = copy yarn, kept = List<Instruction>()
+  var trial = Rehearsal(yarn), kept = List<Instruction>()
   for index, instruction in line {
-    is_at_last = last_stitches(instruction) == trial.stitches_left
+    is_at_last = last_stitches(instruction) == trial.yarn.stitches_left
     if is_at_last and not fits(trial, instruction) { continue }
-    trial.rehearse(instruction) catch Snag(_) { return kept + line[index..] }
+    trial.work(instruction) catch Snag(_) { return kept + line[index..] }
     kept.push(instruction)
   }
 
@@ -28,16 +28,16 @@ fn last_stitches(instruction: Instruction) -> Int? {
 
 fn must_be_worked(instruction: Instruction) -> Bool { last_stitches(instruction) is none }
 
-fn fits(yarn: Hook, instruction: Instruction) -> Bool {
-  var trial = copy yarn
-  trial.rehearse(instruction) catch Snag(_) { return false }
+fn fits(so_far: Rehearsal, instruction: Instruction) -> Bool {
+  var trial = copy so_far
+  trial.work(instruction) catch Snag(_) { return false }
   true
 }
 
 fn makes_stitch(action: Action) -> Bool {
   match action {
     :along(piece) => piece.symbol.role() is :stitch
-    :into(_, pieces) => pieces.any(piece => piece.symbol.role() is :stitch)
-    :chain(_) | :skip(_, _) | :repeat(_, _) => false
+    :into(_, parts) => parts.any(part => part is :piece(piece) and piece.symbol.role() is :stitch)
+    :chain(_) | :picot | :skip(_, _) | :repeat(_, _) => false
   }
 }

@@ -11,12 +11,13 @@ pub fn rows_of(work: Fabric) -> List<Row> {
 }
 
 fn row_of(course: Course, below: Course, form: Form) -> Row {
-  made = course.stitches.map(stitch => Made {
+  var made = course.stitches.map(stitch => Made {
     symbol: stitch.symbol,
     feet: stitch.feet.map(place => foot_of(place, below, form)),
     grip: stitch.grip,
   })
 
+  for index in course.picots { made[index].has_picot = true }
   Row {
     made,
     travel: course.travel.map(place => foot_of(place, below, form)),
