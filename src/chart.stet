@@ -80,6 +80,7 @@ fn glyphs_of(work: Fabric, tiers: [Tier], number: Int, drawn: [Placed]) -> List<
     glyphs.push(glyph(none, strokes))
   }
 
+  for index in course.picots { glyphs.push(glyph(none, symbols.picot(drawn[index]))) }
   glyphs
 }
 

@@ -96,6 +96,14 @@ fn lies_by(dot: Sign, targets: [Vector]) -> Bool {
   dot.shapes is [:circle(center, _)] and targets.any(target => (center - target).length() < 95.0)
 }
 
+// A picot's dot is on its stitch's head, and its chains are just beyond that.
+fn sits_on(picot: Sign, stitch: Sign, legs: Int) -> Bool {
+  head = head_of(stitch)
+  up = (head - leg_of(stitch, 0).foot.mix(leg_of(stitch, legs - 1).foot, 0.5)).normalize_or_zero()
+  (middle_of(picot.shapes[3]) - head).length() < 12.0
+    and picot.shapes[..3].all(chain => (middle_of(chain) - head - up.scale(45.0)).length() < 35.0)
+}
+
 pub fn expect_feet(page: Printout, rows: [Row], is_round: Bool) {
   for number in 1..rows.size {
     (row, signs, below) = (rows[number], page.groups[number].signs, page.groups[number - 1])
@@ -111,6 +119,14 @@ pub fn expect_feet(page: Printout, rows: [Row], is_round: Bool) {
           expect targets.any(target => points_to(leg_of(signs[index], leg), target))
         }
       }
+    }
+
+    // The picots are drawn last.
+    var picot = signs.size - row.made.count(made => made.has_picot)
+    for index, made in row.made {
+      if not made.has_picot { continue }
+      expect sits_on(signs[picot], signs[index], made.feet.size)
+      picot += 1
     }
 
     for index, place in row.travel {

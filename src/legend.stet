@@ -33,7 +33,14 @@ pub fn entries(work: Fabric) -> List<Entry> {
     }
   }
 
-  used.keys().map(entry).sorted_by(listed => listed.height)
+  var all = used.keys().map(entry)
+  if work.courses.any(course => not course.picots.is_empty()) { all.push(picot_entry()) }
+  all.sorted_by(listed => listed.height)
+}
+
+fn picot_entry() -> Entry {
+  strokes = symbols.picot(Placed { top: vec2(0.0, 0.0), feet: [vec2(0.0, -1.0)] })
+  Entry { glyph: chart.glyph(none, strokes), height: 0.8, meaning: "picot of 3 ch (picot)" }
 }
 
 fn entry(sample: Sample) -> Entry {

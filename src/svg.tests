@@ -29,6 +29,18 @@ test "the key has just the symbols that are used" {
     == ["chain (ch)", "single crochet (sc)", "2 dc worked together", "cluster of 3 dc"]
 }
 
+test "the key names each textured symbol that's used, and not the plain ones that it's made of" {
+  work = fabric.work(pattern.parse("Start: ch 3\nRow 1: puff, picot, popcorn, sc blo\nRow 2: fpdc"))
+  expect legend.entries(work).map(entry => entry.meaning) == [
+    "chain (ch)",
+    "picot of 3 ch (picot)",
+    "back loop single crochet (sc blo)",
+    "puff stitch (puff)",
+    "popcorn of 5 dc (popcorn)",
+    "front post double crochet (fpdc)",
+  ]
+}
+
 test "a title can't break the page" {
   text = page_of("Title: <Mom & me>\u{1}\n{crown}")
   expect text.contains("&lt;Mom &amp; me&gt;")
@@ -163,6 +175,7 @@ fn standard_symbols(row: model.Row) -> List<Text> {
   }
 
   if row.is_joined { all.push("extra dot") }
+  all.grow_by(row.made.count(made => made.has_picot), "extra oval oval oval dot dot")
   all
 }
 
@@ -184,6 +197,15 @@ test "the SVG has each symbol and count that the slow model finds, and no other"
   page = printout.read_page(page_of(draft.text()))
   expect page.groups.size == expected.rows.size
   expect (page.flag is none) == (expected.halt is none)
+  all = expected.rows.flat_map(row => row.made)
+  expect ["puff", "popcorn", "picot"].map(
+    name => page.key.count(((_, text)) => text.contains(name))
+  )
+    == [
+      all.any(one => one.symbol is :puff),
+      all.any(one => one.symbol is :popcorn),
+      all.any(one => one.has_picot),
+    ].map(is_used => if is_used { 1 } else { 0 })
   for number in 1..expected.rows.size {
     (group, row) = (page.groups[number], expected.rows[number])
     expect group.signs.map(described) == standard_symbols(row)

@@ -197,3 +197,21 @@ fn popcorn(foot: Vector, top: Vector) -> List<Stroke> {
 
   legs + slashes + [Stroke { figure: :oval, points: [cap - rim, cap + rim] }]
 }
+
+// Three chains in a loop on a stitch's head, which a dot closes.
+pub fn picot(placed: Placed) -> List<Stroke> {
+  up = upright(placed.feet, placed.top)
+  corners = [(0.18, 0.05), (0.36, 0.72), (-0.36, 0.72), (-0.18, 0.05)].map(((left, rise)) => {
+    placed.top + leftward(up).scale(left) + up.scale(rise)
+  })
+
+  chains = List.filled_by(3, side => {
+    (from, to) = (corners[side], corners[side + 1])
+    oval(from.mix(to, 0.5), (to - from).normalize_or_zero().scale(0.5))
+  })
+
+  // The chains' thin stroke would leave a hole in the dot, so a speck of a circle fills it.
+  center = placed.top + up.scale(0.08)
+  speck = Stroke { figure: :circle, points: [center - vec2(0.03, 0.0), center + vec2(0.03, 0.0)] }
+  chains + [dot(center), speck]
+}
