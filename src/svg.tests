@@ -373,6 +373,12 @@ test "front never reads as back, in the chart or its key" (sample: Sample) {
   expect_front_is_not_back(page, expected.rows)
 }
 
+test "front never reads as back in any example" {
+  work = fabric.work(pattern.parse(each(example_texts())))
+  page = printout.read_page(picture_of(work, each(false, true)))
+  expect_front_is_not_back(page, translation.rows_of(work))
+}
+
 test "front never reads as back, in odd and even rows and all around a round" {
   name = each("sc", "hdc", "dc", "tr", "dtr")
   (front, back) = each(("{name}_ flo", "{name}_ blo"), ("fp{name}_", "bp{name}_"))
