@@ -326,3 +326,49 @@ test "a picot with nothing to sit on leaves out a repeat, even if that's only in
   repeat = Step.repeat([inner, :skip_chains(1)], :to_last(3))
   expect_model_agrees(above_lace([:plain(3, :single), repeat, :picot]))
 }
+
+// Swaps textured stitches for plain ones, and drops the picots and any repeat of only those.
+fn without_texture(steps: [Step]) -> List<Step> {
+  steps.filter_map(step => match step {
+    :picot => none
+    :gripped(stitches) => Step.gripped(samples.Gripped { ..stitches, grip: :plain })
+    :bobbles(count, _, spot) =>
+      Step.gripped(samples.Gripped { count, kind: :double, legs: 1, grip: :plain, spot })
+    :group(members, spot) => {
+      kept = members.filter(member => member is not :picot)
+      Step.group(
+        kept.map(member => if member is :dc(_) | :puff { :dc(:plain) } else { member }),
+        spot,
+      )
+    }
+    :repeat(body, ending) => {
+      plain = without_texture(body)
+      if plain.is_empty() { none } else { Step.repeat(plain, ending) }
+    }
+    else => step
+  })
+}
+
+// Steps that are drawn one by one would seldom put a picot where it fits. A repeat "to last" is
+// given a number, so that none is left out.
+fn with_picot(step: Step) -> List<Step> {
+  match step {
+    :gripped(_) | :bobbles(_, _, _) | :standing_chain(_) => [step, :picot]
+    :repeat(body, :to_last(count)) => [:repeat(body, :times(count))]
+    else => [step]
+  }
+}
+
+fn places_in(draft: Draft) -> List<(Text, List<Place>, List<List<Place>>)> {
+  work = fabric_of(draft.text())
+  expect work.stop is none
+  work.courses.map(course => (course.tally(), course.travel, course.stitches.map(one => one.feet)))
+}
+
+test "texture never changes what goes where" (sample: Sample) {
+  var draft = sample.draft()
+  for edit line in draft.lines { line.steps = line.steps.flat_map(with_picot) }
+  textured = model.fitted(draft, 4)
+  lines = textured.lines.map(line => Line { ..line, steps: without_texture(line.steps) })
+  expect places_in(textured) == places_in(Draft { ..textured, lines })
+}

@@ -41,7 +41,8 @@ for row in 'ch N, sc' 'sc, ch N' 'sc, ch N, sc' 'ch N as dc' 'N sl st in next, s
   "($(printf 'N dcNtog, %.0s' 1 2 3 4 5 6 7 8 9 10)sc) in next" \
   'sl st, [sl st in same] xN, sc' 'sc, [[sc in same] xN] xN' '[N sc in next] to end' \
   'N sc in next, 9 sc' 'N sc in next (6)' '4 sc, sc to last 2, N sc in next' \
-  'skip 5, [ch N, sc] to last 1'; do
+  'skip 5, [ch N, sc] to last 1' 'N puff in next' 'N popcorn in next' 'dcNtog blo in next' \
+  'sc, [[picot, sc in same] xN] xN, sc to last 1'; do
   refused 2 'Start: ch 6' "Row 1: $row" 'Row 2: sc'
 done
 refused 3 'Start: ch 2' 'Row 1: sc, ch 3, sc' 'Row 2: sc, [N dc in sp] to last 1, sc'
@@ -59,11 +60,14 @@ refused 3 'Start: ch 1' 'Row 1: (sc, ch 200000, sc) in next' 'Row 2: sc, [sc in 
 # Only what would be made counts.
 for row in 'N sc' 'N inc' 'dcNtog' 'N dcNtog' 'sc xN' '[[sc] xN] xN' 'skip N, sc' 'sc to last N' \
   'N sc in sp' '6 sc, ch N as dc' '9 sc, ch N' 'ch N, 9 sc' '9 sc, N sc in same' '6 sc (N)' \
-  'skip 5, sc to last 1, N sl st in next' 'skip 5, sc to last 1, ch N'; do
+  'skip 5, sc to last 1, N sl st in next' 'skip 5, sc to last 1, ch N' 'N fpdc in next' \
+  'N popcorn' 'sc, N dc blo in gap' 'sc, picot xN' '(N dc, picot, picot) in next'; do
   check 1 'line 2, .*stopped at' 'Start: ch 6' "Row 1: $row" 'Row 2: N sc in next'
 done
 check 1 'row 4 .*needs 1 stitch' 'Start: ch 4' 'Rows 1-N: skip 1, sc to end'
-for repeat in 'N sc in next' 'ch N, sc' 'ch N as dc' 'dcNtog in next' '[[sc in same] xN] xN, sc'; do
+for repeat in 'N sc in next' 'ch N, sc' 'ch N as dc' 'dcNtog in next' '[[sc in same] xN] xN, sc' \
+  'N fpdc in next' '(N puff, picot) in same, picot, sc' '[N sc in same, picot, picot] xN, sc' \
+  "$(printf '[ch 1, %.0s' $(seq 90))ch 1$(printf ', sc in same, picot] xN%.0s' $(seq 90)), sc"; do
   check 0 'leaves 1 stitch unworked' 'Start: ch 6' "Row 1: 4 sc, [$repeat] to last 2, sc"
 done
 
