@@ -85,6 +85,14 @@ pub fn work(written: Pattern, limit: Size = max_size) -> Fabric {
     }
   }
 
+  // No stitch has hold of a post or a loop that isn't there, and each picot has a stitch of its
+  // own.
+  claim if succeeds {
+    every number in 1..result.courses.size {
+      has_sound_texture(result.courses[number], result.courses[number - 1], written.start.form())
+    }
+  }
+
   // Nothing is worked above a course that was cut short, and none is cut short without a stop.
   claim if succeeds {
     every at, course in result.courses {
@@ -185,6 +193,8 @@ fn work_course(
   claim if succeeds {
     is_worked_into(result.0, below, form) and enters_spaces_once(result.0, below, form)
   }
+
+  claim if succeeds { has_sound_texture(result.0, below, form) }
 
   var yarn = Hook(symbols_ahead(below, form), form is :rounds, room), travel = List<Place>()
   {

@@ -34,6 +34,19 @@ spec fn is_worked_into(course: Course, below: Course, form: Form) -> Bool {
   }
 }
 
+spec fn has_sound_texture(course: Course, below: Course, form: Form) -> Bool {
+  hook.are_seated(course.picots, course.stitches) and every stitch in course.stitches {
+    every foot in stitch.feet {
+      match stitch.grip {
+        :plain => true
+        :front_post | :back_post =>
+          foot.kind is :stitch and symbol_met(foot.first, below, form) is not some(:foundation)
+        :front_loop | :back_loop => foot.kind is :stitch | :chain
+      }
+    }
+  }
+}
+
 spec fn enters_spaces_once(course: Course, below: Course, form: Form) -> Bool {
   not course.is_finished or hook.enters_spaces_once(course.stitches, symbols_ahead(below, form))
 }

@@ -53,6 +53,8 @@ pub type Hook {
   claim @has_ring == is_on_ring(self)
   claim if @last_place is some(place) { is_really_there(place, self) }
   claim every stitch in @made { stands_on(stitch, self) }
+  claim every stitch in @made { has_hold(stitch, @below) }
+  claim are_seated(@picots, @made)
   claim knows_spaces(@space_starts, @below, @seam)
 
   // A second lap has only what the hook has already passed.
@@ -143,16 +145,15 @@ fn Hook.work(edit self, instruction: Instruction) fails Snag | Full {
     counted(@made) == counted(old @made) + written(instruction)
   }
 
-  // An instruction is refused just when it needs more than the row below has left.
+  // An instruction is refused just when it needs more than the row below has left, or a post or a
+  // loop that isn't there, or has a picot with nothing to sit on.
   claim match instruction.action {
     :chain(_) => succeeds or fails Full(_)
-    :picot => true
+    :picot => (fails Snag(_)) == not has_free_head(old self)
     :skip(count, supply) => (fails Snag(_)) == (offered(old self, supply).size < count)
-    :along(piece) => (fails Snag(_)) == (offered(old self, :stitch).size < piece.count * piece.legs)
-    :into(:next(supply), _) => (fails Snag(_)) == (offered(old self, supply).size == 0)
-    :into(:same, _) => (fails Snag(_)) == (old @last_place is none)
-    :into(:gap, _) => (fails Snag(_)) == not has_gap_before(old self, old @at)
-    :into(:ring, _) => (fails Snag(_)) == not is_on_ring(old self)
+    :along(piece) => (fails Snag(_)) == not fits_along(old self, piece)
+    :into(target, parts) =>
+      (fails Snag(_)) == not (has_place(old self, target) and fits_into(old self, target, parts))
     :repeat(_, _) => true
   }
 
@@ -160,7 +161,7 @@ fn Hook.work(edit self, instruction: Instruction) fails Snag | Full {
   claim if succeeds and room_for(instruction) is some(needed) { @room == old @room - needed }
   claim if fails Full(_) and room_for(instruction) is some(needed) { needed > old @room }
 
-  // A refusal says truly what was needed, and how many are left.
+  // If too few are left, the refusal says truly what was needed, and how many there are.
   claim if fails Snag(snag) {
     match instruction.action {
       :skip(count, supply) => tells_shortage(snag, supply, count, offered(old self, supply))
@@ -175,7 +176,7 @@ fn Hook.work(edit self, instruction: Instruction) fails Snag | Full {
   claim if succeeds {
     match instruction.action {
       :chain(count) => has_chained(old self, self, count)
-      :picot => true
+      :picot => has_added_picot(old self, self)
       :skip(count, supply) => has_skipped(old self, self, count, supply)
       :along(piece) => has_worked_along(old self, self, piece)
       :into(target, parts) => @last_place is some(place)
@@ -195,8 +196,19 @@ fn Hook.work(edit self, instruction: Instruction) fails Snag | Full {
     else => identical(@used_spaces, old @used_spaces)
   }
 
+  // There are just as many new picots as it says.
+  claim if succeeds {
+    match instruction.action {
+      :chain(_) | :skip(_, _) | :along(_) => @picots == old @picots
+      :into(_, parts) => @picots.size == old @picots.size + parts.count(part => part is :picot)
+      :picot | :repeat(_, _) => true
+    }
+  }
+
   // An instruction that stops the chart makes nothing. Only a repeat can be partly worked.
-  claim if fails Snag(_) and instruction.action is not :repeat(_, _) { @made == old @made }
+  claim if fails Snag(_) and instruction.action is not :repeat(_, _) {
+    @made == old @made and @picots == old @picots
+  }
 
   match instruction.action {
     :chain(count) => {
@@ -276,11 +288,11 @@ fn Hook.skip(edit self, count: Count, supply: Supply, instruction: Instruction) 
 }
 
 fn Hook.work_along(edit self, piece: Piece, instruction: Instruction) {
-  claim (fails Snag(_)) == (offered(old self, :stitch).size < piece.count * piece.legs)
+  claim (fails Snag(_)) == not fits_along(old self, piece)
   claim if succeeds { has_worked_along(old self, self, piece) }
   claim if succeeds { @room == old @room - size_of_piece(piece) }
   claim if fails Full(_) { size_of_piece(piece) > old @room }
-  claim if fails Snag(_) { identical(self, old self) }
+  claim if fails Snag(_) { @made == old @made }
   claim if fails Snag(snag) {
     tells_shortage(snag, :stitch, piece.count * piece.legs, offered(old self, :stitch))
   }
@@ -301,7 +313,12 @@ fn Hook.work_along(edit self, piece: Piece, instruction: Instruction) {
 
 fn Hook.work_into(edit self, place: Place, parts: [Part]) {
   proved require is_really_there(place, self) and place.first <= @at and may_enter(place, self)
+  proved require fits_group(parts, has_post(place, @below), has_loop(place), has_free_head(self))
   claim carries_on(old self, self) and @at == old @at
+  claim if succeeds {
+    @picots.size == old @picots.size + parts.count(part => part is :picot)
+  }
+
   claim if succeeds {
     counted(@made) == counted(old @made) + parts.sum(written_in_part)
   }
@@ -329,6 +346,8 @@ fn Hook.work_into(edit self, place: Place, parts: [Part]) {
   for done, part in parts {
     invariant counted(@made) == counted(old @made) + parts[..done].sum(written_in_part)
     invariant has_filled(old @made, @made, parts[..done], place)
+    invariant @picots.size == old @picots.size + parts[..done].count(one => one is :picot)
+    invariant if follows_stitch(parts, done, has_free_head(old self)) { has_free_head(self) }
 
     match part {
       :piece(piece) => {
@@ -349,8 +368,15 @@ fn Hook.check_group(
   took_picot: Bool,
   instruction: Instruction,
 ) -> Bool {
+  proved require is_really_there(place, self)
+  claim succeeds == fits_group(parts, has_post(place, @below), has_loop(place), took_picot)
+  claim if fails Snag(snag) { snag.obstacle is not :too_few(_, _, _) }
+
   var takes_picot = took_picot
-  for part in parts {
+  for done, part in parts {
+    invariant takes_picot == follows_stitch(parts, done, took_picot)
+    invariant fits_group(parts[..done], has_post(place, @below), has_loop(place), took_picot)
+
     match part {
       :piece(piece) => @check_grip(piece.grip, place, instruction)
       :picot => check_picot(takes_picot, instruction)
@@ -363,6 +389,8 @@ fn Hook.check_group(
 }
 
 fn Hook.takes_picot(self) -> Bool {
+  claim result == has_free_head(self)
+
   @made.last() is some(stitch)
     and stitch.symbol.role() is :stitch
     and @picots.last() != @made.size - 1
@@ -372,7 +400,11 @@ fn check_picot(takes_picot: Bool, instruction: Instruction) {
   if not takes_picot { fail snag_at(instruction, :no_stitch_for_picot) }
 }
 
-fn Hook.add_picot(edit self) { @picots.push(@made.size - 1) }
+fn Hook.add_picot(edit self) {
+  proved require has_free_head(self)
+
+  @picots.push(@made.size - 1)
+}
 
 fn Hook.check_grip(self, grip: Grip, place: Place, instruction: Instruction) {
   if grip.is_on_post() and (place.kind is not :stitch or @below[place.first] is :foundation) {
@@ -402,6 +434,7 @@ fn Hook.use_space_of(edit self, place: Place) {
 fn Hook.add(edit self, stitch: Stitch, count: Count) {
   proved require every foot in stitch.feet { foot == @last_place }
   proved require stands_on(stitch, self) and (@is_traveling or has_used_spaces_of(stitch, self))
+  proved require has_hold(stitch, @below)
 
   @made.grow_by(count, stitch)
 }

@@ -91,6 +91,7 @@ spec fn is_whole(hook: Hook, supply: Supply, first: Int, last: Int) -> Bool {
 // space stays used.
 spec fn carries_on(before: Hook, after: Hook) -> Bool {
   before.made.is_prefix_of(after.made)
+    and before.picots.is_prefix_of(after.picots)
     and after.at >= before.at
     and after.below == before.below
     and after.seam == before.seam
@@ -116,6 +117,13 @@ spec fn has_chained(before: Hook, after: Hook, count: Int) -> Bool {
     and every stitch in after.made[before.made.size..] {
       stitch.symbol is :chain and stitch.feet.size == 0
     }
+}
+
+spec fn has_added_picot(before: Hook, after: Hook) -> Bool {
+  after.picots == before.picots + [before.made.size - 1]
+    and after.made == before.made
+    and after.at == before.at
+    and after.last_place == before.last_place
 }
 
 // The spaces at `positions` are used now, unless the hook is traveling, and no other has changed.
@@ -152,6 +160,7 @@ spec fn has_worked_along(before: Hook, after: Hook, piece: Piece) -> Bool {
     and every index in 0..piece.count {
       stitch = after.made[before.made.size + index]
       stitch.symbol == piece.symbol
+        and stitch.grip == piece.grip
         and stitch.feet.all(foot => foot.kind is :stitch)
         and stitch.feet.map(foot => foot.first)
           == ahead[index * piece.legs..(index + 1) * piece.legs]
@@ -183,11 +192,101 @@ spec fn has_filled(before: [Stitch], after: [Stitch], parts: [Part], place: Plac
 
 spec fn is_made_from(stitch: Stitch, piece: Piece) -> Bool {
   stitch.symbol == piece.symbol
+    and stitch.grip == piece.grip
     and stitch.feet.size == if piece.symbol is :chain { 0 } else { piece.legs }
 }
 
-// Whether a snag gives the true numbers for an instruction that needs more than is `ahead`.
+// Every counted stitch has a post, but a starting chain doesn't.
+spec fn has_post(place: Place, below: [Symbol]) -> Bool {
+  place.kind is :stitch and below.get(place.first) is not some(:foundation)
+}
+
+spec fn has_loop(place: Place) -> Bool { place.kind is :stitch | :chain }
+
+spec fn can_grip(grip: Grip, is_post: Bool, is_loop: Bool) -> Bool {
+  match grip {
+    :plain => true
+    :front_post | :back_post => is_post
+    :front_loop | :back_loop => is_loop
+  }
+}
+
+spec fn has_hold(stitch: Stitch, below: [Symbol]) -> Bool {
+  every foot in stitch.feet { can_grip(stitch.grip, has_post(foot, below), has_loop(foot)) }
+}
+
+// Each picot is on a counted stitch, and no stitch has two.
+pub spec fn are_seated(picots: [Int], made: [Stitch]) -> Bool {
+  every at in 0..picots.size {
+    made.get(picots[at]) is some(stitch)
+      and counts(stitch.symbol)
+      and every earlier in 0..at { picots[earlier] < picots[at] }
+  }
+}
+
+// Whether the last thing made is a counted stitch with no picot yet.
+spec fn has_free_head(hook: Hook) -> Bool {
+  hook.made.last() is some(stitch)
+    and counts(stitch.symbol)
+    and not hook.picots.has(hook.made.size - 1)
+}
+
+// Whether a counted stitch comes just before a part of a group. For the first, that's `was_free`.
+spec fn follows_stitch(parts: [Part], at: Int, was_free: Bool) -> Bool {
+  if at == 0 {
+    was_free
+  } else {
+    parts.get(at - 1) is some(:piece(piece)) and counts(piece.symbol)
+  }
+}
+
+spec fn fits_group(parts: [Part], is_post: Bool, is_loop: Bool, was_free: Bool) -> Bool {
+  every at in 0..parts.size {
+    match parts[at] {
+      :piece(piece) => can_grip(piece.grip, is_post, is_loop)
+      :picot => follows_stitch(parts, at, was_free)
+    }
+  }
+}
+
+spec fn has_place(hook: Hook, target: Target) -> Bool {
+  match target {
+    :next(supply) => offered(hook, supply).size > 0
+    :same => hook.last_place is not none
+    :gap => has_gap_before(hook, hook.at)
+    :ring => is_on_ring(hook)
+  }
+}
+
+// Whether a group can be made in the place that the target names, if there's such a place.
+spec fn fits_into(hook: Hook, target: Target, parts: [Part]) -> Bool {
+  is_post = match target {
+    :next(:stitch) =>
+      offered(hook, :stitch).first() is some(next) and hook.below.get(next) is not some(:foundation)
+    :same => hook.last_place is some(place) and has_post(place, hook.below)
+    else => false
+  }
+
+  is_loop = match target {
+    :next(supply) => supply is not :space
+    :same => hook.last_place is some(place) and has_loop(place)
+    :gap | :ring => false
+  }
+
+  fits_group(parts, is_post, is_loop, has_free_head(hook))
+}
+
+spec fn fits_along(hook: Hook, piece: Piece) -> Bool {
+  ahead = offered(hook, :stitch)
+  ahead.size >= piece.count * piece.legs and every leg in 0..piece.count * piece.legs {
+    can_grip(piece.grip, hook.below.get(ahead[leg]) is not some(:foundation), true)
+  }
+}
+
+// Whether a snag gives the true numbers for an instruction that needs more than is `ahead`, and
+// speaks of no shortage if it doesn't.
 spec fn tells_shortage(snag: Snag, supply: Supply, needed: Int, ahead: [Int]) -> Bool {
+  if ahead.size >= needed { return snag.obstacle is not :too_few(_, _, _) }
   snag.obstacle is :too_few(said_supply, said_needed, said_left)
     and said_supply == supply
     and said_needed == needed
