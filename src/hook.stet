@@ -300,11 +300,13 @@ fn Hook.work_along(edit self, piece: Piece, instruction: Instruction) {
   claim carries_on(old self, self)
   claim if succeeds { counted(@made) == counted(old @made) + written_in(piece) }
 
+  spec ahead = offered(self, :stitch)
   places = @use_up(:stitch, piece.count * piece.legs, instruction)
-  for place in places { @check_grip(piece.grip, place, instruction) }
+  @check_grip(piece.grip, places, instruction)
   @make_room(:piece(piece))
   for index in 0..piece.count {
     feet = copy places[index * piece.legs..(index + 1) * piece.legs]
+    prove feet.map(foot => foot.first) == ahead[index * piece.legs..(index + 1) * piece.legs]
     @made.push(Stitch { symbol: piece.symbol, feet, grip: piece.grip })
   }
 
@@ -378,7 +380,7 @@ fn Hook.check_group(
     invariant fits_group(parts[..done], has_post(place, @below), has_loop(place), took_picot)
 
     match part {
-      :piece(piece) => @check_grip(piece.grip, place, instruction)
+      :piece(piece) => @check_grip(piece.grip, [place], instruction)
       :picot => check_picot(takes_picot, instruction)
     }
 
@@ -406,13 +408,19 @@ fn Hook.add_picot(edit self) {
   @picots.push(@made.size - 1)
 }
 
-fn Hook.check_grip(self, grip: Grip, place: Place, instruction: Instruction) {
-  if grip.is_on_post() and (place.kind is not :stitch or @below[place.first] is :foundation) {
-    fail snag_at(instruction, :no_post)
-  }
+fn Hook.check_grip(self, grip: Grip, places: [Place], instruction: Instruction) {
+  claim succeeds
+    == every place in places { can_grip(grip, has_post(place, @below), has_loop(place)) }
+  claim if fails Snag(snag) { snag.obstacle is :no_post | :no_loop }
 
-  if grip.is_in_loop() and place.kind is not (:stitch | :chain) {
-    fail snag_at(instruction, :no_loop)
+  for place in places {
+    if grip.is_on_post() and (place.kind is not :stitch or @below[place.first] is :foundation) {
+      fail snag_at(instruction, :no_post)
+    }
+
+    if grip.is_in_loop() and place.kind is not (:stitch | :chain) {
+      fail snag_at(instruction, :no_loop)
+    }
   }
 }
 

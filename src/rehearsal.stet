@@ -21,7 +21,7 @@ pub fn Rehearsal.work(edit self, instruction: Instruction, is_again: Bool = fals
     :skip(count, supply) => @yarn.skip(count, supply, instruction)
     :along(piece) => {
       places = @yarn.use_up(:stitch, piece.count * piece.legs, instruction)
-      for place in places { @yarn.check_grip(piece.grip, place, instruction) }
+      @yarn.check_grip(piece.grip, places, instruction)
       @yarn.work_into(places[places.size - 1], [])
       @takes_picot = piece.symbol.role() is :stitch
     }
