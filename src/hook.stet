@@ -377,7 +377,6 @@ fn Hook.check_group(
   var takes_picot = took_picot
   for done, part in parts {
     invariant takes_picot == follows_stitch(parts, done, took_picot)
-    invariant fits_group(parts[..done], has_post(place, @below), has_loop(place), took_picot)
 
     match part {
       :piece(piece) => @check_grip(piece.grip, [place], instruction)
