@@ -16,7 +16,7 @@ If a round needs more stitches than the one below provides, the chart is drawn u
 
 A row or round that falls short gets a note on standard error, such as "round 2 leaves 3 stitches unworked", or "round 2 leaves 1 chain space unworked" if it ends in a chain space. That isn't an error.
 
-A chart's size may be 250,000 at most. Each stitch, slip stitch and chain counts one, including starting chains, turning chains and opening slip stitches. `ch 3 as dc` counts three, a decrease or cluster counts one for each leg, and `join` and a magic ring count nothing. A pattern that would make more is refused at the line where it passes the limit, and nothing is printed or saved. Only what would be made counts, so `66666666 sc` over six stitches just stops the chart.
+A chart's size may be 250,000 at most. Each stitch, slip stitch and chain counts one, including starting chains, turning chains and opening slip stitches. `ch 3 as dc` counts three, a decrease or cluster counts one for each leg, a puff counts three, a picot four and a popcorn five, and `join` and a magic ring count nothing. A pattern that would make more is refused at the line where it passes the limit, and nothing is printed or saved. Only what would be made counts, so `66666666 sc` over six stitches just stops the chart.
 
 The exit code is 1 if the chart stopped, 2 if it's too large or the pattern or the options can't be read, and 3 if the result can't be saved.
 
@@ -37,6 +37,10 @@ Start with `ch 20` for rows, which are always turned, or with `magic ring` or `c
 | `inc`, `dc inc` | two in the next stitch. Without a name, they're sc |
 | `dec`, `dc3tog` | the next two or three stitches worked together |
 | `dc3tog in next` | a cluster, with all its legs in one place |
+| `fpdc`, `bphdc inc`, `fpdc2tog` | going around the front or back of the post of the stitch that a plain leg would take |
+| `sc blo`, `dc inc flo`, `dc3tog blo` | going into only the back or front loop |
+| `puff`, `2 popcorn` | one counted stitch each, made in one place |
+| `picot` | a small loop on the stitch just made |
 | `skip 2`, `skip sp` | passing over stitches, or an unused chain space |
 | `ch 3` | a chain space. At the start of a line or the end of a row, it's a turning chain |
 | `ch 3 as dc` | a chain that counts as a stitch, and takes that stitch's place |
@@ -70,6 +74,24 @@ A long skip with no chains over it, as in `6 dc, skip 12, 6 dc`, is a pinch. It'
 
 Chain spaces, turning chains and slip stitches aren't counted as stitches, and a plain stitch passes over them. examples/ has whole patterns.
 
+## Texture
+
+`fp` and `bp` go before `sc`, `hdc`, `dc`, `tr` or `dtr`, and `blo` and `flo` go after one of those five, or its increase, decrease or cluster. Other mixtures, such as `fpdc blo`, `puff blo`, `sl st blo`, `puff2tog` and `ch 3 as fpdc`, can't be read.
+
+Every counted stitch has a post, even `ch 3 as dc`, but a starting chain, chain, space, gap or ring has none. Stitches and single chains have loops, including starting chains, but a space, gap or ring has none. The chart stops where a post or loop is missing.
+
+A picot isn't a stitch, chain or space. It changes no count, doesn't move the hook or `in same`, and the next row is worked as if it weren't there. The chart stops unless the last thing made in its row or round is a counted stitch with no picot yet. It can be in a group, as in `(3 dc, picot, 2 dc) in next`, and a group that stops makes nothing.
+
+| With the stitch upright | Is drawn as |
+|-|-|
+| a post stitch | a leg that ends in a hook on the post below. A front hook opens left, like a J, and a back hook opens right |
+| a single loop | an arc at each foot: a cup (∪) for front, and a cap (∩) for back |
+| a puff | a plump oval of three legs under a bar |
+| a popcorn | five dc legs closed by an oval cap |
+| a picot | a loop of three chains with a dot, on its stitch's head |
+
+Symbols show stitches as they're written, on odd and even rows alike. In the left-handed chart a hook moves to its mirrored place but, like text, isn't reversed. See examples/ribbed-hat.txt and examples/textured-blanket.txt.
+
 ## What's proved, and what's tested
 
 The proofs cover every input on which the code returns. They begin with a pattern that has been read, and say nothing of the SVG's text.
@@ -79,7 +101,8 @@ Proved of each instruction, wherever the hook is, if the chart has room for it:
 - `in next`, `in sp` and `in ch` put all their feet in the very next such place, and the hook moves just past it. A skip moves the hook past just as many as it says, and makes nothing.
 - A chain space is used by a foot in it or in one of its chains, or by `skip sp`, and by nothing else. It then stays used. No space is used until the opening slip stitches are over.
 - `in same` goes into the place that was last worked into, `in gap` goes where the hook is, and `in ring` goes into the ring. Those and plain chains don't move the hook.
-- A stitch, a decrease or a skip is refused exactly when the round below has too few stitches, chains or chain spaces left for it. The refusal has the true numbers needed and left. `in same`, `in gap` and `in ring` are refused exactly when there's no such place.
+- A stitch, a decrease, a group, a picot or a skip is refused exactly when the round below has too few stitches, chains or chain spaces left for it, there's no such place as its `in same`, `in gap` or `in ring`, a post or loop that it needs isn't there, or a picot has nothing to sit on. If too few are left, the refusal has the true numbers needed and left.
+- A picot by itself goes on the last stitch made, and doesn't move the hook or `in same`. A group makes as many picots as it has. Which of its stitches get them is only tested.
 - An instruction that's refused makes nothing, though a repeat keeps what it had already made. No instruction changes an earlier stitch or moves the hook back.
 - A repeat `to end` or `to last` that's worked and isn't stopped leaves at least the stitches that it should, and only leaves more if there's nothing left for it to start in. Finding what it starts in is only tested, and so is that it doesn't try one time too many.
 - Wherever these speak of the next chain spaces, or of those that are left, they mean the unused ones. A space that a round would meet twice counts once.
@@ -90,6 +113,7 @@ Proved of the room in a chart: an instruction that isn't a repeat takes up just 
 Proved of a whole pattern that isn't refused for its size:
 - Its chart isn't over the limit. That's checked after each row or round. That the limit is 250,000, that a pattern within it is never refused, and the line that a refusal names are only tested.
 - Each stitch, chain, chain space, gap or ring that a foot is attached to is really in the row or round just below, with rows turned. That includes the opening slip stitches.
+- No stitch goes around a post or into a loop that isn't there. Each picot is on a counted stitch, and no stitch has two.
 - A finished row or round never goes into a chain space after working into one of its chains, or into another part of it.
 - A finished round whose repeats are all numbered has exactly as many stitches as the line with its number says. A round whose stated count is wrong is the last one, and gives a stop. These assume that lines are numbered in order, which is up to the reading.
 - Nothing but a line's own repeats `to last` is left out of what the hook is given to work. Which of those are left out is only tested.
@@ -98,11 +122,11 @@ Proved of a whole pattern that isn't refused for its size:
 
 Proved of the drawing:
 - It has one symbol for each stitch that a round counts, and a mark just when the chart stopped.
-- Mirroring it reflects every point of every symbol and label, makes each label reach the other way, and changes no label's text.
+- Mirroring it reflects every point of every symbol and label, makes each label reach the other way, and changes no label's text. A hook's only points are on its leg, and it stays a front or a back hook. The way that it then curls is only tested.
 - The colors that are chosen for neighboring rounds differ.
 
 Proved of the command: it saves nothing until it has checked that the output isn't the pattern. The check itself is only tested.
 
-Only tested: reading the notation; that a line's instructions are worked in order, and that a round is only cut short when one of them is refused; the order and kinds of the stitches in a group; which slip stitches and chains open a line, and what a round comes back to after them; the words and the column of a stop, and where it's marked; the notes; `--list`; that both wordings of a first row give the same list and chart; the layout, including which rounds are drawn open; and writing the SVG.
+Only tested: reading the notation; that a line's instructions are worked in order, and that a round is only cut short when one of them is refused; the order and kinds of the stitches in a group; which slip stitches and chains open a line, and what a round comes back to after them; the words and the column of a stop, and where it's marked; the notes; `--list`; that both wordings of a first row give the same list and chart; that a whole pattern has the same counts and places without its texture; the layout, including which rounds are drawn open; and writing the SVG.
 
-Generated hats, squares, tubes and blankets of up to four rows or rounds are compared with a slow model of the notation, stitch by stitch, and are tried with every size limit up to their own size. Their SVGs are read back, to check each symbol, count and color, where each foot points, where each slip stitch lies, that nothing is cut off, and that the two hands are mirror images. The examples' feet and mirror images are checked in the same way, and so are the feet of mesh that starts partway along a loop. Fans of 2 to 9 stitches are tested to spread, and loops of 3 to 9 chains to arch, over plain stitches. Scripts type huge numbers into every part of a pattern, to test that the answer comes within seconds, and draw ruffles of many lengths. That no number crashes the program is only tested. Nothing guarantees that symbols never overlap, and they can in a pattern that wouldn't lie flat.
+Generated hats, squares, tubes and blankets of up to four rows or rounds are compared with a slow model of the notation, stitch by stitch, and are tried with every size limit up to their own size. Their SVGs are read back, to check each symbol, count and color, where each foot points, where each slip stitch lies, that hooks and arcs face as they do in the key, that nothing is cut off, and that the two hands are mirror images. The examples' feet, hooks, arcs and mirror images are checked in the same way, and so are the feet of mesh that starts partway along a loop. Fans of 2 to 9 stitches are tested to spread, and loops of 3 to 9 chains to arch, over plain stitches, and rows of puffs and popcorns not to touch. Scripts type huge numbers into every part of a pattern, to test that the answer comes within seconds, and draw ruffles of many lengths. That no number crashes the program is only tested. Nothing guarantees that symbols never overlap, and they can in a pattern that wouldn't lie flat.
