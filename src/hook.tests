@@ -68,6 +68,16 @@ test "an instruction that doesn't fit makes nothing, and what came before it is 
   expect worked("TT", "sc, dc in ring") == "0 ! no_ring"
 }
 
+test "a refused instruction leaves the hook just as it was" {
+  var hook = Hook(List.filled(4, Symbol.foundation), is_round: false, room: 100)
+  _ = hook.finish_travel(stays: false)
+  hook.follow("sc")
+  before = copy hook
+  refused = each("4 sc", "2 fpdc", "bpdc2tog", "2 fpdc in next", "(sc, picot, picot) in next")
+  expect hook.follow(refused) fails Snag { .. }
+  expect hook == before
+}
+
 test "a snag says which time through each repeat it was" {
   var hook = hook_over("TTTTT")
   hook.follow("[sc x3] to end") catch Snag(snag) {
