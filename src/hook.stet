@@ -205,10 +205,9 @@ fn Hook.work(edit self, instruction: Instruction) fails Snag | Full {
     }
   }
 
-  // An instruction that stops the chart makes nothing. Only a repeat can be partly worked.
-  claim if fails Snag(_) and instruction.action is not :repeat(_, _) {
-    @made == old @made and @picots == old @picots
-  }
+  // An instruction that stops the chart leaves the hook just as it was, and so makes nothing. Only
+  // a repeat can be partly worked.
+  claim if fails Snag(_) and instruction.action is not :repeat(_, _) { identical(self, old self) }
 
   match instruction.action {
     :chain(count) => {
@@ -292,7 +291,7 @@ fn Hook.work_along(edit self, piece: Piece, instruction: Instruction) {
   claim if succeeds { has_worked_along(old self, self, piece) }
   claim if succeeds { @room == old @room - size_of_piece(piece) }
   claim if fails Full(_) { size_of_piece(piece) > old @room }
-  claim if fails Snag(_) { @made == old @made }
+  claim if fails Snag(_) { identical(self, old self) }
   claim if fails Snag(snag) {
     tells_shortage(snag, :stitch, piece.count * piece.legs, offered(old self, :stitch))
   }
