@@ -103,7 +103,7 @@ Proved of each instruction, wherever the hook is, if the chart has room for it:
 - `in same` goes into the place that was last worked into, `in gap` goes where the hook is, and `in ring` goes into the ring. Those and plain chains don't move the hook.
 - A stitch, a decrease, a group, a picot or a skip is refused exactly when the round below has too few stitches, chains or chain spaces left for it, there's no such place as its `in same`, `in gap` or `in ring`, a post or loop that it needs isn't there, or a picot has nothing to sit on. If too few are left, the refusal has the true numbers needed and left.
 - A picot by itself goes on the last stitch made, and doesn't move the hook or `in same`. A group makes as many picots as it has. Which of its stitches get them is only tested.
-- An instruction that's refused makes nothing, though a repeat keeps what it had already made. No instruction changes an earlier stitch or moves the hook back.
+- A run of stitches, or any other instruction, that's refused leaves the hook just as it was and makes nothing, though a repeat keeps what it had already worked. No instruction changes an earlier stitch or moves the hook back.
 - A repeat `to end` or `to last` that's worked and isn't stopped leaves at least the stitches that it should, and only leaves more if there's nothing left for it to start in. Finding what it starts in is only tested, and so is that it doesn't try one time too many.
 - Wherever these speak of the next chain spaces, or of those that are left, they mean the unused ones. A space that a round would meet twice counts once.
 - On a starting chain, looking for the next chains finds the same places as looking for the next stitches.

@@ -224,6 +224,7 @@ fn Hook.work(edit self, instruction: Instruction) fails Snag | Full {
     :into(target, parts) => {
       place = @aim(target, instruction)
       _ = @check_group(parts, place, @takes_picot(), instruction)
+      if target is :next(_) { @move_past(place) }
       @work_into(place, parts)
     }
     :repeat(body, :exactly(times)) => for done in 0..times {
@@ -281,7 +282,9 @@ fn Hook.skip(edit self, count: Count, supply: Supply, instruction: Instruction) 
     identical(@used_spaces, old @used_spaces)
   }
 
-  for place in @use_up(supply, count, instruction) {
+  places = @look_ahead(supply, count, instruction)
+  @move_past(places[count - 1])
+  for place in places {
     if supply is :space { @use_space_of(place) }
   }
 }
@@ -300,8 +303,9 @@ fn Hook.work_along(edit self, piece: Piece, instruction: Instruction) {
   claim if succeeds { counted(@made) == counted(old @made) + written_in(piece) }
 
   spec ahead = offered(self, :stitch)
-  places = @use_up(:stitch, piece.count * piece.legs, instruction)
+  places = @look_ahead(:stitch, piece.count * piece.legs, instruction)
   @check_grip(piece.grip, places, instruction)
+  @move_past(places[places.size - 1])
   @make_room(:piece(piece))
   for index in 0..piece.count {
     feet = copy places[index * piece.legs..(index + 1) * piece.legs]
@@ -445,13 +449,13 @@ fn Hook.add(edit self, stitch: Stitch, count: Count) {
   @made.grow_by(count, stitch)
 }
 
-fn Hook.aim(edit self, target: Target, instruction: Instruction) -> Place {
+fn Hook.aim(self, target: Target, instruction: Instruction) -> Place {
   claim if succeeds {
-    has_aimed(old self, self, target, result) and may_enter(result, self)
+    is_named_by(target, result, self) and may_enter(result, self)
   }
 
   match target {
-    :next(supply) => @use_up(supply, 1, instruction)[0]
+    :next(supply) => @look_ahead(supply, 1, instruction)[0]
     :same => @last_place else fail snag_at(instruction, :nothing_worked_yet)
     :ring => {
       if not @has_ring { fail snag_at(instruction, :no_ring) }
@@ -465,31 +469,31 @@ fn Hook.aim(edit self, target: Target, instruction: Instruction) -> Place {
   }
 }
 
-// Moves the hook past the next `needed` places of a kind, and returns them.
-fn Hook.use_up(edit self, supply: Supply, needed: Int, instruction: Instruction) -> List<Place> {
+// Returns the next `needed` places of a kind. The hook only moves once nothing can refuse them.
+fn Hook.look_ahead(self, supply: Supply, needed: Int, instruction: Instruction) -> List<Place> {
   require needed > 0
-  spec ahead = offered(old self, supply)
+  spec ahead = offered(self, supply)
 
-  // The chart stops just when the row below has too few, and the hook hasn't moved then.
+  // The chart stops just when the row below has too few.
   claim fails == (ahead.size < needed)
-  claim if fails { identical(self, old self) }
   claim if fails Snag(snag) { tells_shortage(snag, supply, needed, ahead) }
 
-  // These are the very next places, in order, and the hook is past them, so none is used twice.
+  // These are the very next places, in order.
   claim if succeeds {
     are_in_order(result) and every place in result {
       is_of(place, supply, @below) and is_whole(self, supply, place.first, place.last)
     }
   }
 
-  claim if succeeds { @at == result[needed - 1].last + 1 }
   claim if succeeds { result.map(place => place.first) == ahead[..needed] }
   claim if succeeds {
-    every place in result { old @at <= place.first and place.last < @at }
+    every place in result { @at <= place.first and place.last <= result[needed - 1].last }
   }
 
   claim if succeeds {
-    every place in result { is_really_there(place, self) }
+    every place in result {
+      is_really_there(place, self) and place.first <= place.last < @below.size
+    }
   }
 
   places = @find(supply, needed)
@@ -497,10 +501,15 @@ fn Hook.use_up(edit self, supply: Supply, needed: Int, instruction: Instruction)
     fail snag_at(instruction, :too_few(supply, needed, places.size))
   }
 
-  end = places[needed - 1].last + 1
-  @stitches_left -= stitches_in(@below[@at..end])
-  @at = end
   places
+}
+
+fn Hook.move_past(edit self, place: Place) {
+  proved require @at <= place.last < @below.size
+  claim @at == place.last + 1
+
+  @stitches_left -= stitches_in(@below[@at..place.last + 1])
+  @at = place.last + 1
 }
 
 // Returns the next `wanted` places of a kind, or as many as there are.

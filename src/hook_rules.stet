@@ -169,14 +169,18 @@ spec fn has_worked_along(before: Hook, after: Hook, piece: Piece) -> Bool {
 
 // `place` is the very one that the target names. Only "in next", "in sp" and "in ch" move the hook.
 spec fn has_aimed(before: Hook, after: Hook, target: Target, place: Place) -> Bool {
+  is_named_by(target, place, before)
+    and after.at == if target is :next(_) { place.last + 1 } else { before.at }
+}
+
+spec fn is_named_by(target: Target, place: Place, hook: Hook) -> Bool {
   match target {
-    :next(supply) => offered(before, supply).first() == place.first
-      and is_of(place, supply, before.below)
-      and has_passed(before, after, 1, supply)
-      and after.at == place.last + 1
-    :same => before.last_place == place and after.at == before.at
-    :gap => place.kind is :gap and place.last == before.at and after.at == before.at
-    :ring => place.kind is :ring and after.at == before.at
+    :next(supply) => offered(hook, supply).first() == place.first
+      and is_of(place, supply, hook.below)
+      and is_whole(hook, supply, place.first, place.last)
+    :same => hook.last_place == place
+    :gap => place.kind is :gap and place.last == hook.at
+    :ring => place.kind is :ring
   }
 }
 

@@ -20,14 +20,16 @@ pub fn Rehearsal.work(edit self, instruction: Instruction, is_again: Bool = fals
     }
     :skip(count, supply) => @yarn.skip(count, supply, instruction)
     :along(piece) => {
-      places = @yarn.use_up(:stitch, piece.count * piece.legs, instruction)
+      places = @yarn.look_ahead(:stitch, piece.count * piece.legs, instruction)
       @yarn.check_grip(piece.grip, places, instruction)
+      @yarn.move_past(places[places.size - 1])
       @yarn.work_into(places[places.size - 1], [])
       @takes_picot = piece.symbol.role() is :stitch
     }
     :into(target, parts) => {
       place = @yarn.aim(target, instruction)
       @takes_picot = @yarn.check_group(parts, place, @takes_picot, instruction)
+      if target is :next(_) { @yarn.move_past(place) }
       @yarn.work_into(place, [])
     }
     :repeat(body, :exactly(times)) => {
