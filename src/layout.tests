@@ -35,6 +35,23 @@ test "increases and decreases make a ripple" {
   expect tops[14] - tops[10] > 1.0 and tops[25] - tops[29] > 1.0
 }
 
+test "a taper with rows of clusters narrows, and keeps its stitches in order" {
+  var text = "Start: ch 31\nRow 1: ch 1, sc to end\n"
+  for number in 2..=20 by 2 {
+    text.add("Row {number}: ch 3 as dc, dc3tog in next to last 1, dc\n")
+    text.add("Row {number + 1}: ch 1, dec, sc to last 2, dec\n")
+  }
+
+  var widths = List<F64>()
+  for number, tier in tiers_of(text) {
+    xs = tier.stitches.map(placed => placed.top.x * track.side_of(number, :rows))
+    for next in 1..xs.size { expect xs[next] - xs[next - 1] > 0.5 }
+    widths.push(xs[xs.size - 1] - xs[0])
+  }
+
+  for number in 3..widths.size { expect widths[number] < widths[number - 2] }
+}
+
 const crown = "Start: ring\nRound 1: 12 dc in ring\nRound 2: dc inc around\n"
 
 fn gaps_around(tier: Tier) -> List<F64> {
