@@ -1,4 +1,5 @@
 import ./pattern
+import ./samples
 
 fn courses_of(text: Str) -> List<Course> { fabric.work(pattern.parse(text)).courses }
 
@@ -33,4 +34,30 @@ test "only a ruffle or a gathered row changes the pitch" {
   expect ruffle[1] > 2.0 and ruffle[2] == 1.0
   gathered = row_pitches(courses_of("{plain}dc3tog to end"))
   expect gathered[1] == 1.0 and gathered[2] > 1.5
+}
+
+type Legs = Int where 2 <= it <= 9
+type Wide = cluster(Legs) | puff | popcorn
+data WideRow { kind: samples.Counted, wide: Wide, plain_between: samples.Few? }
+type WideRows = List<WideRow> where it.size <= 12
+
+fn WideRow.words(self) -> Text {
+  name = @kind.abbreviation
+  wide = match @wide {
+    :cluster(legs) => "{name}{legs}tog in next"
+    :puff => "puff"
+    :popcorn => "popcorn"
+  }
+
+  if @plain_between is some(count) { "[{wide}, {count} {name}] to end" } else { "{wide} to end" }
+}
+
+test "wide stitches hand nothing on to the rows above them" (rows: WideRows, twelves: samples.Few) {
+  var text = "Start: ch {12 * twelves}\nRow 1: sc to end\n"
+  for pair, row in rows {
+    text.add("Row {2 * pair + 2}: {row.words()}\nRow {2 * pair + 3}: sc to end\n")
+  }
+
+  pitches = row_pitches(courses_of(text))
+  for plain in 1..pitches.size by 2 { expect pitches[plain] == pitches[0] }
 }
