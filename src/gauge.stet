@@ -12,8 +12,6 @@ pub data Leg { place: Place, position: F64, lean: F64 }
 const widest_lean = 1.35
 pub const cluster_leg_gap = 0.36
 
-// A puff's or a popcorn's width is less than `give`. Otherwise each row of them would count as a
-// ruffle, and a blanket of such rows would flare and fold.
 const plump_width = 1.2
 const plump_width_in_fan = 1.7
 
@@ -123,11 +121,13 @@ const widest_start = 1.0e16
 // Returns how far apart to set each row's stitches, so that a ruffle doesn't pile up on itself and
 // a gathered row doesn't crumple the one below. The most crowded row gets 1.
 pub fn row_pitches(courses: [Course]) -> List<F64> {
-  var pitches: List<F64> = [1.0]
+  var spreads: List<F64> = [1.0]
   for number in 1..courses.size {
-    pitches.push(pitches[number - 1] * fit(courses[number], courses[number - 1]))
+    spreads.push(spreads[number - 1] * fit(courses[number], courses[number - 1]))
   }
 
+  // Wide stitches only crowd their own row, so they're kept out of what's handed up to the next.
+  pitches = List.filled_by(courses.size, at => spreads[at] / plumpness(courses[at].stitches))
   tightest = pitches.min() else panic("there's a starting chain")
 
   // Ruffles on ruffles multiply. If no page could hold the starting chain, no row is spread out.
@@ -141,14 +141,26 @@ fn fit(row: Course, below: Course) -> F64 {
   from = below.index_at(feet[feet.size - 1].last, :rows)
   covered = below.stitches[from..below.index_at(feet[0].first, :rows) + 1]
   overhang = 2.0 * (row.stitches.map(height).max() else panic("a row with feet has a stitch"))
-  crowding = squeezed_width(row.stitches) / (stretched_width(covered) + overhang)
-  gathering = squeezed_width(covered) / (stretched_width(row.stitches) + overhang)
+  crowding = squeezed_count(row.stitches) / (F64(covered.size) + overhang)
+  gathering = squeezed_count(covered) / (F64(row.stitches.size) + overhang)
   if crowding > give { 1.0 / crowding } else if gathering > give { gathering } else { 1.0 }
 }
 
 fn stretched_width(stitches: [Stitch]) -> F64 { stitches.sum(width) }
 
+// How many times as wide as a row of plain stitches a row is, if that's more than it can give. A
+// short row can hang over at its ends.
+pub fn plumpness(stitches: [Stitch]) -> F64 {
+  overhang = 4.0
+  ratio = (stretched_width(stitches) + overhang) / (F64(stitches.size) + overhang)
+  if ratio > give { ratio } else { 1.0 }
+}
+
 const squeezed_chain = 0.3  // Chains take little room, since they can arch out of the way.
+
+fn squeezed_count(stitches: [Stitch]) -> F64 {
+  stitches.sum(stitch => if stitch.symbol is :chain { squeezed_chain } else { 1.0 })
+}
 
 fn squeezed_width(stitches: [Stitch]) -> F64 {
   stitches.sum(stitch => if stitch.symbol is :chain { squeezed_chain } else { width(stitch) })
