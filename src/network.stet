@@ -1,4 +1,5 @@
-// Points that are held by springs and hinges, and a way to relax them. It knows nothing of crochet.
+// Points that are held by springs, hinges and guides, and a way to relax them. It knows nothing of
+// crochet.
 import vectors { Vec2, vec2 }
 
 pub type Vector = Vec2<F64>
@@ -17,15 +18,24 @@ pub data Spring { span: Span, length: F64, stiffness: F64, only_pushes: Bool = f
 // a spring, a hinge can tell a shape from its mirror image, so it also unfolds the network.
 pub data Hinge { base: Span, arm: Span, turn: Vector, stiffness: F64 }
 
-pub data Network { points: List<Vector> = [], springs: List<Spring> = [], hinges: List<Hinge> = [] }
+// Like a spring, but it only measures a span along the unit vector `axis`. So it knows forward from
+// backward, and can't be satisfied by folding or buckling.
+pub data Guide { span: Span, axis: Vector, length: F64, stiffness: F64, only_pushes: Bool = false }
+
+pub data Network {
+  points: List<Vector> = [],
+  springs: List<Spring> = [],
+  hinges: List<Hinge> = [],
+  guides: List<Guide> = [],
+}
 
 // How large the network was at some moment. What's added later can be relaxed by itself.
-pub data Stage { points: Size, springs: Size, hinges: Size }
+pub data Stage { points: Size, springs: Size, hinges: Size, guides: Size }
 
 pub fn heading(angle: F64) -> Vector { vec2(angle.cos(), angle.sin()) }
 
 pub fn Network.stage(self) -> Stage {
-  Stage { points: @points.size, springs: @springs.size, hinges: @hinges.size }
+  Stage { points: @points.size, springs: @springs.size, hinges: @hinges.size, guides: @guides.size }
 }
 
 pub fn Network.locate(self, anchor: Anchor) -> Vector {
@@ -143,6 +153,13 @@ fn Network.strain(self, stage: Stage, edit gradient: [Vector]) -> F64 {
     on_wanted = (wanted.scale(overlap / wanted_square) - arm).scale(weight)
     pull(edit gradient, stage, hinge.arm, on_arm)
     pull(edit gradient, stage, hinge.base, on_wanted.rotate(vec2(hinge.turn.x, -hinge.turn.y)))
+  }
+
+  for guide in @guides[stage.guides..] {
+    stretch = @measure(guide.span).dot(guide.axis) - guide.length
+    if guide.only_pushes and stretch > 0.0 { continue }
+    energy += 0.5 * guide.stiffness * stretch * stretch
+    pull(edit gradient, stage, guide.span, guide.axis.scale(guide.stiffness * stretch))
   }
 
   energy

@@ -48,15 +48,28 @@ test "a spring that only pushes doesn't pull" {
     only_pushes: true,
   })
 
-  network.relax(Stage { points: 1, springs: 0, hinges: 0 }, 100)
+  network.relax(Stage { points: 1, springs: 0, hinges: 0, guides: 0 }, 100)
   expect network.points[1] == vec2(3.0, 0.0)
+}
+
+test "a guide moves a point along its axis alone, even from the wrong side" {
+  (start, only_pushes, end) =
+    each((-2.0, false, 1.0), (3.0, false, 1.0), (-2.0, true, 1.0), (3.0, true, 3.0))
+  var network = Network { points: [vec2(0.0, 0.0)] }
+  stage = network.stage()
+  network.points.push(vec2(start, 5.0))
+  axis = vec2(1.0, 0.0)
+  network.guides.push(Guide { span: between(0, 1), axis, length: 1.0, stiffness: 1.0, only_pushes })
+  network.relax(stage, 100)
+  expect (network.points[1] - vec2(end, 5.0)).length() < 0.01
 }
 
 test "the gradient is the slope of the strain" (x: i8, y: i8, angle: i8) {
   var network = tent(vec2(F64(x) / 8.0 + 0.3, F64(y) / 8.0 + 0.3)).0
   arm = Span { from: Anchor { a: 0, b: 1, share: 0.25 }, to: at_point(2) }
   network.hinges.push(Hinge { base: between(1, 2), arm, turn: heading(F64(angle)), stiffness: 2.0 })
-  everything = Stage { points: 0, springs: 0, hinges: 0 }
+  network.guides.push(Guide { span: arm, axis: heading(F64(angle)), length: 1.0, stiffness: 2.0 })
+  everything = Stage { points: 0, springs: 0, hinges: 0, guides: 0 }
   var gradient = List.filled(3, Vector.zero()), unused = List.filled(3, Vector.zero())
   before = network.strain(everything, edit gradient)
   index = each(0..3)
