@@ -24,6 +24,8 @@ pub fn height(stitch: Stitch) -> F64 {
   }
 }
 
+pub fn is_counted(stitch: Stitch) -> Bool { stitch.symbol.role() is :stitch }
+
 pub fn has_one_place(stitch: Stitch) -> Bool {
   stitch.feet.size > 0 and stitch.feet[0] == stitch.feet[stitch.feet.size - 1]
 }
@@ -113,7 +115,7 @@ fn gathered_legs(stitch: Stitch) -> List<Leg> {
 }
 
 // How much wider or narrower than the row below a row can be, and still lie flat by arching.
-const give = 1.25
+pub const give = 1.25
 
 // A point on the page is an Int, at 100 units to a stitch, and this leaves room to work with those.
 const widest_start = 1.0e16
@@ -164,6 +166,24 @@ fn squeezed_count(stitches: [Stitch]) -> F64 {
 
 fn squeezed_width(stitches: [Stitch]) -> F64 {
   stitches.sum(stitch => if stitch.symbol is :chain { squeezed_chain } else { width(stitch) })
+}
+
+// Returns the least and the most width that a row could be pulled to. Its chains can arch right out
+// of the way, its fans can close or open, and its decreases are as wide as their feet.
+pub fn width_range(stitches: [Stitch]) -> (F64, F64) {
+  in_fans = links_in_fans(stitches)
+  var least = 0.0, most = 0.0
+  for index, stitch in stitches {
+    is_in_fan = in_fans[index] or (index > 0 and in_fans[index - 1])
+    if is_counted(stitch) {
+      least += if is_in_fan { 0.5 } else { 1.0 }
+    }
+
+    most += max(F64(stitch.feet.size), width(stitch))
+      * if is_in_fan { widest_fan_pitch } else { 1.0 }
+  }
+
+  (least, most)
 }
 
 const widest_skip = 8.0  // No fan spans more than this.

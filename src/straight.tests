@@ -1,0 +1,74 @@
+import ./pattern
+
+// Counts the straight rows of a piece that has each of `lines` in turn, `times` over.
+fn straight_rows(chains: Int, first: [Str], lines: [Str], times: Int = 1) -> Int {
+  var all: List<Text> = first.map(line => "{line}")
+  for _ in 0..times { all.append(lines.map(line => "{line}")) }
+  var text = "Start: ch {chains}\n"
+  for index, line in all { text.add("Row {index + 1}: {line}\n") }
+  rows_of(fabric.work(pattern.parse(text)).courses)
+}
+
+const plain = "sc to end"
+const narrower = "dec, sc to last 2, dec"
+const wider = "inc, sc to last 1, inc"
+
+test "rows are straight if they keep their count, whatever they're made of" {
+  line = each(
+    plain,
+    "sc, [dc5tog in next, sc] to end",
+    "[(sc, 2 dc) in next, skip 2] to last 1, sc",
+    "[dc2tog, 3 dc, 2 dc inc, 3 dc, dc2tog] x2, dc",
+  )
+  times = each(1, 2, 20)
+  expect straight_rows(25, [plain], [line], times) == 1 + times
+}
+
+test "rows are straight if their counts come back" {
+  primrose = [
+    "hdc, [skip 1, (sc, ch 2, sc) in next, skip 1] to last 1, hdc",
+    "dc, 3 dc in sp to end, skip 1, dc",
+  ]
+  times = each(1, 2, 20)
+  expect straight_rows(each(5, 8, 62), [], primrose, times) == 2 * times
+  expect straight_rows(9, [plain], ["3 dc in next to end", "dc3tog to end"], 2 * times)
+    == 1 + 4 * times
+
+  // The sizes go up by equal steps, but only twice.
+  lace = ["[sc, ch 1] to last 1, sc", "[sc, ch 2] to last 1, sc", plain]
+  expect straight_rows(20, [plain], lace, times) == 1 + 3 * times
+}
+
+test "a count that's adjusted once doesn't end the straight rows, nor does a tail of chain" {
+  expect straight_rows(40, ["skip 3, dc to end", plain, "dec, sc to end"], [plain], 9) == 12
+  expect straight_rows(40, ["9 sc"], [plain], 9) == 10
+}
+
+test "shaping ends the straight rows at its first step, however slow it is" {
+  shaping = each(narrower, wider, "dec, sc to end", "skip 1, sc to end")
+  between = each(0, 1, 9)
+  lines = List.filled(between, plain) + [shaping]
+  expect straight_rows(100, [plain, plain], lines, each(2, 3, 10)) == 2 + between
+}
+
+test "so does shaping that's taken back, or is in lace" {
+  expect straight_rows(100, [plain, wider, wider, wider], [narrower], 3) == 1
+  mesh = [plain, "sc, [ch 5, skip 3, sc] to end"]
+  expect straight_rows(81, mesh, ["sc in sp, [ch 5, sc in sp] to end"], each(2, 9)) == 2
+}
+
+test "so do a ruffle, a gather, a short row and a stop" {
+  last = each(
+    "3 dc in next to end",
+    "skip 1, [sc, skip 1] to last 1, sc",
+    "35 sc",
+    "skip 5, sc to end",
+    "39 sc, 2 sc",
+  )
+  expect straight_rows(40, [plain, plain, plain], [last]) == 3
+}
+
+test "a cord has no sides, and a shawl has no straight rows" {
+  expect straight_rows(1, [], ["sc"], 5) == 0
+  expect straight_rows(1, ["6 dc in next", "dc inc to end"], ["[dc, dc inc] to end"]) == 0
+}
