@@ -4,6 +4,7 @@ import ./fabric
 import ./feet
 import ./pattern
 import ./printout { Sign }
+import ./samples { Counted, Few }
 import ./svg
 import ./translation
 
@@ -64,4 +65,81 @@ test "waves lie flat" {
   low = "ch 1, 4 sc, [4 dc, 4 sc] to end"
   high = "ch 3 as dc, 3 dc, [4 sc, 4 dc] to end"
   expect_flat(blanket(28, 20, [low, low, high, high]), each(false, true))
+}
+
+// Each motif leaves as many stitches as it finds, so any of them can follow any other.
+type Motif =
+  | solid(Counted)
+  | clusters(Counted, legs: Legs, between: Few?)
+  | slanted(Counted, Few)
+  | waves(low: Counted, high: Counted, Few)
+  | primrose
+  | shells(Counted, Few)
+  | mesh(Counted, skipped: Few, slack: Few)
+  | ripple(Counted, Few)
+  | texture
+
+type Legs = Int where 2 <= it <= 6
+type Width = Int where 12 <= it <= 30
+type Height = Int where 1 <= it <= 24
+type Motifs = List<Motif> where 1 <= it.size <= 3
+
+// Repeats something that uses `size` stitches as often as it fits between two edge stitches.
+fn across(width: Width, size: Int, repeat: Str) -> Text {
+  "ch 1, sc, [{repeat}] x{(width - 2) / size}, sc to end"
+}
+
+// Works back over a row that `across` wrote, which has a chain space in each repeat.
+fn back(width: Width, size: Int, repeat: Str, last: Str) -> Text {
+  times = (width - 2) / size
+  "ch 1, {width - 1 - size * times} sc, [{repeat}] x{times}, {last}"
+}
+
+fn Motif.lines(self, width: Width) -> List<Text> {
+  match self {
+    :solid(kind) => ["ch 1, {kind.abbreviation} to end"]
+    :clusters(kind, legs, between) => {
+      gap = if between is some(count) { ", {count} sc" } else { "" }
+      [across(width, 1 + (between else 0), "{kind.abbreviation}{legs}tog in next{gap}"), plain]
+    }
+    :slanted(kind, count) => [
+      across(width, count + 1, "(sc, {count} {kind.abbreviation}) in next, skip {count}"),
+    ]
+    :waves(low, high, count) => {
+      (a, b) = ("{count + 1} {low.abbreviation}", "{count + 1} {high.abbreviation}")
+      [
+        across(width, 2 * count + 2, "{a}, {b}"),
+        plain,
+        across(width, 2 * count + 2, "{b}, {a}"),
+        plain,
+      ]
+    }
+    :primrose => [
+      across(width, 3, "skip 1, (sc, ch 2, sc) in next, skip 1"),
+      back(width, 3, "3 dc in sp", "skip 1, sc"),
+    ]
+    :shells(kind, half) => {
+      shell = "skip {half}, {2 * half + 1} {kind.abbreviation} in next, skip {half}, sc"
+      [across(width, 2 * half + 2, shell), plain]
+    }
+    :mesh(kind, skipped, slack) => [
+      across(width, skipped + 1, "ch {skipped + slack - 1}, skip {skipped}, {kind.abbreviation}"),
+      back(width, skipped + 1, "dc, {skipped} dc in sp", "sc"),
+    ]
+    :ripple(kind, count) => {
+      (name, side) = (kind.abbreviation, "{count} {kind.abbreviation}")
+      [across(width, 2 * count + 4, "{name}2tog, {side}, {name} inc, {side}, {name}")]
+    }
+    :texture => [across(width, 4, "puff, fpdc, popcorn, sc blo"), plain]
+  }
+}
+
+test "any blanket of everyday stitches lies flat" (
+  motifs: Motifs,
+  width: Width,
+  rows: Height,
+  is_left_handed: Bool,
+) {
+  lines = motifs.flat_map(motif => motif.lines(width))
+  expect_flat(blanket(width, rows, lines), is_left_handed)
 }
