@@ -6,8 +6,8 @@ import ./pattern { Start }
 import ./stitches { Kind }
 
 // Where a leg stands along the course below, as a position that may fall between two stitches,
-// and how far it leans forward, in radians.
-pub data Leg { place: Place, position: F64, lean: F64 }
+// how far it leans forward, in radians, and how far forward that would carry its top.
+pub data Leg { place: Place, position: F64, lean: F64, reach: F64 }
 
 const widest_lean = 1.35
 pub const cluster_leg_gap = 0.36
@@ -34,6 +34,15 @@ pub fn has_one_place(stitch: Stitch) -> Bool {
 pub fn width(stitch: Stitch) -> F64 {
   if stitch.symbol is :puff | :popcorn { return plump_width }
   if has_one_place(stitch) { 1.0 + 0.6 * cluster_leg_gap * F64(stitch.feet.size - 1) } else { 1.0 }
+}
+
+// How far apart two upright neighbors have to be for their symbols not to touch.
+pub fn room_between(a: Stitch, b: Stitch) -> F64 { (girth(a) + girth(b)) / 2.0 }
+
+fn girth(stitch: Stitch) -> F64 {
+  if stitch.symbol is :puff | :popcorn { return plump_width }
+  bulge = if has_one_place(stitch) { cluster_leg_gap * F64(stitch.feet.size - 1) } else { 0.0 }
+  max(bulge + 0.5, 1.0)  // The outer legs have slashes, and need a little air.
 }
 
 // The stitches of a fan are closer at their middles than at their tops.
@@ -100,7 +109,13 @@ fn fan_legs(fan: [Stitch]) -> List<List<Leg>> {
   outer_lean = min((half - stance) / tallest, widest_lean)
   List.filled_by(fan.size, index => {
     side = if fan.size == 1 { 0.0 } else { offsets[index] / half - 1.0 }
-    leg = Leg { place, position: middle(place) + side * stance, lean: side * outer_lean }
+    leg = Leg {
+      place,
+      position: middle(place) + side * stance,
+      lean: side * outer_lean,
+      reach: side * (half - stance),
+    }
+
     List.filled(fan[index].feet.size, leg)
   })
 }
@@ -110,7 +125,8 @@ fn gathered_legs(stitch: Stitch) -> List<Leg> {
   center = F64(stitch.feet.size - 1) / 2.0
   List.filled_by(stitch.feet.size, index => {
     place = stitch.feet[index]
-    Leg { place, position: middle(place), lean: (center - F64(index)).atan2(height(stitch)) }
+    reach = center - F64(index)
+    Leg { place, position: middle(place), lean: reach.atan2(height(stitch)), reach }
   })
 }
 
@@ -118,7 +134,7 @@ fn gathered_legs(stitch: Stitch) -> List<Leg> {
 pub const give = 1.25
 
 // A point on the page is an Int, at 100 units to a stitch, and this leaves room to work with those.
-const widest_start = 1.0e16
+pub const widest_start = 1.0e16
 
 // Returns how far apart to set each row's stitches, so that a ruffle doesn't pile up on itself and
 // a gathered row doesn't crumple the one below. The most crowded row gets 1.
@@ -158,7 +174,7 @@ pub fn plumpness(stitches: [Stitch]) -> F64 {
   if ratio > give { ratio } else { 1.0 }
 }
 
-const squeezed_chain = 0.3  // Chains take little room, since they can arch out of the way.
+pub const squeezed_chain = 0.3  // Chains take little room, since they can arch out of the way.
 
 fn squeezed_count(stitches: [Stitch]) -> F64 {
   stitches.sum(stitch => if stitch.symbol is :chain { squeezed_chain } else { 1.0 })
@@ -233,7 +249,7 @@ pub fn fit_row(stitches: [Stitch], pitch: F64) -> Fitting {
   Fitting { links: spread(stitches, max(stitches.size - 1, 0), pitch) }
 }
 
-const widest_fan_pitch = 1.4
+pub const widest_fan_pitch = 1.4
 
 // Returns the first `count` links, stretched by `pitch` on average. A fan can only open so far, so
 // the links between fans make up the rest.
@@ -272,7 +288,7 @@ fn seam_width(round: Course) -> F64 {
 }
 
 // Returns whether each stitch and the next are in the same fan. A ring isn't a fan.
-fn links_in_fans(stitches: [Stitch]) -> List<Bool> {
+pub fn links_in_fans(stitches: [Stitch]) -> List<Bool> {
   var in_fans = List<Bool>()
   while in_fans.size < stitches.size {
     rest = stitches[in_fans.size..]

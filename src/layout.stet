@@ -1,15 +1,16 @@
 // Finds a place for every stitch. Each has a point at its top, which is tied to its neighbors and
 // to what it's worked into. Courses are added one at a time, and the network is relaxed as it
-// grows.
-part ties
+// grows. A straight-sided blanket is pinned to a board as well.
+part ties, pins
 
 import math { pi, tau }
 import vectors { vec2 }
+import ./blocking { Board }
 import ./fabric { Course, Fabric }
 import ./gauge { Fitting, Leg, mean_lean, mean_position }
 import ./guess { Run }
 import ./hook { Stitch }
-import ./network { Hinge, Network, Span, Spring, Stage, Vector, at_point, heading }
+import ./network { Guide, Hinge, Network, Span, Spring, Stage, Vector, at_point, heading }
 import ./pattern { Form }
 import ./track { Track, whole }
 
@@ -30,17 +31,25 @@ const final_steps = 400
 // What's kept of a course while the network grows.
 data Joined { stage: Stage, legs: List<List<Leg>>, posts: List<Span?>, is_closed: Bool }
 
-type Builder { work: read Fabric, form: Form, network: Network, joined: List<Joined> = [] }
+type Builder {
+  work: read Fabric,
+  form: Form,
+  board: Board?,
+  network: Network,
+  joined: List<Joined> = [],
+}
 
 pub fn lay_out(work: Fabric) -> List<Tier> {
+  is_rows = work.start.form() is :rows
+  board = if is_rows { blocking.board_for(work.courses) } else { none }
   var builder = Builder {
     work,
     form: work.start.form(),
+    board,
     network: Network { points: track.pinned_points },
   }
 
-  is_rows = builder.form is :rows
-  pitches = if is_rows { gauge.row_pitches(work.courses) } else { [] }
+  pitches = board?.pitches else (if is_rows { gauge.row_pitches(work.courses) } else { [] })
   if is_rows { builder.add_starting_chain(pitches[0]) } else { builder.add_ring() }
   lowest_loose = if is_rows { 0 } else { 1 }  // A ring keeps its shape.
   for number in 1..work.courses.size {
@@ -88,8 +97,9 @@ fn track_of(work: Fabric, joined: [Joined], number: Int) -> Track {
 fn Builder.add_starting_chain(edit self, pitch: F64) {
   stage = @network.stage()
   size = @work.courses[0].stitches.size
+  start = if @board is some(board) { board.columns[0][0] } else { 0.0 }
   for index in 0..size {
-    @network.points.push(vec2(F64(index) * pitch, 0.0))
+    @network.points.push(vec2(start + F64(index) * pitch, 0.0))
     if index == 0 { continue }
     link = span(stage.points + index - 1, stage.points + index)
     @network.springs.push(Spring { span: link, length: pitch, stiffness: chain_stiffness })
@@ -126,6 +136,7 @@ fn Builder.add_course(edit self, number: Int, row_pitch: F64?) {
   below = track_of(@work, @joined, number - 1)
   stage = @network.stage()
   is_closed = below.is_closed and gauge.closes(course, below.course)
+  is_blocked = @board is some(board) and board.holds(number)
   in_ring = is_in_ring(course, below)
   radius = gauge.ring_radius(@work.start)
   var legs = gauge.legs_of(stitches)
@@ -157,7 +168,14 @@ fn Builder.add_course(edit self, number: Int, row_pitch: F64?) {
     } else if in_ring {
       posts.push(tie_to_center(edit @network, radius + height, top))
     } else {
-      posts.push(tie_down(edit @network, below, legs[index], height, top))
+      if is_blocked and @board is some(board) {
+        (pitch, shift) = (board.pitches[number], board.shifts[number][index])
+        hold_up(edit @network, below, legs[index], stitch, pitch, shift, top)
+      } else {
+        tie_down(edit @network, below, legs[index], height, top)
+      }
+
+      posts.push(stand_post(edit @network, below, legs[index], top))
       resting[index] = resting_top(@network, below, legs[index], height)
     }
   }
@@ -174,7 +192,11 @@ fn Builder.add_course(edit self, number: Int, row_pitch: F64?) {
     for run in runs { level_arch(edit @network, stage.points, stitches, run) }
   }
 
-  tie_along(edit @network, stage.points, posts, links, below.side())
+  if is_blocked and @board is some(board) {
+    pin_out(edit @network, stage.points, stitches, board.columns[number], below.side())
+  }
+
+  tie_along(edit @network, stage.points, posts, links, below.side(), is_blocked)
   @joined.push(Joined { stage, legs, posts, is_closed })
 }
 

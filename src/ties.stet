@@ -24,15 +24,23 @@ fn tie_to_center(edit network: Network, length: F64, top: Int) -> Span {
   post
 }
 
-// Ties a stitch's top to each place that it's worked into, and returns its post.
-fn tie_down(edit network: Network, below: Track, legs: [Leg], height: F64, top: Int) -> Span {
-  post = Span { from: below.anchor(mean_position(legs)), to: at_point(top) }
+// Ties a stitch's top to each place that it's worked into.
+fn tie_down(edit network: Network, below: Track, legs: [Leg], height: F64, top: Int) {
+  middle = network.locate(below.anchor(mean_position(legs)))
   weight = 1.0 / F64(legs.size)
   for leg in legs {
     arm = Span { from: below.anchor(leg.position), to: at_point(top) }
-    reach = (network.locate(arm.from) - network.locate(post.from)).length()
+    reach = (network.locate(arm.from) - middle).length()
     length = vec2(height, reach).length()
     network.springs.push(Spring { span: arm, length, stiffness: post_stiffness * weight })
+  }
+}
+
+// Holds each leg of a stitch at its lean, and returns its post.
+fn stand_post(edit network: Network, below: Track, legs: [Leg], top: Int) -> Span {
+  weight = 1.0 / F64(legs.size)
+  for leg in legs {
+    arm = Span { from: below.anchor(leg.position), to: at_point(top) }
     (from, to) = if leg.place.kind is :space {
       (F64(leg.place.first), F64(leg.place.last))
     } else {
@@ -42,7 +50,7 @@ fn tie_down(edit network: Network, below: Track, legs: [Leg], height: F64, top: 
     network.hinges.push(below.stand(arm, from, to, leg.lean, lean_stiffness * weight))
   }
 
-  post
+  Span { from: below.anchor(mean_position(legs)), to: at_point(top) }
 }
 
 // Keeps a top from sinking onto the tops that are under it.
@@ -58,14 +66,25 @@ fn keep_clear(edit network: Network, below: Track, position: F64, top: Int) {
   }
 }
 
-// Ties each top to the next. If there are as many links as tops, the last one closes a round.
-fn tie_along(edit network: Network, first: Int, posts: [Span?], links: [F64], side: F64) {
+// Ties each top to the next. If there are as many links as tops, the last one closes a round. The
+// stitches of a blocked row are spaced by guides instead.
+fn tie_along(
+  edit network: Network,
+  first: Int,
+  posts: [Span?],
+  links: [F64],
+  side: F64,
+  is_blocked: Bool,
+) {
   for index, length in links {
     next = (index + 1) % posts.size
     link = span(first + index, first + next)
     has_chain = posts[index] is none or posts[next] is none
     stiffness = if has_chain { chain_stiffness } else { yarn_stiffness }
-    network.springs.push(Spring { span: link, length, stiffness })
+    if has_chain or not is_blocked {
+      network.springs.push(Spring { span: link, length, stiffness })
+    }
+
     if has_chain { continue }
 
     // The yarn runs across the posts, and always the same way, so neighbors can't swap places.
