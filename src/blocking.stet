@@ -16,6 +16,18 @@ pub data Board {
 
 pub fn Board.holds(self, number: Int) -> Bool { number < @columns.size }
 
+const widest_stripe = 5  // A ripple may have this many plain rows between those that shape it.
+const least_ripple_shift = 0.3  // A granny ripple's groups miss their places by half a stitch.
+
+// A row is level unless it's part of a ripple.
+pub fn Board.is_level(self, number: Int) -> Bool {
+  for near in max(number - widest_stripe, 0)..min(number + widest_stripe + 1, @shifts.size) {
+    if @shifts[near].any(shift => shift > least_ripple_shift * @pitches[near]) { return false }
+  }
+
+  true
+}
+
 // Returns none unless most of the rows are straight. A shawl's first few have to be free to bend.
 pub fn board_for(courses: [Course]) -> Board? {
   top = straight.rows_of(courses)
@@ -52,7 +64,7 @@ pub fn board_for(courses: [Course]) -> Board? {
     columns.push(xs)
 
     // If the starting chain is spread out, loops grow with it, as far as they need to for an arch.
-    with_slack = 1.5 * room * fullest / breadth(row.stitches, 1.0)
+    with_slack = 2.0 * room * fullest / breadth(row.stitches, 1.0)
     pitches.push(max(room * spacing(row.stitches, fullest), min(chain_pitch, with_slack)))
   }
 

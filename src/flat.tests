@@ -143,3 +143,65 @@ test "any blanket of everyday stitches lies flat" (
   lines = motifs.flat_map(motif => motif.lines(width))
   expect_flat(blanket(width, rows, lines), is_left_handed)
 }
+
+fn rows_of_signs(text: Str) -> List<List<Sign>> {
+  page = printout.read_page(svg.picture_of(fabric.work(pattern.parse(text)), false))
+  page.groups[1..].map(group => group.signs.filter(sign => sign.class == "stitch"))
+}
+
+// How far a row's highest head is above its lowest.
+fn unevenness(row: [Sign]) -> F64 {
+  ys = row.map(sign => feet.head_of(sign).y).sorted_by(y => y)
+  ys[ys.size - 1] - ys[0]
+}
+
+test "a panel of tall stitches doesn't outgrow the plain ones beside it" {
+  panel = each("[dc5tog in next, sc] x7", "[(sc, 2 dc) in next, skip 2] x5")
+  rows = rows_of_signs(blanket(31, 40, ["ch 1, sc, {panel}, sc to end", plain]))
+  expect rows.all(row => unevenness(row) < 220.0)  // That's one dc.
+}
+
+test "a ripple zigzags in every row, even with plain rows between those that shape it" {
+  (motif, stripe) = each(
+    ("sc2tog, 3 sc, 2 inc, 3 sc, sc2tog", 0),
+    ("dc2tog, 3 dc, 2 dc inc, 3 dc, dc2tog", 0),
+    ("skip 3, 3 dc in gap, skip 3, 6 dc in gap, skip 3, 3 dc in gap, skip 3", 0),
+    ("3 dc2tog, 6 dc inc, 3 dc2tog", 3),
+  )
+  var lines: List<Text> = ["[{motif}] to end"]
+  lines.grow_by(stripe, plain)
+  rows = rows_of_signs(blanket(36, 21, lines))
+  expect rows[1..].all(row => unevenness(row) > 120.0)
+}
+
+// How far a symbol reaches to each side. A curve is widest halfway along.
+fn span_of(sign: Sign) -> (F64, F64) {
+  xs = sign.shapes
+    .flat_map(shape => match shape {
+      :curve(from, control, to) => [(from.x + 2.0 * control.x + to.x) / 4.0]
+      else => shape.points().map(point => point.x)
+    })
+    .sorted_by(x => x)
+  (xs[0], xs[xs.size - 1])
+}
+
+test "a cluster doesn't touch its neighbors, however many legs it has" {
+  motif = "{each("dc", "tr")}{each(2..=9)}tog in next{each("", ", sc", ", 3 sc")}"
+  for row in rows_of_signs(blanket(13, 6, ["ch 1, sc, [{motif}] to end", plain])) {
+    spans = row.map(span_of).sorted_by(((left, _)) => left)
+    for next in 1..spans.size { expect spans[next].0 - spans[next - 1].1 > 7.0 }
+  }
+}
+
+test "loops still arch in a blanket that's spread out for its clusters or its shells" {
+  (wide, narrow) = each(
+    ("dc5tog in next to end", plain),
+    ("sc, [skip 1, 5 dc in next, skip 1, sc] to end", "sc, [skip 1, 3 sc, skip 1, sc] to end"),
+  )
+  text = blanket(25, 5, [wide, narrow, plain, "sc, [ch 5, skip 3, sc] to end"])
+  page = printout.read_page(svg.picture_of(fabric.work(pattern.parse(text)), false))
+  tops = feet.heads_of(page.groups[5])
+  for at in 0..36 by 6 {
+    expect tops[at + 3].y < (tops[at].y + tops[at + 6].y) / 2.0 - 90.0
+  }
+}

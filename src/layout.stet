@@ -51,7 +51,9 @@ pub fn lay_out(work: Fabric) -> List<Tier> {
 
   pitches = board?.pitches else (if is_rows { gauge.row_pitches(work.courses) } else { [] })
   if is_rows { builder.add_starting_chain(pitches[0]) } else { builder.add_ring() }
-  lowest_loose = if is_rows { 0 } else { 1 }  // A ring keeps its shape.
+
+  // A ring keeps its shape, and so does the starting chain under a level row.
+  lowest_loose = if not is_rows or (board is some(pinned) and pinned.is_level(0)) { 1 } else { 0 }
   for number in 1..work.courses.size {
     builder.add_course(number, pitches.get(number))
     builder.relax_from(number, steps_per_course / 4)
@@ -194,6 +196,7 @@ fn Builder.add_course(edit self, number: Int, row_pitch: F64?) {
 
   if is_blocked and @board is some(board) {
     pin_out(edit @network, stage.points, stitches, board.columns[number], below.side())
+    if board.is_level(number) { hold_level(edit @network, stage.points, stitches, resting) }
   }
 
   tie_along(edit @network, stage.points, posts, links, below.side(), is_blocked)

@@ -4,6 +4,7 @@ part of layout
 
 const side_stiffness = 12.0
 const column_stiffness = 0.25
+const row_stiffness = 0.25
 const spacing_stiffness = 3.0
 const shear_stiffness = 0.08
 const loop_stiffness = 0.3
@@ -24,8 +25,9 @@ fn pin(edit network: Network, top: Int, axis: Vector, length: F64, stiffness: F6
   network.guides.push(Guide { span: from_origin, axis, length, stiffness })
 }
 
-// Pins a row's ends firmly to the sides, and holds the rest near their columns and apart. Neighbors
-// are held lightly at one height too, or a column of tall stitches would slide up past the next.
+// Pins a row's ends firmly to the sides, and holds the rest near their columns and apart. Stitches
+// side by side are held lightly at one height, or a column of tall ones would slide up past the
+// next.
 fn pin_out(edit network: Network, first: Int, stitches: [Stitch], xs: [F64], side: F64) {
   (start, end) = blocking.counted_ends(stitches)
   for index, stitch in stitches {
@@ -48,17 +50,14 @@ fn pin_out(edit network: Network, first: Int, stitches: [Stitch], xs: [F64], sid
     network.guides.push(planned)
     network.guides.push(Guide {
       ..planned,
-      axis: upward,
-      length: 0.0,
-      stiffness: shear_stiffness / max(planned.length, 1.0).powi(2),
-    })
-
-    network.guides.push(Guide {
-      ..planned,
       length: least,
       stiffness: crowding_stiffness,
       only_pushes: true,
     })
+
+    if has_chain { continue }
+    stiffness = shear_stiffness / planned.length.powi(2)
+    network.guides.push(Guide { ..planned, axis: upward, length: 0.0, stiffness })
   }
 }
 
@@ -110,4 +109,14 @@ fn leaning_length(leg: Leg, stitch: Stitch, pitch: F64) -> F64 {
   if not gauge.has_one_place(stitch) { return vec2(pitch * leg.reach, height).length() }
   reach = fan_opening * min(pitch, gauge.widest_fan_pitch) * leg.reach
   vec2(reach, height * (fan_opening * leg.lean).cos()).length()
+}
+
+// Holds a row near its mean height, or a panel of bobbles would outgrow the plain stitches beside
+// it.
+fn hold_level(edit network: Network, first: Int, stitches: [Stitch], resting: [Vector]) {
+  footed = List.filled_by(stitches.size, index => index).filter(at => stitches[at].feet.size > 0)
+  level = footed.sum(index => resting[index].y) / F64(footed.size)
+  for index in footed {
+    pin(edit network, first + index, upward, level, row_stiffness)
+  }
 }
