@@ -62,7 +62,11 @@ pub fn lay_out(work: Fabric) -> List<Tier> {
 
   if work.courses.size > 1 { builder.relax_from(lowest_loose, final_steps) }
   if not is_rows { stand_upright(edit builder.network.points) }
-  for number in 1..work.courses.size { builder.seat_slips(number) }
+  for number in 1..work.courses.size {
+    if board?.columns.get(number) is some(xs) { builder.settle(number, xs) }
+    builder.seat_slips(number)
+  }
+
   List.filled_by(work.courses.size, number => builder.tier(number))
 }
 

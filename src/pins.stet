@@ -120,3 +120,26 @@ fn hold_level(edit network: Network, first: Int, stitches: [Stitch], resting: [V
     pin(edit network, first + index, upward, level, row_stiffness)
   }
 }
+
+const least_gap = 0.6
+const least_rise = 0.4
+
+// Guides can be overpowered, so this makes sure that a row is flat: its ends are on the sides, its
+// heads are in order and apart, and each is above its feet. The row below has to be settled first.
+fn Builder.settle(edit self, number: Int, xs: [F64]) {
+  stitches = @work.courses[number].stitches
+  side = track.side_of(number, :rows)
+  (start, end) = blocking.counted_ends(stitches)
+  var still_to_come = @work.courses[number].count(), earliest = side * xs[start]
+  for index, stitch in stitches {
+    if not gauge.is_counted(stitch) { continue }
+    still_to_come -= 1
+    placed = @placed(number, index)
+    var y = placed.top.y
+    for foot in placed.feet { y = max(y, foot.y + least_rise) }
+    wanted = side * if index == start or index == end { xs[index] } else { placed.top.x }
+    along = min(max(wanted, earliest), side * xs[end] - least_gap * F64(still_to_come))
+    @network.points[@joined[number].stage.points + index] = vec2(side * along, y)
+    earliest = along + least_gap
+  }
+}
