@@ -976,6 +976,51 @@ test "a picot can't sit on a chain" with scenarios {
   })
 }
 
+test "a bobble is one stitch in one place" with scenarios {
+  input = """
+    Start: ch 5
+    Row 1: ch 1, sc to end
+    Row 2: ch 1, sc, [dc5tog in next, sc] to end
+    Row 3: ch 1, sc to end
+    Row 4: ch 1, sc, [dc5tog in next, sc] to end
+    """
+  stdout = """
+    Start: 5 ch
+    Row 1: 5 sts
+      turning ch 1
+      st 1: sc in ch 5
+      st 2: sc in ch 4
+      st 3: sc in ch 3
+      st 4: sc in ch 2
+      st 5: sc in ch 1
+    Row 2: 5 sts
+      turning ch 1
+      st 1: sc in st 5
+      st 2: dc5tog in st 4
+      st 3: sc in st 3
+      st 4: dc5tog in st 2
+      st 5: sc in st 1
+    Row 3: 5 sts
+      turning ch 1
+      st 1: sc in st 5
+      st 2: sc in st 4
+      st 3: sc in st 3
+      st 4: sc in st 2
+      st 5: sc in st 1
+    Row 4: 5 sts
+      turning ch 1
+      st 1: sc in st 5
+      st 2: dc5tog in st 4
+      st 3: sc in st 3
+      st 4: dc5tog in st 2
+      st 5: sc in st 1
+
+    """
+  with_tool(() => {
+    expect run_command("--list", input: input) == CommandResult { stdout }
+  })
+}
+
 test "toward the limit a puff counts 3, a picot 4 and a popcorn 5" with scenarios {
   start = "Start: magic ring\nRound 1: (popcorn, picot, puff) in ring x20833"
   with_tool(() => {

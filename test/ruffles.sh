@@ -23,3 +23,10 @@ for rows in 16 17 18 19 20 21 22 23 400; do
     check 0 700 '' "Rows $((rows + 1))-$((rows + 700)): sc"
   done
 done
+
+# A blanket under the ruffle is spread out with it, and so is a long tail of starting chain.
+for rows in 14 15 16 17 18 19 20 21 22 23; do
+  printf 'Start: ch 2000\nRows 1-60: 9 sc\nRows 61-%s: 20 sc in next\n' $((60 + rows)) > pattern
+  "$PROGRAM" pattern > chart 2> err
+  test "$(grep -c "class='stitch'" chart)" = $((2000 + 60 * 9 + 20 * rows))
+done
