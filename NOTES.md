@@ -15,7 +15,9 @@ None.
 9. No chart is over the size limit, no pattern within it is refused for its size, and no number that I mistype crashes the program.
 10. Front never reads as back. With its stitch upright, every hook and arc faces as its own entry in the key does, in every row, all around a round, and for either hand.
 11. Texture never changes what goes where. If I swap textured stitches for plain ones and drop the picots, a pattern that fitted, with no repeat left out, has the same counts and places.
-12. A pattern with no texture gives the very same chart and list as it did before there was any.
+12. A pattern with no texture gives the very same list as it did before there was any.
+13. A straight-sided blanket is charted flat, from a swatch up to 150 stitches by 150 rows and for either hand, and I can tell each stitch from its neighbors. Ripples still zigzag, shawls fan out and tapers narrow.
+14. A run of stitches that's refused leaves the hook just as it was.
 
 ## Other rules
 - A chart is in rows or in rounds, so a border worked around a blanket's rows can't be charted.
@@ -44,6 +46,9 @@ None.
 - A chart that stops shows that row's or round's opening turning chain only if something after it was made.
 - In a round that's worked `in ring`, an opening `ch 3 as dc` is in the ring too, and no stitch can go anywhere else, not even an opening slip stitch. Only round 1 can be.
 - A hat is drawn flat: a round with too few stitches for its circle is spread out, and one with too many gets longer posts. Rows under a ruffle are spread out in the same way, unless ruffles on ruffles would make the starting chain 10^16 stitches wide. Then no row is.
+- In a blocked blanket, every stitch gets as much room as the widest two neighbors need, so one bobble spreads the whole chart a little. In a shaped piece, a row that's crowded with clusters spreads the other rows.
+- A blocked row's first and last counted stitches are drawn on the two sides, even if it passes over a few stitches there. Chains that row 1 never reaches stick out past the side.
+- A blocked row is kept level, unless a row within five of it has stitches that are shifted sideways, as a ripple's are. To stay level, short stitches beside tall ones are drawn longer, and the tall ones shorter.
 - A slip stitch's dot has no leg to point with, so it lies less than a stitch's width from its place, even in a ruffle.
 - A row's count is beside its start. Rounds, and rows that fan out like a shawl's, are numbered on the chart and have their counts listed at the side.
 - Lines are numbered from 1 with none left out. Case doesn't matter, and `#` starts a comment, except in the title.

@@ -70,9 +70,26 @@ Brackets change how a line opens: a chain inside them is never a turning chain, 
 - `(ch 3, 11 dc) in ring` makes a chain space and 11 stitches. For the usual 12, write `ch 3 as dc, 11 dc in ring`, or if the chain isn't to count, `ch 3, 11 dc in ring`.
 - After `sl st in ch x3`, `(ch 5, sc) in sp around` begins in the loop that the slip stitches are in, and so has one more stitch. To begin in the next loop, write `[ch 5, sc in sp] around`.
 
-A long skip with no chains over it, as in `6 dc, skip 12, 6 dc`, is a pinch. It's pulled together as real fabric would be, and its symbols may pile up.
+A long skip with no chains over it, as in `6 dc, skip 12, 6 dc`, is a pinch. Unless its row is blocked, it's pulled together as real fabric would be, and its symbols may pile up.
 
 Chain spaces, turning chains and slip stitches aren't counted as stitches, and a plain stitch passes over them. examples/ has whole patterns.
+
+## What's kept flat
+
+A straight-sided blanket is pinned out as it would be for blocking, whatever its size. In each blocked row:
+- The heads of the counted stitches are in the order that they're made, and at least half a plain stitch's width apart.
+- Each of those heads is higher on the page than its feet.
+- The first and last counted stitches are on the same two sides as every other row's.
+
+That covers clusters, bobbles, blanket and primrose stitch, waves, shells, mesh, ripples and samplers of them. Rows needn't have the same count. A ripple still zigzags between its straight sides.
+
+Rows are blocked from row 1 up, and that ends at the first row that:
+- takes the first step of shaping. That's three equal steps to new sizes, or two that are never taken back, however many rows are between them. A row's size is its stitches and chains
+- couldn't be pulled to within a quarter of the width of all the rows below it, like a full ruffle or a deep gather. Rows that keep taking turns at two sizes are let off
+- leaves more than four stitches unworked at either end
+- has fewer than two stitches, or stops the chart
+
+So one or two small changes of count are pinned out to the same width, and don't show in the outline. If no more than half the rows are straight, none is blocked, and rounds never are. What isn't blocked finds its own shape, so that shawls fan out and tapers narrow, but nothing keeps it flat. A large shaped piece in bobbles or blanket stitch can still knot, and so can a blanket that begins with rounded corners.
 
 ## Texture
 
@@ -127,6 +144,6 @@ Proved of the drawing:
 
 Proved of the command: it saves nothing until it has checked that the output isn't the pattern. The check itself is only tested.
 
-Only tested: reading the notation; that a line's instructions are worked in order, and that a round is only cut short when one of them is refused; the order and kinds of the stitches in a group; which slip stitches and chains open a line, and what a round comes back to after them; the words and the column of a stop, and where it's marked; the notes; `--list`; that both wordings of a first row give the same list and chart; that a whole pattern has the same counts and places without its texture; the layout, including which rounds are drawn open; and writing the SVG.
+Only tested: reading the notation; that a line's instructions are worked in order, and that a round is only cut short when one of them is refused; the order and kinds of the stitches in a group; which slip stitches and chains open a line, and what a round comes back to after them; the words and the column of a stop, and where it's marked; the notes; `--list`; that both wordings of a first row give the same list and chart; that a whole pattern has the same counts and places without its texture; the layout, including which rounds are drawn open, which rows are blocked and that those are flat; and writing the SVG.
 
-Generated hats, squares, tubes and blankets of up to four rows or rounds are compared with a slow model of the notation, stitch by stitch, and are tried with every size limit up to their own size. Their SVGs are read back, to check each symbol, count and color, where each foot points, where each slip stitch lies, that hooks and arcs face as they do in the key, that nothing is cut off, and that the two hands are mirror images. The examples' feet, hooks, arcs and mirror images are checked in the same way, and so are the feet of mesh that starts partway along a loop. Fans of 2 to 9 stitches are tested to spread, and loops of 3 to 9 chains to arch, over plain stitches, and rows of puffs and popcorns not to touch. Scripts type huge numbers into every part of a pattern, to test that the answer comes within seconds, and draw ruffles of many lengths. That no number crashes the program is only tested. Nothing guarantees that symbols never overlap, and they can in a pattern that wouldn't lie flat.
+Generated hats, squares, tubes and blankets of up to four rows or rounds are compared with a slow model of the notation, stitch by stitch, and are tried with every size limit up to their own size. Their SVGs are read back, to check each symbol, count and color, where each foot points, where each slip stitch lies, that hooks and arcs face as they do in the key, that nothing is cut off, and that the two hands are mirror images. The examples' feet, hooks, arcs and mirror images are checked in the same way, and so are the feet of mesh that starts partway along a loop. Fans of 2 to 9 stitches are tested to spread, and loops of 3 to 9 chains to arch, over plain stitches, and rows of puffs and popcorns not to touch. Generated samplers of up to 30 stitches by 24 rows are read back and tested to be flat, and so are clusters, bobbles, waves, and blanket and primrose stitch at about 150 by 150. Blocked clusters are tested not to touch, and ripples to zigzag. Scripts type huge numbers into every part of a pattern, to test that the answer comes within seconds, and draw ruffles of many lengths. That no number crashes the program is only tested. Nothing guarantees that symbols never overlap. They can in a pattern that wouldn't lie flat, and even in a blocked one, a long leg that leans far can cross into the next row.
