@@ -144,6 +144,11 @@ test "any blanket of everyday stitches lies flat" (
   expect_flat(blanket(width, rows, lines), is_left_handed)
 }
 
+test "a sampler that ends on its fullest row lies flat" {
+  motifs = [Motif.primrose, :slanted(:single, 1), :mesh(:double_treble, 2, 3)]
+  expect_flat(blanket(14, 5, motifs.flat_map(motif => motif.lines(14))), false)
+}
+
 fn rows_of_signs(text: Str) -> List<List<Sign>> {
   page = printout.read_page(svg.picture_of(fabric.work(pattern.parse(text)), false))
   page.groups[1..].map(group => group.signs.filter(sign => sign.class == "stitch"))

@@ -4,6 +4,10 @@ import ./fabric { Course }
 import ./gauge
 import ./hook { Place }
 
+// A row's stitches and chains. Lace is told apart, or a lace taper could seem to go back to the
+// size of a plain row as it passed it.
+data Tally { size: Int, is_lace: Bool }
+
 const most_passed = 4  // Half of a nine-stitch shell reaches over this many.
 
 // Returns how many rows, from row 1 up, have straight sides.
@@ -11,7 +15,11 @@ pub fn rows_of(courses: [Course]) -> Int {
   if courses.size == 1 or not has_two_sides(courses[1]) { return 0 }
   (first, last) = end_places(courses[1])
   chains = last.last + 1 - first.first  // The rest of the starting chain is only a tail.
-  sizes = [chains] + courses[1..].map(row => row.stitches.size)
+  sizes = [Tally { size: chains, is_lace: false }] + courses[1..].map(row => Tally {
+    size: row.stitches.size,
+    is_lace: row.stitches.any(stitch => stitch.symbol is :chain),
+  })
+
   shaped = first_shaped_row(sizes)
   var needed = F64(chains), reached = F64(chains)
   for number in 1..shaped {
@@ -42,9 +50,9 @@ fn is_edge_to_edge(row: Course, below: Course) -> Bool {
 }
 
 // Rows that take turns at two sizes keep their width, however far apart the sizes are.
-fn alternates(sizes: [Int], number: Int) -> Bool {
+fn alternates(sizes: [Tally], number: Int) -> Bool {
   for from in max(number - 3, 0)..=number {
-    if sizes[from..] is [a, b, c, d, ..] and a != b and (a, b) == (c, d) { return true }
+    if sizes[from..] is [a, b, c, d, ..] and a.size != b.size and (a, b) == (c, d) { return true }
   }
 
   false
@@ -54,22 +62,35 @@ fn alternates(sizes: [Int], number: Int) -> Bool {
 data Use { first: Int, last: Int }
 
 // A stitch pattern soon comes back to its sizes, where shaping goes on to new ones by equal steps.
-// Returns the row that takes the first of three such steps, or of two that are never taken back.
-// If there's none, it's the row after the last.
-fn first_shaped_row(sizes: [Int]) -> Int {
-  var by_size = Map<Int, Use>()
-  for number, size in sizes {
-    by_size.get_or_insert(size, Use { first: number, last: number }).last = number
+// Returns the row that takes the first of three such steps, or of two that are never taken back,
+// with no return to an older size between them. If there's none, it's the row after the last.
+fn first_shaped_row(sizes: [Tally]) -> Int {
+  var by_size = Map<Tally, Use>()
+  for number, tally in sizes {
+    by_size.get_or_insert(tally, Use { first: number, last: number }).last = number
   }
 
-  for size, first_step in by_size {
+  for tally, first_step in by_size {
     for earlier, start in by_size {
-      if earlier == size { break }  // They're in the order of their first rows.
-      second_step = by_size.get(2 * size - earlier) else continue
+      if earlier == tally { break }  // They're in the order of their first rows.
+      if earlier.is_lace != tally.is_lace { continue }
+      change = tally.size - earlier.size
+      second_step = by_size.get(Tally { ..tally, size: tally.size + change }) else continue
       if second_step.first < first_step.first { continue }
-      goes_on =
-        by_size.get(3 * size - 2 * earlier) is some(third) and third.first > second_step.first
-      if goes_on or max(start.last, first_step.last) < second_step.first { return first_step.first }
+      third_step = by_size.get(Tally { ..tally, size: tally.size + 2 * change })
+      end = if third_step is some(step) and step.first > second_step.first {
+        step.first
+      } else if max(start.last, first_step.last) < second_step.first {
+        second_step.first
+      } else {
+        continue
+      }
+
+      goes_back = sizes[first_step.first..end].any(between => {
+        by_size.get(between) is some(used) and used.first <= start.first
+      })
+
+      if not goes_back { return first_step.first }
     }
   }
 

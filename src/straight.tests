@@ -39,6 +39,13 @@ test "rows are straight if their counts come back" {
   expect straight_rows(20, [plain], lace, times) == 1 + 3 * times
 }
 
+test "a sampler isn't shaped because its bands happen to grow by equal steps" {
+  bands = [1, 2, 3].map(chains => "[sc, ch {chains}] to last 1, sc")
+  lines = [bands[0][..], plain, bands[1][..], plain, bands[2][..]]
+  count = each(3, 5)
+  expect straight_rows(14, [plain], lines[..count]) == 1 + count
+}
+
 test "a count that's adjusted once doesn't end the straight rows, nor does a tail of chain" {
   expect straight_rows(40, ["skip 3, dc to end", plain, "dec, sc to end"], [plain], 9) == 12
   expect straight_rows(40, ["9 sc"], [plain], 9) == 10
@@ -54,7 +61,8 @@ test "shaping ends the straight rows at its first step, however slow it is" {
 test "so does shaping that's taken back, or is in lace" {
   expect straight_rows(100, [plain, wider, wider, wider], [narrower], 3) == 1
   mesh = [plain, "sc, [ch 5, skip 3, sc] to end"]
-  expect straight_rows(81, mesh, ["sc in sp, [ch 5, sc in sp] to end"], each(2, 9)) == 2
+  (chains, rows) = each((81, 2), (81, 9), (25, 2), (25, 4))  // On 25, row 4 has row 1's size.
+  expect straight_rows(chains, mesh, ["sc in sp, [ch 5, sc in sp] to end"], rows) == 2
 }
 
 test "so do a ruffle, a gather, a short row and a stop" {
