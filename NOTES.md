@@ -1,7 +1,7 @@
 # Notes
 
 ## Open questions about the spec
-None.
+- When a line repeats row 1, should row 1's `in ch` and `skip 2 ch` go on meaning stitches? For now they don't. Above row 1 they mean the chains of a chain space, just as in `Rows 1-3: sc in ch to end`, so a repeat of that row stops where `sc to end` wouldn't. Rule 7 is taken to be about the row that's worked into the starting chain.
 
 ## Rules that must always hold
 1. Each stitch goes into the stitch or gap that my pattern says, in the round just below it.
@@ -18,6 +18,8 @@ None.
 12. A pattern with no texture gives the very same list as it did before there was any.
 13. A straight-sided blanket is charted flat, from a swatch up to 150 stitches by 150 rows and for either hand, and I can tell each stitch from its neighbors. Ripples still zigzag, shawls fan out and tapers narrow.
 14. A run of stitches that's refused leaves the hook just as it was.
+15. Repeated rows follow the named ones in turn, each with its own symbols and its true count.
+16. A pattern that can be read and has no line such as `repeat rows 2-3` gives the same chart, list and messages as it did before there were such lines.
 
 ## Other rules
 - A chart is in rows or in rounds, so a border worked around a blanket's rows can't be charted.
@@ -29,7 +31,9 @@ None.
 - A repeat `to end` or `to last` that's worked goes on while there's a stitch, chain or unused space for it to start in. If it runs out partway, or passes the last stitches that it should leave, the chart stops.
 - Whether a repeat `to last` fits depends on that repeat alone, and not on what follows it. Brackets with no number are a repeat too, so one inside them is never left out.
 - How a line opens and ends goes by how it's written, even if a repeat is left out. So a chain beside that repeat doesn't become a turning chain, and what a round comes back to doesn't change.
-- `to last 2 ch` is only read in a line for row or round 1 alone, on a starting chain. Anywhere else, even in `Rows 1-3`, the pattern can't be read.
+- `to last 2 ch` is only read in a line for row or round 1 alone, on a starting chain. Anywhere else, even in `Rows 1-3`, the pattern can't be read. A later line can repeat that row, and it then leaves two stitches.
+- A repeated row has the named row's opening slip stitches, turning chains and `join`. A line that repeats rows can't add a `turn` or `join` of its own.
+- Every row that a line names has to be before it, even one that the line ends too soon to reach.
 - Slip stitches that open a line and lead to a stitch only move the hook. A round comes back at its end to the stitches that they passed. Before a loop of chains or a skip they're part of the work, so one in a chain uses that chain's space.
 - After those slip stitches, `ch 3 as dc` stands in the same place as the last one, and a plain chain is a turning chain if `in same` follows it, even as the start of a repeat. If the first stitch stands in that place, the round doesn't come back to it.
 - A chain inside brackets is never a turning chain, and a `ch 3 as dc` inside them takes the next stitch unless it's told where to go. A group in one place counts as a stitch for opening slip stitches to lead to, even if it begins with chains.
