@@ -3,7 +3,7 @@ part fabric_rules
 
 import ./hook { Full, Hook, Obstacle, Pass, Place, Snag, Stitch }
 import ./notation { Supply }
-import ./pattern { Form, Pattern, Section, Start }
+import ./pattern { Form, Pattern, Recipe, Section, Start }
 import ./stitches { Symbol, picot_size }
 import ./taper
 
@@ -187,7 +187,7 @@ fn work_course(
   }
 
   claim if succeeds {
-    result.0.number == number and has_written_count(result.0, section)
+    result.0.number == number and has_written_count(result.0, section.recipe)
   }
 
   claim if succeeds {
@@ -196,15 +196,16 @@ fn work_course(
 
   claim if succeeds { has_sound_texture(result.0, below, form) }
 
+  recipe = section.recipe
   var yarn = Hook(symbols_ahead(below, form), form is :rounds, room), travel = List<Place>()
   {
-    yarn.work_all(section.travel)
-    travel = yarn.finish_travel(stays: section.body[0].opens_in_same())
-    yarn.work_all(taper.instructions_to_work(yarn, section.body))
+    yarn.work_all(recipe.travel)
+    travel = yarn.finish_travel(stays: recipe.body[0].opens_in_same())
+    yarn.work_all(taper.instructions_to_work(yarn, recipe.body))
   } catch Snag(snag) {
     // A turning chain comes after the opening slip stitches, and is drawn beside the first stitch.
-    is_begun = not yarn.made.is_empty() and travel.is_empty() == section.travel.is_empty()
-    chains_before = if is_begun { section.chains_before } else { 0 }
+    is_begun = not yarn.made.is_empty() and travel.is_empty() == recipe.travel.is_empty()
+    chains_before = if is_begun { recipe.chains_before } else { 0 }
     partial = Course {
       number,
       stitches: yarn.made,
@@ -222,9 +223,9 @@ fn work_course(
     stitches: yarn.made,
     picots: yarn.picots,
     travel,
-    chains_before: section.chains_before,
-    chains_after: section.chains_after,
-    is_joined: section.is_joined,
+    chains_before: recipe.chains_before,
+    chains_after: recipe.chains_after,
+    is_joined: recipe.is_joined,
     unworked: unworked_by(yarn),
   }
 

@@ -60,9 +60,9 @@ spec fn are_numbered(sections: [Section]) -> Bool {
 }
 
 // Numbered repeats make just what they say, and the opening slip stitches add nothing to that.
-spec fn has_written_count(course: Course, section: Section) -> Bool {
-  not (course.is_finished and hook.all_are_fixed(section.body))
-    or course.count() == hook.all_written(section.body)
+spec fn has_written_count(course: Course, recipe: Recipe) -> Bool {
+  not (course.is_finished and hook.all_are_fixed(recipe.body))
+    or course.count() == hook.all_written(recipe.body)
 }
 
 spec fn has_stated_count(course: Course, section: Section) -> Bool {
@@ -78,7 +78,7 @@ spec fn follows_its_line(
 ) -> Bool {
   course.number == number and any section in sections {
     section.first <= number <= section.last
-      and has_written_count(course, section)
+      and has_written_count(course, section.recipe)
       and (is_stopped or has_stated_count(course, section))
   }
 }

@@ -27,12 +27,17 @@ pub data Section {
   text: Text,
   first: Count,
   last: Count,
+  recipe: Recipe,
+  stated: StatedCount?,
+}
+
+// How one row or round is worked.
+pub data Recipe {
   travel: List<Instruction>,  // slip stitches that only carry the hook to the first stitch
   chains_before: Size,        // a turning chain, which isn't counted or worked into
   body: List<Instruction>,
   chains_after: Size,  // the same, when it's written before "turn"
   is_joined: Bool,
-  stated: StatedCount?,
 }
 
 // The "(24)" at the end of a line, and its byte offsets.
@@ -113,8 +118,14 @@ fn read_heading(edit input: Scanner, form: Form, expected: Int) -> (Count, Count
 }
 
 fn read_section(edit input: Scanner, start: Start, expected: Int, line: Int, text: Str) -> Section {
+  (first, last) = read_heading(edit input, start.form(), expected)
+  recipe = read_recipe(edit input, start, last)
+  Section { line, text, first, last, recipe, stated: read_stated_count(edit input) }
+}
+
+// `last` is the number of the last row or round that the line is for.
+fn read_recipe(edit input: Scanner, start: Start, last: Count) -> Recipe {
   form = start.form()
-  (first, last) = read_heading(edit input, form, expected)
   is_on_starting_chain = last == 1 and start is not :magic_ring
   var body: List<Instruction> = [notation.read_instruction(edit input, is_on_starting_chain)]
   var is_joined = false
@@ -155,8 +166,7 @@ fn read_section(edit input: Scanner, start: Start, expected: Int, line: Int, tex
     }
   }
 
-  stated = read_stated_count(edit input)
-  Section { line, text, first, last, travel, chains_before, body, chains_after, is_joined, stated }
+  Recipe { travel, chains_before, body, chains_after, is_joined }
 }
 
 fn read_stated_count(edit input: Scanner) -> StatedCount? {

@@ -3,8 +3,8 @@ fn mistake_in(text: Str) -> Text {
   "none"
 }
 
-fn first_round(instructions: Str) -> Section {
-  parse("Start: ch 6, join\nRound 1: {instructions}").sections[0]
+fn first_round(instructions: Str) -> Recipe {
+  parse("Start: ch 6, join\nRound 1: {instructions}").sections[0].recipe
 }
 
 test "a pattern has a title, a start, comments and numbered lines" {
@@ -19,7 +19,8 @@ test "a pattern has a title, a start, comments and numbered lines" {
   expect pattern.title == "Blanket #2"
   expect pattern.start == :chain(10)
   [first, second] = pattern.sections else panic("two lines were written")
-  expect (first.line, first.chains_before, first.body.size, first.chains_after) == (5, 1, 1, 2)
+  recipe = first.recipe
+  expect (first.line, recipe.chains_before, recipe.body.size, recipe.chains_after) == (5, 1, 1, 2)
   expect first.stated?.count == 10
   expect (second.first, second.last) == (2, 5)
 }
