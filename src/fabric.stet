@@ -3,7 +3,7 @@ part fabric_rules
 
 import ./hook { Full, Hook, Obstacle, Pass, Place, Snag, Stitch }
 import ./notation { Supply }
-import ./pattern { Form, Pattern, Recipe, Section, Start }
+import ./pattern { Form, Pattern, Section, Start }
 import ./stitches { Symbol, picot_size }
 import ./taper
 
@@ -13,6 +13,7 @@ pub const max_size = 250_000
 // A row or a round. Number 0 is the starting chain or ring.
 pub data Course {
   number: Int,
+  source: Size = 0,  // from number 1 on, the index of the section that has its instructions
   stitches: List<Stitch>,
   picots: List<Int> = [],  // the indexes of the stitches that have one
   travel: List<Place> = [],
@@ -106,11 +107,12 @@ pub fn work(written: Pattern, limit: Size = max_size) -> Fabric {
       == 1 + written.sections.sum(section => max(section.last + 1 - section.first, 0))
   }
 
-  // Each course has its own number, and the count of the line that's written for that number.
+  // Each course has its own number, and the count of the line that's written for that number. If
+  // that line repeats earlier courses, it has the instructions of the one whose turn it is.
   claim if succeeds and are_numbered(written.sections) {
     every number in 1..result.courses.size {
       is_stopped = number == result.courses.size - 1 and result.stop is not none
-      follows_its_line(result.courses[number], number, written.sections, is_stopped)
+      follows_its_line(result.courses, number, written.sections, is_stopped)
     }
   }
 
@@ -134,22 +136,30 @@ pub fn work(written: Pattern, limit: Size = max_size) -> Fabric {
   form = written.start.form()
   var room = Size.of(limit - written.start.length()) else fail TooLarge { line: written.start_line }
   var courses: List<Course> = [starting_course(written.start)]
-  for section in written.sections {
+  for index, section in written.sections {
     invariant courses.sum(size_of) + room == limit
 
     for number in section.first..=section.last {
       invariant courses.sum(size_of) + room == limit
       invariant if are_numbered(written.sections) {
-        courses.size == number and every at in 1..courses.size {
-          follows_its_line(courses[at], at, written.sections, false)
-        }
+        courses.size == number
+          and every at in 1..courses.size { follows_its_line(courses, at, written.sections, false) }
       }
 
       too_large = TooLarge { line: section.line }
       below = courses[courses.size - 1]
-      (course, stop) = work_course(section, number, below, form, room) catch Full(_) {
+      source = match section.directions {
+        :own(_) => index
+        :again(from, to) => courses[from + (number - section.first) % (to + 1 - from)].source
+      }
+
+      (course, snag) = work_course(
+        written.sections, source, number, below, form, room,
+      ) catch Full(_) {
         fail too_large
       }
+
+      stop = snag else miscount(course, section, form)
 
       // The hook kept within the room, but it doesn't make the turning chains.
       room = Size.of(room - course.size()) else fail too_large
@@ -175,19 +185,20 @@ fn symbols_ahead(below: Course, form: Form) -> List<Symbol> {
   if form is :rows { symbols.reversed() } else { symbols }
 }
 
+// Works the instructions of the section at `source`, and gives a stop if one of them is refused.
 fn work_course(
-  section: Section,
+  sections: [Section],
+  source: Size,
   number: Int,
   below: Course,
   form: Form,
   room: Size,
 ) -> (Course, Stop?) {
+  claim if succeeds { (result.1 is none) == result.0.is_finished }
   claim if succeeds {
-    (result.1 is none) == (result.0.is_finished and has_stated_count(result.0, section))
-  }
-
-  claim if succeeds {
-    result.0.number == number and has_written_count(result.0, section.recipe)
+    result.0.number == number
+      and result.0.source == source
+      and has_written_count(result.0, sections)
   }
 
   claim if succeeds {
@@ -196,7 +207,7 @@ fn work_course(
 
   claim if succeeds { has_sound_texture(result.0, below, form) }
 
-  recipe = section.recipe
+  :own(recipe) = sections[source].directions else panic("a source has its own instructions")
   var yarn = Hook(symbols_ahead(below, form), form is :rounds, room), travel = List<Place>()
   {
     yarn.work_all(recipe.travel)
@@ -208,6 +219,7 @@ fn work_course(
     chains_before = if is_begun { recipe.chains_before } else { 0 }
     partial = Course {
       number,
+      source,
       stitches: yarn.made,
       picots: yarn.picots,
       travel,
@@ -215,11 +227,13 @@ fn work_course(
       is_finished: false,
     }
 
-    return (partial, stop_at(section, snag.start, snag.end, explain(snag, number, below, form)))
+    reason = explain(snag, number, below, form)
+    return (partial, stop_at(sections[source], snag.start, snag.end, reason))
   }
 
   course = Course {
     number,
+    source,
     stitches: yarn.made,
     picots: yarn.picots,
     travel,
@@ -229,13 +243,18 @@ fn work_course(
     unworked: unworked_by(yarn),
   }
 
-  if section.stated is some(stated) and stated.count != course.count() {
-    made = course.count().with_noun("stitch", "stitches")
-    reason = "{form.noun} {number} makes {made}, but the pattern says {stated.count}"
-    return (course, stop_at(section, stated.start, stated.end, reason))
-  }
-
   (course, none)
+}
+
+// Gives a stop if a course's own line states a count that it doesn't have.
+fn miscount(course: Course, section: Section, form: Form) -> Stop? {
+  claim (result is none) == has_stated_count(course, section)
+
+  stated = try section.stated
+  if stated.count == course.count() { return none }
+  made = course.count().with_noun("stitch", "stitches")
+  reason = "{form.noun} {course.number} makes {made}, but the pattern says {stated.count}"
+  stop_at(section, stated.start, stated.end, reason)
 }
 
 // It's usual to pass over stitches after the last space, and over the chains of a ring.

@@ -372,3 +372,26 @@ test "texture never changes what goes where" (sample: Sample) {
   lines = textured.lines.map(line => Line { ..line, steps: without_texture(line.steps) })
   expect places_in(textured) == places_in(Draft { ..textured, lines })
 }
+
+test "a line that repeats a row stops where the instruction is written, however it came by it" {
+  text = "Start: ch 7\nRow 1: dec, 3 sc, sc to end\n\nRow 2: rep row 1\nRows 3-9: rep row 2"
+  expect stop_of(text)
+    == "2:19 sc: row 3 (repeat 1) needs 1 stitch here, but row 2 (5 sts) has 0 left"
+}
+
+test "a count isn't carried over from a line that repeats a row either" {
+  expect tallies("Start: ch 2\nRow 1: inc, sc to end (3)\nRow 2: rep row 1 (4)\nRow 3: rep row 2")
+    == "2 ch; 3 sts; 4 sts; 5 sts"
+}
+
+test "a repeated row leaves out a repeat, or doesn't, by the row just below it" {
+  expect tallies("Start: ch 8\nRow 1: ch 1, dec, sc to last 2, dec\nRows 2-3: repeat row 1")
+    == "8 ch; 6 sts; 4 sts; 2 sts"
+}
+
+test "a repeat of row 1 has no starting chains to work into, but can leave its last stitches" {
+  expect stop_of("Start: ch 2\nRow 1: sc in ch to end\nRow 2: repeat row 1")
+    == "2:8 sc in ch: row 2 (repeat 1) needs 1 chain here, but row 1 (2 sts) has 0 left"
+  expect tallies("Start: ch 5\nRow 1: sc to last 2 ch, dec\nRow 2: repeat row 1")
+    == "5 ch; 4 sts; 3 sts"
+}

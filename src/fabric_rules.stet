@@ -51,18 +51,33 @@ spec fn enters_spaces_once(course: Course, below: Course, form: Form) -> Bool {
   not course.is_finished or hook.enters_spaces_once(course.stitches, symbols_ahead(below, form))
 }
 
-// Lines are numbered from 1 with none left out, as they are in any pattern that has been read.
+// Lines are numbered from 1 with none left out, and only name rows before their own, as in any
+// pattern that has been read.
 spec fn are_numbered(sections: [Section]) -> Bool {
   every at, section in sections {
     section.first <= section.last
       and section.first == if at == 0 { 1 } else { sections[at - 1].last + 1 }
+      and if section.directions is :again(from, to) { from <= to < section.first } else { true }
   }
 }
 
 // Numbered repeats make just what they say, and the opening slip stitches add nothing to that.
-spec fn has_written_count(course: Course, recipe: Recipe) -> Bool {
-  not (course.is_finished and hook.all_are_fixed(recipe.body))
-    or course.count() == hook.all_written(recipe.body)
+spec fn has_written_count(course: Course, sections: [Section]) -> Bool {
+  course.source < sections.size
+    and sections[course.source].directions is :own(recipe)
+    and (not (course.is_finished and hook.all_are_fixed(recipe.body))
+      or course.count() == hook.all_written(recipe.body))
+}
+
+// The course with this number has its line's own instructions, or else those of the named course
+// whose turn it is.
+spec fn has_right_source(courses: [Course], number: Int, index: Int, section: Section) -> Bool {
+  match section.directions {
+    :own(_) => courses.get(number)?.source == index
+    :again(from, to) => from <= to
+      and courses.get(number)?.source
+        == courses.get(from + (number - section.first) % (to + 1 - from))?.source
+  }
 }
 
 spec fn has_stated_count(course: Course, section: Section) -> Bool {
@@ -71,16 +86,19 @@ spec fn has_stated_count(course: Course, section: Section) -> Bool {
 
 // Only the course where the chart stops can differ from the count that its line states.
 spec fn follows_its_line(
-  course: Course,
+  courses: [Course],
   number: Int,
   sections: [Section],
   is_stopped: Bool,
 ) -> Bool {
-  course.number == number and any section in sections {
-    section.first <= number <= section.last
-      and has_written_count(course, section.recipe)
-      and (is_stopped or has_stated_count(course, section))
-  }
+  course = courses.get(number) else return false
+  course.number == number
+    and has_written_count(course, sections)
+    and any index, section in sections {
+      section.first <= number <= section.last
+        and has_right_source(courses, number, index, section)
+        and (is_stopped or has_stated_count(course, section))
+    }
 }
 
 // What a course adds to the size of its chart. A join and a magic ring add nothing.

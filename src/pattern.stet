@@ -27,9 +27,12 @@ pub data Section {
   text: Text,
   first: Count,
   last: Count,
-  recipe: Recipe,
+  directions: Directions,
   stated: StatedCount?,
 }
+
+// A line has instructions of its own, or names earlier rows or rounds to work again in turn.
+pub type Directions = own(Recipe) | again(from: Count, to: Count)
 
 // How one row or round is worked.
 pub data Recipe {
@@ -38,6 +41,7 @@ pub data Recipe {
   body: List<Instruction>,
   chains_after: Size,  // the same, when it's written before "turn"
   is_joined: Bool,
+  is_in_ring: Bool,
 }
 
 // The "(24)" at the end of a line, and its byte offsets.
@@ -61,8 +65,7 @@ pub fn parse(text: Str) -> Pattern {
     var input = scan.new(lower)
     {
       if start is some(known) {
-        done = sections.last()?.last else 0
-        sections.push(read_section(edit input, known, done + 1, index + 1, line))
+        sections.push(read_section(edit input, known, sections, index + 1, line))
       } else {
         start = read_start(edit input)
         start_line = index + 1
@@ -99,28 +102,84 @@ fn read_start(edit input: Scanner) -> Start {
 // Reads "Row 3:" or "Rounds 4-9:", and returns the first and last numbers.
 fn read_heading(edit input: Scanner, form: Form, expected: Int) -> (Count, Count) {
   at = next_offset(edit input)
-  is_form = match form {
-    :rows => eat_any(edit input, ["row", "rows"])
-    :rounds => eat_any(edit input, ["round", "rounds", "rnd", "rnds"])
-  }
-
   wanted = "expected \"{form.heading} {expected}:\""
-  if not is_form {
+  if not eat_form(edit input, form) {
     fail input.error_at(at, "{wanted}, since this pattern starts in {form.name}")
   }
 
   first = expect_count(edit input)
   if first != expected { fail input.error_at(at, wanted) }
-  last = if input.eat_token("-") or input.eat_token("–") { expect_count(edit input) } else { first }
-  if last < first { fail input.error_at(at, "these numbers run backward") }
+  last = read_range_end(edit input, first, at)
   input.expect_token(":")
   (first, last)
 }
 
-fn read_section(edit input: Scanner, start: Start, expected: Int, line: Int, text: Str) -> Section {
-  (first, last) = read_heading(edit input, start.form(), expected)
-  recipe = read_recipe(edit input, start, last)
-  Section { line, text, first, last, recipe, stated: read_stated_count(edit input) }
+fn eat_form(edit input: Scanner, form: Form) -> Bool {
+  match form {
+    :rows => eat_any(edit input, ["row", "rows"])
+    :rounds => eat_any(edit input, ["round", "rounds", "rnd", "rnds"])
+  }
+}
+
+// Reads any "-9" after a range's first number, and returns its last. The range is written at `at`.
+fn read_range_end(edit input: Scanner, first: Count, at: Size) -> Count {
+  last = if input.eat_token("-") or input.eat_token("–") { expect_count(edit input) } else { first }
+  if last < first { fail input.error_at(at, "these numbers run backward") }
+  last
+}
+
+fn read_section(
+  edit input: Scanner,
+  start: Start,
+  earlier: [Section],
+  line: Int,
+  text: Str,
+) -> Section {
+  done = earlier.last()?.last else 0
+  (first, last) = read_heading(edit input, start.form(), done + 1)
+  directions: Directions = if eat_repeat(edit input) {
+    (from, to) = read_named(edit input, start.form(), first, earlier)
+    :again(from, to)
+  } else {
+    :own(read_recipe(edit input, start, last))
+  }
+
+  Section { line, text, first, last, directions, stated: read_stated_count(edit input) }
+}
+
+fn eat_repeat(edit input: Scanner) -> Bool { eat_any(edit input, ["repeat", "rep"]) }
+
+fn nothing_else(form: Form) -> Text {
+  "a line that repeats {form.name} can't have any other instruction"
+}
+
+// Reads the "rows 2-3" after "repeat", in a line that begins with row or round `first`.
+fn read_named(edit input: Scanner, form: Form, first: Count, earlier: [Section]) -> (Count, Count) {
+  at = next_offset(edit input)
+  if not eat_form(edit input, form) {
+    fail input.error_at(
+      at,
+      "expected the {form.name} to repeat, since this pattern starts in {form.name}",
+    )
+  }
+
+  from = expect_count(edit input)
+  to = read_range_end(edit input, from, at)
+  if to >= first {
+    fail input.error_at(at, "{form.noun} {to} doesn't come before this line")
+  }
+
+  // No round but the first can be in the ring.
+  if from == 1 and earlier[0].directions is :own(recipe) and recipe.is_in_ring {
+    fail input.error_at(at, "round 1 is worked in the ring, so it can't be repeated")
+  }
+
+  if input.eat_token(",") {
+    extra = next_offset(edit input)
+    fail input.error_at(extra, nothing_else(form))
+  }
+
+  (from, to)
 }
 
 // `last` is the number of the last row or round that the line is for.
@@ -131,6 +190,7 @@ fn read_recipe(edit input: Scanner, start: Start, last: Count) -> Recipe {
   var is_joined = false
   while input.eat_token(",") {
     at = next_offset(edit input)
+    if eat_repeat(edit input) { fail input.error_at(at, nothing_else(form)) }
     if eat_any(edit input, ["join"]) {
       if form is :rows { fail input.error_at(at, "a row can't be joined") }
       is_joined = true
@@ -166,7 +226,7 @@ fn read_recipe(edit input: Scanner, start: Start, last: Count) -> Recipe {
     }
   }
 
-  Recipe { travel, chains_before, body, chains_after, is_joined }
+  Recipe { travel, chains_before, body, chains_after, is_joined, is_in_ring }
 }
 
 fn read_stated_count(edit input: Scanner) -> StatedCount? {
