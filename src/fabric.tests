@@ -1,5 +1,5 @@
 import ./model
-import ./samples { Draft, Line, Sample, Spot, Step }
+import ./samples { Draft, Line, Outline, Sample, Spot, Step }
 import ./stitches { Grip }
 import ./translation
 
@@ -394,4 +394,44 @@ test "a repeat of row 1 has no starting chains to work into, but can leave its l
     == "2:8 sc in ch: row 2 (repeat 1) needs 1 chain here, but row 1 (2 sts) has 0 left"
   expect tallies("Start: ch 5\nRow 1: sc to last 2 ch, dec\nRow 2: repeat row 1")
     == "5 ch; 4 sts; 3 sts"
+}
+
+// The start is on line 1, so the entry at index 0 is on line 2.
+fn line_of(entry: Int) -> Int { entry + 2 }
+
+test "repeated rows agree with the model, and so does the place of a stop" (outline: Outline) {
+  short = outline.shorthand()
+  (draft, origins) = model.written_out(short)
+  expected = model.outcome_of(draft) else {
+    expect pattern.parse(short.text()) fails pattern.Mistake { .. }
+    return
+  }
+
+  actual = fabric_of(short.text())
+  expect translation.rows_of(actual) == expected.rows
+  expect actual.remarks() == expected.notes
+  expect actual.stop?.instruction == expected.halt?.instruction
+  (some(stop), some(halt)) = (actual.stop, expected.halt) else return
+  number = expected.rows.size - 1
+  source = origins[number - 1].written_in
+  entry = short.entries[source]
+  shift = short.heading(entry.first, entry.last).size - draft.heading(number).size
+  expect (stop.line, stop.column) == (line_of(source), halt.column + shift)
+  expect stop.reason.starts_with("{draft.heading(number).lower_ascii()} ")
+}
+
+test "a repeated row that passes the limit is refused at the line that adds it" (outline: Outline) {
+  short = outline.shorthand()
+  (draft, origins) = model.written_out(short)
+  expected = model.outcome_of(draft) else return
+  written = pattern.parse(short.text())
+  var size = expected.rows[0].size()
+  for index, row in expected.rows[1..] {
+    size += row.size()
+    if row.size() == 0 { continue }
+    adding = line_of(origins[index].added_by)
+    expect work(written, size - 1) fails TooLarge { line: adding }
+  }
+
+  expect work(written, size) == work(written)
 }

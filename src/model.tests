@@ -1,6 +1,6 @@
 // A slow model of the notation, written from README.md and NOTES.md. It works a draft's steps and
 // never reads their text, and it shares no logic with the program.
-import ./samples { Draft, Ending, Gripped, Spot, Step }
+import ./samples { Draft, Ending, Gripped, Line, Shorthand, Spot, Step }
 import ./stitches { Grip, Symbol }
 
 // The numbers are indexes into the row below, as it was made.
@@ -83,6 +83,29 @@ pub fn outcome_of(draft: Draft) -> Outcome? {
   }
 
   Outcome { rows, halt: none, notes }
+}
+
+// The indexes of the entry that adds a row, and of the one where its steps are written.
+pub data Origin { added_by: Int, written_in: Int }
+
+// Returns the pattern with a line for every row, and where each of those came from. Named rows wait
+// in a queue, and each goes to the back once it has had its turn.
+pub fn written_out(short: Shorthand) -> (Draft, List<Origin>) {
+  var rows = List<(Line, Origin)>()
+  for index, entry in short.entries {
+    var queue: List<(Line, Origin)> = match entry.says {
+      :steps(line) => [(line, Origin { added_by: index, written_in: index })]
+      :repeat(from, to) => copy rows[from - 1..to]
+    }
+
+    while rows.size < entry.last {
+      (line, origin) = queue.remove(0)
+      rows.push((line, Origin { ..origin, added_by: index }))
+      queue.push((line, origin))
+    }
+  }
+
+  (Draft { start: short.start, lines: rows.map(row => row.0) }, rows.map(row => row.1))
 }
 
 // Most generated lines don't fit, so a test would seldom get far. This takes out every step that

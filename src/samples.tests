@@ -63,16 +63,18 @@ pub type Plans = List<Plan> where 1 <= it.size <= 4
 pub type Shape = blanket(Length) | tube(Length) | square(Length) | hat
 pub data Sample { shape: Shape, plans: Plans }
 
-pub fn Sample.draft(self) -> Draft {
-  start: Start = match @shape {
+fn Shape.start(self) -> Start {
+  match self {
     :blanket(length) => :chain(length)
     :tube(length) | :square(length) => :joined_chain(length)
     :hat => :magic_ring
   }
+}
 
+pub fn Sample.draft(self) -> Draft {
   var lines = @plans.map(plan => plan.line())
   if @shape is :square(_) | :hat { lines[0].steps = lines[0].steps.map(put_in_ring) }
-  Draft { start, lines }
+  Draft { start: @shape.start(), lines }
 }
 
 fn Plan.line(self) -> Line {
@@ -116,18 +118,25 @@ fn put_in_ring(step: Step) -> Step {
 pub fn Draft.is_round(self) -> Bool { @start is not :chain(_) }
 
 pub fn Draft.text(self) -> Text {
-  var text = match @start {
+  var text = @start.text()
+  for index, line in @lines {
+    text.add("{@heading(index + 1)}: {line.text(@is_round())}\n")
+  }
+
+  text
+}
+
+fn Start.text(self) -> Text {
+  match self {
     :chain(length) => "Start: ch {length}\n"
     :joined_chain(length) => "Start: ch {length}, join\n"
     :magic_ring => "Start: magic ring\n"
   }
+}
 
-  for index, line in @lines {
-    closing = if not line.is_closed { "" } else if @is_round() { ", join" } else { ", turn" }
-    text.add("{@heading(index + 1)}: {list_of(line.steps)}{closing}\n")
-  }
-
-  text
+fn Line.text(self, is_round: Bool) -> Text {
+  closing = if not @is_closed { "" } else if is_round { ", join" } else { ", turn" }
+  "{list_of(@steps)}{closing}"
 }
 
 pub fn Draft.heading(self, number: Int) -> Text {
@@ -225,4 +234,71 @@ pub fn every_move_in_loop() -> Step {
     :skip_chains(2),
     :skip_spaces(1),
   )
+}
+
+// A pattern whose lines can be for several rows, and can repeat earlier ones.
+pub data Shorthand { start: Start, entries: List<Entry> }
+pub data Entry { first: Int, last: Int, says: Says }
+pub type Says = steps(Line) | repeat(from: Int, to: Int)
+
+pub fn Shorthand.text(self) -> Text {
+  var text = @start.text()
+  for entry in @entries {
+    says = match entry.says {
+      :steps(line) => line.text(@start is not :chain(_))
+      :repeat(from, to) => "repeat {@heading(from, to)}"
+    }
+
+    text.add("{@heading(entry.first, entry.last)}: {says}\n")
+  }
+
+  text
+}
+
+pub fn Shorthand.heading(self, first: Int, last: Int) -> Text {
+  noun = if @start is :chain(_) { "Row" } else { "Round" }
+  if first == last { "{noun} {first}" } else { "{noun}s {first}-{last}" }
+}
+
+// Rows that go on fitting when they're repeated, unless they narrow, and don't grow fast.
+pub type Motif = plain | standing | slipped | ribbed | growing | narrowing | tapering | short
+
+fn Motif.line(self) -> Line {
+  rest = Step.repeat([:plain(1, :single)], :to_end)
+  steps: List<Step> = match self {
+    :plain => [:chains(1), rest]
+    :standing => [:standing_chain(2), rest, :chains(2)]
+    :slipped => [:plain(1, :slip), :standing_chain(1), rest]
+    :ribbed => [:chains(2), :repeat([one_dc(:back_loop, none), :picot], :to_end)]
+    :growing => [:increase, rest]
+    :narrowing => [:together(2), rest]
+    :tapering => [:together(1), :repeat([:plain(1, :double)], :to_last(2)), :together(1)]
+    :short => [:repeat([:plain(1, :treble)], :to_last(1))]
+  }
+
+  Line { steps, is_closed: self is not (:plain | :growing) }
+}
+
+// A repeat names up to `size` rows, of which the last is up to `back` rows before the line.
+pub type Span = Int where 1 <= it <= 7
+pub type Passage = rows(Motif, Few) | repeat(back: Few, size: Few, rows: Span)
+pub type Passages = List<Passage> where 1 <= it.size <= 6
+pub data Outline { shape: Shape, opening: Motif, passages: Passages }
+
+pub fn Outline.shorthand(self) -> Shorthand {
+  in_ring = Line { steps: [:repeat([:fan(3, :double, :ring)], :times(3))], is_closed: true }
+  opening = if @shape is :square(_) | :hat { in_ring } else { @opening.line() }
+  var entries: List<Entry> = [Entry { first: 1, last: 1, says: :steps(opening) }]
+  for passage in @passages {
+    first = entries[entries.size - 1].last + 1
+    entries.push(match passage {
+      :rows(motif, rows) => Entry { first, last: first + rows - 1, says: :steps(motif.line()) }
+      :repeat(back, size, rows) => {
+        to = max(first - back, 1)
+        Entry { first, last: first + rows - 1, says: :repeat(max(to + 1 - size, 1), to) }
+      }
+    })
+  }
+
+  Shorthand { start: @shape.start(), entries }
 }

@@ -245,6 +245,14 @@ test "a stop is marked on the last thing that was made, after every way to start
   expect_stop_marked_at_hook(samples.above_loops(steps))
 }
 
+test "repeated rows are charted just as if they were written out" (outline: samples.Outline) {
+  short = outline.shorthand()
+  (draft, _) = model.written_out(short)
+  if not (model.outcome_of(draft) is some(outcome) and outcome.halt is none) { return }
+  is_left_handed = each(false, true)
+  expect page_of(short.text(), is_left_handed) == page_of(draft.text(), is_left_handed)
+}
+
 test "nothing in the chart is cut off by the edge of the page" (sample: Sample) {
   page = printout.read_page(page_of(model.fitted(sample.draft(), 3).text(), each(false, true)))
   for group in page.groups {
