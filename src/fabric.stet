@@ -126,6 +126,14 @@ pub fn work(written: Pattern, limit: Size = max_size) -> Fabric {
     }
   }
 
+  // A course that's cut short sends the reader to the line that has its instructions.
+  claim if succeeds
+      and result.stop is some(stop)
+      and result.courses.last() is some(last)
+      and not last.is_finished {
+    written.sections.get(last.source)?.line == stop.line
+  }
+
   // No foot goes into a chain space that has been worked in before, except to share a place there.
   claim if succeeds {
     every number in 1..result.courses.size {
@@ -195,6 +203,7 @@ fn work_course(
   room: Size,
 ) -> (Course, Stop?) {
   claim if succeeds { (result.1 is none) == result.0.is_finished }
+  claim if succeeds and result.1 is some(stop) { sections.get(source)?.line == stop.line }
   claim if succeeds {
     result.0.number == number
       and result.0.source == source

@@ -74,10 +74,23 @@ spec fn has_written_count(course: Course, sections: [Section]) -> Bool {
 spec fn has_right_source(courses: [Course], number: Int, index: Int, section: Section) -> Bool {
   match section.directions {
     :own(_) => courses.get(number)?.source == index
-    :again(from, to) => from <= to
-      and courses.get(number)?.source
-        == courses.get(from + (number - section.first) % (to + 1 - from))?.source
+    :again(from, to) =>
+      courses.get(number)?.source == courses.get(in_turn(from, to, number - section.first))?.source
   }
+}
+
+// The named course that a line repeats once it has made `done` of its own.
+spec fn in_turn(from: Int, to: Int, done: Int) -> Int {
+  if from <= to { from + done % (to + 1 - from) } else { from }
+}
+
+// No named course is missed or taken out of order, and none is taken that wasn't named.
+pub proof fn named_courses_take_turns(from: Int, to: Int, done: Size) {
+  require from <= to
+
+  spec turn = in_turn(from, to, done)
+  claim in_turn(from, to, 0) == from and from <= turn <= to
+  claim in_turn(from, to, done + 1) == if turn == to { from } else { turn + 1 }
 }
 
 spec fn has_stated_count(course: Course, section: Section) -> Bool {
