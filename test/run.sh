@@ -35,3 +35,10 @@ grep -q '>Row 120: 241 sts<' blanket.svg
 # A chart of the largest size is drawn.
 printf 'Start: ch 1\nRows 1-249999: sc\n' | "$PROGRAM" -o cord.svg
 test "$(count_stitches cord.svg)" = 250000
+
+# So is one in which every line repeats the line before it, and it's the same chart.
+{
+  printf 'Start: ch 1\nRow 1: sc\n'
+  seq 2 249999 | awk '{ print "Row " $1 ": repeat row " $1 - 1 }'
+} | timeout 60 "$PROGRAM" -o repeated.svg
+cmp cord.svg repeated.svg

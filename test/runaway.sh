@@ -36,6 +36,8 @@ refused 2 'Start: magic ring' 'Round 1: ch N as dc, dc in ring'
 refused 3 'Start: ch 6' 'Row 1: 6 sc' 'Rows 2-N: sc to end'
 refused 2 'Start: ch 1' 'Rows 1-N: sc'
 refused 2 'Start: ch 6, join' 'Rounds 1-N: inc around'
+refused 5 'Start: ch 6' 'Row 1: 6 sc' 'Row 2: 6 dc' 'Row 3: rep row 1' 'Rows 4-N: rep rows 2-3'
+refused 3 'Start: ch 6, join' 'Round 1: inc around' 'Rounds 2-N: repeat round 1'
 for row in 'ch N, sc' 'sc, ch N' 'sc, ch N, sc' 'ch N as dc' 'N sl st in next, sc' \
   'dcNtog in next' 'N dcNtog in next' '(dc, ch N, dc) in next' 'sc, [[[ch 1] xN] xN] xN, sc' \
   "($(printf 'N dcNtog, %.0s' 1 2 3 4 5 6 7 8 9 10)sc) in next" \
@@ -65,6 +67,9 @@ for row in 'N sc' 'N inc' 'dcNtog' 'N dcNtog' 'sc xN' '[[sc] xN] xN' 'skip N, sc
   check 1 'line 2, .*stopped at' 'Start: ch 6' "Row 1: $row" 'Row 2: N sc in next'
 done
 check 1 'row 4 .*needs 1 stitch' 'Start: ch 4' 'Rows 1-N: skip 1, sc to end'
+check 1 'line 2, .*row 4 .*needs 1 stitch' 'Start: ch 4' 'Row 1: skip 1, sc to end' \
+  'Rows 2-N: repeat row 1'
+check 2 'line 3, .*come before' 'Start: ch 4' 'Row 1: sc' 'Row 2: repeat rows 1-N'
 for repeat in 'N sc in next' 'ch N, sc' 'ch N as dc' 'dcNtog in next' '[[sc in same] xN] xN, sc' \
   'N fpdc in next' '(N puff, picot) in same, picot, sc' '[N sc in same, picot, picot] xN, sc' \
   "$(printf '[ch 1, %.0s' $(seq 90))ch 1$(printf ', sc in same, picot] xN%.0s' $(seq 90)), sc"; do
