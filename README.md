@@ -74,6 +74,24 @@ A long skip with no chains over it, as in `6 dc, skip 12, 6 dc`, is a pinch. Unl
 
 Chain spaces, turning chains and slip stitches aren't counted as stitches, and a plain stitch passes over them. examples/ has whole patterns.
 
+## Repeating rows
+
+In place of instructions, a line can name earlier rows or rounds:
+
+    Start: ch 97
+    Row 1: ch 1, sc to end
+    Row 2: ch 1, sc, [skip 2, 5 dc in next, skip 2, sc] to end
+    Row 3: ch 3 as dc, 2 dc in same, skip 2, sc, [skip 2, 5 dc in next, skip 2, sc] to last 3, skip 2, 3 dc in next
+    Rows 4-90: repeat rows 2-3 (97)
+
+Row 4 is worked as row 2 is, row 5 as row 3, row 6 as row 2 again, and so on up to row 90, even if that's partway through the set. The chart and `--list` show every row in full.
+- `Row 7: repeat row 2` and `Rounds 5-12: rep rnd 4` work too. Any rows before the line can be named, including those that a range or another such line gave.
+- Each new row is worked into the row just below it, so `to end` goes as far as that row allows. If you'll repeat row 1, write `sc` in it and not `sc in ch`, since higher up that means the chain of a chain space.
+- A count on a named row isn't carried over, so a shawl can grow. A count at the end of the new line is checked on each of its rows.
+- A stop names the row that was being worked, and gives the line and column where its instruction or count is written. A chart that grows too large is refused at the line that was adding rows.
+
+The pattern can't be read if the line names a row that isn't before it, a range that runs backward, rounds in a pattern of rows or the reverse, or a round that's worked `in ring`. Nor can it if the line has any other instruction, even `turn` or `join`.
+
 ## What's kept flat
 
 A straight-sided blanket is pinned out as it would be for blocking, whatever its size. In each blocked row:
@@ -132,10 +150,10 @@ Proved of a whole pattern that isn't refused for its size:
 - Each stitch, chain, chain space, gap or ring that a foot is attached to is really in the row or round just below, with rows turned. That includes the opening slip stitches.
 - No stitch goes around a post or into a loop that isn't there. Each picot is on a counted stitch, and no stitch has two.
 - A finished row or round never goes into a chain space after working into one of its chains, or into another part of it.
-- A finished round whose repeats are all numbered has exactly as many stitches as the line with its number says. A round whose stated count is wrong is the last one, and gives a stop. These assume that lines are numbered in order, which is up to the reading.
+- Each row or round is given the instructions of the line with its number or, if that line repeats earlier ones, those of the named rows in turn. If it's finished and their repeats are all numbered, it has exactly as many stitches as they say. A round whose stated count is wrong is the last one, and gives a stop. These assume that lines are numbered in order and only name earlier rows, which is up to the reading.
 - Nothing but a line's own repeats `to last` is left out of what the hook is given to work. Which of those are left out is only tested.
-- A round that's worked to its end only gives a stop if its stated count is wrong.
-- A round that's cut short is the last one, and gives a stop. With no stop, there are as many rounds as the pattern has.
+- A round that's worked to its end only gives a stop if the count stated on its own line is wrong.
+- A round that's cut short is the last one, and gives a stop at the line that has its instructions. With no stop, there are as many rounds as the pattern has.
 
 Proved of the drawing:
 - It has one symbol for each stitch that a round counts, and a mark just when the chart stopped.
@@ -144,6 +162,6 @@ Proved of the drawing:
 
 Proved of the command: it saves nothing until it has checked that the output isn't the pattern. The check itself is only tested.
 
-Only tested: reading the notation; that a line's instructions are worked in order, and that a round is only cut short when one of them is refused; the order and kinds of the stitches in a group; which slip stitches and chains open a line, and what a round comes back to after them; the words and the column of a stop, and where it's marked; the notes; `--list`; that both wordings of a first row give the same list and chart; that a whole pattern has the same counts and places without its texture; the layout, including which rounds are drawn open, which rows are blocked and that those are flat; and writing the SVG.
+Only tested: reading the notation; that a line's instructions are worked in order, and that a round is only cut short when one of them is refused; the order and kinds of the stitches in a group; which slip stitches and chains open a line, and what a round comes back to after them; the words and the column of a stop, and where it's marked; the notes; `--list`; that a repeated row is charted just as if it were written out; that both wordings of a first row give the same list and chart; that a whole pattern has the same counts and places without its texture; the layout, including which rounds are drawn open, which rows are blocked and that those are flat; and writing the SVG.
 
-Generated hats, squares, tubes and blankets of up to four rows or rounds are compared with a slow model of the notation, stitch by stitch, and are tried with every size limit up to their own size. Their SVGs are read back, to check each symbol, count and color, where each foot points, where each slip stitch lies, that hooks and arcs face as they do in the key, that nothing is cut off, and that the two hands are mirror images. The examples' feet, hooks, arcs and mirror images are checked in the same way, and so are the feet of mesh that starts partway along a loop. Fans of 2 to 9 stitches are tested to spread, and loops of 3 to 9 chains to arch, over plain stitches, and rows of puffs and popcorns not to touch. Generated samplers of up to 30 stitches by 24 rows are read back and tested to be flat, and so are clusters, bobbles, waves, and blanket and primrose stitch at about 150 by 150. Blocked clusters are tested not to touch, and ripples to zigzag. Scripts type huge numbers into every part of a pattern, to test that the answer comes within seconds, and draw ruffles of many lengths. That no number crashes the program is only tested. Nothing guarantees that symbols never overlap. They can in a pattern that wouldn't lie flat, and even in a blocked one, a long leg that leans far can cross into the next row.
+Generated hats, squares, tubes and blankets of up to four rows or rounds are compared with a slow model of the notation, stitch by stitch, and are tried with every size limit up to their own size. Their SVGs are read back, to check each symbol, count and color, where each foot points, where each slip stitch lies, that hooks and arcs face as they do in the key, that nothing is cut off, and that the two hands are mirror images. The examples' feet, hooks, arcs and mirror images are checked in the same way, and so are the feet of mesh that starts partway along a loop. Generated patterns of up to 43 rows or rounds, with lines that repeat earlier ones, are compared with the model too, and with the charts of the same patterns written out. Fans of 2 to 9 stitches are tested to spread, and loops of 3 to 9 chains to arch, over plain stitches, and rows of puffs and popcorns not to touch. Generated samplers of up to 30 stitches by 24 rows are read back and tested to be flat, and so are clusters, bobbles, waves, and blanket and primrose stitch at about 150 by 150. Blocked clusters are tested not to touch, and ripples to zigzag. Scripts type huge numbers into every part of a pattern, to test that the answer comes within seconds, and draw ruffles of many lengths. That no number crashes the program is only tested. Nothing guarantees that symbols never overlap. They can in a pattern that wouldn't lie flat, and even in a blocked one, a long leg that leans far can cross into the next row.
