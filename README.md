@@ -150,7 +150,7 @@ Proved of a whole pattern that isn't refused for its size:
 - Each stitch, chain, chain space, gap or ring that a foot is attached to is really in the row or round just below, with rows turned. That includes the opening slip stitches.
 - No stitch goes around a post or into a loop that isn't there. Each picot is on a counted stitch, and no stitch has two.
 - A finished row or round never goes into a chain space after working into one of its chains, or into another part of it.
-- Each row or round is given the instructions of the line with its number or, if that line repeats earlier ones, those of the named rows in turn. If it's finished and their repeats are all numbered, it has exactly as many stitches as they say. A round whose stated count is wrong is the last one, and gives a stop. These assume that lines are numbered in order and only name earlier rows, which is up to the reading.
+- Each row or round is matched with the line that has its instructions. That's the line with its number or, if that line repeats earlier rows, the line of each named row in turn. If it's finished and those instructions' repeats are all numbered, it has exactly as many stitches as they say. A round whose stated count is wrong is the last one, and gives a stop. These assume that lines are numbered in order and only name earlier rows, which is up to the reading.
 - Nothing but a line's own repeats `to last` is left out of what the hook is given to work. Which of those are left out is only tested.
 - A round that's worked to its end only gives a stop if the count stated on its own line is wrong.
 - A round that's cut short is the last one, and gives a stop at the line that has its instructions. With no stop, there are as many rounds as the pattern has.
