@@ -129,17 +129,22 @@ Symbols show stitches as they're written, on odd and even rows alike. In the lef
 
 ## What's proved, and what's tested
 
-The proofs cover every input on which the code returns. They begin with a pattern that has been read, and say nothing of the SVG's text.
+The proofs are about which stitch goes where, and how many there are. They don't cover reading your pattern, where a symbol lands on the page, or writing the SVG. So that each drawn foot points to its stitch is only tested. Nor do they rule out a crash: they hold whenever the program gives an answer.
+
+Below, "the hook" is how far along the row or round below the work has got, and what's said of a round goes for a row too.
 
 Proved of each instruction, wherever the hook is, if the chart has room for it:
 - The legs of a run of stitches or a decrease go into the very next stitches of the round below, one each and in order.
 - `in next`, `in sp` and `in ch` put all their feet in the very next such place, and the hook moves just past it. A skip moves the hook past just as many as it says, and makes nothing.
 - A chain space is used by a foot in it or in one of its chains, or by `skip sp`, and by nothing else. It then stays used. No space is used until the opening slip stitches are over.
 - `in same` goes into the place that was last worked into, `in gap` goes where the hook is, and `in ring` goes into the ring. Those and plain chains don't move the hook.
-- A stitch, a decrease, a group, a picot or a skip is refused exactly when the round below has too few stitches, chains or chain spaces left for it, there's no such place as its `in same`, `in gap` or `in ring`, a post or loop that it needs isn't there, or a picot has nothing to sit on. If too few are left, the refusal has the true numbers needed and left.
+- A stitch, a decrease, a group, a picot or a skip is refused exactly when one of these is so:
+  - The round below has too few stitches, chains or chain spaces left for it. The refusal then has the true numbers needed and left.
+  - There's no such place as its `in same`, `in gap` or `in ring`.
+  - A post or loop that it needs isn't there, or a picot has nothing to sit on.
 - A picot by itself goes on the last stitch made, and doesn't move the hook or `in same`. A group makes as many picots as it has. Which of its stitches get them is only tested.
-- A run of stitches, or any other instruction, that's refused leaves the hook just as it was and makes nothing, though a repeat keeps what it had already worked. No instruction changes an earlier stitch or moves the hook back.
-- A repeat `to end` or `to last` that's worked and isn't stopped leaves at least the stitches that it should, and only leaves more if there's nothing left for it to start in. Finding what it starts in is only tested, and so is that it doesn't try one time too many.
+- A refused instruction, such as `5 dc` with four stitches left, makes nothing and leaves the hook just as it was. But a repeat keeps what it had already worked, and `3 inc` is a repeat. No instruction changes an earlier stitch or moves the hook back.
+- A finished repeat `to last 2` leaves two stitches, and one `to end` leaves none. It only leaves more if what it starts in, such as a chain space, has run out. Finding what it starts in is only tested, and so is that it doesn't try one time too many.
 - Wherever these speak of the next chain spaces, or of those that are left, they mean the unused ones. A space that a round would meet twice counts once.
 - On a starting chain, looking for the next chains finds the same places as looking for the next stitches.
 
@@ -149,19 +154,35 @@ Proved of a whole pattern that isn't refused for its size:
 - Its chart isn't over the limit. That's checked after each row or round. That the limit is 250,000, that a pattern within it is never refused, and the line that a refusal names are only tested.
 - Each stitch, chain, chain space, gap or ring that a foot is attached to is really in the row or round just below, with rows turned. That includes the opening slip stitches.
 - No stitch goes around a post or into a loop that isn't there. Each picot is on a counted stitch, and no stitch has two.
-- A finished row or round never goes into a chain space after working into one of its chains, or into another part of it.
-- Each row or round is matched with the line that has its instructions. That's the line with its number or, if that line repeats earlier rows, the line of each named row in turn. If it's finished and those instructions' repeats are all numbered, it has exactly as many stitches as they say. A round whose stated count is wrong is the last one, and gives a stop. These assume that lines are numbered in order and only name earlier rows, which is up to the reading.
-- Nothing but a line's own repeats `to last` is left out of what the hook is given to work. Which of those are left out is only tested.
-- A round that's worked to its end only gives a stop if the count stated on its own line is wrong.
+- A finished round never goes into a chain space after working into one of its chains, or into another part of it. Opening slip stitches don't count as working into it.
+- Each round takes its instructions from the line with its number. If that line repeats earlier rounds, it takes theirs in turn.
+- A finished round with no `to end`, `around` or `to last` has exactly as many stitches as its instructions say, and none of those is left out. With one of them, its count is only tested, and so is the rule that nothing but a repeat `to last` is ever left out.
+- A finished round stops the chart exactly when the count stated on its own line is wrong.
 - A round that's cut short is the last one, and gives a stop at the line that has its instructions. With no stop, there are as many rounds as the pattern has.
 
+These rely on the reading to refuse lines that are numbered out of order or name a later round.
+
 Proved of the drawing:
-- It has one symbol for each stitch that a round counts, and a mark just when the chart stopped.
-- Mirroring it reflects every point of every symbol and label, makes each label reach the other way, and changes no label's text. A hook's only points are on its leg, and it stays a front or a back hook. The way that it then curls is only tested.
+- It has one symbol for each stitch that a round counts, and a stop mark just when the chart stopped. That each symbol has the right shape is only tested.
+- Mirroring it moves every symbol and label to its mirrored place. A label keeps its words, and lies on the other side of its point. A front or back post stitch stays front or back, but the way that its hook curls is only tested.
 - The colors that are chosen for neighboring rounds differ.
 
 Proved of the command: it saves nothing until it has checked that the output isn't the pattern. The check itself is only tested.
 
-Only tested: reading the notation; that a line's instructions are worked in order, and that a round is only cut short when one of them is refused; the order and kinds of the stitches in a group; which slip stitches and chains open a line, and what a round comes back to after them; the words and the column of a stop, and where it's marked; the notes; `--list`; that a repeated row is charted just as if it were written out; that both wordings of a first row give the same list and chart; that a whole pattern has the same counts and places without its texture; the layout, including which rounds are drawn open, which rows are blocked and that those are flat; and writing the SVG.
+Also only tested:
+- That a line's instructions are worked in order, and that a round is only cut short when one of them is refused.
+- The order and kinds of the stitches in a group.
+- Which slip stitches and chains open a line, and what a round comes back to after them.
+- The counts as they're printed, the notes, `--list`, and a stop's words, its column and where it's marked.
+- That a repeated row is charted just as if it were written out, that both wordings of a first row give the same list and chart, and that a pattern has the same counts and places without its texture.
+- Which rounds are drawn open, which rows are blocked, and that those are flat.
 
-Generated hats, squares, tubes and blankets of up to four rows or rounds are compared with a slow model of the notation, stitch by stitch, and are tried with every size limit up to their own size. Their SVGs are read back, to check each symbol, count and color, where each foot points, where each slip stitch lies, that hooks and arcs face as they do in the key, that nothing is cut off, and that the two hands are mirror images. The examples' feet, hooks, arcs and mirror images are checked in the same way, and so are the feet of mesh that starts partway along a loop. Generated patterns of up to 43 rows or rounds, with lines that repeat earlier ones, are compared with the model too, and with the charts of the same patterns written out. Fans of 2 to 9 stitches are tested to spread, and loops of 3 to 9 chains to arch, over plain stitches, and rows of puffs and popcorns not to touch. Generated samplers of up to 30 stitches by 24 rows are read back and tested to be flat, and so are clusters, bobbles, waves, and blanket and primrose stitch at about 150 by 150. Blocked clusters are tested not to touch, and ripples to zigzag. Scripts type huge numbers into every part of a pattern, to test that the answer comes within seconds, and draw ruffles of many lengths. That no number crashes the program is only tested. Nothing guarantees that symbols never overlap. They can in a pattern that wouldn't lie flat, and even in a blocked one, a long leg that leans far can cross into the next row.
+How it's tested:
+- Generated hats, squares, tubes and blankets of up to four rows or rounds are compared with a slow model of the notation, stitch by stitch, and are tried with every size limit up to their own size.
+- Their SVGs are read back, to check each symbol, count and color, where each foot points, where each slip stitch lies, that hooks and arcs face as they do in the key, that nothing is cut off, and that the two hands are mirror images. The examples' feet, hooks, arcs and mirror images are checked in the same way, and so are the feet of mesh that starts partway along a loop.
+- Generated patterns of up to 43 rows or rounds, with lines that repeat earlier ones, are compared with the model too, and with the charts of the same patterns written out.
+- Fans of 2 to 9 stitches are tested to spread, and loops of 3 to 9 chains to arch, over plain stitches. Rows of puffs and popcorns, and blocked clusters, are tested not to touch, and ripples to zigzag.
+- Generated samplers of up to 30 stitches by 24 rows are read back and tested to be flat, and so are clusters, bobbles, waves, and blanket and primrose stitch at about 150 by 150.
+- Scripts type huge numbers into every part of a pattern, to test that the answer comes within seconds, and draw ruffles of many lengths.
+
+Nothing guarantees that symbols never overlap. They can in any piece that isn't blocked, even a plain shawl that would lie flat. In a blocked one, a long leg that leans far can still cross into the next row.
