@@ -63,3 +63,67 @@ README.md or NOTES.md names each of these gaps, and I saw each one.
 ### A gap in the proofs
 
 The claim that only repeats `to last` are left out shares `must_be_worked` with the code that it checks, so a slip there would leave it true. README.md now says so.
+
+## 2027-01-09, at 47dbaf1
+
+Looked where the review above didn't, and didn't retry its bugs, since no code has changed. Tried about 70 pieces by eye: motifs of three to eight sides, hats that decrease or have holes, garment shaping, edgings, stopped charts and more stitch patterns. Also measured the width and the crossed legs of about 800 random blankets of 60 rows, whose counts repeat every two to four rows. Last, tried patterns that are cut short or doubled, control characters, a full disk and more spellings of `-o`. I saw no crash, lost file or wrong count. Every bug below is in the drawing, and comes with exit code 0 and no note.
+
+### Bugs, worst first
+
+**1. A blanket with a three-row repeat is drawn wider with every repeat, until the page looks blank.**
+
+    Start: ch 61
+    Row 1: ch 1, sc to end
+    Row 2: ch 1, sc, [5 dc in next, sc] to end
+    Row 3: ch 1, sc, [ch 1, dc5tog, ch 1, sc] to end
+    Rows 4-24: repeat rows 1-3
+
+Each fan is closed in the next row, so the counts go 61, 181, 61 for ever and the sides are straight. It should be readable, and as wide at 24 rows as at 6 (rules 6 and 13). Row 1 is drawn 174 stitch widths wide at 6 rows, 898 at 12, 15,503 at 24 and 39 million at 60. At 12 rows the stitches are specks, and at 24 only the key and counts can be seen. At 150 rows the page is small again, with 44,000 pairs of crossed legs. Without row 3's two `ch 1` inside the brackets, it stays about 250 wide up to 120 rows.
+
+A milder gather does it too. Repeat `ch 1, sc, [ch 3, skip 2, sc] to end`, then `ch 1, sc, [sc in sp, sc] to end`, then `ch 2, dc, [dc inc, dc] to end` on `ch 61`, and it's blank at 60 rows. Of the random blankets, many of them ruffled, 114 of 792 had a page over ten times as wide as their longest row.
+
+**2. A granny hexagon folds over itself from round 3.**
+
+    Start: magic ring
+    Round 1: ch 3 as dc, (2 dc, ch 2) in ring, (3 dc, ch 2) in ring x5, join
+    Round 2: sl st in sp, ch 3 as dc, (2 dc, ch 2, 3 dc) in same, ch 1, [(3 dc, ch 2, 3 dc) in sp, ch 1] x5, join
+    Round 3: sl st in sp, ch 3 as dc, (2 dc, ch 2, 3 dc) in same, ch 1, 3 dc in sp, ch 1, [(3 dc, ch 2, 3 dc) in sp, ch 1, 3 dc in sp, ch 1] x5, join
+
+This is examples/granny-square.txt with six corners. It should have six like sides, and NOTES.md says that a round with too many stitches gets longer posts. Here groups lie on top of each other in three places. Carried on to 9 rounds, a whole side is a dark blot (391 pairs of crossed legs), and the outline has five corners. With five corners, 6 rounds are drawn as a square with a blot. An octagon of `2 dc` groups and `ch 1` corners is clear at 9 rounds and has a blot at 12. Squares, and hexagons of `2 dc` groups, are clear up to 30 rounds.
+
+**3. Adding stitches on a chain at the end of a row, as for a sleeve, knots a small flat piece.**
+
+    Start: ch 20
+    Rows 1-4: ch 2, dc to end
+    Row 5: ch 2, dc to end, ch 15, ch 2, turn
+    Row 6: dc in ch x15, dc to end
+    Rows 7-12: ch 2, dc to end
+
+It should be a plain upside-down L, as it is with 8 or 10 chains. With 15, the left half of rows 3 to 12 is a knot that can't be read (232 pairs of crossed legs). A T with ten rows of body and two such sleeves knots too. With 5 chains there's no step at all: the five are crushed into one mark, and row 6's first dcs lie almost flat.
+
+**4. A row that begins or ends with several slip stitches has its other stitches dragged across them.**
+
+    Start: ch 24
+    Rows 1-6: ch 2, dc to end
+    Row 7: ch 2, 6 dc, 6 hdc, 6 sc, 6 sl st
+
+This is the usual sloped shoulder. Each stitch should stand over its own place, as it does for `Row 7: 6 sl st, 6 sc, 6 hdc, 6 dc`. The scs are drawn up to 5.6 stitch widths long, lying flat in a heap over the slip stitches, so they can't be told apart (rule 13). A `ch 1` before that second row 7 does the same. On `ch 30`, four rows of sc, `ch 1, 15 sc, 15 sl st` and four more of sc have legs 14 long, the whole chart slopes, and the 15-stitch rows are as wide as the 30-stitch ones.
+
+**5. In a fanned piece, `ch 3, turn` is drawn on top of the next row.**
+
+    Start: ch 1
+    Row 1: ch 3, 6 dc in next, ch 3, turn
+    Row 2: dc inc to end, ch 3, turn
+    Row 3: [dc, dc inc] to end, ch 3, turn
+    Row 4: [2 dc, dc inc] to end
+
+Each turning chain should stand beside the row's edge, as it does when it's written at the start of the next line. Each of the three points straight up the page, across the first stitches of the next row.
+
+**6. In that same chart, row 2's count is beside row 4.** NOTES.md says that a row's count is beside its start, or else that the row is numbered on the chart. "Row 2: 12 sts" is outside the start of row 4, which has the same color and 24 stitches, and nothing marks row 2. With 10 such rows, they're numbered properly.
+
+### For the owner to decide
+
+README.md or NOTES.md names each of these gaps, and I saw each one.
+- README.md says that nothing keeps an unblocked piece flat. I counted bugs 1 to 3 anyway, since their charts can't be used and nothing warns of it. A raglan yoke in rows also knots at its middle, in only 8 rows.
+- A row that ends in a chain space gets no note for the stitches that it leaves. On `ch 30`, `ch 1, 25 sc, ch 2, skip 2, 3 sc` and then `ch 1, 3 sc, 2 sc in sp` leave 25 unworked, and nothing is said. So a forgotten `sc to end` after a buttonhole goes unremarked.
+- Passing over slip stitches pinches as a long skip does. On a 48-stitch hat, `ch 1, 10 sc, 14 sl st, 10 sc, 14 sl st, join` for two earflaps and then a round of sc pull the flaps' corners down into the rounds below.
