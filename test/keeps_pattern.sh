@@ -12,11 +12,13 @@ run() {
     redirected) "$PROGRAM" -o "$2" < pattern ;;
     read_write) "$PROGRAM" -o "$2" <> pattern ;;
     piped) cat pattern | "$PROGRAM" -o "$2" ;;
+    piped_by_name) cat pattern | "$PROGRAM" /dev/stdin -o "$2" ;;
+    substituted) cat pattern | "$PROGRAM" /dev/fd/3 -o "$2" 3<&0 < /dev/null ;;  # as <(cat pattern) is
   esac
 }
 
 failures=0
-for way in named linked redirected read_write piped; do
+for way in named linked redirected read_write piped piped_by_name substituted; do
   for out in pattern ./pattern "$PWD/pattern" soft hard other new; do
     rm -f pattern soft hard new
     cp original pattern
