@@ -68,6 +68,27 @@ test "a pattern that comes from standard input isn't overwritten" with scenarios
   })
 }
 
+test "-o refuses a file just when it holds the pattern's text, however that's given" (
+  comment: Text,
+  other: List<u8>,
+) with scenarios {
+  text = "{swatch}# {comment.lines().join(" ")}"
+  held =
+    each(copy text.bytes, concat([text, other]), text.replace("inc", "dec").into_bytes(), other)
+  with_tool(() => {
+    write_file("pattern", text)
+    write_file("out", held)
+    result = run_command("{each("pattern", "")} --list -o out", input: text)
+    if held == text.bytes {
+      expect result == refusal(2, "--out would overwrite the pattern (see --help)")
+      expect read_file("out") == text
+    } else {
+      expect result == CommandResult {}
+      expect read_file("out") == swatch_listing
+    }
+  })
+}
+
 fn nested(depth: Int) -> Text {
   (open, close) = each(("[", "]"), ("(", ")"), ("[", "] x1"), ("[", "] to end"))
   "Start: ch 2\nRow 1: {open.repeat(depth)}sc, inc{close.repeat(depth)}"

@@ -1,6 +1,6 @@
 #!/bin/sh
-# However the pattern gets to $PROGRAM, and whatever name -o gives its file, it isn't overwritten.
-# Any other file is. This needs real redirections, pipes and links.
+# However the pattern gets to $PROGRAM, and whatever name -o gives its file, it isn't overwritten, nor
+# is a copy of it. Any other file is. This needs real redirections, pipes and links.
 set -eu
 
 printf 'Start: ch 3\nRow 1: 3 sc\n' > original
@@ -19,9 +19,10 @@ run() {
 
 failures=0
 for way in named linked redirected read_write piped piped_by_name substituted; do
-  for out in pattern ./pattern "$PWD/pattern" soft hard other new; do
+  for out in pattern ./pattern "$PWD/pattern" soft hard copy other new; do
     rm -f pattern soft hard new
     cp original pattern
+    cp original copy
     ln -s pattern soft
     ln pattern hard
     tr 3 4 < original > other  # It's just as long as the pattern.
