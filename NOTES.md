@@ -20,6 +20,7 @@
 14. A run of stitches that's refused leaves the hook just as it was.
 15. Repeated rows follow the named ones in turn, each with its own symbols and its true count.
 16. A pattern that can be read and has no line such as `repeat rows 2-3` gives the same chart, list and messages as it did before there were such lines.
+17. `-o` never destroys my pattern. However that's given, it refuses the pattern's own file, and any file that holds exactly its text.
 
 ## Other rules
 - A chart is in rows or in rounds, so a border worked around a blanket's rows can't be charted.
@@ -58,4 +59,3 @@
 - Lines are numbered from 1 with none left out. Case doesn't matter, and `#` starts a comment, except in the title.
 - A number in a pattern is from 1 to 1,000,000,000, and brackets nest at most 100 deep.
 - The size of a chart that stops is that of what it shows. So a turning chain that it leaves out counts nothing, and a chart that passes the limit before its stop is refused.
-- `-o` refuses to overwrite the pattern. If that comes from standard input, it refuses any file that holds exactly the same text.

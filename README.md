@@ -7,7 +7,7 @@ Turns a written crochet pattern into a symbol chart. It works out which stitch i
     tmp/crochet-chart examples/shell-blanket.txt --left-handed -o tmp/shells.svg
     tmp/crochet-chart examples/granny-square.txt --list
 
-`--list` says in words what each stitch is made into. With no file the pattern is read from standard input, and with no `-o` the result is printed.
+`--list` says in words what each stitch is made into. With no file the pattern is read from standard input, and with no `-o` the result is printed. `-o` refuses any file that holds exactly the pattern's text, with exit code 2.
 
 If a round needs more stitches than the one below provides, the chart is drawn up to that instruction, and marked there:
 

@@ -57,9 +57,9 @@ fn main() -> u8 {
 
 fn would_overwrite(options: Options, written: [u8]) -> Bool {
   out = options.out else return false
-  if options.file is some(file) { return io.is_same_file(file.path(), out.path()) }
+  if options.file is some(file) and io.is_same_file(file.path(), out.path()) { return true }
 
-  // Standard input has no name, and may be a pipe, so its file is known by what it holds.
+  // Even a pattern with a name may have come through a pipe, so its file is known by what it holds.
   io.stat(out.path()) is some(found)
     and found.kind is :file
     and found.size == written.size
