@@ -396,6 +396,12 @@ test "a repeat of row 1 has no starting chains to work into, but can leave its l
     == "5 ch; 4 sts; 3 sts"
 }
 
+test "row 1 makes as many stitches when it's repeated, whatever it calls the starting chains" {
+  row = "ch 1, [2 sc {each("in next", "in ch")}, ch 1] to last 1, sc"
+  expect tallies("Start: ch 9\nRow 1: {row}\nRow 2: repeat row 1")
+    == "9 ch; 17 sts, 8 sps; 33 sts, 16 sps"
+}
+
 // The start is on line 1, so the entry at index 0 is on line 2.
 fn line_of(entry: Int) -> Int { entry + 2 }
 

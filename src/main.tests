@@ -1488,6 +1488,133 @@ test "a repeating line's own count is checked on each of its rows" with scenario
   })
 }
 
+test "a repeat of row 1, or of that repeat, takes its chains for stitches" with scenarios {
+  input = """
+    Start: ch 3
+    Row 1: ch 1, [2 sc in ch, ch 1] to last 1, sc
+    Row 2: repeat row 1 (9)
+    Row 3: repeat row 2 (17)
+    """
+  stdout = """
+    Start: 3 ch
+    Row 1: 5 sts, 2 sps
+      turning ch 1
+      st 1: sc in ch 3
+      st 2: sc in ch 3
+      sp 1: ch 1
+      st 3: sc in ch 2
+      st 4: sc in ch 2
+      sp 2: ch 1
+      st 5: sc in ch 1
+    Row 2: 9 sts, 4 sps
+      turning ch 1
+      st 1: sc in st 5
+      st 2: sc in st 5
+      sp 1: ch 1
+      st 3: sc in st 4
+      st 4: sc in st 4
+      sp 2: ch 1
+      st 5: sc in st 3
+      st 6: sc in st 3
+      sp 3: ch 1
+      st 7: sc in st 2
+      st 8: sc in st 2
+      sp 4: ch 1
+      st 9: sc in st 1
+    Row 3: 17 sts, 8 sps
+      turning ch 1
+      st 1: sc in st 9
+      st 2: sc in st 9
+      sp 1: ch 1
+      st 3: sc in st 8
+      st 4: sc in st 8
+      sp 2: ch 1
+      st 5: sc in st 7
+      st 6: sc in st 7
+      sp 3: ch 1
+      st 7: sc in st 6
+      st 8: sc in st 6
+      sp 4: ch 1
+      st 9: sc in st 5
+      st 10: sc in st 5
+      sp 5: ch 1
+      st 11: sc in st 4
+      st 12: sc in st 4
+      sp 6: ch 1
+      st 13: sc in st 3
+      st 14: sc in st 3
+      sp 7: ch 1
+      st 15: sc in st 2
+      st 16: sc in st 2
+      sp 8: ch 1
+      st 17: sc in st 1
+
+    """
+  with_tool(() => {
+    expect run_command("--list", input: input) == CommandResult { stdout }
+  })
+}
+
+test "so does each row of a range that begins with row 1, but no other line" with scenarios {
+  input = """
+    Start: ch 4
+    Rows 1-2: ch 1, sc in ch to last 2 ch, ch 2, sc in ch x2
+    Row 3: ch 1, sc in ch x2, 2 sc
+    """
+  stdout = """
+    Start: 4 ch
+    Row 1: 4 sts, 1 sp
+      turning ch 1
+      st 1: sc in ch 4
+      st 2: sc in ch 3
+      sp 1: ch 2
+      st 3: sc in ch 2
+      st 4: sc in ch 1
+    Row 2: 4 sts, 1 sp
+      turning ch 1
+      st 1: sc in st 4
+      st 2: sc in st 3
+      sp 1: ch 2
+      st 3: sc in st 2
+      st 4: sc in st 1
+    Row 3: 4 sts
+      turning ch 1
+      st 1: sc in ch 2 of sp 1
+      st 2: sc in ch 1 of sp 1
+      st 3: sc in st 2
+      st 4: sc in st 1
+
+    """
+  with_tool(() => {
+    expect run_command("--list", input: input) == CommandResult { stdout }
+  })
+}
+
+test "above round 1, a stop in its line counts stitches" with scenarios {
+  input = """
+    Start: ch 5, join
+    Round 1: ch 1, sc in ch, skip 3 ch, sc in ch, join
+    Round 2: repeat round 1
+    """
+  stdout = """
+    Start: 5 ch
+    Round 1: 2 sts
+      turning ch 1
+      st 1: sc in ch 1
+      st 2: sc in ch 5
+      join
+    Round 2: 1 st so far
+      turning ch 1
+      st 1: sc in st 1
+
+    """
+  stderr = "crochet-chart: line 2, column 26: stopped at \"skip 3 ch\": "
+    + "round 2 needs 3 stitches here, but round 1 (2 sts) has 1 left\n"
+  with_tool(() => {
+    expect run_command("--list", input: input) == CommandResult { exit_code: 1, stdout, stderr }
+  })
+}
+
 test "a line can't name a row of its own" with scenarios {
   input = """
     Start: ch 4
