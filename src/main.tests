@@ -1669,13 +1669,16 @@ test "the command prints the very chart that the tests of svg measure" with scen
   })
 }
 
-// A first row or round in which each instruction may call the starting chains by either name.
+// A first line in which each instruction may call the starting chains by either name. It may be for
+// a range, and be repeated, and have that repeat repeated.
 type Move = slip | fan | cluster | vee | standing_chain | skip | plain | chains | same | gap | space
 type Ending = once | twice | to_end | to_last(Wording) | to_last_two(Wording)
 type Moves = List<(Move, Wording)> where 1 <= it.size <= 3
 type Parts = List<(Moves, Ending)> where 1 <= it.size <= 3
 type Length = Int where 3 <= it <= 20
-data Opening { is_round: Bool, length: Length, parts: Parts }
+type Rows = Int where 1 <= it <= 2
+type Repeats = Int where 0 <= it <= 2
+data Opening { is_round: Bool, length: Length, parts: Parts, rows: Rows, repeats: Repeats }
 
 // Every spelling of "stitch" and "chain" that the notation has.
 table Wording | place: Str       | unit: Str {
@@ -1718,18 +1721,22 @@ fn Opening.text(self, only: Wording? = none) -> Text {
     }
   })
 
-  heading = if @is_round { ", join\nRound" } else { "\nRow" }
-  "Start: ch {@length}{heading} 1: {parts.join(", ")}"
+  (join, row) = if @is_round { (", join", "Round") } else { ("", "Row") }
+  var text = "Start: ch {@length}{join}\n{row} 1-{@rows}: {parts.join(", ")}\n"
+  for number in @rows..@rows + @repeats { text.add("{row} {number + 1}: repeat {row} {number}\n") }
+  text
 }
 
 // Returns none if the pattern can't be read. A stop quotes the pattern, so that's left out of it,
-// along with the name of what ran out.
+// along with the name of what ran out of the starting chain.
 fn worked_without_quote(text: Str) -> Fabric? {
   var work = fabric.work(pattern.parse(text) catch _ { return none })
   if edit work.stop is some(stop) {
     stop.column = 1
     stop.instruction = ""
-    stop.reason = stop.reason.replace("stitches", "chains").replace("stitch", "chain")
+    if work.courses.size == 2 {
+      stop.reason = stop.reason.replace("stitches", "chains").replace("stitch", "chain")
+    }
   }
 
   work

@@ -100,7 +100,8 @@ pub fn written_out(short: Shorthand) -> (Draft, List<Origin>) {
 
     while rows.size < entry.last {
       (line, origin) = queue.remove(0)
-      rows.push((line, Origin { ..origin, added_by: index }))
+      is_first_again = origin.written_in == 0 and not rows.is_empty()
+      rows.push((Line { ..line, is_first_again }, Origin { ..origin, added_by: index }))
       queue.push((line, origin))
     }
   }
@@ -243,6 +244,7 @@ fn attempt_line(draft: Draft, number: Int, below: Row, may_leave_out: Bool) -> (
   var ahead = List.filled_by(below.made.size, index => index)
   if not draft.is_round() { ahead.reverse() }
   var hands = Hands { below: below.made, is_round: draft.is_round(), ahead }
+  hands.chains_are_stitches = line.is_first_again
   var row = Row { made: [] }, column = draft.heading(number).size + 3
   for index, step in line.steps {
     if index == parts.travel and index > 0 {
@@ -286,6 +288,7 @@ type Hands {
   made: List<Made> = [],
   last_foot: Foot? = none,
   is_traveling: Bool = false,
+  chains_are_stitches: Bool = false,
   used: List<Int> = [],  // the numbers of the chain spaces below that are used
 }
 
@@ -462,6 +465,7 @@ fn Hands.aim(edit self, spot: Spot) -> Foot {
 
 // Lists every stitch, chain or unused space that's still ahead, and how much of `ahead` it uses up.
 fn Hands.offers(self, spot: Spot) -> List<(Foot, Int)> {
+  if spot is :chain and @chains_are_stitches { return @offers(:next) }
   var found = List<(Foot, Int)>()
   for at, index in @ahead {
     made = @below[index]
@@ -496,7 +500,7 @@ fn Hands.use_up(edit self, count: Int, spot: Spot) -> List<Foot> {
   found = @offers(spot)
   if found.size < count {
     needed = match spot {
-      :chain => count.with_noun("chain", "chains")
+      :chain if not @chains_are_stitches => count.with_noun("chain", "chains")
       :space => count.with_noun("chain space", "chain spaces")
       else => count.with_noun("stitch", "stitches")
     }

@@ -49,8 +49,9 @@ pub type Steps = List<Step> where 1 <= it.size <= 4
 pub type Length = Int where 3 <= it <= 24
 pub type Start = chain(Length) | joined_chain(Length) | magic_ring
 
-// `is_closed` is whether it ends with "join" or "turn".
-pub data Line { steps: List<Step>, is_closed: Bool }
+// `is_closed` is whether it ends with "join" or "turn". `is_first_again` is whether it's the first
+// line, worked above the starting chain.
+pub data Line { steps: List<Step>, is_closed: Bool, is_first_again: Bool = false }
 
 // A pattern as it's written down.
 pub data Draft { start: Start, lines: List<Line> }
@@ -136,7 +137,8 @@ fn Start.text(self) -> Text {
 
 fn Line.text(self, is_round: Bool) -> Text {
   closing = if not @is_closed { "" } else if is_round { ", join" } else { ", turn" }
-  "{list_of(@steps)}{closing}"
+  text = "{list_of(@steps)}{closing}"
+  if @is_first_again { text.replace(" in ch", " in next").replace("1 ch", "1") } else { text }
 }
 
 pub fn Draft.heading(self, number: Int) -> Text {
@@ -261,7 +263,16 @@ pub fn Shorthand.heading(self, first: Int, last: Int) -> Text {
 }
 
 // Rows that go on fitting when they're repeated, unless they narrow, and don't grow fast.
-pub type Motif = plain | standing | slipped | ribbed | growing | narrowing | tapering | short
+pub type Motif =
+  | plain
+  | standing
+  | slipped
+  | ribbed
+  | growing
+  | narrowing
+  | tapering
+  | short
+  | in_chains
 
 fn Motif.line(self) -> Line {
   rest = Step.repeat([:plain(1, :single)], :to_end)
@@ -274,6 +285,12 @@ fn Motif.line(self) -> Line {
     :narrowing => [:together(2), rest]
     :tapering => [:together(1), :repeat([:plain(1, :double)], :to_last(2)), :together(1)]
     :short => [:repeat([:plain(1, :treble)], :to_last(1))]
+    :in_chains => [
+      :plain(1, :single),
+      :chains(2),
+      :skip_chains(1),
+      :repeat([:fan(1, :single, :chain)], :to_end),
+    ]
   }
 
   Line { steps, is_closed: self is not (:plain | :growing) }
