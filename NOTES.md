@@ -1,7 +1,7 @@
 # Notes
 
 ## Open questions about the spec
-- When a line repeats row 1, should row 1's `in ch` and `skip 2 ch` go on meaning stitches? For now they don't. Above row 1 they mean the chains of a chain space, just as in `Rows 1-3: sc in ch to end`, so a repeat of that row stops where `sc to end` wouldn't. Rule 7 is taken to be about the row that's worked into the starting chain.
+None.
 
 ## Rules that must always hold
 1. Each stitch goes into the stitch or gap that my pattern says, in the round just below it.
@@ -10,29 +10,29 @@
 4. If a round needs more stitches than the one below provides, the chart stops at that instruction. Nothing is made up, a pattern that fits is never stopped, and a stop never misstates what's left.
 5. The left-handed chart is the mirror image of the right-handed one, and its text still reads forward. A post stitch's hook moves to its mirrored place but, like text, isn't reversed.
 6. I can read the chart: fans spread, chains arch, and neighboring rounds differ in color.
-7. Whether I call the starting chains "chains" or "stitches", I get the same chart and the same list, for either hand.
+7. Whether I call the starting chains "chains" or "stitches", I get the same whole chart and list, for either hand, however often row 1 is repeated.
 8. `in sp` never goes into a chain space that this row or round has already used, and a stop says truly how many unused spaces are left.
 9. No chart is over the size limit, no pattern within it is refused for its size, and no number that I mistype crashes the program.
 10. Front never reads as back. With its stitch upright, every hook and arc faces as its own entry in the key does, in every row, all around a round, and for either hand.
 11. Texture never changes what goes where. If I swap textured stitches for plain ones and drop the picots, a pattern that fitted, with no repeat left out, has the same counts and places.
-12. A pattern with no texture gives the very same list as it did before there was any.
+12. A pattern with no texture gives the very same list as it did before there was any, unless rule 7 changes it.
 13. A straight-sided blanket is charted flat, from a swatch up to 150 stitches by 150 rows and for either hand, and I can tell each stitch from its neighbors. Ripples still zigzag, shawls fan out and tapers narrow.
 14. A run of stitches that's refused leaves the hook just as it was.
 15. Repeated rows follow the named ones in turn, each with its own symbols and its true count.
-16. A pattern that can be read and has no line such as `repeat rows 2-3` gives the same chart, list and messages as it did before there were such lines.
+16. A pattern that can be read and has no line such as `repeat rows 2-3` gives the same list and messages as it did before there were such lines, unless rule 7 or 17 changes them.
 17. `-o` never destroys my pattern. However that's given, it refuses the pattern's own file, and any file that holds exactly its text.
 
 ## Other rules
 - A chart is in rows or in rounds, so a border worked around a blanket's rows can't be charted.
 - The starting chain is counted, though other chains aren't.
 - A right-handed chart has row 1 running from right to left, and rounds running counterclockwise. `--list` is the same for both hands.
-- A stop quotes its instruction and uses its wording, so on a starting chain `skip 3 ch` "needs 3 chains" where `skip 3` "needs 3 stitches". The number left is the same.
+- A stop quotes its instruction and uses its wording, so on a starting chain `skip 3 ch` "needs 3 chains" where `skip 3` "needs 3 stitches". The number left is the same. Above row 1, both "need 3 stitches" if they're in row 1's line.
 - Stitches that a finished row or round never reaches get a note on standard error, and aren't an error. If its last stitch went into a chain space, the note counts the unused spaces ahead of the hook instead, and if it went into the ring there's none. Here a slip stitch can be the last stitch, and one `in ch` is in a chain and not in its space.
 - A round that stops well short of its start is drawn open, and so are the rounds above it. What counts is how far its last foot is from its first, less any chains between them, and not how it's written. It's closed if that's at most a stitch more than it passes over elsewhere, or three with `join`. A skip elsewhere counts as eight stitches at most.
 - A repeat `to end` or `to last` that's worked goes on while there's a stitch, chain or unused space for it to start in. If it runs out partway, or passes the last stitches that it should leave, the chart stops.
 - Whether a repeat `to last` fits depends on that repeat alone, and not on what follows it. Brackets with no number are a repeat too, so one inside them is never left out.
 - How a line opens and ends goes by how it's written, even if a repeat is left out. So a chain beside that repeat doesn't become a turning chain, and what a round comes back to doesn't change.
-- `to last 2 ch` is only read in a line for row or round 1 alone, on a starting chain. Anywhere else, even in `Rows 1-3`, the pattern can't be read. A later line can repeat that row, and it then leaves two stitches.
+- `to last 2 ch` is only read in the line for row or round 1, on a starting chain. Anywhere else, the pattern can't be read.
 - A repeated row has the named row's opening slip stitches, turning chains and `join`. A line that repeats rows can't add a `turn` or `join` of its own.
 - Every row that a line names has to be before it, even one that the line ends too soon to reach.
 - Slip stitches that open a line and lead to a stitch only move the hook. A round comes back at its end to the stitches that they passed. Before a loop of chains or a skip they're part of the work, so one in a chain uses that chain's space.

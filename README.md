@@ -58,7 +58,7 @@ A repeat is worked at least once, unless it's `to last`, exactly its last stitch
 
 A repeat inside another is never left out, and nothing is if the finished row or round would then have no stitches.
 
-On a starting chain, straight or joined, `in ch` and `in next ch` mean `in next`, `skip 2 ch` means `skip 2`, and `to last 2 ch` means `to last 2`. You can mix the two wordings. Above row or round 1, `in ch` and `skip 2 ch` mean only the chains of a chain space, and never a stitch or a `ch 3 as dc`. A starting chain has no chain space, and a magic ring has no chains.
+On a starting chain, straight or joined, the line for row or round 1 can call stitches chains: `in ch` and `in next ch` mean `in next`, `skip 2 ch` means `skip 2`, and `to last 2 ch` means `to last 2`. You can mix the two wordings. That goes for every row of a range such as `Rows 1-3`, and for every repeat of those rows. On any other line, `in ch` and `skip 2 ch` mean only the chains of a chain space, and never a stitch or a `ch 3 as dc`. A starting chain has no chain space, and a magic ring has no chains.
 
 A chain space is used once the row or round works into it or into one of its chains, or passes it with `skip sp`. `in sp` and `skip sp` never take a used space, even when a round comes back to its start. It isn't among the spaces that a stop says are left, and doesn't keep a repeat `to end` or `around` going, but its other chains are still there for `in ch` and `skip 2 ch`. So this mesh round has one stitch in each loop:
 
@@ -86,7 +86,7 @@ In place of instructions, a line can name earlier rows or rounds:
 
 Row 4 is worked as row 2 is, row 5 as row 3, row 6 as row 2 again, and so on up to row 90, even if that's partway through the set. The chart and `--list` show every row in full.
 - `Row 7: repeat row 2` and `Rounds 5-12: rep rnd 4` work too. Any rows before the line can be named, including those that a range or another such line gave.
-- Each new row is worked into the row just below it, so `to end` goes as far as that row allows. If you'll repeat row 1, write `sc` in it and not `sc in ch`, since higher up that means the chain of a chain space.
+- Each new row is worked into the row just below it, so `to end` goes as far as that row allows.
 - A count on a named row isn't carried over, so a shawl can grow. A count at the end of the new line is checked on each of its rows.
 - A stop names the row that was being worked, and gives the line and column where its instruction or count is written. A chart that grows too large is refused at the line that was adding rows.
 
@@ -174,7 +174,7 @@ Also only tested:
 - The order and kinds of the stitches in a group.
 - Which slip stitches and chains open a line, and what a round comes back to after them.
 - The counts as they're printed, the notes, `--list`, and a stop's words, its column and where it's marked.
-- That a repeated row is charted just as if it were written out, that both wordings of a first row give the same list and chart, and that a pattern has the same counts and places without its texture.
+- That a repeated row is charted just as if it were written out, that both wordings of the first line give the same list and chart wherever it's worked, and that a pattern has the same counts and places without its texture.
 - Which rounds are drawn open, which rows are blocked, and that those are flat.
 
 How it's tested:

@@ -216,7 +216,10 @@ fn work_course(
 
   claim if succeeds { has_sound_texture(result.0, below, form) }
 
-  :own(recipe) = sections[source].directions else panic("a source has its own instructions")
+  :own(written) = sections[source].directions else panic("a source has its own instructions")
+
+  // The chains that the first line names are the starting chains, so higher up they're stitches.
+  recipe = if source == 0 and number > 1 { written.in_stitches() } else { written }
   var yarn = Hook(symbols_ahead(below, form), form is :rounds, room), travel = List<Place>()
   {
     yarn.work_all(recipe.travel)

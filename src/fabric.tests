@@ -72,9 +72,10 @@ test "a magic ring has no chains to work into" {
     == "2:10 sc in ch: round 1 needs 1 chain here, but a magic ring has none: write \"in ring\""
 }
 
-test "a line for several rows finds the starting chains only in row 1" {
-  expect stop_of("Start: ch 2\nRows 1-2: sc in ch to end")
-    == "2:11 sc in ch: row 2 (repeat 1) needs 1 chain here, but row 1 (2 sts) has 0 left"
+test "only the line for row 1 takes chains for stitches" {
+  expect tallies("Start: ch 2\nRows 1-2: sc in ch to end") == "2 ch; 2 sts; 2 sts"
+  expect stop_of("Start: ch 2\nRow 1: 2 sc\nRows 2-3: sc in ch to end")
+    == "3:11 sc in ch: row 2 (repeat 1) needs 1 chain here, but row 1 (2 sts) has 0 left"
 }
 
 test "a repeat can run to the last starting chains" {
@@ -389,9 +390,8 @@ test "a repeated row leaves out a repeat, or doesn't, by the row just below it" 
     == "8 ch; 6 sts; 4 sts; 2 sts"
 }
 
-test "a repeat of row 1 has no starting chains to work into, but can leave its last stitches" {
-  expect stop_of("Start: ch 2\nRow 1: sc in ch to end\nRow 2: repeat row 1")
-    == "2:8 sc in ch: row 2 (repeat 1) needs 1 chain here, but row 1 (2 sts) has 0 left"
+test "a repeat of row 1 works into stitches for its chains, and can leave its last stitches" {
+  expect tallies("Start: ch 2\nRow 1: sc in ch to end\nRow 2: repeat row 1") == "2 ch; 2 sts; 2 sts"
   expect tallies("Start: ch 5\nRow 1: sc to last 2 ch, dec\nRow 2: repeat row 1")
     == "5 ch; 4 sts; 3 sts"
 }

@@ -1,5 +1,6 @@
 // Reads instructions such as "[skip 2, 5 dc in next, skip 2, sc] x4".
 import scan { Scanner }
+import ./hook
 import ./stitches { Count, Grip, Kind, Symbol }
 
 // What lies ahead of the hook, and is used up by working into it or skipping it.
@@ -64,6 +65,29 @@ pub fn does_any(instructions: [Instruction], is_wanted: fn(Action) -> Bool) -> B
   }
 
   false
+}
+
+// Returns the instructions with "in next" for each "in ch", and "skip 2" for each "skip 2 ch".
+pub fn in_stitches(instructions: [Instruction]) -> List<Instruction> {
+  claim hook.all_are_fixed(result) == hook.all_are_fixed(instructions)
+  claim hook.all_written(result) == hook.all_written(instructions)
+
+  var reworded = List<Instruction>()
+  for done, instruction in instructions {
+    invariant hook.all_are_fixed(reworded) == hook.all_are_fixed(instructions[..done])
+    invariant hook.all_written(reworded) == hook.all_written(instructions[..done])
+
+    action: Action = match instruction.action {
+      :skip(count, :chain) => :skip(count, :stitch)
+      :into(:next(:chain), parts) => :into(:next(:stitch), parts)
+      :repeat(body, times) => :repeat(in_stitches(body), times)
+      else => instruction.action
+    }
+
+    reworded.push(Instruction { ..instruction, action })
+  }
+
+  reworded
 }
 
 // Whether the first thing that an instruction does is to work into the same place as before.
@@ -138,7 +162,7 @@ fn read_times(edit input: Scanner, is_on_starting_chain: Bool) -> Times? {
   if not eat_any(edit input, ["last"]) { fail input.error("expected \"end\" or \"last\"") }
   left = read_count(edit input) else 1
 
-  // What's left is counted in stitches, and only starting chains are both.
+  // What's left is counted in stitches, which only the line for the starting chain calls chains.
   if not eat_stitches(edit input) and is_on_starting_chain { _ = eat_chains(edit input) }
   :until_left(left)
 }

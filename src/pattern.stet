@@ -44,6 +44,10 @@ pub data Recipe {
   is_in_ring: Bool,
 }
 
+pub fn Recipe.in_stitches(self) -> Recipe {
+  Recipe { ..self, travel: notation.in_stitches(@travel), body: notation.in_stitches(@body) }
+}
+
 // The "(24)" at the end of a line, and its byte offsets.
 pub data StatedCount { count: Count, start: Size, end: Size }
 
@@ -141,7 +145,7 @@ fn read_section(
     (from, to) = read_named(edit input, start.form(), first, earlier)
     :again(from, to)
   } else {
-    :own(read_recipe(edit input, start, last))
+    :own(read_recipe(edit input, start, first, last))
   }
 
   Section { line, text, first, last, directions, stated: read_stated_count(edit input) }
@@ -182,10 +186,10 @@ fn read_named(edit input: Scanner, form: Form, first: Count, earlier: [Section])
   (from, to)
 }
 
-// `last` is the number of the last row or round that the line is for.
-fn read_recipe(edit input: Scanner, start: Start, last: Count) -> Recipe {
+// The line is for the rows or rounds from `first` to `last`.
+fn read_recipe(edit input: Scanner, start: Start, first: Count, last: Count) -> Recipe {
   form = start.form()
-  is_on_starting_chain = last == 1 and start is not :magic_ring
+  is_on_starting_chain = first == 1 and start is not :magic_ring
   var body: List<Instruction> = [notation.read_instruction(edit input, is_on_starting_chain)]
   var is_joined = false
   while input.eat_token(",") {

@@ -55,9 +55,14 @@ test "a pattern has to begin with its start" {
   expect mistake_in(each("", "Row 1: sc")) == "1:1: {how_to_start}"
 }
 
-test "only the starting chains can be the last chains of a repeat" {
-  lines = each("Start: ch 5\nRow 1: 5 sc\nRow 2", "Start: ch 5\nRows 1-2", "Start: ring\nRound 1")
+test "only the line for the starting chain can leave the last chains of a repeat" {
+  lines = each(
+    "Start: ch 5\nRow 1: 5 sc\nRow 2",
+    "Start: ch 5\nRow 1: 5 sc\nRows 2-3",
+    "Start: ring\nRound 1",
+  )
   expect mistake_in("{lines}: sc to last 2 ch").ends_with("expected a comma or the end of the line")
+  expect mistake_in("Start: ch 5\nRows 1-2: sc to last 2 ch") == "none"
 }
 
 test "opening slip stitches keep the ring's rules too" {
