@@ -1,0 +1,37 @@
+// Checks that a narrow strap on a hat is drawn as a ladder that stands on its last whole round.
+import ./fabric
+import ./gauge
+import ./layout { Tier }
+import ./pattern
+
+fn width_of(tier: Tier) -> F64 {
+  (tier.stitches[0].top - tier.stitches[tier.stitches.size - 1].top).length()
+}
+
+// Round 2 is the strap's first, and `line` is for the rest.
+fn expect_ladder(ring: Int, first: Str, line: Str, rounds: Int) {
+  hat = "Start: ch {ring}, join\nRound 1: ch 1, sc around, join\n"
+  work = fabric.work(pattern.parse("{hat}Round 2: {first}\nRounds 3-{rounds}: {line}"))
+  expect work.stop is none
+  tiers = layout.lay_out(work)
+  for number in 1..tiers.size {
+    for index, placed in tiers[number].stitches {
+      if placed.feet.is_empty() { continue }
+      height = gauge.height(work.courses[number].stitches[index])
+      expect (placed.top - placed.foot()).length() < 2.0 * height
+      expect placed.top.length() > placed.foot().length() + 0.5 * height
+    }
+  }
+
+  for tier in tiers[3..] {
+    expect width_of(tiers[3]) / 1.5 <= width_of(tier) <= 1.5 * width_of(tiers[3])
+    for next in 1..tier.stitches.size {
+      expect tier.stitches[next - 1].top.cross(tier.stitches[next].top) > 0.0
+    }
+  }
+}
+
+test "a strap with one chain space is a ladder" {
+  line = each("ch 3 as dc, ch 1, dc", "ch 1, sc, ch 1, sc")
+  expect_ladder(48, "ch 3 as dc, ch 1, skip 1, dc", line, each(3, 20, 22, 150))
+}
