@@ -3,6 +3,7 @@ import ./fabric
 import ./gauge
 import ./layout { Tier }
 import ./pattern
+import ./samples { Counted, Few }
 
 fn width_of(tier: Tier) -> F64 {
   (tier.stitches[0].top - tier.stitches[tier.stitches.size - 1].top).length()
@@ -34,4 +35,26 @@ fn expect_ladder(ring: Int, first: Str, line: Str, rounds: Int) {
 test "a strap with one chain space is a ladder" {
   line = each("ch 3 as dc, ch 1, dc", "ch 1, sc, ch 1, sc")
   expect_ladder(48, "ch 3 as dc, ch 1, skip 1, dc", line, each(3, 20, 22, 150))
+}
+
+type Ring = Int where 48 <= it <= 72
+type Rounds = Int where 3 <= it <= 40
+
+// After its first stitch, a strap has more, each after a chain space or right beside the last.
+type Rungs = List<Few?> where it.size <= 2
+
+test "any narrow strap is a ladder" (ring: Ring, kind: Counted, rungs: Rungs, rounds: Rounds) {
+  name = kind.abbreviation
+  var first = "{each("ch 3 as", "ch 1,")} {name}", line = copy first
+  for rung in rungs {
+    if rung is some(chains) {
+      first.add(", ch {chains}, skip {chains}")
+      line.add(", ch {chains}")
+    }
+
+    first.add(", {name}")
+    line.add(", {name}")
+  }
+
+  expect_ladder(ring, first, line, rounds)
 }
