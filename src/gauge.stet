@@ -241,12 +241,12 @@ pub fn ring_radius(start: Start) -> F64 {
   if start is :chain_ring(chains) { max(F64(chains) / tau, 0.62) } else { 0.5 }
 }
 
-// How a course is fitted to its place: the distance from each top to the next, and a length that's
-// added to every post.
-pub data Fitting { links: List<F64>, lift: F64 = 0.0 }
+// How a course is fitted to its place: the distance from each top to the next, how far those are
+// stretched, and a length that's added to every post.
+pub data Fitting { links: List<F64>, pitch: F64 = 1.0, lift: F64 = 0.0 }
 
 pub fn fit_row(stitches: [Stitch], pitch: F64) -> Fitting {
-  Fitting { links: spread(stitches, max(stitches.size - 1, 0), pitch) }
+  Fitting { links: spread(stitches, max(stitches.size - 1, 0), pitch), pitch }
 }
 
 pub const widest_fan_pitch = 1.4
@@ -276,10 +276,15 @@ pub fn fit_round(round: Course, is_closed: Bool, radius: F64, angle: F64) -> Fit
   if count == 0 { return Fitting { links: [] } }
   arc = radius * angle
   natural = resting_width(stitches) * F64(count) / F64(stitches.size)
-  var links = spread(stitches, count, max(arc / natural, 1.0))
+  pitch = max(arc / natural, 1.0)
+  var links = spread(stitches, count, pitch)
   if is_closed { links[count - 1] = max(links[count - 1], seam_width(round)) }
   overhang = if is_closed { 0.0 } else { 4.0 }
-  Fitting { links, lift: max(squeezed_width(stitches) - overhang - arc, 0.0) / max(angle, 1.0) }
+  Fitting {
+    links,
+    pitch,
+    lift: max(squeezed_width(stitches) - overhang - arc, 0.0) / max(angle, 1.0),
+  }
 }
 
 // The seam has to hold the round's number, and any turning chain.

@@ -82,6 +82,7 @@ pub fn tops_of(
     above(network, below, positions[index], height)
   })
 
+  angle_per_place = below.sweep(network) / F64(below.size())
   for run in runs {
     (some(from), some(to)) = (run.before, run.after) else continue
     (start, end) = (tops[from.floor_mod(tops.size)], tops[to % tops.size])
@@ -90,8 +91,7 @@ pub fn tops_of(
       share = F64(index - from) / F64(to - from)
       tops[index] = match below.form {
         :rows => on_arch(start, end, F64(to - from), share, below.side())
-        :rounds =>
-          on_curved_arch(start, end, F64(to - from), share, tau * passed / F64(below.size()))
+        :rounds => on_curved_arch(start, end, F64(to - from), share, angle_per_place * passed)
       }
     }
   }

@@ -10,7 +10,7 @@ import ./fabric { Course, Fabric }
 import ./gauge { Fitting, Leg, mean_lean, mean_position }
 import ./guess { Run }
 import ./hook { Stitch }
-import ./network { Guide, Hinge, Network, Span, Spring, Stage, Vector, at_point, heading }
+import ./network { Anchor, Guide, Hinge, Network, Span, Spring, Stage, Vector, at_point, heading }
 import ./pattern { Form }
 import ./track { Track, whole }
 
@@ -29,7 +29,13 @@ const steps_per_course = 120
 const final_steps = 400
 
 // What's kept of a course while the network grows.
-data Joined { stage: Stage, legs: List<List<Leg>>, posts: List<Span?>, is_closed: Bool }
+data Joined {
+  stage: Stage,
+  legs: List<List<Leg>>,
+  posts: List<Span?>,
+  is_closed: Bool,
+  pitch: F64 = 1.0,
+}
 
 type Builder {
   work: read Fabric,
@@ -135,7 +141,8 @@ fn footless(stage: Stage, size: Size, is_closed: Bool) -> Joined {
   Joined { stage, legs: List.filled(size, []), posts: List.filled(size, none), is_closed }
 }
 
-// `row_pitch` is none for a round, which is fitted to the circle that it lands on.
+// `row_pitch` is none for a round, which is fitted to the circle that it lands on, unless it's part
+// of a strap.
 fn Builder.add_course(edit self, number: Int, row_pitch: F64?) {
   course = @work.courses[number]
   stitches = course.stitches
@@ -156,8 +163,11 @@ fn Builder.add_course(edit self, number: Int, row_pitch: F64?) {
   }
 
   corners = if is_closed { runs.count(run => run.is_corner(stitches)) } else { 0 }
+  upright = @upright_of(number, below)
   fitting = if row_pitch is some(pitch) {
     gauge.fit_row(stitches, pitch)
+  } else if upright is not none {
+    gauge.fit_row(stitches, @joined[number - 1].pitch)
   } else {
     fit_round(course, tops, is_closed, corners)
   }
@@ -193,9 +203,9 @@ fn Builder.add_course(edit self, number: Int, row_pitch: F64?) {
     arch(edit @network, stage.points, stitches.size, is_closed, run, -below.side() * bend)
   }
 
-  if @form is :rows and keeps_width(@work.courses, number) {
-    straighten_edges(edit @network, stitches, posts, below.size())
-    for run in runs { level_arch(edit @network, stage.points, stitches, run) }
+  if upright is some(up) {
+    straighten_edges(edit @network, stitches, posts, below.size(), up)
+    for run in runs { level_arch(edit @network, stage.points, stitches, run, up) }
   }
 
   if is_blocked and @board is some(board) {
@@ -204,7 +214,7 @@ fn Builder.add_course(edit self, number: Int, row_pitch: F64?) {
   }
 
   tie_along(edit @network, stage.points, posts, links, below.side(), is_blocked)
-  @joined.push(Joined { stage, legs, posts, is_closed })
+  @joined.push(Joined { stage, legs, posts, is_closed, pitch: fitting.pitch })
 }
 
 // Feet spread a little past the ends of a space, but an open round has nothing beyond its ends.
@@ -218,7 +228,20 @@ fn keep_off_opening(edit legs: [List<Leg>], lap: Int) {
   }
 }
 
-// A blanket's rows come back to the same length within a few rows, and a shawl's don't.
+const widest_strap = tau / 5.0
+
+// Returns the way that a course's edges run, if they're straight. A blanket's run up the page, and
+// those of a narrow strap on a hat run away from the center.
+fn Builder.upright_of(self, number: Int, below: Track) -> Vector? {
+  if not keeps_width(@work.courses, number) { return none }
+  if @form is :rows { return upward }
+  if below.sweep(@network) > widest_strap { return none }
+  ends = Anchor { a: below.point(0), b: below.point(below.size() - 1), share: 0.5 }
+  @network.locate(ends).normalize_or_zero()
+}
+
+// A blanket's or a strap's rows come back to the same length within a few rows, and a shawl's
+// don't.
 fn keeps_width(rows: [Course], number: Int) -> Bool {
   nearby = rows[max(number - 4, 1)..min(number + 5, rows.size)]
   nearby.count(row => row.stitches.size == rows[number].stitches.size) > 1
@@ -229,12 +252,9 @@ fn is_in_ring(course: Course, below: Track) -> Bool {
 }
 
 fn fit_round(round: Course, tops: [Vector], is_closed: Bool, corners: Int) -> Fitting {
-  var radii = List<F64>(), swept = 0.0
+  var radii = List<F64>()
   for index, top in tops {
     if not round.stitches[index].feet.is_empty() { radii.push(top.length()) }
-    if index > 0 {
-      swept += tops[index - 1].cross(top).atan2(tops[index - 1].dot(top))
-    }
   }
 
   if radii.is_empty() { return gauge.fit_row(round.stitches, 1.0) }
@@ -245,7 +265,7 @@ fn fit_round(round: Course, tops: [Vector], is_closed: Bool, corners: Int) -> Fi
     round,
     is_closed,
     outline * radii.sum() / F64(radii.size),
-    if is_closed { tau } else { swept },
+    if is_closed { tau } else { track.angle_along(tops) },
   )
 }
 

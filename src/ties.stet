@@ -138,7 +138,13 @@ fn arch(edit network: Network, first: Int, size: Int, is_closed: Bool, run: Run,
 }
 
 // Holds the stitches at a row's very ends upright, as blocking would. Lace would flare otherwise.
-fn straighten_edges(edit network: Network, stitches: [Stitch], posts: [Span?], below_size: Int) {
+fn straighten_edges(
+  edit network: Network,
+  stitches: [Stitch],
+  posts: [Span?],
+  below_size: Int,
+  up: Vector,
+) {
   if stitches.is_empty() { return }
   for (index, end) in [(0, 0), (stitches.size - 1, below_size - 1)] {
     if posts[index] is some(post)
@@ -147,7 +153,7 @@ fn straighten_edges(edit network: Network, stitches: [Stitch], posts: [Span?], b
       network.hinges.push(Hinge {
         base: track.level,
         arm: post,
-        turn: heading(pi / 2.0),
+        turn: up,
         stiffness: blocking_stiffness,
       })
     }
@@ -155,11 +161,11 @@ fn straighten_edges(edit network: Network, stitches: [Stitch], posts: [Span?], b
 }
 
 // Holds the two ends of an arch level, if they're the same kind of stitch, or mesh would dome.
-fn level_arch(edit network: Network, first: Int, stitches: [Stitch], run: Run) {
+fn level_arch(edit network: Network, first: Int, stitches: [Stitch], run: Run, up: Vector) {
   (some(from), some(to)) = (run.before, run.after) else return
   if to - from < 4 or stitches[from].symbol != stitches[to].symbol { return }
   chord = span(first + from, first + to)
-  turn = heading(if network.measure(chord).x < 0.0 { pi } else { 0.0 })
+  turn = up.perpendicular().scale(if up.cross(network.measure(chord)) > 0.0 { 1.0 } else { -1.0 })
   network.hinges.push(Hinge { base: track.level, arm: chord, turn, stiffness: blocking_stiffness })
 }
 

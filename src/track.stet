@@ -1,5 +1,5 @@
 // A course that's already in the network, as the course above it sees it.
-import math { pi }
+import math { pi, tau }
 import vectors { vec2 }
 import ./fabric { Course }
 import ./network { Anchor, Hinge, Network, Span, Vector, at_point, heading }
@@ -62,6 +62,21 @@ fn Track.bearing(self, from: F64, to: F64) -> (Span, F64) {
 pub fn Track.up(self, network: Network, position: F64) -> Vector {
   (span, angle) = @bearing(position - 0.5, position + 0.5)
   network.measure(span).normalize_or_zero().rotate(heading(angle))
+}
+
+// Returns the angle that a round takes up around the center.
+pub fn Track.sweep(self, network: Network) -> F64 {
+  if @is_closed { tau } else { angle_along(network.points[@first_point..][..@size()]) }
+}
+
+// Returns how far a path goes counterclockwise around the center, or 0 if it goes the other way.
+pub fn angle_along(path: [Vector]) -> F64 {
+  var angle = 0.0
+  for next in 1..path.size {
+    angle += path[next - 1].cross(path[next]).atan2(path[next - 1].dot(path[next]))
+  }
+
+  max(angle, 0.0)
 }
 
 // Holds `arm` at a lean from the surface of the track, between two positions.
