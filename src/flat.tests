@@ -14,7 +14,8 @@ fn is_above_its_feet(sign: Sign, legs: Int) -> Bool {
   sign.shapes[..legs].all(leg => head.y < leg.points()[0].y)
 }
 
-fn expect_flat(text: Str, is_left_handed: Bool) {
+// Returns the width of the widest row.
+fn expect_flat(text: Str, is_left_handed: Bool) -> F64 {
   work = fabric.work(pattern.parse(text))
   expect work.stop is none and work.remarks().is_empty()
   page = printout.read_page(svg.picture_of(work, is_left_handed))
@@ -35,6 +36,7 @@ fn expect_flat(text: Str, is_left_handed: Bool) {
 
   expect widths.all(wide => widths.all(narrow => wide <= 1.25 * narrow))
   feet.expect_feet(page, translation.rows_of(work), is_round: false)
+  widths.max() else panic("a blanket has rows")
 }
 
 const plain = "ch 1, sc to end"
@@ -52,19 +54,29 @@ fn blanket(chains: Int, rows: Int, lines: [Text]) -> Text {
 test "rows of clusters lie flat" {
   (chains, rows) = each((21, 8), (61, 40))
   lines: List<Text> = ["ch 3 as dc, dc3tog in next to last 1, dc", plain]
-  expect_flat(blanket(chains, rows, lines), each(false, true))
+  _ = expect_flat(blanket(chains, rows, lines), each(false, true))
 }
 
 test "bobbles lie flat" {
   (bobble, chains, rows) = each(("dc5tog", 31, 20), ("dc4tog", 61, 40), ("tr5tog", 31, 20))
   lines: List<Text> = ["ch 1, sc, [{bobble} in next, sc] to end", plain]
-  expect_flat(blanket(chains, rows, lines), each(false, true))
+  _ = expect_flat(blanket(chains, rows, lines), each(false, true))
 }
 
 test "waves lie flat" {
   low = "ch 1, 4 sc, [4 dc, 4 sc] to end"
   high = "ch 3 as dc, 3 dc, [4 sc, 4 dc] to end"
-  expect_flat(blanket(28, 20, [low, low, high, high]), each(false, true))
+  _ = expect_flat(blanket(28, 20, [low, low, high, high]), each(false, true))
+}
+
+test "fans that the next row closes lie flat, and at most twice as wide as they are" {
+  lines: List<Text> = [
+    "ch 1, sc, [5 dc in next, sc] to end",
+    "ch 1, sc, [ch 1, dc5tog, ch 1, sc] to end",
+    plain,
+  ]
+
+  expect expect_flat(blanket(61, each(3, 4, 5, 24), lines), each(false, true)) <= 36200.0
 }
 
 // Each motif leaves as many stitches as it finds, so any of them can follow any other.
@@ -141,12 +153,12 @@ test "any blanket of everyday stitches lies flat" (
   is_left_handed: Bool,
 ) {
   lines = motifs.flat_map(motif => motif.lines(width))
-  expect_flat(blanket(width, rows, lines), is_left_handed)
+  _ = expect_flat(blanket(width, rows, lines), is_left_handed)
 }
 
 test "a sampler that ends on its fullest row lies flat" {
   motifs = [Motif.primrose, :slanted(:single, 1), :mesh(:double_treble, 2, 3)]
-  expect_flat(blanket(14, 5, motifs.flat_map(motif => motif.lines(14))), false)
+  _ = expect_flat(blanket(14, 5, motifs.flat_map(motif => motif.lines(14))), false)
 }
 
 fn rows_of_signs(text: Str) -> List<List<Sign>> {

@@ -14,6 +14,7 @@ faults() {
       if (row < 1) return
       if (row == 1 || last - first < narrowest) narrowest = last - first
       if (last - first > widest) widest = last - first
+      if (made > longest) longest = made
       forward = -forward
     }
     BEGIN { row = -1 }
@@ -35,6 +36,7 @@ faults() {
       if (failed) exit
       end_row()
       if (row < 1 || widest > 1.25 * narrowest) print "rows are from " narrowest " to " widest " wide"
+      if (widest > 200 * longest) print "rows of " longest " stitches are " widest " wide"
     }' chart.svg
 }
 
@@ -81,5 +83,8 @@ done
 low='ch 1, 4 sc, [4 dc, 4 sc] to end'
 high='ch 3 as dc, 3 dc, [4 sc, 4 dc] to end'
 check 148 150 "$plain" "$low" "$low" "$high" "$high"
+
+fans='ch 1, sc, [5 dc in next, sc] to end'
+check 61 150 "$plain" "$fans" 'ch 1, sc, [ch 1, dc5tog, ch 1, sc] to end' "$plain"
 
 test "$failures" = 0
