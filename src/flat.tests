@@ -156,6 +156,18 @@ test "any blanket of everyday stitches lies flat" (
   _ = expect_flat(blanket(width, rows, lines), is_left_handed)
 }
 
+test "any set of rows that comes back to its count lies flat, at one width however it's repeated" (
+  swells: samples.Swells,
+  twelves: Few,
+  extra_rows: Height,
+) {
+  lines = swells.flat_map(swell => swell.lines())
+  (chains, twice) = (12 * twelves + 1, 1 + 2 * lines.size)
+  short = expect_flat(blanket(chains, twice, lines), false)
+  long = expect_flat(blanket(chains, twice + extra_rows, lines), false)
+  expect (long - short).abs() < 0.05 * short
+}
+
 test "a sampler that ends on its fullest row lies flat" {
   motifs = [Motif.primrose, :slanted(:single, 1), :mesh(:double_treble, 2, 3)]
   _ = expect_flat(blanket(14, 5, motifs.flat_map(motif => motif.lines(14))), false)

@@ -61,3 +61,24 @@ test "wide stitches hand nothing on to the rows above them" (rows: WideRows, twe
   pitches = row_pitches(courses_of(text))
   for plain in 1..pitches.size by 2 { expect pitches[plain] == pitches[0] }
 }
+
+// These pitches are for the rows that aren't blocked, such as those above rounded corners.
+test "a set of rows that comes back to its count is spread no more for being repeated" (
+  swells: samples.Swells,
+  twelves: samples.Few,
+) {
+  lines = swells.flat_map(swell => swell.lines())
+  var set = "Start: ch {12 * twelves + 1}\n"
+  for index, line in lines { set.add("Row {index + 1}: {line}\n") }
+  widest = [3, 12].map(times => {
+    repeat = "Rows {lines.size + 1}-{times * lines.size}: repeat rows 1-{lines.size}"
+    row_pitches(courses_of(set + repeat)).max() else panic("there are rows")
+  })
+
+  expect widest[1] < 1.01 * widest[0]
+}
+
+test "so is a row that leaves most of the one below unworked" {
+  expect row_pitches(courses_of("Start: ch 9\nRows 1-12: 20 sc in next"))[0]
+    == row_pitches(courses_of("Start: ch 9\nRows 1-2: 20 sc in next"))[0]
+}

@@ -238,6 +238,36 @@ pub fn every_move_in_loop() -> Step {
   )
 }
 
+// Rows that go far from their count and come back to it. They fit one more than a multiple of 12.
+pub type Swell =
+  | plain
+  | fans(Factor, chains_between: Few?, plain_between: Bool)
+  | gathers(Factor, plain_between: Bool)
+  | mesh
+  | equal_steps
+
+pub type Factor = Int where 2 <= it <= 4
+pub type Swells = List<Swell> where 1 <= it.size <= 2
+
+pub fn Swell.lines(self) -> List<Text> {
+  motifs: List<Text> = match self {
+    :plain => ["sc"]
+    :fans(size, chains, has_plain) => {
+      space = if chains is some(count) { "ch {count}, " } else { "" }
+      with_plain(has_plain, "{size} dc in next", "{space}dc{size}tog")
+    }
+    :gathers(size, has_plain) => with_plain(has_plain, "sc{size}tog", "{size} hdc in next")
+    :mesh => ["ch 3, skip 2, sc", "sc in sp, sc", "dc inc, dc"]
+    :equal_steps => ["inc", "sc, inc", "2 sc, inc", "dc4tog"]
+  }
+
+  motifs.map(motif => "ch 1, sc, [{motif}] to end")
+}
+
+fn with_plain(is_wanted: Bool, first: Text, last: Text) -> List<Text> {
+  if is_wanted { [first, "sc", last] } else { [first, last] }
+}
+
 // A pattern whose lines can be for several rows, and can repeat earlier ones.
 pub data Shorthand { start: Start, entries: List<Entry> }
 pub data Entry { first: Int, last: Int, says: Says }
