@@ -102,8 +102,8 @@ A straight-sided blanket is pinned out as it would be for blocking, whatever its
 That covers clusters, bobbles, blanket and primrose stitch, waves, shells, mesh, ripples and samplers of them. Rows needn't have the same count. A ripple still zigzags between its straight sides.
 
 Rows are blocked from row 1 up, and that ends at the first row that:
-- takes the first step of shaping. That's three equal steps to new sizes, or two that are never taken back, with no return to an older size between them. They can be any number of rows apart. A row's size is its stitches and chains
-- couldn't be pulled to within a quarter of the width of all the rows below it, like a full ruffle or a deep gather. Rows that keep taking turns at two sizes are let off
+- takes the first step of shaping. That's three equal steps to new sizes, or two that are never taken back, with no return to an older size between them. They can be any number of rows apart, but aren't shaping if they lie between two like ruffles or gathers. A row's size is its stitches and chains
+- couldn't be pulled to within a quarter of the width of all the rows below it, like a full ruffle or a deep gather. A set of rows that comes back to its size is let off, however many rows it has
 - leaves more than four stitches unworked at either end
 - has fewer than two stitches, or stops the chart
 

@@ -139,10 +139,7 @@ pub const widest_start = 1.0e16
 // Returns how far apart to set each row's stitches, so that a ruffle doesn't pile up on itself and
 // a gathered row doesn't crumple the one below. The most crowded row gets 1.
 pub fn row_pitches(courses: [Course]) -> List<F64> {
-  var spreads: List<F64> = [1.0]
-  for number in 1..courses.size {
-    spreads.push(spreads[number - 1] * fit(courses[number], courses[number - 1]))
-  }
+  spreads = spreads_of(courses)
 
   // Wide stitches only crowd their own row, so they're kept out of what's handed up to the next.
   pitches = List.filled_by(courses.size, at => spreads[at] / plumpness(courses[at].stitches))
@@ -153,7 +150,32 @@ pub fn row_pitches(courses: [Course]) -> List<F64> {
   pitches.map(pitch => if can_spread { pitch / tightest } else { 1.0 })
 }
 
-fn fit(row: Course, below: Course) -> F64 {
+// A ruffle and its gather never quite cancel, and the error would grow with each repeat. So a row
+// that goes from one size to another is spread just as the first such row was, and the rows since
+// the last such one share the difference.
+fn spreads_of(courses: [Course]) -> List<F64> {
+  var spreads: List<F64> = [1.0], first_rows = Map<(Int, Int), Int>(), settled = 0
+  for number in 1..courses.size {
+    (row, below) = (courses[number], courses[number - 1])
+    change = fit(row, below)
+    spreads.push(spreads[number - 1] * change)
+    if change == 1.0 { continue }
+    first = first_rows.get_or_insert((below.stitches.size, row.stitches.size), number)
+    if first == number { continue }
+    (error, from) = (spreads[number] / spreads[first], max(first, settled))
+    for at in from + 1..=number {
+      spreads[at] /= error.pow(F64(at - from) / F64(number - from))
+    }
+
+    settled = number
+  }
+
+  spreads
+}
+
+// Returns how far apart a row's stitches are, if those below it are 1 apart. That's 1 unless it's a
+// ruffle or a gather.
+pub fn fit(row: Course, below: Course) -> F64 {
   feet = row.stitches.flat_map(stitch => stitch.feet)
   if feet.is_empty() { return 1.0 }
   from = below.index_at(feet[feet.size - 1].last, :rows)

@@ -20,19 +20,24 @@ pub fn rows_of(courses: [Course]) -> Int {
     is_lace: row.stitches.any(stitch => stitch.symbol is :chain),
   })
 
-  shaped = first_shaped_row(sizes)
+  shaped = first_shaped_row(sizes, ruffled_sizes(courses, sizes))
+  var end = 1
+  while end < shaped
+      and has_two_sides(courses[end])
+      and (end == 1 or is_edge_to_edge(courses[end], courses[end - 1])) {
+    end += 1
+  }
+
+  in_set = come_back(sizes[..end])
   var needed = F64(chains), reached = F64(chains)
-  for number in 1..shaped {
-    row = courses[number]
-    if not has_two_sides(row) { return number - 1 }
-    if number > 1 and not is_edge_to_edge(row, courses[number - 1]) { return number - 1 }
-    if alternates(sizes, number) { continue }
-    (least, most) = gauge.width_range(row.stitches)
+  for number in 1..end {
+    if in_set[number] { continue }
+    (least, most) = gauge.width_range(courses[number].stitches)
     (needed, reached) = (max(needed, least), min(reached, most))
     if needed > gauge.give * reached { return number - 1 }
   }
 
-  shaped - 1
+  end - 1
 }
 
 fn has_two_sides(row: Course) -> Bool { row.is_finished and row.count() > 1 }
@@ -49,13 +54,43 @@ fn is_edge_to_edge(row: Course, below: Course) -> Bool {
   max(before.count(gauge.is_counted), after.count(gauge.is_counted)) <= most_passed
 }
 
-// Rows that take turns at two sizes keep their width, however far apart the sizes are.
-fn alternates(sizes: [Tally], number: Int) -> Bool {
-  for from in max(number - 3, 0)..=number {
-    if sizes[from..] is [a, b, c, d, ..] and a.size != b.size and (a, b) == (c, d) { return true }
+// Returns whether each row is part of a set that comes back to its size. Such rows keep their
+// width, however far they go from that size on the way.
+fn come_back(sizes: [Tally]) -> List<Bool> {
+  bands = sizes.chunks_by(tally => tally)
+  var last_band = Map<Tally, Int>(), last_step = Map<(Tally, Tally), Int>()
+  for at, band in bands {
+    last_band[band[0]] = at
+    if at > 0 { last_step[(bands[at - 1][0], band[0])] = at - 1 }
   }
 
-  false
+  var in_set = List<Bool>(), until = -1
+  for at, band in bands {
+    // The band that opens a set is only known to be part of it once the set begins again.
+    begins_again = bands.get(at + 1) is some(next) and last_step.get((band[0], next[0])) != at
+    in_set.grow_by(band.size, at <= until or begins_again)
+    until = max(until, last_band.get(band[0]) else at)
+  }
+
+  in_set
+}
+
+// Returns the sizes of the rows that lie between two like ruffles or gathers. They're part of a
+// stitch pattern, even if they go up or down by equal steps.
+fn ruffled_sizes(courses: [Course], sizes: [Tally]) -> Set<Tally> {
+  var last_rows = Map<(Tally, Tally), Int>()
+  for number in 1..sizes.size {
+    if gauge.fit(courses[number], courses[number - 1]) == 1.0 { continue }
+    last_rows[(sizes[number - 1], sizes[number])] = number
+  }
+
+  var found = Set<Tally>(), until = 0
+  for number in 1..sizes.size {
+    until = max(until, last_rows.get((sizes[number - 1], sizes[number])) else 0)
+    if number < until { found.add(sizes[number]) }
+  }
+
+  found
 }
 
 // The first and the last row that have some size.
@@ -64,13 +99,14 @@ data Use { first: Int, last: Int }
 // A stitch pattern soon comes back to its sizes, where shaping goes on to new ones by equal steps.
 // Returns the row that takes the first of three such steps, or of two that are never taken back,
 // with no return to an older size between them. If there's none, it's the row after the last.
-fn first_shaped_row(sizes: [Tally]) -> Int {
+fn first_shaped_row(sizes: [Tally], ruffled: Set<Tally>) -> Int {
   var by_size = Map<Tally, Use>()
   for number, tally in sizes {
     by_size.get_or_insert(tally, Use { first: number, last: number }).last = number
   }
 
   for tally, first_step in by_size {
+    if ruffled.has(tally) { continue }
     for earlier, start in by_size {
       if earlier == tally { break }  // They're in the order of their first rows.
       if earlier.is_lace != tally.is_lace { continue }

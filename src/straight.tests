@@ -39,6 +39,23 @@ test "rows are straight if their counts come back" {
   expect straight_rows(20, [plain], lace, times) == 1 + 3 * times
 }
 
+test "a ruffle is straight once the rows come back to an earlier size, or begin again" {
+  (ruffle, half, third) = ("3 dc in next to end", "sc2tog to end", "dc3tog to end")
+  expect straight_rows(40, [plain], [ruffle, plain, plain]) == 1
+  expect straight_rows(40, [plain], [ruffle, plain, third]) == 4
+  expect straight_rows(40, [plain, ruffle], [half, "[2 sc, inc] to end", "[sc, inc] to end"], 2)
+    == 8
+
+  // A row that's only short hasn't come back.
+  expect straight_rows(40, [plain], [ruffle, "40 sc"]) == 1
+}
+
+test "equal steps are shaping in a sawtooth edge, but not between two like gathers" {
+  expect straight_rows(40, [plain], [wider, wider, wider, narrower, narrower, narrower], 3) == 1
+  steps = ["inc to end", "[sc, inc] to end", "[2 sc, inc] to end", "dc4tog to end"]
+  expect straight_rows(40, [plain], steps, 2) == 9
+}
+
 test "a sampler isn't shaped because its bands happen to grow by equal steps" {
   bands = [1, 2, 3].map(chains => "[sc, ch {chains}] to last 1, sc")
   lines = [bands[0][..], plain, bands[1][..], plain, bands[2][..]]

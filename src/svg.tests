@@ -311,6 +311,8 @@ test "loops of chains arch away from the work, in rows and in rounds" {
 
 test "a ruffle with too many rows is still drawn" {
   expect page_of("Start: ch 9\nRows 1-33: 20 sc in next").count("class='stitch'") == 9 + 33 * 20
+  growing = List.filled_by(25, index => "Row {index + 1}: {20 + index} sc in next\n").join("")
+  expect page_of("Start: ch 9\n{growing}").count("class='stitch'") == 9 + 25 * 32
 }
 
 // Says what the mark at each of a stitch's feet looks like, with the stitch upright.
