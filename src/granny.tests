@@ -81,3 +81,10 @@ test "a granny pentagon and hexagon are clear" {
   set_time_limit(120s)
   Granny { sides: each(6, 5) }.expect_clear(each(1, 2, 3, 9, 20))
 }
+
+type Rounds = Int where 1 <= it <= 7
+
+test "any granny motif is clear" (granny: Granny, rounds: Rounds) {
+  set_time_limit(120s)
+  granny.expect_clear(rounds)
+}
