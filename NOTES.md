@@ -22,6 +22,7 @@ None.
 16. A pattern that can be read and has no line such as `repeat rows 2-3` gives the same list and messages as it did before there were such lines, unless rule 7 or 17 changes them.
 17. `-o` never destroys my pattern. However that's given, it refuses the pattern's own file, and any file that holds exactly its text.
 18. No set of rows that comes back to the same count is drawn wider with every repeat.
+19. A granny square, pentagon or hexagon of up to 20 rounds has all its corners. No legs cross, and neighboring heads are in order and at least half a stitch apart.
 
 ## Other rules
 - A chart is in rows or in rounds, so a border worked around a blanket's rows can't be charted.
@@ -53,6 +54,7 @@ None.
 - A chart that stops shows that row's or round's opening turning chain only if something after it was made.
 - In a round that's worked `in ring`, an opening `ch 3 as dc` is in the ring too, and no stitch can go anywhere else, not even an opening slip stitch. Only round 1 can be.
 - A hat is drawn flat: a round with too few stitches for its circle is spread out, and one with too many gets longer posts. Rows under a ruffle are spread out in the same way, but no more for a ruffle or gather that's made again at the same size. That's unless ruffles on ruffles would make the starting chain 10^16 stitches wide. Then no row is.
+- A polygon is rounds that grow, and have the same three or more corners. Its corners and short spaces get their whole width, so its posts are longer still, and nearly twice their height in a granny hexagon.
 - In a blocked blanket, every stitch gets as much room as the widest two neighbors need, so one bobble spreads the whole chart a little. In a shaped piece, a row that's crowded with clusters spreads the other rows.
 - A blocked row's first and last counted stitches are drawn on the two sides, even if it passes over a few stitches there. Chains that row 1 never reaches stick out past the side.
 - A blocked row is kept level, unless a row within five of it has stitches that are shifted sideways, as a ripple's are. To stay level, short stitches beside tall ones are drawn longer, and the tall ones shorter.

@@ -186,7 +186,7 @@ pub fn fit(row: Course, below: Course) -> F64 {
   if crowding > give { 1.0 / crowding } else if gathering > give { gathering } else { 1.0 }
 }
 
-fn stretched_width(stitches: [Stitch]) -> F64 { stitches.sum(width) }
+pub fn stretched_width(stitches: [Stitch]) -> F64 { stitches.sum(width) }
 
 // How many times as wide as a row of plain stitches a row is, if that's more than it can give. A
 // short row can hang over at its ends.
@@ -202,7 +202,7 @@ fn squeezed_count(stitches: [Stitch]) -> F64 {
   stitches.sum(stitch => if stitch.symbol is :chain { squeezed_chain } else { 1.0 })
 }
 
-fn squeezed_width(stitches: [Stitch]) -> F64 {
+pub fn squeezed_width(stitches: [Stitch]) -> F64 {
   stitches.sum(stitch => if stitch.symbol is :chain { squeezed_chain } else { width(stitch) })
 }
 
@@ -291,8 +291,8 @@ fn spread(stitches: [Stitch], count: Size, pitch: F64) -> List<F64> {
 }
 
 // Fits a round to an arc. A hat doesn't lie flat, so a round that's too short for its circle is
-// spread evenly around it, and one that's too long gets longer posts.
-pub fn fit_round(round: Course, is_closed: Bool, radius: F64, angle: F64) -> Fitting {
+// spread evenly around it, and one that needs more `room` than that gets longer posts.
+pub fn fit_round(round: Course, is_closed: Bool, room: F64, radius: F64, angle: F64) -> Fitting {
   stitches = round.stitches
   count = if is_closed { stitches.size } else { max(stitches.size - 1, 0) }
   if count == 0 { return Fitting { links: [] } }
@@ -302,11 +302,7 @@ pub fn fit_round(round: Course, is_closed: Bool, radius: F64, angle: F64) -> Fit
   var links = spread(stitches, count, pitch)
   if is_closed { links[count - 1] = max(links[count - 1], seam_width(round)) }
   overhang = if is_closed { 0.0 } else { 4.0 }
-  Fitting {
-    links,
-    pitch,
-    lift: max(squeezed_width(stitches) - overhang - arc, 0.0) / max(angle, 1.0),
-  }
+  Fitting { links, pitch, lift: max(room - overhang - arc, 0.0) / max(angle, 1.0) }
 }
 
 // The seam has to hold the round's number, and any turning chain.

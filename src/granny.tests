@@ -2,7 +2,6 @@
 import math { pi }
 import ./fabric
 import ./layout { Placed, Tier }
-import ./network { Vector }
 import ./pattern
 import ./samples { Counted }
 
@@ -86,5 +85,10 @@ type Rounds = Int where 1 <= it <= 7
 
 test "any granny motif is clear" (granny: Granny, rounds: Rounds) {
   set_time_limit(120s)
-  granny.expect_clear(rounds)
+
+  // A triangle only lies flat in dc. In taller stitches it's a cone, with blunt corners, and in
+  // shorter ones a corner's fan curls right around.
+  Granny { ..granny, kind: if granny.sides == 3 { :double } else { granny.kind } }.expect_clear(
+    rounds
+  )
 }

@@ -10,6 +10,8 @@ import ./track { Track }
 // round those may be past the seam, and so below 0 or beyond the last index.
 pub data Run { start: Int, end: Int, before: Int?, after: Int? }
 
+pub fn Run.size(self) -> Int { @end - @start }
+
 // Chains between two stitches in the same place make a corner, as in a granny square.
 pub fn Run.is_corner(self, stitches: [Stitch]) -> Bool {
   @before is some(from)

@@ -12,6 +12,7 @@ import ./guess { Run }
 import ./hook { Stitch }
 import ./network { Anchor, Guide, Hinge, Network, Span, Spring, Stage, Vector, at_point, heading }
 import ./pattern { Form }
+import ./polygon
 import ./track { Track, whole }
 
 // Lengths are in stitch widths, and y points up. Each foot is the very point that it's worked into.
@@ -162,16 +163,24 @@ fn Builder.add_course(edit self, number: Int, row_pitch: F64?) {
     guess.tops_of(@network, below, stitches, runs, positions)
   }
 
-  corners = if is_closed { runs.count(run => run.is_corner(stitches)) } else { 0 }
+  corners = if is_closed { polygon.corners_of(course) } else { 0 }
+  is_polygon = is_closed and polygon.includes(@work.courses, number)
   upright = @upright_of(number, below)
   fitting = if row_pitch is some(pitch) {
     gauge.fit_row(stitches, pitch)
   } else if upright is not none {
     gauge.fit_row(stitches, @joined[number - 1].pitch)
   } else {
-    fit_round(course, tops, is_closed, corners)
+    room = if is_polygon {
+      polygon.width_of(stitches, runs)
+    } else {
+      gauge.squeezed_width(stitches)
+    }
+
+    fit_round(course, tops, is_closed, room, corners)
   }
 
+  if is_polygon { polygon.narrow_fans(edit legs, stitches, fitting.lift) }
   @network.points.extend(tops.map(top => top + top.normalize_or_zero().scale(fitting.lift)))
   var posts = List<Span?>(), resting = copy @network.points[stage.points..]
   for index, stitch in stitches {
@@ -199,7 +208,12 @@ fn Builder.add_course(edit self, number: Int, row_pitch: F64?) {
   var links = copy fitting.links
   for run in runs {
     least = if run.is_corner(stitches) { corner_bend(run, corners) } else { least_bend }
-    bend = max(take_up_slack(edit links, run, resting), least)
+    bend = if is_polygon and polygon.lies_flat(run, stitches) {
+      least / F64(run.size())
+    } else {
+      max(take_up_slack(edit links, run, resting), least)
+    }
+
     arch(edit @network, stage.points, stitches.size, is_closed, run, -below.side() * bend)
   }
 
@@ -251,7 +265,7 @@ fn is_in_ring(course: Course, below: Track) -> Bool {
   below.size() == 0 or course.stitches.any(stitch => stitch.feet.first()?.kind is some(:ring))
 }
 
-fn fit_round(round: Course, tops: [Vector], is_closed: Bool, corners: Int) -> Fitting {
+fn fit_round(round: Course, tops: [Vector], is_closed: Bool, room: F64, corners: Int) -> Fitting {
   var radii = List<F64>()
   for index, top in tops {
     if not round.stitches[index].feet.is_empty() { radii.push(top.length()) }
@@ -264,6 +278,7 @@ fn fit_round(round: Course, tops: [Vector], is_closed: Bool, corners: Int) -> Fi
   gauge.fit_round(
     round,
     is_closed,
+    room,
     outline * radii.sum() / F64(radii.size),
     if is_closed { tau } else { track.angle_along(tops) },
   )

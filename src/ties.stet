@@ -122,7 +122,7 @@ fn take_up_slack(edit links: [F64], run: Run, resting: [Vector]) -> F64 {
 // A polygon's corners share one whole turn, and a little more to keep its sides straight.
 fn corner_bend(run: Run, corners: Int) -> F64 {
   if corners < 3 { return least_bend }
-  max(corner_sharpness * tau / F64(corners * (run.end - run.start)), least_bend)
+  max(corner_sharpness * tau / F64(corners * run.size()), least_bend)
 }
 
 fn arch(edit network: Network, first: Int, size: Int, is_closed: Bool, run: Run, bend: F64) {
