@@ -121,6 +121,14 @@ test "the chart is an SVG, and one that stops is still saved" with scenarios {
   })
 }
 
+test "a round that stops just after a slip stitch in the ring is still charted" with scenarios {
+  with_tool(() => {
+    result = run_command("", input: "Start: magic ring\nRound 1: sl st in ring, 6 sc blo in ring")
+    expect result.exit_code == 1 and result.stdout.starts_with("<svg ")
+    expect result.stderr.contains("stopped at \"6 sc blo in ring\"")
+  })
+}
+
 test "row 1 can be worked into the next chain" with scenarios {
   input = """
     Start: ch 7
