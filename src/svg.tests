@@ -245,6 +245,20 @@ test "a stop is marked on the last thing that was made, after every way to start
   expect_stop_marked_at_hook(samples.above_loops(steps))
 }
 
+test "a first line is charted and marked, however it opens and wherever it stops" {
+  spot = each(samples.Spot.all)
+  slip = Step.fan(1, :slip, spot)
+  opening: List<Step> = each([], [:chains(2)], [slip], [slip, slip], [slip, :standing_chain(2)])
+  last = each(samples.one_dc(:front_post, spot), :group([:picot, :puff], spot), :picot)
+  steps = opening + [last, samples.one_dc(:front_post, spot)]
+  start = each(samples.Start.chain(5), :joined_chain(5), :magic_ring)
+  draft = Draft { start, lines: [samples.Line { steps, is_closed: false }] }
+  outcome = model.outcome_of(draft) else return
+  page = printout.read_page(page_of(draft.text(), each(false, true)))
+  expect page.flag is not none and page.groups.size == 2
+  feet.expect_feet(page, outcome.rows, draft.is_round())
+}
+
 test "repeated rows are charted just as if they were written out" (outline: samples.Outline) {
   short = outline.shorthand()
   (draft, _) = model.written_out(short)
