@@ -12,7 +12,7 @@ None.
 6. I can read the chart: fans spread, chains arch, and neighboring rounds differ in color.
 7. Whether I call the starting chains "chains" or "stitches", I get the same whole chart and list, for either hand, however often row 1 is repeated.
 8. `in sp` never goes into a chain space that this row or round has already used, and a stop says truly how many unused spaces are left.
-9. No chart is over the size limit, no pattern within it is refused for its size, and no number that I mistype crashes the program.
+9. No chart is over the size limit, no pattern within it is refused for its size, and no pattern crashes the program, whatever number I mistype.
 10. Front never reads as back. With its stitch upright, every hook and arc faces as its own entry in the key does, in every row, all around a round, and for either hand.
 11. Texture never changes what goes where. If I swap textured stitches for plain ones and drop the picots, a pattern that fitted, with no repeat left out, has the same counts and places.
 12. A pattern with no texture gives the very same list as it did before there was any, unless rule 7 changes it.

@@ -352,7 +352,9 @@ fn Builder.tier(self, number: Int) -> Tier {
   travel = course.travel.map(place => {
     // The slip stitch makes way for a stitch that shares its place.
     if place.kind is :ring {
-      behind_first = stitches[0].top.normalize_or_zero().rotate(heading(-0.3))
+      // If the round stopped before its first stitch, that would have been at 12 o'clock.
+      first = stitches.first()?.top else upward
+      behind_first = first.normalize_or_zero().rotate(heading(-0.3))
       return behind_first.scale(gauge.ring_radius(@work.start) + 0.2)
     }
 
