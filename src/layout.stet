@@ -10,7 +10,7 @@ import ./fabric { Course, Fabric }
 import ./gauge { Fitting, Leg, mean_lean, mean_position }
 import ./guess { Run }
 import ./hook { Stitch }
-import ./network { Anchor, Guide, Hinge, Network, Span, Spring, Stage, Vector, at_point, heading }
+import ./network { Guide, Hinge, Network, Span, Spring, Stage, Vector, at_point, heading }
 import ./pattern { Form }
 import ./polygon
 import ./track { Track, whole }
@@ -244,14 +244,14 @@ fn keep_off_opening(edit legs: [List<Leg>], lap: Int) {
 
 const widest_strap = tau / 5.0
 
-// Returns the way that a course's edges run, if they're straight. A blanket's run up the page, and
-// those of a narrow strap on a hat run away from the center.
-fn Builder.upright_of(self, number: Int, below: Track) -> Vector? {
+// Returns the angle at which a course's edges run, if they're straight. A blanket's run up the
+// page, and those of a narrow strap on a hat run away from the center.
+fn Builder.upright_of(self, number: Int, below: Track) -> F64? {
   if not keeps_width(@work.courses, number) { return none }
-  if @form is :rows { return upward }
+  if @form is :rows { return pi / 2.0 }
   if below.sweep(@network) > widest_strap { return none }
-  ends = Anchor { a: below.point(0), b: below.point(below.size() - 1), share: 0.5 }
-  @network.locate(ends).normalize_or_zero()
+  middle = @network.points[below.point(0)] + @network.points[below.point(below.size() - 1)]
+  middle.y.atan2(middle.x)
 }
 
 // A blanket's or a strap's rows come back to the same length within a few rows, and a shawl's

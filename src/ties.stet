@@ -143,7 +143,7 @@ fn straighten_edges(
   stitches: [Stitch],
   posts: [Span?],
   below_size: Int,
-  up: Vector,
+  up: F64,
 ) {
   if stitches.is_empty() { return }
   for (index, end) in [(0, 0), (stitches.size - 1, below_size - 1)] {
@@ -153,7 +153,7 @@ fn straighten_edges(
       network.hinges.push(Hinge {
         base: track.level,
         arm: post,
-        turn: up,
+        turn: heading(up),
         stiffness: blocking_stiffness,
       })
     }
@@ -161,11 +161,12 @@ fn straighten_edges(
 }
 
 // Holds the two ends of an arch level, if they're the same kind of stitch, or mesh would dome.
-fn level_arch(edit network: Network, first: Int, stitches: [Stitch], run: Run, up: Vector) {
+fn level_arch(edit network: Network, first: Int, stitches: [Stitch], run: Run, up: F64) {
   (some(from), some(to)) = (run.before, run.after) else return
   if to - from < 4 or stitches[from].symbol != stitches[to].symbol { return }
   chord = span(first + from, first + to)
-  turn = up.perpendicular().scale(if up.cross(network.measure(chord)) > 0.0 { 1.0 } else { -1.0 })
+  runs_left = heading(up).cross(network.measure(chord)) > 0.0
+  turn = heading(if runs_left { up + pi / 2.0 } else { up - pi / 2.0 })
   network.hinges.push(Hinge { base: track.level, arm: chord, turn, stiffness: blocking_stiffness })
 }
 
