@@ -31,7 +31,7 @@ None.
 - A stop quotes its instruction and uses its wording, so on a starting chain `skip 3 ch` "needs 3 chains" where `skip 3` "needs 3 stitches". The number left is the same. Above row 1, both "need 3 stitches" if they're in row 1's line.
 - Stitches that a finished row or round never reaches get a note on standard error, and aren't an error. If its last stitch went into a chain space, the note counts the unused spaces ahead of the hook instead, and if it went into the ring there's none. Here a slip stitch can be the last stitch, and one `in ch` is in a chain and not in its space.
 - A round that stops well short of its start is drawn open, and so are the rounds above it. What counts is how far its last foot is from its first, less any chains between them, and not how it's written. It's closed if that's at most a stitch more than it passes over elsewhere, or three with `join`. A skip elsewhere counts as eight stitches at most.
-- Open rounds fan out as a hat's do, unless they keep their length and take up at most a fifth of the circle. Then they're a strap, which runs straight out and keeps its width.
+- Open rounds fan out as a hat's do, unless they keep their length for a few rounds and take up at most a fifth of the circle. Then they're a strap, which runs straight out and keeps its width.
 - A repeat `to end` or `to last` that's worked goes on while there's a stitch, chain or unused space for it to start in. If it runs out partway, or passes the last stitches that it should leave, the chart stops.
 - Whether a repeat `to last` fits depends on that repeat alone, and not on what follows it. Brackets with no number are a repeat too, so one inside them is never left out.
 - How a line opens and ends goes by how it's written, even if a repeat is left out. So a chain beside that repeat doesn't become a turning chain, and what a round comes back to doesn't change.

@@ -249,9 +249,16 @@ const widest_strap = tau / 5.0
 fn Builder.upright_of(self, number: Int, below: Track) -> F64? {
   if not keeps_width(@work.courses, number) { return none }
   if @form is :rows { return pi / 2.0 }
-  if below.sweep(@network) > widest_strap { return none }
+  if below.sweep(@network) > widest_strap or @widens(number) { return none }
   middle = @network.points[below.point(0)] + @network.points[below.point(below.size() - 1)]
   middle.y.atan2(middle.x)
+}
+
+// Whether this round or one of the next few is longer than any of the open rounds just below.
+fn Builder.widens(self, number: Int) -> Bool {
+  open = @joined[max(number - 4, 0)..].filter(round => not round.is_closed)
+  @work.courses[number..].first_items(5)
+    .any(next => open.all(round => round.legs.size < next.stitches.size))
 }
 
 // A blanket's or a strap's rows come back to the same length within a few rows, and a shawl's

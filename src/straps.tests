@@ -58,3 +58,14 @@ test "any narrow strap is a ladder" (ring: Ring, kind: Counted, rungs: Rungs, ro
 
   expect_ladder(ring, first, line, rounds)
 }
+
+test "a flap that widens isn't held to a strap's width" {
+  hat = "Start: ch 48, join\nRound 1: sc around, join\nRound 2: 3 sc\n"
+  flap = "Round 3: inc, sc to last 1, inc\nRound 4: sc to end\nRounds 5-18: repeat rounds 3-4"
+  for tier in layout.lay_out(fabric.work(pattern.parse(hat + flap)))[2..] {
+    for next in 1..tier.stitches.size {
+      (before, after) = (tier.stitches[next - 1].top, tier.stitches[next].top)
+      expect before.cross(after) > 0.0 and (after - before).length() > 0.7
+    }
+  }
+}
