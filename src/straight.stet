@@ -67,7 +67,9 @@ fn come_back(sizes: [Tally]) -> List<Bool> {
   var in_set = List<Bool>(), until = -1
   for at, band in bands {
     // The band that opens a set is only known to be part of it once the set begins again.
-    begins_again = bands.get(at + 1) is some(next) and last_step.get((band[0], next[0])) != at
+    begins_again = bands.get(at + 1) is some(next)
+      and next[0].size != band[0].size
+      and last_step.get((band[0], next[0])) != at
     in_set.grow_by(band.size, at <= until or begins_again)
     until = max(until, last_band.get(band[0]) else at)
   }

@@ -50,6 +50,12 @@ test "a ruffle is straight once the rows come back to an earlier size, or begin 
   expect straight_rows(40, [plain], [ruffle, "40 sc"]) == 1
 }
 
+test "bands of eyelets don't make a shawl's rows straight" {
+  eyelets = ["dc, [ch 1, skip 1, dc] to end", "sc, [sc in sp, sc] to end"]
+  section = ["sc, 3 dc in next to end", eyelets[0], eyelets[1], plain, eyelets[0], eyelets[1]]
+  expect straight_rows(5, [], section, 2) == 0
+}
+
 test "equal steps are shaping in a sawtooth edge, but not between two like gathers" {
   expect straight_rows(40, [plain], [wider, wider, wider, narrower, narrower, narrower], 3) == 1
   steps = ["inc to end", "[sc, inc] to end", "[2 sc, inc] to end", "dc4tog to end"]
