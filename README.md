@@ -107,7 +107,13 @@ Rows are blocked from row 1 up, and that ends at the first row that:
 - leaves more than four stitches unworked at either end
 - has fewer than two stitches, or stops the chart
 
-So one or two small changes of count are pinned out to the same width, and don't show in the outline. If no more than half the rows are straight, none is blocked, and rounds never are. What isn't blocked finds its own shape, so that shawls fan out and tapers narrow, but nothing keeps it flat. A large shaped piece in bobbles or blanket stitch can still knot, and so can a blanket that begins with rounded corners.
+So one or two small changes of count are pinned out to the same width, and don't show in the outline. If no more than half the rows are straight, none is blocked, and rounds never are. What isn't blocked finds its own shape, so that shawls fan out and tapers narrow, but nothing keeps it flat. Its rows aren't spread any more for repeating a set, though they can lean. A large shaped piece in bobbles or blanket stitch can still knot, and so can a blanket that begins with rounded corners.
+
+## Straps and polygons
+
+A narrow strap on a hat is drawn as a ladder that runs straight out from it, and keeps its width. Wider flaps fan out as the hat does.
+
+A granny square, pentagon, hexagon or other polygon is drawn flat with all its corners. With more than four sides it has too much yarn for that, so its posts are drawn longer. A triangle in stitches taller than dc has too little, and its corners are blunt.
 
 ## Texture
 
@@ -167,7 +173,7 @@ Proved of the drawing:
 - Mirroring it moves every symbol and label to its mirrored place. A label keeps its words, and lies on the other side of its point. A front or back post stitch stays front or back, but the way that its hook curls is only tested.
 - The colors that are chosen for neighboring rounds differ.
 
-Proved of the command: it saves nothing until it has checked that the output isn't the pattern. The check itself is only tested.
+Proved of the command: it saves nothing until it has checked that the output isn't the pattern. The check itself, including that it refuses a copy of the pattern, is only tested.
 
 Also only tested:
 - That a line's instructions are worked in order, and that a round is only cut short when one of them is refused.
@@ -176,6 +182,7 @@ Also only tested:
 - The counts as they're printed, the notes, `--list`, and a stop's words, its column and where it's marked.
 - That a repeated row is charted just as if it were written out, that both wordings of the first line give the same list and chart wherever it's worked, and that a pattern has the same counts and places without its texture.
 - Which rounds are drawn open, which rows are blocked, and that those are flat.
+- The shapes of straps and polygons, and that repeated rows keep their width.
 
 How it's tested:
 - Generated hats, squares, tubes and blankets of up to four rows or rounds are compared with a slow model of the notation, stitch by stitch, and are tried with every size limit up to their own size.
@@ -183,6 +190,8 @@ How it's tested:
 - Generated patterns of up to 43 rows or rounds, with lines that repeat earlier ones, are compared with the model too, and with the charts of the same patterns written out.
 - Fans of 2 to 9 stitches are tested to spread, and loops of 3 to 9 chains to arch, over plain stitches. Rows of puffs and popcorns, and blocked clusters, are tested not to touch, and ripples to zigzag.
 - Generated samplers of up to 30 stitches by 24 rows are read back and tested to be flat, and so are clusters, bobbles, waves, and blanket and primrose stitch at about 150 by 150.
+- Generated sets of fans and gathers are tested to be flat, and to keep their width as they're repeated.
+- Generated straps of up to 40 rounds, and two of 150, are tested to be ladders with no stitch twice its height. Generated granny motifs of three to eight sides and up to 7 rounds, and a pentagon and a hexagon of 20, are tested to have their corners, their heads in order and no legs that cross.
 - Scripts type huge numbers into every part of a pattern, to test that the answer comes within seconds, and draw ruffles of many lengths.
 
 Nothing guarantees that symbols never overlap. They can in any piece that isn't blocked, even a plain shawl that would lie flat. In a blocked one, a long leg that leans far can still cross into the next row.
