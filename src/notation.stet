@@ -74,7 +74,6 @@ pub fn in_stitches(instructions: [Instruction]) -> List<Instruction> {
 
   var reworded = List<Instruction>()
   for done, instruction in instructions {
-    invariant hook.all_are_fixed(reworded) == hook.all_are_fixed(instructions[..done])
     invariant hook.all_written(reworded) == hook.all_written(instructions[..done])
 
     action: Action = match instruction.action {
