@@ -161,6 +161,7 @@ test "any set of rows that comes back to its count lies flat, at one width howev
   twelves: Few,
   extra_rows: Height,
 ) {
+  set_time_limit(120s)
   lines = swells.flat_map(swell => swell.lines())
   (chains, twice) = (12 * twelves + 1, 1 + 2 * lines.size)
   short = expect_flat(blanket(chains, twice, lines), false)

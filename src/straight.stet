@@ -64,14 +64,18 @@ fn come_back(sizes: [Tally]) -> List<Bool> {
     if at > 0 { last_step[(bands[at - 1][0], band[0])] = at - 1 }
   }
 
+  widest = bands.find_max_by(band => band[0].size) else panic("there's a starting chain")
   var in_set = List<Bool>(), until = -1
   for at, band in bands {
-    // The band that opens a set is only known to be part of it once the set begins again.
-    begins_again = bands.get(at + 1) is some(next)
-      and next[0].size != band[0].size
+    last = last_band.get(band[0]) else panic("every band was noted")
+
+    // The band that opens a set is only known to be part of it once the set begins again. But if it
+    // keeps its size, and the piece grows later, it's just a shawl with bands of eyelets.
+    opens_set = bands.get(at + 1) is some(next)
       and last_step.get((band[0], next[0])) != at
-    in_set.grow_by(band.size, at <= until or begins_again)
-    until = max(until, last_band.get(band[0]) else at)
+      and (next[0].size != band[0].size or widest <= last)
+    in_set.grow_by(band.size, at <= until or opens_set)
+    until = max(until, last)
   }
 
   in_set

@@ -54,6 +54,10 @@ test "bands of eyelets don't make a shawl's rows straight" {
   eyelets = ["dc, [ch 1, skip 1, dc] to end", "sc, [sc in sp, sc] to end"]
   section = ["sc, 3 dc in next to end", eyelets[0], eyelets[1], plain, eyelets[0], eyelets[1]]
   expect straight_rows(5, [], section, 2) == 0
+
+  // These keep their size too, but nothing grows after them.
+  fans = ["sc, 2 dc in next to end", plain, "sc, [ch 1, dc2tog] to end"]
+  expect straight_rows(13, [plain], fans, 2) == 7
 }
 
 test "equal steps are shaping in a sawtooth edge, but not between two like gathers" {
