@@ -1,13 +1,12 @@
-import ./fabric
+import ./helpers { fabric_of, tiers_of }
 import ./layout
 import ./model
-import ./pattern
 import ./samples { Draft, Line, Sample }
 import ./track
 
 // Returns whether any row is blocked.
 fn expect_blocked_rows_flat(text: Str) -> Bool {
-  work = fabric.work(pattern.parse(text))
+  work = fabric_of(text)
   board = board_for(work.courses) else return false
   tiers = layout.lay_out(work)
   var widths = List<F64>()
@@ -46,14 +45,14 @@ test "a blocked row is flat even where the yarn wouldn't be" {
 
 test "a shawl or a taper isn't blocked, nor a piece with only its first rows straight" {
   shaping = each("inc, sc to last 1, inc", "dec, sc to last 2, dec")
-  work = fabric.work(pattern.parse("Start: ch 30\nRows 1-4: sc to end\nRows 5-8: {shaping}"))
+  work = fabric_of("Start: ch 30\nRows 1-4: sc to end\nRows 5-8: {shaping}")
   expect board_for(work.courses) is none
 }
 
 test "a taper on top of a blanket still narrows" {
   text = "Start: ch 30\nRows 1-9: sc to end\nRows 10-15: dec, sc to last 2, dec"
   expect expect_blocked_rows_flat(text)
-  tiers = layout.lay_out(fabric.work(pattern.parse(text)))
+  tiers = tiers_of(text)
   widths =
     tiers.map(tier => (tier.stitches[0].top.x - tier.stitches[tier.stitches.size - 1].top.x).abs())
   for number in 10..=15 { expect widths[number] < widths[number - 1] - 1.0 }

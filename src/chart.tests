@@ -1,5 +1,7 @@
+import ./helpers { fabric_of }
+
 fn drawing_of(text: Str) -> Drawing {
-  work = fabric.work(pattern.parse(text))
+  work = fabric_of(text)
   draw(work, layout.lay_out(work))
 }
 

@@ -1,9 +1,8 @@
+import ./helpers { fabric_of }
 import ./model
 import ./samples { Draft, Line, Outline, Sample, Spot, Step }
 import ./stitches { Grip }
 import ./translation
-
-fn fabric_of(text: Str) -> Fabric { work(pattern.parse(text)) }
 
 fn tallies(text: Str) -> Text {
   fabric_of(text).courses.map(course => course.tally()).join("; ")

@@ -1,11 +1,9 @@
 // Checks from its SVG that a blanket is charted flat. A stitch is 100 units wide, and y points
 // down.
-import ./fabric
 import ./feet
-import ./pattern
+import ./helpers { fabric_of, in_rows, in_turn, printout_of }
 import ./printout { Sign }
 import ./samples { Counted, Few }
-import ./svg
 import ./translation
 
 // Each leg of a stitch is drawn from its foot, and comes before its other strokes.
@@ -16,9 +14,9 @@ fn is_above_its_feet(sign: Sign, legs: Int) -> Bool {
 
 // Returns the width of the widest row.
 fn expect_flat(text: Str, is_left_handed: Bool) -> F64 {
-  work = fabric.work(pattern.parse(text))
+  work = fabric_of(text)
   expect work.stop is none and work.remarks().is_empty()
-  page = printout.read_page(svg.picture_of(work, is_left_handed))
+  page = printout_of(text, is_left_handed)
   var widths = List<F64>()
   for number in 1..page.groups.size {
     forward = if (number % 2 == 1) == is_left_handed { 1.0 } else { -1.0 }
@@ -43,12 +41,7 @@ const plain = "ch 1, sc to end"
 
 // Row 1 is plain, and the rest take each of `lines` in turn.
 fn blanket(chains: Int, rows: Int, lines: [Text]) -> Text {
-  var text = "Start: ch {chains}\nRow 1: {plain}\n"
-  for number in 2..=rows {
-    text.add("Row {number}: {lines[(number - 2) % lines.size]}\n")
-  }
-
-  text
+  in_rows(chains, [plain] + in_turn(lines, rows - 1))
 }
 
 test "rows of clusters lie flat" {
@@ -175,7 +168,7 @@ test "a sampler that ends on its fullest row lies flat" {
 }
 
 fn rows_of_signs(text: Str) -> List<List<Sign>> {
-  page = printout.read_page(svg.picture_of(fabric.work(pattern.parse(text)), false))
+  page = printout_of(text)
   page.groups[1..].map(group => group.signs.filter(sign => sign.class == "stitch"))
 }
 
@@ -229,7 +222,7 @@ test "loops still arch in a blanket that's spread out for its clusters or its sh
     ("sc, [skip 1, 5 dc in next, skip 1, sc] to end", "sc, [skip 1, 3 sc, skip 1, sc] to end"),
   )
   text = blanket(25, 5, [wide, narrow, plain, "sc, [ch 5, skip 3, sc] to end"])
-  page = printout.read_page(svg.picture_of(fabric.work(pattern.parse(text)), false))
+  page = printout_of(text)
   tops = feet.heads_of(page.groups[5])
   for at in 0..36 by 6 {
     expect tops[at + 3].y < (tops[at].y + tops[at + 6].y) / 2.0 - 90.0

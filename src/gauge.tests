@@ -1,10 +1,8 @@
-import ./pattern
+import ./helpers { fabric_of, in_rows }
 import ./samples
 
-fn courses_of(text: Str) -> List<Course> { fabric.work(pattern.parse(text)).courses }
-
 fn last_legs(text: Str) -> List<Leg> {
-  courses = courses_of(text)
+  courses = fabric_of(text).courses
   legs_of(courses[courses.size - 1].stitches).flat_map(legs => legs)
 }
 
@@ -27,12 +25,14 @@ test "legs that are worked together lean inward" {
   expect legs[0].lean > 0.0 and legs[1].lean == 0.0 and legs[2].lean < 0.0
 }
 
+fn pitches_of(text: Str) -> List<F64> { row_pitches(fabric_of(text).courses) }
+
 test "only a ruffle or a gathered row changes the pitch" {
   plain = "Start: ch 60\nRow 1: dc to end\nRow 2: "
-  expect row_pitches(courses_of("{plain}[ch 5, skip 2, sc] to end")) == [1.0, 1.0, 1.0]
-  ruffle = row_pitches(courses_of("{plain}3 dc in next to end"))
+  expect pitches_of("{plain}[ch 5, skip 2, sc] to end") == [1.0, 1.0, 1.0]
+  ruffle = pitches_of("{plain}3 dc in next to end")
   expect ruffle[1] > 2.0 and ruffle[2] == 1.0
-  gathered = row_pitches(courses_of("{plain}dc3tog to end"))
+  gathered = pitches_of("{plain}dc3tog to end")
   expect gathered[1] == 1.0 and gathered[2] > 1.5
 }
 
@@ -53,12 +53,8 @@ fn WideRow.words(self) -> Text {
 }
 
 test "wide stitches hand nothing on to the rows above them" (rows: WideRows, twelves: samples.Few) {
-  var text = "Start: ch {12 * twelves}\nRow 1: sc to end\n"
-  for pair, row in rows {
-    text.add("Row {2 * pair + 2}: {row.words()}\nRow {2 * pair + 3}: sc to end\n")
-  }
-
-  pitches = row_pitches(courses_of(text))
+  pairs = rows.flat_map(row => [row.words(), "sc to end"])
+  pitches = pitches_of(in_rows(12 * twelves, ["sc to end"] + pairs))
   for plain in 1..pitches.size by 2 { expect pitches[plain] == pitches[0] }
 }
 
@@ -68,17 +64,16 @@ test "a set of rows that comes back to its count is spread no more for being rep
   twelves: samples.Few,
 ) {
   lines = swells.flat_map(swell => swell.lines())
-  var set = "Start: ch {12 * twelves + 1}\n"
-  for index, line in lines { set.add("Row {index + 1}: {line}\n") }
+  set = in_rows(12 * twelves + 1, lines)
   widest = [3, 12].map(times => {
     repeat = "Rows {lines.size + 1}-{times * lines.size}: repeat rows 1-{lines.size}"
-    row_pitches(courses_of(set + repeat)).max() else panic("there are rows")
+    pitches_of(set + repeat).max() else panic("there are rows")
   })
 
   expect widest[1] < 1.01 * widest[0]
 }
 
 test "so is a row that leaves most of the one below unworked" {
-  expect row_pitches(courses_of("Start: ch 9\nRows 1-12: 20 sc in next"))[0]
-    == row_pitches(courses_of("Start: ch 9\nRows 1-2: 20 sc in next"))[0]
+  expect pitches_of("Start: ch 9\nRows 1-12: 20 sc in next")[0]
+    == pitches_of("Start: ch 9\nRows 1-2: 20 sc in next")[0]
 }

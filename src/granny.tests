@@ -1,8 +1,7 @@
 // Checks that a granny motif has all its corners, and doesn't fold over itself.
 import math { pi }
-import ./fabric
+import ./helpers { fabric_of }
 import ./layout { Placed, Tier }
-import ./pattern
 import ./samples { Counted }
 
 type Sides = Int where 3 <= it <= 8
@@ -60,7 +59,7 @@ fn Granny.expect_corners(self, tier: Tier) {
 }
 
 fn Granny.expect_clear(self, rounds: Int) {
-  work = fabric.work(pattern.parse(@text(rounds)))
+  work = fabric_of(@text(rounds))
   expect work.stop is none and work.remarks().is_empty()
   tiers = layout.lay_out(work)
   for number in 1..=rounds {

@@ -1,4 +1,4 @@
-fn tiers_of(text: Str) -> List<Tier> { lay_out(fabric.work(pattern.parse(text))) }
+import ./helpers { in_rows, in_turn, tiers_of }
 
 fn distance(a: Vector, b: Vector) -> F64 { (a - b).length() }
 
@@ -36,14 +36,9 @@ test "increases and decreases make a ripple" {
 }
 
 test "a taper with rows of clusters narrows, and keeps its stitches in order" {
-  var text = "Start: ch 31\nRow 1: ch 1, sc to end\n"
-  for number in 2..=20 by 2 {
-    text.add("Row {number}: ch 3 as dc, dc3tog in next to last 1, dc\n")
-    text.add("Row {number + 1}: ch 1, dec, sc to last 2, dec\n")
-  }
-
+  pair: List<Text> = ["ch 3 as dc, dc3tog in next to last 1, dc", "ch 1, dec, sc to last 2, dec"]
   var widths = List<F64>()
-  for number, tier in tiers_of(text) {
+  for number, tier in tiers_of(in_rows(31, ["ch 1, sc to end"] + in_turn(pair, 20))) {
     xs = tier.stitches.map(placed => placed.top.x * track.side_of(number, :rows))
     for next in 1..xs.size { expect xs[next] - xs[next - 1] > 0.5 }
     widths.push(xs[xs.size - 1] - xs[0])
@@ -185,13 +180,12 @@ test "a granny square is square, and sits on a side" {
 }
 
 test "mesh keeps its arches up, its rows level and its edges straight" {
-  var text = "Start: ch 25\nRow 1: sc, [ch 5, skip 3, sc] to end\n"
-  for number in 2..=8 by 2 {
-    text.add("Row {number}: dc, ch 2, sc in sp, [ch 5, sc in sp] to end, ch 2, dc\n")
-    text.add("Row {number + 1}: sc, skip sp, [ch 5, sc in sp] x5, ch 5, skip 1, sc\n")
-  }
+  pair: List<Text> = [
+    "dc, ch 2, sc in sp, [ch 5, sc in sp] to end, ch 2, dc",
+    "sc, skip sp, [ch 5, sc in sp] x5, ch 5, skip 1, sc",
+  ]
 
-  tiers = tiers_of(text)
+  tiers = tiers_of(in_rows(25, ["sc, [ch 5, skip 3, sc] to end"] + in_turn(pair, 8)))
   tops = tiers[9].stitches.map(placed => placed.top)
   for at in 0..36 by 6 {
     expect tops[at + 3].y > (tops[at].y + tops[at + 6].y) / 2.0 + 0.6

@@ -1,3 +1,4 @@
+import ./helpers { fabric_of }
 import ./model { Foot, Made, Row }
 import ./samples { Sample }
 
@@ -66,5 +67,5 @@ test "the list names the places and counts that the slow model finds" (sample: S
     lines.append(expected_lines(expected.rows[number], expected.rows[number - 1]))
   }
 
-  expect list_stitches(fabric.work(pattern.parse(draft.text()))) == "{lines.join("\n")}\n"
+  expect list_stitches(fabric_of(draft.text())) == "{lines.join("\n")}\n"
 }

@@ -1,5 +1,6 @@
 // These tests run the real main on a simulated machine.
 import server/scenarios { CommandResult, read_file, run_command, write_file }
+import ./helpers { fabric_of, svg_of }
 
 const swatch = "Start: ch 2\nRow 1: sc, inc\n"
 const swatch_listing = """
@@ -1670,10 +1671,9 @@ test "the left-handed chart has mirrored positions and the same words" with scen
 }
 
 test "the command prints the very chart that the tests of svg measure" with scenarios {
-  work = fabric.work(pattern.parse(swatch))
   with_tool(() => {
-    expect run_command("swatch.txt").stdout == svg.picture_of(work, false)
-    expect run_command("swatch.txt --left-handed").stdout == svg.picture_of(work, true)
+    expect run_command("swatch.txt").stdout == svg_of(swatch)
+    expect run_command("swatch.txt --left-handed").stdout == svg_of(swatch, is_left_handed: true)
   })
 }
 
@@ -1738,7 +1738,7 @@ fn Opening.text(self, only: Wording? = none) -> Text {
 // Returns none if the pattern can't be read. A stop quotes the pattern, so that's left out of it,
 // along with the name of what ran out of the starting chain.
 fn worked_without_quote(text: Str) -> Fabric? {
-  var work = fabric.work(pattern.parse(text) catch _ { return none })
+  var work = fabric_of(text) catch pattern.Mistake(_) { return none }
   if edit work.stop is some(stop) {
     stop.column = 1
     stop.instruction = ""

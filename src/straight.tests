@@ -1,12 +1,8 @@
-import ./pattern
+import ./helpers { fabric_of, in_rows, in_turn }
 
 // Counts the straight rows of a piece that has each of `lines` in turn, `times` over.
-fn straight_rows(chains: Int, first: [Str], lines: [Str], times: Int = 1) -> Int {
-  var all: List<Text> = first.map(line => "{line}")
-  for _ in 0..times { all.append(lines.map(line => "{line}")) }
-  var text = "Start: ch {chains}\n"
-  for index, line in all { text.add("Row {index + 1}: {line}\n") }
-  rows_of(fabric.work(pattern.parse(text)).courses)
+fn straight_rows(chains: Int, first: [Text], lines: [Text], times: Int = 1) -> Int {
+  rows_of(fabric_of(in_rows(chains, first + in_turn(lines, times * lines.size))).courses)
 }
 
 const plain = "sc to end"
@@ -25,7 +21,7 @@ test "rows are straight if they keep their count, whatever they're made of" {
 }
 
 test "rows are straight if their counts come back" {
-  primrose = [
+  primrose: List<Text> = [
     "hdc, [skip 1, (sc, ch 2, sc) in next, skip 1] to last 1, hdc",
     "dc, 3 dc in sp to end, skip 1, dc",
   ]
@@ -35,7 +31,7 @@ test "rows are straight if their counts come back" {
     == 1 + 4 * times
 
   // The sizes go up by equal steps, but only twice.
-  lace = ["[sc, ch 1] to last 1, sc", "[sc, ch 2] to last 1, sc", plain]
+  lace: List<Text> = ["[sc, ch 1] to last 1, sc", "[sc, ch 2] to last 1, sc", plain]
   expect straight_rows(20, [plain], lace, times) == 1 + 3 * times
 }
 
@@ -52,23 +48,30 @@ test "a ruffle is straight once the rows come back to an earlier size, or begin 
 
 test "bands of eyelets don't make a shawl's rows straight" {
   eyelets = ["dc, [ch 1, skip 1, dc] to end", "sc, [sc in sp, sc] to end"]
-  section = ["sc, 3 dc in next to end", eyelets[0], eyelets[1], plain, eyelets[0], eyelets[1]]
+  section: List<Text> = [
+    "sc, 3 dc in next to end",
+    eyelets[0],
+    eyelets[1],
+    plain,
+    eyelets[0],
+    eyelets[1],
+  ]
   expect straight_rows(5, [], section, 2) == 0
 
   // These keep their size too, but nothing grows after them.
-  fans = ["sc, 2 dc in next to end", plain, "sc, [ch 1, dc2tog] to end"]
+  fans: List<Text> = ["sc, 2 dc in next to end", plain, "sc, [ch 1, dc2tog] to end"]
   expect straight_rows(13, [plain], fans, 2) == 7
 }
 
 test "equal steps are shaping in a sawtooth edge, but not between two like gathers" {
   expect straight_rows(40, [plain], [wider, wider, wider, narrower, narrower, narrower], 3) == 1
-  steps = ["inc to end", "[sc, inc] to end", "[2 sc, inc] to end", "dc4tog to end"]
+  steps: List<Text> = ["inc to end", "[sc, inc] to end", "[2 sc, inc] to end", "dc4tog to end"]
   expect straight_rows(40, [plain], steps, 2) == 9
 }
 
 test "a sampler isn't shaped because its bands happen to grow by equal steps" {
   bands = [1, 2, 3].map(chains => "[sc, ch {chains}] to last 1, sc")
-  lines = [bands[0][..], plain, bands[1][..], plain, bands[2][..]]
+  lines: List<Text> = [bands[0], plain, bands[1], plain, bands[2]]
   count = each(3, 5)
   expect straight_rows(14, [plain], lines[..count]) == 1 + count
 }
@@ -81,13 +84,13 @@ test "a count that's adjusted once doesn't end the straight rows, nor does a tai
 test "shaping ends the straight rows at its first step, however slow it is" {
   shaping = each(narrower, wider, "dec, sc to end", "skip 1, sc to end")
   between = each(0, 1, 9)
-  lines = List.filled(between, plain) + [shaping]
+  lines: List<Text> = in_turn([plain], between) + [shaping]
   expect straight_rows(100, [plain, plain], lines, each(2, 3, 10)) == 2 + between
 }
 
 test "so does shaping that's taken back, or is in lace" {
   expect straight_rows(100, [plain, wider, wider, wider], [narrower], 3) == 1
-  mesh = [plain, "sc, [ch 5, skip 3, sc] to end"]
+  mesh: List<Text> = [plain, "sc, [ch 5, skip 3, sc] to end"]
   (chains, rows) = each((81, 2), (81, 9), (25, 2), (25, 4))  // On 25, row 4 has row 1's size.
   expect straight_rows(chains, mesh, ["sc in sp, [ch 5, sc in sp] to end"], rows) == 2
 }

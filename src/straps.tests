@@ -1,8 +1,7 @@
 // Checks that a narrow strap on a hat is drawn as a ladder that stands on its last whole round.
-import ./fabric
 import ./gauge
+import ./helpers { fabric_of, tiers_of }
 import ./layout { Tier }
-import ./pattern
 import ./samples { Counted, Few }
 
 fn width_of(tier: Tier) -> F64 {
@@ -12,7 +11,7 @@ fn width_of(tier: Tier) -> F64 {
 // Round 2 is the strap's first, and `line` is for the rest.
 fn expect_ladder(ring: Int, first: Str, line: Str, rounds: Int) {
   hat = "Start: ch {ring}, join\nRound 1: ch 1, sc around, join\n"
-  work = fabric.work(pattern.parse("{hat}Round 2: {first}\nRounds 3-{rounds}: {line}"))
+  work = fabric_of("{hat}Round 2: {first}\nRounds 3-{rounds}: {line}")
   expect work.stop is none
   tiers = layout.lay_out(work)
   for number in 1..tiers.size {
@@ -62,7 +61,7 @@ test "any narrow strap is a ladder" (ring: Ring, kind: Counted, rungs: Rungs, ro
 test "a flap that widens isn't held to a strap's width" {
   hat = "Start: ch 48, join\nRound 1: sc around, join\nRound 2: 3 sc\n"
   flap = "Round 3: inc, sc to last 1, inc\nRound 4: sc to end\nRounds 5-18: repeat rounds 3-4"
-  for tier in layout.lay_out(fabric.work(pattern.parse(hat + flap)))[2..] {
+  for tier in tiers_of(hat + flap)[2..] {
     for next in 1..tier.stitches.size {
       (before, after) = (tier.stitches[next - 1].top, tier.stitches[next].top)
       expect before.cross(after) > 0.0 and (after - before).length() > 0.7

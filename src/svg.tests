@@ -1,21 +1,17 @@
 import vectors { vec2 }
 import ./feet
+import ./helpers { fabric_of, in_rows, in_turn, printout_of, svg_of }
 import ./model
 import ./network { Vector }
-import ./pattern
 import ./printout { Group, Printout, Shape, Sign, Words }
 import ./samples { Draft, Sample, Step }
 import ./stitches { Grip }
 import ./translation
 
-fn page_of(text: Str, is_left_handed: Bool = false) -> Text {
-  picture_of(fabric.work(pattern.parse(text)), is_left_handed)
-}
-
 const crown = "Start: ring\nRound 1: 6 sc in ring\nRound 2: inc x6\nRound 3: [sc, ch, inc] x6\n"
 
 test "rounds alternate in color, and each has its count and one symbol for each stitch" {
-  text = page_of(crown)
+  text = svg_of(crown)
   rounds = text.split_text("<g class='course'").list()[2..]
   expect rounds.map(round => round.count("class='stitch'")) == [6, 12, 18]
   expect rounds.map(round => round.starts_with(" stroke='#1c3a63'")) == [true, false, true]
@@ -24,13 +20,13 @@ test "rounds alternate in color, and each has its count and one symbol for each 
 }
 
 test "the key has just the symbols that are used" {
-  work = fabric.work(pattern.parse("Start: ch 4\nRow 1: dc2tog, dc3tog in next, sc"))
+  work = fabric_of("Start: ch 4\nRow 1: dc2tog, dc3tog in next, sc")
   expect legend.entries(work).map(entry => entry.meaning)
     == ["chain (ch)", "single crochet (sc)", "2 dc worked together", "cluster of 3 dc"]
 }
 
 test "the key names each textured symbol that's used, and not the plain ones that it's made of" {
-  work = fabric.work(pattern.parse("Start: ch 3\nRow 1: puff, picot, popcorn, sc blo\nRow 2: fpdc"))
+  work = fabric_of("Start: ch 3\nRow 1: puff, picot, popcorn, sc blo\nRow 2: fpdc")
   expect legend.entries(work).map(entry => entry.meaning) == [
     "chain (ch)",
     "picot of 3 ch (picot)",
@@ -42,13 +38,13 @@ test "the key names each textured symbol that's used, and not the plain ones tha
 }
 
 test "a title can't break the page" {
-  text = page_of("Title: <Mom & me>\u{1}\n{crown}")
+  text = svg_of("Title: <Mom & me>\u{1}\n{crown}")
   expect text.contains("&lt;Mom &amp; me&gt;")
   expect not text.contains("\u{1}")
 }
 
 test "a chart that stops says why, and marks the place" {
-  text = page_of("{crown}Round 4: sc, 18 sc")
+  text = svg_of("{crown}Round 4: sc, 18 sc")
   expect text.contains("round 4 needs 18 stitches here, but round 3 (18 sts, 6 sps) has 17 left.")
   expect text.contains("id='stop'") and text.contains(">Round 4: 1 st so far<")
 }
@@ -90,8 +86,8 @@ fn flipped_label(label: Words) -> Words {
 }
 
 fn expect_mirror_images(text: Str) {
-  right = printout.read_page(page_of(text))
-  left = printout.read_page(page_of(text, is_left_handed: true))
+  right = printout_of(text)
+  left = printout_of(text, is_left_handed: true)
   expect left.groups.size == right.groups.size and left.flag == right.flag.map(flipped)
   for number, group in right.groups {
     other = left.groups[number]
@@ -117,7 +113,7 @@ test "each example's left-handed SVG is its mirror image" {
 
 fn expect_feet_of_model(draft: Draft) {
   expected = model.outcome_of(draft) else panic("a fitted draft can be read")
-  page = printout.read_page(page_of(draft.text(), each(false, true)))
+  page = printout_of(draft.text(), each(false, true))
   expect page.groups.map(group => group.signs.count(sign => sign.class == "stitch"))
     == expected.rows.map(row => row.made.count(model.is_stitch))
   feet.expect_feet(page, expected.rows, draft.is_round())
@@ -134,8 +130,8 @@ test "in the SVG, mesh that starts in a loop has its feet where the slow model f
 }
 
 test "in each example's SVG, every foot points to its place" {
-  work = fabric.work(pattern.parse(each(example_texts())))
-  page = printout.read_page(picture_of(work, each(false, true)))
+  text = each(example_texts())
+  (work, page) = (fabric_of(text), printout_of(text, each(false, true)))
   feet.expect_feet(page, translation.rows_of(work), work.start.form() is :rounds)
 }
 
@@ -194,7 +190,7 @@ fn described(sign: printout.Sign) -> Text {
 test "the SVG has each symbol and count that the slow model finds, and no other" (sample: Sample) {
   draft = model.fitted(sample.draft(), 3)
   expected = model.outcome_of(draft) else panic("a fitted draft can be read")
-  page = printout.read_page(page_of(draft.text()))
+  page = printout_of(draft.text())
   expect page.groups.size == expected.rows.size
   expect (page.flag is none) == (expected.halt is none)
   all = expected.rows.flat_map(row => row.made)
@@ -223,7 +219,7 @@ fn expect_stop_marked_at_hook(take draft: Draft) {
   edit line = draft.lines[draft.lines.size - 1]
   line.steps.truncate(each(1..=line.steps.size))
   line.is_closed = false
-  page = printout.read_page(page_of("{draft.text().trim_end()}, 1000000 dc", each(false, true)))
+  page = printout_of("{draft.text().trim_end()}, 1000000 dc", each(false, true))
 
   // Opening slip stitches are extras, and come before anything else that their line makes.
   group = page.groups.last_where(drawn => not drawn.signs.is_empty()) else panic("it's blank")
@@ -254,7 +250,7 @@ test "a first line is charted and marked, however it opens and wherever it stops
   start = each(samples.Start.chain(5), :joined_chain(5), :magic_ring)
   draft = Draft { start, lines: [samples.Line { steps, is_closed: false }] }
   outcome = model.outcome_of(draft) else return
-  page = printout.read_page(page_of(draft.text(), each(false, true)))
+  page = printout_of(draft.text(), each(false, true))
   expect page.flag is not none and page.groups.size == 2
   feet.expect_feet(page, outcome.rows, draft.is_round())
 }
@@ -264,11 +260,11 @@ test "repeated rows are charted just as if they were written out" (outline: samp
   (draft, _) = model.written_out(short)
   if not (model.outcome_of(draft) is some(outcome) and outcome.halt is none) { return }
   is_left_handed = each(false, true)
-  expect page_of(short.text(), is_left_handed) == page_of(draft.text(), is_left_handed)
+  expect svg_of(short.text(), is_left_handed) == svg_of(draft.text(), is_left_handed)
 }
 
 test "nothing in the chart is cut off by the edge of the page" (sample: Sample) {
-  page = printout.read_page(page_of(model.fitted(sample.draft(), 3).text(), each(false, true)))
+  page = printout_of(model.fitted(sample.draft(), 3).text(), each(false, true))
   for group in page.groups {
     var points = group.signs.flat_map(sign => sign.shapes.flat_map(shape => shape.points()))
     if group.label is some(label) {
@@ -289,7 +285,7 @@ fn motif_tops(motif: Str, width: Int) -> (List<Vector>, List<Vector>) {
     "Start: ch {8 * width + 1}\nRow 1: dc to end\nRow 2: sc, [{motif}, sc] x8",
     "Start: ch {8 * width}, join\nRound 1: dc around\nRound 2: [sc, {motif}] x8, join",
   )
-  groups = printout.read_page(page_of(text, each(false, true))).groups
+  groups = printout_of(text, each(false, true)).groups
   (feet.heads_of(groups[2]), feet.heads_of(groups[1]))
 }
 
@@ -324,9 +320,9 @@ test "loops of chains arch away from the work, in rows and in rounds" {
 }
 
 test "a ruffle with too many rows is still drawn" {
-  expect page_of("Start: ch 9\nRows 1-33: 20 sc in next").count("class='stitch'") == 9 + 33 * 20
-  growing = List.filled_by(25, index => "Row {index + 1}: {20 + index} sc in next\n").join("")
-  expect page_of("Start: ch 9\n{growing}").count("class='stitch'") == 9 + 25 * 32
+  expect svg_of("Start: ch 9\nRows 1-33: 20 sc in next").count("class='stitch'") == 9 + 33 * 20
+  growing = List.filled_by(25, index => "{20 + index} sc in next")
+  expect svg_of(in_rows(9, growing)).count("class='stitch'") == 9 + 25 * 32
 }
 
 // Says what the mark at each of a stitch's feet looks like, with the stitch upright.
@@ -393,13 +389,13 @@ fn expect_front_is_not_back(page: Printout, rows: [model.Row]) {
 test "front never reads as back, in the chart or its key" (sample: Sample) {
   draft = model.fitted(sample.draft(), 3)
   expected = model.outcome_of(draft) else panic("a fitted draft can be read")
-  page = printout.read_page(page_of(draft.text(), each(false, true)))
+  page = printout_of(draft.text(), each(false, true))
   expect_front_is_not_back(page, expected.rows)
 }
 
 test "front never reads as back in any example" {
-  work = fabric.work(pattern.parse(each(example_texts())))
-  page = printout.read_page(picture_of(work, each(false, true)))
+  text = each(example_texts())
+  (work, page) = (fabric_of(text), printout_of(text, each(false, true)))
   expect_front_is_not_back(page, translation.rows_of(work))
 }
 
@@ -409,24 +405,19 @@ test "front never reads as back, in odd and even rows and all around a round" {
   motif =
     ["", " inc", "2tog", ""].flat_map(form => [front, back].map(one => one.replace("_", form)))
   line = "[{motif.join(", ")}] x2"
-  work = fabric.work(
-    pattern.parse(
-      each(
-        "Start: ch 20\nRow 1: dc to end\nRows 2-3: {line}",
-        "Start: ring\nRound 1: 20 dc in ring\nRounds 2-3: {line}, join",
-      )
-    )
+  text = each(
+    "Start: ch 20\nRow 1: dc to end\nRows 2-3: {line}",
+    "Start: ring\nRound 1: 20 dc in ring\nRounds 2-3: {line}, join",
   )
-
+  (work, page) = (fabric_of(text), printout_of(text, each(false, true)))
   expect work.stop is none
-  page = printout.read_page(picture_of(work, each(false, true)))
   expect_front_is_not_back(page, translation.rows_of(work))
   feet.expect_feet(page, translation.rows_of(work), work.start.form() is :rounds)
 }
 
 test "a front hook's tip is on the left of the page in an upright row, for either hand" {
   text = "Start: ch 1\nRow 1: dc\nRows 2-3: fpdc"
-  page = printout.read_page(page_of(text, each(false, true)))
+  page = printout_of(text, each(false, true))
   expect page.groups[each(2, 3)].signs[0].shapes.last() is some(:hook(from, dip, _, tip))
     and tip.x < from.x - 30.0
     and dip.y > from.y
@@ -444,13 +435,9 @@ fn span_of(sign: Sign) -> (F64, F64) {
 }
 
 test "in rows of puffs or popcorns, each is plump and upright, and none touches the next" {
-  var text = "Start: ch {each(2, 9, 15, 24)}\n"
   (bobble, pairs) = (each("puff", "popcorn"), each(1, 6))
-  for pair in 0..pairs {
-    text.add("Row {2 * pair + 1}: sc to end\nRow {2 * pair + 2}: {bobble} to end\n")
-  }
-
-  page = printout.read_page(page_of("{text}Rows {2 * pairs + 1}-{2 * pairs + 4}: dc to end"))
+  lines = in_turn(["sc to end", "{bobble} to end"], 2 * pairs) + in_turn(["dc to end"], 4)
+  page = printout_of(in_rows(each(2, 9, 15, 24), lines))
   for pair in 1..=pairs {
     spans = page.groups[2 * pair].signs.map(span_of)
     expect spans.all(((left, right)) => 80.0 < right - left < 100.0)
