@@ -197,21 +197,10 @@ test "a ripple zigzags in every row, even with plain rows between those that sha
   expect rows[1..].all(row => unevenness(row) > 120.0)
 }
 
-// How far a symbol reaches to each side. A curve is widest halfway along.
-fn span_of(sign: Sign) -> (F64, F64) {
-  xs = sign.shapes
-    .flat_map(shape => match shape {
-      :curve(from, control, to) => [(from.x + 2.0 * control.x + to.x) / 4.0]
-      else => shape.points().map(point => point.x)
-    })
-    .sorted_by(x => x)
-  (xs[0], xs[xs.size - 1])
-}
-
 test "a cluster doesn't touch its neighbors, however many legs it has" {
   motif = "{each("dc", "tr")}{each(2..=9)}tog in next{each("", ", sc", ", 3 sc")}"
   for row in rows_of_signs(blanket(13, 6, ["ch 1, sc, [{motif}] to end", plain])) {
-    spans = row.map(span_of).sorted_by(((left, _)) => left)
+    spans = row.map(sign => sign.span()).sorted_by(((left, _)) => left)
     for next in 1..spans.size { expect spans[next].0 - spans[next - 1].1 > 7.0 }
   }
 }

@@ -1,6 +1,7 @@
 // These tests run the real main on a simulated machine.
 import server/scenarios { CommandResult, read_file, run_command, write_file }
 import ./helpers { fabric_of, svg_of }
+import ./printout { Printout }
 
 const swatch = "Start: ch 2\nRow 1: sc, inc\n"
 const swatch_listing = """
@@ -1637,35 +1638,23 @@ test "a line can't name a row of its own" with scenarios {
   })
 }
 
-// Returns the x of the start of each stitch's path, and each label's x, anchor and words.
-fn parts_of(page: Str) -> (List<Int>, List<(Int, Text, Text)>) {
-  inside = between(page, "<g id=\"chart\"", "<g id='key'")
-  xs = inside.lines()
-    .filter(line => line.starts_with("<path"))
-    .map(line => number_in(line, "d='M", " "))
-  labels = inside.lines().filter(line => line.starts_with("<text")).map(line => {
-    (number_in(line, " x='", "'"), between(line, "anchor='", "'"), between(line, ">", "<"))
-  })
-
-  (xs, labels)
-}
-
-fn between(text: Str, before: Str, after: Str) -> Text {
-  (text.cut_text(before).1 else panic("no {before}")).cut_text(after).0
-}
-
-fn number_in(text: Str, before: Str, after: Str) -> Int {
-  between(text, before, after).to_int() else panic("no number after {before}")
+// Returns the x where each symbol's first stroke starts.
+fn starts_of(page: Printout) -> List<F64> {
+  page.groups.flat_map(group => group.signs.map(sign => sign.shapes[0].points()[0].x))
 }
 
 test "the left-handed chart has mirrored positions and the same words" with scenarios {
   with_tool(() => {
     left_page = run_command("swatch.txt --left-handed").stdout
-    (left, left_labels) = parts_of(left_page)
-    (right, right_labels) = parts_of(run_command("swatch.txt").stdout)
-    expect right.size == 5 and left == right.map(x => -x)
-    expect right_labels[1].1 == "start"
-    expect left_labels[1] == (-right_labels[1].0, "end", "Row 1: 3 sts")
+    left = printout.read_page(left_page)
+    right = printout.read_page(run_command("swatch.txt").stdout)
+    expect starts_of(right).size == 5 and starts_of(left) == starts_of(right).map(x => -x)
+    (some(label), some(mirrored)) = (right.groups[1].label, left.groups[1].label) else {
+      panic("row 1 has a label")
+    }
+
+    expect label.anchor == "start"
+    expect (mirrored.at.x, mirrored.anchor, mirrored.text) == (-label.at.x, "end", "Row 1: 3 sts")
     expect left_page.contains(">Left-handed chart<") and not left_page.contains("scale(-")
   })
 }

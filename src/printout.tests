@@ -151,3 +151,15 @@ pub fn Shape.points(self) -> List<Vector> {
     :circle(center, _) => [center]
   }
 }
+
+// How far an upright symbol reaches to each side. A curve or a bow is widest about halfway along.
+pub fn Sign.span(self) -> (F64, F64) {
+  xs = @shapes
+    .flat_map(shape => match shape {
+      :curve(from, control, to) => [(from.x + 2.0 * control.x + to.x) / 4.0]
+      :bow(from, low, high, to) => [(from.x + 3.0 * (low.x + high.x) + to.x) / 8.0]
+      else => shape.points().map(point => point.x)
+    })
+    .sorted_by(x => x)
+  (xs[0], xs[xs.size - 1])
+}

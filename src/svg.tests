@@ -423,23 +423,12 @@ test "a front hook's tip is on the left of the page in an upright row, for eithe
     and dip.y > from.y
 }
 
-// How far a symbol reaches to each side, if it's upright. A bow is widest about halfway up.
-fn span_of(sign: Sign) -> (F64, F64) {
-  xs = sign.shapes
-    .flat_map(shape => match shape {
-      :bow(from, low, high, to) => [(from.x + 3.0 * (low.x + high.x) + to.x) / 8.0]
-      else => shape.points().map(point => point.x)
-    })
-    .sorted_by(x => x)
-  (xs[0], xs[xs.size - 1])
-}
-
 test "in rows of puffs or popcorns, each is plump and upright, and none touches the next" {
   (bobble, pairs) = (each("puff", "popcorn"), each(1, 6))
   lines = in_turn(["sc to end", "{bobble} to end"], 2 * pairs) + in_turn(["dc to end"], 4)
   page = printout_of(in_rows(each(2, 9, 15, 24), lines))
   for pair in 1..=pairs {
-    spans = page.groups[2 * pair].signs.map(span_of)
+    spans = page.groups[2 * pair].signs.map(sign => sign.span())
     expect spans.all(((left, right)) => 80.0 < right - left < 100.0)
     for next in 1..spans.size { expect spans[next].0 - spans[next - 1].1 > 7.0 }
   }
