@@ -293,7 +293,7 @@ pub fn Shorthand.heading(self, first: Int, last: Int) -> Text {
 }
 
 // Rows that go on fitting when they're repeated, unless they narrow, and don't grow fast.
-pub type Motif =
+pub type RowStyle =
   | plain
   | standing
   | slipped
@@ -304,7 +304,7 @@ pub type Motif =
   | short
   | in_chains
 
-fn Motif.line(self) -> Line {
+fn RowStyle.line(self) -> Line {
   rest = Step.repeat([:plain(1, :single)], :to_end)
   steps: List<Step> = match self {
     :plain => [:chains(1), rest]
@@ -328,9 +328,9 @@ fn Motif.line(self) -> Line {
 
 // A repeat names up to `size` rows, of which the last is up to `back` rows before the line.
 pub type Span = Int where 1 <= it <= 7
-pub type Passage = rows(Motif, Few) | repeat(back: Few, size: Few, rows: Span)
+pub type Passage = rows(RowStyle, Few) | repeat(back: Few, size: Few, rows: Span)
 pub type Passages = List<Passage> where 1 <= it.size <= 6
-pub data Outline { shape: Shape, opening: Motif, passages: Passages }
+pub data Outline { shape: Shape, opening: RowStyle, passages: Passages }
 
 pub fn Outline.shorthand(self) -> Shorthand {
   in_ring = Line { steps: [:repeat([:fan(3, :double, :ring)], :times(3))], is_closed: true }
@@ -339,7 +339,7 @@ pub fn Outline.shorthand(self) -> Shorthand {
   for passage in @passages {
     first = entries[entries.size - 1].last + 1
     entries.push(match passage {
-      :rows(motif, rows) => Entry { first, last: first + rows - 1, says: :steps(motif.line()) }
+      :rows(style, rows) => Entry { first, last: first + rows - 1, says: :steps(style.line()) }
       :repeat(back, size, rows) => {
         to = max(first - back, 1)
         Entry { first, last: first + rows - 1, says: :repeat(max(to + 1 - size, 1), to) }
