@@ -73,7 +73,7 @@ test "a set of rows that comes back to its count is spread no more for being rep
   expect widest[1] < 1.01 * widest[0]
 }
 
-test "so is a row that leaves most of the one below unworked" {
+test "a row that leaves most of the one below unworked is spread no more for being repeated" {
   expect pitches_of("Start: ch 9\nRows 1-12: 20 sc in next")[0]
     == pitches_of("Start: ch 9\nRows 1-2: 20 sc in next")[0]
 }

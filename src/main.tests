@@ -240,7 +240,7 @@ test "when the starting chains run out, the stop says how many are left" with sc
   })
 }
 
-test "above row 1, a chain is only a chain of a chain space" with scenarios {
+test "outside the first line, a chain is only a chain of a chain space" with scenarios {
   input = """
     Start: ch 4
     Row 1: ch 3 as dc, dc in ch, ch 1, skip 1 ch, dc in ch
@@ -1565,7 +1565,7 @@ test "a repeat of row 1, or of that repeat, takes its chains for stitches" with 
   })
 }
 
-test "so does each row of a range that begins with row 1, but no other line" with scenarios {
+test "a range from row 1 takes its chains for stitches, but no other line does" with scenarios {
   input = """
     Start: ch 4
     Rows 1-2: ch 1, sc in ch to last 2 ch, ch 2, sc in ch x2

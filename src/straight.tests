@@ -88,14 +88,14 @@ test "shaping ends the straight rows at its first step, however slow it is" {
   expect straight_rows(100, [plain, plain], lines, each(2, 3, 10)) == 2 + between
 }
 
-test "so does shaping that's taken back, or is in lace" {
+test "shaping that's taken back, or is in lace, ends the straight rows" {
   expect straight_rows(100, [plain, wider, wider, wider], [narrower], 3) == 1
   mesh: List<Text> = [plain, "sc, [ch 5, skip 3, sc] to end"]
   (chains, rows) = each((81, 2), (81, 9), (25, 2), (25, 4))  // On 25, row 4 has row 1's size.
   expect straight_rows(chains, mesh, ["sc in sp, [ch 5, sc in sp] to end"], rows) == 2
 }
 
-test "so do a ruffle, a gather, a short row and a stop" {
+test "a ruffle, a gather, a short row and a stop each end the straight rows" {
   last = each(
     "3 dc in next to end",
     "skip 1, [sc, skip 1] to last 1, sc",
