@@ -17,6 +17,10 @@ fn with_tool(scene: fn()) {
   scenarios.run(main, autostart: false, files: [("swatch.txt", swatch)], scene)
 }
 
+fn expect_list(input: Str, expected: CommandResult) {
+  with_tool(() => { expect run_command("--list", input: input) == expected })
+}
+
 fn refusal(exit_code: Int, message: Str) -> CommandResult {
   CommandResult { exit_code, stderr: "crochet-chart: {message}\n" }
 }
@@ -97,16 +101,12 @@ fn nested(depth: Int) -> Text {
 }
 
 test "brackets that nest too deep are refused, and don't crash the command" with scenarios {
-  with_tool(() => {
-    expect run_command("--list", input: nested(each(200_000, 101)))
-      == refusal(2, "line 2, column 109: brackets can't nest more than 100 deep")
-  })
+  refused = refusal(2, "line 2, column 109: brackets can't nest more than 100 deep")
+  expect_list(nested(each(200_000, 101)), refused)
 }
 
 test "brackets can nest 100 deep" with scenarios {
-  with_tool(() => {
-    expect run_command("--list", input: nested(100)) == CommandResult { stdout: swatch_listing }
-  })
+  expect_list(nested(100), CommandResult { stdout: swatch_listing })
 }
 
 test "output that can't be saved exits with 3" with scenarios {
@@ -149,9 +149,7 @@ test "row 1 can be worked into the next chain" with scenarios {
       st 7: sc in ch 1
 
     """
-  with_tool(() => {
-    expect run_command("--list", input: input) == CommandResult { stdout }
-  })
+  expect_list(input, CommandResult { stdout })
 }
 
 test "round 1 can be worked into each chain of a joined start" with scenarios {
@@ -170,9 +168,7 @@ test "round 1 can be worked into each chain of a joined start" with scenarios {
       join
 
     """
-  with_tool(() => {
-    expect run_command("--list", input: input) == CommandResult { stdout }
-  })
+  expect_list(input, CommandResult { stdout })
 }
 
 test "a repeat to the last chain can mix both wordings" with scenarios {
@@ -193,9 +189,7 @@ test "a repeat to the last chain can mix both wordings" with scenarios {
       st 6: dc in ch 1
 
     """
-  with_tool(() => {
-    expect run_command("--list", input: input) == CommandResult { stdout }
-  })
+  expect_list(input, CommandResult { stdout })
 }
 
 test "opening slip stitches can travel along the starting chain" with scenarios {
@@ -215,9 +209,7 @@ test "opening slip stitches can travel along the starting chain" with scenarios 
       join
 
     """
-  with_tool(() => {
-    expect run_command("--list", input: input) == CommandResult { stdout }
-  })
+  expect_list(input, CommandResult { stdout })
 }
 
 test "when the starting chains run out, the stop says how many are left" with scenarios {
@@ -235,9 +227,7 @@ test "when the starting chains run out, the stop says how many are left" with sc
     """
   stderr = "crochet-chart: line 2, column 29: stopped at \"skip 3 ch\": "
     + "row 1 needs 3 chains here, but the start (5 ch) has 2 left\n"
-  with_tool(() => {
-    expect run_command("--list", input: input) == CommandResult { exit_code: 1, stdout, stderr }
-  })
+  expect_list(input, CommandResult { exit_code: 1, stdout, stderr })
 }
 
 test "outside the first line, a chain is only a chain of a chain space" with scenarios {
@@ -259,9 +249,7 @@ test "outside the first line, a chain is only a chain of a chain space" with sce
     """
   stderr = "crochet-chart: line 3, column 18: stopped at \"sc in ch\": "
     + "row 2 needs 1 chain here, but row 1 (3 sts, 1 sp) has 0 left\n"
-  with_tool(() => {
-    expect run_command("--list", input: input) == CommandResult { exit_code: 1, stdout, stderr }
-  })
+  expect_list(input, CommandResult { exit_code: 1, stdout, stderr })
 }
 
 test "a starting chain has no chain space" with scenarios {
@@ -277,9 +265,7 @@ test "a starting chain has no chain space" with scenarios {
     """
   stderr = "crochet-chart: line 2, column 18: stopped at \"sc in sp\": "
     + "row 1 needs 1 chain space here, but the start (3 ch) has 0 left\n"
-  with_tool(() => {
-    expect run_command("--list", input: input) == CommandResult { exit_code: 1, stdout, stderr }
-  })
+  expect_list(input, CommandResult { exit_code: 1, stdout, stderr })
 }
 
 const mesh_rounds = """
@@ -350,9 +336,7 @@ test "a mesh round works into each loop once" with scenarios {
       join
 
     """
-  with_tool(() => {
-    expect run_command("--list", input: input) == CommandResult { stdout }
-  })
+  expect_list(input, CommandResult { stdout })
 }
 
 test "a granny square that starts in a corner's chain has one corner in each space" with scenarios {
@@ -420,9 +404,7 @@ test "a granny square that starts in a corner's chain has one corner in each spa
       join
 
     """
-  with_tool(() => {
-    expect run_command("--list", input: input) == CommandResult { stdout }
-  })
+  expect_list(input, CommandResult { stdout })
 }
 
 test "a mesh row doesn't work into the rest of the loop that it starts in" with scenarios {
@@ -440,9 +422,7 @@ test "a mesh row doesn't work into the rest of the loop that it starts in" with 
       st 3: sc in sp 1
 
     """
-  with_tool(() => {
-    expect run_command("--list", input: input) == CommandResult { stdout }
-  })
+  expect_list(input, CommandResult { stdout })
 }
 
 test "a round doesn't come back to the loop that it started in, and stops" with scenarios {
@@ -465,9 +445,7 @@ test "a round doesn't come back to the loop that it started in, and stops" with 
     """
   stderr = "crochet-chart: line 4, column 51: stopped at \"sc in sp\": "
     + "round 3 (repeat 4 of 4) needs 1 chain space here, but round 2 (4 sts, 4 sps) has 0 left\n"
-  with_tool(() => {
-    expect run_command("--list", input: input) == CommandResult { exit_code: 1, stdout, stderr }
-  })
+  expect_list(input, CommandResult { exit_code: 1, stdout, stderr })
 }
 
 test "opening slip stitches leave their loop for the first stitch, which uses it" with scenarios {
@@ -487,9 +465,7 @@ test "opening slip stitches leave their loop for the first stitch, which uses it
       join
 
     """
-  with_tool(() => {
-    expect run_command("--list", input: input) == CommandResult { stdout }
-  })
+  expect_list(input, CommandResult { stdout })
 }
 
 test "a round comes back to an unused loop that its opening slip stitches crossed" with scenarios {
@@ -518,9 +494,7 @@ test "a round comes back to an unused loop that its opening slip stitches crosse
       join
 
     """
-  with_tool(() => {
-    expect run_command("--list", input: input) == CommandResult { stdout }
-  })
+  expect_list(input, CommandResult { stdout })
 }
 
 test "a used space still has its other chains, but isn't there to be skipped" with scenarios {
@@ -536,9 +510,7 @@ test "a used space still has its other chains, but isn't there to be skipped" wi
       st 5: sc in st 1
 
     """
-  with_tool(() => {
-    expect run_command("--list", input: input) == CommandResult { stdout }
-  })
+  expect_list(input, CommandResult { stdout })
 }
 
 test "skipping chains uses no space, and a stop counts only the unused ones" with scenarios {
@@ -553,9 +525,7 @@ test "skipping chains uses no space, and a stop counts only the unused ones" wit
     """
   stderr = "crochet-chart: line 3, column 49: stopped at \"skip 2 sp\": "
     + "row 2 needs 2 chain spaces here, but row 1 (4 sts, 3 sps) has 1 left\n"
-  with_tool(() => {
-    expect run_command("--list", input: input) == CommandResult { exit_code: 1, stdout, stderr }
-  })
+  expect_list(input, CommandResult { exit_code: 1, stdout, stderr })
 }
 
 test "a taper reaches its point" with scenarios {
@@ -589,9 +559,7 @@ test "a taper reaches its point" with scenarios {
       st 1: sc2tog in st 2 + st 1
 
     """
-  with_tool(() => {
-    expect run_command("--list", input: input) == CommandResult { stdout }
-  })
+  expect_list(input, CommandResult { stdout })
 }
 
 test "a taper with too few stitches for its ends still stops" with scenarios {
@@ -614,9 +582,7 @@ test "a taper with too few stitches for its ends still stops" with scenarios {
     """
   stderr = "crochet-chart: line 2, column 22: stopped at \"sc to last 2\": "
     + "row 2 should leave 2 here, but the repeat leaves 0\n"
-  with_tool(() => {
-    expect run_command("--list", input: input) == CommandResult { exit_code: 1, stdout, stderr }
-  })
+  expect_list(input, CommandResult { exit_code: 1, stdout, stderr })
 }
 
 test "at the last stitches, a repeat is left out only if it doesn't fit" with scenarios {
@@ -639,9 +605,7 @@ test "at the last stitches, a repeat is left out only if it doesn't fit" with sc
       st 5: dc in st 1
 
     """
-  with_tool(() => {
-    expect run_command("--list", input: input) == CommandResult { stdout }
-  })
+  expect_list(input, CommandResult { stdout })
 }
 
 test "a repeat isn't left out of a row that would then have no stitches" with scenarios {
@@ -667,9 +631,7 @@ test "a repeat isn't left out of a row that would then have no stitches" with sc
     + "crochet-chart: note: row 2 leaves 1 stitch unworked\n"
     + "crochet-chart: line 2, column 17: stopped at \"sc to last 1\": "
     + "row 3 should leave 1 here, but the repeat leaves 0\n"
-  with_tool(() => {
-    expect run_command("--list", input: input) == CommandResult { exit_code: 1, stdout, stderr }
-  })
+  expect_list(input, CommandResult { exit_code: 1, stdout, stderr })
 }
 
 fn too_large(line: Int) -> CommandResult {
@@ -701,14 +663,12 @@ test "a chart can be just as large as the limit" with scenarios {
 
     """
   stderr = "crochet-chart: note: row 1 leaves 249,988 stitches unworked\n"
-  with_tool(() => {
-    expect run_command("--list", input: input) == CommandResult { stdout, stderr }
-  })
+  expect_list(input, CommandResult { stdout, stderr })
 }
 
 test "a chart that's one chain over the limit is refused" with scenarios {
   input = "Start: ch 249993\nRow 1: ch 3 as dc, dc3tog, sl st, ch 1\n"
-  with_tool(() => { expect run_command("--list", input: input) == too_large(2) })
+  expect_list(input, too_large(2))
 }
 
 test "a granny round that misses a corner gets a note" with scenarios {
@@ -767,9 +727,7 @@ test "a granny round that misses a corner gets a note" with scenarios {
 
     """
   stderr = "crochet-chart: note: round 2 leaves 1 chain space unworked\n"
-  with_tool(() => {
-    expect run_command("--list", input: input) == CommandResult { stdout, stderr }
-  })
+  expect_list(input, CommandResult { stdout, stderr })
 }
 
 test "post stitches go around the stitches that plain ones would take" with scenarios {
@@ -810,9 +768,7 @@ test "post stitches go around the stitches that plain ones would take" with scen
       join
 
     """
-  with_tool(() => {
-    expect run_command("--list", input: input) == CommandResult { stdout }
-  })
+  expect_list(input, CommandResult { stdout })
 }
 
 test "stitches, starting chains and single chains have loops" with scenarios {
@@ -850,9 +806,7 @@ test "stitches, starting chains and single chains have loops" with scenarios {
       st 7: bpsc around st 1
 
     """
-  with_tool(() => {
-    expect run_command("--list", input: input) == CommandResult { stdout }
-  })
+  expect_list(input, CommandResult { stdout })
 }
 
 test "a starting chain has no post" with scenarios {
@@ -869,9 +823,7 @@ test "a starting chain has no post" with scenarios {
     """
   stderr = "crochet-chart: line 2, column 24: stopped at \"fpdc\": "
     + "row 1 has no post to go around here: a chain, space, gap or ring has none\n"
-  with_tool(() => {
-    expect run_command("--list", input: input) == CommandResult { exit_code: 1, stdout, stderr }
-  })
+  expect_list(input, CommandResult { exit_code: 1, stdout, stderr })
 }
 
 test "a space has no loop, and a group that stops makes nothing" with scenarios {
@@ -894,9 +846,7 @@ test "a space has no loop, and a group that stops makes nothing" with scenarios 
     """
   stderr = "crochet-chart: line 3, column 22: stopped at \"(sc, sc blo) in sp\": "
     + "row 2 has no loop to go into here: a space, gap or ring has none\n"
-  with_tool(() => {
-    expect run_command("--list", input: input) == CommandResult { exit_code: 1, stdout, stderr }
-  })
+  expect_list(input, CommandResult { exit_code: 1, stdout, stderr })
 }
 
 test "puffs and popcorns are stitches, and a picot can be inside a group" with scenarios {
@@ -946,9 +896,7 @@ test "puffs and popcorns are stitches, and a picot can be inside a group" with s
       join
 
     """
-  with_tool(() => {
-    expect run_command("--list", input: input) == CommandResult { stdout }
-  })
+  expect_list(input, CommandResult { stdout })
 }
 
 test "a picot moves nothing, and the next row is worked as if it weren't there" with scenarios {
@@ -980,9 +928,7 @@ test "a picot moves nothing, and the next row is worked as if it weren't there" 
       st 7: sc in st 1
 
     """
-  with_tool(() => {
-    expect run_command("--list", input: input) == CommandResult { stdout }
-  })
+  expect_list(input, CommandResult { stdout })
 }
 
 test "a picot can't sit on a chain" with scenarios {
@@ -1002,9 +948,7 @@ test "a picot can't sit on a chain" with scenarios {
     """
   stderr = "crochet-chart: line 2, column 35: stopped at \"picot\": "
     + "row 1 has nothing for a picot to sit on here: it needs a counted stitch that has none yet\n"
-  with_tool(() => {
-    expect run_command("--list", input: input) == CommandResult { exit_code: 1, stdout, stderr }
-  })
+  expect_list(input, CommandResult { exit_code: 1, stdout, stderr })
 }
 
 test "a bobble is one stitch in one place" with scenarios {
@@ -1047,9 +991,7 @@ test "a bobble is one stitch in one place" with scenarios {
       st 5: sc in st 1
 
     """
-  with_tool(() => {
-    expect run_command("--list", input: input) == CommandResult { stdout }
-  })
+  expect_list(input, CommandResult { stdout })
 }
 
 test "toward the limit a puff counts 3, a picot 4 and a popcorn 5" with scenarios {
@@ -1160,9 +1102,7 @@ test "a line repeats two rows in turn, and can end partway through them" with sc
       st 13: sc in st 1
 
     """
-  with_tool(() => {
-    expect run_command("--list", input: input) == CommandResult { stdout }
-  })
+  expect_list(input, CommandResult { stdout })
 }
 
 test "a shell blanket of 90 rows takes four lines" with scenarios {
@@ -1273,9 +1213,7 @@ test "a line repeats rounds, with their openings and joins" with scenarios {
       join
 
     """
-  with_tool(() => {
-    expect run_command("--list", input: input) == CommandResult { stdout }
-  })
+  expect_list(input, CommandResult { stdout })
 }
 
 test "a repeated row grows with the row below, whatever count it stated" with scenarios {
@@ -1321,9 +1259,7 @@ test "a repeated row grows with the row below, whatever count it stated" with sc
       st 9: sc in st 1
 
     """
-  with_tool(() => {
-    expect run_command("--list", input: input) == CommandResult { stdout }
-  })
+  expect_list(input, CommandResult { stdout })
 }
 
 test "a line can name rows that a range or another such line gave" with scenarios {
@@ -1381,9 +1317,7 @@ test "a line can name rows that a range or another such line gave" with scenario
       st 3: dc in st 1
 
     """
-  with_tool(() => {
-    expect run_command("--list", input: input) == CommandResult { stdout }
-  })
+  expect_list(input, CommandResult { stdout })
 }
 
 test "a repeated row that stops is named, at the line that has its instruction" with scenarios {
@@ -1445,9 +1379,7 @@ test "a repeated row that stops is named, at the line that has its instruction" 
     """
   stderr = "crochet-chart: line 3, column 25: stopped at \"sc\": "
     + "row 6 (repeat 1) needs 1 stitch here, but row 5 (5 sts) has 0 left\n"
-  with_tool(() => {
-    expect run_command("--list", input: input) == CommandResult { exit_code: 1, stdout, stderr }
-  })
+  expect_list(input, CommandResult { exit_code: 1, stdout, stderr })
 }
 
 test "a repeating line's own count is checked on each of its rows" with scenarios {
@@ -1493,9 +1425,7 @@ test "a repeating line's own count is checked on each of its rows" with scenario
     """
   stderr = "crochet-chart: line 4, column 24: stopped at \"(6)\": "
     + "row 4 makes 7 stitches, but the pattern says 6\n"
-  with_tool(() => {
-    expect run_command("--list", input: input) == CommandResult { exit_code: 1, stdout, stderr }
-  })
+  expect_list(input, CommandResult { exit_code: 1, stdout, stderr })
 }
 
 test "a repeat of row 1, or of that repeat, takes its chains for stitches" with scenarios {
@@ -1560,9 +1490,7 @@ test "a repeat of row 1, or of that repeat, takes its chains for stitches" with 
       st 17: sc in st 1
 
     """
-  with_tool(() => {
-    expect run_command("--list", input: input) == CommandResult { stdout }
-  })
+  expect_list(input, CommandResult { stdout })
 }
 
 test "a range from row 1 takes its chains for stitches, but no other line does" with scenarios {
@@ -1595,9 +1523,7 @@ test "a range from row 1 takes its chains for stitches, but no other line does" 
       st 4: sc in st 1
 
     """
-  with_tool(() => {
-    expect run_command("--list", input: input) == CommandResult { stdout }
-  })
+  expect_list(input, CommandResult { stdout })
 }
 
 test "above round 1, a stop in its line counts stitches" with scenarios {
@@ -1620,9 +1546,7 @@ test "above round 1, a stop in its line counts stitches" with scenarios {
     """
   stderr = "crochet-chart: line 2, column 26: stopped at \"skip 3 ch\": "
     + "round 2 needs 3 stitches here, but round 1 (2 sts) has 1 left\n"
-  with_tool(() => {
-    expect run_command("--list", input: input) == CommandResult { exit_code: 1, stdout, stderr }
-  })
+  expect_list(input, CommandResult { exit_code: 1, stdout, stderr })
 }
 
 test "a line can't name a row of its own" with scenarios {
@@ -1632,10 +1556,7 @@ test "a line can't name a row of its own" with scenarios {
     Row 2: ch 3 as dc, dc to end
     Rows 3-8: repeat rows 2-3
     """
-  with_tool(() => {
-    expect run_command("--list", input: input)
-      == refusal(2, "line 4, column 18: row 3 doesn't come before this line")
-  })
+  expect_list(input, refusal(2, "line 4, column 18: row 3 doesn't come before this line"))
 }
 
 // Returns the x where each symbol's first stroke starts.
