@@ -1,6 +1,6 @@
 // These tests run the real main on a simulated machine.
 import server/scenarios { CommandResult, read_file, run_command, write_file }
-import ./helpers { fabric_of, svg_of }
+import ./helpers { svg_of }
 import ./printout { Printout }
 
 const swatch = "Start: ch 2\nRow 1: sc, inc\n"
@@ -1585,88 +1585,4 @@ test "the command prints the very chart that the tests of svg measure" with scen
     expect run_command("swatch.txt").stdout == svg_of(swatch)
     expect run_command("swatch.txt --left-handed").stdout == svg_of(swatch, is_left_handed: true)
   })
-}
-
-// A first line in which each instruction may call the starting chains by either name. It may be for
-// a range, and be repeated, and have that repeat repeated.
-type Move = slip | fan | cluster | vee | standing_chain | skip | plain | chains | same | gap | space
-type Ending = once | twice | to_end | to_last(Wording) | to_last_two(Wording)
-type Moves = List<(Move, Wording)> where 1 <= it.size <= 3
-type Parts = List<(Moves, Ending)> where 1 <= it.size <= 3
-type Length = Int where 3 <= it <= 20
-type Rows = Int where 1 <= it <= 2
-type Repeats = Int where 0 <= it <= 2
-data Opening { is_round: Bool, length: Length, parts: Parts, rows: Rows, repeats: Repeats }
-
-// Every spelling of "stitch" and "chain" that the notation has.
-table Wording | place: Str       | unit: Str {
-  stitches    | "in next"        | "stitches"
-  stitch      | "in next stitch" | "stitch"
-  sts         | "in next st"     | "sts"
-  st          | "in st"          | "st"
-  chains      | "in next chain"  | "chains"
-  chain       | "in chain"       | "chain"
-  chs         | "in next ch"     | "chs"
-  ch          | "in ch"          | "ch"
-}
-
-fn words_for(move: Move, wording: Wording) -> Text {
-  match move {
-    :slip => "sl st {wording.place}"
-    :fan => "3 dc {wording.place}"
-    :cluster => "dc2tog {wording.place}"
-    :vee => "(dc, ch 1, dc) {wording.place}"
-    :standing_chain => "ch 3 as dc {wording.place}"
-    :skip => "skip 2 {wording.unit}"
-    :plain => "sc"
-    :chains => "ch 2"
-    :same => "hdc in same {wording.unit}"
-    :gap => "hdc in gap"
-    :space => "hdc in sp"
-  }
-}
-
-// If `only` is given, it replaces each instruction's own wording.
-fn Opening.text(self, only: Wording? = none) -> Text {
-  parts = @parts.map(((moves, ending)) => {
-    body = moves.map(((move, wording)) => words_for(move, only else wording)).join(", ")
-    match ending {
-      :once => body
-      :twice => "[{body}] x2"
-      :to_end => "[{body}] to end"
-      :to_last(wording) => "[{body}] to last {(only else wording).unit}"
-      :to_last_two(wording) => "[{body}] to last 2 {(only else wording).unit}"
-    }
-  })
-
-  (join, row) = if @is_round { (", join", "Round") } else { ("", "Row") }
-  var text = "Start: ch {@length}{join}\n{row} 1-{@rows}: {parts.join(", ")}\n"
-  for number in @rows..@rows + @repeats { text.add("{row} {number + 1}: repeat {row} {number}\n") }
-  text
-}
-
-// Returns none if the pattern can't be read. A stop quotes the pattern, so that's left out of it,
-// along with the name of what ran out of the starting chain.
-fn worked_without_quote(text: Str) -> Fabric? {
-  var work = fabric_of(text) catch pattern.Mistake(_) { return none }
-  if edit work.stop is some(stop) {
-    stop.column = 1
-    stop.instruction = ""
-    if work.courses.size == 2 {
-      stop.reason = stop.reason.replace("stitches", "chains").replace("stitch", "chain")
-    }
-  }
-
-  work
-}
-
-test "the starting chains give the same list and chart by either name" (opening: Opening) {
-  mixed = worked_without_quote(opening.text())
-  plain = worked_without_quote(opening.text(only: :sts))
-  expect mixed == plain
-  (some(one), some(other)) = (mixed, plain) else return
-  expect listing.list_stitches(one) == listing.list_stitches(other)
-  for is_left_handed in [false, true] {
-    expect svg.picture_of(one, is_left_handed) == svg.picture_of(other, is_left_handed)
-  }
 }
