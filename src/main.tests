@@ -1,4 +1,5 @@
-// These tests run the real main on a simulated machine.
+// These tests run the real main on a simulated machine, to check its options, files and exit codes.
+// Those in command/ use the same helpers to check what it makes of each part of the notation.
 import server/scenarios { CommandResult, read_file, run_command, write_file }
 import ./helpers { svg_of }
 import ./printout { Printout }
