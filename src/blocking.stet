@@ -3,6 +3,7 @@
 import ./fabric { Course }
 import ./gauge { is_counted }
 import ./hook { Stitch }
+import ./spreading
 import ./straight
 
 // It holds the starting chain and the straight rows, whose first and last counted stitches are all
@@ -45,9 +46,9 @@ pub fn board_for(courses: [Course]) -> Board? {
   }
 
   // A ruffle on top spreads the whole blanket out.
-  above = gauge.row_pitches(courses[top..])
+  above = spreading.row_pitches(courses[top..])
   last = courses[top].stitches
-  top_pitch = spacing(last, fullest) / gauge.plumpness(last)
+  top_pitch = spacing(last, fullest) / spreading.plumpness(last)
   if above.size > 1 { room = max(room, above[0] / top_pitch) }
 
   chain_pitch = room * fullest / max(to - from, 1.0)
@@ -71,7 +72,7 @@ pub fn board_for(courses: [Course]) -> Board? {
   pitches.append(above[1..].map(pitch => pitch * room * top_pitch / above[0]))
   for number, course in courses {
     // Under ruffles on ruffles, the board could be too wide for any page.
-    if F64(course.stitches.size) * pitches[number] >= gauge.widest_start { return none }
+    if F64(course.stitches.size) * pitches[number] >= spreading.widest_start { return none }
   }
 
   Board { columns, shifts, pitches }

@@ -13,6 +13,7 @@ import ./hook { Stitch }
 import ./network { Guide, Hinge, Network, Span, Spring, Stage, Vector, at_point, heading }
 import ./pattern { Form }
 import ./polygon
+import ./spreading
 import ./track { Track, whole }
 
 // Lengths are in stitch widths, and y points up. Each foot is the very point that it's worked into.
@@ -56,7 +57,7 @@ pub fn lay_out(work: Fabric) -> List<Tier> {
     network: Network { points: track.pinned_points },
   }
 
-  pitches = board?.pitches else (if is_rows { gauge.row_pitches(work.courses) } else { [] })
+  pitches = board?.pitches else (if is_rows { spreading.row_pitches(work.courses) } else { [] })
   if is_rows { builder.add_starting_chain(pitches[0]) } else { builder.add_ring() }
 
   // A ring keeps its shape, and so does the starting chain under a level row.

@@ -3,6 +3,7 @@
 import ./fabric { Course }
 import ./gauge
 import ./hook { Place }
+import ./spreading
 
 // A row's stitches and chains. Lace is told apart, or a lace taper could seem to go back to the
 // size of a plain row as it passed it.
@@ -34,7 +35,7 @@ pub fn rows_of(courses: [Course]) -> Int {
     if in_set[number] { continue }
     (least, most) = gauge.width_range(courses[number].stitches)
     (needed, reached) = (max(needed, least), min(reached, most))
-    if needed > gauge.give * reached { return number - 1 }
+    if needed > spreading.give * reached { return number - 1 }
   }
 
   end - 1
@@ -86,7 +87,7 @@ fn come_back(sizes: [Tally]) -> List<Bool> {
 fn ruffled_sizes(courses: [Course], sizes: [Tally]) -> Set<Tally> {
   var last_rows = Map<(Tally, Tally), Int>()
   for number in 1..sizes.size {
-    if gauge.fit(courses[number], courses[number - 1]) == 1.0 { continue }
+    if spreading.pitch_ratio(courses[number], courses[number - 1]) == 1.0 { continue }
     last_rows[(sizes[number - 1], sizes[number])] = number
   }
 
