@@ -13,6 +13,7 @@ import ./hook { Stitch }
 import ./network { Guide, Hinge, Network, Span, Spring, Stage, Vector, at_point, heading }
 import ./pattern { Form }
 import ./polygon
+import ./seam
 import ./spreading
 import ./track { Track, whole }
 
@@ -150,7 +151,7 @@ fn Builder.add_course(edit self, number: Int, row_pitch: F64?) {
   stitches = course.stitches
   below = track_of(@work, @joined, number - 1)
   stage = @network.stage()
-  is_closed = below.is_closed and gauge.closes(course, below.course)
+  is_closed = below.is_closed and seam.closes(course, below.course)
   is_blocked = @board is some(board) and board.holds(number)
   in_ring = is_in_ring(course, below)
   radius = gauge.ring_radius(@work.start)
