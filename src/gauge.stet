@@ -1,6 +1,5 @@
 // The sizes and slants that stitches would have if nothing pulled on them, in stitch widths.
 import math { tau }
-import ./fabric { Course }
 import ./hook { Place, Stitch }
 import ./pattern { Start }
 import ./stitches { Kind }
@@ -14,6 +13,7 @@ pub const cluster_leg_gap = 0.36
 
 const plump_width = 1.2
 const plump_width_in_fan = 1.7
+pub const widest_fan_pitch = 1.4
 
 // A chain has no height of its own.
 pub fn height(stitch: Stitch) -> F64 {
@@ -46,17 +46,8 @@ fn girth(stitch: Stitch) -> F64 {
 }
 
 // The stitches of a fan are closer at their middles than at their tops.
-fn width_in_fan(stitch: Stitch) -> F64 {
+pub fn width_in_fan(stitch: Stitch) -> F64 {
   if stitch.symbol is :puff | :popcorn { plump_width_in_fan } else { width(stitch) }
-}
-
-// Returns the distance between the tops of two neighbors that stand `pitch` times their widths
-// apart.
-fn link_length(a: Stitch, b: Stitch, pitch: F64, is_in_fan: Bool) -> F64 {
-  widths = if is_in_fan { width_in_fan(a) + width_in_fan(b) } else { width(a) + width(b) }
-  across = pitch * widths / 2.0
-  rise = if a.feet.is_empty() or b.feet.is_empty() { 0.0 } else { height(a) - height(b) }
-  (across * across + rise * rise).sqrt()
 }
 
 pub fn middle(place: Place) -> F64 { F64(place.first + place.last) / 2.0 }
@@ -164,53 +155,6 @@ pub fn ring_radius(start: Start) -> F64 {
   if start is :chain_ring(chains) { max(F64(chains) / tau, 0.62) } else { 0.5 }
 }
 
-// How a course is fitted to its place: the distance from each top to the next, how far those are
-// stretched, and a length that's added to every post.
-pub data Fitting { links: List<F64>, pitch: F64 = 1.0, lift: F64 = 0.0 }
-
-pub fn fit_row(stitches: [Stitch], pitch: F64) -> Fitting {
-  Fitting { links: spread(stitches, max(stitches.size - 1, 0), pitch), pitch }
-}
-
-pub const widest_fan_pitch = 1.4
-
-// Returns the first `count` links, stretched by `pitch` on average. A fan can only open so far, so
-// the links between fans make up the rest.
-fn spread(stitches: [Stitch], count: Size, pitch: F64) -> List<F64> {
-  in_fans = links_in_fans(stitches)[..count]
-  inside = F64(in_fans.count(is_in => is_in))
-  fan_pitch = min(pitch, widest_fan_pitch)
-  List.filled_by(count, index => {
-    own = if in_fans[index] {
-      fan_pitch
-    } else {
-      (pitch * F64(count) - fan_pitch * inside) / (F64(count) - inside)
-    }
-
-    link_length(stitches[index], stitches[(index + 1) % stitches.size], own, in_fans[index])
-  })
-}
-
-// Fits a round to an arc. A hat doesn't lie flat, so a round that's too short for its circle is
-// spread evenly around it, and one that needs more `room` than that gets longer posts.
-pub fn fit_round(round: Course, is_closed: Bool, room: F64, radius: F64, angle: F64) -> Fitting {
-  stitches = round.stitches
-  count = if is_closed { stitches.size } else { max(stitches.size - 1, 0) }
-  if count == 0 { return Fitting { links: [] } }
-  arc = radius * angle
-  natural = resting_width(stitches) * F64(count) / F64(stitches.size)
-  pitch = max(arc / natural, 1.0)
-  var links = spread(stitches, count, pitch)
-  if is_closed { links[count - 1] = max(links[count - 1], seam_width(round)) }
-  overhang = if is_closed { 0.0 } else { 4.0 }
-  Fitting { links, pitch, lift: max(room - overhang - arc, 0.0) / max(angle, 1.0) }
-}
-
-// The seam has to hold the round's number, and any turning chain.
-fn seam_width(round: Course) -> F64 {
-  if round.chains_before > 0 { 2.0 } else { 1.5 }
-}
-
 // Returns whether each stitch and the next are in the same fan. A ring isn't a fan.
 pub fn links_in_fans(stitches: [Stitch]) -> List<Bool> {
   var in_fans = List<Bool>()
@@ -224,14 +168,4 @@ pub fn links_in_fans(stitches: [Stitch]) -> List<Bool> {
   }
 
   in_fans
-}
-
-// A run of three chains or more keeps enough slack to arch.
-fn resting_width(stitches: [Stitch]) -> F64 {
-  var total = 0.0
-  for run in stitches.chunks_by(stitch => stitch.symbol is :chain) {
-    total += stretched_width(run) * if run.size > 2 and run[0].symbol is :chain { 0.8 } else { 1.0 }
-  }
-
-  total
 }

@@ -7,7 +7,8 @@ import math { pi, tau }
 import vectors { vec2 }
 import ./blocking { Board }
 import ./fabric { Course, Fabric }
-import ./gauge { Fitting, Leg, mean_lean, mean_position }
+import ./fitting
+import ./gauge { Leg, mean_lean, mean_position }
 import ./guess { Run }
 import ./hook { Stitch }
 import ./network { Guide, Hinge, Network, Span, Spring, Stage, Vector, at_point, heading }
@@ -168,10 +169,10 @@ fn Builder.add_course(edit self, number: Int, row_pitch: F64?) {
   corners = if is_closed { polygon.corners_of(course) } else { 0 }
   is_polygon = is_closed and polygon.includes(@work.courses, number)
   upright = @upright_of(number, below)
-  fitting = if row_pitch is some(pitch) {
-    gauge.fit_row(stitches, pitch)
+  fitted = if row_pitch is some(pitch) {
+    fitting.of_row(stitches, pitch)
   } else if upright is not none {
-    gauge.fit_row(stitches, @joined[number - 1].pitch)
+    fitting.of_row(stitches, @joined[number - 1].pitch)
   } else {
     room = if is_polygon {
       polygon.width_of(stitches, runs)
@@ -179,15 +180,15 @@ fn Builder.add_course(edit self, number: Int, row_pitch: F64?) {
       gauge.squeezed_width(stitches)
     }
 
-    fit_round(course, tops, is_closed, room, corners)
+    fitting.of_round(course, tops, is_closed, room, corners)
   }
 
-  if is_polygon { polygon.narrow_fans(edit legs, stitches, fitting.lift) }
-  @network.points.extend(tops.map(top => top + top.normalize_or_zero().scale(fitting.lift)))
+  if is_polygon { polygon.narrow_fans(edit legs, stitches, fitted.lift) }
+  @network.points.extend(tops.map(top => top + top.normalize_or_zero().scale(fitted.lift)))
   var posts = List<Span?>(), resting = copy @network.points[stage.points..]
   for index, stitch in stitches {
     top = stage.points + index
-    height = gauge.height(stitch) + fitting.lift
+    height = gauge.height(stitch) + fitted.lift
     if not in_ring { keep_clear(edit @network, below, positions[index], top) }
 
     if stitch.feet.is_empty() {
@@ -207,7 +208,7 @@ fn Builder.add_course(edit self, number: Int, row_pitch: F64?) {
     }
   }
 
-  var links = copy fitting.links
+  var links = copy fitted.links
   for run in runs {
     least = if run.is_corner(stitches) { corner_bend(run, corners) } else { least_bend }
     bend = if is_polygon and polygon.lies_flat(run, stitches) {
@@ -230,7 +231,7 @@ fn Builder.add_course(edit self, number: Int, row_pitch: F64?) {
   }
 
   tie_along(edit @network, stage.points, posts, links, below.side(), is_blocked)
-  @joined.push(Joined { stage, legs, posts, is_closed, pitch: fitting.pitch })
+  @joined.push(Joined { stage, legs, posts, is_closed, pitch: fitted.pitch })
 }
 
 // Feet spread a little past the ends of a space, but an open round has nothing beyond its ends.
@@ -272,25 +273,6 @@ fn keeps_width(rows: [Course], number: Int) -> Bool {
 
 fn is_in_ring(course: Course, below: Track) -> Bool {
   below.size() == 0 or course.stitches.any(stitch => stitch.feet.first()?.kind is some(:ring))
-}
-
-fn fit_round(round: Course, tops: [Vector], is_closed: Bool, room: F64, corners: Int) -> Fitting {
-  var radii = List<F64>()
-  for index, top in tops {
-    if not round.stitches[index].feet.is_empty() { radii.push(top.length()) }
-  }
-
-  if radii.is_empty() { return gauge.fit_row(round.stitches, 1.0) }
-
-  // A polygon's outline is longer than a circle of the same mean radius: by 11% for a square.
-  outline = if corners > 2 { 1.0 + 1.8 / F64(corners).powi(2) } else { 1.0 }
-  gauge.fit_round(
-    round,
-    is_closed,
-    room,
-    outline * radii.sum() / F64(radii.size),
-    if is_closed { tau } else { track.angle_along(tops) },
-  )
 }
 
 // A slip stitch is a dot, with no leg to point with, so it has to stay this near to its place.

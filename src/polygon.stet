@@ -33,6 +33,11 @@ pub fn width_of(stitches: [Stitch], runs: [Run]) -> F64 {
   gauge.stretched_width(stitches) - (1.0 - gauge.squeezed_chain) * F64(loops.sum(run => run.size()))
 }
 
+// A polygon's outline is longer than a circle of the same mean radius: by 11% for a square.
+pub fn outline_ratio(corners: Int) -> F64 {
+  if corners > 2 { 1.0 + 1.8 / F64(corners).powi(2) } else { 1.0 }
+}
+
 // Longer posts lean less, or a fan would open into its neighbors.
 pub fn narrow_fans(edit legs: [List<Leg>], stitches: [Stitch], lift: F64) {
   tallest = stitches.map(gauge.height).max() else panic("a polygon has stitches")
