@@ -94,7 +94,7 @@ pub fn counted_ends(stitches: [Stitch]) -> (Int, Int) {
 // How far it is from a row's first counted stitch to its last, if a stitch takes up 1.
 fn breadth(stitches: [Stitch], chain: F64) -> F64 {
   (first, last) = counted_ends(stitches)
-  stitches[first..last].sum(stitch => if stitch.symbol is :chain { chain } else { 1.0 })
+  gauge.total_width(stitches[first..last], chain, gauge.plain_width)
 }
 
 // How much of `width` each stitch gets. If there's too little, the chains give way.

@@ -26,11 +26,7 @@ pub fn of_round(
   corners: Int,
 ) -> Fitting {
   stitches = round.stitches
-  var radii = List<F64>()
-  for index, top in tops {
-    if not stitches[index].feet.is_empty() { radii.push(top.length()) }
-  }
-
+  radii = gauge.footed(stitches).map(index => tops[index].length())
   if radii.is_empty() { return of_row(stitches, 1.0) }
   count = if is_closed { stitches.size } else { stitches.size - 1 }
   if count == 0 { return Fitting { links: [] } }

@@ -30,6 +30,11 @@ pub fn has_one_place(stitch: Stitch) -> Bool {
   stitch.feet.size > 0 and stitch.feet[0] == stitch.feet[stitch.feet.size - 1]
 }
 
+// Returns the indexes of the stitches that have feet.
+pub fn footed(stitches: [Stitch]) -> List<Int> {
+  List.filled_by(stitches.size, index => index).filter(at => stitches[at].feet.size > 0)
+}
+
 // A cluster's legs bow outward, so it's wider than one stitch, and so is a puff or a popcorn.
 pub fn width(stitch: Stitch) -> F64 {
   if stitch.symbol is :puff | :popcorn { return plump_width }
@@ -121,17 +126,18 @@ fn gathered_legs(stitch: Stitch) -> List<Leg> {
   })
 }
 
-pub fn stretched_width(stitches: [Stitch]) -> F64 { stitches.sum(width) }
-
 pub const squeezed_chain = 0.3  // Chains take little room, since they can arch out of the way.
 
-pub fn squeezed_count(stitches: [Stitch]) -> F64 {
-  stitches.sum(stitch => if stitch.symbol is :chain { squeezed_chain } else { 1.0 })
+// How much of a course some stitches take up, if each chain takes `chain` and the rest take what
+// `measure` says.
+pub fn total_width(stitches: [Stitch], chain: F64, measure: fn(Stitch) -> F64) -> F64 {
+  stitches.sum(stitch => if stitch.symbol is :chain { chain } else { measure(stitch) })
 }
 
-pub fn squeezed_width(stitches: [Stitch]) -> F64 {
-  stitches.sum(stitch => if stitch.symbol is :chain { squeezed_chain } else { width(stitch) })
-}
+// A measure for when only the number of stitches matters, and not how plump they are.
+pub fn plain_width(_stitch: Stitch) -> F64 { 1.0 }
+
+pub fn stretched_width(stitches: [Stitch]) -> F64 { stitches.sum(width) }
 
 // Returns the least and the most width that a row could be pulled to. Its chains can arch right out
 // of the way, its fans can close or open, and its decreases are as wide as their feet.

@@ -177,7 +177,7 @@ fn Builder.add_course(edit self, number: Int, row_pitch: F64?) {
     room = if is_polygon {
       polygon.width_of(stitches, runs)
     } else {
-      gauge.squeezed_width(stitches)
+      gauge.total_width(stitches, gauge.squeezed_chain, gauge.width)
     }
 
     fitting.of_round(course, tops, is_closed, room, corners)

@@ -114,7 +114,7 @@ fn leaning_length(leg: Leg, stitch: Stitch, pitch: F64) -> F64 {
 // Holds a row near its mean height, or a panel of bobbles would outgrow the plain stitches beside
 // it.
 fn hold_level(edit network: Network, first: Int, stitches: [Stitch], resting: [Vector]) {
-  footed = List.filled_by(stitches.size, index => index).filter(at => stitches[at].feet.size > 0)
+  footed = gauge.footed(stitches)
   level = footed.sum(index => resting[index].y) / F64(footed.size)
   for index in footed {
     pin(edit network, first + index, upward, level, row_stiffness)

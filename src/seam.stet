@@ -10,7 +10,7 @@ const widest_skip = 8.0  // No fan spans more than this.
 pub fn closes(round: Course, below: Course) -> Bool {
   stitches = round.stitches
   if not round.is_finished or stitches.size < 3 { return false }
-  footed = List.filled_by(stitches.size, index => index).filter(at => stitches[at].feet.size > 0)
+  footed = gauge.footed(stitches)
   if stitches[footed[0]].feet[0].kind is :ring { return true }
   var widest = 0.0
   for next in 1..footed.size {

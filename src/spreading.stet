@@ -1,6 +1,6 @@
 // Spreads the stitches of some rows apart, to make room for a ruffle or a gather.
 import ./fabric { Course }
-import ./gauge
+import ./gauge { plain_width, squeezed_chain, total_width }
 import ./hook { Stitch }
 
 // How much wider or narrower than the row below a row can be, and still lie flat by arching.
@@ -54,8 +54,9 @@ pub fn pitch_ratio(row: Course, below: Course) -> F64 {
   from = below.index_at(feet[feet.size - 1].last, :rows)
   covered = below.stitches[from..below.index_at(feet[0].first, :rows) + 1]
   overhang = 2.0 * (row.stitches.map(gauge.height).max() else panic("a row with feet has a stitch"))
-  crowding = gauge.squeezed_count(row.stitches) / (F64(covered.size) + overhang)
-  gathering = gauge.squeezed_count(covered) / (F64(row.stitches.size) + overhang)
+  crowding = total_width(row.stitches, squeezed_chain, plain_width) / (F64(covered.size) + overhang)
+  gathering =
+    total_width(covered, squeezed_chain, plain_width) / (F64(row.stitches.size) + overhang)
   if crowding > give { 1.0 / crowding } else if gathering > give { gathering } else { 1.0 }
 }
 
