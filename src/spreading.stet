@@ -2,6 +2,7 @@
 import ./fabric { Course }
 import ./gauge { plain_width, squeezed_chain, total_width }
 import ./hook { Stitch }
+import ./steps
 
 // How much wider or narrower than the row below a row can be, and still lie flat by arching.
 pub const give = 1.25
@@ -27,13 +28,17 @@ pub fn row_pitches(courses: [Course]) -> List<F64> {
 // that goes from one size to another is spread just as the first such row was, and the rows since
 // the last such one share the difference.
 fn spreads_of(courses: [Course]) -> List<F64> {
-  var spreads: List<F64> = [1.0], first_rows = Map<(Int, Int), Int>(), settled = 0
+  ratios = List.filled_by(courses.size, number => {
+    if number == 0 { 1.0 } else { pitch_ratio(courses[number], courses[number - 1]) }
+  })
+
+  sizes = courses.map(course => course.stitches.size)
+  ruffles = steps.among(sizes, number => ratios[number] != 1.0)
+  var spreads: List<F64> = [1.0], settled = 0
   for number in 1..courses.size {
-    (row, below) = (courses[number], courses[number - 1])
-    change = pitch_ratio(row, below)
-    spreads.push(spreads[number - 1] * change)
-    if change == 1.0 { continue }
-    first = first_rows.get_or_insert((below.stitches.size, row.stitches.size), number)
+    spreads.push(spreads[number - 1] * ratios[number])
+    if ratios[number] == 1.0 { continue }
+    first = ruffles.like(number)?.first else panic("every ruffle and gather was noted")
     if first == number { continue }
     (error, from) = (spreads[number] / spreads[first], max(first, settled))
     for at in from + 1..=number {

@@ -4,6 +4,7 @@ import ./fabric { Course }
 import ./gauge
 import ./hook { Place }
 import ./spreading
+import ./steps
 
 // A row's stitches and chains. Lace is told apart, or a lace taper could seem to go back to the
 // size of a plain row as it passed it.
@@ -59,21 +60,17 @@ fn is_edge_to_edge(row: Course, below: Course) -> Bool {
 // width, however far they go from that size on the way.
 fn come_back(sizes: [Tally]) -> List<Bool> {
   bands = sizes.chunks_by(tally => tally)
-  var last_band = Map<Tally, Int>(), last_step = Map<(Tally, Tally), Int>()
-  for at, band in bands {
-    last_band[band[0]] = at
-    if at > 0 { last_step[(bands[at - 1][0], band[0])] = at - 1 }
-  }
-
+  band_sizes = bands.map(band => band[0])
+  (by_size, changes) = (steps.ends_by_size(band_sizes), steps.among(band_sizes, _ => true))
   widest = bands.find_max_by(band => band[0].size) else panic("there's a starting chain")
   var in_set = List<Bool>(), until = -1
   for at, band in bands {
-    last = last_band.get(band[0]) else panic("every band was noted")
+    last = by_size.get(band[0])?.last else panic("every band was noted")
 
     // The band that opens a set is only known to be part of it once the set begins again. But if it
     // keeps its size, and the piece grows later, it's just a shawl with bands of eyelets.
     opens_set = bands.get(at + 1) is some(next)
-      and last_step.get((band[0], next[0])) != at
+      and changes.like(at + 1)?.last != at + 1
       and (next[0].size != band[0].size or widest <= last)
     in_set.grow_by(band.size, at <= until or opens_set)
     until = max(until, last)
@@ -85,33 +82,24 @@ fn come_back(sizes: [Tally]) -> List<Bool> {
 // Returns the sizes of the rows that lie between two like ruffles or gathers. They're part of a
 // stitch pattern, even if they go up or down by equal steps.
 fn ruffled_sizes(courses: [Course], sizes: [Tally]) -> Set<Tally> {
-  var last_rows = Map<(Tally, Tally), Int>()
-  for number in 1..sizes.size {
-    if spreading.pitch_ratio(courses[number], courses[number - 1]) == 1.0 { continue }
-    last_rows[(sizes[number - 1], sizes[number])] = number
-  }
+  ruffles = steps.among(sizes, number => {
+    spreading.pitch_ratio(courses[number], courses[number - 1]) != 1.0
+  })
 
   var found = Set<Tally>(), until = 0
   for number in 1..sizes.size {
-    until = max(until, last_rows.get((sizes[number - 1], sizes[number])) else 0)
+    until = max(until, ruffles.like(number)?.last else 0)
     if number < until { found.add(sizes[number]) }
   }
 
   found
 }
 
-// The first and the last row that have some size.
-data Use { first: Int, last: Int }
-
 // A stitch pattern soon comes back to its sizes, where shaping goes on to new ones by equal steps.
 // Returns the row that takes the first of three such steps, or of two that are never taken back,
 // with no return to an older size between them. If there's none, it's the row after the last.
 fn first_shaped_row(sizes: [Tally], ruffled: Set<Tally>) -> Int {
-  var by_size = Map<Tally, Use>()
-  for number, tally in sizes {
-    by_size.get_or_insert(tally, Use { first: number, last: number }).last = number
-  }
-
+  by_size = steps.ends_by_size(sizes)
   for tally, first_step in by_size {
     if ruffled.has(tally) { continue }
     for earlier, start in by_size {
