@@ -16,6 +16,7 @@ import ./pattern { Form }
 import ./polygon
 import ./seam
 import ./spreading
+import ./straps
 import ./track { Track, whole }
 
 // Lengths are in stitch widths, and y points up. Each foot is the very point that it's worked into.
@@ -245,30 +246,15 @@ fn keep_off_opening(edit legs: [List<Leg>], lap: Int) {
   }
 }
 
-const widest_strap = tau / 5.0
-
 // Returns the angle at which a course's edges run, if they're straight. A blanket's run up the
 // page, and those of a narrow strap on a hat run away from the center.
 fn Builder.upright_of(self, number: Int, below: Track) -> F64? {
-  if not keeps_width(@work.courses, number) { return none }
-  if @form is :rows { return pi / 2.0 }
-  if below.sweep(@network) > widest_strap or @widens(number) { return none }
-  middle = @network.points[below.point(0)] + @network.points[below.point(below.size() - 1)]
-  middle.y.atan2(middle.x)
-}
+  if @form is :rows {
+    return if straps.keeps_width(@work.courses, number) { pi / 2.0 } else { none }
+  }
 
-// Whether this round or one of the next few is longer than any of the open rounds just below.
-fn Builder.widens(self, number: Int) -> Bool {
-  open = @joined[max(number - 4, 0)..].filter(round => not round.is_closed)
-  @work.courses[number..].first_items(5)
-    .any(next => open.all(round => round.legs.size < next.stitches.size))
-}
-
-// A blanket's or a strap's rows come back to the same length within a few rows, and a shawl's
-// don't.
-fn keeps_width(rows: [Course], number: Int) -> Bool {
-  nearby = rows[max(number - 4, 1)..min(number + 5, rows.size)]
-  nearby.count(row => row.stitches.size == rows[number].stitches.size) > 1
+  first_open = @joined.partition_point(round => round.is_closed)
+  straps.direction(@work.courses, first_open, below, @network)
 }
 
 fn is_in_ring(course: Course, below: Track) -> Bool {

@@ -9,7 +9,7 @@ const clearance_stiffness = 3.0
 const lean_stiffness = 1.0
 const order_stiffness = 0.15
 const arch_stiffness = 1.5
-const blocking_stiffness = 12.0
+const upright_stiffness = 12.0
 const level_stiffness = 0.5
 
 const clearance = 0.85
@@ -137,7 +137,7 @@ fn arch(edit network: Network, first: Int, size: Int, is_closed: Bool, run: Run,
   }
 }
 
-// Holds the stitches at a row's very ends upright, as blocking would. Lace would flare otherwise.
+// Holds the stitches at a row's very ends upright, or lace would flare.
 fn straighten_edges(
   edit network: Network,
   stitches: [Stitch],
@@ -154,7 +154,7 @@ fn straighten_edges(
         base: track.level,
         arm: post,
         turn: heading(up),
-        stiffness: blocking_stiffness,
+        stiffness: upright_stiffness,
       })
     }
   }
@@ -167,7 +167,7 @@ fn level_arch(edit network: Network, first: Int, stitches: [Stitch], run: Run, u
   chord = span(first + from, first + to)
   runs_left = heading(up).cross(network.measure(chord)) > 0.0
   turn = heading(if runs_left { up + pi / 2.0 } else { up - pi / 2.0 })
-  network.hinges.push(Hinge { base: track.level, arm: chord, turn, stiffness: blocking_stiffness })
+  network.hinges.push(Hinge { base: track.level, arm: chord, turn, stiffness: upright_stiffness })
 }
 
 // Returns where a top would be if its neighbors didn't pull on it.
