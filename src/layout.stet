@@ -211,7 +211,7 @@ fn Builder.add_course(edit self, number: Int, row_pitch: F64?) {
 
   var links = copy fitted.links
   for run in runs {
-    least = if run.is_corner(stitches) { corner_bend(run, corners) } else { least_bend }
+    least = max(polygon.corner_bend(run, stitches, corners), least_bend)
     bend = if is_polygon and polygon.lies_flat(run, stitches) {
       least / F64(run.size())
     } else {

@@ -1,5 +1,7 @@
 // Tells a square, a hexagon or another polygon from a hat or a flower. Those can let their chains
-// stick out, but a polygon's sides would fold if they did.
+// stick out, but a polygon's sides would fold if they did. Any closed round with three corners or
+// more gets `outline_ratio` and `corner_bend`, even if it doesn't grow as a polygon does.
+import math { tau }
 import ./fabric { Course }
 import ./gauge { Leg }
 import ./guess { Run }
@@ -36,6 +38,15 @@ pub fn width_of(stitches: [Stitch], runs: [Run]) -> F64 {
 // A polygon's outline is longer than a circle of the same mean radius: by 11% for a square.
 pub fn outline_ratio(corners: Int) -> F64 {
   if corners > 2 { 1.0 + 1.8 / F64(corners).powi(2) } else { 1.0 }
+}
+
+const corner_sharpness = 1.2
+
+// Returns the bend at each chain of a run that's a corner, and 0 for any other run. The corners
+// share one whole turn, and a little more to keep the sides straight.
+pub fn corner_bend(run: Run, stitches: [Stitch], corners: Int) -> F64 {
+  if corners < 3 or not run.is_corner(stitches) { return 0.0 }
+  corner_sharpness * tau / F64(corners * run.size())
 }
 
 // Longer posts lean less, or a fan would open into its neighbors.

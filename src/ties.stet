@@ -13,7 +13,6 @@ const upright_stiffness = 12.0
 const level_stiffness = 0.5
 
 const clearance = 0.85
-const corner_sharpness = 1.2
 const least_bend = 0.15  // radians at each chain
 
 fn span(from: Int, to: Int) -> Span { Span { from: at_point(from), to: at_point(to) } }
@@ -117,12 +116,6 @@ fn take_up_slack(edit links: [F64], run: Run, resting: [Vector]) -> F64 {
   }
 
   (28.0 * max(1.0 - chord / (length * shrink), 0.0)).sqrt() / F64(to - from)
-}
-
-// A polygon's corners share one whole turn, and a little more to keep its sides straight.
-fn corner_bend(run: Run, corners: Int) -> F64 {
-  if corners < 3 { return least_bend }
-  max(corner_sharpness * tau / F64(corners * run.size()), least_bend)
 }
 
 fn arch(edit network: Network, first: Int, size: Int, is_closed: Bool, run: Run, bend: F64) {
