@@ -1,18 +1,17 @@
 // Finds a place for every stitch. Each has a point at its top, which is tied to its neighbors and
 // to what it's worked into. Courses are added one at a time, and the network is relaxed as it
 // grows. A straight-sided blanket is pinned to a board as well.
-part ties, pins
+part kinds, sketch, ties, pins
 
 import math { pi, tau }
 import vectors { vec2 }
 import ./blocking { Board }
 import ./fabric { Course, Fabric }
-import ./fitting
+import ./fitting { Fitting }
 import ./gauge { Leg, mean_lean, mean_position }
 import ./guess { Run }
 import ./hook { Stitch }
 import ./network { Guide, Hinge, Network, Span, Spring, Stage, Vector, at_point, heading }
-import ./pattern { Form }
 import ./polygon
 import ./seam
 import ./spreading
@@ -42,23 +41,12 @@ data Joined {
   pitch: F64 = 1.0,
 }
 
-type Builder {
-  work: read Fabric,
-  form: Form,
-  board: Board?,
-  network: Network,
-  joined: List<Joined> = [],
-}
+type Builder { work: read Fabric, board: Board?, network: Network, joined: List<Joined> = [] }
 
 pub fn lay_out(work: Fabric) -> List<Tier> {
   is_rows = work.start.form() is :rows
   board = if is_rows { blocking.board_for(work.courses) } else { none }
-  var builder = Builder {
-    work,
-    form: work.start.form(),
-    board,
-    network: Network { points: track.pinned_points },
-  }
+  var builder = Builder { work, board, network: Network { points: track.pinned_points } }
 
   pitches = board?.pitches else (if is_rows { spreading.row_pitches(work.courses) } else { [] })
   if is_rows { builder.add_starting_chain(pitches[0]) } else { builder.add_ring() }
@@ -66,7 +54,7 @@ pub fn lay_out(work: Fabric) -> List<Tier> {
   // A ring keeps its shape, and so does the starting chain under a level row.
   lowest_loose = if not is_rows or (board is some(pinned) and pinned.is_level(0)) { 1 } else { 0 }
   for number in 1..work.courses.size {
-    builder.add_course(number, pitches.get(number))
+    if is_rows { builder.add_row(number, pitches[number]) } else { builder.add_round(number) }
     builder.relax_from(number, steps_per_course / 4)
     builder.relax_from(max(number + 1 - loose_courses, lowest_loose), steps_per_course)
   }
@@ -144,121 +132,6 @@ fn Builder.add_ring(edit self) {
 
 fn footless(stage: Stage, size: Size, is_closed: Bool) -> Joined {
   Joined { stage, legs: List.filled(size, []), posts: List.filled(size, none), is_closed }
-}
-
-// `row_pitch` is none for a round, which is fitted to the circle that it lands on, unless it's part
-// of a strap.
-fn Builder.add_course(edit self, number: Int, row_pitch: F64?) {
-  course = @work.courses[number]
-  stitches = course.stitches
-  below = track_of(@work, @joined, number - 1)
-  stage = @network.stage()
-  is_closed = below.is_closed and seam.closes(course, below.course)
-  is_blocked = @board is some(board) and board.holds(number)
-  in_ring = is_in_ring(course, below)
-  radius = gauge.ring_radius(@work.start)
-  var legs = gauge.legs_of(stitches)
-  if @form is :rounds and not below.is_closed { keep_off_opening(edit legs, below.size()) }
-  runs = guess.runs_of_chains(stitches, is_closed)
-  positions = guess.positions_of(legs, runs, below.size())
-  tops = if in_ring {
-    guess.around_ring(stitches, radius, is_closed)
-  } else {
-    guess.tops_of(@network, below, stitches, runs, positions)
-  }
-
-  corners = if is_closed { polygon.corners_of(course) } else { 0 }
-  is_polygon = is_closed and polygon.includes(@work.courses, number)
-  upright = @upright_of(number, below)
-  fitted = if row_pitch is some(pitch) {
-    fitting.of_row(stitches, pitch)
-  } else if upright is not none {
-    fitting.of_row(stitches, @joined[number - 1].pitch)
-  } else {
-    room = if is_polygon {
-      polygon.width_of(stitches, runs)
-    } else {
-      gauge.total_width(stitches, gauge.squeezed_chain, gauge.width)
-    }
-
-    fitting.of_round(course, tops, is_closed, room, corners)
-  }
-
-  if is_polygon { polygon.narrow_fans(edit legs, stitches, fitted.lift) }
-  @network.points.extend(tops.map(top => top + top.normalize_or_zero().scale(fitted.lift)))
-  var posts = List<Span?>(), resting = copy @network.points[stage.points..]
-  for index, stitch in stitches {
-    top = stage.points + index
-    height = gauge.height(stitch) + fitted.lift
-    if not in_ring { keep_clear(edit @network, below, positions[index], top) }
-
-    if stitch.feet.is_empty() {
-      posts.push(none)
-    } else if in_ring {
-      posts.push(tie_to_center(edit @network, radius + height, top))
-    } else {
-      if is_blocked and @board is some(board) {
-        (pitch, shift) = (board.pitches[number], board.shifts[number][index])
-        hold_up(edit @network, below, legs[index], stitch, pitch, shift, top)
-      } else {
-        tie_down(edit @network, below, legs[index], height, top)
-      }
-
-      posts.push(stand_post(edit @network, below, legs[index], top))
-      resting[index] = resting_top(@network, below, legs[index], height)
-    }
-  }
-
-  var links = copy fitted.links
-  for run in runs {
-    least = max(polygon.corner_bend(run, stitches, corners), least_bend)
-    bend = if is_polygon and polygon.lies_flat(run, stitches) {
-      least / F64(run.size())
-    } else {
-      max(take_up_slack(edit links, run, resting), least)
-    }
-
-    arch(edit @network, stage.points, stitches.size, is_closed, run, -below.side() * bend)
-  }
-
-  if upright is some(up) {
-    straighten_edges(edit @network, stitches, posts, below.size(), up)
-    for run in runs { level_arch(edit @network, stage.points, stitches, run, up) }
-  }
-
-  if is_blocked and @board is some(board) {
-    pin_out(edit @network, stage.points, stitches, board.columns[number], below.side())
-    if board.is_level(number) { hold_level(edit @network, stage.points, stitches, resting) }
-  }
-
-  tie_along(edit @network, stage.points, posts, links, below.side(), is_blocked)
-  @joined.push(Joined { stage, legs, posts, is_closed, pitch: fitted.pitch })
-}
-
-// Feet spread a little past the ends of a space, but an open round has nothing beyond its ends.
-fn keep_off_opening(edit legs: [List<Leg>], lap: Int) {
-  for edit own in legs {
-    for edit leg in own {
-      if leg.place.kind is not :space { continue }
-      start = lap * leg.place.first.floor_div(lap)
-      leg.position = leg.position.clamp(F64(start), F64(start + lap - 1))
-    }
-  }
-}
-
-// Returns the angle at which a course's edges run, if they're straight. A blanket's run up the
-// page, and those of a narrow strap on a hat run away from the center.
-fn Builder.upright_of(self, number: Int, below: Track) -> F64? {
-  if @form is :rows {
-    return if straps.keeps_width(@work.courses, number) { pi / 2.0 } else { none }
-  }
-
-  first_open = @joined.partition_point(round => round.is_closed)
-  straps.direction(@work.courses, first_open, below, @network)
-}
-
-fn is_in_ring(course: Course, below: Track) -> Bool {
-  below.size() == 0 or course.stitches.any(stitch => stitch.feet.first()?.kind is some(:ring))
 }
 
 // A slip stitch is a dot, with no leg to point with, so it has to stay this near to its place.
