@@ -1,6 +1,7 @@
 // Works a whole pattern, a row or round at a time, until it ends or can't go on.
 part fabric_rules
 
+import ./first_line
 import ./hook { Full, Hook, Obstacle, Pass, Place, Snag, Stitch }
 import ./notation { Supply }
 import ./pattern { Form, Pattern, Section, Start }
@@ -217,9 +218,8 @@ fn work_course(
   claim if succeeds { has_sound_texture(result.0, below, form) }
 
   :own(written) = sections[source].directions else panic("a source has its own instructions")
-
-  // The chains that the first line names are the starting chains, so higher up they're stitches.
-  recipe = if source == 0 and number > 1 { written.in_stitches() } else { written }
+  is_reworded = first_line.is_worked_again(source, number)
+  recipe = if is_reworded { first_line.in_stitches(written) } else { written }
   var yarn = Hook(symbols_ahead(below, form), form is :rounds, room), travel = List<Place>()
   {
     yarn.work_all(recipe.travel)

@@ -550,7 +550,8 @@ fn Hook.find(self, supply: Supply, wanted: Int) -> List<Place> {
   places
 }
 
-// On a starting chain, asking for chains finds the very same places as asking for stitches.
+// On a starting chain, asking for chains finds the very same places as asking for stitches. That's
+// the hook's part of the rule in first_line.stet.
 pub proof fn either_wording_finds_the_same(yarn: Hook, wanted: Int) {
   require wanted > 0, every symbol in yarn.below { symbol is :foundation }
   claim yarn.find(:chain, wanted) == yarn.find(:stitch, wanted)

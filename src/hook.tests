@@ -13,7 +13,7 @@ fn hook_over(picture: Str, is_round: Bool = false) -> Hook {
 
 fn Hook.follow(edit self, text: Str) {
   var input = scan.new("[{text}]")
-  bracketed = notation.read_instruction(edit input) catch e { panic("{e}") }
+  bracketed = notation.Reader {}.read_instruction(edit input) catch e { panic("{e}") }
   :repeat(body, _) = bracketed.action else panic("brackets make a repeat")
   @work_all(body)
 }

@@ -1,6 +1,5 @@
 // Reads instructions such as "[skip 2, 5 dc in next, skip 2, sc] x4".
 import scan { Scanner }
-import ./hook
 import ./stitches { Count, Grip, Kind, Symbol }
 
 // What lies ahead of the hook, and is used up by working into it or skipping it.
@@ -34,13 +33,13 @@ pub data Instruction { action: Action, start: Size, end: Size }
 pub const letters = ascii_set("abcdefghijklmnopqrstuvwxyz")
 const digits = ascii_set("0123456789")
 
-// Reads instructions with commas between them.
-fn read_list(edit input: Scanner, is_on_starting_chain: Bool = false) -> List<Instruction> {
-  var list: List<Instruction> = [read_instruction(edit input, is_on_starting_chain)]
-  while input.eat_token(",") {
-    list.push(read_instruction(edit input, is_on_starting_chain))
-  }
+// Reads one line's instructions. Only the first may say "to last 2 ch" (see first_line.stet).
+pub data Reader { takes_last_chains: Bool = false }
 
+// Reads instructions with commas between them.
+fn Reader.read_list(self, edit input: Scanner) -> List<Instruction> {
+  var list: List<Instruction> = [@read_instruction(edit input)]
+  while input.eat_token(",") { list.push(@read_instruction(edit input)) }
   list
 }
 
@@ -65,28 +64,6 @@ pub fn does_any(instructions: [Instruction], is_wanted: fn(Action) -> Bool) -> B
   }
 
   false
-}
-
-// Returns the instructions with "in next" for each "in ch", and "skip 2" for each "skip 2 ch".
-pub fn in_stitches(instructions: [Instruction]) -> List<Instruction> {
-  claim hook.all_are_fixed(result) == hook.all_are_fixed(instructions)
-  claim hook.all_written(result) == hook.all_written(instructions)
-
-  var reworded = List<Instruction>()
-  for done, instruction in instructions {
-    invariant hook.all_written(reworded) == hook.all_written(instructions[..done])
-
-    action: Action = match instruction.action {
-      :skip(count, :chain) => :skip(count, :stitch)
-      :into(:next(:chain), parts) => :into(:next(:stitch), parts)
-      :repeat(body, times) => :repeat(in_stitches(body), times)
-      else => instruction.action
-    }
-
-    reworded.push(Instruction { ..instruction, action })
-  }
-
-  reworded
 }
 
 // Whether the first thing that an instruction does is to work into the same place as before.
@@ -122,10 +99,10 @@ pub fn next_offset(edit input: Scanner) -> Size {
 }
 
 // The text has to be in lower case.
-pub fn read_instruction(edit input: Scanner, is_on_starting_chain: Bool = false) -> Instruction {
+pub fn Reader.read_instruction(self, edit input: Scanner) -> Instruction {
   start = next_offset(edit input)
   action = if eat_opener(edit input) is some(closer) {
-    read_group(edit input, closer, is_on_starting_chain) catch TooDeep(_) {
+    @read_group(edit input, closer) catch TooDeep(_) {
       fail input.error("brackets can't nest more than {deepest_brackets} deep")
     }
   } else {
@@ -133,7 +110,7 @@ pub fn read_instruction(edit input: Scanner, is_on_starting_chain: Bool = false)
   }
 
   once = Instruction { action, start, end: end_offset(input) }
-  times = read_times(edit input, is_on_starting_chain) else return once
+  times = @read_times(edit input) else return once
   body: List<Instruction> = if once.action is :repeat(inner, :exactly(1)) { inner } else { [once] }
   if times is :until_left(_) and first_supply(body) is none {
     fail input.error_at(start, "this repeat never moves along, so it would never reach the end")
@@ -150,7 +127,7 @@ fn eat_opener(edit input: Scanner) -> Text? {
 // Looking for an optional word consumes the spaces before it, which aren't part of the instruction.
 fn end_offset(input: Scanner) -> Size { input.text_since(0).trim_end().size }
 
-fn read_times(edit input: Scanner, is_on_starting_chain: Bool) -> Times? {
+fn Reader.read_times(self, edit input: Scanner) -> Times? {
   if eat_any(edit input, ["x"]) or input.eat_token("×") {
     return :exactly(expect_count(edit input))
   }
@@ -161,8 +138,8 @@ fn read_times(edit input: Scanner, is_on_starting_chain: Bool) -> Times? {
   if not eat_any(edit input, ["last"]) { fail input.error("expected \"end\" or \"last\"") }
   left = read_count(edit input) else 1
 
-  // What's left is counted in stitches, which only the line for the starting chain calls chains.
-  if not eat_stitches(edit input) and is_on_starting_chain { _ = eat_chains(edit input) }
+  // What's left is counted in stitches, whatever they're called.
+  if not eat_stitches(edit input) and @takes_last_chains { _ = eat_chains(edit input) }
   :until_left(left)
 }
 
@@ -170,10 +147,10 @@ fn read_times(edit input: Scanner, is_on_starting_chain: Bool) -> Times? {
 const deepest_brackets = 100
 
 // Reads what follows an opening bracket: a repeat's body, or stitches that share one place.
-fn read_group(edit input: Scanner, closer: Str, is_on_starting_chain: Bool) -> Action {
+fn Reader.read_group(self, edit input: Scanner, closer: Str) -> Action {
   max_depth deepest_brackets
 
-  body = read_list(edit input, is_on_starting_chain)
+  body = @read_list(edit input)
   if not input.eat_token(closer) { fail input.error("expected a comma or \"{closer}\"") }
   target = read_target(edit input) else return :repeat(body, :exactly(1))
   var parts = List<Part>()

@@ -1,6 +1,6 @@
 fn action_of(text: Str) -> Action {
   var input = scan.new(text)
-  list = read_list(edit input)
+  list = Reader {}.read_list(edit input)
   input.expect_end()
   list[0].action
 }

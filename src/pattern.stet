@@ -44,10 +44,6 @@ pub data Recipe {
   is_in_ring: Bool,
 }
 
-pub fn Recipe.in_stitches(self) -> Recipe {
-  Recipe { ..self, travel: notation.in_stitches(@travel), body: notation.in_stitches(@body) }
-}
-
 // The "(24)" at the end of a line, and its byte offsets.
 pub data StatedCount { count: Count, start: Size, end: Size }
 
@@ -189,8 +185,8 @@ fn read_named(edit input: Scanner, form: Form, first: Count, earlier: [Section])
 // The line is for the rows or rounds from `first` to `last`.
 fn read_recipe(edit input: Scanner, start: Start, first: Count, last: Count) -> Recipe {
   form = start.form()
-  is_on_starting_chain = first == 1 and start is not :magic_ring
-  var body: List<Instruction> = [notation.read_instruction(edit input, is_on_starting_chain)]
+  reader = notation.Reader { takes_last_chains: first == 1 and start is not :magic_ring }
+  var body: List<Instruction> = [reader.read_instruction(edit input)]
   var is_joined = false
   while input.eat_token(",") {
     at = next_offset(edit input)
@@ -206,7 +202,7 @@ fn read_recipe(edit input: Scanner, start: Start, first: Count, last: Count) -> 
       break
     }
 
-    body.push(notation.read_instruction(edit input, is_on_starting_chain))
+    body.push(reader.read_instruction(edit input))
   }
 
   if not does_any(body, action => action is :along(_) | :into(_, _)) {
