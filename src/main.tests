@@ -98,7 +98,8 @@ test "-o refuses a file just when it holds the pattern's text, however that's gi
 
 test "output that can't be saved exits with 3" with scenarios {
   with_tool(() => {
-    expect run_command("swatch.txt -o nowhere/out").exit_code == 3
+    result = run_command("swatch.txt -o nowhere/out")
+    expect result.exit_code == 3 and result.stdout == "" and result.stderr.contains("nowhere")
   })
 }
 
@@ -112,9 +113,17 @@ test "the chart is an SVG, and one that stops is still saved" with scenarios {
 
 test "a round that stops just after a slip stitch in the ring is still charted" with scenarios {
   with_tool(() => {
-    result = run_command("", input: "Start: magic ring\nRound 1: sl st in ring, 6 sc blo in ring")
+    input = "Start: magic ring\nRound 1: sl st in ring, 6 sc blo in ring"
+    result = run_command("", input: input)
     expect result.exit_code == 1 and result.stdout.starts_with("<svg ")
     expect result.stderr.contains("stopped at \"6 sc blo in ring\"")
+    expect result.stderr.contains("no loop")
+    expect run_command("-o chart.svg", input: input) == CommandResult { ..result, stdout: "" }
+
+    // It has the ring, the slip stitch's dot and the stop's mark.
+    page = printout.read_page(read_file("chart.svg") else panic("it was saved"))
+    expect page.groups.size == 2 and page.flag is not none
+    expect page.groups.all(group => group.signs is [sign] and sign.shapes is [:circle(_, _)])
   })
 }
 
@@ -136,6 +145,43 @@ test "the left-handed chart has mirrored positions and the same words" with scen
     expect label.anchor == "start"
     expect (mirrored.at.x, mirrored.anchor, mirrored.text) == (-label.at.x, "end", "Row 1: 3 sts")
     expect left_page.contains(">Left-handed chart<") and not left_page.contains("scale(-")
+  })
+}
+
+test "the list is the same for the left hand" with scenarios {
+  input = """
+    Start: ch 6, join
+    Round 1: ch 1, sc around, join
+    Round 2: ch 1, 4 sc
+    Round 3: ch 1, dec x2
+    """
+  stdout = """
+    Start: 6 ch
+    Round 1: 6 sts
+      turning ch 1
+      st 1: sc in ch 1
+      st 2: sc in ch 2
+      st 3: sc in ch 3
+      st 4: sc in ch 4
+      st 5: sc in ch 5
+      st 6: sc in ch 6
+      join
+    Round 2: 4 sts
+      turning ch 1
+      st 1: sc in st 1
+      st 2: sc in st 2
+      st 3: sc in st 3
+      st 4: sc in st 4
+    Round 3: 2 sts
+      turning ch 1
+      st 1: sc2tog in st 1 + st 2
+      st 2: sc2tog in st 3 + st 4
+
+    """
+  stderr = "crochet-chart: note: round 2 leaves 2 stitches unworked\n"
+  with_tool(() => {
+    expect run_command(each("--list", "--list --left-handed"), input: input)
+      == CommandResult { stdout, stderr }
   })
 }
 

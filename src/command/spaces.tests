@@ -320,3 +320,31 @@ test "a granny round that misses a corner gets a note" with scenarios {
   stderr = "crochet-chart: note: round 2 leaves 1 chain space unworked\n"
   expect_list(input, CommandResult { stdout, stderr })
 }
+
+test "a round has a gap between its last stitch and its first" with scenarios {
+  input = """
+    Start: magic ring
+    Round 1: ch 1, 3 sc in ring, join
+    Round 2: ch 2, [2 hdc in gap, skip 1] x3, join (6)
+    """
+  stdout = """
+    Start: magic ring
+    Round 1: 3 sts
+      turning ch 1
+      st 1: sc in the ring
+      st 2: sc in the ring
+      st 3: sc in the ring
+      join
+    Round 2: 6 sts
+      turning ch 2
+      st 1: hdc in the gap between st 3 and st 1
+      st 2: hdc in the gap between st 3 and st 1
+      st 3: hdc in the gap between st 1 and st 2
+      st 4: hdc in the gap between st 1 and st 2
+      st 5: hdc in the gap between st 2 and st 3
+      st 6: hdc in the gap between st 2 and st 3
+      join
+
+    """
+  expect_list(input, CommandResult { stdout })
+}
